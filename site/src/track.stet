@@ -1,0 +1,71 @@
+// The seats that marbles can rest in and the grooves between them, and the way down from a seat.
+import ./lattice { Direction, Place, Tilt }
+
+pub const largest_pocket = 12
+
+// A seat in a groove holds one marble, and a pocket holds more.
+pub type Capacity = Int where 1 <= it <= largest_pocket
+
+// A position in a Track's list of seats.
+pub type SeatId = Int where 0 <= it < 65_536
+
+// A groove that leaves a seat, and the next seat along it.
+pub data Exit { direction: Direction, to: SeatId }
+
+pub data Seat { place: Place, capacity: Capacity, exits: List<Exit> = [] }
+
+// Each exit leads to a seat that really lies in its direction.
+pub type Track { pub readonly seats: List<Seat> }
+  claim @seats.size <= 65_536
+  claim every seat in @seats {
+    every exit in seat.exits {
+      exit.to < @seats.size and seat.place.faces(exit.direction, @seats[exit.to].place)
+    }
+  }
+
+pub fn Track.new() -> Track { Track { seats: [] } }
+
+pub fn Track.add_seat(edit self, place: Place, capacity: Capacity) -> SeatId {
+  id = SeatId.of(@seats.size) else panic("the track has too many seats")
+  @seats.push(Seat { place, capacity })
+  id
+}
+
+// Cuts a groove between two seats, which have to be in line.
+pub fn Track.join(edit self, first: SeatId, second: SeatId) {
+  @add_exit(first, second)
+  @add_exit(second, first)
+}
+
+fn Track.add_exit(edit self, from: SeatId, to: SeatId) {
+  (start, end) = (@seats[from].place, @seats[to].place)
+  direction = Direction.all.first_where(direction => start.faces(direction, end))
+    else panic("the seats aren't in line")
+  @seats[from].exits.push(Exit { direction, to })
+}
+
+// The steepest exit that runs downhill to an open seat. Of two that are equally steep, it's the one
+// that was cut first.
+pub fn Seat.way_down(self, tilt: Tilt, is_open: pure fn(SeatId) -> Bool) -> Exit? {
+  spec steepest = if result is some(taken) { tilt.slope(taken.direction) } else { 0 }
+  claim if result is some(taken) { @exits.has(taken) and is_open(taken.to) and steepest > 0 }
+  claim every exit in @exits {
+    tilt.slope(exit.direction) <= steepest or not is_open(exit.to)
+  }
+
+  var best: Exit? = none, best_slope = 0
+  for exit in @exits {
+    slope = tilt.slope(exit.direction)
+    if slope > best_slope and is_open(exit.to) { (best, best_slope) = (exit, slope) }
+  }
+
+  best
+}
+
+// Where a marble is one beat later, if it has the table to itself.
+pub fn Track.lone_step(self, from: SeatId, tilt: Tilt) -> SeatId {
+  require from < @seats.size
+  claim result < @seats.size
+
+  @seats[from].way_down(tilt, _ => true)?.to else from
+}

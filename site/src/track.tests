@@ -1,0 +1,38 @@
+pub const toward_east = Tilt { east: 1000, southeast: 500 }
+pub const toward_west = Tilt { east: -1000, southeast: -500 }
+
+// Seat 0 is a junction, with branches to seat 1 in the southeast, seat 2 in the east, and seat 3 in
+// the west.
+pub fn fork(east_capacity: Capacity = 1, junction_capacity: Capacity = 1) -> Track {
+  var track = Track()
+  middle = Place { q: 0, r: 0 }
+  junction = track.add_seat(middle, junction_capacity)
+  track.join(junction, track.add_seat(middle.moved(:southeast, 1), 1))
+  track.join(junction, track.add_seat(middle.moved(:east, 2), east_capacity))
+  track.join(junction, track.add_seat(middle.moved(:west, 1), 1))
+  track
+}
+
+test "a lone marble takes the steepest branch, and not the first or the longest" {
+  expect fork().lone_step(0, toward_east) == 2
+  expect fork().lone_step(0, Tilt { east: 700, southeast: 900 }) == 1
+  expect fork().lone_step(0, toward_west) == 3
+}
+
+test "a groove runs both ways" { expect fork().lone_step(2, toward_west) == 0 }
+
+test "a marble stays in a dead end, and in a level groove" {
+  expect fork().lone_step(2, toward_east) == 2
+  expect fork().lone_step(2, Tilt { east: 0, southeast: 800 }) == 2
+  expect fork().lone_step(0, Tilt { east: 0, southeast: 0 }) == 0
+}
+
+test "a tie goes to the groove that was cut first" {
+  expect fork().lone_step(0, Tilt { east: 800, southeast: 800 }) == 1
+}
+
+test "a closed branch is passed over for the next steepest, but never for one that climbs" {
+  junction = fork().seats[0]
+  expect junction.way_down(toward_east, seat => seat != 2)?.to == 1
+  expect junction.way_down(toward_east, seat => seat == 3) is none
+}
