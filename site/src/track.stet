@@ -54,7 +54,12 @@ pub fn Seat.way_down(self, tilt: Tilt, is_open: pure fn(SeatId) -> Bool) -> Exit
   }
 
   var best: Exit? = none, best_slope = 0
-  for exit in @exits {
+  for at, exit in @exits {
+    invariant best_slope == if best is some(taken) { tilt.slope(taken.direction) } else { 0 }
+    invariant every seen in @exits[..at] {
+      tilt.slope(seen.direction) <= best_slope or not is_open(seen.to)
+    }
+
     slope = tilt.slope(exit.direction)
     if slope > best_slope and is_open(exit.to) { (best, best_slope) = (exit, slope) }
   }

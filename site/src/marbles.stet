@@ -1,0 +1,206 @@
+// Every marble on the table, and how they roll. Other modules can only change them through these
+// methods, so the rules here hold whatever the page does.
+import ./lattice { Tilt }
+import ./track { SeatId, Track }
+
+// A position in the list of marbles. A marble keeps it for good.
+pub type MarbleId = Int where 0 <= it < 65_536
+
+// `spots` has each marble's seat, or none while it's in the cup beside the table. `counts` has how
+// many are in each seat.
+pub type Marbles {
+  pub readonly track: Track,
+  pub readonly spots: List<SeatId?>,
+  pub readonly counts: List<Size>,
+  pub readonly in_cup: Size,
+}
+  claim @spots.size <= 65_536 and @counts.size == @track.seats.size
+  claim every spot in @spots {
+    if spot is some(seat) { seat < @counts.size }
+  }
+  claim every seat in 0..@counts.size { @counts[seat] == @spots.count(spot => spot == seat) }
+  claim @in_cup == @spots.count(spot => spot is none)
+  // No pocket or groove ever holds more than its capacity.
+  claim every seat in 0..@counts.size { @counts[seat] <= @track.seats[seat].capacity }
+  // No marble is ever made or lost.
+  claim @counts.sum() + @in_cup == @spots.size
+  claim every method { @spots.size == old @spots.size }
+
+// They all begin in the cup.
+pub fn Marbles.new(take track: Track, count: MarbleId) -> Marbles {
+  claim result.spots.size == count and result.in_cup == count and result.track == track
+
+  counts = List.filled(track.seats.size, Size(0))
+  Marbles { track, spots: List<SeatId?>.filled(count, none), counts, in_cup: count }
+}
+
+pub fn Marbles.has_room(self, seat: SeatId) -> Bool { @counts[seat] < @track.seats[seat].capacity }
+
+// Sets a marble down in a seat, wherever it was before. Returns false if the seat is full.
+pub fn Marbles.put(edit self, marble: MarbleId, seat: SeatId) -> Bool {
+  require marble < @spots.size and seat < @counts.size
+  claim result == old @has_room(seat)
+  claim @spots == if result { (old @spots).with_item_at(marble, seat) } else { old @spots }
+  claim @track == old @track
+
+  if not @has_room(seat) { return false }
+  if @spots[marble] is some(left) { @counts[left] -= 1 } else { @in_cup -= 1 }
+  @counts[seat] += 1
+  @spots[marble] = seat
+  true
+}
+
+pub fn Marbles.put_in_cup(edit self, marble: MarbleId) {
+  require marble < @spots.size
+  claim @spots == (old @spots).with_item_at(marble, none) and @track == old @track
+
+  left = @spots[marble] else return
+  @counts[left] -= 1
+  @in_cup += 1
+  @spots[marble] = none
+}
+
+// ## Rolling
+
+// Plays one beat, in which each marble may roll on by one seat.
+pub fn Marbles.roll(edit self, tilt: Tilt) {
+  claim @track == old @track
+
+  // Each marble takes the steepest downhill branch that has room, and only stays if there's none.
+  claim every marble, before in old @spots {
+    kept_the_rule(@track, @counts, tilt, before, @spots[marble])
+  }
+
+  // No marble ends up higher than it was, and none leaves the table or joins it.
+  claim every marble, before in old @spots {
+    (before is none) == (@spots[marble] is none)
+      and depth(@track, tilt, @spots[marble]) >= depth(@track, tilt, before)
+  }
+
+  order = @deepest_first(tilt)
+  for turn, marble in order {
+    invariant @track == old @track and @spots.size == order.size
+    invariant every k in turn..order.size { @spots[order[k]] == (old @spots)[order[k]] }
+    invariant every k in 0..turn {
+      kept_the_rule(@track, @counts, tilt, (old @spots)[order[k]], @spots[order[k]])
+    }
+
+    invariant every k in 0..turn {
+      depth(@track, tilt, @spots[order[k]]) >= depth(@track, tilt, (old @spots)[order[k]])
+    }
+
+    spec earlier = self
+    @roll_one(marble, tilt)
+
+    // A branch that an earlier marble found full is below this one, so it's still full.
+    prove every k in 0..turn {
+      kept_the_rule(@track, @counts, tilt, (old @spots)[order[k]], @spots[order[k]])
+    } by {
+      stays_kept(
+        earlier,
+        self,
+        tilt,
+        (old @spots)[order[k]],
+        @spots[order[k]],
+        earlier.spots[marble],
+      )
+    }
+  }
+}
+
+fn Marbles.roll_one(edit self, marble: MarbleId, tilt: Tilt) {
+  require marble < @spots.size
+  spec before = (old @spots)[marble]
+  claim @track == old @track
+  claim every other in 0..@spots.size { other == marble or @spots[other] == (old @spots)[other] }
+  claim every seat in 0..@counts.size { before == seat or @counts[seat] >= (old @counts)[seat] }
+  claim kept_the_rule(@track, @counts, tilt, before, @spots[marble])
+  claim depth(@track, tilt, @spots[marble]) >= depth(@track, tilt, before)
+
+  from = @spots[marble] else return
+  exit = @track.seats[from].way_down(tilt, seat => @has_room(seat)) else return
+  _ = @put(marble, exit.to)
+}
+
+// The lowest marbles roll first, which makes room for those behind, so a row of them moves as one.
+fn Marbles.deepest_first(self, tilt: Tilt) -> List<MarbleId> {
+  claim result.size == @spots.size and every marble in result { marble < @spots.size }
+  claim every marble in 0..@spots.size {
+    any turn in 0..result.size { result[turn] == marble }
+  }
+
+  claim every later in 0..result.size {
+    every earlier in 0..later {
+      result[earlier] != result[later]
+        and depth(@track, tilt, @spots[result[earlier]])
+          >= depth(@track, tilt, @spots[result[later]])
+    }
+  }
+
+  depths = @spots.map(spot => depth(@track, tilt, spot))
+  List.filled_by(@spots.size, marble => MarbleId(marble)).sorted_by(marble => -depths[marble])
+}
+
+fn depth(track: Track, tilt: Tilt, spot: SeatId?) -> Int {
+  if spot is some(seat) { tilt.depth(track.seats[seat].place) } else { 0 }
+}
+
+// Whether a marble that went from `before` to `after` kept the rule. `counts` says how full the
+// seats are afterward, so a branch that it passed over has to be full still.
+spec fn kept_the_rule(
+  track: Track,
+  counts: [Size],
+  tilt: Tilt,
+  before: SeatId?,
+  after: SeatId?,
+) -> Bool {
+  from = before else return after is none
+  (after == from and are_full_if_steeper(track, counts, tilt, from, 0))
+    or any taken in track.seats[from].exits {
+      after == taken.to
+        and tilt.slope(taken.direction) > 0
+        and are_full_if_steeper(track, counts, tilt, from, tilt.slope(taken.direction))
+    }
+}
+
+spec fn are_full_if_steeper(
+  track: Track,
+  counts: [Size],
+  tilt: Tilt,
+  from: SeatId,
+  slope: Int,
+) -> Bool {
+  every exit in track.seats[from].exits {
+    tilt.slope(exit.direction) <= slope or counts[exit.to] >= track.seats[exit.to].capacity
+  }
+}
+
+// A marble that has kept the rule still has after another leaves a seat that's no lower.
+proof fn stays_kept(
+  earlier: Marbles,
+  later: Marbles,
+  tilt: Tilt,
+  before: SeatId?,
+  after: SeatId?,
+  left: SeatId?,
+) {
+  require later.track == earlier.track
+  require if before is some(seat) { seat < later.counts.size }
+  require if left is some(seat) { seat < later.counts.size }
+  require every seat in 0..later.counts.size {
+    left == seat or later.counts[seat] >= earlier.counts[seat]
+  }
+
+  require depth(later.track, tilt, before) >= depth(later.track, tilt, left)
+  require kept_the_rule(later.track, earlier.counts, tilt, before, after)
+  claim kept_the_rule(later.track, later.counts, tilt, before, after)
+
+  if before is some(from) {
+    seats = later.track.seats
+    prove every exit in seats[from].exits {
+      if tilt.slope(exit.direction) > 0 { left != exit.to }
+    } by {
+      lattice.downhill_is_deeper(tilt, seats[from].place, exit.direction, seats[exit.to].place)
+    }
+  }
+}

@@ -1,0 +1,53 @@
+import ./lattice { Place }
+import ./track { fork, toward_east, toward_west }
+
+// Puts marble 0 in the first of the seats, marble 1 in the second, and so on.
+pub fn seated(take track: Track, seats: [SeatId]) -> Marbles {
+  var marbles = Marbles(track, MarbleId(seats.size))
+  for marble, seat in seats { expect marbles.put(MarbleId(marble), seat) }
+  marbles
+}
+
+fn straight_groove(length: Int) -> Track {
+  var track = Track()
+  for q in 0..length {
+    seat = track.add_seat(Place { q, r: 0 }, 1)
+    if q > 0 { track.join(seat - 1, seat) }
+  }
+
+  track
+}
+
+test "a row of marbles rolls as one, whichever way it's numbered" {
+  var marbles = seated(straight_groove(5), [0, 1, 2])
+  marbles.roll(toward_east)
+  expect marbles.spots == [1, 2, 3]
+  marbles.roll(toward_west)
+  expect marbles.spots == [0, 1, 2]
+}
+
+test "marbles queue at the end of a groove" {
+  var marbles = seated(straight_groove(5), [0, 2])
+  for _ in 0..9 { marbles.roll(toward_east) }
+  expect marbles.spots == [3, 4]
+}
+
+test "a pocket takes its share, the next branch takes the overflow, and the rest wait" {
+  var marbles = seated(fork(east_capacity: 3, junction_capacity: 6), [0, 0, 0, 0, 0, 0])
+  marbles.roll(toward_east)
+  expect marbles.counts == [2, 1, 3, 0]
+}
+
+test "of two marbles that want the last place, the lower gets it" {
+  var marbles = seated(fork(), [1, 2])
+  marbles.roll(toward_west)
+  expect marbles.spots == [0, 2]
+}
+
+test "a full seat refuses a marble, which stays in the cup" {
+  var marbles = Marbles(fork(east_capacity: 2), 3)
+  expect marbles.put(0, 2) and marbles.put(1, 2) and not marbles.put(2, 2)
+  expect marbles.in_cup == 1
+  marbles.put_in_cup(0)
+  expect marbles.spots == [none, 2, none] and marbles.in_cup == 2
+}
