@@ -1,10 +1,11 @@
 // Every marble on the table, and how they roll. Other modules can only change them through these
 // methods, so the rules here hold whatever the page does.
-import ./lattice { Tilt }
+import ./lattice { Place, Tilt }
 import ./track { SeatId, Track }
 
 // A position in the list of marbles. A marble keeps it for good.
 pub type MarbleId = Int where 0 <= it < 65_536
+pub type MarbleCount = Int where 0 <= it <= 65_536
 
 // `spots` has each marble's seat, or none while it's in the cup beside the table. `counts` has how
 // many are in each seat.
@@ -27,12 +28,15 @@ pub type Marbles {
   claim every method { @spots.size == old @spots.size }
 
 // They all begin in the cup.
-pub fn Marbles.new(take track: Track, count: MarbleId) -> Marbles {
+pub fn Marbles.new(take track: Track, count: MarbleCount) -> Marbles {
   claim result.spots.size == count and result.in_cup == count and result.track == track
 
   counts = List.filled(track.seats.size, Size(0))
   Marbles { track, spots: List<SeatId?>.filled(count, none), counts, in_cup: count }
 }
+
+// It's none while the marble is in the cup.
+pub fn Marbles.place_of(self, marble: MarbleId) -> Place? { @track.seats[try @spots[marble]].place }
 
 pub fn Marbles.has_room(self, seat: SeatId) -> Bool { @counts[seat] < @track.seats[seat].capacity }
 
@@ -58,6 +62,27 @@ pub fn Marbles.put_in_cup(edit self, marble: MarbleId) {
   @counts[left] -= 1
   @in_cup += 1
   @spots[marble] = none
+}
+
+// Changes the track under the marbles. Those that no longer have a seat, or don't fit in it, go to
+// the cup.
+pub fn Marbles.recarve(edit self, take track: Track) {
+  claim @track == track
+  claim every marble, spot in @spots {
+    spot is none or @place_of(marble) == (old self).place_of(marble)
+  }
+
+  seats = Map.of(
+    List.filled_by(track.seats.size, seat => SeatId(seat)),
+    seat => (track.seats[seat].place, seat),
+  )
+  var moved = Marbles(track, @spots.size)
+  for marble in 0..@spots.size {
+    place = @place_of(marble) else continue
+    if seats.get(place) is some(seat) { _ = moved.put(marble, seat) }
+  }
+
+  self = moved
 }
 
 // ## Rolling

@@ -1,9 +1,9 @@
-import ./lattice { Place }
+import ./carving { Carving, Groove, middle }
 import ./track { fork, toward_east, toward_west }
 
 // Puts marble 0 in the first of the seats, marble 1 in the second, and so on.
 pub fn seated(take track: Track, seats: [SeatId]) -> Marbles {
-  var marbles = Marbles(track, MarbleId(seats.size))
+  var marbles = Marbles(track, seats.size)
   for marble, seat in seats { expect marbles.put(MarbleId(marble), seat) }
   marbles
 }
@@ -50,4 +50,20 @@ test "a full seat refuses a marble, which stays in the cup" {
   expect marbles.in_cup == 1
   marbles.put_in_cup(0)
   expect marbles.spots == [none, 2, none] and marbles.in_cup == 2
+}
+
+test "carving leaves marbles where they are, and tips those that lose their seats into the cup" {
+  var carved = Carving()
+  carved.cut(Groove(middle, :east))
+  carved.dig(middle, 3)
+  var marbles = seated(carved.track(), [0, 0, 0, 1])
+  carved.cut(Groove(middle, :northwest))
+  marbles.recarve(carved.track())
+  expect marbles.in_cup == 0 and marbles.place_of(3) == Place { q: 4, r: 0 }
+
+  carved.dig(middle, 2)
+  carved.fill(Groove(middle, :east))
+  marbles.recarve(carved.track())
+  expect marbles.in_cup == 2 and marbles.place_of(1) == Place { q: 0, r: 0 }
+  expect marbles.place_of(2) is none and marbles.place_of(3) is none
 }

@@ -1,0 +1,53 @@
+pub const middle = Junction { q: 0, r: 0 }
+
+fn columns(carving: Carving) -> List<Int> {
+  carving.track().seats.map(seat => Int(seat.place.q)).sorted()
+}
+
+test "a groove is the same from either end, and is only cut once" {
+  var carving = Carving()
+  carving.cut(Groove(middle, :east))
+  carving.cut(Groove(middle.moved(:east), :west))
+  expect columns(carving) == [0, 1, 2, 3, 4]
+  carving.fill(Groove(middle.moved(:east), :west))
+  expect carving.track().seats.is_empty()
+}
+
+test "a pocket takes the place of the seats that it covers" {
+  var carving = Carving()
+  carving.cut(Groove(middle, :east))
+  carving.dig(middle, 7)
+  expect columns(carving) == [0, 2, 3, 4]
+  carving.dig(middle.moved(:east), 12)
+  expect carving.track().seats.map(seat => Int(seat.capacity)) == [7, 12]
+  expect carving.track().seats[0].exits.map(exit => Int(exit.to)) == [1]
+  carving.dig(middle, 1)
+  expect columns(carving) == [0, 1, 4]
+}
+
+test "nothing is carved off the table" {
+  var carving = Carving()
+  corner = middle.moved(each(Direction.all), rings)
+  carving.dig(corner.moved(:east, 40), 7)
+  for direction in Direction.all { carving.cut(Groove(corner, direction)) }
+  expect carving.grooves.size == 3 and carving.pockets.is_empty()
+}
+
+test "a table that's carved all over has a seat at each place, and no place twice" {
+  var carving = Carving()
+  for junction in junctions {
+    for direction in Direction.all { carving.cut(Groove(junction, direction)) }
+  }
+
+  places = carving.track().seats.map(seat => seat.place)
+  expect junctions.size == 817 and carving.grooves.size == 2352
+  expect Set.of(places).size == places.size and places.size == 817 + 3 * 2352
+}
+
+test "turning goes clockwise, and keeps a groove's ends together" (direction: Direction) {
+  groove = Groove(Junction { q: 3, r: 1 }, direction)
+  turned = groove.turned(1)
+  expect Junction { q: 3, r: 1 }.turned(1) == Junction { q: -1, r: 4 }
+  expect Set.of([turned.from, turned.to()])
+    == Set.of([groove.from.turned(1), groove.to().turned(1)])
+}
