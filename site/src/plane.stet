@@ -1,0 +1,32 @@
+// Where the lattice lies on the table top. A point is in beads from the middle, with y running
+// down.
+import shading { Vec2, vec2 }
+import ./lattice { Place, Tilt }
+
+const row_height: F32 = 0.8660254
+const east = vec2(1, 0)
+const southeast = vec2(0.5, row_height)
+
+pub fn point_of(place: Place) -> Vec2 { east * F32(place.q) + southeast * F32(place.r) }
+
+// A lean points downhill, and its length runs from 0 when the table is level to 1.
+pub fn tilt_of(lean: Vec2) -> Tilt {
+  Tilt { east: slope_along(lean, east), southeast: slope_along(lean, southeast) }
+}
+
+fn slope_along(lean: Vec2, step: Vec2) -> lattice.Slope {
+  (lean.dot(step) * lattice.full_slope).round()
+    .to_int_clamped(-lattice.full_slope, lattice.full_slope)
+}
+
+pub fn lean_of(tilt: Tilt) -> Vec2 {
+  vec2(F32(tilt.east), (F32(tilt.southeast) - F32(tilt.east) / 2) / row_height) / lattice.full_slope
+}
+
+expect tilt_of(vec2(1, 0)) == Tilt { east: 1000, southeast: 500 }
+expect tilt_of(vec2(0, -1)) == Tilt { east: 0, southeast: -866 }
+
+test "a tilt's depths are those of the lean that's shown for it" (tilt: Tilt, place: Place) {
+  shown = lean_of(tilt).dot(point_of(place))
+  expect (shown - F32(tilt.depth(place)) / lattice.full_slope).abs() < 0.001
+}
