@@ -102,6 +102,13 @@ pub fn Marbles.roll(edit self, tilt: Tilt) {
       and depth(@track, tilt, @spots[marble]) >= depth(@track, tilt, before)
   }
 
+  // A marble that has the table to itself does just what the overlay takes it to.
+  claim every marble, before in old @spots {
+    if @in_cup == @spots.size - 1 and before is some(seat) {
+      @spots[marble] == @track.lone_step(seat, tilt)
+    }
+  }
+
   order = @deepest_first(tilt)
   for turn, marble in order {
     invariant @track == old @track and @spots.size == order.size
@@ -112,6 +119,13 @@ pub fn Marbles.roll(edit self, tilt: Tilt) {
 
     invariant every k in 0..turn {
       depth(@track, tilt, @spots[order[k]]) >= depth(@track, tilt, (old @spots)[order[k]])
+    }
+
+    invariant @in_cup == old @in_cup
+    invariant every k in 0..turn {
+      if @in_cup == @spots.size - 1 and (old @spots)[order[k]] is some(seat) {
+        @spots[order[k]] == @track.lone_step(seat, tilt)
+      }
     }
 
     spec earlier = self
@@ -141,8 +155,22 @@ fn Marbles.roll_one(edit self, marble: MarbleId, tilt: Tilt) {
   claim every seat in 0..@counts.size { before == seat or @counts[seat] >= (old @counts)[seat] }
   claim kept_the_rule(@track, @counts, tilt, before, @spots[marble])
   claim depth(@track, tilt, @spots[marble]) >= depth(@track, tilt, before)
+  claim @in_cup == old @in_cup
+  claim if @in_cup == @spots.size - 1 and before is some(seat) {
+    @spots[marble] == @track.lone_step(seat, tilt)
+  }
 
   from = @spots[marble] else return
+  prove if @in_cup == @spots.size - 1 {
+    every exit in @track.seats[from].exits { @counts[exit.to] == 0 }
+  } by {
+    prove @counts[from] >= 1
+    prove every exit in @track.seats[from].exits { exit.to != from }
+    prove every exit in @track.seats[from].exits {
+      @counts[exit.to] + @counts[from] <= @counts.sum()
+    }
+  }
+
   exit = @track.seats[from].way_down(tilt, seat => @has_room(seat)) else return
   _ = @put(marble, exit.to)
 }

@@ -53,9 +53,17 @@ pub fn Seat.way_down(self, tilt: Tilt, is_open: pure fn(SeatId) -> Bool) -> Exit
     tilt.slope(exit.direction) <= steepest or not is_open(exit.to)
   }
 
+  claim result is none
+    or result
+      == @exits.first_where(exit => is_open(exit.to) and tilt.slope(exit.direction) == steepest)
+
   var best: Exit? = none, best_slope = 0
   for at, exit in @exits {
     invariant best_slope == if best is some(taken) { tilt.slope(taken.direction) } else { 0 }
+    invariant best is none
+      or best == @exits[..at].first_where(
+        seen => is_open(seen.to) and tilt.slope(seen.direction) == best_slope
+      )
     invariant every seen in @exits[..at] {
       tilt.slope(seen.direction) <= best_slope or not is_open(seen.to)
     }

@@ -1,0 +1,96 @@
+// The path that a lone marble ends up repeating for good.
+import ./rocking { Rocking, beats_per_lap }
+import ./track { SeatId, Track }
+
+// A marble sticks if it only ever retraces its steps, as it does rattling in a dead end. Otherwise
+// it circulates, one way or the other.
+pub type Fate = sticks | clockwise | counterclockwise
+
+// A move from one seat to the next.
+pub data Hop { from: SeatId, to: SeatId }
+
+pub fn Hop.reversed(self) -> Hop { Hop { from: @to, to: @from } }
+
+// `hops` has one for each beat, even if the marble stays. `one_way` has those that it makes more
+// often than their reverses.
+pub data Route { hops: List<Hop>, one_way: List<Hop>, fate: Fate }
+
+// Whether a lone marble really makes these hops, from the start of a lap, and is then back where it
+// began at the start of another.
+pub spec fn Route.is_repeated(self, track: Track, rocking: Rocking) -> Bool {
+  @hops.size > 0
+    and @hops.size % beats_per_lap == 0
+    and @hops[@hops.size - 1].to == @hops[0].from
+    and are_made_in_turn(@hops, track, rocking)
+}
+
+spec fn are_made_in_turn(hops: [Hop], track: Track, rocking: Rocking) -> Bool {
+  every k, hop in hops {
+    hop.from < track.seats.size
+      and hop.to == track.lone_step(hop.from, rocking.tilts[k % beats_per_lap])
+      and (k == 0 or hop.from == hops[k - 1].to)
+  }
+}
+
+// Whether it's said to stick exactly if it goes back along each groove as often as it goes forward.
+pub spec fn Route.has_true_fate(self) -> Bool {
+  (@fate == :sticks) == every hop in @hops { not is_one_way(@hops, hop) }
+}
+
+spec fn is_one_way(hops: [Hop], hop: Hop) -> Bool {
+  hops.count(other => other == hop) > hops.count(other => other == hop.reversed())
+}
+
+// Follows a lone marble until it's back at `start`, which has to be a seat that it does come back
+// to.
+pub fn Route.through(start: SeatId, track: Track, rocking: Rocking) -> Route {
+  require start < track.seats.size
+  claim result.is_repeated(track, rocking) and result.has_true_fate()
+  claim result.hops[0].from == start
+
+  var hops = List<Hop>(), seat = start
+  while hops.is_empty() or hops.size % beats_per_lap != 0 or seat != start {
+    invariant seat < track.seats.size and are_made_in_turn(hops, track, rocking)
+    invariant if hops.is_empty() {
+      seat == start
+    } else {
+      hops[0].from == start and hops[hops.size - 1].to == seat
+    }
+
+    to = track.lone_step(seat, rocking.tilts[hops.size % beats_per_lap])
+    hops.push(Hop { from: seat, to })
+    seat = to
+  }
+
+  one_way = one_way_hops(hops)
+  fate: Fate = if one_way.is_empty() { :sticks } else { sense(one_way, track) }
+  Route { hops, one_way, fate }
+}
+
+fn one_way_hops(hops: [Hop]) -> List<Hop> {
+  claim result == hops.filter(hop => is_one_way(hops, hop))
+
+  var times = Map<Hop, Size>()
+  for at, hop in hops {
+    invariant every other: Hop {
+      (times.get(other) else 0) == hops[..at].count(it => it == other)
+    }
+
+    times.get_or_insert(hop, 0) += 1
+  }
+
+  hops.filter(hop => (times.get(hop) else 0) > (times.get(hop.reversed()) else 0))
+}
+
+// The shoelace formula gives the area that's enclosed, which is positive if it's gone round
+// clockwise. A figure of eight goes by its larger lobe.
+fn sense(hops: [Hop], track: Track) -> Fate {
+  claim result != :sticks
+
+  area = hops.sum(hop => {
+    (from, to) = (track.seats[hop.from].place, track.seats[hop.to].place)
+    from.q * to.r - from.r * to.q
+  })
+
+  if area >= 0 { :clockwise } else { :counterclockwise }
+}

@@ -1,0 +1,77 @@
+import ./carving { Carving, Groove, Junction, middle }
+import ./lattice { Direction }
+import ./marbles { seated }
+import ./rocking { Motion }
+import ./route { Fate }
+
+// Cuts a groove from the middle that goes in each of these directions in turn.
+fn path(directions: [Direction]) -> Carving {
+  var carved = Carving(), at = middle
+  for direction in directions {
+    carved.cut(Groove(at, direction))
+    at = at.moved(direction)
+  }
+
+  carved
+}
+
+fn fates(survey: Survey) -> List<Fate> { survey.routes.map(route => route.fate) }
+
+test "a marble goes round a ring the way that the tilt does" {
+  (ring, orbit) = (path(Direction.all).track(), Motion.orbit.rocking())
+  expect fates(Survey(ring, orbit)) == [:clockwise]
+  expect fates(Survey(ring, orbit.reversed())) == [:counterclockwise]
+}
+
+// From the east corner the upper side is the steeper way down, and from the west corner the lower.
+test "a seesaw that's a little askew drives a marble round a ring" {
+  expect fates(Survey(path(Direction.all).track(), Motion.seesaw.rocking())) == [:counterclockwise]
+}
+
+test "a marble that only slides to and fro sticks" {
+  expect fates(Survey(path([:east, :east, :east]).track(), Motion.orbit.rocking())) == [:sticks]
+}
+
+test "the clover pumps a marble east along a zigzag, until it sticks at the end" {
+  zigzag = path(List.filled_by(24, k => if k % 2 == 0 { Direction.southeast } else { :northeast }))
+  survey = Survey(zigzag.track(), Motion.clover.rocking())
+  route = survey.route_from(0, 0)
+  expect route.fate == :sticks and route.hops.all(hop => survey.track.seats[hop.from].place.q > 36)
+}
+
+test "an empty table has no routes" {
+  expect Survey(Track(), Motion.orbit.rocking()).routes.is_empty()
+}
+
+// Rolls a real marble until it begins a lap where it has before, and returns its seat before each
+// beat from that lap on.
+fn watch_alone(track: Track, rocking: Rocking, seat: SeatId, beat: Beat) -> List<SeatId?> {
+  var alone = seated(track, [seat]), visited = List<SeatId?>()
+  for tilt in rocking.tilts[beat..] { alone.roll(tilt) }
+  loop {
+    for start in 0..visited.size by beats_per_lap {
+      if visited[start] == alone.spots[0] { return visited[start..] }
+    }
+
+    for tilt in rocking.tilts {
+      visited.push(alone.spots[0])
+      alone.roll(tilt)
+    }
+  }
+}
+
+test "a real marble ends up on the route that the survey gives" (
+  turns: List<Direction>,
+  motion: Motion,
+  choice: u16,
+  beat: Beat,
+) {
+  (track, rocking) = (path([Direction.east] + turns).track(), motion.rocking())
+  seat = SeatId(choice % track.seats.size)
+  watched = watch_alone(track, rocking, seat, beat)
+  surveyed = Survey(track, rocking).route_from(seat, beat).hops.map(hop => some(hop.from))
+  expect watched.size == surveyed.size
+  expect any lap in 0..watched.size / beats_per_lap {
+    watched[lap * beats_per_lap..] + watched[..lap * beats_per_lap] == surveyed
+  }
+}
