@@ -1,0 +1,91 @@
+// The table: a slab of oiled walnut with a brass rim, over a dark desk.
+import graphics { Fragment, Texture }
+import shading { Rgb, Vec2, Vec3, abs, exp, gray, noise, rgb, saturate, sin, smoothstep, vec2 }
+import ./hollows
+import ./stage { Stage }
+
+// From the middle of the table to the middle of a side, in beads.
+const apothem: F32 = 60
+
+const heartwood = rgb(0.085, 0.036, 0.016)
+const sapwood = rgb(0.235, 0.108, 0.044)
+const groove_floor = rgb(0.022, 0.011, 0.007)
+const brass = rgb(0.62, 0.40, 0.13)
+const lamplight = rgb(1, 0.86, 0.68)
+
+// `relief` is what hollows.draw drew.
+pub fn color_at(pixel: Fragment, stage: Stage, relief: Texture) -> Rgb {
+  point = stage.point_under(pixel)
+  outside = outside_table(point)
+  behind = desk(pixel.position_2d(), stage)
+  if outside > stage.pixel { return behind }
+
+  top = carved(polished(point, stage), pixel, stage, relief)
+  behind.mix(with_rim(top, point, stage), stage.coverage(outside))
+}
+
+// The distance to a hexagon with rounded corners, which is negative inside it.
+fn outside_table(point: Vec2) -> F32 {
+  (rounding, slant) = (F32(5), vec2(0.8660254, -0.5))
+  mirrored = point.abs()
+  folded = mirrored - slant * (2 * max(mirrored.dot(slant), 0))
+  half_side = (apothem - rounding) * 0.57735
+  offset = folded - vec2(shading.clamp(folded.x, -half_side, half_side), apothem - rounding)
+  offset.length() * shading.sign(offset.y) - rounding
+}
+
+// The side that's raised shows more of its edge, and throws a longer shadow.
+fn desk(seen: Vec2, stage: Stage) -> Rgb {
+  point = stage.unproject(seen)
+  felt = rgb(0.012, 0.024, 0.03) * (0.3 + exp(-(seen / 95).length_squared()) * 1.1)
+  height = 1 - stage.lean.dot(point) / 110
+  shadow = smoothstep(7 * height, -4, outside_table(point - vec2(2.2, 3.4) * height))
+  edge = outside_table(point - vec2(0, 0.7) + stage.lean * 1.3)
+  (felt * (1 - shadow * 0.85)).mix(heartwood * 0.4, stage.coverage(edge))
+}
+
+fn polished(point: Vec2, stage: Stage) -> Rgb {
+  wander = noise(point * vec2(0.012, 0.05)) * 9 + noise(point * vec2(0.04, 0.13)) * 1.6
+  rings = 0.5 + 0.5 * sin(point.y * 0.55 + wander * 2.4)
+  pores = noise(vec2(point.x * 0.22, point.y * 3.1 + wander * 3))
+  grain = heartwood.mix(sapwood, 0.22 + rings * 0.3 + pores * 0.3)
+
+  // The lamp's reflection slides over the polish as the table leans.
+  sheen = exp(-((point - vec2(-12, -16) + stage.lean * 46) / 52).length_squared())
+  grain * (0.72 + sheen * 0.62) + lamplight * (sheen * sheen * 0.022 * (0.4 + pores))
+}
+
+// Cuts the hollows into the surface. Their walls face the way that the relief climbs.
+fn carved(surface: Rgb, pixel: Fragment, stage: Stage, relief: Texture) -> Rgb {
+  (x, y) = (Int(pixel.column()), Int(pixel.row()))
+  inside = relief.load(x, y).r - hollows.margin
+  inward = vec2(
+    relief.load(x + 1, y).r - relief.load(x - 1, y).r,
+    relief.load(x, y + 1).r - relief.load(x, y - 1).r,
+  ) / (2 * stage.pixel)
+
+  facing = inward.dot(stage.light().xy())
+  lip = smoothstep(-0.24 - stage.pixel * 0.5, 0, inside)
+  top = surface * (1 + lip * facing * 1.3) + lamplight * (lip * saturate(facing) * 0.05)
+  wall = exp(-max(inside, 0) * 2.6)
+  floor = (groove_floor + surface * (wall * saturate(facing + 0.1) * 0.8))
+    * (1 - wall * saturate(-facing) * 1.2)
+  top.mix(floor, stage.coverage(-inside))
+}
+
+// A brass band runs around the edge, with a row of studs that light up along the low side.
+fn with_rim(surface: Rgb, point: Vec2, stage: Stage) -> Rgb {
+  outside = outside_table(point)
+  outward = vec2(
+    outside_table(point + vec2(0.1, 0)) - outside,
+    outside_table(point + vec2(0, 0.1)) - outside,
+  ) * 10
+  across = saturate(outside / 1.5 + 1) * 2 - 1
+  normal = Vec3.of(outward * across * 0.6, 0.8).normalize_or_zero()
+  metal = brass * (0.1 + 0.5 * saturate(normal.dot(stage.light())).powi(2))
+    + lamplight * (saturate(normal.dot(stage.shine())).powi(40) * 0.35)
+
+  lowness = saturate(stage.lean.dot(point) / apothem).powi(4)
+  shaded = surface * (1 - smoothstep(-2.6, -1.4, outside) * 0.6)
+  shaded.mix(metal + rgb(1, 0.62, 0.2) * (lowness * 0.55), stage.coverage(-1.5 - outside))
+}
