@@ -2,8 +2,9 @@
 import browser
 import gpu
 import graphics
-import ./carving { Carving, Groove, Junction }
 import ./hollows
+import ./layout { Layout }
+import ./patterns { Pattern }
 import ./rocking { Motion }
 import ./scene
 
@@ -23,22 +24,10 @@ task find_gpu {
   }
 }
 
-fn zigzag() -> Carving {
-  var carved = Carving()
-  for q in -8..8 {
-    corner = Junction { q, r: 0 }
-    carved.cut(Groove(corner, :southeast))
-    carved.cut(Groove(corner.moved(:southeast), :northeast))
-    carved.dig(corner, 7)
-  }
-
-  carved
-}
-
 task play {
   run while @has_gpu == true and @screen is some(canvas)
 
-  carved = hollows.of(zigzag())
+  carved = hollows.of(Layout.of(Pattern.pumps.pieces()).carving)
   loop {
     _ = await Window.next_frame()
     graphics.resize_to_display(canvas)

@@ -16,7 +16,7 @@ test "the table is wooden, and has dark hollows" {
   set_time_limit(2m)
   tab = open_table()
   (top, pocket) =
-    (tab.color_at(css("canvas"), 400.0, 150.0), tab.color_at(css("canvas"), 400.0, 252.0))
+    (tab.color_at(css("canvas"), 400.0, 252.0), tab.color_at(css("canvas"), 360.0, 183.0))
   expect top.r > 90 and top.r > top.g > top.b
   expect pocket.r < 60
 }

@@ -78,6 +78,21 @@ pub fn Carving.dig(edit self, junction: Junction, capacity: Capacity) {
   }
 }
 
+// Carves all of another carving too, turned clockwise by some sixths of a turn.
+pub fn Carving.add(edit self, other: Carving, sixths: Int = 0) {
+  for groove in other.grooves { @cut(groove.turned(sixths)) }
+  for junction, capacity in other.pockets { @dig(junction.turned(sixths), capacity) }
+}
+
+// How many copies of something are spaced evenly around the table's middle.
+pub type Copies = Int where it is 1 | 2 | 3 | 6
+
+pub fn Carving.repeated(self, copies: Copies) -> Carving {
+  var whole = Carving()
+  for k in 0..copies { whole.add(self, k * 6 / copies) }
+  whole
+}
+
 pub fn Carving.capacity(self, junction: Junction) -> Capacity { @pockets.get(junction) else 1 }
 
 // The seats are always laid out in the same order, so ties don't depend on what was carved first.

@@ -72,10 +72,7 @@ pub fn Marbles.recarve(edit self, take track: Track) {
     spot is none or @place_of(marble) == (old self).place_of(marble)
   }
 
-  seats = Map.of(
-    List.filled_by(track.seats.size, seat => SeatId(seat)),
-    seat => (track.seats[seat].place, seat),
-  )
+  seats = track.seats_by_place()
   var moved = Marbles(track, @spots.size)
   for marble in 0..@spots.size {
     place = @place_of(marble) else continue

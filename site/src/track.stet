@@ -44,6 +44,14 @@ fn Track.add_exit(edit self, from: SeatId, to: SeatId) {
   @seats[from].exits.push(Exit { direction, to })
 }
 
+pub fn Track.seats_by_place(self) -> Map<Place, SeatId> {
+  claim every place, seat in result { seat < @seats.size and @seats[seat].place == place }
+
+  var seats = Map<Place, SeatId>()
+  for id, seat in @seats { seats[seat.place] = id }
+  seats
+}
+
 // The steepest exit that runs downhill to an open seat. Of two that are equally steep, it's the one
 // that was cut first.
 pub fn Seat.way_down(self, tilt: Tilt, is_open: pure fn(SeatId) -> Bool) -> Exit? {
