@@ -2,12 +2,13 @@
 import browser
 import gpu
 import graphics
-import ./hollows
-import ./layout { Layout }
 import ./patterns { Pattern }
-import ./rocking { Motion }
 import ./scene
+import ./toy { Toy }
 
+const beats_per_second: F32 = 15
+
+var toy = Toy(:pumps)
 var screen: HTMLCanvasElement? = none
 var has_gpu: Bool? = none
 
@@ -27,11 +28,16 @@ task find_gpu {
 task play {
   run while @has_gpu == true and @screen is some(canvas)
 
-  carved = hollows.of(Layout.of(Pattern.pumps.pieces()).carving)
+  var last_frame = await Window.next_frame()
   loop {
-    _ = await Window.next_frame()
+    now = await Window.next_frame()
+
+    // A hidden tab gets no frames, so the gap is limited.
+    seconds = F32(min(now - last_frame, 100.0) / 1000.0)
+    last_frame = now
+    @toy.advance(seconds, seconds * beats_per_second)
     graphics.resize_to_display(canvas)
-    scene.draw(canvas, carved, Motion.clover.rocking().lean(0))
+    scene.draw(canvas, @toy)
   }
 }
 

@@ -1,3 +1,4 @@
+import shading { Vec2, vec2 }
 import test_tabs { BrowserTab, TestColor, css, open_blank_tab, open_tab, wait }
 
 with test_tabs
@@ -12,13 +13,21 @@ fn open_table() -> BrowserTab {
   tab
 }
 
-test "the table is wooden, and has dark hollows" {
+// The color at a point of the table. This ignores the perspective, so keep near the middle.
+fn color_near(tab: BrowserTab, point: Vec2) -> TestColor {
+  tab.color_at(css("canvas"), 400.0 + F64(point.x) * 4.0, 252.0 + F64(point.y) * 4.0)
+}
+
+test "the table is wooden, with a dark groove that's full of colored beads" {
   set_time_limit(2m)
   tab = open_table()
-  (top, pocket) =
-    (tab.color_at(css("canvas"), 400.0, 252.0), tab.color_at(css("canvas"), 360.0, 183.0))
-  expect top.r > 90 and top.r > top.g > top.b
-  expect pocket.r < 60
+  wait(200ms)
+  top = color_near(tab, vec2(0, 0))
+  expect top.r > 60 and top.r > top.g > top.b
+
+  // This is the straight side of the pink ring, at the top.
+  groove = List.filled_by(32, k => color_near(tab, vec2(F32(k) / 2 - 8, -20.78)))
+  expect groove.any(color => color.r < 45) and groove.any(color => color.r > 180 and color.g < 130)
 }
 
 test "a browser with no GPU is told why there's no table" {

@@ -26,10 +26,10 @@ pub fn Pattern.pieces(self) -> List<Piece> {
 // holds for each third of a turn, so a ring with three sides of each kind is a circuit.
 fn pumps() -> List<Piece> {
   [
-    Piece { carving: clockwise_pump([1, 2, 2, 2, 2, 2, 2, 2, 1], 12), glass: :aqua },
+    Piece { carving: clockwise_pump([2; 8], 12), glass: :aqua },
     Piece { carving: counterclockwise_pump([1, 2, 2, 1, 1, 1, 2, 2, 1], 7), glass: :coral },
     Piece { carving: clockwise_pump([1; 12], 7), glass: :sapphire },
-    Piece { carving: counterclockwise_pump([1; 10], 5), glass: :amber },
+    Piece { carving: counterclockwise_pump([1; 10], 6), glass: :amber },
     Piece { carving: clockwise_pump([1, 2, 1, 1, 1, 2, 1], 7), glass: :jade },
     Piece { carving: counterclockwise_pump([1, 2, 2, 1], 7), glass: :rose },
     Piece { carving: clockwise_pump([1; 5], 7), glass: :aqua, percent_full: 45 },

@@ -7,9 +7,9 @@ import ./stage { Stage }
 // From the middle of the table to the middle of a side, in beads.
 const apothem: F32 = 60
 
-const heartwood = rgb(0.085, 0.036, 0.016)
-const sapwood = rgb(0.235, 0.108, 0.044)
-const groove_floor = rgb(0.022, 0.011, 0.007)
+const heartwood = rgb(0.045, 0.018, 0.009)
+const sapwood = rgb(0.17, 0.07, 0.027)
+const groove_floor = rgb(0.011, 0.006, 0.004)
 const brass = rgb(0.62, 0.40, 0.13)
 const lamplight = rgb(1, 0.86, 0.68)
 
@@ -37,7 +37,7 @@ fn outside_table(point: Vec2) -> F32 {
 // The side that's raised shows more of its edge, and throws a longer shadow.
 fn desk(seen: Vec2, stage: Stage) -> Rgb {
   point = stage.unproject(seen)
-  felt = rgb(0.012, 0.024, 0.03) * (0.3 + exp(-(seen / 95).length_squared()) * 1.1)
+  felt = rgb(0.008, 0.018, 0.024) * (0.3 + exp(-(seen / 95).length_squared()) * 1.1)
   height = 1 - stage.lean.dot(point) / 110
   shadow = smoothstep(7 * height, -4, outside_table(point - vec2(2.2, 3.4) * height))
   edge = outside_table(point - vec2(0, 0.7) + stage.lean * 1.3)

@@ -1,0 +1,98 @@
+// Where each marble is shown. The rules only say which seat it's in, so this glides it from one to
+// the next, and lets it jostle with the others in a pocket.
+import shading { Rgb, Vec2, saturate, white }
+import ./hollows
+import ./marbles { MarbleId, Marbles }
+import ./plane
+import ./track { Seat, SeatId }
+
+pub const radius: F32 = 0.5
+
+// A bead takes this many seconds to appear, or to be lifted off.
+const fade_seconds: F32 = 0.18
+
+// It glides from `from` to `to` during a beat. `size` runs from 0 in the cup to 1 on the table.
+pub data Bead {
+  from: Vec2 = Vec2.zero(),
+  to: Vec2 = Vec2.zero(),
+  color: Rgb = white,
+  size: F32 = 0,
+  seed: F32,
+}
+
+pub fn Bead.point(self, share: F32) -> Vec2 { @from.mix(@to, share) }
+
+// There's one for each marble.
+pub type Beads { pub readonly all: List<Bead> }
+
+pub fn Beads.new(count: Size) -> Beads {
+  Beads { all: List.filled_by(count, k => Bead { seed: shading.random(k) }) }
+}
+
+// Has a bead appear in a seat. It's nudged a little, so that two in one pocket can be told apart.
+pub fn Beads.set_down(edit self, marble: MarbleId, seat: Seat, color: Rgb) {
+  seed = @all[marble].seed
+  nudge = shading.direction(seed * 100) * (hollows.radius_for(seat.capacity) - radius)
+  point = plane.point_of(seat.place) + nudge * seed
+  @all[marble] = Bead { from: point, to: point, color, seed }
+}
+
+pub fn Beads.fade(edit self, marbles: Marbles, seconds: F32) {
+  for marble, spot in marbles.spots {
+    change = (if spot is none { -seconds } else { seconds }) / fade_seconds
+    @all[marble].size = saturate(@all[marble].size + change)
+  }
+}
+
+// Starts each bead toward the seat that its marble has just rolled to.
+pub fn Beads.follow(edit self, marbles: Marbles, lean: Vec2) {
+  var pocketed = Map<SeatId, List<MarbleId>>()
+  for marble, spot in marbles.spots {
+    @all[marble].from = @all[marble].to
+    seat = spot else continue
+    if marbles.track.seats[seat].capacity == 1 {
+      @all[marble].to = plane.point_of(marbles.track.seats[seat].place)
+    } else {
+      pocketed.get_or_insert(seat, []).push(marble)
+    }
+  }
+
+  for seat, members in pocketed { @jostle(members, marbles.track.seats[seat], lean) }
+}
+
+// Slides a pocket's beads downhill, and then pushes them off each other and off its wall.
+fn Beads.jostle(edit self, members: [MarbleId], pocket: Seat, lean: Vec2) {
+  middle = plane.point_of(pocket.place)
+  reach = hollows.radius_for(pocket.capacity) - radius - 0.06
+
+  // A full pocket leaves little room to slide in.
+  slide = lean * (0.5 - 0.4 * F32(members.size) / F32(pocket.capacity))
+  var offsets = members.map(marble => within(@all[marble].to - middle, reach) + slide)
+  for _ in 0..6 {
+    push_apart(edit offsets)
+    for edit offset in offsets { offset = within(offset, reach) }
+  }
+
+  for k, marble in members { @all[marble].to = middle + offsets[k] }
+}
+
+fn within(offset: Vec2, reach: F32) -> Vec2 {
+  length = offset.length()
+  if length > reach { offset * (reach / length) } else { offset }
+}
+
+fn push_apart(edit points: List<Vec2>) {
+  for later in 1..points.size {
+    for earlier in 0..later {
+      apart = points[later] - points[earlier]
+      distance = apart.length()
+      if distance >= 2 * radius { continue }
+
+      // Two that came in by the same groove may be at the very same point.
+      away = if distance > 0.01 { apart / distance } else { shading.direction(F32(later)) }
+      push = away * (radius - distance / 2)
+      points[later] += push
+      points[earlier] -= push
+    }
+  }
+}

@@ -1,0 +1,69 @@
+// The whole toy: a carving, the motor that rocks it, and its marbles.
+import shading { Vec2 }
+import ./beads { Beads }
+import ./carving { Carving }
+import ./hollows { Hollow }
+import ./layout { Layout }
+import ./marbles { Marbles }
+import ./patterns { Pattern }
+import ./rocking { Beat, Rocking, beats_per_lap }
+import ./track { Track }
+
+pub const marble_count = 2400
+
+// `beat` is the next one to be played, and `share` is how much of the last one has been shown.
+pub type Toy {
+  pub readonly carving: Carving,
+  pub readonly hollows: List<Hollow>,
+  pub readonly rocking: Rocking,
+  pub readonly marbles: Marbles,
+  pub readonly beads: Beads,
+  pub readonly beat: Beat = 0,
+  pub readonly share: F32 = 0,
+}
+  claim @marbles.spots.size == marble_count
+
+pub fn Toy.new(pattern: Pattern) -> Toy {
+  layout = Layout.of(pattern.pieces())
+  var toy = Toy {
+    carving: layout.carving,
+    hollows: hollows.of(layout.carving),
+    rocking: pattern.motion.rocking(),
+    marbles: Marbles(layout.carving.track(), marble_count),
+    beads: Beads(marble_count),
+  }
+
+  toy.stock(layout)
+  toy
+}
+
+fn Toy.stock(edit self, layout: Layout) {
+  seats = @marbles.track.seats_by_place()
+  for marble, stocked in layout.stock[..min(layout.stock.size, marble_count)] {
+    seat = seats.get(stocked.place) else continue
+    if @marbles.put(marble, seat) {
+      @beads.set_down(marble, @marbles.track.seats[seat], stocked.color)
+    }
+  }
+}
+
+// Lets some time pass, in which the motor plays some beats.
+pub fn Toy.advance(edit self, seconds: F32, beats: F32) {
+  @beads.fade(@marbles, seconds)
+  @share += beats
+  while @share >= 1 {
+    @share -= 1
+    @play_beat()
+  }
+}
+
+fn Toy.play_beat(edit self) {
+  @marbles.roll(@rocking.tilts[@beat])
+  @beads.follow(@marbles, @rocking.lean(@beat))
+  @beat = rocking.next_beat(@beat)
+}
+
+// The lean that the beads are seen to be rolling down.
+pub fn Toy.lean(self) -> Vec2 {
+  @rocking.lean((@beat + beats_per_lap - 1) % beats_per_lap, @share)
+}
