@@ -2,7 +2,7 @@
 import browser
 import gpu
 import graphics
-import ./patterns { Pattern }
+import ./legend { Legend }
 import ./scene
 import ./toy { Toy }
 
@@ -37,13 +37,14 @@ task play {
     last_frame = now
     @toy.advance(seconds, seconds * beats_per_second)
     graphics.resize_to_display(canvas)
-    scene.draw(canvas, @toy)
+    scene.draw(canvas, @toy, legend.layers)
   }
 }
 
 view Page() {
-  <main>
+  <main class="dark">
     <canvas role="img" aria-label="A carved wooden table" on.mount={@screen = element}></canvas>
-    if @has_gpu == false { <p>"This page needs WebGPU."</p> }
+    <Legend/>
+    if @has_gpu == false { <p class="alert" role="alert">"This page needs WebGPU."</p> }
   </main>
 }

@@ -35,3 +35,17 @@ test "a browser with no GPU is told why there's no table" {
   wait(1s)
   expect tab.is_visible("This page needs WebGPU.")
 }
+
+test "the overlay paints a circuit green and a trap red, and can be turned off" {
+  set_time_limit(2m)
+  tab = open_table()
+  (circuit, trap) = (vec2(-10, -17.32), vec2(0, -20.78))
+  tab.click("Overlay")
+  wait(40ms)
+  expect color_near(tab, circuit).g > color_near(tab, circuit).r + 30
+  expect color_near(tab, trap).r > color_near(tab, trap).g + 50
+
+  tab.click("Beads")
+  wait(40ms)
+  expect color_near(tab, circuit).g < color_near(tab, circuit).r + 30
+}

@@ -5,8 +5,10 @@ import ./carving { Carving }
 import ./hollows { Hollow }
 import ./layout { Layout }
 import ./marbles { Marbles }
+import ./overlay { Overlay }
 import ./patterns { Pattern }
 import ./rocking { Beat, Rocking, beats_per_lap }
+import ./survey { Survey }
 import ./track { Track }
 
 pub const marble_count = 2400
@@ -17,19 +19,24 @@ pub type Toy {
   pub readonly hollows: List<Hollow>,
   pub readonly rocking: Rocking,
   pub readonly marbles: Marbles,
+  pub readonly overlay: Overlay,
   pub readonly beads: Beads,
   pub readonly beat: Beat = 0,
   pub readonly share: F32 = 0,
 }
   claim @marbles.spots.size == marble_count
+  // The overlay is never out of date.
+  claim @overlay.survey.track == @marbles.track and @overlay.survey.rocking == @rocking
 
 pub fn Toy.new(pattern: Pattern) -> Toy {
   layout = Layout.of(pattern.pieces())
+  (track, tilts) = (layout.carving.track(), pattern.motion.rocking())
   var toy = Toy {
     carving: layout.carving,
     hollows: hollows.of(layout.carving),
-    rocking: pattern.motion.rocking(),
-    marbles: Marbles(layout.carving.track(), marble_count),
+    rocking: tilts,
+    marbles: Marbles(track, marble_count),
+    overlay: Overlay(Survey(track, tilts)),
     beads: Beads(marble_count),
   }
 

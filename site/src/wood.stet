@@ -2,6 +2,7 @@
 import graphics { Fragment, Texture }
 import shading { Rgb, Vec2, Vec3, abs, exp, gray, noise, rgb, saturate, sin, smoothstep, vec2 }
 import ./hollows
+import ./overlay
 import ./stage { Stage }
 
 // From the middle of the table to the middle of a side, in beads.
@@ -13,15 +14,24 @@ const groove_floor = rgb(0.011, 0.006, 0.004)
 const brass = rgb(0.62, 0.40, 0.13)
 const lamplight = rgb(1, 0.86, 0.68)
 
-// `relief` is what hollows.draw drew.
-pub fn color_at(pixel: Fragment, stage: Stage, relief: Texture) -> Rgb {
+// `relief` is what hollows.draw drew, and `spots` is what Overlay.draw_spots did.
+pub fn color_at(
+  pixel: Fragment,
+  stage: Stage,
+  relief: Texture,
+  spots: Texture,
+  paint_strength: F32,
+) -> Rgb {
   point = stage.point_under(pixel)
   outside = outside_table(point)
   behind = desk(pixel.position_2d(), stage)
   if outside > stage.pixel { return behind }
 
   top = carved(polished(point, stage), pixel, stage, relief)
-  behind.mix(with_rim(top, point, stage), stage.coverage(outside))
+  (x, y) = (pixel.column(), pixel.row())
+  paint =
+    overlay.paint(spots.load(x, y), relief.load(x, y).r - hollows.margin, stage, paint_strength)
+  behind.mix(with_rim(top + paint, point, stage), stage.coverage(outside))
 }
 
 // The distance to a hexagon with rounded corners, which is negative inside it.

@@ -1,0 +1,114 @@
+// Paints the carving by what would become of a lone marble that was set down there now. The color
+// is strong along the routes that it would repeat, and faint where it would only be passing.
+import gpu
+import graphics { RenderPass }
+import shading { Rgb, Rgba, Vec2, abs, fract, rgb, rgba, saturate, smoothstep }
+import ./hollows
+import ./plane
+import ./rocking { Beat }
+import ./route { Fate, Hop }
+import ./stage { Stage, distance_to_line }
+import ./survey { Survey }
+
+const sticks_color = rgb(1.15, 0.06, 0.09)
+const clockwise_color = rgb(0.03, 0.8, 0.55)
+const counterclockwise_color = rgb(0.3, 0.3, 1.3)
+
+// What the viewer has chosen to see. With the beads in view, the paint is kept quieter.
+pub table Layers | label: Str | paint_strength: F32 {
+  beads          | "Beads"    | 0
+  both           | "Both"     | 0.45
+  overlay        | "Overlay"  | 1
+}
+
+// Each fate has a channel of the texture that `draw_spots` draws.
+table channel_of(fate: Fate) -> Rgb {
+  :sticks           => rgb(1, 0, 0)
+  :clockwise        => rgb(0, 1, 0)
+  :counterclockwise => rgb(0, 0, 1)
+}
+
+fn color_of(channels: Rgb) -> Rgb {
+  sticks_color * channels.r + clockwise_color * channels.g + counterclockwise_color * channels.b
+}
+
+// The paint around one seat.
+data Spot { point: Vec2, radius: F32, channel: Rgb, is_on_route: Bool }
+
+// A stretch of groove that a circulating marble only gains ground along in one direction.
+data Arrow { from: Vec2, to: Vec2, color: Rgb }
+
+pub type Overlay { pub readonly survey: Survey, spots: List<Spot>, arrows: List<Arrow> }
+
+pub fn Overlay.new(take survey: Survey) -> Overlay {
+  claim identical(result.survey, survey)
+
+  var spots = survey.track.seats.map(seat => Spot {
+    point: plane.point_of(seat.place),
+    radius: hollows.radius_for(seat.capacity) + 0.95,
+    channel: shading.black,
+    is_on_route: false,
+  })
+
+  var one_way = Map<Hop, Fate>()
+  for route in survey.routes {
+    for hop in route.hops { spots[hop.from].is_on_route = true }
+    for hop in route.one_way { one_way[hop] = route.fate }
+  }
+
+  arrows = one_way.map((hop, fate) => Arrow {
+    from: spots[hop.from].point,
+    to: spots[hop.to].point,
+    color: color_of(channel_of(fate)),
+  })
+
+  Overlay { survey, spots, arrows }
+}
+
+// Draws a texture in which the strongest channel at each pixel is the fate of the nearest seat. Its
+// alpha says whether that's on a route.
+pub fn Overlay.draw_spots(self, edit pass: RenderPass, stage: Stage, beat: Beat) {
+  spots = List.filled_by(@spots.size, seat => Spot {
+    ..@spots[seat],
+    channel: channel_of(@survey.route_from(seat, beat).fate),
+  })
+
+  pass.camera = stage.camera
+  pass.draw_quads(
+    gpu.Buffer.of(spots),
+    :max,
+    spot => stage.quad_around(spot.point, spot.point, spot.radius),
+    (pixel, spot) => {
+      nearness = max(spot.radius - (stage.point_under(pixel) - spot.point).length(), 0)
+      (spot.channel * nearness).with_alpha(if spot.is_on_route { nearness } else { 0 })
+    },
+  )
+}
+
+// The light that the paint adds to the wood, given a pixel of that texture and how far it is inside
+// a hollow. There's a line along each lip, which shows even where beads fill the groove.
+pub fn paint(spots: Rgba, inside: F32, stage: Stage, strength: F32) -> Rgb {
+  nearest = max(max(spots.r, spots.g), max(spots.b, 0.001))
+  channels = spots.rgb().map(channel => (channel / nearest).powi(8))
+  emphasis = 0.25 + 0.75 * saturate(spots.a / nearest).powi(4)
+  lip = stage.coverage(abs(inside + 0.1) - 0.06)
+  glow = smoothstep(-hollows.margin, 0.1, inside) * 0.13 * strength * strength
+  color_of(channels) * ((lip * 0.65 + glow) * emphasis * strength)
+}
+
+// Chevrons creep along the floor of each circuit, the way that it's traveled.
+pub fn Overlay.draw_arrows(self, edit pass: RenderPass, stage: Stage, beats: F32, strength: F32) {
+  pass.draw_quads(
+    gpu.Buffer.of(@arrows),
+    :max,
+    arrow => stage.quad_around(arrow.from, arrow.to, 0.5),
+    (pixel, arrow) => {
+      point = stage.point_under(pixel)
+      forward = (arrow.to - arrow.from).normalize_or_zero()
+      aside = abs(forward.cross(point - arrow.from))
+      stripe = abs(fract((point.dot(forward) + aside) / 2 - beats / 12) - 0.5) * 2
+      outside = max(distance_to_line(point, arrow.from, arrow.to) - 0.42, (stripe - 0.2) * 0.7)
+      (arrow.color * (stage.coverage(outside) * 0.6 * strength)).opaque()
+    },
+  )
+}
