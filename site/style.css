@@ -13,7 +13,10 @@
 
 body { margin: 0; background: none; }
 main { position: fixed; inset: 0; color: #e9e2d4; user-select: none; }
-canvas { position: absolute; width: 100%; height: 100%; touch-action: none; }
+.tabletop { position: absolute; inset: 0; }
+canvas { position: absolute; width: 100%; height: 100%; touch-action: none; outline-offset: -3px; }
+.zoom { position: absolute; top: 40%; right: 0.4rem; }
+.zoom > * { flex-direction: column; translate: 0 80%; }
 
 main > section {
   position: absolute;

@@ -49,3 +49,12 @@ test "the overlay paints a circuit green and a trap red, and can be turned off" 
   wait(40ms)
   expect color_near(tab, circuit).g < color_near(tab, circuit).r + 30
 }
+
+test "zooming in enlarges the table until it fills the canvas" {
+  set_time_limit(2m)
+  tab = open_table()
+  expect color_near(tab, vec2(-92, -53)).r < 40
+  tab.click("Zoom in")
+  wait(40ms)
+  expect color_near(tab, vec2(-92, -53)).r > 50
+}

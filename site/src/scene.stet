@@ -5,17 +5,14 @@ import shading { Camera2d, black, transparent, vec2 }
 import ./glass
 import ./hollows
 import ./overlay { Layers }
-import ./stage { Stage, table_size }
 import ./toy { Toy }
+import ./viewport { Viewport }
 import ./wood
 
-pub fn draw(canvas: HTMLCanvasElement, toy: Toy, layers: Layers) {
+pub fn draw(canvas: HTMLCanvasElement, viewport: Viewport, toy: Toy, layers: Layers) {
   var frame = Frame.new(canvas)
   (width, height, strength) = (frame.width, frame.height, layers.paint_strength)
-  pixels = vec2(F32(width), F32(height))
-  pixel = max(table_size.x / pixels.x, table_size.y / pixels.y)
-  camera = Camera2d { top_left: pixels * (pixel * -0.5), size: pixels * pixel }
-  stage = Stage { camera, pixel, lean: toy.lean() }
+  stage = viewport.stage(toy.lean(), width)
   relief = frame.render_to_texture(width, height, transparent, format: :r16_float, (edit pass) => {
     hollows.draw(edit pass, stage, toy.hollows)
   })
