@@ -61,8 +61,10 @@ fn shade(offset: Vec2, bead: Bead, point: Vec2, stage: Stage) -> Rgb {
 
   // The light passes through, and gathers on the side that's away from the lamp.
   gathered = smoothstep(1.05, 0.1, (offset + stage.light().xy() * 0.62).length())
-  body =
-    bead.color * ((0.3 + gathered * 0.95) * (0.45 + normal.z * 0.65) * (0.85 + bead.seed * 0.3))
+  body = bead.color * (
+    (0.2 + gathered * gathered * 0.6 + gathered * 0.7) * (0.45 + normal.z * 0.65)
+      * (0.85 + bead.seed * 0.3)
+  )
 
   // A pale ribbon is twisted into the glass, and turns over as the bead rolls.
   turn = bead.seed * 40 + (point.x + point.y * 0.7) * 0.9
@@ -73,7 +75,7 @@ fn shade(offset: Vec2, bead: Bead, point: Vec2, stage: Stage) -> Rgb {
   spot = max(0.15, stage.pixel * 0.95)
   from_spot = (offset - stage.shine().xy() * 1.25).length()
   highlight = smoothstep(spot * 1.5, spot * 0.4, from_spot) * 0.95
-  rim = (1 - normal.z).powi(3) * saturate(offset.dot(stage.light().xy())) * 0.35
+  rim = (1 - normal.z).powi(3) * saturate(offset.dot(stage.light().xy())) * 0.22
   body
     + bead.color.mix(white, 0.35) * (ribbon * 0.24)
     + white * (highlight + rim + gathered.powi(5) * 0.1)

@@ -1,7 +1,8 @@
 // The shape of the carving, which is drawn to a texture for the wood's shader to light.
 import gpu
 import graphics { RenderPass }
-import shading { Vec2, rgba, sqrt }
+import math { tau }
+import shading { Vec2, direction, rgb, rgba, round, sqrt }
 import ./carving { Carving }
 import ./plane
 import ./stage { Stage, distance_to_line }
@@ -12,7 +13,7 @@ import ./track { Capacity }
 pub const margin: F32 = 0.6
 
 // All that's within `radius` of a line is cut away. A pocket's line has no length.
-pub data Hollow { from: Vec2, to: Vec2, radius: F32 }
+pub data Hollow { from: Vec2, to: Vec2, radius: F32, capacity: Capacity = 1 }
 
 // A hollow is just large enough for its beads to jostle in.
 pub fn radius_for(capacity: Capacity) -> F32 {
@@ -28,7 +29,7 @@ pub fn of(carving: Carving) -> List<Hollow> {
 
   for junction, capacity in carving.pockets {
     middle = plane.point_of(junction.place())
-    hollows.push(Hollow { from: middle, to: middle, radius: radius_for(capacity) })
+    hollows.push(Hollow { from: middle, to: middle, radius: radius_for(capacity), capacity })
   }
 
   hollows
@@ -43,6 +44,22 @@ pub fn draw(edit pass: RenderPass, stage: Stage, hollows: [Hollow]) {
     (pixel, hollow) => {
       inside = hollow.radius - distance_to_line(stage.point_under(pixel), hollow.from, hollow.to)
       rgba(inside + margin, 0, 0, 0)
+    },
+  )
+}
+
+// A ring of brass pins in a pocket's floor shows how many marbles it holds.
+pub fn draw_pins(edit pass: RenderPass, stage: Stage, hollows: [Hollow]) {
+  pass.draw_quads(
+    gpu.Buffer.of(hollows.filter(hollow => hollow.capacity > 1)),
+    :alpha,
+    pocket => stage.quad_around(pocket.from, pocket.from, pocket.radius),
+    (pixel, pocket) => {
+      offset = stage.point_under(pixel) - pocket.from
+      between = tau / F32(pocket.capacity)
+      angle = round(offset.y.atan2(offset.x + 0.0001) / between) * between
+      outside = (offset - direction(angle) * (pocket.radius * 0.52)).length() - 0.085
+      rgb(0.42, 0.26, 0.08).with_alpha(stage.coverage(outside) * 0.8)
     },
   )
 }

@@ -9,6 +9,7 @@ import ./rocking { Beat }
 import ./route { Fate, Hop }
 import ./stage { Stage, distance_to_line }
 import ./survey { Survey }
+import ./track { Track }
 
 const sticks_color = rgb(1.15, 0.06, 0.09)
 const clockwise_color = rgb(0.03, 0.8, 0.55)
@@ -36,7 +37,7 @@ fn color_of(channels: Rgb) -> Rgb {
 data Spot { point: Vec2, radius: F32, channel: Rgb, is_on_route: Bool }
 
 // A stretch of groove that a circulating marble only gains ground along in one direction.
-data Arrow { from: Vec2, to: Vec2, color: Rgb }
+data Arrow { from: Vec2, to: Vec2, forward: Vec2, color: Rgb }
 
 pub type Overlay { pub readonly survey: Survey, spots: List<Spot>, arrows: List<Arrow> }
 
@@ -56,13 +57,22 @@ pub fn Overlay.new(take survey: Survey) -> Overlay {
     for hop in route.one_way { one_way[hop] = route.fate }
   }
 
-  arrows = one_way.map((hop, fate) => Arrow {
-    from: spots[hop.from].point,
-    to: spots[hop.to].point,
-    color: color_of(channel_of(fate)),
-  })
+  arrows = one_way.map((hop, fate) => arrow_along(hop, survey.track, fate))
 
   Overlay { survey, spots, arrows }
+}
+
+// An arrow stops at a pocket's rim, or it would tangle with the others there.
+fn arrow_along(hop: Hop, track: Track, fate: Fate) -> Arrow {
+  (start, end) = (track.seats[hop.from], track.seats[hop.to])
+  (from, to) = (plane.point_of(start.place), plane.point_of(end.place))
+  forward = (to - from).normalize_or_zero()
+  Arrow {
+    from: from + forward * (hollows.radius_for(start.capacity) - 0.2),
+    to: to - forward * (hollows.radius_for(end.capacity) - 0.2),
+    forward,
+    color: color_of(channel_of(fate)),
+  }
 }
 
 // Draws a texture in which the strongest channel at each pixel is the fate of the nearest seat. Its
@@ -104,11 +114,11 @@ pub fn Overlay.draw_arrows(self, edit pass: RenderPass, stage: Stage, beats: F32
     arrow => stage.quad_around(arrow.from, arrow.to, 0.5),
     (pixel, arrow) => {
       point = stage.point_under(pixel)
-      forward = (arrow.to - arrow.from).normalize_or_zero()
-      aside = abs(forward.cross(point - arrow.from))
-      stripe = abs(fract((point.dot(forward) + aside) / 2 - beats / 12) - 0.5) * 2
-      outside = max(distance_to_line(point, arrow.from, arrow.to) - 0.42, (stripe - 0.2) * 0.7)
-      (arrow.color * (stage.coverage(outside) * 0.6 * strength)).opaque()
+      aside = abs(arrow.forward.cross(point - arrow.from))
+      stripe = abs(fract((point.dot(arrow.forward) + aside) / 2 - beats / 12) - 0.5) * 2
+      beyond = max(distance_to_line(point, arrow.from, arrow.to) - 0.5, aside - 0.36)
+      outside = max(beyond, (stripe - 0.13) * 0.7)
+      (arrow.color * (stage.coverage(outside) * 0.8 * strength)).opaque()
     },
   )
 }

@@ -24,6 +24,7 @@ pub fn draw(canvas: HTMLCanvasElement, viewport: Viewport, toy: Toy, layers: Lay
   frame.render_to_screen(black, (edit pass) => {
     pass.camera = stage.camera
     pass.fill(fragment => wood.color_at(fragment, stage, relief, spots, strength))
+    hollows.draw_pins(edit pass, stage, toy.hollows)
     if layers != :beads {
       toy.overlay.draw_arrows(edit pass, stage, F32(toy.beat) + toy.share, strength)
     }

@@ -58,7 +58,11 @@ fn polished(point: Vec2, stage: Stage) -> Rgb {
   wander = noise(point * vec2(0.012, 0.05)) * 9 + noise(point * vec2(0.04, 0.13)) * 1.6
   rings = 0.5 + 0.5 * sin(point.y * 0.55 + wander * 2.4)
   pores = noise(vec2(point.x * 0.22, point.y * 3.1 + wander * 3))
-  grain = heartwood.mix(sapwood, 0.22 + rings * 0.3 + pores * 0.3)
+
+  // The finest fibers only show close up, and would shimmer from farther away.
+  fibers = (noise(vec2(point.x * 0.9, point.y * 11 + wander * 11)) - 0.5)
+    * smoothstep(0.12, 0.04, stage.pixel)
+  grain = heartwood.mix(sapwood, 0.18 + rings * 0.36 + pores * 0.3 + fibers * 0.25)
 
   // The lamp's reflection slides over the polish as the table leans.
   sheen = exp(-((point - vec2(-12, -16) + stage.lean * 46) / 52).length_squared())
