@@ -37,6 +37,15 @@ button { min-height: 2.2rem; padding: 0 0.5rem; font-size: 0.93rem; }
 .segmented > button { flex: 1; }
 .alert { position: absolute; top: 45%; left: 50%; translate: -50%; }
 
+.choices { display: grid; grid-template-columns: repeat(3, 1fr); gap: 0.3rem; }
+.choices > button { border-color: #ffffff1c; background: #ffffff0a; }
+.choices > button:hover { background: #ffffff1c; }
+main button[aria-pressed="true"] { color: #1d1404; background: var(--brass); }
+main button[aria-pressed="true"]:hover { background: #ecc77c; }
+
+.gallery { top: 0; left: 0; }
+.gallery h1 { margin: 0; font-size: 1.9rem; font-weight: 500; line-height: 1.05; color: var(--brass); }
+
 .legend { top: 0; right: 0; }
 .legend ul { display: grid; gap: 0.15rem; margin: 0; padding: 0; list-style: none; }
 .legend .is-off { opacity: 0.45; }

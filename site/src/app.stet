@@ -1,10 +1,12 @@
 // The page: the table, with a panel in each corner.
+import ./gallery { Gallery }
 import ./legend { Legend }
 import ./tabletop { Tabletop }
 
 view Page() {
   <main class="dark">
     <Tabletop/>
+    <Gallery/>
     <Legend/>
   </main>
 }

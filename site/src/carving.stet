@@ -93,13 +93,18 @@ pub fn Carving.repeated(self, copies: Copies) -> Carving {
   whole
 }
 
+// The directions in which grooves leave a junction.
+pub fn Carving.ways_out(self, junction: Junction) -> List<Direction> {
+  Direction.all.filter(direction => @grooves.has(Groove(junction, direction)))
+}
+
 pub fn Carving.capacity(self, junction: Junction) -> Capacity { @pockets.get(junction) else 1 }
 
 // The seats are always laid out in the same order, so ties don't depend on what was carved first.
 pub fn Carving.track(self) -> Track {
   var track = Track(), seats = Map<Junction, SeatId>()
   for junction in junctions {
-    if @is_carved(junction) {
+    if @pockets.has(junction) or not @ways_out(junction).is_empty() {
       seats[junction] = track.add_seat(junction.place(), @capacity(junction))
     }
   }
@@ -113,11 +118,6 @@ pub fn Carving.track(self) -> Track {
   }
 
   track
-}
-
-fn Carving.is_carved(self, junction: Junction) -> Bool {
-  @pockets.has(junction)
-    or Direction.all.any(direction => @grooves.has(Groove(junction, direction)))
 }
 
 // Joins two junctions by a single file of seats, leaving out those that a pocket covers.

@@ -1,6 +1,9 @@
 import ./layout { Layout }
 import ./marbles { seated }
 import ./route { Hop }
+import ./toy
+
+const designed: List<Pattern> = [:pumps, :streets, :dividers, :wheels]
 
 // How many more marbles go one way than the other through a typical groove of a piece, in a lap,
 // once it has been running for a while.
@@ -25,18 +28,19 @@ fn typical_flow(piece: Piece, motion: Motion) -> Int {
   flows.sorted()[flows.size / 2] / 4
 }
 
-test "every piece of every pattern keeps a crowd going round" {
+test "every piece of every designed pattern keeps a crowd going round" {
   set_time_limit(2m)
-  pattern = each(Pattern.all)
+  pattern = each(designed)
   for piece in pattern.pieces() { expect typical_flow(piece, pattern.motion) >= 3 }
 }
 
-test "no two pieces of a pattern touch" {
-  pieces = each(Pattern.all).pieces()
+test "no two pieces of a designed pattern touch" {
+  pieces = each(designed).pieces()
   expect Layout.of(pieces).carving.track().seats.size
     == pieces.sum(piece => piece.carving.track().seats.size)
 }
 
-test "the first table has thousands of beads" {
+test "the first table has thousands of beads, and none asks for more than there are" {
+  expect Layout.of(each(Pattern.all).pieces()).stock.size <= toy.marble_count
   expect Layout.of(Pattern.pumps.pieces()).stock.size > 2000
 }

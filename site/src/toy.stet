@@ -15,6 +15,7 @@ pub const marble_count = 2400
 
 // `beat` is the next one to be played, and `share` is how much of the last one has been shown.
 pub type Toy {
+  pub readonly pattern: Pattern,
   pub readonly carving: Carving,
   pub readonly hollows: List<Hollow>,
   pub readonly rocking: Rocking,
@@ -28,10 +29,11 @@ pub type Toy {
   // The overlay is never out of date.
   claim @overlay.survey.track == @marbles.track and @overlay.survey.rocking == @rocking
 
-pub fn Toy.new(pattern: Pattern) -> Toy {
-  layout = Layout.of(pattern.pieces())
+pub fn Toy.new(pattern: Pattern, seed: Int = 0) -> Toy {
+  layout = Layout.of(pattern.pieces(seed))
   (track, tilts) = (layout.carving.track(), pattern.motion.rocking())
   var toy = Toy {
+    pattern,
     carving: layout.carving,
     hollows: hollows.of(layout.carving),
     rocking: tilts,
