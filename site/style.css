@@ -14,15 +14,16 @@
 body { margin: 0; background: none; }
 main { position: fixed; inset: 0; color: #e9e2d4; user-select: none; }
 .tabletop { position: absolute; inset: 0; }
-canvas { position: absolute; width: 100%; height: 100%; touch-action: none; outline-offset: -3px; }
+canvas { position: absolute; width: 100%; height: 100%; touch-action: none; outline-offset: -3px; cursor: crosshair; }
 .zoom { position: absolute; top: 40%; right: 0.4rem; }
 .zoom > * { flex-direction: column; translate: 0 80%; }
 
 main > section {
   position: absolute;
   display: grid;
+  grid-template-columns: 100%;
   gap: 0.6rem;
-  width: 15.5rem;
+  width: 16rem;
   margin: 0.8rem;
   padding: 0.8rem;
   border-radius: 0.9rem;
@@ -34,7 +35,7 @@ p { margin: 0; line-height: 1.35; }
 button { min-height: 2.2rem; padding: 0 0.5rem; font-size: 0.93rem; }
 .muted { font-size: 0.9rem; }
 .segmented { display: flex; }
-.segmented > button { flex: 1; }
+.segmented > button { flex: 1; min-width: 0; padding: 0; }
 .alert { position: absolute; top: 45%; left: 50%; translate: -50%; }
 
 .choices { display: grid; grid-template-columns: repeat(3, 1fr); gap: 0.3rem; }
@@ -45,6 +46,14 @@ main button[aria-pressed="true"]:hover { background: #ecc77c; }
 
 .gallery { top: 0; left: 0; }
 .gallery h1 { margin: 0; font-size: 1.9rem; font-weight: 500; line-height: 1.05; color: var(--brass); }
+
+.toolbox { right: 0; bottom: 0; }
+.toolbox .choices > button { flex-direction: column; gap: 0.1rem; height: 3.3rem; }
+.toolbox .hint { min-height: 2.7em; }
+.setting { display: grid; grid-template-columns: 5.8rem minmax(0, 1fr); gap: 0.4rem; align-items: center; font-weight: 400; font-size: 0.93rem; }
+.setting input { grid-area: 1 / 2; width: 100%; min-width: 0; min-height: 0; }
+main > section > header { display: flex; gap: 0.2rem; align-items: center; }
+main > section > header h2 { flex: 1; }
 
 .legend { top: 0; right: 0; }
 .legend ul { display: grid; gap: 0.15rem; margin: 0; padding: 0; list-style: none; }

@@ -2,11 +2,13 @@
 import ./gallery { Gallery }
 import ./legend { Legend }
 import ./tabletop { Tabletop }
+import ./toolbox { Toolbox }
 
 view Page() {
   <main class="dark">
     <Tabletop/>
     <Gallery/>
+    <Toolbox/>
     <Legend/>
   </main>
 }

@@ -3,14 +3,22 @@ import test_tabs { BrowserTab, TestColor, css, open_blank_tab, open_tab, wait }
 
 with test_tabs
 
-// The software GPU is slow, so the window is small.
+// The software GPU is slow, so the window is small, and it only draws when a test looks.
 fn open_table() -> BrowserTab {
   tab = open_blank_tab()
   tab.add_gpu()
   tab.resize(800, 504)
+  tab.set_gpu_drawing(false)
   tab.visit("/")
-  wait(50ms)
+  wait(250ms)
+  look(tab)
   tab
+}
+
+fn look(tab: BrowserTab) {
+  tab.set_gpu_drawing(true)
+  wait(34ms)
+  tab.set_gpu_drawing(false)
 }
 
 // The color at a point of the table. This ignores the perspective, so keep near the middle.
@@ -21,7 +29,6 @@ fn color_near(tab: BrowserTab, point: Vec2) -> TestColor {
 test "the table is wooden, with a dark groove that's full of colored beads" {
   set_time_limit(2m)
   tab = open_table()
-  wait(200ms)
   top = color_near(tab, vec2(0, 0))
   expect top.r > 60 and top.r > top.g > top.b
 
@@ -41,12 +48,12 @@ test "the overlay paints a circuit green and a trap red, and can be turned off" 
   tab = open_table()
   (circuit, trap) = (vec2(-10, -17.32), vec2(0, -20.78))
   tab.click("Overlay")
-  wait(40ms)
+  look(tab)
   expect color_near(tab, circuit).g > color_near(tab, circuit).r + 30
   expect color_near(tab, trap).r > color_near(tab, trap).g + 50
 
   tab.click("Beads")
-  wait(40ms)
+  look(tab)
   expect color_near(tab, circuit).g < color_near(tab, circuit).r + 30
 }
 
@@ -55,6 +62,44 @@ test "zooming in enlarges the table until it fills the canvas" {
   tab = open_table()
   expect color_near(tab, vec2(-92, -53)).r < 40
   tab.click("Zoom in")
-  wait(40ms)
+  look(tab)
   expect color_near(tab, vec2(-92, -53)).r > 50
+}
+
+fn point_to(tab: BrowserTab, point: Vec2) {
+  tab.point_at(css("canvas"), 400.0 + F64(point.x) * 4.0, 252.0 + F64(point.y) * 4.0)
+}
+
+// Presses at the first of the points, and lets go at the last.
+fn stroke(tab: BrowserTab, points: [Vec2]) {
+  point_to(tab, points[0])
+  tab.pointer_down()
+  for point in points[1..] { point_to(tab, point) }
+  tab.pointer_up()
+}
+
+fn is_hollow(tab: BrowserTab, point: Vec2) -> Bool {
+  look(tab)
+  color_near(tab, point).r < 45
+}
+
+test "grooves and pockets appear where they're carved, and can be filled in or undone" {
+  set_time_limit(2m)
+  tab = open_table()
+  for label in ["Blank", "Beads"] { tab.click(label) }
+  (groove, its_copy, pocket) = (vec2(10, 0), vec2(-5, 8.66), vec2(4, -1.1))
+  expect not is_hollow(tab, groove)
+  stroke(tab, [vec2(4, 0), vec2(16, 0)])
+  expect is_hollow(tab, groove) and is_hollow(tab, its_copy) and not is_hollow(tab, pocket)
+
+  tab.click("Pocket")
+  stroke(tab, [vec2(4, 0)])
+  expect is_hollow(tab, pocket)
+
+  tab.click("Fill")
+  stroke(tab, [vec2(10, 0.5)])
+  point_to(tab, vec2(0, 20))
+  expect not is_hollow(tab, groove)
+  tab.click("Undo")
+  expect is_hollow(tab, groove)
 }

@@ -23,12 +23,12 @@ pub fn radius_for(capacity: Capacity) -> F32 {
 pub fn of(carving: Carving) -> List<Hollow> {
   var hollows = List<Hollow>()
   for groove in carving.grooves {
-    (from, to) = (plane.point_of(groove.from.place()), plane.point_of(groove.to().place()))
+    (from, to) = (plane.middle_of(groove.from), plane.middle_of(groove.to()))
     hollows.push(Hollow { from, to, radius: radius_for(1) })
   }
 
   for junction, capacity in carving.pockets {
-    middle = plane.point_of(junction.place())
+    middle = plane.middle_of(junction)
     hollows.push(Hollow { from: middle, to: middle, radius: radius_for(capacity), capacity })
   }
 

@@ -1,13 +1,47 @@
 // Where the lattice lies on the table top. A point is in beads from the middle, with y running
 // down.
 import shading { Vec2, vec2 }
-import ./lattice { Place, Tilt }
+import ./carving { Groove, Junction, spacing }
+import ./lattice { Direction, Place, Tilt }
 
 const row_height: F32 = 0.8660254
 const east = vec2(1, 0)
 const southeast = vec2(0.5, row_height)
 
 pub fn point_of(place: Place) -> Vec2 { east * F32(place.q) + southeast * F32(place.r) }
+
+// This works off the table too, where a junction has no Place.
+pub fn middle_of(junction: Junction) -> Vec2 {
+  (east * F32(junction.q) + southeast * F32(junction.r)) * spacing
+}
+
+// It's one of the corners of the rhombus that the point is in.
+pub fn nearest_junction(point: Vec2) -> Junction {
+  rows = point.y / row_height / spacing
+  columns = point.x / spacing - rows / 2
+  corner = Junction {
+    q: columns.floor().to_int_clamped(-999, 999),
+    r: rows.floor().to_int_clamped(-999, 999),
+  }
+
+  corners = [
+    corner,
+    corner.moved(:east),
+    corner.moved(:southeast),
+    corner.moved(:east).moved(:southeast),
+  ]
+  corners.min_by(junction => (middle_of(junction) - point).length()) else corner
+}
+
+// The direction from a junction that heads most nearly toward a point.
+pub fn direction_toward(point: Vec2, from: Junction) -> Direction {
+  Direction.all.min_by(direction => (middle_of(from.moved(direction)) - point).length()) else :east
+}
+
+pub fn nearest_groove(point: Vec2) -> Groove {
+  junction = nearest_junction(point)
+  Groove(junction, direction_toward(point, junction))
+}
 
 // A lean points downhill, and its length runs from 0 when the table is level to 1.
 pub fn tilt_of(lean: Vec2) -> Tilt {
@@ -29,4 +63,10 @@ expect tilt_of(vec2(0, -1)) == Tilt { east: 0, southeast: -866 }
 test "a tilt's depths are those of the lean that's shown for it" (tilt: Tilt, place: Place) {
   shown = lean_of(tilt).dot(point_of(place))
   expect (shown - F32(tilt.depth(place)) / lattice.full_slope).abs() < 0.001
+}
+
+test "no junction is nearer to a point than the nearest" (x: i8, y: i8) {
+  point = vec2(F32(x), F32(y)) * 0.37
+  distance = (middle_of(nearest_junction(point)) - point).length()
+  expect carving.junctions.all(other => (middle_of(other) - point).length() > distance - 0.001)
 }

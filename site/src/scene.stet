@@ -4,12 +4,19 @@ import graphics { Frame }
 import shading { Camera2d, black, transparent, vec2 }
 import ./glass
 import ./hollows
+import ./marks { Mark }
 import ./overlay { Layers }
 import ./toy { Toy }
 import ./viewport { Viewport }
 import ./wood
 
-pub fn draw(canvas: HTMLCanvasElement, viewport: Viewport, toy: Toy, layers: Layers) {
+pub fn draw(
+  canvas: HTMLCanvasElement,
+  viewport: Viewport,
+  toy: Toy,
+  layers: Layers,
+  cursor: [Mark],
+) {
   var frame = Frame.new(canvas)
   (width, height, strength) = (frame.width, frame.height, layers.paint_strength)
   stage = viewport.stage(toy.lean(), width)
@@ -30,5 +37,6 @@ pub fn draw(canvas: HTMLCanvasElement, viewport: Viewport, toy: Toy, layers: Lay
     }
 
     if layers != :overlay { glass.draw(edit pass, stage, toy.beads.all, toy.share) }
+    marks.draw(edit pass, stage, cursor)
   })
 }

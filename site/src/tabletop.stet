@@ -2,17 +2,23 @@
 import browser
 import gpu
 import graphics
+import shading { Vec2 }
 import extra/gestures { Motion }
 import extra/zoomable/buttons { Buttons }
 import ./bench
 import ./legend
+import ./marks { Mark }
 import ./scene
+import ./toolbox
 import ./viewport { Viewport, most_zoom }
 
 var screen: HTMLCanvasElement? = none
 var has_gpu: Bool? = none
 var viewport = Viewport {}
 var pointers = gestures.Pointers.new()
+
+// Where the mouse is on the canvas, while it's there.
+var mouse: (F64, F64)? = none
 
 // A browser may take its GPU away, as after a long sleep, and then have none for a while.
 task find_gpu {
@@ -40,7 +46,34 @@ task play {
     graphics.resize_to_display(canvas)
     @viewport.width = F64(max(canvas.client_width, 1))
     @viewport.height = F64(max(canvas.client_height, 1))
-    scene.draw(canvas, @viewport, bench.toy, legend.layers)
+    scene.draw(canvas, @viewport, bench.toy, legend.layers, cursor())
+  }
+}
+
+fn point_at(x: F64, y: F64) -> Vec2 { @viewport.point_at(x, y, bench.toy.lean()) }
+
+fn cursor() -> List<Mark> {
+  (x, y) = @mouse else return []
+  toolbox.brush.cursor(point_at(x, y))
+}
+
+// One finger or the main button works the tool. A second finger or another button moves the view.
+fn press(event: PointerEvent) {
+  @pointers.press(event)
+  if @pointers.count() == 1 and event.button == 0 {
+    bench.begin_stroke(toolbox.brush, point_at(event.x, event.y))
+  } else {
+    bench.end_stroke(is_tap: false)
+  }
+}
+
+fn move(event: PointerEvent) {
+  @mouse = if event.touch { none } else { (event.x, event.y) }
+  motion = @pointers.move(event) else return
+  if bench.is_stroking {
+    bench.move_stroke(point_at(event.x, event.y))
+  } else {
+    @viewport.follow(motion)
   }
 }
 
@@ -55,10 +88,15 @@ pub view Tabletop() {
       aria-label="A rocking wooden table, with glass beads rolling through its grooves and pockets"
       tabindex="0"
       on.mount={@screen = element}
-      on.pointerdown={@pointers.press(event)}
-      on.pointermove={if @pointers.move(event) is some(motion) { @viewport.follow(motion) }}
-      on.pointerup={@pointers.lift(event)}
-      on.pointercancel={@pointers.cancel(event)}
+      on.pointerdown={press(event)}
+      on.pointermove={move(event)}
+      on.pointerup={bench.end_stroke(is_tap: @pointers.lift(event))}
+      on.pointercancel={
+        @pointers.cancel(event)
+        bench.end_stroke(is_tap: false)
+      }
+      on.pointerleave={@mouse = none}
+      on.contextmenu={event.prevent_default()}
       on.wheel.prevent={@viewport.follow(gestures.wheel(event, always_zooms: true))}
       on.keydown={
         if gestures.key(event, @viewport.width, @viewport.height) is some(motion) {

@@ -56,6 +56,16 @@ fn Toy.stock(edit self, layout: Layout) {
   }
 }
 
+// Marbles that lose their seats go to the cup.
+pub fn Toy.recarve(edit self, take carving: Carving) {
+  if carving == @carving { return }
+  track = carving.track()
+  @marbles.recarve(track)
+  @overlay = Overlay(Survey(track, @rocking))
+  @hollows = hollows.of(carving)
+  @carving = carving
+}
+
 // Lets some time pass, in which the motor plays some beats.
 pub fn Toy.advance(edit self, seconds: F32, beats: F32) {
   @beads.fade(@marbles, seconds)

@@ -1,6 +1,9 @@
 // The table: a slab of oiled walnut with a brass rim, over a dark desk.
 import graphics { Fragment, Texture }
-import shading { Rgb, Vec2, Vec3, abs, exp, gray, noise, rgb, saturate, sin, smoothstep, vec2 }
+import shading {
+  Rgb, Vec2, Vec3, abs, exp, gray, noise, rgb, round, saturate, sin, smoothstep, step, vec2,
+}
+import ./carving
 import ./hollows
 import ./overlay
 import ./stage { Stage }
@@ -27,7 +30,7 @@ pub fn color_at(
   behind = desk(pixel.position_2d(), stage)
   if outside > stage.pixel { return behind }
 
-  top = carved(polished(point, stage), pixel, stage, relief)
+  top = carved(polished(point, stage) * dimple(point, stage), pixel, stage, relief)
   (x, y) = (pixel.column(), pixel.row())
   paint =
     overlay.paint(spots.load(x, y), relief.load(x, y).r - hollows.margin, stage, paint_strength)
@@ -67,6 +70,15 @@ fn polished(point: Vec2, stage: Stage) -> Rgb {
   // The lamp's reflection slides over the polish as the table leans.
   sheen = exp(-((point - vec2(-12, -16) + stage.lean * 46) / 52).length_squared())
   grain * (0.72 + sheen * 0.62) + lamplight * (sheen * sheen * 0.022 * (0.4 + pores))
+}
+
+// A small dent marks each junction, to carve by. Every second row of them is shifted by a half.
+fn dimple(point: Vec2, stage: Stage) -> F32 {
+  cell = vec2(1, 1.7320508) * carving.spacing
+  in_even_row = point - (point / cell).map(round) * cell
+  in_odd_row = in_even_row.abs() - cell / 2
+  distance = min(in_even_row.length(), in_odd_row.length())
+  1 - 0.65 * stage.coverage(distance - 0.17) * step(outside_table(point), -3)
 }
 
 // Cuts the hollows into the surface. Their walls face the way that the relief climbs.

@@ -1,0 +1,71 @@
+// The panel of tools.
+import icons { Icon }
+import ./bench
+import ./carving { Copies }
+import ./tools { Brush, Tool }
+import ./track { largest_pocket }
+
+const copy_choices: List<Copies> = [1, 2, 3, 6]
+
+pub var brush = Brush {}
+
+pub view Toolbox() {
+  <section class="toolbox" aria-labelledby="toolbox-title">
+    <header>
+      <h2 id="toolbox-title">"Tools"</h2>
+      <button
+        class="ghost icon"
+        aria-label="Undo"
+        disabled={not bench.history.can_undo()}
+        on.click={bench.undo()}
+      >
+        <Icon name={icons.undo_2}/>
+      </button>
+      <button
+        class="ghost icon"
+        aria-label="Redo"
+        disabled={not bench.history.can_redo()}
+        on.click={bench.redo()}
+      >
+        <Icon name={icons.redo_2}/>
+      </button>
+    </header>
+    <div class="choices" role="group" aria-label="Tool">
+      for tool in Tool.all {
+        <button aria-pressed={tool == @brush.tool} on.click={@brush.tool = tool}>
+          <ToolIcon tool={tool}/>
+          {tool.label}
+        </button>
+      }
+    </div>
+    <p class="muted hint">{@brush.tool.hint}</p>
+    <label class="setting">
+      "Pockets of {@brush.capacity}"
+      <input
+        type="range"
+        min="2"
+        max={largest_pocket}
+        value={edit @brush.capacity}
+        on.input={@brush.tool = :pocket}
+      />
+    </label>
+    <div class="setting">
+      "Symmetry"
+      <div class="segmented" role="group" aria-label="Symmetry">
+        for copies in copy_choices {
+          <button aria-pressed={copies == @brush.copies} on.click={@brush.copies = copies}>
+            "×{copies}"
+          </button>
+        }
+      </div>
+    </div>
+  </section>
+}
+
+view ToolIcon(tool: Tool) {
+  match tool {
+    :carve => <Icon name={icons.pen_tool}/>
+    :pocket => <Icon name={icons.circle_dot}/>
+    :fill => <Icon name={icons.eraser}/>
+  }
+}

@@ -1,0 +1,106 @@
+// The tools, and what a stroke of each does to the toy.
+import math { tau }
+import shading { Vec2, direction, rgb }
+import ./carving { Carving, Copies, Groove, Junction, spacing }
+import ./hollows
+import ./marks { Mark }
+import ./plane
+import ./stage { distance_to_line }
+import ./toy { Toy }
+import ./track { Capacity }
+
+pub table Tool | label: Str | hint: Str {
+  carve        | "Carve"    | "Drag from dot to dot to cut a groove."
+  pocket       | "Pocket"   | "Tap a dot to dig a pocket there."
+  fill         | "Fill"     | "Rub over a groove or a pocket to fill it in."
+}
+
+// The tool works at each of `copies` points around the table at once, as in a kaleidoscope.
+pub data Brush { tool: Tool = :carve, copies: Copies = 3, capacity: Capacity = 7 }
+
+fn Brush.points(self, point: Vec2) -> List<Vec2> {
+  List.filled_by(@copies, k => point.rotate(direction(tau * F32(k) / F32(@copies))))
+}
+
+// Outlines where the tool would work.
+pub fn Brush.cursor(self, point: Vec2) -> List<Mark> {
+  if not plane.nearest_junction(point).is_on_table() { return [] }
+  @points(point).map(at => {
+    junction = plane.middle_of(plane.nearest_junction(at))
+    (middle, radius) = match @tool {
+      :carve => (junction, hollows.radius_for(1))
+      :pocket => (junction, hollows.radius_for(@capacity))
+      :fill => (at, fill_reach)
+    }
+
+    Mark.ring(middle, radius, rgb(1, 0.9, 0.7))
+  })
+}
+
+// One press of the pointer. `chisel` is the junction that the last groove was cut to.
+pub type Stroke { brush: Brush, point: Vec2, chisel: Junction }
+
+pub fn Stroke.new(brush: Brush, point: Vec2) -> Stroke {
+  Stroke { brush, point, chisel: plane.nearest_junction(point) }
+}
+
+// It's a tap if the pointer hasn't moved since it was pressed.
+pub fn Stroke.finish(edit self, edit toy: Toy, is_tap: Bool) {
+  var carving = copy toy.carving
+  if is_tap {
+    if @brush.tool == :carve { @cut(edit carving, plane.nearest_groove(@point)) }
+    @touch(edit carving, @point)
+  } else if @brush.tool == :carve {
+    @chisel_toward(edit carving, plane.middle_of(plane.nearest_junction(@point)))
+  }
+
+  toy.recarve(carving)
+}
+
+pub fn Stroke.move_to(edit self, point: Vec2, edit toy: Toy) {
+  var carving = copy toy.carving
+  if @brush.tool == :carve { @chisel_toward(edit carving, point) }
+
+  // A quick pointer skips over places, so this visits all that lie between.
+  steps = ((point - @point).length() * 2).ceil().to_int_clamped(1, 1000)
+  for step in 0..=steps {
+    @touch(edit carving, @point.mix(point, F32(step) / F32(steps)))
+  }
+
+  @point = point
+  toy.recarve(carving)
+}
+
+// The chisel lags most of a groove behind the pointer, so that a shaky hand cuts a straight line.
+fn Stroke.chisel_toward(edit self, edit carving: Carving, point: Vec2) {
+  while (point - plane.middle_of(@chisel)).length() > 0.8 * spacing {
+    way = plane.direction_toward(point, @chisel)
+    @cut(edit carving, Groove(@chisel, way))
+    @chisel = @chisel.moved(way)
+  }
+}
+
+fn Stroke.cut(self, edit carving: Carving, groove: Groove) {
+  for k in 0..@brush.copies { carving.cut(groove.turned(k * 6 / @brush.copies)) }
+}
+
+fn Stroke.touch(self, edit carving: Carving, point: Vec2) {
+  for at in @brush.points(point) {
+    if @brush.tool == :pocket { carving.dig(plane.nearest_junction(at), @brush.capacity) }
+    if @brush.tool == :fill { fill_at(edit carving, at) }
+  }
+}
+
+const fill_reach: F32 = 0.9
+
+// Fills in the pocket that's at a point, or else the groove.
+fn fill_at(edit carving: Carving, point: Vec2) {
+  (junction, groove) = (plane.nearest_junction(point), plane.nearest_groove(point))
+  capacity = carving.capacity(junction)
+  (from, to) = (plane.middle_of(groove.from), plane.middle_of(groove.to()))
+  if capacity > 1 and (point - plane.middle_of(junction)).length() < hollows.radius_for(capacity) {
+    carving.dig(junction, 1)
+  } else if distance_to_line(point, from, to) < fill_reach {
+    carving.fill(groove)
+  }
+}

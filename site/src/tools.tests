@@ -1,0 +1,44 @@
+import shading { vec2 }
+import ./carving { middle }
+
+// With just one point, it's a tap.
+fn drag(edit toy: Toy, brush: Brush, points: [Vec2]) {
+  var stroke = Stroke(brush, points[0])
+  for point in points[1..] { stroke.move_to(point, edit toy) }
+  stroke.finish(edit toy, is_tap: points.size == 1)
+}
+
+fn single(tool: Tool) -> Brush { Brush { tool, copies: 1 } }
+
+test "a shaky drag cuts a straight groove, as far as the junction that's nearest its end" {
+  var toy = Toy(:blank)
+  drag(edit toy, single(:carve), [
+    vec2(0.5, 0.5), vec2(3, -1), vec2(6, 1.2), vec2(9, -1), vec2(10.5, 0),
+  ])
+  expect toy.carving.grooves == Set.of(List.filled_by(3, q => Groove(Junction { q, r: 0 }, :east)))
+}
+
+test "a tap cuts the nearest groove, once in each third of the table" {
+  var toy = Toy(:blank)
+  drag(edit toy, Brush {}, [vec2(4.9, 1.5)])
+  groove = Groove(middle.moved(:east), :southeast)
+  expect toy.carving.grooves == Set.of([groove, groove.turned(2), groove.turned(4)])
+}
+
+test "a tap fills a pocket and leaves its groove, and a quick rub fills all that it passes" {
+  var toy = Toy(:blank)
+  drag(edit toy, single(:carve), [vec2(0, 0), vec2(20, 0)])
+  drag(edit toy, Brush { ..single(:pocket), capacity: 5 }, [vec2(7, 1)])
+  expect toy.carving.capacity(middle.moved(:east, 2)) == 5
+
+  drag(edit toy, single(:fill), [vec2(8.5, 0)])
+  expect toy.carving.pockets.is_empty() and toy.carving.grooves.size == 5
+  drag(edit toy, single(:fill), [vec2(1, 0.2), vec2(15, 0.2)])
+  expect toy.carving.grooves == Set.of([Groove(middle.moved(:east, 4), :east)])
+}
+
+test "no stroke loses a marble, wherever it goes" (brush: Brush, start: (i8, i8), end: (i8, i8)) {
+  var toy = Toy(:blank)
+  drag(edit toy, brush, [start, end].map(((x, y)) => vec2(F32(x), F32(y)) * 3))
+  expect toy.marbles.counts.sum() + toy.marbles.in_cup == 2400
+}
