@@ -52,6 +52,21 @@ main button[aria-pressed="true"]:hover { background: #ecc77c; }
 .toolbox .hint { min-height: 2.7em; }
 .setting { display: grid; grid-template-columns: 5.8rem minmax(0, 1fr); gap: 0.4rem; align-items: center; font-weight: 400; font-size: 0.93rem; }
 .setting input { grid-area: 1 / 2; width: 100%; min-width: 0; min-height: 0; }
+.toolbox .setting, .swatches { height: 2.4rem; }
+.swatches { display: flex; justify-content: space-between; align-items: center; }
+.tally { font-variant-numeric: tabular-nums; }
+
+main .swatches > button.plain {
+  width: 1.35rem;
+  height: 1.35rem;
+  min-height: 0;
+  padding: 0;
+  border-radius: 50%;
+  background: radial-gradient(circle at 35% 30%, white, currentColor 30%, #000a 130%);
+}
+
+.swatches > [aria-pressed="true"] { box-shadow: 0 0 0 2px #0b1418, 0 0 0 4px white; }
+
 main > section > header { display: flex; gap: 0.2rem; align-items: center; }
 main > section > header h2 { flex: 1; }
 

@@ -78,6 +78,10 @@ fn stroke(tab: BrowserTab, points: [Vec2]) {
   tab.pointer_up()
 }
 
+fn around(tab: BrowserTab, middle: Vec2, radius: F32) -> List<TestColor> {
+  List.filled_by(6, k => color_near(tab, middle + shading.direction(F32(k)) * radius))
+}
+
 fn is_hollow(tab: BrowserTab, point: Vec2) -> Bool {
   look(tab)
   color_near(tab, point).r < 45
@@ -102,4 +106,26 @@ test "grooves and pockets appear where they're carved, and can be filled in or u
   expect not is_hollow(tab, groove)
   tab.click("Undo")
   expect is_hollow(tab, groove)
+}
+
+test "poured marbles have the chosen color, and are counted out of the cup and back" {
+  set_time_limit(2m)
+  tab = open_table()
+  expect tab.texts(css(".tally")) == ["2,084 on the table, 316 in the cup"]
+  for label in ["Blank", "Beads", "×1", "Pocket"] { tab.click(label) }
+  tab.type(css("input[max='12']"), "3")
+  stroke(tab, [vec2(0, 0)])
+  for label in ["Pour", "jade"] { tab.click(label) }
+  for _ in 0..5 { stroke(tab, [vec2(0, 0)]) }
+  wait(300ms)
+  look(tab)
+  expect tab.texts(css(".tally")) == ["3 on the table, 2,397 in the cup"]
+  expect around(tab, vec2(0, 0), 0.6).any(color => color.g > 150 and color.g > color.r + 50)
+
+  tab.click("Scoop")
+  stroke(tab, [vec2(2, 0)])
+  wait(300ms)
+  look(tab)
+  expect tab.texts(css(".tally")) == ["0 on the table, 2,400 in the cup"]
+  expect around(tab, vec2(0, 0), 0.6).all(color => color.g < 110)
 }

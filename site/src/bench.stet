@@ -17,7 +17,10 @@ data Underway { stroke: Stroke, before: Toy }
 var underway: Underway? = none
 pub live is_stroking = @underway is not none
 
-pub fn advance(seconds: F32) { @toy.advance(seconds, seconds * beats_per_second) }
+pub fn advance(seconds: F32) {
+  if edit @underway is some(it) { it.stroke.hold(edit @toy, seconds) }
+  @toy.advance(seconds, seconds * beats_per_second)
+}
 
 pub fn set_out(pattern: Pattern) {
   @history.record(replace(edit @toy, Toy(pattern, Random.below(1_000_000))))
@@ -38,5 +41,7 @@ pub fn move_stroke(point: Vec2) {
 pub fn end_stroke(is_tap: Bool) {
   var ended = @underway.take() else return
   ended.stroke.finish(edit @toy, is_tap)
-  if @toy.carving != ended.before.carving { @history.record(ended.before) }
+  if @toy.carving != ended.before.carving or @toy.marbles.in_cup != ended.before.marbles.in_cup {
+    @history.record(ended.before)
+  }
 }

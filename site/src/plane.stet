@@ -3,6 +3,7 @@
 import shading { Vec2, vec2 }
 import ./carving { Groove, Junction, spacing }
 import ./lattice { Direction, Place, Tilt }
+import ./track { SeatId, Track }
 
 const row_height: F32 = 0.8660254
 const east = vec2(1, 0)
@@ -41,6 +42,18 @@ pub fn direction_toward(point: Vec2, from: Junction) -> Direction {
 pub fn nearest_groove(point: Vec2) -> Groove {
   junction = nearest_junction(point)
   Groove(junction, direction_toward(point, junction))
+}
+
+// The seats that are within reach of a point, with the nearest first.
+pub fn seats_near(point: Vec2, reach: F32, track: Track) -> List<SeatId> {
+  var found = List<(F32, SeatId)>()
+  for id, seat in track.seats {
+    distance = (point_of(seat.place) - point).length()
+    if distance <= reach { found.push((distance, id)) }
+  }
+
+  found.sort_with((a, b) => a.0 < b.0)
+  found.map(((_, id)) => id)
 }
 
 // A lean points downhill, and its length runs from 0 when the table is level to 1.

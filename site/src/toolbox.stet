@@ -2,6 +2,7 @@
 import icons { Icon }
 import ./bench
 import ./carving { Copies }
+import ./glass { Glass }
 import ./tools { Brush, Tool }
 import ./track { largest_pocket }
 
@@ -39,16 +40,7 @@ pub view Toolbox() {
       }
     </div>
     <p class="muted hint">{@brush.tool.hint}</p>
-    <label class="setting">
-      "Pockets of {@brush.capacity}"
-      <input
-        type="range"
-        min="2"
-        max={largest_pocket}
-        value={edit @brush.capacity}
-        on.input={@brush.tool = :pocket}
-      />
-    </label>
+    if @brush.tool == :pour { <GlassPicker/> } else { <PocketSize/> }
     <div class="setting">
       "Symmetry"
       <div class="segmented" role="group" aria-label="Symmetry">
@@ -59,7 +51,44 @@ pub view Toolbox() {
         }
       </div>
     </div>
+    <Tally/>
   </section>
+}
+
+view PocketSize() {
+  <label class="setting">
+    "Pockets of {@brush.capacity}"
+    <input
+      type="range"
+      min="2"
+      max={largest_pocket}
+      value={edit @brush.capacity}
+      on.input={@brush.tool = :pocket}
+    />
+  </label>
+}
+
+view GlassPicker() {
+  <div class="swatches" role="group" aria-label="Glass">
+    for glass in Glass.all {
+      <button
+        class="plain"
+        aria-label={glass.name}
+        aria-pressed={glass == @brush.glass}
+        style.color="rgb({glass.hex >> 16} {(glass.hex >> 8) & 255} {glass.hex & 255})"
+        on.click={@brush.glass = glass}
+      ></button>
+    }
+  </div>
+}
+
+view Tally() {
+  live on_table = bench.toy.marbles.counts.sum()
+  live in_cup = bench.toy.marbles.in_cup
+
+  <p class="muted tally">
+    "{@on_table.with_commas()} on the table, {@in_cup.with_commas()} in the cup"
+  </p>
 }
 
 view ToolIcon(tool: Tool) {
@@ -67,5 +96,7 @@ view ToolIcon(tool: Tool) {
     :carve => <Icon name={icons.pen_tool}/>
     :pocket => <Icon name={icons.circle_dot}/>
     :fill => <Icon name={icons.eraser}/>
+    :pour => <Icon name={icons.paint_bucket}/>
+    :scoop => <Icon name={icons.shovel}/>
   }
 }

@@ -2,6 +2,7 @@
 import math { tau }
 import shading { Vec2, direction, rgb }
 import ./carving { Carving, Copies, Groove, Junction, spacing }
+import ./glass { Glass }
 import ./hollows
 import ./marks { Mark }
 import ./plane
@@ -13,10 +14,21 @@ pub table Tool | label: Str | hint: Str {
   carve        | "Carve"    | "Drag from dot to dot to cut a groove."
   pocket       | "Pocket"   | "Tap a dot to dig a pocket there."
   fill         | "Fill"     | "Rub over a groove or a pocket to fill it in."
+  pour         | "Pour"     | "Hold over a groove to pour marbles from the cup."
+  scoop        | "Scoop"    | "Hold over marbles to scoop them into the cup."
 }
 
+const fill_reach: F32 = 0.9
+const cup_reach: F32 = 4
+const poured_per_second: F32 = 30
+
 // The tool works at each of `copies` points around the table at once, as in a kaleidoscope.
-pub data Brush { tool: Tool = :carve, copies: Copies = 3, capacity: Capacity = 7 }
+pub data Brush {
+  tool: Tool = :carve,
+  copies: Copies = 3,
+  capacity: Capacity = 7,
+  glass: Glass = :ruby,
+}
 
 fn Brush.points(self, point: Vec2) -> List<Vec2> {
   List.filled_by(@copies, k => point.rotate(direction(tau * F32(k) / F32(@copies))))
@@ -31,21 +43,37 @@ pub fn Brush.cursor(self, point: Vec2) -> List<Mark> {
       :carve => (junction, hollows.radius_for(1))
       :pocket => (junction, hollows.radius_for(@capacity))
       :fill => (at, fill_reach)
+      :pour | :scoop => (at, cup_reach)
     }
 
-    Mark.ring(middle, radius, rgb(1, 0.9, 0.7))
+    Mark.ring(middle, radius, if @tool == :pour { @glass.color() } else { rgb(1, 0.9, 0.7) })
   })
 }
 
-// One press of the pointer. `chisel` is the junction that the last groove was cut to.
-pub type Stroke { brush: Brush, point: Vec2, chisel: Junction }
+// One press of the pointer. `chisel` is the junction that the last groove was cut to, and `due` is
+// how many marbles it's time to pour.
+pub type Stroke { brush: Brush, point: Vec2, chisel: Junction, due: F32 = 1 }
 
 pub fn Stroke.new(brush: Brush, point: Vec2) -> Stroke {
   Stroke { brush, point, chisel: plane.nearest_junction(point) }
 }
 
+// The cup works for as long as it's held, even if the pointer is still.
+pub fn Stroke.hold(edit self, edit toy: Toy, seconds: F32) {
+  if @brush.tool == :scoop {
+    for at in @brush.points(@point) { toy.scoop(at, cup_reach) }
+  } else if @brush.tool == :pour {
+    @due += seconds * poured_per_second
+    while @due >= 1 {
+      @due -= 1
+      for at in @brush.points(@point) { toy.pour(at, cup_reach, @brush.glass.color()) }
+    }
+  }
+}
+
 // It's a tap if the pointer hasn't moved since it was pressed.
 pub fn Stroke.finish(edit self, edit toy: Toy, is_tap: Bool) {
+  @hold(edit toy, 0)
   var carving = copy toy.carving
   if is_tap {
     if @brush.tool == :carve { @cut(edit carving, plane.nearest_groove(@point)) }
@@ -90,8 +118,6 @@ fn Stroke.touch(self, edit carving: Carving, point: Vec2) {
     if @brush.tool == :fill { fill_at(edit carving, at) }
   }
 }
-
-const fill_reach: F32 = 0.9
 
 // Fills in the pocket that's at a point, or else the groove.
 fn fill_at(edit carving: Carving, point: Vec2) {

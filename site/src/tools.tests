@@ -42,3 +42,28 @@ test "no stroke loses a marble, wherever it goes" (brush: Brush, start: (i8, i8)
   drag(edit toy, brush, [start, end].map(((x, y)) => vec2(F32(x), F32(y)) * 3))
   expect toy.marbles.counts.sum() + toy.marbles.in_cup == 2400
 }
+
+test "pouring fills the seats in reach and no more, and scooping empties them" {
+  var toy = Toy(:blank)
+  drag(edit toy, single(:carve), [vec2(0, 0), vec2(20, 0)])
+  drag(edit toy, single(:pocket), [vec2(0, 0)])
+  var pouring = Stroke(single(:pour), vec2(0.5, 0))
+  pouring.hold(edit toy, 0.11)
+  expect toy.marbles.counts.sum() == 4
+
+  // The pocket holds 7, and the seats 2, 3 and 4 beads east of it are in reach.
+  pouring.hold(edit toy, 9)
+  expect toy.marbles.counts.sum() == 10
+  drag(edit toy, single(:scoop), [vec2(6.5, 0)])
+  expect toy.marbles.counts.sum() == 8 and toy.marbles.in_cup == 2392
+}
+
+test "an empty cup pours nothing" {
+  var toy = Toy(:pumps)
+  for x in 0..15 {
+    var pouring = Stroke(Brush { tool: :pour, copies: 6 }, vec2(F32(x * 4), 0))
+    pouring.hold(edit toy, 2)
+  }
+
+  expect toy.marbles.in_cup == 0 and toy.marbles.counts.sum() == 2400
+}

@@ -1,14 +1,16 @@
 // The whole toy: a carving, the motor that rocks it, and its marbles.
-import shading { Vec2 }
+import shading { Rgb, Vec2 }
 import ./beads { Beads }
 import ./carving { Carving }
 import ./hollows { Hollow }
 import ./layout { Layout }
-import ./marbles { Marbles }
+import ./marbles { MarbleId, Marbles }
 import ./overlay { Overlay }
 import ./patterns { Pattern }
+import ./plane
 import ./rocking { Beat, Rocking, beats_per_lap }
 import ./survey { Survey }
+import ./track { SeatId }
 import ./track { Track }
 
 pub const marble_count = 2400
@@ -49,10 +51,25 @@ pub fn Toy.new(pattern: Pattern, seed: Int = 0) -> Toy {
 fn Toy.stock(edit self, layout: Layout) {
   seats = @marbles.track.seats_by_place()
   for marble, stocked in layout.stock[..min(layout.stock.size, marble_count)] {
-    seat = seats.get(stocked.place) else continue
-    if @marbles.put(marble, seat) {
-      @beads.set_down(marble, @marbles.track.seats[seat], stocked.color)
-    }
+    @set_down(marble, seats.get(stocked.place) else continue, stocked.color)
+  }
+}
+
+fn Toy.set_down(edit self, marble: MarbleId, seat: SeatId, color: Rgb) {
+  if @marbles.put(marble, seat) { @beads.set_down(marble, @marbles.track.seats[seat], color) }
+}
+
+// Takes one marble from the cup, and sets it in the nearest seat that has room.
+pub fn Toy.pour(edit self, point: Vec2, reach: F32, color: Rgb) {
+  marble = @marbles.spots.find_where(spot => spot is none) else return
+  nearby = plane.seats_near(point, reach, @marbles.track)
+  @set_down(marble, nearby.first_where(seat => @marbles.has_room(seat)) else return, color)
+}
+
+pub fn Toy.scoop(edit self, point: Vec2, reach: F32) {
+  nearby = Set.of(plane.seats_near(point, reach, @marbles.track))
+  for marble in 0..marble_count {
+    if @marbles.spots[marble] is some(seat) and nearby.has(seat) { @marbles.put_in_cup(marble) }
   }
 }
 
