@@ -47,6 +47,19 @@ main button[aria-pressed="true"]:hover { background: #ecc77c; }
 .gallery { top: 0; left: 0; }
 .gallery h1 { margin: 0; font-size: 1.9rem; font-weight: 500; line-height: 1.05; color: var(--brass); }
 
+.motor { bottom: 0; left: 0; }
+.motor .choices { grid-template-columns: repeat(4, auto); }
+.motor .choices > button { padding: 0 0.2rem; }
+.motor .setting { grid-template-columns: 3rem minmax(0, 1fr); }
+
+.dial { width: 11.5rem; justify-self: center; touch-action: none; cursor: crosshair; }
+.dial .face { fill: #130c08; stroke: #a67c35; stroke-width: 4; }
+.dial .guide { fill: none; stroke: #ffffff1a; stroke-width: 1; }
+.dial .loop { fill: none; stroke: var(--brass); stroke-width: 2.5; stroke-linejoin: round; }
+.dial .arrow { fill: var(--brass); }
+.dial .needle { stroke: #ffffff70; stroke-width: 1.5; }
+.dial .bob { fill: white; filter: drop-shadow(0 0 5px #ffd98a); }
+
 .toolbox { right: 0; bottom: 0; }
 .toolbox .choices > button { flex-direction: column; gap: 0.1rem; height: 3.3rem; }
 .toolbox .hint { min-height: 2.7em; }

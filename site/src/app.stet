@@ -1,6 +1,7 @@
 // The page: the table, with a panel in each corner.
 import ./gallery { Gallery }
 import ./legend { Legend }
+import ./motor { Motor }
 import ./tabletop { Tabletop }
 import ./toolbox { Toolbox }
 
@@ -8,6 +9,7 @@ view Page() {
   <main class="dark">
     <Tabletop/>
     <Gallery/>
+    <Motor/>
     <Toolbox/>
     <Legend/>
   </main>

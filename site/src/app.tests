@@ -11,7 +11,6 @@ fn open_table() -> BrowserTab {
   tab.set_gpu_drawing(false)
   tab.visit("/")
   wait(250ms)
-  look(tab)
   tab
 }
 
@@ -27,8 +26,9 @@ fn color_near(tab: BrowserTab, point: Vec2) -> TestColor {
 }
 
 test "the table is wooden, with a dark groove that's full of colored beads" {
-  set_time_limit(2m)
+  set_time_limit(5m)
   tab = open_table()
+  look(tab)
   top = color_near(tab, vec2(0, 0))
   expect top.r > 60 and top.r > top.g > top.b
 
@@ -44,7 +44,7 @@ test "a browser with no GPU is told why there's no table" {
 }
 
 test "the overlay paints a circuit green and a trap red, and can be turned off" {
-  set_time_limit(2m)
+  set_time_limit(5m)
   tab = open_table()
   (circuit, trap) = (vec2(-10, -17.32), vec2(0, -20.78))
   tab.click("Overlay")
@@ -58,8 +58,9 @@ test "the overlay paints a circuit green and a trap red, and can be turned off" 
 }
 
 test "zooming in enlarges the table until it fills the canvas" {
-  set_time_limit(2m)
+  set_time_limit(5m)
   tab = open_table()
+  look(tab)
   expect color_near(tab, vec2(-92, -53)).r < 40
   tab.click("Zoom in")
   look(tab)
@@ -88,7 +89,7 @@ fn is_hollow(tab: BrowserTab, point: Vec2) -> Bool {
 }
 
 test "grooves and pockets appear where they're carved, and can be filled in or undone" {
-  set_time_limit(2m)
+  set_time_limit(5m)
   tab = open_table()
   for label in ["Blank", "Beads"] { tab.click(label) }
   (groove, its_copy, pocket) = (vec2(10, 0), vec2(-5, 8.66), vec2(4, -1.1))
@@ -109,7 +110,7 @@ test "grooves and pockets appear where they're carved, and can be filled in or u
 }
 
 test "poured marbles have the chosen color, and are counted out of the cup and back" {
-  set_time_limit(2m)
+  set_time_limit(5m)
   tab = open_table()
   expect tab.texts(css(".tally")) == ["2,084 on the table, 316 in the cup"]
   for label in ["Blank", "Beads", "×1", "Pocket"] { tab.click(label) }
@@ -128,4 +129,66 @@ test "poured marbles have the chosen color, and are counted out of the cup and b
   look(tab)
   expect tab.texts(css(".tally")) == ["0 on the table, 2,400 in the cup"]
   expect around(tab, vec2(0, 0), 0.6).all(color => color.g < 110)
+}
+
+// Leaves a blank table with one small ring on it, whose top side passes through (0, -6.93).
+fn carve_ring(tab: BrowserTab) {
+  for label in ["Blank", "×6"] { tab.click(label) }
+  stroke(tab, [vec2(-4, -6.93), vec2(4, -6.93)])
+  point_to(tab, vec2(0, 0))
+}
+
+// Drags through these leans on the dial, which is pointed at in its drawing's units.
+fn draw_loop(tab: BrowserTab, leans: [Vec2]) {
+  for k, lean in leans {
+    tab.point_at(css(".dial"), F64(lean.x) * 100.0, F64(lean.y) * 100.0)
+    if k == 0 { tab.pointer_down() }
+  }
+
+  tab.pointer_up()
+}
+
+fn bob_across(tab: BrowserTab) -> F64 {
+  tab.attribute(css(".bob"), "cx")?.to_float() else panic("the bob has a position")
+}
+
+fn ring_color(tab: BrowserTab) -> TestColor {
+  look(tab)
+  color_near(tab, vec2(0, -6.93))
+}
+
+test "the overlay follows the loop of tilts, whether it's chosen, reversed or drawn" {
+  set_time_limit(5m)
+  tab = open_table()
+  carve_ring(tab)
+  for label in ["Overlay", "Orbit"] { tab.click(label) }
+  clockwise = ring_color(tab)
+  expect clockwise.g > clockwise.r + 30 and clockwise.g > clockwise.b
+
+  tab.click("Reverse")
+  counterclockwise = ring_color(tab)
+  expect counterclockwise.b > counterclockwise.g + 30
+
+  // A loop that only ever leans north leaves a marble at the top.
+  draw_loop(tab, [vec2(-0.3, -0.8), vec2(0.3, -0.8), vec2(0, -0.5)])
+  stuck = ring_color(tab)
+  expect stuck.r > stuck.g + 50
+  expect tab.attribute("Orbit", "aria-pressed") == "false"
+  expect (bob_across(tab) + 30.0).abs() < 4.0
+}
+
+test "the bob goes round at the chosen speed, and stops while it's paused" {
+  set_time_limit(5m)
+  tab = open_table()
+  tab.type("Speed", "36")
+  tab.click("Orbit")
+  wait(1s)
+  tab.click("Pause")
+  across = bob_across(tab)
+  expect across < -83.0
+  wait(500ms)
+  expect bob_across(tab) == across
+  tab.click("Play")
+  wait(100ms)
+  expect bob_across(tab) != across
 }

@@ -2,12 +2,13 @@
 import shading { Vec2 }
 import extra/undo { History }
 import ./patterns { Pattern }
+import ./rocking { Rocking }
 import ./tools { Brush, Stroke }
 import ./toy { Toy }
 
-const beats_per_second: F32 = 15
-
 pub var toy = Toy(:pumps)
+pub var beats_per_second = 15
+pub var is_paused = Window.matches_media("(prefers-reduced-motion: reduce)")
 
 // Undoing goes back to the whole toy as it was, so that spilled marbles are put back too.
 pub var history = History<Toy>.new(max_steps: 20)
@@ -19,11 +20,25 @@ pub live is_stroking = @underway is not none
 
 pub fn advance(seconds: F32) {
   if edit @underway is some(it) { it.stroke.hold(edit @toy, seconds) }
-  @toy.advance(seconds, seconds * beats_per_second)
+  @toy.advance(seconds, if @is_paused { 0 } else { seconds * F32(@beats_per_second) })
 }
 
 pub fn set_out(pattern: Pattern) {
   @history.record(replace(edit @toy, Toy(pattern, Random.below(1_000_000))))
+}
+
+pub fn set_speed(beats: Int) { @beats_per_second = beats }
+
+pub fn toggle_pause() { @is_paused = not @is_paused }
+
+pub fn hold_at(lean: Vec2) {
+  if @toy.hand is none { @history.record(@toy) }
+  @toy.hold_at(lean)
+}
+
+pub fn rock(rocking: Rocking) {
+  if @toy.hand is none { @history.record(@toy) }
+  @toy.rock(rocking)
 }
 
 pub fn undo() { @history.undo(edit @toy) }

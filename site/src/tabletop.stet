@@ -46,7 +46,10 @@ task play {
     graphics.resize_to_display(canvas)
     @viewport.width = F64(max(canvas.client_width, 1))
     @viewport.height = F64(max(canvas.client_height, 1))
-    scene.draw(canvas, @viewport, bench.toy, legend.layers, cursor())
+
+    // The overlay is about the motor's loop, so it says nothing of a table that's held by hand.
+    layers = if bench.toy.hand is none { legend.layers } else { :beads }
+    scene.draw(canvas, @viewport, bench.toy, layers, cursor())
   }
 }
 

@@ -16,6 +16,7 @@ import ./track { Track }
 pub const marble_count = 2400
 
 // `beat` is the next one to be played, and `share` is how much of the last one has been shown.
+// While someone holds the table at a lean by `hand`, the motor waits.
 pub type Toy {
   pub readonly pattern: Pattern,
   pub readonly carving: Carving,
@@ -26,6 +27,7 @@ pub type Toy {
   pub readonly beads: Beads,
   pub readonly beat: Beat = 0,
   pub readonly share: F32 = 0,
+  pub readonly hand: Vec2? = none,
 }
   claim @marbles.spots.size == marble_count
   // The overlay is never out of date.
@@ -83,6 +85,14 @@ pub fn Toy.recarve(edit self, take carving: Carving) {
   @carving = carving
 }
 
+pub fn Toy.hold_at(edit self, lean: Vec2) { @hand = lean }
+
+// Hands the table back to the motor, which begins this loop from its start.
+pub fn Toy.rock(edit self, take loop_of_tilts: Rocking) {
+  @overlay = Overlay(Survey(@marbles.track, loop_of_tilts))
+  (@rocking, @beat, @hand) = (loop_of_tilts, 0, none)
+}
+
 // Lets some time pass, in which the motor plays some beats.
 pub fn Toy.advance(edit self, seconds: F32, beats: F32) {
   @beads.fade(@marbles, seconds)
@@ -94,12 +104,13 @@ pub fn Toy.advance(edit self, seconds: F32, beats: F32) {
 }
 
 fn Toy.play_beat(edit self) {
-  @marbles.roll(@rocking.tilts[@beat])
-  @beads.follow(@marbles, @rocking.lean(@beat))
+  tilt = if @hand is some(lean) { plane.tilt_of(lean) } else { @rocking.tilts[@beat] }
+  @marbles.roll(tilt)
+  @beads.follow(@marbles, plane.lean_of(tilt))
   @beat = rocking.next_beat(@beat)
 }
 
 // The lean that the beads are seen to be rolling down.
 pub fn Toy.lean(self) -> Vec2 {
-  @rocking.lean((@beat + beats_per_lap - 1) % beats_per_lap, @share)
+  @hand else @rocking.lean((@beat + beats_per_lap - 1) % beats_per_lap, @share)
 }

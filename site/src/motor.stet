@@ -1,0 +1,44 @@
+// The panel that sets how the table rocks.
+import icons { Icon }
+import ./bench
+import ./dial { Dial }
+import ./rocking { Motion }
+
+pub view Motor() {
+  live tilts = bench.toy.rocking
+  live chosen = Motion.all.first_where(motion => motion.rocking() == @tilts)
+
+  <section class="motor" aria-labelledby="motor-title">
+    <header>
+      <h2 id="motor-title">"Draw the tilts"</h2>
+      <button class="ghost icon" aria-label="Reverse" on.click={bench.rock(@tilts.reversed())}>
+        <Icon name={icons.arrow_left_right}/>
+      </button>
+      <button
+        class="ghost icon"
+        aria-label={if bench.is_paused { "Play" } else { "Pause" }}
+        on.click={bench.toggle_pause()}
+      >
+        if bench.is_paused { <Icon name={icons.play}/> } else { <Icon name={icons.pause}/> }
+      </button>
+    </header>
+    <Dial/>
+    <div class="choices" role="group" aria-label="Motion">
+      for motion in Motion.all {
+        <button aria-pressed={@chosen == motion} on.click={bench.rock(motion.rocking())}>
+          {motion.label}
+        </button>
+      }
+    </div>
+    <label class="setting">
+      "Speed"
+      <input
+        type="range"
+        min="2"
+        max="60"
+        value={bench.beats_per_second}
+        on.input={bench.set_speed(value)}
+      />
+    </label>
+  </section>
+}
