@@ -63,8 +63,8 @@ main button[aria-pressed="true"]:hover { background: #ecc77c; }
 .toolbox { right: 0; bottom: 0; }
 .toolbox .choices > button { flex-direction: column; gap: 0.1rem; height: 3.3rem; }
 .toolbox .hint { min-height: 2.7em; }
-.setting { display: grid; grid-template-columns: 5.8rem minmax(0, 1fr); gap: 0.4rem; align-items: center; font-weight: 400; font-size: 0.93rem; }
-.setting input { grid-area: 1 / 2; width: 100%; min-width: 0; min-height: 0; }
+.setting { display: grid; grid-template: auto / 5.8rem minmax(0, 1fr); gap: 0.4rem; align-items: center; align-content: center; font-weight: 400; font-size: 0.93rem; }
+.setting input { grid-area: 1 / 2; margin: 0; width: 100%; min-width: 0; min-height: 0; }
 .toolbox .setting, .swatches { height: 2.4rem; }
 .swatches { display: flex; justify-content: space-between; align-items: center; }
 .tally { font-variant-numeric: tabular-nums; }
@@ -87,6 +87,7 @@ main > section > header h2 { flex: 1; }
 .legend ul { display: grid; gap: 0.15rem; margin: 0; padding: 0; list-style: none; }
 .legend .is-off { opacity: 0.45; }
 .legend li { margin: 0; }
+.legend [role="status"]:empty { position: absolute; }
 .legend .clockwise { --paint: #30e6c3; }
 .legend .counterclockwise { --paint: #9595ff; }
 .legend .sticks { --paint: #ff4555; }

@@ -192,3 +192,21 @@ test "the bob goes round at the chosen speed, and stops while it's paused" {
   wait(100ms)
   expect bob_across(tab) != across
 }
+
+test "a lone marble goes round the ring that the page says it will" {
+  set_time_limit(5m)
+  tab = open_table()
+  carve_ring(tab)
+  for label in ["Beads", "Orbit", "Trace"] { tab.click(label) }
+  stroke(tab, [vec2(8, 0)])
+  expect tab.texts(css(".legend [role=status]"))
+    == ["Your lone marble will circulate clockwise, on a route that takes 1 lap of the dial."]
+
+  // It reaches the west corner on beat 38, and waits there until beat 42.
+  wait(2650ms)
+  look(tab)
+  expect color_near(tab, vec2(-8, 0)).b > 150 and color_near(tab, vec2(4, -6.93)).b < 50
+
+  draw_loop(tab, [vec2(0, 1)])
+  expect tab.texts(css(".legend [role=status]")) == ["Your lone marble will stick."]
+}

@@ -1,9 +1,20 @@
 // The panel that turns the overlay on and off, and says what its colors mean.
+import ./bench
 import ./overlay { Layers }
+import ./rocking { beats_per_lap }
+import ./route { Route }
 
 pub var layers = Layers.both
 
+fn forecast(route: Route) -> Text {
+  if route.fate == :sticks { return "Your lone marble will stick." }
+  laps = (route.hops.size / beats_per_lap).with_noun("lap", "laps")
+  "Your lone marble will circulate {route.fate.name}, on a route that takes {laps} of the dial."
+}
+
 pub view Legend() {
+  live lone_forecast = if bench.toy.lone_route() is some(route) { forecast(route) } else { "" }
+
   <section class="legend" aria-labelledby="legend-title">
     <h2 id="legend-title">"A lone marble would"</h2>
     <ul class.is-off={@layers == :beads}>
@@ -17,5 +28,6 @@ pub view Legend() {
         <button aria-pressed={choice == @layers} on.click={@layers = choice}>{choice.label}</button>
       }
     </div>
+    <p role="status">{@lone_forecast}</p>
   </section>
 }

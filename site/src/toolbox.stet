@@ -98,5 +98,6 @@ view ToolIcon(tool: Tool) {
     :fill => <Icon name={icons.eraser}/>
     :pour => <Icon name={icons.paint_bucket}/>
     :scoop => <Icon name={icons.shovel}/>
+    :trace => <Icon name={icons.route}/>
   }
 }

@@ -16,9 +16,11 @@ pub table Tool | label: Str | hint: Str {
   fill         | "Fill"     | "Rub over a groove or a pocket to fill it in."
   pour         | "Pour"     | "Hold over a groove to pour marbles from the cup."
   scoop        | "Scoop"    | "Hold over marbles to scoop them into the cup."
+  trace        | "Trace"    | "Tap a groove to drop a lone marble, which ignores the crowd."
 }
 
 const fill_reach: F32 = 0.9
+const trace_reach: F32 = 3
 const cup_reach: F32 = 4
 const poured_per_second: F32 = 30
 
@@ -31,6 +33,7 @@ pub data Brush {
 }
 
 fn Brush.points(self, point: Vec2) -> List<Vec2> {
+  if @tool == :trace { return [point] }
   List.filled_by(@copies, k => point.rotate(direction(tau * F32(k) / F32(@copies))))
 }
 
@@ -44,6 +47,7 @@ pub fn Brush.cursor(self, point: Vec2) -> List<Mark> {
       :pocket => (junction, hollows.radius_for(@capacity))
       :fill => (at, fill_reach)
       :pour | :scoop => (at, cup_reach)
+      :trace => (at, trace_reach)
     }
 
     Mark.ring(middle, radius, if @tool == :pour { @glass.color() } else { rgb(1, 0.9, 0.7) })
@@ -74,6 +78,7 @@ pub fn Stroke.hold(edit self, edit toy: Toy, seconds: F32) {
 // It's a tap if the pointer hasn't moved since it was pressed.
 pub fn Stroke.finish(edit self, edit toy: Toy, is_tap: Bool) {
   @hold(edit toy, 0)
+  if @brush.tool == :trace { toy.drop_lone(@point, trace_reach) }
   var carving = copy toy.carving
   if is_tap {
     if @brush.tool == :carve { @cut(edit carving, plane.nearest_groove(@point)) }

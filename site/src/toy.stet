@@ -4,11 +4,13 @@ import ./beads { Beads }
 import ./carving { Carving }
 import ./hollows { Hollow }
 import ./layout { Layout }
+import ./lone { Lone }
 import ./marbles { MarbleId, Marbles }
 import ./overlay { Overlay }
 import ./patterns { Pattern }
 import ./plane
 import ./rocking { Beat, Rocking, beats_per_lap }
+import ./route { Route }
 import ./survey { Survey }
 import ./track { SeatId }
 import ./track { Track }
@@ -25,6 +27,7 @@ pub type Toy {
   pub readonly marbles: Marbles,
   pub readonly overlay: Overlay,
   pub readonly beads: Beads,
+  pub readonly lone: Lone? = none,
   pub readonly beat: Beat = 0,
   pub readonly share: F32 = 0,
   pub readonly hand: Vec2? = none,
@@ -75,11 +78,22 @@ pub fn Toy.scoop(edit self, point: Vec2, reach: F32) {
   }
 }
 
+// Moves the lone marble to the nearest seat, or takes it away if there's none in reach.
+pub fn Toy.drop_lone(edit self, point: Vec2, reach: F32) {
+  nearest = plane.seats_near(point, reach, @marbles.track).first()
+  @lone = nearest.map(seat => Lone(@marbles.track, seat))
+}
+
+// The route that the overlay says the lone marble will end up on.
+pub fn Toy.lone_route(self) -> read Route? { @overlay.survey.route_from(try @lone?.seat(), @beat) }
+
 // Marbles that lose their seats go to the cup.
 pub fn Toy.recarve(edit self, take carving: Carving) {
   if carving == @carving { return }
   track = carving.track()
   @marbles.recarve(track)
+  if edit @lone is some(lone) { lone.recarve(track) }
+  if @lone?.seat() is none { @lone = none }
   @overlay = Overlay(Survey(track, @rocking))
   @hollows = hollows.of(carving)
   @carving = carving
@@ -107,6 +121,7 @@ fn Toy.play_beat(edit self) {
   tilt = if @hand is some(lean) { plane.tilt_of(lean) } else { @rocking.tilts[@beat] }
   @marbles.roll(tilt)
   @beads.follow(@marbles, plane.lean_of(tilt))
+  if edit @lone is some(lone) { lone.roll(tilt) }
   @beat = rocking.next_beat(@beat)
 }
 

@@ -24,3 +24,33 @@ test "a table that's held by hand sends its marbles that way, until the motor ta
   toy.advance(1, 1)
   expect toy.lean().x > 0.8
 }
+
+test "wherever and whenever the lone marble is dropped, it does as the overlay said" {
+  var toy = Toy(each(Pattern.pumps, :streets))
+  toy.advance(1, each(0.0, 31.0))
+  toy.drop_lone(vec2(each(5.0, 21.0, 44.0), 0), 9)
+  said = copy toy.lone_route() else panic("there's a seat near")
+  var lone = toy.lone else panic("it was dropped")
+  for tilt in toy.rocking.tilts[toy.beat..] { lone.roll(tilt) }
+  for _ in 0..40 {
+    for tilt in toy.rocking.tilts { lone.roll(tilt) }
+  }
+
+  var visited = Set<SeatId?>()
+  for beat in 0..said.hops.size {
+    visited.add(lone.seat())
+    lone.roll(toy.rocking.tilts[beat % beats_per_lap])
+  }
+
+  expect visited == Set.of(said.hops.map(hop => some(hop.from)))
+}
+
+test "the lone marble leaves the crowd alone, and goes when its seat does" {
+  var toy = Toy(:wheels), without = Toy(:wheels)
+  toy.drop_lone(vec2(4, 0), 1)
+  toy.advance(1, 30)
+  without.advance(1, 30)
+  expect toy.lone is not none and toy.marbles.spots == without.marbles.spots
+  toy.recarve(Carving())
+  expect toy.lone is none and toy.marbles.in_cup == marble_count
+}
