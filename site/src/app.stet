@@ -1,16 +1,19 @@
 // The page: the table, with a panel in each corner.
+import widgets/tooltips { Tooltips }
 import ./gallery { Gallery }
+import ./keys
 import ./legend { Legend }
 import ./motor { Motor }
 import ./tabletop { Tabletop }
 import ./toolbox { Toolbox }
 
 view Page() {
-  <main class="dark">
+  <main class="dark" on.keydown={keys.press(event)}>
     <Tabletop/>
     <Gallery/>
     <Motor/>
     <Toolbox/>
     <Legend/>
+    <Tooltips/>
   </main>
 }

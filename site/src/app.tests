@@ -210,3 +210,17 @@ test "a lone marble goes round the ring that the page says it will" {
   draw_loop(tab, [vec2(0, 1)])
   expect tab.texts(css(".legend [role=status]")) == ["Your lone marble will stick."]
 }
+
+test "the keys choose tools, pause, change the overlay, undo and redo" {
+  tab = open_tab("/")
+  tab.click("Blank")
+  for key in ["4", "p", "o", "r"] { tab.press(key) }
+  expect tab.attribute("Pour", "aria-pressed") == "true" and tab.is_visible("Play")
+  expect tab.attribute("Overlay", "aria-pressed") == "true"
+  expect tab.attribute("Clover", "aria-pressed") == "false"
+
+  for _ in 0..2 { tab.press("ctrl+z") }
+  expect tab.attribute("Pumps", "aria-pressed") == "true"
+  tab.press("ctrl+shift+z")
+  expect tab.texts(css(".tally")) == ["0 on the table, 2,400 in the cup"]
+}

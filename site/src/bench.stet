@@ -41,9 +41,21 @@ pub fn rock(rocking: Rocking) {
   @toy.rock(rocking)
 }
 
-pub fn undo() { @history.undo(edit @toy) }
+pub fn reverse() { rock(@toy.rocking.reversed()) }
 
-pub fn redo() { @history.redo(edit @toy) }
+// A key can come in the middle of a stroke, or while the table is held. The toy that's brought back
+// mustn't be left waiting for either to end.
+pub fn undo() {
+  end_stroke(is_tap: false)
+  @history.undo(edit @toy)
+  @toy.let_go()
+}
+
+pub fn redo() {
+  end_stroke(is_tap: false)
+  @history.redo(edit @toy)
+  @toy.let_go()
+}
 
 pub fn begin_stroke(brush: Brush, point: Vec2) {
   @underway = Underway { stroke: Stroke(brush, point), before: @toy }

@@ -6,6 +6,8 @@ import ./route { Route }
 
 pub var layers = Layers.both
 
+pub fn show_next() { @layers = Layers.all[(Int(@layers) + 1) % Layers.all.size] }
+
 fn forecast(route: Route) -> Text {
   if route.fate == :sticks { return "Your lone marble will stick." }
   laps = (route.hops.size / beats_per_lap).with_noun("lap", "laps")

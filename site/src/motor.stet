@@ -11,12 +11,20 @@ pub view Motor() {
   <section class="motor" aria-labelledby="motor-title">
     <header>
       <h2 id="motor-title">"Draw the tilts"</h2>
-      <button class="ghost icon" aria-label="Reverse" on.click={bench.rock(@tilts.reversed())}>
+      <button
+        class="ghost icon"
+        aria-label="Reverse"
+        data-tip="Run the loop backward"
+        data-tip-keys="R"
+        on.click={bench.reverse()}
+      >
         <Icon name={icons.arrow_left_right}/>
       </button>
       <button
         class="ghost icon"
         aria-label={if bench.is_paused { "Play" } else { "Pause" }}
+        data-tip="Pause or play"
+        data-tip-keys="P"
         on.click={bench.toggle_pause()}
       >
         if bench.is_paused { <Icon name={icons.play}/> } else { <Icon name={icons.pause}/> }

@@ -10,6 +10,8 @@ const copy_choices: List<Copies> = [1, 2, 3, 6]
 
 pub var brush = Brush {}
 
+pub fn choose(tool: Tool) { @brush.tool = tool }
+
 pub view Toolbox() {
   <section class="toolbox" aria-labelledby="toolbox-title">
     <header>
@@ -17,6 +19,7 @@ pub view Toolbox() {
       <button
         class="ghost icon"
         aria-label="Undo"
+        data-tip="Undo"
         disabled={not bench.history.can_undo()}
         on.click={bench.undo()}
       >
@@ -25,6 +28,7 @@ pub view Toolbox() {
       <button
         class="ghost icon"
         aria-label="Redo"
+        data-tip="Redo"
         disabled={not bench.history.can_redo()}
         on.click={bench.redo()}
       >
@@ -33,7 +37,12 @@ pub view Toolbox() {
     </header>
     <div class="choices" role="group" aria-label="Tool">
       for tool in Tool.all {
-        <button aria-pressed={tool == @brush.tool} on.click={@brush.tool = tool}>
+        <button
+          aria-pressed={tool == @brush.tool}
+          data-tip={tool.label}
+          data-tip-keys={tool.shortcut}
+          on.click={choose(tool)}
+        >
           <ToolIcon tool={tool}/>
           {tool.label}
         </button>
@@ -63,7 +72,7 @@ view PocketSize() {
       min="2"
       max={largest_pocket}
       value={edit @brush.capacity}
-      on.input={@brush.tool = :pocket}
+      on.input={choose(:pocket)}
     />
   </label>
 }

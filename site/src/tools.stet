@@ -10,13 +10,13 @@ import ./stage { distance_to_line }
 import ./toy { Toy }
 import ./track { Capacity }
 
-pub table Tool | label: Str | hint: Str {
-  carve        | "Carve"    | "Drag from dot to dot to cut a groove."
-  pocket       | "Pocket"   | "Tap a dot to dig a pocket there."
-  fill         | "Fill"     | "Rub over a groove or a pocket to fill it in."
-  pour         | "Pour"     | "Hold over a groove to pour marbles from the cup."
-  scoop        | "Scoop"    | "Hold over marbles to scoop them into the cup."
-  trace        | "Trace"    | "Tap a groove to drop a lone marble, which ignores the crowd."
+pub table Tool | label: Str | shortcut: Str | hint: Str {
+  carve        | "Carve"    | "1"           | "Drag from dot to dot to cut a groove."
+  pocket       | "Pocket"   | "2"           | "Tap a dot to dig a pocket there."
+  fill         | "Fill"     | "3"           | "Rub over a groove or a pocket to fill it in."
+  pour         | "Pour"     | "4"           | "Hold over a groove to pour marbles from the cup."
+  scoop        | "Scoop"    | "5"           | "Hold over marbles to scoop them into the cup."
+  trace        | "Trace"    | "6"           | "Tap a groove to drop a lone marble, which ignores the crowd."
 }
 
 const fill_reach: F32 = 0.9

@@ -101,6 +101,8 @@ pub fn Toy.recarve(edit self, take carving: Carving) {
 
 pub fn Toy.hold_at(edit self, lean: Vec2) { @hand = lean }
 
+pub fn Toy.let_go(edit self) { @hand = none }
+
 // Hands the table back to the motor, which begins this loop from its start.
 pub fn Toy.rock(edit self, take loop_of_tilts: Rocking) {
   @overlay = Overlay(Survey(@marbles.track, loop_of_tilts))
