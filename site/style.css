@@ -4,15 +4,14 @@
 
 /* The panels grow and shrink with the table, so that they always fit in the corners around it. */
 :root {
-  --font-size: clamp(11px, min(1.7vh, 1.06vw), 18px);
+  --font-size: clamp(10px, min(1.7vh, 1.06vw), 18px);
   --font-heading: "Iowan Old Style", Palatino, "Palatino Linotype", Georgia, serif;
   --brass: #e0b560;
   font-size: var(--font-size);
-  background: #0b1418;
 }
 
-body { margin: 0; background: none; }
-main { position: fixed; inset: 0; color: #e9e2d4; user-select: none; }
+body { margin: 0; }
+main { position: fixed; inset: 0; color: #e9e2d4; background: #0b1418; user-select: none; }
 .tabletop { position: absolute; inset: 0; }
 canvas { position: absolute; width: 100%; height: 100%; touch-action: none; outline-offset: -3px; cursor: crosshair; }
 .zoom { position: absolute; top: 40%; right: 0.4rem; }
@@ -101,4 +100,27 @@ main > section > header h2 { flex: 1; }
   border: 0.14rem solid var(--paint);
   border-radius: 1rem;
   background: color-mix(in srgb, var(--paint) 35%, transparent);
+}
+
+/* With no room in the corners, the panels scroll beside the table, or below it on a tall screen. */
+@media (max-aspect-ratio: 6/5), (max-height: 480px), (max-width: 760px) {
+  :root { --font-size: 14px; }
+
+  main {
+    display: grid;
+    grid-template-columns: repeat(auto-fit, minmax(17rem, 1fr));
+    align-content: start;
+    padding-left: 58vw;
+    overflow-y: auto;
+  }
+
+  main > section { position: static; width: auto; margin: 0 0.4rem; }
+  .tabletop { position: fixed; z-index: 1; right: 42vw; }
+  .zoom { top: auto; bottom: 0; right: 0; }
+  .zoom > * { translate: none; }
+}
+
+@media (max-aspect-ratio: 6/5) {
+  main { padding: var(--table-height) 0 0; --table-height: min(89vw, 58dvh); }
+  .tabletop { right: 0; height: var(--table-height); }
 }

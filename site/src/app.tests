@@ -224,3 +224,24 @@ test "the keys choose tools, pause, change the overlay, undo and redo" {
   tab.press("ctrl+shift+z")
   expect tab.texts(css(".tally")) == ["0 on the table, 2,400 in the cup"]
 }
+
+test "on a phone, the table stays in view and two fingers zoom it without carving" {
+  set_time_limit(5m)
+  tab = open_blank_tab()
+  tab.add_gpu()
+  tab.add_touch_screen()
+  tab.resize(390, 800)
+  tab.set_gpu_drawing(false)
+  tab.visit("/")
+  wait(250ms)
+  expect tab.bounding_box(css("canvas")).width == 390.0
+    and not tab.overflows_horizontally(css("main"))
+  expect tab.bounding_box(css(".gallery")).y >= tab.bounding_box(css("canvas")).height
+
+  tab.finger_down(css("canvas"), 180.0, 170.0)
+  tab.finger_down(css("canvas"), 210.0, 170.0, finger: 2)
+  tab.finger_move(css("canvas"), 280.0, 170.0, finger: 2)
+  tab.finger_up(finger: 2)
+  tab.finger_up()
+  expect not tab.is_disabled("Zoom out") and tab.is_disabled("Undo")
+}

@@ -71,10 +71,10 @@ fn shade(offset: Vec2, bead: Bead, point: Vec2, stage: Stage) -> Rgb {
   axis = Vec3.of(direction(turn * 0.37) * cos(turn), sin(turn))
   ribbon = smoothstep(0.24, 0.04, abs(normal.dot(axis) + offset.x * offset.y * 0.5)) * normal.z
 
-  // The highlight is never smaller than a pixel, or it would flicker.
+  // The highlight is never smaller than a pixel, or it would flicker, so it's dimmed instead.
   spot = max(0.15, stage.pixel * 0.95)
   from_spot = (offset - stage.shine().xy() * 1.25).length()
-  highlight = smoothstep(spot * 1.5, spot * 0.4, from_spot) * 0.95
+  highlight = smoothstep(spot * 1.5, spot * 0.4, from_spot) * (0.16 / spot)
   rim = (1 - normal.z).powi(3) * saturate(offset.dot(stage.light().xy())) * 0.22
   body
     + bead.color.mix(white, 0.35) * (ribbon * 0.24)

@@ -43,14 +43,22 @@ task play {
     // A hidden tab gets no frames, so the gap is limited.
     bench.advance(F32(min(now - last_frame, 100.0) / 1000.0))
     last_frame = now
-    graphics.resize_to_display(canvas)
-    @viewport.width = F64(max(canvas.client_width, 1))
-    @viewport.height = F64(max(canvas.client_height, 1))
+    measure(canvas)
 
     // The overlay is about the motor's loop, so it says nothing of a table that's held by hand.
     layers = if bench.toy.hand is none { legend.layers } else { :beads }
     scene.draw(canvas, @viewport, bench.toy, layers, cursor())
   }
+}
+
+fn measure(canvas: HTMLCanvasElement) {
+  graphics.resize_to_display(canvas)
+  (width, height) = (Int(canvas.client_width), Int(canvas.client_height))
+  (@viewport.width, @viewport.height) = (F64(max(width, 1)), F64(max(height, 1)))
+
+  // Either the panels lie over a canvas that fills the window, or they take a good part of it.
+  window = Window.size()
+  @viewport.has_panels = width * 10 > window.0 * 9 and height * 10 > window.1 * 9
 }
 
 fn point_at(x: F64, y: F64) -> Vec2 { @viewport.point_at(x, y, bench.toy.lean()) }

@@ -6,15 +6,20 @@ import ./stage { Stage, table_size }
 
 pub const most_zoom = 8.0
 
-// A wide canvas has panels in its corners, so it leaves this many beads of room at the sides.
+// A canvas that has panels in its corners leaves this many beads of room at the sides.
 const panel_room = 56.0
 
 // Its sizes and positions are in CSS pixels.
-pub data Viewport { width: F64 = 1.0, height: F64 = 1.0, zoom: Zoom = Zoom.new() }
+pub data Viewport {
+  width: F64 = 1.0,
+  height: F64 = 1.0,
+  has_panels: Bool = false,
+  zoom: Zoom = Zoom.new(),
+}
 
 fn Viewport.extents(self) -> (Extent, Extent) {
   (across, down) = (F64(table_size.x), F64(table_size.y))
-  room = if @width > @height * 1.2 { panel_room } else { 0.0 }
+  room = if @has_panels { panel_room } else { 0.0 }
   bead = min(@width / (across + room), @height / down)
   (Extent.new(@width, across * bead), Extent.new(@height, down * bead))
 }
