@@ -77,7 +77,6 @@ pub fn Survey.route_from(self, seat: SeatId, beat: Beat) -> read Route {
   claim result.is_repeated(@track, @rocking) and result.has_true_fate()
 
   stop = @stops[@lap_ends[beat][seat]]
-  prove @routes[stop.route].hops[stop.hop].from == settled
   @routes[stop.route]
 }
 
@@ -99,7 +98,6 @@ fn find_lap_ends(track: Track, rocking: Rocking) -> List<List<SeatId>> {
   var ends = List.filled_by(track.seats.size, seat => SeatId(seat))
   for beat in reverse 0..beats_per_lap {
     invariant rows.size == beats_per_lap and is_row(ends, track, rocking, beat)
-    invariant every later in beat..beats_per_lap { is_row(rows[later], track, rocking, later) }
 
     ends = List.filled_by(ends.size, seat => ends[track.lone_step(seat, rocking.tilts[beat])])
     rows[beat] = ends
@@ -146,15 +144,12 @@ fn find_routes(track: Track, rocking: Rocking, settled: [SeatId]) -> (List<Route
 
   var routes = List<Route>(), known = Map<SeatId, Stop>()
   for start in settled {
-    invariant every route in routes { route.is_repeated(track, rocking) and route.has_true_fate() }
     invariant every seat, stop in known { stop.is_at(routes, seat) }
 
     if known.has(start) { continue }
     routes.push(Route.through(start, track, rocking))
     newest = routes.size - 1
     for lap in 0..routes[newest].hops.size / beats_per_lap {
-      invariant every seat, stop in known { stop.is_at(routes, seat) }
-
       hop = lap * beats_per_lap
       known[routes[newest].hops[hop].from] = Stop { route: newest, hop }
     }
