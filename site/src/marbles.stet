@@ -1,6 +1,7 @@
 // Every marble on the table, and how they roll. Other modules can only change them through these
 // methods, so the rules here hold whatever the page does.
 import ./lattice { Place, Tilt }
+import ./rule { Outcome }
 import ./track { SeatId, Track }
 
 // A position in the list of marbles. A marble keeps it for good.
@@ -89,59 +90,43 @@ pub fn Marbles.roll(edit self, tilt: Tilt) {
   claim @track == old @track
 
   // Each marble takes the steepest downhill branch that has room, and only stays if there's none.
-  claim every marble, before in old @spots {
-    kept_the_rule(@track, @counts, tilt, before, @spots[marble])
-  }
+  claim every marble, before in old @spots { @outcome(tilt).allows(before, @spots[marble]) }
 
   // No marble ends up higher than it was, and none leaves the table or joins it.
   claim every marble, before in old @spots {
     (before is none) == (@spots[marble] is none)
-      and depth(@track, tilt, @spots[marble]) >= depth(@track, tilt, before)
+      and @track.depth(@spots[marble], tilt) >= @track.depth(before, tilt)
   }
 
   // A marble that has the table to itself does just what the overlay takes it to.
-  claim every marble, before in old @spots {
-    if @in_cup == @spots.size - 1 and before is some(seat) {
-      @spots[marble] == @track.lone_step(seat, tilt)
-    }
-  }
+  claim every marble, before in old @spots { @agrees_if_alone(before, @spots[marble], tilt) }
 
+  spec start = old @spots
   order = @deepest_first(tilt)
   for turn, marble in order {
-    invariant @track == old @track and @spots.size == order.size
-    invariant every k in turn..order.size { @spots[order[k]] == (old @spots)[order[k]] }
+    invariant @track == old @track and @in_cup == old @in_cup and @spots.size == order.size
+    invariant every k in turn..order.size { @spots[order[k]] == start[order[k]] }
+    invariant every k in 0..turn { @outcome(tilt).allows(start[order[k]], @spots[order[k]]) }
     invariant every k in 0..turn {
-      kept_the_rule(@track, @counts, tilt, (old @spots)[order[k]], @spots[order[k]])
+      @track.depth(@spots[order[k]], tilt) >= @track.depth(start[order[k]], tilt)
     }
 
-    invariant every k in 0..turn {
-      depth(@track, tilt, @spots[order[k]]) >= depth(@track, tilt, (old @spots)[order[k]])
-    }
+    invariant every k in 0..turn { @agrees_if_alone(start[order[k]], @spots[order[k]], tilt) }
 
-    invariant @in_cup == old @in_cup
-    invariant every k in 0..turn {
-      if @in_cup == @spots.size - 1 and (old @spots)[order[k]] is some(seat) {
-        @spots[order[k]] == @track.lone_step(seat, tilt)
-      }
-    }
-
-    spec earlier = self
+    spec earlier = @outcome(tilt)
     @roll_one(marble, tilt)
-
-    // A branch that an earlier marble found full is below this one, so it's still full.
-    prove every k in 0..turn {
-      kept_the_rule(@track, @counts, tilt, (old @spots)[order[k]], @spots[order[k]])
-    } by {
-      stays_kept(
-        earlier,
-        self,
-        tilt,
-        (old @spots)[order[k]],
-        @spots[order[k]],
-        earlier.spots[marble],
-      )
+    prove every k in 0..turn { @outcome(tilt).allows(start[order[k]], @spots[order[k]]) } by {
+      rule.stays_allowed(earlier, @outcome(tilt), start[order[k]], @spots[order[k]], start[marble])
     }
   }
+}
+
+spec fn Marbles.outcome(self, tilt: Tilt) -> Outcome {
+  Outcome { track: @track, tilt, counts: @counts }
+}
+
+spec fn Marbles.agrees_if_alone(self, before: SeatId?, after: SeatId?, tilt: Tilt) -> Bool {
+  if @in_cup == @spots.size - 1 and before is some(seat) { after == @track.lone_step(seat, tilt) }
 }
 
 fn Marbles.roll_one(edit self, marble: MarbleId, tilt: Tilt) {
@@ -150,14 +135,14 @@ fn Marbles.roll_one(edit self, marble: MarbleId, tilt: Tilt) {
   claim @track == old @track
   claim every other in 0..@spots.size { other == marble or @spots[other] == (old @spots)[other] }
   claim every seat in 0..@counts.size { before == seat or @counts[seat] >= (old @counts)[seat] }
-  claim kept_the_rule(@track, @counts, tilt, before, @spots[marble])
-  claim depth(@track, tilt, @spots[marble]) >= depth(@track, tilt, before)
+  claim @outcome(tilt).allows(before, @spots[marble])
+  claim @track.depth(@spots[marble], tilt) >= @track.depth(before, tilt)
   claim @in_cup == old @in_cup
-  claim if @in_cup == @spots.size - 1 and before is some(seat) {
-    @spots[marble] == @track.lone_step(seat, tilt)
-  }
+  claim @agrees_if_alone(before, @spots[marble], tilt)
 
   from = @spots[marble] else return
+
+  // A lone marble finds every seat around it empty.
   prove if @in_cup == @spots.size - 1 {
     every exit in @track.seats[from].exits { @counts[exit.to] == 0 }
   } by {
@@ -182,75 +167,10 @@ fn Marbles.deepest_first(self, tilt: Tilt) -> List<MarbleId> {
   claim every later in 0..result.size {
     every earlier in 0..later {
       result[earlier] != result[later]
-        and depth(@track, tilt, @spots[result[earlier]])
-          >= depth(@track, tilt, @spots[result[later]])
+        and @track.depth(@spots[result[earlier]], tilt) >= @track.depth(@spots[result[later]], tilt)
     }
   }
 
-  depths = @spots.map(spot => depth(@track, tilt, spot))
+  depths = @spots.map(spot => @track.depth(spot, tilt))
   List.filled_by(@spots.size, marble => MarbleId(marble)).sorted_by(marble => -depths[marble])
-}
-
-fn depth(track: Track, tilt: Tilt, spot: SeatId?) -> Int {
-  if spot is some(seat) { tilt.depth(track.seats[seat].place) } else { 0 }
-}
-
-// Whether a marble that went from `before` to `after` kept the rule. `counts` says how full the
-// seats are afterward, so a branch that it passed over has to be full still.
-spec fn kept_the_rule(
-  track: Track,
-  counts: [Size],
-  tilt: Tilt,
-  before: SeatId?,
-  after: SeatId?,
-) -> Bool {
-  from = before else return after is none
-  (after == from and are_full_if_steeper(track, counts, tilt, from, 0))
-    or any taken in track.seats[from].exits {
-      after == taken.to
-        and tilt.slope(taken.direction) > 0
-        and are_full_if_steeper(track, counts, tilt, from, tilt.slope(taken.direction))
-    }
-}
-
-spec fn are_full_if_steeper(
-  track: Track,
-  counts: [Size],
-  tilt: Tilt,
-  from: SeatId,
-  slope: Int,
-) -> Bool {
-  every exit in track.seats[from].exits {
-    tilt.slope(exit.direction) <= slope or counts[exit.to] >= track.seats[exit.to].capacity
-  }
-}
-
-// A marble that has kept the rule still has after another leaves a seat that's no lower.
-proof fn stays_kept(
-  earlier: Marbles,
-  later: Marbles,
-  tilt: Tilt,
-  before: SeatId?,
-  after: SeatId?,
-  left: SeatId?,
-) {
-  require later.track == earlier.track
-  require if before is some(seat) { seat < later.counts.size }
-  require if left is some(seat) { seat < later.counts.size }
-  require every seat in 0..later.counts.size {
-    left == seat or later.counts[seat] >= earlier.counts[seat]
-  }
-
-  require depth(later.track, tilt, before) >= depth(later.track, tilt, left)
-  require kept_the_rule(later.track, earlier.counts, tilt, before, after)
-  claim kept_the_rule(later.track, later.counts, tilt, before, after)
-
-  if before is some(from) {
-    seats = later.track.seats
-    prove every exit in seats[from].exits {
-      if tilt.slope(exit.direction) > 0 { left != exit.to }
-    } by {
-      lattice.downhill_is_deeper(tilt, seats[from].place, exit.direction, seats[exit.to].place)
-    }
-  }
 }

@@ -52,6 +52,11 @@ pub fn Track.seats_by_place(self) -> Map<Place, SeatId> {
   seats
 }
 
+// How far a seat is below the table's middle. A marble with no seat counts as level with that.
+pub fn Track.depth(self, spot: SeatId?, tilt: Tilt) -> Int {
+  if spot is some(seat) { tilt.depth(@seats[seat].place) } else { 0 }
+}
+
 // The steepest exit that runs downhill to an open seat. Of two that are equally steep, it's the one
 // that was cut first.
 pub fn Seat.way_down(self, tilt: Tilt, is_open: pure fn(SeatId) -> Bool) -> Exit? {
