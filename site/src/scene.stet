@@ -1,7 +1,7 @@
 // Draws one frame.
 import browser
 import graphics { Frame }
-import shading { Camera2d, black, transparent, vec2 }
+import shading { black, transparent }
 import ./glass
 import ./hollows
 import ./marks { Mark }

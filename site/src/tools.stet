@@ -16,7 +16,7 @@ pub table Tool | label: Str | shortcut: Str | hint: Str {
   fill         | "Fill"     | "3"           | "Rub over a groove or a pocket to fill it in."
   pour         | "Pour"     | "4"           | "Hold over a groove to pour marbles from the cup."
   scoop        | "Scoop"    | "5"           | "Hold over marbles to scoop them into the cup."
-  trace        | "Trace"    | "6"           | "Tap a groove to drop a lone marble, which ignores the crowd."
+  trace        | "Trace"    | "6"           | "Tap a groove to drop a lone marble, or bare wood to lift it."
 }
 
 const fill_reach: F32 = 0.9

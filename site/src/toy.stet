@@ -13,12 +13,11 @@ import ./rocking { Beat, Rocking, beats_per_lap }
 import ./route { Route }
 import ./survey { Survey }
 import ./track { SeatId }
-import ./track { Track }
 
 pub const marble_count = 2400
 
 // `beat` is the next one to be played, and `share` is how much of the last one has been shown.
-// While someone holds the table at a lean by `hand`, the motor waits.
+// While someone holds the table by `hand`, that lean takes the place of the motor's.
 pub type Toy {
   pub readonly pattern: Pattern,
   pub readonly carving: Carving,
@@ -127,7 +126,10 @@ fn Toy.play_beat(edit self) {
   @beat = rocking.next_beat(@beat)
 }
 
-// The lean that the beads are seen to be rolling down.
+// The lean that the beads are seen to be rolling down. It passes through each beat's own tilt when
+// they're halfway through that beat's roll.
 pub fn Toy.lean(self) -> Vec2 {
-  @hand else @rocking.lean((@beat + beats_per_lap - 1) % beats_per_lap, @share)
+  if @hand is some(lean) { return lean }
+  (beats_back, share) = if @share < 0.5 { (2, @share + 0.5) } else { (1, @share - 0.5) }
+  @rocking.lean((@beat + beats_per_lap - beats_back) % beats_per_lap, share)
 }

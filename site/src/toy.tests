@@ -14,6 +14,14 @@ test "the motor plays its tilts in turn, however time is divided into frames" {
   expect toy.marbles.spots == expected.spots and toy.beat == 8 and toy.share == 0.5
 }
 
+test "halfway through a roll, the table is seen at the tilt that caused it" {
+  var toy = Toy(:blank)
+  toy.advance(1, 10.5)
+  expect toy.lean() == toy.rocking.lean(9)
+  toy.advance(1, 0.75)
+  expect toy.lean() == toy.rocking.lean(9, 0.75)
+}
+
 test "a table that's held by hand sends its marbles that way, until the motor takes over" {
   var toy = Toy(:wheels)
   toy.hold_at(vec2(-0.8, 0.1))

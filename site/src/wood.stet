@@ -1,8 +1,6 @@
 // The table: a slab of oiled walnut with a brass rim, over a dark desk.
 import graphics { Fragment, Texture }
-import shading {
-  Rgb, Vec2, Vec3, abs, exp, gray, noise, rgb, round, saturate, sin, smoothstep, step, vec2,
-}
+import shading { Rgb, Vec2, Vec3, exp, noise, rgb, round, saturate, sin, smoothstep, step, vec2 }
 import ./carving
 import ./hollows
 import ./overlay
@@ -99,7 +97,7 @@ fn carved(surface: Rgb, pixel: Fragment, stage: Stage, relief: Texture) -> Rgb {
   top.mix(floor, stage.coverage(-inside))
 }
 
-// A brass band runs around the edge, with a row of studs that light up along the low side.
+// A brass band runs around the edge, and glows along the low side.
 fn with_rim(surface: Rgb, point: Vec2, stage: Stage) -> Rgb {
   outside = outside_table(point)
   outward = vec2(
