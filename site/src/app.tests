@@ -245,3 +245,56 @@ test "on a phone, the table stays in view and two fingers zoom it without carvin
   tab.finger_up()
   expect not tab.is_disabled("Zoom out") and tab.is_disabled("Undo")
 }
+
+// At this zoom, the table's middle is still the canvas's, and a bead is 32 pixels wide.
+fn color_close_up(tab: BrowserTab, point: Vec2) -> TestColor { color_near(tab, point * 8) }
+
+test "close up, there are dimples, a pocket's pins, a circuit's chevrons and the tool's outline" {
+  set_time_limit(5m)
+  tab = open_table()
+  carve_ring(tab)
+  for label in ["Orbit", "Pause", "Pocket"] { tab.click(label) }
+  tab.type(css("input[max='12']"), "4")
+  stroke(tab, [vec2(0, 0)])
+  for _ in 0..3 { tab.click("Zoom in") }
+  point_to(tab, vec2(4, 0) * 8)
+  look(tab)
+  expect color_close_up(tab, vec2(-4, 0)).r < color_close_up(tab, vec2(-3.6, 0)).r - 20
+
+  // The pocket's radius is 1.32, and it has a pin on each axis, about halfway out.
+  expect color_close_up(tab, vec2(0, 0.69)).r > 130 and color_close_up(tab, vec2(0.49, 0.49)).r < 90
+  expect color_close_up(tab, vec2(5.32, 0)).b > 180 and color_close_up(tab, vec2(4.7, 0)).b < 80
+
+  floor = List.filled_by(10, k => color_close_up(tab, vec2(F32(k) * 0.2, -6.93)))
+  expect floor.any(color => color.g > 120) and floor.any(color => color.g < 60)
+}
+
+test "the table is seen to lean the way that it's held, and the overlay steps aside" {
+  set_time_limit(5m)
+  tab = open_table()
+  tab.click("Overlay")
+  tab.point_at(css(".dial"), 0.0, 100.0)
+  tab.pointer_down()
+  look(tab)
+
+  // The low side is farther away, so its rim is nearer to the middle, and it glows.
+  (low_rim, high_rim) = (color_near(tab, vec2(0, 58.1)), color_near(tab, vec2(0, -60.5)))
+  expect low_rim.r > high_rim.r + 40 and high_rim.r > 100 and color_near(tab, vec2(0, 60.5)).r < 60
+  expect color_near(tab, vec2(0, 55.4 * 0.98)).b > 100
+}
+
+test "the table comes back as it was after the GPU is lost" {
+  set_time_limit(5m)
+  tab = open_table()
+  carve_ring(tab)
+  tab.lose_gpu(missing_for: 1s)
+  wait(3s)
+  expect is_hollow(tab, vec2(0, -6.93)) and not is_hollow(tab, vec2(2, -2))
+}
+
+test "someone who wants less motion finds the table paused" {
+  tab = open_blank_tab()
+  tab.set_reduced_motion(true)
+  tab.visit("/")
+  expect tab.is_visible("Play")
+}

@@ -75,17 +75,19 @@ fn arrow_along(hop: Hop, track: Track, fate: Fate) -> Arrow {
   }
 }
 
-// Draws a texture in which the strongest channel at each pixel is the fate of the nearest seat. Its
-// alpha says whether that's on a route.
-pub fn Overlay.draw_spots(self, edit pass: RenderPass, stage: Stage, beat: Beat) {
-  spots = List.filled_by(@spots.size, seat => Spot {
+fn Overlay.spots_before(self, beat: Beat) -> List<Spot> {
+  List.filled_by(@spots.size, seat => Spot {
     ..@spots[seat],
     channel: channel_of(@survey.route_from(seat, beat).fate),
   })
+}
 
+// Draws a texture in which the strongest channel at each pixel is the fate of the nearest seat. Its
+// alpha says whether that's on a route.
+pub fn Overlay.draw_spots(self, edit pass: RenderPass, stage: Stage, beat: Beat) {
   pass.camera = stage.camera
   pass.draw_quads(
-    gpu.Buffer.of(spots),
+    gpu.Buffer.of(@spots_before(beat)),
     :max,
     spot => stage.quad_around(spot.point, spot.point, spot.radius),
     (pixel, spot) => {

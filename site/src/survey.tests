@@ -5,7 +5,7 @@ import ./rocking { Motion }
 import ./route { Fate }
 
 // Cuts a groove from the middle that goes in each of these directions in turn.
-fn path(directions: [Direction]) -> Carving {
+pub fn path(directions: [Direction]) -> Carving {
   var carved = Carving(), at = middle
   for direction in directions {
     carved.cut(Groove(at, direction))
@@ -45,7 +45,7 @@ test "an empty table has no routes" {
 
 // Rolls a real marble until it begins a lap where it has before, and returns its seat before each
 // beat from that lap on.
-fn watch_alone(track: Track, rocking: Rocking, seat: SeatId, beat: Beat) -> List<SeatId?> {
+pub fn watch_alone(track: Track, rocking: Rocking, seat: SeatId, beat: Beat) -> List<SeatId?> {
   var alone = seated(track, [seat]), visited = List<SeatId?>()
   for tilt in rocking.tilts[beat..] { alone.roll(tilt) }
   loop {
