@@ -148,8 +148,8 @@ fn draw_loop(tab: BrowserTab, leans: [Vec2]) {
   tab.pointer_up()
 }
 
-fn bob_across(tab: BrowserTab) -> F64 {
-  tab.attribute(css(".bob"), "cx")?.to_float() else panic("the bob has a position")
+fn bob_at(tab: BrowserTab, axis: Str) -> F64 {
+  tab.attribute(css(".bob"), axis)?.to_float() else panic("the bob has a position")
 }
 
 fn ring_color(tab: BrowserTab) -> TestColor {
@@ -174,7 +174,7 @@ test "the overlay follows the loop of tilts, whether it's chosen, reversed or dr
   stuck = ring_color(tab)
   expect stuck.r > stuck.g + 50
   expect tab.attribute("Orbit", "aria-pressed") == "false"
-  expect (bob_across(tab) + 30.0).abs() < 4.0
+  expect (bob_at(tab, "cx") + 30.0).abs() < 4.0 and (bob_at(tab, "cy") + 80.0).abs() < 4.0
 }
 
 test "the bob goes round at the chosen speed, and stops while it's paused" {
@@ -184,13 +184,13 @@ test "the bob goes round at the chosen speed, and stops while it's paused" {
   tab.click("Orbit")
   wait(1s)
   tab.click("Pause")
-  across = bob_across(tab)
+  across = bob_at(tab, "cx")
   expect across < -83.0
   wait(500ms)
-  expect bob_across(tab) == across
+  expect bob_at(tab, "cx") == across
   tab.click("Play")
   wait(100ms)
-  expect bob_across(tab) != across
+  expect bob_at(tab, "cx") != across
 }
 
 test "a lone marble goes round the ring that the page says it will" {
@@ -206,6 +206,9 @@ test "a lone marble goes round the ring that the page says it will" {
   wait(2650ms)
   look(tab)
   expect color_near(tab, vec2(-8, 0)).b > 150 and color_near(tab, vec2(4, -6.93)).b < 50
+
+  // It has a halo around it, and has left a trail along the bottom of the ring.
+  expect color_near(tab, vec2(-9.1, 0)).b > 150 and color_near(tab, vec2(0, 6.93)).b > 120
 
   draw_loop(tab, [vec2(0, 1)])
   expect tab.texts(css(".legend [role=status]")) == ["Your lone marble will stick."]
@@ -249,6 +252,8 @@ test "on a phone, the table stays in view and two fingers zoom it without carvin
 // At this zoom, the table's middle is still the canvas's, and a bead is 32 pixels wide.
 fn color_close_up(tab: BrowserTab, point: Vec2) -> TestColor { color_near(tab, point * 8) }
 
+fn is_lit(tab: BrowserTab, point: Vec2) -> Bool { color_close_up(tab, point).g > 120 }
+
 test "close up, there are dimples, a pocket's pins, a circuit's chevrons and the tool's outline" {
   set_time_limit(5m)
   tab = open_table()
@@ -265,8 +270,12 @@ test "close up, there are dimples, a pocket's pins, a circuit's chevrons and the
   expect color_close_up(tab, vec2(0, 0.69)).r > 130 and color_close_up(tab, vec2(0.49, 0.49)).r < 90
   expect color_close_up(tab, vec2(5.32, 0)).b > 180 and color_close_up(tab, vec2(4.7, 0)).b < 80
 
-  floor = List.filled_by(10, k => color_close_up(tab, vec2(F32(k) * 0.2, -6.93)))
-  expect floor.any(color => color.g > 120) and floor.any(color => color.g < 60)
+  // Along the top of the ring, a chevron's tip is east of its wings.
+  tips = List.filled_by(20, k => vec2(F32(k) * 0.1 - 1, -6.93)).filter(at => is_lit(tab, at))
+  expect 0 < tips.size < 8
+  expect tips.any(
+    tip => is_lit(tab, tip + vec2(-0.25, 0.25)) and not is_lit(tab, tip + vec2(0.25, 0.25))
+  )
 }
 
 test "the table is seen to lean the way that it's held, and the overlay steps aside" {
@@ -297,4 +306,58 @@ test "someone who wants less motion finds the table paused" {
   tab.set_reduced_motion(true)
   tab.visit("/")
   expect tab.is_visible("Play")
+}
+
+test "the paint changes with the beat, and is faint where a marble would only be passing" {
+  set_time_limit(5m)
+  tab = open_table()
+  carve_ring(tab)
+  tab.click("×1")
+  stroke(tab, [vec2(-8, 0), vec2(-60, 0)])
+  for label in ["Overlay", "Orbit"] { tab.click(label) }
+
+  // On beat 18 the table begins to lean west, which takes a marble too far to get back to the ring.
+  wait(1200ms)
+  look(tab)
+  tail = vec2(-28, 0)
+  expect color_near(tab, tail).r > color_near(tab, tail).g + 20
+
+  // On beat 54 it begins to lean east, and a marble would roll into the ring.
+  wait(2400ms)
+  ring = ring_color(tab)
+  expect ring.g > color_near(tab, tail).g + 20
+    and color_near(tab, tail).g > color_near(tab, tail).r + 10
+}
+
+test "a bead glides on between one beat and the next" {
+  set_time_limit(5m)
+  tab = open_table()
+  for label in ["Blank", "Beads", "×1"] { tab.click(label) }
+  stroke(tab, [vec2(0, 0), vec2(8, 0)])
+  draw_loop(tab, [vec2(1, 0)])
+  tab.type("Speed", "2")
+  for label in ["Pour", "jade"] { tab.click(label) }
+  stroke(tab, [vec2(0, 0)])
+  for _ in 0..3 { tab.click("Zoom in") }
+  wait(500ms)
+
+  var fronts = List<Int>()
+  for _ in 0..4 {
+    wait(130ms)
+    look(tab)
+    lit = List.filled_by(20, k => is_lit(tab, vec2(F32(k) * 0.15 + 0.2, 0)))
+    fronts.push(lit.find_last_where(is_on => is_on) else -1)
+  }
+
+  expect 0 <= fronts[0] < fronts[1] < fronts[2] < fronts[3]
+}
+
+test "the tool is under the pointer, even at the edge of a leaning table" {
+  set_time_limit(5m)
+  tab = open_table()
+  for label in ["Blank", "Fill"] { tab.click(label) }
+  point_to(tab, vec2(58, 0))
+  look(tab)
+  expect [vec2(57.1, 0), vec2(58.8, 0)].all(at => color_near(tab, at).b > 130)
+  expect color_near(tab, vec2(58, 0)).b < 80
 }
