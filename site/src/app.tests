@@ -281,7 +281,9 @@ test "close up, there are dimples, a pocket's pins, a circuit's chevrons and the
 test "the table is seen to lean the way that it's held, and the overlay steps aside" {
   set_time_limit(5m)
   tab = open_table()
-  tab.click("Overlay")
+  carve_ring(tab)
+  for label in ["Overlay", "Orbit"] { tab.click(label) }
+  expect ring_color(tab).g > 70
   tab.point_at(css(".dial"), 0.0, 100.0)
   tab.pointer_down()
   look(tab)
@@ -289,7 +291,7 @@ test "the table is seen to lean the way that it's held, and the overlay steps as
   // The low side is farther away, so its rim is nearer to the middle, and it glows.
   (low_rim, high_rim) = (color_near(tab, vec2(0, 58.1)), color_near(tab, vec2(0, -60.5)))
   expect low_rim.r > high_rim.r + 40 and high_rim.r > 100 and color_near(tab, vec2(0, 60.5)).r < 60
-  expect color_near(tab, vec2(0, 55.4 * 0.98)).b > 100
+  expect color_near(tab, vec2(0, -6.93)).g < 40
 }
 
 test "the table comes back as it was after the GPU is lost" {
