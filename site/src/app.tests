@@ -326,9 +326,12 @@ test "the paint changes with the beat, and is faint where a marble would only be
 
   // On beat 54 it begins to lean east, and a marble would roll into the ring.
   wait(2400ms)
-  ring = ring_color(tab)
-  expect ring.g > color_near(tab, tail).g + 20
-    and color_near(tab, tail).g > color_near(tab, tail).r + 10
+  look(tab)
+  passing = color_near(tab, tail)
+  expect passing.g > passing.r + 10
+
+  // One of these two points is clear of the chevrons.
+  expect [vec2(0, -6.93), vec2(1, -6.93)].all(at => color_near(tab, at).g > passing.g + 20)
 }
 
 test "a bead glides on between one beat and the next" {
