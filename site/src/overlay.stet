@@ -6,10 +6,10 @@ import shading { Rgb, Rgba, Vec2, abs, fract, rgb, rgba, saturate, smoothstep }
 import ./hollows
 import ./plane
 import ./rocking { Beat }
-import ./route { Fate, Hop }
+import ./route { Fate, Hop, Route }
 import ./stage { Stage, distance_to_line }
 import ./survey { Survey }
-import ./track { Track }
+import ./track { SeatId, Track }
 
 const sticks_color = rgb(1.15, 0.06, 0.09)
 const clockwise_color = rgb(0.03, 0.8, 0.55)
@@ -33,34 +33,33 @@ fn color_of(channels: Rgb) -> Rgb {
   sticks_color * channels.r + clockwise_color * channels.g + counterclockwise_color * channels.b
 }
 
-// The paint around one seat.
+// The paint around one seat. It's on the route if a marble from there would keep coming back to it.
 data Spot { point: Vec2, radius: F32, channel: Rgb, is_on_route: Bool }
 
 // A stretch of groove that a circulating marble only gains ground along in one direction.
 data Arrow { from: Vec2, to: Vec2, forward: Vec2, color: Rgb }
 
-pub type Overlay { pub readonly survey: Survey, spots: List<Spot>, arrows: List<Arrow> }
+// `visitors` has the routes that pass through each seat.
+pub type Overlay { pub readonly survey: Survey, visitors: List<List<SeatId>>, arrows: List<Arrow> }
 
 pub fn Overlay.new(take survey: Survey) -> Overlay {
   claim identical(result.survey, survey)
 
-  var spots = survey.track.seats.map(seat => Spot {
-    point: plane.point_of(seat.place),
-    radius: hollows.radius_for(seat.capacity) + 0.95,
-    channel: shading.black,
-    is_on_route: false,
-  })
-
-  var one_way = Map<Hop, Fate>()
+  var visitors = List.filled(survey.track.seats.size, List<SeatId>()), one_way = Map<Hop, Fate>()
   for route in survey.routes {
-    for hop in route.hops { spots[hop.from].is_on_route = true }
+    for hop in route.hops {
+      if not visitors[hop.from].has(name_of(route)) { visitors[hop.from].push(name_of(route)) }
+    }
+
     for hop in route.one_way { one_way[hop] = route.fate }
   }
 
   arrows = one_way.map((hop, fate) => arrow_along(hop, survey.track, fate))
-
-  Overlay { survey, spots, arrows }
+  Overlay { survey, visitors, arrows }
 }
+
+// No two routes begin in the same seat.
+fn name_of(route: Route) -> SeatId { route.hops[0].from }
 
 // An arrow stops at a pocket's rim, or it would tangle with the others there.
 fn arrow_along(hop: Hop, track: Track, fate: Fate) -> Arrow {
@@ -76,9 +75,15 @@ fn arrow_along(hop: Hop, track: Track, fate: Fate) -> Arrow {
 }
 
 fn Overlay.spots_before(self, beat: Beat) -> List<Spot> {
-  List.filled_by(@spots.size, seat => Spot {
-    ..@spots[seat],
-    channel: channel_of(@survey.route_from(seat, beat).fate),
+  List.filled_by(@visitors.size, id => {
+    seat = @survey.track.seats[id]
+    route = @survey.route_from(id, beat)
+    Spot {
+      point: plane.point_of(seat.place),
+      radius: hollows.radius_for(seat.capacity) + 0.95,
+      channel: channel_of(route.fate),
+      is_on_route: @visitors[id].has(name_of(route)),
+    }
   })
 }
 
@@ -102,7 +107,7 @@ pub fn Overlay.draw_spots(self, edit pass: RenderPass, stage: Stage, beat: Beat)
 pub fn paint(spots: Rgba, inside: F32, stage: Stage, strength: F32) -> Rgb {
   nearest = max(max(spots.r, spots.g), max(spots.b, 0.001))
   channels = spots.rgb().map(channel => (channel / nearest).powi(8))
-  emphasis = 0.25 + 0.75 * saturate(spots.a / nearest).powi(4)
+  emphasis = 0.33 + 0.67 * saturate(spots.a / nearest).powi(4)
   lip = stage.coverage(abs(inside + 0.1) - 0.06)
   glow = smoothstep(-hollows.margin, 0.1, inside) * 0.13 * strength * strength
   color_of(channels) * ((lip * 0.65 + glow) * emphasis * strength)

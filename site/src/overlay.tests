@@ -16,6 +16,7 @@ test "each seat is painted for what a real marble does from there, on that very 
     visited = Set.of(watch_alone(track, tilts, seat, beat))
     goes_round = every id, other in track.seats { other.place.r == 0 or visited.has(id) }
     expect spot.channel == channel_of(if goes_round { :clockwise } else { :sticks })
+    expect spot.is_on_route == visited.has(seat)
   }
 }
 
@@ -32,7 +33,7 @@ test "arrows go clockwise round the ring, and there are none in the tail" {
 
 test "only the seats that a marble keeps coming back to are bright" {
   zigzag = path(List.filled_by(24, k => if k % 2 == 0 { Direction.southeast } else { :northeast }))
-  spots = Overlay(Survey(zigzag.track(), Motion.clover.rocking())).spots
+  spots = Overlay(Survey(zigzag.track(), Motion.clover.rocking())).spots_before(0)
   expect spots.any(spot => spot.is_on_route)
   expect spots.all(spot => spot.point.x > 36 or not spot.is_on_route)
 }
