@@ -214,6 +214,24 @@ test "a lone marble goes round the ring that the page says it will" {
   expect tab.texts(css(".legend [role=status]")) == ["Your lone marble will stick."]
 }
 
+test "a diamond that's off the middle is violet under the eight, and Trace agrees" {
+  set_time_limit(5m)
+  tab = open_table()
+  for label in ["Blank", "×1", "Overlay", "Eight"] { tab.click(label) }
+  stroke(tab, [vec2(12, 0), vec2(16, 0), vec2(18, 3.46), vec2(14, 3.46), vec2(12, 0)])
+  point_to(tab, vec2(0, 20))
+  look(tab)
+
+  // These points take in both the floor and a chevron.
+  top_side = List.filled_by(8, k => color_near(tab, vec2(13 + F32(k) / 4, 0)))
+  expect top_side.all(color => color.b > color.g + 20) and top_side.any(color => color.b > 200)
+
+  tab.click("Trace")
+  stroke(tab, [vec2(12, 0)])
+  expect tab.texts(css(".legend [role=status]"))
+    == ["Your lone marble will circulate counterclockwise, on a route that takes 1 lap of the dial."]
+}
+
 test "the keys choose tools, pause, change the overlay, undo and redo" {
   tab = open_tab("/")
   tab.click("Blank")

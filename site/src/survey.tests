@@ -4,9 +4,9 @@ import ./marbles { seated }
 import ./rocking { Motion }
 import ./route { Fate }
 
-// Cuts a groove from the middle that goes in each of these directions in turn.
-pub fn path(directions: [Direction]) -> Carving {
-  var carved = Carving(), at = middle
+// Cuts a groove that goes in each of these directions in turn.
+pub fn path(directions: [Direction], from: Junction = middle) -> Carving {
+  var carved = Carving(), at = from
   for direction in directions {
     carved.cut(Groove(at, direction))
     at = at.moved(direction)
@@ -26,6 +26,39 @@ test "a marble goes round a ring the way that the tilt does" {
 // From the east corner the upper side is the steeper way down, and from the west corner the lower.
 test "a seesaw that's a little askew drives a marble round a ring" {
   expect fates(Survey(path(Direction.all).track(), Motion.seesaw.rocking())) == [:counterclockwise]
+}
+
+const diamond: List<Direction> = [:east, :southeast, :west, :northwest]
+
+// The fate and the number of laps of each route, for a path that begins some dots east of the
+// middle.
+fn circuits(directions: [Direction], dots_east: Int, rocking: Rocking) -> List<(Fate, Int)> {
+  survey = Survey(path(directions, from: middle.moved(:east, dots_east)).track(), rocking)
+  survey.routes.map(route => (route.fate, route.hops.size / beats_per_lap))
+}
+
+test "the eight drives a marble counterclockwise round a diamond, wherever that is" {
+  expect circuits(diamond, each(0, 3, 12), Motion.eight.rocking()) == [(:counterclockwise, 1)]
+}
+
+test "so does the eight in reverse" {
+  expect circuits(diamond, -4, Motion.eight.rocking().reversed()) == [(:counterclockwise, 1)]
+}
+
+test "the eight drives a marble clockwise round a diamond that slants the other way" {
+  expect circuits([:east, :southwest, :west, :northeast], -4, Motion.eight.rocking())
+    == [(:clockwise, 1)]
+}
+
+test "the orbit drives a marble clockwise round a diamond" {
+  expect circuits(diamond, 3, Motion.orbit.rocking()) == [(:clockwise, 1)]
+}
+
+test "a route that encloses as much in each direction is called clockwise" {
+  two_diamonds: List<Direction> = [
+    :southeast, :northeast, :southeast, :northeast, :northwest, :southwest, :northwest, :southwest,
+  ]
+  expect circuits(two_diamonds, each(0, 6, -6), Motion.eight.rocking()) == [(:clockwise, 1)]
 }
 
 test "a marble that only slides to and fro sticks" {
