@@ -1,4 +1,5 @@
 // The path that a lone marble ends up repeating for good.
+import ./lattice { Place }
 import ./rocking { Rocking, beats_per_lap }
 import ./track { SeatId, Track }
 
@@ -41,11 +42,28 @@ spec fn is_one_way(hops: [Hop], hop: Hop) -> Bool {
   hops.count(other => other == hop) > hops.count(other => other == hop.reversed())
 }
 
+// Whether a circuit is named for the way that it goes round, as that's seen from anywhere at all. If
+// it goes both ways, the one with more area wins, and a tie is clockwise.
+pub spec fn Route.has_true_sense(self, track: Track) -> Bool {
+  @fate == :sticks
+    or every hub: Place { (@fate == :clockwise) == (swept_area(@hops, track, hub) >= 0) }
+}
+
+// The area that a line from the hub to the marble sweeps clockwise, less what it sweeps the other
+// way. It's counted in the lattice's triangles.
+spec fn swept_area(hops: [Hop], track: Track, hub: Place) -> Int {
+  hops.sum(hop => {
+    (from, to) = (track.seats[hop.from].place, track.seats[hop.to].place)
+    (from.q - hub.q) * (to.r - hub.r) - (from.r - hub.r) * (to.q - hub.q)
+  })
+}
+
 // Follows a lone marble until it's back at `start`, which has to be a seat that it does come back
 // to.
 pub fn Route.through(start: SeatId, track: Track, rocking: Rocking) -> Route {
   require start < track.seats.size
   claim result.is_repeated(track, rocking) and result.has_true_fate()
+  claim result.has_true_sense(track)
   claim result.hops[0].from == start
 
   var hops = List<Hop>(), seat = start

@@ -53,7 +53,7 @@ pub type Survey {
   stops: List<Stop>,
 }
   claim every route in @routes {
-    route.is_repeated(@track, @rocking) and route.has_true_fate()
+    route.is_repeated(@track, @rocking) and route.has_true_fate() and route.has_true_sense(@track)
   }
   claim are_lap_ends(@lap_ends, @track, @rocking)
   claim @stops.size == @track.seats.size
@@ -75,6 +75,7 @@ pub fn Survey.route_from(self, seat: SeatId, beat: Beat) -> read Route {
   spec settled = after_laps(@track, @rocking, lap_end(@track, @rocking, seat, beat), settling_laps)
   claim any k, hop in result.hops { k % beats_per_lap == 0 and hop.from == settled }
   claim result.is_repeated(@track, @rocking) and result.has_true_fate()
+  claim result.has_true_sense(@track)
 
   stop = @stops[@lap_ends[beat][seat]]
   @routes[stop.route]
@@ -139,6 +140,7 @@ proof fn laps_add_up(track: Track, rocking: Rocking, seat: SeatId, first: Int, m
 // Traces the route through each of the settled seats, unless one that's been traced passes it.
 fn find_routes(track: Track, rocking: Rocking, settled: [SeatId]) -> (List<Route>, List<Stop>) {
   claim every route in result.0 { route.is_repeated(track, rocking) and route.has_true_fate() }
+  claim every route in result.0 { route.has_true_sense(track) }
   claim result.1.size == settled.size
   claim every seat, stop in result.1 { stop.is_at(result.0, settled[seat]) }
 

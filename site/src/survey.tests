@@ -1,6 +1,8 @@
+import shading { Vec2, vec2 }
 import ./carving { Carving, Groove, Junction, middle }
 import ./lattice { Direction }
 import ./marbles { seated }
+import ./plane
 import ./rocking { Motion }
 import ./route { Fate }
 
@@ -106,5 +108,45 @@ test "a real marble ends up on the route that the survey gives" (
   expect watched.size == surveyed.size
   expect any lap in 0..watched.size / beats_per_lap {
     watched[lap * beats_per_lap..] + watched[..lap * beats_per_lap] == surveyed
+  }
+}
+
+// The area inside a closed line as it's seen on the screen, where y runs down, so that going east
+// along the top and west along the bottom is clockwise, and positive.
+fn area_inside(points: [Vec2]) -> F64 {
+  var area = 0.0
+  for k, from in points {
+    to = points[(k + 1) % points.size]
+    area -= F64(to.x - from.x) * F64(from.y + to.y) / 2.0
+  }
+
+  area
+}
+
+type Loop = chosen(Motion) | reversed(Motion) | drawn((i8, i8), List<(i8, i8)>)
+
+fn Loop.rocking(self) -> Rocking {
+  match self {
+    :chosen(motion) => motion.rocking()
+    :reversed(motion) => motion.rocking().reversed()
+    :drawn(first, rest) => Rocking.drawn(([first] + rest).map(((x, y)) => vec2(F32(x), F32(y))))
+      else panic("the stroke isn't empty")
+  }
+}
+
+test "each circuit is named for the way that a real marble goes round it" (
+  turns: List<Direction>,
+  tilts: Loop,
+) {
+  start = middle.moved(each(Direction.all), 7)
+  (track, rocking) = (path(diamond + turns, from: start).track(), tilts.rocking())
+  for route in Survey(track, rocking).routes {
+    if route.fate == :sticks { continue }
+    watched = watch_alone(track, rocking, route.hops[0].from, 0).filter_map(seat => seat)
+    area = area_inside(watched.map(seat => plane.point_of(track.seats[seat].place)))
+
+    // Apart from rounding, an area that isn't 0 is at least one of the lattice's triangles, or
+    // 0.43.
+    expect route.fate == if area > -0.2 { :clockwise } else { :counterclockwise }
   }
 }
