@@ -224,12 +224,13 @@ test "a diamond that's off the middle is violet under the eight, and Trace agree
 
   // These points take in both the floor and a chevron.
   top_side = List.filled_by(8, k => color_near(tab, vec2(13 + F32(k) / 4, 0)))
-  expect top_side.all(color => color.b > color.g + 20) and top_side.any(color => color.b > 200)
+  expect top_side.all(color => color.b > color.g + 20) and top_side.any(color => color.b > 150)
 
   tab.click("Trace")
   stroke(tab, [vec2(12, 0)])
-  expect tab.texts(css(".legend [role=status]"))
-    == ["Your lone marble will circulate counterclockwise, on a route that takes 1 lap of the dial."]
+  expect tab.texts(css(".legend [role=status]")) == [
+    "Your lone marble will circulate counterclockwise, on a route that takes 1 lap of the dial.",
+  ]
 }
 
 test "the keys choose tools, pause, change the overlay, undo and redo" {

@@ -42,11 +42,12 @@ spec fn is_one_way(hops: [Hop], hop: Hop) -> Bool {
   hops.count(other => other == hop) > hops.count(other => other == hop.reversed())
 }
 
-// Whether a circuit is named for the way that it goes round, as that's seen from anywhere at all. If
-// it goes both ways, the one with more area wins, and a tie is clockwise.
+// Whether a circuit is named for the way that it goes round, as that's seen from anywhere at all.
+// If it goes both ways, the one with more area wins, and a tie is clockwise.
 pub spec fn Route.has_true_sense(self, track: Track) -> Bool {
-  @fate == :sticks
-    or every hub: Place { (@fate == :clockwise) == (swept_area(@hops, track, hub) >= 0) }
+  @fate == :sticks or every hub: Place {
+    (@fate == :clockwise) == (swept_area(@hops, track, hub) >= 0)
+  }
 }
 
 // The area that a line from the hub to the marble sweeps clockwise, less what it sweeps the other
@@ -80,8 +81,14 @@ pub fn Route.through(start: SeatId, track: Track, rocking: Rocking) -> Route {
     seat = to
   }
 
+  prove every hub: Place {
+    swept_area(hops, track, hub) == swept_area(hops, track, Place { q: 0, r: 0 })
+  } by {
+    moving_the_hub(hops, track, hub)
+  }
+
   one_way = one_way_hops(hops)
-  fate: Fate = if one_way.is_empty() { :sticks } else { sense(one_way, track) }
+  fate: Fate = if one_way.is_empty() { :sticks } else { sense(hops, track) }
   Route { hops, one_way, fate }
 }
 
@@ -101,9 +108,11 @@ fn one_way_hops(hops: [Hop]) -> List<Hop> {
 }
 
 // The shoelace formula gives the area that's enclosed, which is positive if it's gone round
-// clockwise. A figure of eight goes by its larger lobe.
+// clockwise. It needs the whole route, since a line with gaps gets an area that depends on where it
+// lies.
 fn sense(hops: [Hop], track: Track) -> Fate {
   claim result != :sticks
+  claim (result == :clockwise) == (swept_area(hops, track, Place { q: 0, r: 0 }) >= 0)
 
   area = hops.sum(hop => {
     (from, to) = (track.seats[hop.from].place, track.seats[hop.to].place)
@@ -111,4 +120,26 @@ fn sense(hops: [Hop], track: Track) -> Fate {
   })
 
   if area >= 0 { :clockwise } else { :counterclockwise }
+}
+
+// Moving the hub changes the area only by the gap between the two ends, so a closed route's area is
+// the same from anywhere.
+proof fn moving_the_hub(hops: [Hop], track: Track, hub: Place) {
+  require hops.size > 0
+  require every k, hop in hops {
+    hop.from < track.seats.size
+      and hop.to < track.seats.size
+      and (k == 0 or hop.from == hops[k - 1].to)
+  }
+
+  decreases hops.size
+
+  spec first = track.seats[hops[0].from].place
+  spec last = track.seats[hops[hops.size - 1].to].place
+  claim swept_area(hops, track, hub)
+    == swept_area(hops, track, Place { q: 0, r: 0 })
+      + hub.r * (last.q - first.q)
+      - hub.q * (last.r - first.r)
+
+  if hops.size > 1 { moving_the_hub(hops[..hops.size - 1], track, hub) }
 }

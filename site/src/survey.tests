@@ -145,8 +145,7 @@ test "each circuit is named for the way that a real marble goes round it" (
     watched = watch_alone(track, rocking, route.hops[0].from, 0).filter_map(seat => seat)
     area = area_inside(watched.map(seat => plane.point_of(track.seats[seat].place)))
 
-    // Apart from rounding, an area that isn't 0 is at least one of the lattice's triangles, or
-    // 0.43.
+    // This only allows for rounding, since the lattice's smallest triangle has an area of 0.43.
     expect route.fate == if area > -0.2 { :clockwise } else { :counterclockwise }
   }
 }
