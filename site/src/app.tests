@@ -1,5 +1,8 @@
 import shading { Vec2, vec2 }
 import test_tabs { BrowserTab, TestColor, css, open_blank_tab, open_tab, wait }
+import ./carving { Junction }
+import ./overlay { triangle_and_diamond }
+import ./plane
 
 with test_tabs
 
@@ -295,6 +298,20 @@ test "close up, there are dimples, a pocket's pins, a circuit's chevrons and the
   expect tips.any(
     tip => is_lit(tab, tip + vec2(-0.25, 0.25)) and not is_lit(tab, tip + vec2(0.25, 0.25))
   )
+}
+
+test "green and violet chevrons take turns along a groove that two opposite circuits share" {
+  set_time_limit(5m)
+  tab = open_table()
+  for label in ["Blank", "×1", "Overlay", "Eight", "Pause"] { tab.click(label) }
+  var dots: List<Junction> = [Junction { q: -1, r: 3 }]
+  for k, direction in triangle_and_diamond { dots.push(dots[k].moved(direction)) }
+  stroke(tab, dots.map(plane.middle_of))
+  for _ in 0..3 { tab.click("Zoom in") }
+  look(tab)
+  shared = List.filled_by(20, k => color_close_up(tab, vec2(F32(k) * 0.1 + 1, 0)))
+  expect shared.any(color => color.g > 190 and color.g > color.b)
+  expect shared.any(color => color.b > 230 and color.g < 170)
 }
 
 test "the table is seen to lean the way that it's held, and the overlay steps aside" {

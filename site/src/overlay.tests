@@ -37,3 +37,17 @@ test "only the seats that a marble keeps coming back to are bright" {
   expect spots.any(spot => spot.is_on_route)
   expect spots.all(spot => spot.point.x > 36 or not spot.is_on_route)
 }
+
+// Under the eight, a clockwise triangle and a counterclockwise diamond both run west along the
+// groove that's three rows north of where this begins.
+pub const triangle_and_diamond: List<Direction> = [
+  :northeast, :northwest, :northwest, :east, :northwest, :southwest, :southeast, :east, :northwest,
+  :northeast,
+]
+
+test "a groove that two opposite circuits share has the arrows of both" {
+  arrows = Overlay(Survey(path(triangle_and_diamond).track(), Motion.eight.rocking())).arrows
+  shared = arrows.filter(arrow => arrow.forward.x < -0.9 and arrow.from.y < -10)
+  expect shared.count(arrow => arrow.color == counterclockwise_color) == 4
+  expect shared.count(arrow => arrow.color == clockwise_color) == 4
+}
