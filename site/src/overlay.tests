@@ -1,6 +1,6 @@
 import ./lattice { Direction }
 import ./rocking { Motion }
-import ./survey { path, watch_alone }
+import ./survey { Loop, path, watch_alone }
 
 // A ring of 24 seats, with a tail that's long enough to trap a marble that's far down it.
 fn ring_with_tail() -> Overlay {
@@ -50,4 +50,25 @@ test "a groove that two opposite circuits share has the arrows of both" {
   shared = arrows.filter(arrow => arrow.forward.x < -0.9 and arrow.from.y < -10)
   expect shared.count(arrow => arrow.color == counterclockwise_color) == 4
   expect shared.count(arrow => arrow.color == clockwise_color) == 4
+}
+
+test "there's an arrow in a circuit's color wherever its marble gains ground, and no other" (
+  turns: List<Direction>,
+  tilts: Loop,
+) {
+  (track, rocking) = (path(triangle_and_diamond + turns).track(), tilts.rocking())
+  painted = Overlay(Survey(track, rocking))
+  var expected = List<Arrow>()
+  for route in painted.survey.routes {
+    seats = watch_alone(track, rocking, name_of(route), 0).filter_map(seat => seat)
+    hops = List.filled_by(seats.size, k => Hop { from: seats[k], to: seats[(k + 1) % seats.size] })
+    for hop in hops {
+      if hops.count(other => other == hop) > hops.count(other => other == hop.reversed()) {
+        expected.push(arrow_along(hop, track, route.fate))
+      }
+    }
+  }
+
+  expect expected.all(arrow => painted.arrows.has(arrow))
+  expect painted.arrows.all(arrow => expected.has(arrow))
 }

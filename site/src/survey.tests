@@ -123,9 +123,9 @@ fn area_inside(points: [Vec2]) -> F64 {
   area
 }
 
-type Loop = chosen(Motion) | reversed(Motion) | drawn((i8, i8), List<(i8, i8)>)
+pub type Loop = chosen(Motion) | reversed(Motion) | drawn((i8, i8), List<(i8, i8)>)
 
-fn Loop.rocking(self) -> Rocking {
+pub fn Loop.rocking(self) -> Rocking {
   match self {
     :chosen(motion) => motion.rocking()
     :reversed(motion) => motion.rocking().reversed()
