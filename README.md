@@ -10,7 +10,7 @@ A walnut table rocks through one loop of tilts, over and over, and that's its on
 - **Choose a table.** There are four designs, a random one and a blank.
 - **Draw the tilts** on the dial. The table follows your hand, and when you let go the motor repeats what you drew. Or choose a loop, reverse it (R), pause it (P) or change its speed.
 - **Carve** grooves, dig **pockets** that hold from 2 to 12 marbles, and **fill** them in again, with up to sixfold symmetry. **Pour** marbles from the cup, and **scoop** them back. The keys 1 to 6 choose a tool, and Ctrl+Z undoes.
-- **Read the overlay** (O). A seat is green if a lone marble that was set down there now would end up circulating clockwise, violet if counterclockwise, and red if it would stick. Chevrons run along each circuit in its color. **Trace** drops such a marble, as a ghost that passes through the crowd.
+- **Read the overlay** (O). A seat is green if a lone marble that was set down there now would end up circulating clockwise, violet if counterclockwise, and red if it would stick. Chevrons run along each circuit in its color, and a groove that two opposite circuits share has both. **Trace** drops such a marble, as a ghost that passes through the crowd.
 - **Zoom** with the wheel or two fingers, and move around with the right button.
 
 Nothing is saved when the page is closed.

@@ -37,7 +37,8 @@ fn color_of(channels: Rgb) -> Rgb {
 data Spot { point: Vec2, radius: F32, channel: Rgb, is_on_route: Bool }
 
 // A stretch of groove that a circulating marble only gains ground along in one direction.
-data Arrow { from: Vec2, to: Vec2, forward: Vec2, color: Rgb }
+// Opposite circuits may share one, so `stagger` puts the chevrons of one between the other's.
+data Arrow { from: Vec2, to: Vec2, forward: Vec2, color: Rgb, stagger: F32 }
 
 // `visitors` has the routes that pass through each seat.
 pub type Overlay { pub readonly survey: Survey, visitors: List<List<SeatId>>, arrows: List<Arrow> }
@@ -45,16 +46,16 @@ pub type Overlay { pub readonly survey: Survey, visitors: List<List<SeatId>>, ar
 pub fn Overlay.new(take survey: Survey) -> Overlay {
   claim identical(result.survey, survey)
 
-  var visitors = List.filled(survey.track.seats.size, List<SeatId>()), one_way = Map<Hop, Fate>()
+  var visitors = List.filled(survey.track.seats.size, List<SeatId>()), one_way = Set<(Hop, Fate)>()
   for route in survey.routes {
     for hop in route.hops {
       if not visitors[hop.from].has(name_of(route)) { visitors[hop.from].push(name_of(route)) }
     }
 
-    for hop in route.one_way { one_way[hop] = route.fate }
+    for hop in route.one_way { one_way.add((hop, route.fate)) }
   }
 
-  arrows = one_way.map((hop, fate) => arrow_along(hop, survey.track, fate))
+  arrows = one_way.map(((hop, fate)) => arrow_along(hop, survey.track, fate))
   Overlay { survey, visitors, arrows }
 }
 
@@ -71,6 +72,7 @@ fn arrow_along(hop: Hop, track: Track, fate: Fate) -> Arrow {
     to: to - forward * (hollows.radius_for(end.capacity) - 0.2),
     forward,
     color: color_of(channel_of(fate)),
+    stagger: if fate == :clockwise { 0 } else { 0.5 },
   }
 }
 
@@ -122,7 +124,8 @@ pub fn Overlay.draw_arrows(self, edit pass: RenderPass, stage: Stage, beats: F32
     (pixel, arrow) => {
       point = stage.point_under(pixel)
       aside = abs(arrow.forward.cross(point - arrow.from))
-      stripe = abs(fract((point.dot(arrow.forward) + aside) / 2 - beats / 12) - 0.5) * 2
+      along = (point.dot(arrow.forward) + aside) / 2 + arrow.stagger
+      stripe = abs(fract(along - beats / 12) - 0.5) * 2
       beyond = max(distance_to_line(point, arrow.from, arrow.to) - 0.5, aside - 0.36)
       outside = max(beyond, (stripe - 0.13) * 0.7)
       (arrow.color * (stage.coverage(outside) * 0.8 * strength)).opaque()
