@@ -314,6 +314,64 @@ test "green and violet chevrons take turns along a groove that two opposite circ
   expect shared.any(color => color.b > 230 and color.g < 170)
 }
 
+// Digs pockets at the middle and at the next dot east, pours five jade marbles into the western
+// one, leans the table east and looks close up.
+fn lean_on_pocket(tab: BrowserTab, west: Int, east: Int) {
+  for label in ["Blank", "×1", "Beads", "Pocket"] { tab.click(label) }
+  for (capacity, x) in [(west, F32(0)), (east, F32(4))] {
+    tab.type(css("input[max='12']"), "{capacity}")
+    stroke(tab, [vec2(x, 0)])
+  }
+
+  for label in ["Pour", "jade"] { tab.click(label) }
+  for _ in 0..5 { stroke(tab, [vec2(0, 0)]) }
+  draw_loop(tab, [vec2(1, 0)])
+  for _ in 0..3 { tab.click("Zoom in") }
+  wait(1s)
+  look(tab)
+}
+
+// The colors down a line that crosses a pocket, some way east of the middle.
+fn colors_down(tab: BrowserTab, x: F32) -> List<TestColor> {
+  List.filled_by(7, k => color_close_up(tab, vec2(x, F32(k - 3) * 0.3)))
+}
+
+fn is_wood(color: TestColor) -> Bool { color.r > 55 and color.r > color.g }
+
+fn is_jade(color: TestColor) -> Bool { color.g > 120 and color.g > color.r + 40 }
+
+test "there's a wall between large pockets that no groove joins, and the beads stay behind it" {
+  set_time_limit(5m)
+  (west, east) = each((12, 12), (11, 11), (12, 10))
+  tab = open_table()
+  lean_on_pocket(tab, west, east)
+  expect tab.texts(css(".tally")) == ["5 on the table, 2,395 in the cup"]
+  expect colors_down(tab, 2).all(is_wood)
+  expect colors_down(tab, 1.2).any(is_jade) and not colors_down(tab, 1.85).any(is_jade)
+
+  // The overlay draws a red line along each side of it.
+  tab.click("Both")
+  look(tab)
+  expect colors_down(tab, 2).all(is_wood)
+  expect (colors_down(tab, 1.85) + colors_down(tab, 2.15)).all(color => color.r > 120)
+}
+
+test "a groove opens the wall between two large pockets, and the marbles roll through" {
+  set_time_limit(5m)
+  tab = open_table()
+  lean_on_pocket(tab, 12, 12)
+  expect is_wood(color_close_up(tab, vec2(2, 0)))
+  tab.click("Carve")
+  stroke(tab, [vec2(0, 0), vec2(4, 0) * 8])
+  wait(1s)
+  look(tab)
+
+  // The opening's south side catches the lamp, so this looks at the rest.
+  expect [F32(-0.4), -0.2, 0].all(y => color_close_up(tab, vec2(2, y)).r < 45)
+  expect colors_down(tab, 5.3).any(is_jade)
+  expect [F32(-1), 0, 1].all(x => not colors_down(tab, x).any(is_jade))
+}
+
 test "the table is seen to lean the way that it's held, and the overlay steps aside" {
   set_time_limit(5m)
   tab = open_table()

@@ -1,4 +1,5 @@
 import shading { vec2 }
+import ./carving { Groove, middle }
 import ./rocking { Motion }
 
 fn mean_column(toy: Toy) -> F32 {
@@ -61,4 +62,20 @@ test "the lone marble leaves the crowd alone, and goes when its seat does" {
   expect toy.lone is not none and toy.marbles.spots == without.marbles.spots
   toy.recarve(Carving())
   expect toy.lone is none and toy.marbles.in_cup == marble_count
+}
+
+test "five beads stay wholly west of the border between two large pockets, until a groove is cut" {
+  var toy = Toy(:blank), carved = Carving()
+  for dot in [middle, middle.moved(:east)] { carved.dig(dot, 12) }
+  toy.recarve(carved)
+  for _ in 0..5 { toy.pour(vec2(0, 0), 1, shading.white) }
+  toy.hold_at(vec2(1, 0))
+  toy.advance(1, 20)
+  expect toy.marbles.counts == [5, 0]
+  expect toy.beads.all[..5].all(bead => bead.to.x + beads.radius < 1.8)
+
+  carved.cut(Groove(middle, :east))
+  toy.recarve(carved)
+  toy.advance(1, 20)
+  expect toy.marbles.counts == [0, 5] and toy.beads.all[..5].all(bead => bead.to.x > 4)
 }
