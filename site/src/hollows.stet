@@ -15,6 +15,9 @@ pub const margin: F32 = 0.6
 // All that's within `radius` of a line is cut away. A pocket's line has no length.
 pub data Hollow { from: Vec2, to: Vec2, radius: F32, capacity: Capacity = 1 }
 
+// How far a point is inside this hollow. It's negative on the wood.
+pub fn Hollow.inside(self, point: Vec2) -> F32 { @radius - distance_to_line(point, @from, @to) }
+
 // A hollow is just large enough for its beads to jostle in.
 pub fn radius_for(capacity: Capacity) -> F32 {
   if capacity == 1 { 0.6 } else { 0.2 + 0.56 * sqrt(max(F32(capacity), 2.6)) }
@@ -41,10 +44,7 @@ pub fn draw(edit pass: RenderPass, stage: Stage, hollows: [Hollow]) {
     gpu.Buffer.of(hollows),
     :max,
     hollow => stage.quad_around(hollow.from, hollow.to, hollow.radius + margin),
-    (pixel, hollow) => {
-      inside = hollow.radius - distance_to_line(stage.point_under(pixel), hollow.from, hollow.to)
-      rgba(inside + margin, 0, 0, 0)
-    },
+    (pixel, hollow) => rgba(hollow.inside(stage.point_under(pixel)) + margin, 0, 0, 0),
   )
 }
 
