@@ -18,6 +18,8 @@ Nothing is saved when the page is closed.
 ## The rules
 The carving is a network of *seats*. A seat in a groove holds one marble, and a pocket holds more. A *lap* of the loop has 72 *beats*, each with a tilt, and in each beat a marble may roll on by one seat. The lowest go first, so a row of them moves as one. Only the direction of a tilt matters, and not how far the table leans.
 
+Two pockets look open to each other exactly when a groove joins them. If none does, there's at least half a bead of wood between them, and their beads keep to their own sides of it. A large pocket is flattened to leave room for that wall, so one that's full and walled on most sides shows its beads overlapping a little.
+
 A lone marble always ends up repeating some route. It *sticks* if that route goes back along each groove as often as it goes forward, and otherwise it *circulates*, clockwise or counterclockwise. Where a route goes round in both directions, as a figure of eight does, the direction that encloses more area over the whole route wins. If the two are equal, it's called clockwise. A crowd can do what a lone marble can't, and in the first table it shoves its way around the red rings.
 
 ### Proved
@@ -36,7 +38,7 @@ The proofs are about calls that return. In particular, that the survey finishes 
 - That the motor plays its tilts in order, and that a drawn loop follows the stroke.
 - How the survey is turned into paint, chevrons and Trace's words, and that its clockwise is clockwise on the screen.
 - That each piece of the four designed tables keeps a crowd going round.
-- The tools, and all that's drawn. The page's tests read pixels from a software GPU, and it hasn't been tried on a real one. Where a bead lies inside its pocket is only for show, and there it may be nudged any way.
+- The tools, and all that's drawn, including the walls between pockets and how beads keep off them. The page's tests read pixels from a software GPU, and it hasn't been tried on a real one. Where a bead lies inside its pocket is only for show, and there it may be nudged any way.
 
 ## The code
 It's all in site/src.

@@ -372,6 +372,22 @@ test "a groove opens the wall between two large pockets, and the marbles roll th
   expect [F32(-1), 0, 1].all(x => not colors_down(tab, x).any(is_jade))
 }
 
+test "each side of a wall is painted for its own pocket, even if the other is larger" {
+  set_time_limit(5m)
+  tab = open_table()
+  for label in ["Blank", "×1", "Overlay", "Orbit"] { tab.click(label) }
+  stroke(tab, [vec2(4, 0), vec2(8, 0), vec2(10, 3.46), vec2(6, 3.46), vec2(4, 0)])
+  for (capacity, x) in [("12", F32(0)), ("8", F32(4))] {
+    tab.type(css("input[max='12']"), capacity)
+    stroke(tab, [vec2(x, 0)])
+  }
+
+  for _ in 0..3 { tab.click("Zoom in") }
+  look(tab)
+  (trap, circuit) = (color_close_up(tab, vec2(1.85, 0)), color_close_up(tab, vec2(2.15, 0)))
+  expect trap.r > trap.g + 50 and circuit.g > circuit.r + 50
+}
+
 test "the table is seen to lean the way that it's held, and the overlay steps aside" {
   set_time_limit(5m)
   tab = open_table()

@@ -1,26 +1,49 @@
 // Where each marble is shown. The rules only say which seat it's in, so this glides it from one to
 // the next, and lets it jostle with the others in a pocket.
 import shading { Rgb, Vec2, saturate, white }
+import ./carving { spacing }
 import ./hollows
 import ./marbles { MarbleId, Marbles }
 import ./plane
-import ./track { Seat, SeatId }
+import ./track { Seat, SeatId, Track }
 
 pub const radius: F32 = 0.5
+
+// How near a bead's middle comes to a wall between pockets. There's little room to spare there.
+const wall_gap: F32 = radius + 0.01
 
 // A bead takes this many seconds to appear, or to be lifted off.
 const fade_seconds: F32 = 0.18
 
-// It glides from `from` to `to` during a beat. `size` runs from 0 in the cup to 1 on the table.
+// It glides from `from` to `to` during a beat, and halfway there it's `swerve` off the straight
+// line. `size` runs from 0 in the cup to 1 on the table.
 pub data Bead {
   from: Vec2 = Vec2.zero(),
   to: Vec2 = Vec2.zero(),
+  swerve: Vec2 = Vec2.zero(),
   color: Rgb = white,
   size: F32 = 0,
   seed: F32,
 }
 
-pub fn Bead.point(self, share: F32) -> Vec2 { @from.mix(@to, share) }
+pub fn Bead.point(self, share: F32) -> Vec2 {
+  @from.mix(@to, share) + @swerve * (4 * share * (1 - share))
+}
+
+fn Bead.finish_glide(edit self) { (@from, @swerve) = (@to, Vec2.zero()) }
+
+// One that comes straight from the next pocket has to pass through the groove, and not over the
+// wall beside it.
+fn Bead.steer_into(edit self, pocket: Seat, track: Track) {
+  for exit in pocket.exits {
+    next = track.seats[exit.to]
+    if next.capacity > 1 and (@from - plane.point_of(next.place)).length() < spacing / 2 {
+      along = plane.step_toward(exit.direction)
+      halfway = @from.mix(@to, 0.5) - plane.point_of(pocket.place)
+      @swerve = along * halfway.dot(along) - halfway
+    }
+  }
+}
 
 // There's one for each marble.
 pub type Beads { pub readonly all: List<Bead> }
@@ -33,7 +56,7 @@ pub fn Beads.new(count: Size) -> Beads {
 pub fn Beads.set_down(edit self, marble: MarbleId, seat: Seat, color: Rgb) {
   seed = @all[marble].seed
   nudge = shading.direction(seed * 100) * (hollows.radius_for(seat.capacity) - radius)
-  point = plane.point_of(seat.place) + nudge * seed
+  point = plane.point_of(seat.place) + hollows.off_walls(nudge * seed, seat.walls, wall_gap)
   @all[marble] = Bead { from: point, to: point, color, seed }
 }
 
@@ -48,7 +71,7 @@ pub fn Beads.fade(edit self, marbles: Marbles, seconds: F32) {
 pub fn Beads.follow(edit self, marbles: Marbles, lean: Vec2) {
   var pocketed = Map<SeatId, List<MarbleId>>()
   for marble, spot in marbles.spots {
-    @all[marble].from = @all[marble].to
+    @all[marble].finish_glide()
     seat = spot else continue
     if marbles.track.seats[seat].capacity == 1 {
       @all[marble].to = plane.point_of(marbles.track.seats[seat].place)
@@ -57,7 +80,25 @@ pub fn Beads.follow(edit self, marbles: Marbles, lean: Vec2) {
     }
   }
 
-  for seat, members in pocketed { @jostle(members, marbles.track.seats[seat], lean) }
+  for seat, members in pocketed {
+    pocket = marbles.track.seats[seat]
+    @jostle(members, pocket, lean)
+    for marble in members { @all[marble].steer_into(pocket, marbles.track) }
+  }
+}
+
+// Carving can raise a wall under a bead, or across its path, and the table may be paused. So any
+// such bead is put straight in its place.
+pub fn Beads.clear_walls(edit self, marbles: Marbles) {
+  for marble, spot in marbles.spots {
+    pocket = marbles.track.seats[spot else continue]
+    middle = plane.point_of(pocket.place)
+    edit bead = @all[marble]
+    if [bead.from, bead.to].any(end => hollows.inside_walls(end - middle, pocket.walls) < radius) {
+      bead.to = middle + hollows.off_walls(bead.to - middle, pocket.walls, wall_gap)
+      bead.finish_glide()
+    }
+  }
 }
 
 // Slides a pocket's beads downhill, and then pushes them off each other and off its wall.
@@ -70,7 +111,9 @@ fn Beads.jostle(edit self, members: [MarbleId], pocket: Seat, lean: Vec2) {
   var offsets = members.map(marble => within(@all[marble].to - middle, reach) + slide)
   for _ in 0..6 {
     push_apart(edit offsets)
-    for edit offset in offsets { offset = within(offset, reach) }
+    for edit offset in offsets {
+      offset = hollows.off_walls(within(offset, reach), pocket.walls, wall_gap)
+    }
   }
 
   for k, marble in members { @all[marble].to = middle + offsets[k] }

@@ -1,6 +1,6 @@
 // What's been carved in the table: grooves between neighboring junctions, and pockets at junctions.
 import ./lattice { Direction, Place }
-import ./track { Capacity, SeatId, Track }
+import ./track { Capacity, SeatId, Track, Walls }
 
 // The table is a hexagon, with this many rings of junctions around the middle one.
 pub const rings = 16
@@ -100,12 +100,25 @@ pub fn Carving.ways_out(self, junction: Junction) -> List<Direction> {
 
 pub fn Carving.capacity(self, junction: Junction) -> Capacity { @pockets.get(junction) else 1 }
 
+pub fn Carving.walls(self, junction: Junction) -> Walls {
+  var walls = Walls()
+  if not @pockets.has(junction) { return walls }
+  for side in Direction.all {
+    if @pockets.has(junction.moved(side)) and not @grooves.has(Groove(junction, side)) {
+      walls.add(side)
+    }
+  }
+
+  walls
+}
+
 // The seats are always laid out in the same order, so ties don't depend on what was carved first.
 pub fn Carving.track(self) -> Track {
   var track = Track(), seats = Map<Junction, SeatId>()
   for junction in junctions {
     if @pockets.has(junction) or not @ways_out(junction).is_empty() {
-      seats[junction] = track.add_seat(junction.place(), @capacity(junction))
+      seats[junction] =
+        track.add_seat(junction.place(), @capacity(junction), walls: @walls(junction))
     }
   }
 

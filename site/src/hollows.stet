@@ -3,20 +3,60 @@ import gpu
 import graphics { RenderPass }
 import math { tau }
 import shading { Vec2, direction, rgb, rgba, round, sqrt }
-import ./carving { Carving }
+import ./carving { Carving, spacing }
+import ./lattice { Direction }
 import ./plane
 import ./stage { Stage, distance_to_line }
-import ./track { Capacity }
+import ./track { Capacity, Walls }
 
 // The texture has how far each pixel is inside a hollow, plus this, so that it also says how near
 // the wood is to one.
 pub const margin: F32 = 0.6
 
-// All that's within `radius` of a line is cut away. A pocket's line has no length.
-pub data Hollow { from: Vec2, to: Vec2, radius: F32, capacity: Capacity = 1 }
+// Large pockets would run into each other, so each stops flat at a wall that's halfway to the next
+// dot.
+const wall_thickness: F32 = 0.5
+const to_wall: F32 = (spacing - wall_thickness) / 2
+
+// All that's within `radius` of a line is cut away, as far as its walls. A pocket's line has no
+// length.
+pub data Hollow {
+  from: Vec2,
+  to: Vec2,
+  radius: F32,
+  capacity: Capacity = 1,
+  walls: Walls = Walls(),
+}
 
 // How far a point is inside this hollow. It's negative on the wood.
-pub fn Hollow.inside(self, point: Vec2) -> F32 { @radius - distance_to_line(point, @from, @to) }
+pub fn Hollow.inside(self, point: Vec2) -> F32 {
+  min(@radius - distance_to_line(point, @from, @to), inside_walls(point - @from, @walls))
+}
+
+// How far an offset from a pocket's middle is from the nearest of its walls. It's negative past
+// one.
+pub fn inside_walls(offset: Vec2, walls: Walls) -> F32 {
+  var nearest: F32 = spacing
+  for side in Direction.all {
+    if walls.has(side) {
+      nearest = min(nearest, to_wall - offset.dot(plane.step_toward(side)))
+    }
+  }
+
+  nearest
+}
+
+// Pushes an offset from a pocket's middle straight back from each wall that it's within `gap` of.
+pub fn off_walls(offset: Vec2, walls: Walls, gap: F32) -> Vec2 {
+  var pushed = offset
+  for side in Direction.all {
+    if not walls.has(side) { continue }
+    outward = plane.step_toward(side)
+    pushed -= outward * max(pushed.dot(outward) + gap - to_wall, 0)
+  }
+
+  pushed
+}
 
 // A hollow is just large enough for its beads to jostle in.
 pub fn radius_for(capacity: Capacity) -> F32 {
@@ -32,7 +72,13 @@ pub fn of(carving: Carving) -> List<Hollow> {
 
   for junction, capacity in carving.pockets {
     middle = plane.middle_of(junction)
-    hollows.push(Hollow { from: middle, to: middle, radius: radius_for(capacity), capacity })
+    hollows.push(Hollow {
+      from: middle,
+      to: middle,
+      radius: radius_for(capacity),
+      capacity,
+      walls: carving.walls(junction),
+    })
   }
 
   hollows

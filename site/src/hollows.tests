@@ -96,6 +96,19 @@ fn crosses_no_wall(toy: Toy, points: [Vec2]) -> Bool {
   }
 }
 
+test "beads that roll straight into the next pocket pass through the groove" {
+  var toy = Toy(:blank)
+  toy.recarve(cluster([:groove(0, :southwest)]))
+  for _ in 0..8 { toy.pour(Vec2.zero(), 1, white) }
+  toy.hold_at(vec2(0, 1))
+  toy.advance(1, 1)
+  groove_end = plane.middle_of(middle.moved(:southwest))
+  for bead in toy.beads.all[..8] {
+    expect plane.nearest_junction(bead.to) == middle.moved(:southwest)
+    expect distance_to_line(bead.point(0.5), Vec2.zero(), groove_end) < 0.01
+  }
+}
+
 type Step = cut(Cut) | pour(Dot) | lean(i8, i8)
 type Steps = List<Step> where it.size <= 24
 

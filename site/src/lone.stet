@@ -25,7 +25,10 @@ pub fn Lone.new(track: Track, seat: SeatId) -> Lone {
 // It's none once its seat has been filled in.
 pub fn Lone.seat(self) -> SeatId? { @marbles.spots[0] }
 
-pub fn Lone.recarve(edit self, track: Track) { @marbles.recarve(track) }
+pub fn Lone.recarve(edit self, track: Track) {
+  @marbles.recarve(track)
+  @beads.clear_walls(@marbles)
+}
 
 pub fn Lone.roll(edit self, tilt: Tilt) {
   @marbles.roll(tilt)

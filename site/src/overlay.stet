@@ -9,11 +9,14 @@ import ./rocking { Beat }
 import ./route { Fate, Hop, Route }
 import ./stage { Stage, distance_to_line }
 import ./survey { Survey }
-import ./track { SeatId, Track }
+import ./track { SeatId, Track, Walls }
 
 const sticks_color = rgb(1.15, 0.06, 0.09)
 const clockwise_color = rgb(0.03, 0.8, 0.55)
 const counterclockwise_color = rgb(0.3, 0.3, 1.3)
+
+// How far past a hollow's lip its paint may reach.
+const spread: F32 = 0.95
 
 // What the viewer has chosen to see. With the beads in view, the paint is kept quieter.
 pub table Layers | label: Str | paint_strength: F32 {
@@ -34,7 +37,7 @@ fn color_of(channels: Rgb) -> Rgb {
 }
 
 // The paint around one seat. It's on the route if a marble from there would keep coming back to it.
-data Spot { point: Vec2, radius: F32, channel: Rgb, is_on_route: Bool }
+data Spot { point: Vec2, radius: F32, walls: Walls, channel: Rgb, is_on_route: Bool }
 
 // A stretch of groove that a circulating marble only gains ground along in one direction.
 // Opposite circuits may share one, so `stagger` puts the chevrons of one between the other's.
@@ -82,7 +85,8 @@ fn Overlay.spots_before(self, beat: Beat) -> List<Spot> {
     route = @survey.route_from(id, beat)
     Spot {
       point: plane.point_of(seat.place),
-      radius: hollows.radius_for(seat.capacity) + 0.95,
+      radius: hollows.radius_for(seat.capacity) + spread,
+      walls: seat.walls,
       channel: channel_of(route.fate),
       is_on_route: @visitors[id].has(name_of(route)),
     }
@@ -98,7 +102,11 @@ pub fn Overlay.draw_spots(self, edit pass: RenderPass, stage: Stage, beat: Beat)
     :max,
     spot => stage.quad_around(spot.point, spot.point, spot.radius),
     (pixel, spot) => {
-      nearness = max(spot.radius - (stage.point_under(pixel) - spot.point).length(), 0)
+      offset = stage.point_under(pixel) - spot.point
+      nearness = max(
+        min(spot.radius - offset.length(), hollows.inside_walls(offset, spot.walls) + spread),
+        0,
+      )
       (spot.channel * nearness).with_alpha(if spot.is_on_route { nearness } else { 0 })
     },
   )

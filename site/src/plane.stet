@@ -11,6 +11,10 @@ const southeast = vec2(0.5, row_height)
 
 pub fn point_of(place: Place) -> Vec2 { east * F32(place.q) + southeast * F32(place.r) }
 
+pub fn step_toward(direction: Direction) -> Vec2 {
+  east * F32(direction.q) + southeast * F32(direction.r)
+}
+
 // This works off the table too, where a junction has no Place.
 pub fn middle_of(junction: Junction) -> Vec2 {
   (east * F32(junction.q) + southeast * F32(junction.r)) * spacing

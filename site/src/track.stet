@@ -12,7 +12,17 @@ pub type SeatId = Int where 0 <= it < 65_536
 // A groove that leaves a seat, and the next seat along it.
 pub data Exit { direction: Direction, to: SeatId }
 
-pub data Seat { place: Place, capacity: Capacity, exits: List<Exit> = [] }
+// The sides of a pocket where the next dot has one too, and no groove joins them. They only shape
+// how it's shown. Each direction is a bit, so that a shader can read them.
+pub type Walls { bits: u32 = 0 }
+
+pub fn Walls.new() -> Walls { Walls {} }
+
+pub fn Walls.add(edit self, side: Direction) { @bits |= 1 << Int(side) }
+
+pub fn Walls.has(self, side: Direction) -> Bool { (@bits & (1 << Int(side))) != 0 }
+
+pub data Seat { place: Place, capacity: Capacity, walls: Walls, exits: List<Exit> = [] }
 
 // Each exit leads to a seat that really lies in its direction.
 pub type Track { pub readonly seats: List<Seat> }
@@ -25,9 +35,14 @@ pub type Track { pub readonly seats: List<Seat> }
 
 pub fn Track.new() -> Track { Track { seats: [] } }
 
-pub fn Track.add_seat(edit self, place: Place, capacity: Capacity) -> SeatId {
+pub fn Track.add_seat(
+  edit self,
+  place: Place,
+  capacity: Capacity,
+  walls: Walls = Walls(),
+) -> SeatId {
   id = SeatId.of(@seats.size) else panic("the track has too many seats")
-  @seats.push(Seat { place, capacity })
+  @seats.push(Seat { place, capacity, walls })
   id
 }
 
