@@ -32,19 +32,6 @@ pub fn Bead.point(self, share: F32) -> Vec2 {
 
 fn Bead.finish_glide(edit self) { (@from, @swerve) = (@to, Vec2.zero()) }
 
-// One that comes straight from the next pocket has to pass through the groove, and not over the
-// wall beside it.
-fn Bead.steer_into(edit self, pocket: Seat, track: Track) {
-  for exit in pocket.exits {
-    next = track.seats[exit.to]
-    if next.capacity > 1 and (@from - plane.point_of(next.place)).length() < spacing / 2 {
-      along = plane.step_toward(exit.direction)
-      halfway = @from.mix(@to, 0.5) - plane.point_of(pocket.place)
-      @swerve = along * halfway.dot(along) - halfway
-    }
-  }
-}
-
 // There's one for each marble.
 pub type Beads { pub readonly all: List<Bead> }
 
@@ -83,7 +70,7 @@ pub fn Beads.follow(edit self, marbles: Marbles, lean: Vec2) {
   for seat, members in pocketed {
     pocket = marbles.track.seats[seat]
     @jostle(members, pocket, lean)
-    for marble in members { @all[marble].steer_into(pocket, marbles.track) }
+    @steer(members, pocket, marbles.track)
   }
 }
 
@@ -117,6 +104,23 @@ fn Beads.jostle(edit self, members: [MarbleId], pocket: Seat, lean: Vec2) {
   }
 
   for k, marble in members { @all[marble].to = middle + offsets[k] }
+}
+
+// A bead that comes straight from the next pocket has to pass through the groove, and not over the
+// wall beside it.
+fn Beads.steer(edit self, members: [MarbleId], pocket: Seat, track: Track) {
+  for exit in pocket.exits {
+    next = track.seats[exit.to]
+    if next.capacity == 1 { continue }
+    (start, along) = (plane.point_of(next.place), plane.step_toward(exit.direction))
+    for marble in members {
+      edit bead = @all[marble]
+      if (bead.from - start).length() < spacing / 2 {
+        halfway = bead.from.mix(bead.to, 0.5) - start
+        bead.swerve = along * halfway.dot(along) - halfway
+      }
+    }
+  }
 }
 
 fn within(offset: Vec2, reach: F32) -> Vec2 {

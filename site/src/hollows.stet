@@ -37,6 +37,7 @@ pub fn Hollow.inside(self, point: Vec2) -> F32 {
 // one.
 pub fn inside_walls(offset: Vec2, walls: Walls) -> F32 {
   var nearest: F32 = spacing
+  if walls.is_empty() { return nearest }
   for side in Direction.all {
     if walls.has(side) {
       nearest = min(nearest, to_wall - offset.dot(plane.step_toward(side)))
@@ -48,6 +49,8 @@ pub fn inside_walls(offset: Vec2, walls: Walls) -> F32 {
 
 // Pushes an offset from a pocket's middle straight back from each wall that it's within `gap` of.
 pub fn off_walls(offset: Vec2, walls: Walls, gap: F32) -> Vec2 {
+  // This runs for every bead several times a beat, and most are nowhere near a wall.
+  if walls.is_empty() or offset.length() + gap <= to_wall { return offset }
   var pushed = offset
   for side in Direction.all {
     if not walls.has(side) { continue }

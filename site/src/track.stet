@@ -20,6 +20,8 @@ pub fn Walls.new() -> Walls { Walls {} }
 
 pub fn Walls.add(edit self, side: Direction) { @bits |= 1 << Int(side) }
 
+pub fn Walls.is_empty(self) -> Bool { @bits == 0 }
+
 pub fn Walls.has(self, side: Direction) -> Bool { (@bits & (1 << Int(side))) != 0 }
 
 pub data Seat { place: Place, capacity: Capacity, walls: Walls, exits: List<Exit> = [] }
