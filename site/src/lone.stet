@@ -12,9 +12,12 @@ const trail_beats = 108
 const steel = rgb(1, 1, 1)
 
 // `trail` has where it was on its latest beats, with the oldest first.
-pub type Lone { marbles: Marbles, pub readonly beads: Beads, trail: List<Vec2> = [] }
+pub type Lone { pub readonly marbles: Marbles, pub readonly beads: Beads, trail: List<Vec2> = [] }
+  claim @marbles.spots.size == 1
 
 pub fn Lone.new(track: Track, seat: SeatId) -> Lone {
+  claim result.marbles.track == track and result.seat() == seat
+
   var marbles = Marbles(track, 1), beads = Beads(1)
   _ = marbles.put(0, seat)
   beads.set_down(0, track.seats[seat], steel)
@@ -26,11 +29,17 @@ pub fn Lone.new(track: Track, seat: SeatId) -> Lone {
 pub fn Lone.seat(self) -> SeatId? { @marbles.spots[0] }
 
 pub fn Lone.recarve(edit self, track: Track) {
+  claim @marbles.track == track
+  claim @seat() is none or @marbles.place_of(0) == (old @marbles).place_of(0)
+
   @marbles.recarve(track)
   @beads.clear_walls(@marbles)
 }
 
 pub fn Lone.roll(edit self, tilt: Tilt) {
+  claim @marbles.track == old @marbles.track
+  claim @seat() == (old @seat()).map(seat => @marbles.track.lone_step(seat, tilt))
+
   @marbles.roll(tilt)
   @beads.follow(@marbles, plane.lean_of(tilt))
   @trail.push(@beads.all[0].from)

@@ -32,6 +32,12 @@ pub type Toy {
   pub readonly hand: Vec2? = none,
 }
   claim @marbles.spots.size == marble_count
+  // The marbles roll on the present carving, and that's what is drawn.
+  claim @marbles.track == @carving.track() and identical(@hollows, hollows.of(@carving))
+  // The ghost always has a seat, on the same track as the crowd.
+  claim if @lone is some(lone) {
+    lone.marbles.track == @marbles.track and lone.seat() is not none
+  }
   // The overlay is never out of date.
   claim @overlay.survey.track == @marbles.track and @overlay.survey.rocking == @rocking
 
