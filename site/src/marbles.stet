@@ -92,6 +92,20 @@ pub fn Marbles.roll(edit self, tilt: Tilt) {
   // Each marble takes the steepest downhill branch that has room, and only stays if there's none.
   claim every marble, before in old @spots { @outcome(tilt).allows(before, @spots[marble]) }
 
+  // Of two branches that are equally steep, it takes the earlier if that has room.
+  claim every marble, before in old @spots {
+    @outcome(tilt).is_first_choice(before, @spots[marble])
+  }
+
+  // A marble only ever loses a seat to those that go before it.
+  claim every marble, before in old @spots {
+    every rival, spot in @spots {
+      if spot is some(seat) and @outcome(tilt).is_passed_over(seat, before, @spots[marble]) {
+        (old self).goes_before(rival, marble, tilt)
+      }
+    }
+  }
+
   // No marble ends up higher than it was, and none leaves the table or joins it.
   claim every marble, before in old @spots {
     (before is none) == (@spots[marble] is none)
@@ -108,6 +122,18 @@ pub fn Marbles.roll(edit self, tilt: Tilt) {
     invariant every k in turn..order.size { @spots[order[k]] == start[order[k]] }
     invariant every k in 0..turn { @outcome(tilt).allows(start[order[k]], @spots[order[k]]) }
     invariant every k in 0..turn {
+      @outcome(tilt).is_first_choice(start[order[k]], @spots[order[k]])
+    }
+
+    invariant every k in 0..turn {
+      every later in k..order.size {
+        if @spots[order[later]] is some(seat) {
+          not @outcome(tilt).is_passed_over(seat, start[order[k]], @spots[order[k]])
+        }
+      }
+    }
+
+    invariant every k in 0..turn {
       @track.depth(@spots[order[k]], tilt) >= @track.depth(start[order[k]], tilt)
     }
 
@@ -115,14 +141,43 @@ pub fn Marbles.roll(edit self, tilt: Tilt) {
 
     spec earlier = @outcome(tilt)
     @roll_one(marble, tilt)
-    prove every k in 0..turn { @outcome(tilt).allows(start[order[k]], @spots[order[k]]) } by {
+    prove every k in 0..turn {
+      @outcome(tilt).allows(start[order[k]], @spots[order[k]])
+        and @outcome(tilt).is_first_choice(start[order[k]], @spots[order[k]])
+    } by {
       rule.stays_allowed(earlier, @outcome(tilt), start[order[k]], @spots[order[k]], start[marble])
+    }
+
+    // What has been passed over is full, so this marble hasn't rolled into it.
+    prove every k in 0..=turn {
+      if @spots[marble] is some(seat) {
+        not @outcome(tilt).is_passed_over(seat, start[order[k]], @spots[order[k]])
+      }
+    } by {
+      cases k == turn
+    }
+
+    // What this one has passed over is lower than the marbles that are still to go.
+    prove every later in turn + 1..order.size {
+      if start[order[later]] is some(seat) {
+        not @outcome(tilt).is_passed_over(seat, start[marble], @spots[marble])
+      }
+    } by {
+      if start[order[later]] is some(seat) {
+        rule.passed_is_lower(@outcome(tilt), seat, start[marble], @spots[marble])
+      }
     }
   }
 }
 
 spec fn Marbles.outcome(self, tilt: Tilt) -> Outcome {
   Outcome { track: @track, tilt, counts: @counts }
+}
+
+// The lower marble goes first, and of two that are equally low, the one with the smaller number.
+spec fn Marbles.goes_before(self, first: Int, second: Int, tilt: Tilt) -> Bool {
+  lead = @track.depth(@spots[first], tilt) - @track.depth(@spots[second], tilt)
+  lead > 0 or (lead == 0 and first < second)
 }
 
 spec fn Marbles.agrees_if_alone(self, before: SeatId?, after: SeatId?, tilt: Tilt) -> Bool {
@@ -136,6 +191,8 @@ fn Marbles.roll_one(edit self, marble: MarbleId, tilt: Tilt) {
   claim every other in 0..@spots.size { other == marble or @spots[other] == (old @spots)[other] }
   claim every seat in 0..@counts.size { before == seat or @counts[seat] >= (old @counts)[seat] }
   claim @outcome(tilt).allows(before, @spots[marble])
+  claim @outcome(tilt).is_first_choice(before, @spots[marble])
+  claim if @spots[marble] is some(seat) { before == seat or old @has_room(seat) }
   claim @track.depth(@spots[marble], tilt) >= @track.depth(before, tilt)
   claim @in_cup == old @in_cup
   claim @agrees_if_alone(before, @spots[marble], tilt)
@@ -165,10 +222,7 @@ fn Marbles.deepest_first(self, tilt: Tilt) -> List<MarbleId> {
   }
 
   claim every later in 0..result.size {
-    every earlier in 0..later {
-      result[earlier] != result[later]
-        and @track.depth(@spots[result[earlier]], tilt) >= @track.depth(@spots[result[later]], tilt)
-    }
+    every earlier in 0..later { @goes_before(result[earlier], result[later], tilt) }
   }
 
   depths = @spots.map(spot => @track.depth(spot, tilt))

@@ -44,6 +44,19 @@ test "of two marbles that want the last place, the lower gets it" {
   expect marbles.spots == [0, 2]
 }
 
+test "of two equally low marbles that want the last place, the one with the smaller number gets it" {
+  (first, second) = each((SeatId(1), SeatId(2)), (SeatId(2), SeatId(1)))
+  var marbles = seated(fork(), [first, second])
+  marbles.roll(Tilt { east: -400, southeast: -800 })
+  expect marbles.spots == [0, second]
+}
+
+test "the marbles in a pocket choose their branches in the order of their numbers" {
+  var marbles = seated(fork(junction_capacity: 3), [0, 0, 0])
+  marbles.roll(toward_east)
+  expect marbles.spots == [2, 1, 0]
+}
+
 test "a full seat refuses a marble, which stays in the cup" {
   var marbles = Marbles(fork(east_capacity: 2), 3)
   expect marbles.put(0, 2) and marbles.put(1, 2) and not marbles.put(2, 2)

@@ -21,6 +21,47 @@ spec fn Outcome.is_full_if_steeper(self, from: SeatId, slope: Int) -> Bool {
   }
 }
 
+// Whether a marble that went from `before` to `after` would rather have had this seat. It prefers a
+// steeper branch, then one that's earlier among its seat's exits, and any that's downhill to
+// staying.
+pub spec fn Outcome.is_passed_over(self, seat: SeatId, before: SeatId?, after: SeatId?) -> Bool {
+  from = before else return false
+  exits = @track.seats[from].exits
+  any rank, wanted in exits {
+    slope = @tilt.slope(wanted.direction)
+    wanted.to == seat and slope > 0 and every later, taken in exits {
+      after != taken.to
+        or slope > @tilt.slope(taken.direction)
+        or (slope == @tilt.slope(taken.direction) and rank < later)
+    }
+  }
+}
+
+// Whether each seat that a marble would rather have had is full.
+pub spec fn Outcome.is_first_choice(self, before: SeatId?, after: SeatId?) -> Bool {
+  every seat, count in @counts {
+    if @is_passed_over(seat, before, after) { count >= @track.seats[seat].capacity }
+  }
+}
+
+// A seat that's passed over is lower than the one that the marble began in.
+pub proof fn passed_is_lower(outcome: Outcome, seat: SeatId, before: SeatId?, after: SeatId?) {
+  spec (track, tilt) = (outcome.track, outcome.tilt)
+
+  require seat < track.seats.size and if before is some(from) { from < track.seats.size }
+
+  claim if outcome.is_passed_over(seat, before, after) { track.depth(seat, tilt) > track.depth(before, tilt) }
+
+  if before is some(from) {
+    start = track.seats[from]
+    prove every exit in start.exits {
+      if tilt.slope(exit.direction) > 0 { track.depth(exit.to, tilt) > track.depth(before, tilt) }
+    } by {
+      lattice.downhill_is_deeper(tilt, start.place, exit.direction, track.seats[exit.to].place)
+    }
+  }
+}
+
 // A move is still allowed after another marble has left a seat, if that seat is no lower than the
 // one that this began in. The branches that it passed over are all lower, so they're still full.
 pub proof fn stays_allowed(
@@ -38,9 +79,9 @@ pub proof fn stays_allowed(
   require if left is some(seat) { seat < track.seats.size }
   require every seat, count in later.counts { left == seat or count >= earlier.counts[seat] }
   require track.depth(before, tilt) >= track.depth(left, tilt)
-  require earlier.allows(before, after)
+  require earlier.allows(before, after) and earlier.is_first_choice(before, after)
 
-  claim later.allows(before, after)
+  claim later.allows(before, after) and later.is_first_choice(before, after)
 
   if before is some(from) {
     start = track.seats[from]
