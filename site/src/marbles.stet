@@ -170,6 +170,23 @@ pub fn Marbles.roll(edit self, tilt: Tilt) {
   }
 }
 
+// Whether each marble is where one beat of this tilt lets it be, given where it was.
+pub spec fn Marbles.have_rolled_from(self, earlier: Marbles, tilt: Tilt) -> Bool {
+  @track == earlier.track
+    and @spots.size == earlier.spots.size
+    and every marble, before in earlier.spots {
+      @outcome(tilt).allows(before, @spots[marble])
+        and @outcome(tilt).is_first_choice(before, @spots[marble])
+    }
+}
+
+// Whether each marble that was on the table and still is lies in the same place.
+pub spec fn Marbles.have_stayed_since(self, earlier: Marbles) -> Bool {
+  @spots.size == earlier.spots.size and every marble, spot in @spots {
+    spot is none or earlier.spots[marble] is none or @place_of(marble) == earlier.place_of(marble)
+  }
+}
+
 spec fn Marbles.outcome(self, tilt: Tilt) -> Outcome {
   Outcome { track: @track, tilt, counts: @counts }
 }

@@ -71,6 +71,8 @@ fn slope_along(lean: Vec2, step: Vec2) -> lattice.Slope {
 }
 
 pub fn lean_of(tilt: Tilt) -> Vec2 {
+  claim result.x.abs() <= 2 and result.y.abs() <= 2
+
   vec2(F32(tilt.east), (F32(tilt.southeast) - F32(tilt.east) / 2) / row_height) / lattice.full_slope
 }
 

@@ -62,5 +62,7 @@ pub fn Rocking.reversed(self) -> Rocking { Rocking { tilts: @tilts.reversed() } 
 
 // The lean at some share of the way from one beat's tilt to the next one's.
 pub fn Rocking.lean(self, beat: Beat, share: F32 = 0) -> Vec2 {
+  claim if share == 0 { result == plane.lean_of(@tilts[beat]) }
+
   plane.lean_of(@tilts[beat]).mix(plane.lean_of(@tilts[next_beat(beat)]), share)
 }

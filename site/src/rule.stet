@@ -50,7 +50,9 @@ pub proof fn passed_is_lower(outcome: Outcome, seat: SeatId, before: SeatId?, af
 
   require seat < track.seats.size and if before is some(from) { from < track.seats.size }
 
-  claim if outcome.is_passed_over(seat, before, after) { track.depth(seat, tilt) > track.depth(before, tilt) }
+  claim if outcome.is_passed_over(seat, before, after) {
+    track.depth(seat, tilt) > track.depth(before, tilt)
+  }
 
   if before is some(from) {
     start = track.seats[from]

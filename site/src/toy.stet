@@ -3,6 +3,7 @@ import shading { Rgb, Vec2 }
 import ./beads { Beads }
 import ./carving { Carving }
 import ./hollows { Hollow }
+import ./lattice { Tilt }
 import ./layout { Layout }
 import ./lone { Lone }
 import ./marbles { MarbleId, Marbles }
@@ -40,6 +41,8 @@ pub type Toy {
   }
   // The overlay is never out of date.
   claim @overlay.survey.track == @marbles.track and @overlay.survey.rocking == @rocking
+  // Nothing but a beat takes a marble from one seat to another.
+  claim every pub method except [advance] { @marbles.have_stayed_since(old @marbles) }
 
 pub fn Toy.new(pattern: Pattern, seed: Int = 0) -> Toy {
   layout = Layout.of(pattern.pieces(seed))
@@ -94,6 +97,8 @@ pub fn Toy.lone_route(self) -> read Route? { @overlay.survey.route_from(try @lon
 
 // Marbles that lose their seats go to the cup.
 pub fn Toy.recarve(edit self, take carving: Carving) {
+  claim @carving == carving
+
   if carving == @carving { return }
   track = carving.track()
   @marbles.recarve(track)
@@ -111,12 +116,18 @@ pub fn Toy.let_go(edit self) { @hand = none }
 
 // Hands the table back to the motor, which begins this loop from its start.
 pub fn Toy.rock(edit self, take loop_of_tilts: Rocking) {
+  claim @rocking == loop_of_tilts and @beat == 0 and @hand is none
+
   @overlay = Overlay(Survey(@marbles.track, loop_of_tilts))
   (@rocking, @beat, @hand) = (loop_of_tilts, 0, none)
 }
 
 // Lets some time pass, in which the motor plays some beats.
 pub fn Toy.advance(edit self, seconds: F32, beats: F32) {
+  claim @beat == (old @beat + Toy.play_beat.calls.size) % beats_per_lap
+  claim @rocking == old @rocking and identical(@hand, old @hand)
+  claim never uses Marbles.put except [Toy.play_beat]
+
   @beads.fade(@marbles, seconds)
   @share += beats
   while @share >= 1 {
@@ -125,7 +136,24 @@ pub fn Toy.advance(edit self, seconds: F32, beats: F32) {
   }
 }
 
+// The tilt that the table is seen at halfway through the latest beat, as `Toy.lean` claims.
+spec fn Toy.shown_tilt(self) -> Tilt {
+  if @hand is some(lean) {
+    plane.tilt_of(lean)
+  } else {
+    @rocking.tilts[(@beat + beats_per_lap - 1) % beats_per_lap]
+  }
+}
+
 fn Toy.play_beat(edit self) {
+  // The crowd and the ghost both roll by the tilt that's shown.
+  claim @marbles.have_rolled_from(old @marbles, @shown_tilt())
+  claim @lone?.seat()
+    == (old @lone)?.seat().map(seat => @marbles.track.lone_step(seat, @shown_tilt()))
+  claim @beat == (old @beat + 1) % beats_per_lap
+    and @rocking == old @rocking
+    and identical(@hand, old @hand)
+
   tilt = if @hand is some(lean) { plane.tilt_of(lean) } else { @rocking.tilts[@beat] }
   @marbles.roll(tilt)
   @beads.follow(@marbles, plane.lean_of(tilt))
@@ -136,6 +164,9 @@ fn Toy.play_beat(edit self) {
 // The lean that the beads are seen to be rolling down. It passes through each beat's own tilt when
 // they're halfway through that beat's roll.
 pub fn Toy.lean(self) -> Vec2 {
+  claim if @hand is not none { plane.tilt_of(result) == @shown_tilt() }
+  claim if @hand is none and @share == 0.5 { result == plane.lean_of(@shown_tilt()) }
+
   if @hand is some(lean) { return lean }
   (beats_back, share) = if @share < 0.5 { (2, @share + 0.5) } else { (1, @share - 0.5) }
   @rocking.lean((@beat + beats_per_lap - beats_back) % beats_per_lap, share)
