@@ -1,4 +1,5 @@
 // The path that a lone marble ends up repeating for good.
+import ./laps { after_laps, comes_back, lap_end, settling_laps }
 import ./lattice { Place }
 import ./rocking { Rocking, beats_per_lap }
 import ./track { SeatId, Track }
@@ -63,12 +64,26 @@ spec fn swept_area(hops: [Hop], track: Track, hub: Place) -> Int {
 // to.
 pub fn Route.through(start: SeatId, track: Track, rocking: Rocking) -> Route {
   require start < track.seats.size
+  proved require comes_back(track, rocking, start)
+  claim terminates
   claim result.is_repeated(track, rocking) and result.has_true_fate()
   claim result.has_true_sense(track)
   claim result.hops[0].from == start
 
   var hops = List<Hop>(), seat = start
   while hops.is_empty() or hops.size % beats_per_lap != 0 or seat != start {
+    decreases settling_laps * beats_per_lap - hops.size
+    invariant hops.size <= settling_laps * beats_per_lap
+    invariant lap_end(track, rocking, seat, hops.size % beats_per_lap)
+      == after_laps(track, rocking, start, hops.size / beats_per_lap + 1)
+    invariant if hops.size % beats_per_lap == 0 {
+      seat == after_laps(track, rocking, start, hops.size / beats_per_lap)
+    }
+
+    invariant every laps in 1..=settling_laps {
+      if laps * beats_per_lap < hops.size { after_laps(track, rocking, start, laps) != start }
+    }
+
     invariant seat < track.seats.size and are_made_in_turn(hops, track, rocking)
     invariant if hops.is_empty() {
       seat == start

@@ -1,37 +1,12 @@
 // What would become of a lone marble, for each seat that it might start in and each beat that it
 // might start on. The overlay shows this.
+import ./laps { after_laps, comes_back, lap_end, settling_laps }
 import ./rocking { Beat, Rocking, beats_per_lap }
 import ./route { Route }
 import ./track { SeatId, Track }
 
-// After 2^16 laps, a marble has begun two laps in the same seat, since no track has more seats than
-// that. So by then it's on the route that it will repeat.
+// Doubling one lap this many times gives `settling_laps`.
 const doublings = 16
-const settling_laps = 65_536
-
-// ## What a lone marble does
-
-// Where it is at the end of this lap.
-pub spec fn lap_end(track: Track, rocking: Rocking, seat: SeatId, beat: Int) -> SeatId {
-  require seat < track.seats.size and 0 <= beat <= beats_per_lap
-  decreases beats_per_lap - beat
-  claim result < track.seats.size
-
-  if beat == beats_per_lap { return seat }
-  lap_end(track, rocking, track.lone_step(seat, rocking.tilts[beat]), beat + 1)
-}
-
-// Where it is after some whole laps.
-pub spec fn after_laps(track: Track, rocking: Rocking, seat: SeatId, laps: Int) -> SeatId {
-  require seat < track.seats.size and laps >= 0
-  decreases laps
-  claim result < track.seats.size
-
-  if laps == 0 { return seat }
-  lap_end(track, rocking, after_laps(track, rocking, seat, laps - 1), 0)
-}
-
-// ## The survey
 
 // A point on one of a survey's routes, where a lap begins.
 data Stop { route: Size, hop: Size }
@@ -63,6 +38,8 @@ pub type Survey {
 
 pub fn Survey.new(take track: Track, take rocking: Rocking) -> Survey {
   claim result.track == track and result.rocking == rocking
+  claim terminates
+  claim never panics
 
   lap_ends = find_lap_ends(track, rocking)
   (routes, stops) = find_routes(track, rocking, settle(track, rocking, lap_ends[0]))
@@ -112,6 +89,7 @@ fn settle(track: Track, rocking: Rocking, one_lap: [SeatId]) -> List<SeatId> {
   proved require is_row(one_lap, track, rocking, 0)
   claim result.size == track.seats.size
   claim every seat, end in result { end == after_laps(track, rocking, seat, settling_laps) }
+  claim every end in result { comes_back(track, rocking, end) }
 
   var ends: List<SeatId> = one_lap
   for round in 0..doublings {
@@ -119,39 +97,39 @@ fn settle(track: Track, rocking: Rocking, one_lap: [SeatId]) -> List<SeatId> {
     invariant every seat, end in ends { end == after_laps(track, rocking, seat, 1 << round) }
 
     prove every seat, end in ends { ends[end] == after_laps(track, rocking, seat, 2 << round) } by {
-      laps_add_up(track, rocking, seat, 1 << round, 1 << round)
+      laps.laps_add_up(track, rocking, seat, 1 << round, 1 << round)
     }
 
     ends = ends.map(end => ends[end])
   }
 
+  prove every seat, end in ends { comes_back(track, rocking, end) } by {
+    laps.every_marble_settles(track, rocking, seat)
+  }
+
   ends
-}
-
-proof fn laps_add_up(track: Track, rocking: Rocking, seat: SeatId, first: Int, more: Int) {
-  require seat < track.seats.size and first >= 0 and more >= 0
-  decreases more
-  claim after_laps(track, rocking, after_laps(track, rocking, seat, first), more)
-    == after_laps(track, rocking, seat, first + more)
-
-  if more > 0 { laps_add_up(track, rocking, seat, first, more - 1) }
 }
 
 // Traces the route through each of the settled seats, unless one that's been traced passes it.
 fn find_routes(track: Track, rocking: Rocking, settled: [SeatId]) -> (List<Route>, List<Stop>) {
+  proved require every seat in settled { comes_back(track, rocking, seat) }
   claim every route in result.0 { route.is_repeated(track, rocking) and route.has_true_fate() }
   claim every route in result.0 { route.has_true_sense(track) }
   claim result.1.size == settled.size
   claim every seat, stop in result.1 { stop.is_at(result.0, settled[seat]) }
 
   var routes = List<Route>(), known = Map<SeatId, Stop>()
-  for start in settled {
+  for done, start in settled {
+    invariant every seat in settled[..done] { known.has(seat) }
     invariant every seat, stop in known { stop.is_at(routes, seat) }
 
     if known.has(start) { continue }
     routes.push(Route.through(start, track, rocking))
     newest = routes.size - 1
     for lap in 0..routes[newest].hops.size / beats_per_lap {
+      invariant every seat in settled[..done] { known.has(seat) }
+      invariant lap == 0 or known.has(start)
+
       hop = lap * beats_per_lap
       known[routes[newest].hops[hop].from] = Stop { route: newest, hop }
     }
