@@ -45,14 +45,60 @@ data Arrow { from: Vec2, to: Vec2, forward: Vec2, color: Rgb, stagger: F32 }
 
 // `visitors` has the routes that pass through each seat.
 pub type Overlay { pub readonly survey: Survey, visitors: List<List<SeatId>>, arrows: List<Arrow> }
+  claim @visitors.size == @survey.track.seats.size
+  claim every seat, starts in @visitors {
+    every route in @survey.routes { starts.has(route.start()) == route.passes(seat) }
+  }
+  // There's an arrow wherever a circuit gains ground, for that circuit's fate, and nowhere else.
+  claim every route in @survey.routes {
+    every hop in route.one_way {
+      any arrow in @arrows {
+        identical(arrow, arrow_along(hop, @survey.track, route.fate))
+      }
+    }
+  }
+  claim every arrow in @arrows {
+    any route in @survey.routes {
+      any hop in route.one_way {
+        identical(arrow, arrow_along(hop, @survey.track, route.fate))
+      }
+    }
+  }
 
 pub fn Overlay.new(take survey: Survey) -> Overlay {
   claim identical(result.survey, survey)
 
   var visitors = List.filled(survey.track.seats.size, List<SeatId>()), one_way = Set<(Hop, Fate)>()
-  for route in survey.routes {
-    for hop in route.hops {
-      if not visitors[hop.from].has(name_of(route)) { visitors[hop.from].push(name_of(route)) }
+  for done, route in survey.routes {
+    invariant visitors.size == survey.track.seats.size
+    invariant every seat, starts in visitors {
+      every k, other in survey.routes {
+        starts.has(other.start()) == (k < done and other.passes(seat))
+      }
+    }
+
+    invariant every other in survey.routes[..done] {
+      every hop in other.one_way { one_way.has((hop, other.fate)) }
+    }
+
+    invariant every (hop, fate) in one_way {
+      any other in survey.routes { other.fate == fate and other.one_way.has(hop) }
+    }
+
+    for at, hop in route.hops {
+      invariant visitors.size == survey.track.seats.size
+      invariant every seat, starts in visitors {
+        every k, other in survey.routes {
+          starts.has(other.start())
+            == if k == done {
+              any made in route.hops[..at] { made.from == seat }
+            } else {
+              k < done and other.passes(seat)
+            }
+        }
+      }
+
+      if not visitors[hop.from].has(route.start()) { visitors[hop.from].push(route.start()) }
     }
 
     for hop in route.one_way { one_way.add((hop, route.fate)) }
@@ -61,9 +107,6 @@ pub fn Overlay.new(take survey: Survey) -> Overlay {
   arrows = one_way.map(((hop, fate)) => arrow_along(hop, survey.track, fate))
   Overlay { survey, visitors, arrows }
 }
-
-// No two routes begin in the same seat.
-fn name_of(route: Route) -> SeatId { route.hops[0].from }
 
 // An arrow stops at a pocket's rim, or it would tangle with the others there.
 fn arrow_along(hop: Hop, track: Track, fate: Fate) -> Arrow {
@@ -80,6 +123,16 @@ fn arrow_along(hop: Hop, track: Track, fate: Fate) -> Arrow {
 }
 
 fn Overlay.spots_before(self, beat: Beat) -> List<Spot> {
+  claim result.size == @survey.track.seats.size
+  claim every id, spot in result {
+    seat = @survey.track.seats[id]
+    route = @survey.route_from(id, beat)
+    identical(spot.point, plane.point_of(seat.place))
+      and spot.walls == seat.walls
+      and identical(spot.channel, channel_of(route.fate))
+      and spot.is_on_route == route.passes(id)
+  }
+
   List.filled_by(@visitors.size, id => {
     seat = @survey.track.seats[id]
     route = @survey.route_from(id, beat)
@@ -88,7 +141,7 @@ fn Overlay.spots_before(self, beat: Beat) -> List<Spot> {
       radius: hollows.radius_for(seat.capacity) + spread,
       walls: seat.walls,
       channel: channel_of(route.fate),
-      is_on_route: @visitors[id].has(name_of(route)),
+      is_on_route: @visitors[id].has(route.start()),
     }
   })
 }
@@ -96,6 +149,8 @@ fn Overlay.spots_before(self, beat: Beat) -> List<Spot> {
 // Draws a texture in which the strongest channel at each pixel is the fate of the nearest seat. Its
 // alpha says whether that's on a route.
 pub fn Overlay.draw_spots(self, edit pass: RenderPass, stage: Stage, beat: Beat) {
+  claim before Overlay.spots_before(_, painted) { painted == beat }
+
   pass.camera = stage.camera
   pass.draw_quads(
     gpu.Buffer.of(@spots_before(beat)),

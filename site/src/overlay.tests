@@ -60,7 +60,7 @@ test "there's an arrow in a circuit's color wherever its marble gains ground, an
   painted = Overlay(Survey(track, rocking))
   var expected = List<Arrow>()
   for route in painted.survey.routes {
-    seats = watch_alone(track, rocking, name_of(route), 0).filter_map(seat => seat)
+    seats = watch_alone(track, rocking, route.start(), 0).filter_map(seat => seat)
     hops = List.filled_by(seats.size, k => Hop { from: seats[k], to: seats[(k + 1) % seats.size] })
     for hop in hops {
       if hops.count(other => other == hop) > hops.count(other => other == hop.reversed()) {

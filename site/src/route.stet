@@ -1,7 +1,7 @@
 // The path that a lone marble ends up repeating for good.
 import ./laps { after_laps, comes_back, lap_end, settling_laps }
 import ./lattice { Place }
-import ./rocking { Rocking, beats_per_lap }
+import ./rocking { Beat, Rocking, beats_per_lap }
 import ./track { SeatId, Track }
 
 // A marble sticks if it only ever retraces its steps, as it does rattling in a dead end. Otherwise
@@ -17,9 +17,40 @@ pub fn Hop.reversed(self) -> Hop { Hop { from: @to, to: @from } }
 // often than their reverses.
 pub data Route { hops: List<Hop>, one_way: List<Hop>, fate: Fate }
 
+// No two of a survey's routes begin in the same seat, so that serves as a name.
+pub fn Route.start(self) -> SeatId { @hops[0].from }
+
+// Whether all that this says of a lone marble's route is so.
+pub spec fn Route.is_true(self, track: Track, rocking: Rocking) -> Bool {
+  @is_repeated(track, rocking)
+    and @goes_round_once()
+    and @one_way == @hops.filter(hop => is_one_way(@hops, hop))
+    and @has_true_fate()
+    and @has_true_sense(track)
+}
+
+// Whether a lone marble that's in this seat before this beat ends up on this route.
+pub spec fn Route.is_reached_from(
+  self,
+  seat: SeatId,
+  beat: Beat,
+  track: Track,
+  rocking: Rocking,
+) -> Bool {
+  require seat < track.seats.size
+
+  settled = after_laps(track, rocking, lap_end(track, rocking, seat, beat), settling_laps)
+  @is_true(track, rocking)
+    and any k, hop in @hops { k % beats_per_lap == 0 and hop.from == settled }
+}
+
+pub spec fn Route.passes(self, seat: SeatId) -> Bool {
+  any hop in @hops { hop.from == seat }
+}
+
 // Whether a lone marble really makes these hops, from the start of a lap, and is then back where it
 // began at the start of another.
-pub spec fn Route.is_repeated(self, track: Track, rocking: Rocking) -> Bool {
+spec fn Route.is_repeated(self, track: Track, rocking: Rocking) -> Bool {
   @hops.size > 0
     and @hops.size % beats_per_lap == 0
     and @hops[@hops.size - 1].to == @hops[0].from
@@ -34,8 +65,13 @@ spec fn are_made_in_turn(hops: [Hop], track: Track, rocking: Rocking) -> Bool {
   }
 }
 
+// Whether it ends as soon as it can, so that its number of laps is the true one.
+spec fn Route.goes_round_once(self) -> Bool {
+  every k in 1..@hops.size { k % beats_per_lap != 0 or @hops[k].from != @hops[0].from }
+}
+
 // Whether it's said to stick exactly if it goes back along each groove as often as it goes forward.
-pub spec fn Route.has_true_fate(self) -> Bool {
+spec fn Route.has_true_fate(self) -> Bool {
   (@fate == :sticks) == every hop in @hops { not is_one_way(@hops, hop) }
 }
 
@@ -45,7 +81,7 @@ spec fn is_one_way(hops: [Hop], hop: Hop) -> Bool {
 
 // Whether a circuit is named for the way that it goes round, as that's seen from anywhere at all.
 // If it goes both ways, the one with more area wins, and a tie is clockwise.
-pub spec fn Route.has_true_sense(self, track: Track) -> Bool {
+spec fn Route.has_true_sense(self, track: Track) -> Bool {
   @fate == :sticks or every hub: Place {
     (@fate == :clockwise) == (swept_area(@hops, track, hub) >= 0)
   }
@@ -66,9 +102,7 @@ pub fn Route.through(start: SeatId, track: Track, rocking: Rocking) -> Route {
   require start < track.seats.size
   proved require comes_back(track, rocking, start)
   claim terminates
-  claim result.is_repeated(track, rocking) and result.has_true_fate()
-  claim result.has_true_sense(track)
-  claim result.hops[0].from == start
+  claim result.is_true(track, rocking) and result.hops[0].from == start
 
   var hops = List<Hop>(), seat = start
   while hops.is_empty() or hops.size % beats_per_lap != 0 or seat != start {
@@ -84,6 +118,7 @@ pub fn Route.through(start: SeatId, track: Track, rocking: Rocking) -> Route {
       if laps * beats_per_lap < hops.size { after_laps(track, rocking, start, laps) != start }
     }
 
+    invariant every k in 1..hops.size { k % beats_per_lap != 0 or hops[k].from != start }
     invariant seat < track.seats.size and are_made_in_turn(hops, track, rocking)
     invariant if hops.is_empty() {
       seat == start

@@ -5,7 +5,7 @@ import shading { black, transparent }
 import ./glass
 import ./hollows
 import ./marks { Mark }
-import ./overlay { Layers }
+import ./overlay { Layers, Overlay }
 import ./toy { Toy }
 import ./viewport { Viewport }
 import ./wood
@@ -17,6 +17,13 @@ pub fn draw(
   layers: Layers,
   cursor: [Mark],
 ) {
+  // What's drawn is the toy as it is now, at the lean and the beat that it has now.
+  claim before Viewport.stage(_, lean, _) { identical(lean, toy.lean()) }
+  claim before hollows.draw(_, _, shown) { identical(shown, toy.hollows) }
+  claim before Overlay.draw_spots(shown, _, _, beat) {
+    identical(shown, toy.overlay) and beat == toy.beat
+  }
+
   var frame = Frame.new(canvas)
   (width, height, strength) = (frame.width, frame.height, layers.paint_strength)
   stage = viewport.stage(toy.lean(), width)

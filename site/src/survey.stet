@@ -27,9 +27,8 @@ pub type Survey {
   lap_ends: List<List<SeatId>>,
   stops: List<Stop>,
 }
-  claim every route in @routes {
-    route.is_repeated(@track, @rocking) and route.has_true_fate() and route.has_true_sense(@track)
-  }
+  claim every route in @routes { route.is_true(@track, @rocking) }
+  claim have_own_starts(@routes)
   claim are_lap_ends(@lap_ends, @track, @rocking)
   claim @stops.size == @track.seats.size
   claim every seat, stop in @stops {
@@ -49,13 +48,16 @@ pub fn Survey.new(take track: Track, take rocking: Rocking) -> Survey {
 // The route that a lone marble would end up repeating, if it were in this seat before this beat.
 pub fn Survey.route_from(self, seat: SeatId, beat: Beat) -> read Route {
   require seat < @track.seats.size
-  spec settled = after_laps(@track, @rocking, lap_end(@track, @rocking, seat, beat), settling_laps)
-  claim any k, hop in result.hops { k % beats_per_lap == 0 and hop.from == settled }
-  claim result.is_repeated(@track, @rocking) and result.has_true_fate()
-  claim result.has_true_sense(@track)
+  claim result.is_reached_from(seat, beat, @track, @rocking) and @routes.has(result)
 
   stop = @stops[@lap_ends[beat][seat]]
   @routes[stop.route]
+}
+
+spec fn have_own_starts(routes: [Route]) -> Bool {
+  every later in 0..routes.size {
+    every earlier in 0..later { routes[earlier].start() != routes[later].start() }
+  }
 }
 
 spec fn are_lap_ends(rows: [List<SeatId>], track: Track, rocking: Rocking) -> Bool {
@@ -113,14 +115,15 @@ fn settle(track: Track, rocking: Rocking, one_lap: [SeatId]) -> List<SeatId> {
 // Traces the route through each of the settled seats, unless one that's been traced passes it.
 fn find_routes(track: Track, rocking: Rocking, settled: [SeatId]) -> (List<Route>, List<Stop>) {
   proved require every seat in settled { comes_back(track, rocking, seat) }
-  claim every route in result.0 { route.is_repeated(track, rocking) and route.has_true_fate() }
-  claim every route in result.0 { route.has_true_sense(track) }
+  claim every route in result.0 { route.is_true(track, rocking) }
+  claim have_own_starts(result.0)
   claim result.1.size == settled.size
   claim every seat, stop in result.1 { stop.is_at(result.0, settled[seat]) }
 
   var routes = List<Route>(), known = Map<SeatId, Stop>()
   for done, start in settled {
     invariant every seat in settled[..done] { known.has(seat) }
+    invariant have_own_starts(routes) and every route in routes { known.has(route.start()) }
     invariant every seat, stop in known { stop.is_at(routes, seat) }
 
     if known.has(start) { continue }
@@ -128,6 +131,7 @@ fn find_routes(track: Track, rocking: Rocking, settled: [SeatId]) -> (List<Route
     newest = routes.size - 1
     for lap in 0..routes[newest].hops.size / beats_per_lap {
       invariant every seat in settled[..done] { known.has(seat) }
+      invariant every route in routes[..newest] { known.has(route.start()) }
       invariant lap == 0 or known.has(start)
 
       hop = lap * beats_per_lap
