@@ -217,6 +217,20 @@ test "a lone marble goes round the ring that the page says it will" {
   expect tab.texts(css(".legend [role=status]")) == ["Your lone marble will stick."]
 }
 
+test "Trace makes no forecast while the table is held, since the motor's loop isn't what rolls it" {
+  set_time_limit(5m)
+  tab = open_table()
+  carve_ring(tab)
+  for label in ["Orbit", "Trace"] { tab.click(label) }
+  stroke(tab, [vec2(8, 0)])
+  tab.point_at(css(".dial"), 0.0, 100.0)
+  tab.pointer_down()
+  wait(1s)
+  expect tab.texts(css(".legend [role=status]")) == [""]
+  tab.pointer_up()
+  expect tab.texts(css(".legend [role=status]")) == ["Your lone marble will stick."]
+}
+
 test "a diamond that's off the middle is violet under the eight, and Trace agrees" {
   set_time_limit(5m)
   tab = open_table()

@@ -1,22 +1,12 @@
 // The panel that turns the overlay on and off, and says what its colors mean.
 import ./bench
 import ./overlay { Layers }
-import ./rocking { beats_per_lap }
-import ./route { Route }
 
 pub var layers = Layers.both
 
 pub fn show_next() { @layers = Layers.all[(Int(@layers) + 1) % Layers.all.size] }
 
-fn forecast(route: Route) -> Text {
-  if route.fate == :sticks { return "Your lone marble will stick." }
-  laps = (route.hops.size / beats_per_lap).with_noun("lap", "laps")
-  "Your lone marble will circulate {route.fate.name}, on a route that takes {laps} of the dial."
-}
-
 pub view Legend() {
-  live lone_forecast = if bench.toy.lone_route() is some(route) { forecast(route) } else { "" }
-
   <section class="legend" aria-labelledby="legend-title">
     <h2 id="legend-title">"A lone marble would"</h2>
     <ul class.is-off={@layers == :beads}>
@@ -30,6 +20,6 @@ pub view Legend() {
         <button aria-pressed={choice == @layers} on.click={@layers = choice}>{choice.label}</button>
       }
     </div>
-    <p role="status">{@lone_forecast}</p>
+    <p role="status">{bench.toy.forecast()}</p>
   </section>
 }

@@ -92,8 +92,32 @@ pub fn Toy.drop_lone(edit self, point: Vec2, reach: F32) {
   @lone = nearest.map(seat => Lone(@marbles.track, seat))
 }
 
-// The route that the overlay says the lone marble will end up on.
-pub fn Toy.lone_route(self) -> read Route? { @overlay.survey.route_from(try @lone?.seat(), @beat) }
+// The route that the lone marble will end up on. The survey is of the motor's loop, so it says
+// nothing of a table that's held by hand.
+pub fn Toy.lone_route(self) -> read Route? {
+  claim (result is none) == (@lone is none or @hand is not none)
+  claim if result is some(route) and @lone?.seat() is some(seat) {
+    route.is_reached_from(seat, @beat, @marbles.track, @rocking)
+  }
+
+  if @hand is not none { return none }
+  @overlay.survey.route_from(try @lone?.seat(), @beat)
+}
+
+// What Trace says of that route.
+pub fn Toy.forecast(self) -> Text {
+  spec fate = @lone_route()?.fate
+  claim result.is_empty() == (fate is none)
+  claim (result == "Your lone marble will stick.") == (fate == :sticks)
+  claim result.starts_with("Your lone marble will circulate clockwise,") == (fate == :clockwise)
+  claim result.starts_with("Your lone marble will circulate counterclockwise,")
+    == (fate == :counterclockwise)
+
+  route = @lone_route() else return ""
+  if route.fate == :sticks { return "Your lone marble will stick." }
+  laps = (route.hops.size / beats_per_lap).with_noun("lap", "laps")
+  "Your lone marble will circulate {route.fate.name}, on a route that takes {laps} of the dial."
+}
 
 // Marbles that lose their seats go to the cup.
 pub fn Toy.recarve(edit self, take carving: Carving) {

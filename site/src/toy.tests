@@ -1,6 +1,7 @@
 import shading { vec2 }
 import ./carving { Groove, middle }
 import ./rocking { Motion }
+import ./survey { watch_alone }
 
 fn mean_column(toy: Toy) -> F32 {
   shown = toy.beads.all.filter(bead => bead.size > 0)
@@ -52,6 +53,20 @@ test "wherever and whenever the lone marble is dropped, it does as the overlay s
   }
 
   expect visited == Set.of(said.hops.map(hop => some(hop.from)))
+}
+
+test "Trace counts the laps that a real marble takes, and keeps to its word as the ghost rolls" {
+  var toy = Toy(:pumps)
+  toy.advance(1, 31)
+  toy.drop_lone(vec2(44, 0), 9)
+  seat = toy.lone?.seat() else panic("it was dropped")
+  laps = watch_alone(toy.marbles.track, toy.rocking, seat, toy.beat).size / beats_per_lap
+  said = toy.forecast()
+  expect laps > 1 and said.ends_with("on a route that takes {laps} laps of the dial.")
+  for _ in 0..2 * beats_per_lap {
+    toy.advance(1, 1)
+    expect toy.forecast() == said
+  }
 }
 
 test "the lone marble leaves the crowd alone, and goes when its seat does" {
