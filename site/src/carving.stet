@@ -1,6 +1,8 @@
 // What's been carved in the table: grooves between neighboring junctions, and pockets at junctions.
 import ./lattice { Direction, Place }
-import ./track { Capacity, SeatId, Track, Walls }
+import ./laying
+import ./seating
+import ./track { Exit, Seat, Capacity, SeatId, Track, Walls }
 
 // The table is a hexagon, with this many rings of junctions around the middle one.
 pub const rings = 16
@@ -43,13 +45,21 @@ pub fn Junction.turned(self, sixths: Int) -> Junction {
 // A groove is the same from either end, so it's always kept from the end that makes it run east or
 // down the table.
 pub type Groove { pub readonly from: Junction, pub readonly direction: Direction }
+  claim @direction is :east | :southeast | :southwest
 
 pub fn Groove.new(from: Junction, direction: Direction) -> Groove {
+  claim if from.moved(direction) returns to {
+    (result.from, result.to()) == (from, to) or (result.from, result.to()) == (to, from)
+  }
+
   if direction is :east | :southeast | :southwest { return Groove { from, direction } }
   Groove { from: from.moved(direction), direction: direction.turned(3) }
 }
 
 pub fn Groove.to(self) -> Junction { @from.moved(@direction) }
+
+// Grooves are laid in reading order, so ties don't depend on what was carved first.
+pub fn Groove.turn(self) -> Int { (@from.r * (2 * rings + 1) + @from.q) * 3 + Int(@direction) }
 
 pub fn Groove.turned(self, sixths: Int) -> Groove {
   Groove(@from.turned(sixths), @direction.turned(sixths))
@@ -59,6 +69,8 @@ pub type Carving {
   pub readonly grooves: Set<Groove> = Set(),
   pub readonly pockets: Map<Junction, Capacity> = Map(),
 }
+  claim every groove in @grooves { groove.from.is_on_table() and groove.to().is_on_table() }
+  claim every junction, capacity in @pockets { junction.is_on_table() and capacity > 1 }
 
 pub fn Carving.new() -> Carving { Carving {} }
 
@@ -101,9 +113,24 @@ pub fn Carving.ways_out(self, junction: Junction) -> List<Direction> {
 pub fn Carving.capacity(self, junction: Junction) -> Capacity { @pockets.get(junction) else 1 }
 
 pub fn Carving.walls(self, junction: Junction) -> Walls {
+  // There's a wall between two pockets exactly if no groove joins them.
+  claim every side: Direction {
+    result.has(side)
+      == (@pockets.has(junction)
+        and @pockets.has(junction.moved(side))
+        and not @grooves.has(Groove(junction, side)))
+  }
+
   var walls = Walls()
   if not @pockets.has(junction) { return walls }
-  for side in Direction.all {
+  for done, side in Direction.all {
+    invariant every seen: Direction {
+      walls.has(seen)
+        == (Int(seen) < done
+          and @pockets.has(junction.moved(seen))
+          and not @grooves.has(Groove(junction, seen)))
+    }
+
     if @pockets.has(junction.moved(side)) and not @grooves.has(Groove(junction, side)) {
       walls.add(side)
     }
@@ -112,34 +139,140 @@ pub fn Carving.walls(self, junction: Junction) -> Walls {
   walls
 }
 
-// The seats are always laid out in the same order, so ties don't depend on what was carved first.
 pub fn Carving.track(self) -> Track {
-  var track = Track(), seats = Map<Junction, SeatId>()
-  for junction in junctions {
-    if @pockets.has(junction) or not @ways_out(junction).is_empty() {
-      seats[junction] =
-        track.add_seat(junction.place(), @capacity(junction), walls: @walls(junction))
-    }
-  }
+  claim seating.is_track_of(result, self)
 
-  for junction, start in seats {
-    for direction in [Direction.east, :southeast, :southwest] {
-      if not @grooves.has(Groove(junction, direction)) { continue }
-      end = seats.get(junction.moved(direction)) else panic("a groove's ends are carved")
-      lay_groove(edit track, start, direction, end)
-    }
+  var (track, seats) = @seat_junctions()
+  grooves = @grooves_in_turn()
+  for done, groove in grooves {
+    invariant seating.is_laid_up_to(track, self, turn_of(grooves, done))
+    invariant laying.is_index_of(seats, track, self)
+
+    (some(start), some(end)) =
+      (seats.get(groove.from), seats.get(groove.to())) else panic("a groove's ends are carved")
+    spec before = track
+    lay_groove(edit track, start, groove.direction, end)
+    proof laying.groove_is_laid(laying.Laying {
+      before,
+      after: track,
+      carving: self,
+      groove,
+      start,
+      end,
+      next_turn: turn_of(grooves, done + 1),
+    })
   }
 
   track
 }
 
+spec fn turn_of(grooves: [Groove], at: Int) -> Int {
+  grooves.get(at)?.turn() else seating.last_turn
+}
+
+fn Carving.grooves_in_turn(self) -> List<Groove> {
+  claim every groove in result { @grooves.has(groove) }
+  claim every groove in @grooves { result.has(groove) }
+  claim every later in 0..result.size {
+    every earlier in 0..later { result[earlier].turn() < result[later].turn() }
+  }
+
+  @grooves.map(groove => groove).sorted_by(groove => groove.turn())
+}
+
+// The junctions that have a pocket or a groove, in reading order.
+fn Carving.carved_junctions(self) -> List<Junction> {
+  claim every junction: Junction { result.has(junction) == seating.is_carved(junction, self) }
+  claim result.all_distinct(junction => junction)
+
+  var carved = Set.of(@pockets.keys())
+  for groove in @grooves {
+    invariant every junction in carved { seating.is_carved(junction, self) }
+    invariant every junction, _ in @pockets { carved.has(junction) }
+    invariant every seen in @grooves {
+      _rest.has(seen) or (carved.has(seen.from) and carved.has(seen.to()))
+    }
+
+    carved.add(groove.from)
+    carved.add(groove.to())
+  }
+
+  carved.map(junction => junction).sorted_by(junction => (junction.r, junction.q))
+}
+
+// A track with a seat at each of those, and no grooves yet.
+fn Carving.seat_junctions(self) -> (Track, Map<Junction, SeatId>) {
+  claim seating.has_one_seat_per_place(result.0)
+  claim every seat in result.0.seats {
+    seat.exits.is_empty()
+      and seating.junction_at(seat.place) is not none
+      and seating.is_called_for(seat, self, 0)
+  }
+
+  claim laying.is_index_of(result.1, result.0, self)
+
+  var track = Track(), seats = Map<Junction, SeatId>()
+  carved = @carved_junctions()
+  for done, junction in carved {
+    invariant track.seats.size == done
+    invariant every id, seat in track.seats {
+      seat == Seat {
+        place: carved[id].place(),
+        capacity: @capacity(carved[id]),
+        walls: @walls(carved[id]),
+      } and seats.get(carved[id]) == id
+    }
+
+    seats[junction] = track.add_seat(junction.place(), @capacity(junction), walls: @walls(junction))
+  }
+
+  (track, seats)
+}
+
 // Joins two junctions by a single file of seats, leaving out those that a pocket covers.
 fn lay_groove(edit track: Track, start: SeatId, direction: Direction, end: SeatId) {
+  proved require start < track.seats.size and end < track.seats.size
+  proved require laying.is_beyond(
+    track.seats[end].place,
+    track.seats[start].place,
+    direction,
+    spacing,
+  )
+  claim laying.is_cut(old track, track, start, direction, end)
+
   origin = track.seats[start].place
   first = steps_to_clear(track.seats[start].capacity)
   last = spacing - steps_to_clear(track.seats[end].capacity)
   var behind = start
-  for steps in first..=last {
+  for steps in first..last + 1 {
+    invariant track.seats.size == old track.seats.size + steps - first
+    invariant behind == if steps == first { start } else { track.seats.size - 1 }
+    invariant every id, seat in old track.seats {
+      laying.is_extended(
+        seat,
+        track.seats[id],
+        if id == start and steps > first {
+          [Exit { direction, to: SeatId(old track.seats.size) }]
+        } else {
+          []
+        },
+      )
+    }
+
+    invariant every id in old track.seats.size..track.seats.size {
+      seat = track.seats[id]
+      back = Exit {
+        direction: direction.turned(3),
+        to: if id == old track.seats.size { start } else { SeatId(id - 1) },
+      }
+
+      laying.is_beyond(seat.place, origin, direction, first + id - old track.seats.size)
+        and seat.capacity == 1
+        and seat.walls.is_empty()
+        and seat.exits
+          == if id == behind { [back] } else { [back, Exit { direction, to: SeatId(id + 1) }] }
+    }
+
     seat = track.add_seat(origin.moved(direction, steps), 1)
     track.join(behind, seat)
     behind = seat

@@ -1,3 +1,5 @@
+import ./plane
+
 pub const middle = Junction { q: 0, r: 0 }
 
 fn columns(carving: Carving) -> List<Int> {
@@ -50,4 +52,21 @@ test "turning goes clockwise, and keeps a groove's ends together" (direction: Di
   expect Junction { q: 3, r: 1 }.turned(1) == Junction { q: -1, r: 4 }
   expect Set.of([turned.from, turned.to()])
     == Set.of([groove.from.turned(1), groove.to().turned(1)])
+}
+
+test "equally steep branches go northwest, northeast, west, east, southeast and then southwest" {
+  order: List<Direction> = [:northwest, :northeast, :west, :east, :southeast, :southwest]
+  (first, second) = (each(Direction.all), each(Direction.all))
+  if first == second or first == second.turned(3) { return }
+
+  // They're cut in either order, and the table leans halfway between them.
+  var carving = Carving()
+  for way in [first, second] { carving.cut(Groove(middle, way)) }
+  tilt = plane.tilt_of((plane.step_toward(first) + plane.step_toward(second)) / 2)
+  expect tilt.slope(first) == tilt.slope(second)
+
+  track = carving.track()
+  fork = track.seats_by_place()[middle.place()]
+  taken = order.first_where(way => way == first or way == second) else panic("all are listed")
+  expect track.seats[track.lone_step(fork, tilt)].place == middle.place().moved(taken, 1)
 }

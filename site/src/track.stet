@@ -18,7 +18,11 @@ pub type Walls { bits: u32 = 0 }
 
 pub fn Walls.new() -> Walls { Walls {} }
 
-pub fn Walls.add(edit self, side: Direction) { @bits |= 1 << Int(side) }
+pub fn Walls.add(edit self, side: Direction) {
+  claim every other: Direction { @has(other) == (other == side or old @has(other)) }
+
+  @bits |= 1 << Int(side)
+}
 
 pub fn Walls.is_empty(self) -> Bool { @bits == 0 }
 
@@ -43,6 +47,8 @@ pub fn Track.add_seat(
   capacity: Capacity,
   walls: Walls = Walls(),
 ) -> SeatId {
+  claim @seats == old @seats + [Seat { place, capacity, walls }] and result == old @seats.size
+
   id = SeatId.of(@seats.size) else panic("the track has too many seats")
   @seats.push(Seat { place, capacity, walls })
   id
@@ -50,6 +56,23 @@ pub fn Track.add_seat(
 
 // Cuts a groove between two seats, which have to be in line.
 pub fn Track.join(edit self, first: SeatId, second: SeatId) {
+  claim @seats.size == old @seats.size and first < @seats.size and second < @seats.size
+  claim every id, seat in old @seats {
+    now = @seats[id]
+    now.place == seat.place
+      and now.capacity == seat.capacity
+      and now.walls == seat.walls
+      and (id == first or id == second or now.exits == seat.exits)
+  }
+
+  claim every way: Direction {
+    if @seats[first].place.faces(way, @seats[second].place) {
+      @seats[first].exits == (old @seats)[first].exits + [Exit { direction: way, to: second }]
+        and @seats[second].exits
+          == (old @seats)[second].exits + [Exit { direction: way.turned(3), to: first }]
+    }
+  }
+
   @add_exit(first, second)
   @add_exit(second, first)
 }
