@@ -141,11 +141,14 @@ pub fn Carving.walls(self, junction: Junction) -> Walls {
 
 pub fn Carving.track(self) -> Track {
   claim seating.is_track_of(result, self)
+  claim terminates
+  claim never panics
 
   var (track, seats) = @seat_junctions()
   grooves = @grooves_in_turn()
   for done, groove in grooves {
     invariant seating.is_laid_up_to(track, self, turn_of(grooves, done))
+    invariant track.seats.size <= 2000 + done * (spacing - 1)
     invariant laying.is_index_of(seats, track, self)
 
     (some(start), some(end)) =
@@ -171,19 +174,26 @@ spec fn turn_of(grooves: [Groove], at: Int) -> Int {
 }
 
 fn Carving.grooves_in_turn(self) -> List<Groove> {
-  claim every groove in result { @grooves.has(groove) }
+  claim result.size <= 4000 and every groove in result { @grooves.has(groove) }
   claim every groove in @grooves { result.has(groove) }
   claim every later in 0..result.size {
     every earlier in 0..later { result[earlier].turn() < result[later].turn() }
   }
 
-  @grooves.map(groove => groove).sorted_by(groove => groove.turn())
+  sorted = @grooves.map(groove => groove).sorted_by(groove => groove.turn())
+  proof pigeonhole_in_range(
+    sorted,
+    groove => (groove.from.r * (2 * rings + 1) + groove.from.q) * 3 + Int(groove.direction),
+    -2000,
+    2000,
+  )
+  sorted
 }
 
 // The junctions that have a pocket or a groove, in reading order.
 fn Carving.carved_junctions(self) -> List<Junction> {
   claim every junction: Junction { result.has(junction) == seating.is_carved(junction, self) }
-  claim result.all_distinct(junction => junction)
+  claim result.size <= 2000 and result.all_distinct(junction => junction)
 
   var carved = Set.of(@pockets.keys())
   for groove in @grooves {
@@ -197,12 +207,19 @@ fn Carving.carved_junctions(self) -> List<Junction> {
     carved.add(groove.to())
   }
 
-  carved.map(junction => junction).sorted_by(junction => (junction.r, junction.q))
+  sorted = carved.map(junction => junction).sorted_by(junction => (junction.r, junction.q))
+  proof pigeonhole_in_range(
+    sorted,
+    junction => junction.r * (2 * rings + 1) + junction.q,
+    -1000,
+    1000,
+  )
+  sorted
 }
 
 // A track with a seat at each of those, and no grooves yet.
 fn Carving.seat_junctions(self) -> (Track, Map<Junction, SeatId>) {
-  claim seating.has_one_seat_per_place(result.0)
+  claim result.0.seats.size <= 2000 and seating.has_one_seat_per_place(result.0)
   claim every seat in result.0.seats {
     seat.exits.is_empty()
       and seating.junction_at(seat.place) is not none
@@ -274,10 +291,12 @@ fn lay_groove(edit track: Track, start: SeatId, direction: Direction, end: SeatI
     }
 
     seat = track.add_seat(origin.moved(direction, steps), 1)
+    prove track.seats[behind].place.faces(direction, track.seats[seat].place)
     track.join(behind, seat)
     behind = seat
   }
 
+  prove track.seats[behind].place.faces(direction, track.seats[end].place)
   track.join(behind, end)
 }
 

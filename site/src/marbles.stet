@@ -73,14 +73,35 @@ pub fn Marbles.recarve(edit self, take track: Track) {
     spot is none or @place_of(marble) == (old self).place_of(marble)
   }
 
+  // A marble is only tipped out if there's no longer room for it where it was.
+  claim every marble, spot in @spots {
+    if spot is none and (old self).place_of(marble) is some(place) { @has_no_room_at(place) }
+  }
+
   seats = track.seats_by_place()
+  spec carved = track
   var moved = Marbles(track, @spots.size)
   for marble in 0..@spots.size {
+    invariant moved.track == carved and moved.spots.size == @spots.size
+    invariant every later in marble..@spots.size { moved.spots[later] is none }
+    invariant every earlier in 0..marble {
+      if moved.spots[earlier] is none
+          and @place_of(earlier) is some(left)
+          and seats.get(left) is some(seat) {
+        not moved.has_room(seat)
+      }
+    }
+
     place = @place_of(marble) else continue
     if seats.get(place) is some(seat) { _ = moved.put(marble, seat) }
   }
 
   self = moved
+}
+
+spec fn Marbles.has_no_room_at(self, place: Place) -> Bool {
+  (every seat in @track.seats { seat.place != place })
+    or any id, seat in @track.seats { seat.place == place and not @has_room(id) }
 }
 
 // ## Rolling

@@ -5,11 +5,13 @@ import ./track { Seat, Track }
 
 // Whether a track has the seats that a carving calls for, and no others, joined as its grooves are.
 pub spec fn is_track_of(track: Track, carving: Carving) -> Bool {
-  is_laid_up_to(track, carving, last_turn) and every junction: Junction {
-    if is_carved(junction, carving) {
-      any seat in track.seats { junction_at(seat.place) == junction }
+  is_laid_up_to(track, carving, last_turn)
+    and (every groove in carving.grooves { groove.turn() < last_turn })
+    and every junction: Junction {
+      if is_carved(junction, carving) {
+        any seat in track.seats { junction_at(seat.place) == junction }
+      }
     }
-  }
 }
 
 // Grooves are laid in reading order, and each has a turn that's less than this.

@@ -74,6 +74,8 @@ fn Toy.set_down(edit self, marble: MarbleId, seat: SeatId, color: Rgb) {
 
 // Takes one marble from the cup, and sets it in the nearest seat that has room.
 pub fn Toy.pour(edit self, point: Vec2, reach: F32, color: Rgb) {
+  claim every marble, spot in old @marbles.spots { spot is none or @marbles.spots[marble] == spot }
+
   marble = @marbles.spots.find_where(spot => spot is none) else return
   nearby = plane.seats_near(point, reach, @marbles.track)
   @set_down(marble, nearby.first_where(seat => @marbles.has_room(seat)) else return, color)

@@ -56,7 +56,10 @@ pub fn Track.add_seat(
 
 // Cuts a groove between two seats, which have to be in line.
 pub fn Track.join(edit self, first: SeatId, second: SeatId) {
-  claim @seats.size == old @seats.size and first < @seats.size and second < @seats.size
+  require first < @seats.size and second < @seats.size
+  proved require any way: Direction { @seats[first].place.faces(way, @seats[second].place) }
+  claim never panics
+  claim @seats.size == old @seats.size
   claim every id, seat in old @seats {
     now = @seats[id]
     now.place == seat.place
@@ -86,6 +89,7 @@ fn Track.add_exit(edit self, from: SeatId, to: SeatId) {
 
 pub fn Track.seats_by_place(self) -> Map<Place, SeatId> {
   claim every place, seat in result { seat < @seats.size and @seats[seat].place == place }
+  claim every seat in @seats { result.has(seat.place) }
 
   var seats = Map<Place, SeatId>()
   for id, seat in @seats { seats[seat.place] = id }
