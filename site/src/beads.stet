@@ -42,7 +42,7 @@ pub fn Beads.new(count: Size) -> Beads {
 // Has a bead appear in a seat. It's nudged a little, so that two in one pocket can be told apart.
 pub fn Beads.set_down(edit self, marble: MarbleId, seat: Seat, color: Rgb) {
   seed = @all[marble].seed
-  nudge = shading.direction(seed * 100) * (hollows.radius_for(seat.capacity) - radius)
+  nudge = shading.direction(seed * 100) * reach_in(seat)
   point = plane.point_of(seat.place) + hollows.off_walls(nudge * seed, seat.walls, wall_gap)
   @all[marble] = Bead { from: point, to: point, color, seed }
 }
@@ -74,15 +74,19 @@ pub fn Beads.follow(edit self, marbles: Marbles, lean: Vec2) {
   }
 }
 
-// Carving can raise a wall under a bead, or across its path, and the table may be paused. So any
-// such bead is put straight in its place.
-pub fn Beads.clear_walls(edit self, marbles: Marbles) {
+// Carving can shrink the pocket that a bead is in, or raise a wall under it or across its path, and
+// the table may be paused. So any such bead is put straight in its place.
+pub fn Beads.refit(edit self, marbles: Marbles) {
   for marble, spot in marbles.spots {
     pocket = marbles.track.seats[spot else continue]
     middle = plane.point_of(pocket.place)
     edit bead = @all[marble]
-    if [bead.from, bead.to].any(end => hollows.inside_walls(end - middle, pocket.walls) < radius) {
-      bead.to = middle + hollows.off_walls(bead.to - middle, pocket.walls, wall_gap)
+    is_stranded = (bead.to - middle).length() > reach_in(pocket) + 0.001
+    is_walled =
+      [bead.from, bead.to].any(end => hollows.inside_walls(end - middle, pocket.walls) < radius)
+    if is_stranded or is_walled {
+      bead.to = middle
+        + hollows.off_walls(within(bead.to - middle, reach_in(pocket)), pocket.walls, wall_gap)
       bead.finish_glide()
     }
   }
@@ -91,7 +95,7 @@ pub fn Beads.clear_walls(edit self, marbles: Marbles) {
 // Slides a pocket's beads downhill, and then pushes them off each other and off its wall.
 fn Beads.jostle(edit self, members: [MarbleId], pocket: Seat, lean: Vec2) {
   middle = plane.point_of(pocket.place)
-  reach = hollows.radius_for(pocket.capacity) - radius - 0.06
+  reach = reach_in(pocket)
 
   // A full pocket leaves little room to slide in.
   slide = lean * (0.5 - 0.4 * F32(members.size) / F32(pocket.capacity))
@@ -121,6 +125,11 @@ fn Beads.steer(edit self, members: [MarbleId], pocket: Seat, track: Track) {
       }
     }
   }
+}
+
+// How far from a seat's middle a bead may lie.
+fn reach_in(seat: Seat) -> F32 {
+  if seat.capacity == 1 { 0 } else { hollows.radius_for(seat.capacity) - radius - 0.06 }
 }
 
 fn within(offset: Vec2, reach: F32) -> Vec2 {

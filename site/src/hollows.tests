@@ -7,10 +7,10 @@ import ./toy { Toy }
 // A dot and the six around it, which is all that can crowd a pocket.
 const dots: List<Junction> = [middle] + Direction.all.map(direction => middle.moved(direction))
 
-type Dot = Int where 0 <= it < 7
-type Cut = dig(Dot, Capacity) | groove(Dot, Direction) | fill(Dot, Direction)
+pub type Dot = Int where 0 <= it < 7
+pub type Cut = dig(Dot, Capacity) | groove(Dot, Direction) | fill(Dot, Direction)
 
-fn Cut.apply(self, edit carved: Carving) {
+pub fn Cut.apply(self, edit carved: Carving) {
   match self {
     :dig(dot, capacity) => carved.dig(dots[dot], capacity)
     :groove(dot, direction) => carved.cut(Groove(dots[dot], direction))
@@ -19,7 +19,7 @@ fn Cut.apply(self, edit carved: Carving) {
 }
 
 // Digs the largest pocket at each of those dots, and then makes some cuts.
-fn cluster(cuts: [Cut]) -> Carving {
+pub fn cluster(cuts: [Cut]) -> Carving {
   var carved = Carving()
   for dot in dots { carved.dig(dot, 12) }
   for cut in cuts { cut.apply(edit carved) }
@@ -109,8 +109,24 @@ test "beads that roll straight into the next pocket pass through the groove" {
   }
 }
 
-type Step = cut(Cut) | pour(Dot) | lean(i8, i8)
-type Steps = List<Step> where it.size <= 24
+pub type Step = cut(Cut) | pour(Dot) | lean(i8, i8)
+pub type Steps = List<Step> where it.size <= 24
+
+// A lean plays one beat.
+pub fn Step.apply(self, edit toy: Toy) {
+  match self {
+    :cut(cut) => {
+      var carved = copy toy.carving
+      cut.apply(edit carved)
+      toy.recarve(carved)
+    }
+    :pour(dot) => for _ in 0..8 { toy.pour(plane.middle_of(dots[dot]), 1, white) }
+    :lean(x, y) => {
+      toy.hold_at(vec2(F32(x), F32(y)).normalize_or_zero())
+      toy.advance(1, 1)
+    }
+  }
+}
 
 test "beads keep to their own side of a wall, while they're poured, rocked and carved around" (
   cuts: List<Cut>,
@@ -119,19 +135,7 @@ test "beads keep to their own side of a wall, while they're poured, rocked and c
   var toy = Toy(:blank)
   toy.recarve(cluster(cuts))
   for step in [Step.pour(0)] + steps {
-    match step {
-      :cut(cut) => {
-        var carved = copy toy.carving
-        cut.apply(edit carved)
-        toy.recarve(carved)
-      }
-      :pour(dot) => for _ in 0..8 { toy.pour(plane.middle_of(dots[dot]), 1, white) }
-      :lean(x, y) => {
-        toy.hold_at(vec2(F32(x), F32(y)).normalize_or_zero())
-        toy.advance(1, 1)
-      }
-    }
-
+    step.apply(edit toy)
     for marble, spot in toy.marbles.spots {
       if spot is none { continue }
       glide = List.filled_by(9, k => toy.beads.all[marble].point(F32(k) / 8))

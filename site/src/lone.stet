@@ -33,7 +33,7 @@ pub fn Lone.recarve(edit self, track: Track) {
   claim @seat() is none or @marbles.place_of(0) == (old @marbles).place_of(0)
 
   @marbles.recarve(track)
-  @beads.clear_walls(@marbles)
+  @beads.refit(@marbles)
 }
 
 pub fn Lone.roll(edit self, tilt: Tilt) {

@@ -128,7 +128,7 @@ pub fn Toy.recarve(edit self, take carving: Carving) {
   if carving == @carving { return }
   track = carving.track()
   @marbles.recarve(track)
-  @beads.clear_walls(@marbles)
+  @beads.refit(@marbles)
   if edit @lone is some(lone) { lone.recarve(track) }
   if @lone?.seat() is none { @lone = none }
   @overlay = Overlay(Survey(track, @rocking))
