@@ -54,24 +54,45 @@ pub fn Beads.fade(edit self, marbles: Marbles, seconds: F32) {
   }
 }
 
-// Starts each bead toward the seat that its marble has just rolled to.
-pub fn Beads.follow(edit self, marbles: Marbles, lean: Vec2) {
-  var pocketed = Map<SeatId, List<MarbleId>>()
+// Starts each bead toward the seat that its marble has just rolled to. `before` has the seats that
+// they were in.
+pub fn Beads.follow(edit self, before: [SeatId?], marbles: Marbles, lean: Vec2) {
+  seats = marbles.track.seats
+  var pocketed = Map<SeatId, List<MarbleId>>(), leavers = List<(MarbleId, SeatId, SeatId)>()
   for marble, spot in marbles.spots {
     @all[marble].finish_glide()
     seat = spot else continue
-    if marbles.track.seats[seat].capacity == 1 {
-      @all[marble].to = plane.point_of(marbles.track.seats[seat].place)
+    if seats[seat].capacity == 1 {
+      @all[marble].to = plane.point_of(seats[seat].place)
     } else {
       pocketed.get_or_insert(seat, []).push(marble)
+    }
+
+    if before[marble] is some(left) and left != seat and seats[left].capacity > 1 {
+      leavers.push((marble, left, seat))
+    }
+  }
+
+  for (marble, left, seat) in leavers {
+    would_climb = (plane.point_of(seats[seat].place) - @all[marble].from).dot(lean) < 0
+    if would_climb and pocketed.get(left) is some(members) {
+      @take_highest(marble, members.filter(member => before[member] == left), seats[seat], lean)
     }
   }
 
   for seat, members in pocketed {
-    pocket = marbles.track.seats[seat]
-    @jostle(members, pocket, lean)
-    @steer(members, pocket, marbles.track)
+    @jostle(members, member => before[member] != seat, seats[seat], lean)
+    @steer(members, seats[seat], marbles.track)
   }
+}
+
+// The rules don't know where a marble lies in its pocket. So if one that's leaving would have to
+// climb out from under the others, it trades beads with the highest of those that stay.
+fn Beads.take_highest(edit self, marble: MarbleId, staying: [MarbleId], goal: Seat, lean: Vec2) {
+  highest = ([marble] + staying).min_by(other => @all[other].from.dot(lean)) else marble
+  @all.swap(marble, highest)
+  @all[highest].to = @all[highest].from
+  if goal.capacity == 1 { @all[marble].to = plane.point_of(goal.place) }
 }
 
 // Carving can shrink the pocket that a bead is in, or raise a wall under it or across its path, and
@@ -93,18 +114,38 @@ pub fn Beads.refit(edit self, marbles: Marbles) {
 }
 
 // Slides a pocket's beads downhill, and then pushes them off each other and off its wall.
-fn Beads.jostle(edit self, members: [MarbleId], pocket: Seat, lean: Vec2) {
-  middle = plane.point_of(pocket.place)
-  reach = reach_in(pocket)
+fn Beads.jostle(
+  edit self,
+  members: [MarbleId],
+  is_new: fn(MarbleId) -> Bool,
+  pocket: Seat,
+  lean: Vec2,
+) {
+  (middle, reach, up) = (plane.point_of(pocket.place), reach_in(pocket), -lean.normalize_or_zero())
+
+  // A newcomer goes no higher than it came from, or than the middle if it came from below that.
+  var ceilings = List<(Int, F32)>()
+  for k, marble in members {
+    if is_new(marble) {
+      ceilings.push((k, max((@all[marble].from - middle).dot(up), 0)))
+    }
+  }
 
   // A full pocket leaves little room to slide in.
   slide = lean * (0.5 - 0.4 * F32(members.size) / F32(pocket.capacity))
   var offsets = members.map(marble => within(@all[marble].to - middle, reach) + slide)
   for _ in 0..6 {
     push_apart(edit offsets)
+    for (k, ceiling) in ceilings { offsets[k] -= up * max(offsets[k].dot(up) - ceiling, 0) }
     for edit offset in offsets {
       offset = hollows.off_walls(within(offset, reach), pocket.walls, wall_gap)
     }
+  }
+
+  // A wall may have lifted one again. Drawing it toward the middle keeps it off all the walls.
+  for (k, ceiling) in ceilings {
+    height = offsets[k].dot(up)
+    if height > ceiling + 0.001 { offsets[k] *= ceiling / height }
   }
 
   for k, marble in members { @all[marble].to = middle + offsets[k] }

@@ -2,21 +2,23 @@ import shading { vec2 }
 import ./carving { Carving, Groove, middle }
 import ./hollows { Cut, Step, Steps, cluster }
 import ./marbles { seated }
+import ./patterns { Pattern }
+import ./rocking
 import ./toy { Toy }
 import ./track { Capacity, fork, toward_east }
 
 test "a bead glides from its old seat to its new one" {
   var marbles = seated(fork(), [3]), beads = Beads(1)
-  beads.follow(marbles, vec2(1, 0))
+  beads.follow([3], marbles, vec2(1, 0))
   marbles.roll(toward_east)
-  beads.follow(marbles, vec2(1, 0))
+  beads.follow([3], marbles, vec2(1, 0))
   expect beads.all[0].point(0.25) == vec2(-0.75, 0)
 }
 
 test "the beads in a full pocket settle inside it, and hardly overlap" (capacity: Capacity) {
   marbles = seated(fork(junction_capacity: capacity), List.filled(capacity, SeatId(0)))
   var beads = Beads(capacity)
-  for _ in 0..20 { beads.follow(marbles, vec2(0, 1)) }
+  for _ in 0..20 { beads.follow(marbles.spots, marbles, vec2(0, 1)) }
   for k, bead in beads.all {
     expect bead.to.length() + radius <= hollows.radius_for(capacity)
     expect beads.all[..k].all(other => (other.to - bead.to).length() > 0.85)
@@ -26,7 +28,7 @@ test "the beads in a full pocket settle inside it, and hardly overlap" (capacity
 test "a bead in a roomy pocket lies against its low side" {
   var beads = Beads(1)
   for _ in 0..9 {
-    beads.follow(seated(fork(junction_capacity: 12), [0]), vec2(0, -1))
+    beads.follow([0], seated(fork(junction_capacity: 12), [0]), vec2(0, -1))
   }
 
   expect beads.all[0].to.y < -1.4
@@ -64,5 +66,89 @@ test "each bead lies in its marble's seat, while they're poured, rocked and carv
   for step in [Step.pour(0)] + steps {
     step.apply(edit toy)
     expect every marble in 0..toy.marbles.spots.size { is_in_its_seat(toy, marble) }
+  }
+}
+
+// Looks at the beads in the beat that took the toy from `before` to `after`, under the lean that's
+// shown halfway through it. Returns how far each one that changed seats rose, which is negative if
+// it fell.
+fn rises(before: Toy, after: Toy) -> List<F32> {
+  up = -after.lean().normalize_or_zero()
+  (spots, seats) = (after.marbles.spots, after.marbles.track.seats)
+  var found = List<F32>()
+  for marble, left in before.marbles.spots {
+    (some(from), some(to)) = (left, spots[marble]) else continue
+    if from == to { continue }
+    (start, end) = (after.beads.all[marble].point(0), after.beads.all[marble].point(1))
+    rise = (end - start).dot(up)
+    found.push(rise)
+
+    // It goes in a straight line, unless it has to swerve from one pocket into the next.
+    expect is_at(after.beads.all[marble].point(0.5), start.mix(end, 0.5))
+      or min(seats[from].capacity, seats[to].capacity) > 1
+
+    // This allows for a lean being rounded to a tilt.
+    if rise < 0.01 { continue }
+
+    // It may only climb out of a pocket's low side, to the level of its new seat, and only if
+    // there's no higher bead to go in its place.
+    expect seats[from].capacity > 1 and rise < 1.6
+    expect (end - plane.point_of(seats[to].place)).dot(up) < 0.01
+    expect every other, spot in before.marbles.spots {
+      spot != from
+        or spots[other] != from
+        or (after.beads.all[other].point(0) - start).dot(up) < 0.01
+    }
+  }
+
+  found
+}
+
+test "on the ready-made tables, a bead hardly ever climbs, and only when it must" {
+  set_time_limit(2m)
+  (pattern, moves_per_climb) = each(
+    (Pattern.pumps, 1000),
+    (:dividers, 1000),
+    (:streets, 600),
+    (:wheels, 600),
+    (:surprise, 300),
+  )
+  var toy = Toy(pattern), all = List<F32>()
+  toy.advance(1, 0.5)
+  for _ in 0..2 * rocking.beats_per_lap {
+    before = copy toy
+    toy.advance(1, 1)
+    all.append(rises(before, toy))
+  }
+
+  expect all.count(rise => rise > 0.25) * moves_per_climb < all.size
+}
+
+test "a bead only climbs when it must, while they're poured, rocked and carved around" (
+  cuts: List<Cut>,
+  steps: Steps,
+) {
+  var toy = Toy(:blank)
+  toy.recarve(cluster(open_hub + cuts))
+  for step in [Step.pour(0)] + steps {
+    before = copy toy
+    step.apply(edit toy)
+    if step is :lean(_, _) { _ = rises(before, toy) }
+  }
+}
+
+// Grooves from the middle pocket to a large one, a small one and a plain junction.
+const open_hub: List<Cut> = [
+  :groove(0, :east), :groove(0, :southwest), :groove(0, :northwest), :dig(3, 5), :dig(5, 1),
+]
+
+test "no bead jumps, changes color or goes missing from one beat to the next" {
+  var toy = Toy(:dividers)
+  for _ in 0..rocking.beats_per_lap {
+    ends = Map.of(toy.beads.all, bead => (bead.seed.bits(), (bead.point(1), bead.color)))
+    toy.advance(1, 1)
+    starts = Map.of(toy.beads.all, bead => (bead.seed.bits(), (bead.point(0), bead.color)))
+    expect starts.size == toy.beads.all.size
+    expect starts.all((seed, start) => is_at(start.0, ends[seed].0) and start.1 == ends[seed].1)
   }
 }

@@ -40,8 +40,9 @@ pub fn Lone.roll(edit self, tilt: Tilt) {
   claim @marbles.track == old @marbles.track
   claim @seat() == (old @seat()).map(seat => @marbles.track.lone_step(seat, tilt))
 
+  before = copy @marbles.spots
   @marbles.roll(tilt)
-  @beads.follow(@marbles, plane.lean_of(tilt))
+  @beads.follow(before, @marbles, plane.lean_of(tilt))
   @trail.push(@beads.all[0].from)
   if @trail.size > trail_beats { _ = @trail.remove(0) }
 }

@@ -181,8 +181,9 @@ fn Toy.play_beat(edit self) {
     and identical(@hand, old @hand)
 
   tilt = if @hand is some(lean) { plane.tilt_of(lean) } else { @rocking.tilts[@beat] }
+  before = copy @marbles.spots
   @marbles.roll(tilt)
-  @beads.follow(@marbles, plane.lean_of(tilt))
+  @beads.follow(before, @marbles, plane.lean_of(tilt))
   if edit @lone is some(lone) { lone.roll(tilt) }
   @beat = rocking.next_beat(@beat)
 }
