@@ -3,7 +3,7 @@ import gpu
 import graphics { RenderPass }
 import math { tau }
 import shading { Vec2, direction, rgb, rgba, round, sqrt }
-import ./carving { Carving, spacing }
+import ./carving { Carving, Junction, spacing }
 import ./lattice { Direction }
 import ./plane
 import ./stage { Stage, distance_to_line }
@@ -66,7 +66,27 @@ pub fn radius_for(capacity: Capacity) -> F32 {
   if capacity == 1 { 0.6 } else { 0.2 + 0.56 * sqrt(max(F32(capacity), 2.6)) }
 }
 
+spec fn Hollow.runs_between(self, from: Junction, to: Junction, capacity: Capacity) -> Bool {
+  identical((@from, @to), (plane.middle_of(from), plane.middle_of(to)))
+    and @capacity == capacity
+    and identical(@radius, radius_for(capacity))
+}
+
 pub fn of(carving: Carving) -> List<Hollow> {
+  // There's one for each groove, one for each pocket with its capacity and walls, and no other.
+  claim result.size == carving.grooves.size + carving.pockets.size
+  claim every groove in carving.grooves {
+    any hollow in result {
+      hollow.runs_between(groove.from, groove.to(), 1) and hollow.walls.is_empty()
+    }
+  }
+
+  claim every junction, capacity in carving.pockets {
+    any hollow in result {
+      hollow.runs_between(junction, junction, capacity) and hollow.walls == carving.walls(junction)
+    }
+  }
+
   var hollows = List<Hollow>()
   for groove in carving.grooves {
     (from, to) = (plane.middle_of(groove.from), plane.middle_of(groove.to()))

@@ -73,6 +73,24 @@ test "neighboring pockets look as they are, whatever is carved around them" (cut
   }
 }
 
+test "a marble only rolls where there's a hollow, and each pocket is drawn where its seat is" (
+  cuts: List<Cut>,
+) {
+  carved = cluster(cuts)
+  (track, hollows) = (carved.track(), of(carved))
+  for seat in track.seats {
+    here = plane.point_of(seat.place)
+    expect seat.capacity == 1
+      or hollows.any(
+        hollow => hollow.capacity == seat.capacity and (hollow.from - here).length() < 0.001
+      )
+    for exit in seat.exits {
+      there = plane.point_of(track.seats[exit.to].place)
+      expect line(here, there).all(point => inside_any(hollows, point) > beads.radius)
+    }
+  }
+}
+
 // Whether a bead that's at this point is clear of all the pockets but its own and those that a
 // groove joins to it.
 fn is_on_own_side(toy: Toy, point: Vec2) -> Bool {
