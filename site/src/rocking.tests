@@ -1,3 +1,5 @@
+import ./lattice { Direction }
+
 fn is_near(a: Vec2, b: Vec2) -> Bool { (a - b).length() < 0.01 }
 
 test "a drawn square is followed at an even pace, in the order that it was drawn" {
@@ -29,4 +31,11 @@ test "the orbit goes clockwise, and reversing it goes the other way" {
 test "no built-in motion leans one way more than another" (motion: Motion) {
   expect motion.rocking().tilts.sum(tilt => Int(tilt.east)).abs() < 10
   expect motion.rocking().tilts.sum(tilt => Int(tilt.southeast)).abs() < 10
+}
+
+test "no built-in motion ever makes two downhill branches equally steep" {
+  for tilt in each(Motion.all).rocking().tilts {
+    slopes = Direction.all.map(way => tilt.slope(way)).filter(slope => slope > 0)
+    expect not slopes.is_empty() and Set.of(slopes).size == slopes.size
+  }
 }
