@@ -142,6 +142,35 @@ const open_hub: List<Cut> = [
   :groove(0, :east), :groove(0, :southwest), :groove(0, :northwest), :dig(3, 5), :dig(5, 1),
 ]
 
+// Piles beads on the south side of the middle pocket, and then leans the table a little east too.
+// Returns the toy before and after that beat.
+fn tip_east(cuts: [Cut], count: Int, east: F32) -> (Toy, Toy) {
+  var toy = Toy(:blank)
+  toy.recarve(cluster([Cut.groove(0, :east)] + cuts))
+  for _ in 0..count { toy.pour(Vec2.zero(), 1, white) }
+  toy.hold_at(vec2(-0.1, 0.9))
+  toy.advance(1, 20)
+  before = copy toy
+  toy.hold_at(vec2(east, 0.9).normalize_or_zero())
+  toy.advance(1, 1)
+  (before, toy)
+}
+
+test "when a nearly level groove opens, the top bead of the pile leaves and the rest lie still" {
+  count = each(3, 4, 5)
+  (before, after) = tip_east([:dig(1, 1)], count, 0.02)
+  expect rises(before, after).size == 1
+  for bead in after.beads.all[..count] {
+    expect is_at(bead.to, vec2(3, 0)) or (bead.to - bead.from).length() < 0.6
+  }
+}
+
+test "beads that crowd into a walled pocket from the next one climb no more than they must" {
+  count = each(4..13)
+  (before, after) = tip_east([], count, F32(each(1..30)) / 50)
+  expect rises(before, after).size == count
+}
+
 test "no bead jumps, changes color or goes missing from one beat to the next" {
   var toy = Toy(:dividers)
   for _ in 0..rocking.beats_per_lap {
