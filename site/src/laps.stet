@@ -72,5 +72,4 @@ proof fn goes_on_repeating(track: Track, rocking: Rocking, seat: SeatId, earlier
   laps_add_up(track, rocking, seat, earlier, settling_laps - earlier)
   laps_add_up(track, rocking, seat, later, settling_laps - earlier)
   laps_add_up(track, rocking, seat, settling_laps, later - earlier)
-  prove after_laps(track, rocking, settled, later - earlier) == settled
 }

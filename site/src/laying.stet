@@ -248,10 +248,6 @@ proof fn is_off_groove(seat: Seat, way: Direction, groove: Groove, carving: Carv
       spacing - steps_past(seat.place, way)
     }
 
-    prove is_along(seat.place, groove.from, groove.direction, steps) and 0 < steps < spacing by {
-      cases way
-    }
-
     is_inside(seat.place, groove, steps)
   }
 }

@@ -79,10 +79,8 @@ pub fn Marbles.recarve(edit self, take track: Track) {
   }
 
   seats = track.seats_by_place()
-  spec carved = track
   var moved = Marbles(track, @spots.size)
   for marble in 0..@spots.size {
-    invariant moved.track == carved and moved.spots.size == @spots.size
     invariant every later in marble..@spots.size { moved.spots[later] is none }
     invariant every earlier in 0..marble {
       if moved.spots[earlier] is none

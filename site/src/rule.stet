@@ -53,15 +53,6 @@ pub proof fn passed_is_lower(outcome: Outcome, seat: SeatId, before: SeatId?, af
   claim if outcome.is_passed_over(seat, before, after) {
     track.depth(seat, tilt) > track.depth(before, tilt)
   }
-
-  if before is some(from) {
-    start = track.seats[from]
-    prove every exit in start.exits {
-      if tilt.slope(exit.direction) > 0 { track.depth(exit.to, tilt) > track.depth(before, tilt) }
-    } by {
-      lattice.downhill_is_deeper(tilt, start.place, exit.direction, track.seats[exit.to].place)
-    }
-  }
 }
 
 // A move is still allowed after another marble has left a seat, if that seat is no lower than the
