@@ -110,10 +110,14 @@ pub fn Toy.lone_route(self) -> read Route? {
 pub fn Toy.forecast(self) -> Text {
   spec fate = @lone_route()?.fate
   claim result.is_empty() == (fate is none)
-  claim (result == "Your lone marble will stick.") == (fate == :sticks)
-  claim result.starts_with("Your lone marble will circulate clockwise,") == (fate == :clockwise)
-  claim result.starts_with("Your lone marble will circulate counterclockwise,")
-    == (fate == :counterclockwise)
+  claim if fate == :sticks { result == "Your lone marble will stick." }
+  claim if fate == :clockwise {
+    result.starts_with("Your lone marble will circulate clockwise,")
+  }
+
+  claim if fate == :counterclockwise {
+    result.starts_with("Your lone marble will circulate counterclockwise,")
+  }
 
   route = @lone_route() else return ""
   if route.fate == :sticks { return "Your lone marble will stick." }
