@@ -2,7 +2,7 @@
 import ./lattice { Direction, Place }
 import ./laying
 import ./seating
-import ./track { Exit, Seat, Capacity, SeatId, Track, Walls }
+import ./track { Capacity, Exit, Seat, SeatId, Track, Walls }
 
 // The table is a hexagon, with this many rings of junctions around the middle one.
 pub const rings = 16
@@ -139,6 +139,7 @@ pub fn Carving.walls(self, junction: Junction) -> Walls {
   walls
 }
 
+// The junctions' seats come first, and then the grooves'. Both are in reading order.
 pub fn Carving.track(self) -> Track {
   claim seating.is_track_of(result, self)
   claim terminates
@@ -173,6 +174,7 @@ spec fn turn_of(grooves: [Groove], at: Int) -> Int {
   grooves.get(at)?.turn() else seating.last_turn
 }
 
+// The sizes that are claimed here and below only serve to show that every seat can have an id.
 fn Carving.grooves_in_turn(self) -> List<Groove> {
   claim result.size <= 4000 and every groove in result { @grooves.has(groove) }
   claim every groove in @grooves { result.has(groove) }

@@ -73,10 +73,7 @@ pub fn Marbles.recarve(edit self, take track: Track) {
     spot is none or @place_of(marble) == (old self).place_of(marble)
   }
 
-  // A marble is only tipped out if there's no longer room for it where it was.
-  claim every marble, spot in @spots {
-    if spot is none and (old self).place_of(marble) is some(place) { @has_no_room_at(place) }
-  }
+  claim @have_kept_what_fits(old self)
 
   seats = track.seats_by_place()
   var moved = Marbles(track, @spots.size)
@@ -95,6 +92,13 @@ pub fn Marbles.recarve(edit self, take track: Track) {
   }
 
   self = moved
+}
+
+// Whether a marble has only been tipped out if there's no longer room for it where it was.
+pub spec fn Marbles.have_kept_what_fits(self, earlier: Marbles) -> Bool {
+  @spots.size == earlier.spots.size and every marble, spot in @spots {
+    if spot is none and earlier.place_of(marble) is some(place) { @has_no_room_at(place) }
+  }
 }
 
 spec fn Marbles.has_no_room_at(self, place: Place) -> Bool {

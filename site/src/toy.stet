@@ -127,7 +127,7 @@ pub fn Toy.forecast(self) -> Text {
 
 // Marbles that lose their seats go to the cup.
 pub fn Toy.recarve(edit self, take carving: Carving) {
-  claim @carving == carving
+  claim @carving == carving and @marbles.have_kept_what_fits(old @marbles)
 
   if carving == @carving { return }
   track = carving.track()

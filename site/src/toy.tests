@@ -1,5 +1,6 @@
 import shading { vec2 }
 import ./carving { Groove, middle }
+import ./lattice
 import ./rocking { Motion }
 import ./survey { watch_alone }
 
@@ -77,6 +78,16 @@ test "the lone marble leaves the crowd alone, and goes when its seat does" {
   expect toy.lone is not none and toy.marbles.spots == without.marbles.spots
   toy.recarve(Carving())
   expect toy.lone is none and toy.marbles.in_cup == marble_count
+}
+
+test "the lone marble stays where it is while the seats are numbered afresh around it" {
+  var toy = Toy(:blank), carved = Carving()
+  carved.cut(Groove(middle, :east))
+  toy.recarve(carved)
+  toy.drop_lone(vec2(2, 0), 1)
+  carved.cut(Groove(middle, :northwest))
+  toy.recarve(carved)
+  expect toy.lone?.marbles.place_of(0) == lattice.Place { q: 2, r: 0 }
 }
 
 test "five beads stay wholly west of the border between two large pockets, until a groove is cut" {
