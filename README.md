@@ -40,14 +40,14 @@ These hold for every carving, tilt and arrangement of marbles. Other modules can
 - **A marble takes the steepest branch with room.** It only rolls down a groove from its own seat, and each steeper branch is full when the beat ends. If it stays, every downhill branch is.
 - **Ties go as above.** A marble only loses a seat to those that are lower, or as low with a smaller number.
 - **No pocket or groove holds more than its capacity.**
-- **There are always 2,400 marbles,** counting those in the seats and in the cup. Nothing but a beat takes one from place to place. Carving leaves each where it is, and only tips it into the cup if there's no longer room for it there.
+- **There are always 2,400 marbles,** counting those in the seats and in the cup. Undoing aside, nothing but a beat takes one straight from place to place. Carving leaves each where it is, and only tips it into the cup if there's no longer room for it there.
 - **The seats are those of the present carving.** Each pocket is one seat, with its own capacity and walls. Each groove is a single file that can be rolled both ways, no two seats share a place, and there's no other way from seat to seat. Any carving can be laid out. The list of hollows that's drawn has one for each of those grooves and pockets, and no other.
 - **The crowd and Trace's ghost roll on that same track, by the tilt that's shown.** That's the motor's next tilt, which is the lean that's drawn halfway through the roll, or else the lean of your hand, rounded to a tilt.
 - **The overlay's survey matches a lone marble.** For each seat and beat, the route that it gives is one that a lone marble really reaches from there and then repeats, and it's marked as sticking exactly when it does. That lone marble moves just as a real one does when it has the table to itself, and so does the ghost. The survey is always of the present track and loop, and making it always finishes without a panic.
 - **The survey names each circuit for the way that it goes round,** by the rule above, wherever on the table it lies.
 - **The paint, the chevrons and Trace follow the survey.** Each seat's paint is marked with the fate that it has before the next beat, and as bright exactly if its route passes through it. There's an arrow for each step by which a circuit gains ground, and no other. Trace names the fate that the ghost has from its present seat and beat.
 
-The proofs stop at the lists and the lean that are handed to the drawing code, and say nothing about beads or pixels. Apart from laying out the seats and making the survey, they're about calls that return. No rule relies on a check at run time.
+The proofs stop at the lists and the lean that are handed to the drawing code, and say nothing about beads or pixels. Apart from laying out the seats and making the survey, they're about calls that return. No claim is left to a test, or to a check at run time.
 
 ### Only tested
 - All of What you see, on the ready-made tables and on generated carvings, pourings and leans.
