@@ -46,6 +46,17 @@ test "a browser with no GPU is told why there's no table" {
   expect tab.is_visible("This page needs WebGPU.")
 }
 
+test "a drag where no table has been drawn carves nothing, and doesn't freeze the page" {
+  set_time_limit(1m)
+  tab = open_tab("/")
+  wait(1s)
+  tab.point_at(css("canvas"), 640.0, 200.0)
+  tab.pointer_down()
+  for (x, y) in [(2.0, 767.0), (600.0, 200.0)] { tab.point_at(css("canvas"), x, y) }
+  tab.pointer_up()
+  expect tab.is_disabled("Undo")
+}
+
 test "the overlay paints a circuit green and a trap red, and can be turned off" {
   set_time_limit(5m)
   tab = open_table()
