@@ -64,6 +64,8 @@ pub fn Stroke.new(brush: Brush, point: Vec2) -> Stroke {
 
 // The cup works for as long as it's held, even if the pointer is still.
 pub fn Stroke.hold(edit self, edit toy: Toy, seconds: F32) {
+  claim terminates
+
   if @brush.tool == :scoop {
     for at in @brush.points(@point) { toy.scoop(at, cup_reach) }
   } else if @brush.tool == :pour {
@@ -77,6 +79,8 @@ pub fn Stroke.hold(edit self, edit toy: Toy, seconds: F32) {
 
 // It's a tap if the pointer hasn't moved since it was pressed.
 pub fn Stroke.finish(edit self, edit toy: Toy, is_tap: Bool) {
+  claim terminates
+
   @hold(edit toy, 0)
   if @brush.tool == :trace { toy.drop_lone(@point, trace_reach) }
   var carving = copy toy.carving
@@ -91,6 +95,8 @@ pub fn Stroke.finish(edit self, edit toy: Toy, is_tap: Bool) {
 }
 
 pub fn Stroke.move_to(edit self, point: Vec2, edit toy: Toy) {
+  claim terminates
+
   var carving = copy toy.carving
   if @brush.tool == :carve { @chisel_toward(edit carving, point) }
 
