@@ -36,6 +36,7 @@ task find_gpu {
 task play {
   run while @has_gpu == true and @screen is some(canvas)
 
+  measure(canvas)
   var last_frame = await Window.next_frame()
   loop {
     now = await Window.next_frame()
@@ -69,7 +70,9 @@ fn cursor() -> List<Mark> {
 }
 
 // One finger or the main button works the tool. A second finger or another button moves the view.
+// Without a GPU there's no table to point at.
 fn press(event: PointerEvent) {
+  if @has_gpu != true { return }
   @pointers.press(event)
   if @pointers.count() == 1 and event.button == 0 {
     bench.begin_stroke(toolbox.brush, point_at(event.x, event.y))

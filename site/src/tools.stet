@@ -7,7 +7,7 @@ import ./hollows
 import ./marks { Mark }
 import ./plane
 import ./stage { distance_to_line }
-import ./toy { Toy }
+import ./toy { Toy, marble_count }
 import ./track { Capacity }
 
 pub table Tool | label: Str | shortcut: Str | hint: Str {
@@ -23,6 +23,9 @@ const fill_reach: F32 = 0.9
 const trace_reach: F32 = 3
 const cup_reach: F32 = 4
 const poured_per_second: F32 = 30
+
+// No one move of the pointer takes more steps than this, which is several times across the table.
+const most_steps = 1000
 
 // The tool works at each of `copies` points around the table at once, as in a kaleidoscope.
 pub data Brush {
@@ -70,7 +73,7 @@ pub fn Stroke.hold(edit self, edit toy: Toy, seconds: F32) {
     for at in @brush.points(@point) { toy.scoop(at, cup_reach) }
   } else if @brush.tool == :pour {
     @due += seconds * poured_per_second
-    while @due >= 1 {
+    for _ in 0..@due.floor().to_int_clamped(0, marble_count) {
       @due -= 1
       for at in @brush.points(@point) { toy.pour(at, cup_reach, @brush.glass.color()) }
     }
@@ -101,7 +104,7 @@ pub fn Stroke.move_to(edit self, point: Vec2, edit toy: Toy) {
   if @brush.tool == :carve { @chisel_toward(edit carving, point) }
 
   // A quick pointer skips over places, so this visits all that lie between.
-  steps = ((point - @point).length() * 2).ceil().to_int_clamped(1, 1000)
+  steps = ((point - @point).length() * 2).ceil().to_int_clamped(1, most_steps)
   for step in 0..=steps {
     @touch(edit carving, @point.mix(point, F32(step) / F32(steps)))
   }
@@ -112,7 +115,8 @@ pub fn Stroke.move_to(edit self, point: Vec2, edit toy: Toy) {
 
 // The chisel lags most of a groove behind the pointer, so that a shaky hand cuts a straight line.
 fn Stroke.chisel_toward(edit self, edit carving: Carving, point: Vec2) {
-  while (point - plane.middle_of(@chisel)).length() > 0.8 * spacing {
+  for _ in 0..most_steps {
+    if (point - plane.middle_of(@chisel)).length() <= 0.8 * spacing { return }
     way = plane.direction_toward(point, @chisel)
     @cut(edit carving, Groove(@chisel, way))
     @chisel = @chisel.moved(way)
