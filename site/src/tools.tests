@@ -1,5 +1,6 @@
 import shading { vec2 }
 import ./carving { middle }
+import ./lattice { Direction }
 
 // With just one point, it's a tap.
 fn drag(edit toy: Toy, brush: Brush, points: [Vec2]) {
@@ -35,6 +36,15 @@ test "a tap fills a pocket and leaves its groove, and a quick rub fills all that
   expect toy.carving.pockets.is_empty() and toy.carving.grooves.size == 5
   drag(edit toy, single(:fill), [vec2(1, 0.2), vec2(15, 0.2)])
   expect toy.carving.grooves == Set.of([Groove(middle.moved(:east, 4), :east)])
+}
+
+test "a tap fills the middle pocket and leaves its grooves, with any symmetry" (copies: Copies) {
+  var toy = Toy(:blank), carved = Carving()
+  carved.dig(middle, 7)
+  for way in Direction.all { carved.cut(Groove(middle, way)) }
+  toy.recarve(carved)
+  drag(edit toy, Brush { tool: :fill, copies }, [vec2(0.5, 0.1)])
+  expect toy.carving.pockets.is_empty() and toy.carving.grooves == carved.grooves
 }
 
 test "no stroke loses a marble, wherever it goes" (brush: Brush, start: (i8, i8), end: (i8, i8)) {
