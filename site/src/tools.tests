@@ -1,5 +1,6 @@
 import shading { vec2 }
 import ./carving { middle }
+import ./hollows { Cut, cluster }
 import ./lattice { Direction }
 
 // With just one point, it's a tap.
@@ -45,6 +46,22 @@ test "a tap fills the middle pocket and leaves its grooves, with any symmetry" (
   toy.recarve(carved)
   drag(edit toy, Brush { tool: :fill, copies }, [vec2(0.5, 0.1)])
   expect toy.carving.pockets.is_empty() and toy.carving.grooves == carved.grooves
+}
+
+// These points are a quarter of a bead apart, so many are just as near to two dots or two grooves.
+type Near = Int where -24 <= it <= 24
+
+test "a stroke with symmetry does the same all round the table" (
+  cuts: List<Cut>,
+  brush: Brush,
+  start: (Near, Near),
+  ends: List<(Near, Near)>,
+) {
+  var toy = Toy(:blank)
+  toy.recarve(cluster([Cut.groove(0, :east)] + cuts).repeated(6))
+  points = ([start] + ends[..min(ends.size, 2)]).map(((x, y)) => vec2(F32(x), F32(y)) / 4)
+  drag(edit toy, Brush { ..brush, tool: each(Tool.carve, :pocket, :fill) }, points)
+  expect toy.carving == toy.carving.repeated(brush.copies)
 }
 
 test "no stroke loses a marble, wherever it goes" (brush: Brush, start: (i8, i8), end: (i8, i8)) {
