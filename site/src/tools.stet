@@ -40,11 +40,16 @@ fn Brush.points(self, point: Vec2) -> List<Vec2> {
   List.filled_by(@copies, k => point.rotate(direction(tau * F32(k) / F32(@copies))))
 }
 
+// How many sixths of a turn each copy is from the pointer. Carving turns whole dots and grooves by
+// these, since a point that's between two might round a different way in each copy.
+fn Brush.turns(self) -> List<Int> { List.filled_by(@copies, k => k * 6 / @copies) }
+
 // Outlines where the tool would work.
 pub fn Brush.cursor(self, point: Vec2) -> List<Mark> {
   if not plane.nearest_junction(point).is_on_table() { return [] }
-  @points(point).map(at => {
-    junction = plane.middle_of(plane.nearest_junction(at))
+  (points, turns) = (@points(point), @turns())
+  List.filled_by(points.size, k => {
+    (at, junction) = (points[k], plane.middle_of(plane.nearest_junction(point).turned(turns[k])))
     (middle, radius) = match @tool {
       :carve => (junction, hollows.radius_for(1))
       :pocket => (junction, hollows.radius_for(@capacity))
@@ -124,24 +129,34 @@ fn Stroke.chisel_toward(edit self, edit carving: Carving, point: Vec2) {
 }
 
 fn Stroke.cut(self, edit carving: Carving, groove: Groove) {
-  for k in 0..@brush.copies { carving.cut(groove.turned(k * 6 / @brush.copies)) }
+  for sixths in @brush.turns() { carving.cut(groove.turned(sixths)) }
 }
 
 fn Stroke.touch(self, edit carving: Carving, point: Vec2) {
-  for at in @brush.points(point) {
-    if @brush.tool == :pocket { carving.dig(plane.nearest_junction(at), @brush.capacity) }
-    if @brush.tool == :fill { fill_at(edit carving, at) }
+  if @brush.tool == :pocket {
+    junction = plane.nearest_junction(point)
+    for sixths in @brush.turns() { carving.dig(junction.turned(sixths), @brush.capacity) }
+  } else if @brush.tool == :fill {
+    // All the copies look before any fills, since they may share the middle pocket.
+    for found in @brush.turns().filter_map(sixths => fillable_at(carving, point, sixths)) {
+      match found {
+        :pocket(junction) => carving.dig(junction, 1)
+        :groove(groove) => carving.fill(groove)
+      }
+    }
   }
 }
 
-// Fills in the pocket that's at a point, or else the groove.
-fn fill_at(edit carving: Carving, point: Vec2) {
+type Fillable = pocket(Junction) | groove(Groove)
+
+// The pocket, or else the groove, that's at a point once that's been turned by some sixths.
+fn fillable_at(carving: Carving, point: Vec2, sixths: Int) -> Fillable? {
   (junction, groove) = (plane.nearest_junction(point), plane.nearest_groove(point))
-  capacity = carving.capacity(junction)
+  capacity = carving.capacity(junction.turned(sixths))
   (from, to) = (plane.middle_of(groove.from), plane.middle_of(groove.to()))
   if capacity > 1 and (point - plane.middle_of(junction)).length() < hollows.radius_for(capacity) {
-    carving.dig(junction, 1)
-  } else if distance_to_line(point, from, to) < fill_reach {
-    carving.fill(groove)
+    return :pocket(junction.turned(sixths))
   }
+
+  if distance_to_line(point, from, to) < fill_reach { :groove(groove.turned(sixths)) } else { none }
 }

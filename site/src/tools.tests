@@ -53,12 +53,15 @@ type Near = Int where -24 <= it <= 24
 
 test "a stroke with symmetry does the same all round the table" (
   cuts: List<Cut>,
+  around: Capacity,
   brush: Brush,
   start: (Near, Near),
   ends: List<(Near, Near)>,
 ) {
-  var toy = Toy(:blank)
-  toy.recarve(cluster([Cut.groove(0, :east)] + cuts).repeated(6))
+  var toy = Toy(:blank), carved = cluster([Cut.groove(0, :east)] + cuts).repeated(6)
+  for way in Direction.all { carved.dig(middle.moved(way), around) }
+  expect carved == carved.repeated(6)
+  toy.recarve(carved)
   points = ([start] + ends[..min(ends.size, 2)]).map(((x, y)) => vec2(F32(x), F32(y)) / 4)
   drag(edit toy, Brush { ..brush, tool: each(Tool.carve, :pocket, :fill) }, points)
   expect toy.carving == toy.carving.repeated(brush.copies)
