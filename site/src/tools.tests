@@ -48,6 +48,13 @@ test "a tap fills the middle pocket and leaves its grooves, with any symmetry" (
   expect toy.carving.pockets.is_empty() and toy.carving.grooves == carved.grooves
 }
 
+test "a tap between two joined pockets of 12 fills their groove, and leaves them both" {
+  var toy = Toy(:blank)
+  toy.recarve(cluster([:groove(0, :east)]))
+  drag(edit toy, single(:fill), [vec2(2.1, 0.1)])
+  expect toy.carving == cluster([])
+}
+
 // These points are a quarter of a bead apart, so many are just as near to two dots or two grooves.
 type Near = Int where -24 <= it <= 24
 
