@@ -55,6 +55,30 @@ test "a tap between two joined pockets of 12 fills their groove, and leaves them
   expect toy.carving == cluster([])
 }
 
+test "any one groove or pocket can be filled by a tap near its middle, which fills nothing else" (
+  cuts: List<Cut>,
+) {
+  carved = cluster([Cut.groove(0, :east)] + cuts)
+  slip = shading.direction(F32(each(0..3)) * 2) * 0.45
+  for groove in carved.grooves {
+    var expected = copy carved
+    expected.fill(groove)
+    halfway = plane.middle_of(groove.from).mix(plane.middle_of(groove.to()), 0.5)
+    expect after_filling(carved, halfway + slip) == expected
+  }
+
+  for junction, _ in carved.pockets {
+    var expected = copy carved
+    expected.dig(junction, 1)
+    expect after_filling(carved, plane.middle_of(junction) + slip) == expected
+  }
+}
+
+fn after_filling(take carved: Carving, point: Vec2) -> Carving {
+  Stroke(single(:fill), point).touch(edit carved, point)
+  carved
+}
+
 // These points are a quarter of a bead apart, so many are just as near to two dots or two grooves.
 type Near = Int where -24 <= it <= 24
 
