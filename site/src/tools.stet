@@ -154,9 +154,12 @@ fn fillable_at(carving: Carving, point: Vec2, sixths: Int) -> Fillable? {
   (junction, groove) = (plane.nearest_junction(point), plane.nearest_groove(point))
   capacity = carving.capacity(junction.turned(sixths))
   (from, to) = (plane.middle_of(groove.from), plane.middle_of(groove.to()))
-  if capacity > 1 and (point - plane.middle_of(junction)).length() < hollows.radius_for(capacity) {
-    return :pocket(junction.turned(sixths))
-  }
+  is_in_pocket =
+    capacity > 1 and (point - plane.middle_of(junction)).length() < hollows.radius_for(capacity)
 
+  // Large pockets can cover all of a groove, so its middle always counts as its own.
+  is_mid_groove = carving.grooves.has(groove.turned(sixths))
+    and (point - from.mix(to, 0.5)).length() < hollows.radius_for(1)
+  if is_in_pocket and not is_mid_groove { return :pocket(junction.turned(sixths)) }
   if distance_to_line(point, from, to) < fill_reach { :groove(groove.turned(sixths)) } else { none }
 }
