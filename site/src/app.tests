@@ -275,6 +275,30 @@ test "the keys choose tools, pause, change the overlay, undo and redo" {
   expect tab.texts(css(".tally")) == ["0 on the table, 2,400 in the cup"]
 }
 
+test "reversing in the middle of a pour is undone in the order that it all happened" {
+  set_time_limit(5m)
+  tab = open_table()
+  tab.click("Pour")
+  point_to(tab, vec2(0, -18))
+  tab.pointer_down()
+  wait(100ms)
+  tab.press("r")
+  halfway = tab.texts(css(".tally"))
+  wait(100ms)
+  tab.pointer_up()
+  expect tab.texts(css(".tally")) != halfway
+
+  for is_clover in ["false", "true"] {
+    tab.press("ctrl+z")
+    expect tab.texts(css(".tally")) == halfway
+    expect tab.attribute("Clover", "aria-pressed") == is_clover
+  }
+
+  tab.press("ctrl+z")
+  expect tab.texts(css(".tally")) == ["2,084 on the table, 316 in the cup"]
+  expect tab.is_disabled("Undo")
+}
+
 test "on a phone, the table stays in view and two fingers zoom it without carving" {
   set_time_limit(5m)
   tab = open_blank_tab()
