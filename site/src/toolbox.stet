@@ -20,7 +20,7 @@ pub view Toolbox() {
         class="ghost icon"
         aria-label="Undo"
         data-tip="Undo"
-        disabled={not bench.history.can_undo()}
+        disabled={not bench.can_undo}
         on.click={bench.undo()}
       >
         <Icon name={icons.undo_2}/>
@@ -29,7 +29,7 @@ pub view Toolbox() {
         class="ghost icon"
         aria-label="Redo"
         data-tip="Redo"
-        disabled={not bench.history.can_redo()}
+        disabled={not bench.can_redo}
         on.click={bench.redo()}
       >
         <Icon name={icons.redo_2}/>

@@ -1,0 +1,66 @@
+// What a person does to the toy, as steps that can be undone.
+import shading { Vec2 }
+import extra/undo { History }
+import ./rocking { Rocking }
+import ./tools { Brush, Stroke }
+import ./toy { Toy }
+
+data Underway { stroke: Stroke, before: Toy }
+
+// Undoing goes back to the whole toy as it was, so that spilled marbles are put back too.
+pub type Editor {
+  pub readonly history: History<Toy> = History<Toy>.new(max_steps: 20),
+  underway: Underway? = none,
+}
+
+pub fn Editor.new() -> Editor { Editor {} }
+
+pub fn Editor.is_stroking(self) -> Bool { @underway is not none }
+
+pub fn Editor.set_out(edit self, edit toy: Toy, take fresh: Toy) {
+  @history.record(replace(edit toy, fresh))
+}
+
+pub fn Editor.hold_at(edit self, edit toy: Toy, lean: Vec2) {
+  if toy.hand is none { @history.record(toy) }
+  toy.hold_at(lean)
+}
+
+pub fn Editor.rock(edit self, edit toy: Toy, rocking: Rocking) {
+  if toy.hand is none { @history.record(toy) }
+  toy.rock(rocking)
+}
+
+// A key can come in the middle of a stroke, or while the table is held. The toy that's brought back
+// mustn't be left waiting for either to end.
+pub fn Editor.undo(edit self, edit toy: Toy) {
+  @end_stroke(edit toy, false)
+  @history.undo(edit toy)
+  toy.let_go()
+}
+
+pub fn Editor.redo(edit self, edit toy: Toy) {
+  @end_stroke(edit toy, false)
+  @history.redo(edit toy)
+  toy.let_go()
+}
+
+pub fn Editor.begin_stroke(edit self, toy: Toy, brush: Brush, point: Vec2) {
+  @underway = Underway { stroke: Stroke(brush, point), before: toy }
+}
+
+pub fn Editor.hold_stroke(edit self, edit toy: Toy, seconds: F32) {
+  if edit @underway is some(it) { it.stroke.hold(edit toy, seconds) }
+}
+
+pub fn Editor.move_stroke(edit self, edit toy: Toy, point: Vec2) {
+  if edit @underway is some(it) { it.stroke.move_to(point, edit toy) }
+}
+
+pub fn Editor.end_stroke(edit self, edit toy: Toy, is_tap: Bool) {
+  var ended = @underway.take() else return
+  ended.stroke.finish(edit toy, is_tap)
+  if toy.carving != ended.before.carving or toy.marbles.in_cup != ended.before.marbles.in_cup {
+    @history.record(ended.before)
+  }
+}
