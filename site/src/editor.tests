@@ -1,0 +1,81 @@
+import shading { vec2 }
+import ./carving { Carving }
+import ./hollows { cluster }
+import ./rocking { Motion }
+import ./tools { Tool }
+
+// What a hand can do. With two hands, or a key, these come in any order.
+type Act =
+  | press(Tool, Spot)
+  | drag(Spot)
+  | lift
+  | frame
+  | hold(Spot)
+  | choose(Motion)
+  | reverse
+  | set_out
+
+type Along = Int where -6 <= it <= 6
+type Spot = (Along, Along)
+
+// Each act makes at most two steps, and Undo keeps twenty.
+type Acts = List<Act> where it.size <= 9
+
+fn point_of(spot: Spot) -> Vec2 { vec2(F32(spot.0), F32(spot.1)) }
+
+fn small_table() -> Toy {
+  var toy = Toy(:blank)
+  toy.recarve(cluster([:groove(0, :east), :groove(1, :southwest)]))
+  for x in [F32(0), 4] { toy.pour(vec2(x, 0), 1, shading.white) }
+  toy
+}
+
+fn Act.apply(self, edit editor: Editor, edit toy: Toy) {
+  match self {
+    :press(tool, spot) => if not editor.is_stroking() {
+      editor.begin_stroke(toy, Brush { tool }, point_of(spot))
+    }
+    :drag(spot) => editor.move_stroke(edit toy, point_of(spot))
+    :lift => editor.end_stroke(edit toy, false)
+    :frame => {
+      editor.hold_stroke(edit toy, 0.1)
+      toy.advance(0.1, 1.5)
+    }
+    :hold(spot) => editor.hold_at(edit toy, point_of(spot) / 9)
+    :choose(motion) => editor.rock(edit toy, motion.rocking())
+    :reverse => editor.rock(edit toy, toy.rocking.reversed())
+    :set_out => editor.set_out(edit toy, small_table())
+  }
+}
+
+// What a person has made of the toy.
+data Work { carving: Carving, rocking: Rocking, in_cup: Size }
+
+fn work_on(toy: Toy) -> Work {
+  Work { carving: toy.carving, rocking: toy.rocking, in_cup: toy.marbles.in_cup }
+}
+
+test "undoing only goes back in time, as far as the start, and redoing retraces it" (
+  tool: Tool,
+  acts: Acts,
+) {
+  var editor = Editor(), toy = small_table(), past: List<Work> = [work_on(toy)]
+  for act in [Act.press(tool, (0, 0)), :drag((4, 0)), :frame] + acts + [Act.lift] {
+    act.apply(edit editor, edit toy)
+    past.push(work_on(toy))
+  }
+
+  var undone = List<Work>()
+  while editor.history.can_undo() {
+    undone.push(work_on(toy))
+    editor.undo(edit toy)
+    expect past.has(work_on(toy))
+    past.truncate((past.find_last_where(work => work == work_on(toy)) else 0) + 1)
+  }
+
+  expect work_on(toy) == past[0]
+  for work in undone.reversed() {
+    editor.redo(edit toy)
+    expect work_on(toy) == work
+  }
+}
