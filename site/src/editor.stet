@@ -7,6 +7,10 @@ import ./toy { Toy }
 
 data Underway { stroke: Stroke, before: Toy }
 
+fn Underway.has_changed(self, toy: Toy) -> Bool {
+  toy.carving != @before.carving or toy.marbles.in_cup != @before.marbles.in_cup
+}
+
 // Undoing goes back to the whole toy as it was, so that spilled marbles are put back too.
 pub type Editor {
   pub readonly history: History<Toy> = History<Toy>.new(max_steps: 20),
@@ -17,18 +21,27 @@ pub fn Editor.new() -> Editor { Editor {} }
 
 pub fn Editor.is_stroking(self) -> Bool { @underway is not none }
 
-pub fn Editor.set_out(edit self, edit toy: Toy, take fresh: Toy) {
-  @history.record(replace(edit toy, fresh))
+pub fn Editor.set_out(edit self, edit toy: Toy, fresh: Toy) {
+  @change(edit toy, (edit it) => it = fresh)
 }
 
+// Holding the table, and the loop that's drawn by it, are one step.
 pub fn Editor.hold_at(edit self, edit toy: Toy, lean: Vec2) {
-  if toy.hand is none { @history.record(toy) }
-  toy.hold_at(lean)
+  if toy.hand is not none { return toy.hold_at(lean) }
+  @change(edit toy, (edit it) => it.hold_at(lean))
 }
 
 pub fn Editor.rock(edit self, edit toy: Toy, rocking: Rocking) {
-  if toy.hand is none { @history.record(toy) }
-  toy.rock(rocking)
+  @change(edit toy, (edit it) => it.rock(rocking), is_new_step: toy.hand is none)
+}
+
+// A stroke may be underway. What it has done so far is then a step before this change, and the rest
+// of it will be one after.
+fn Editor.change(edit self, edit toy: Toy, make: fn(edit Toy), is_new_step: Bool = true) {
+  if @underway is some(it) and it.has_changed(toy) { @history.record(it.before) }
+  if is_new_step { @history.record(toy) }
+  make(edit toy)
+  if edit @underway is some(it) { it.before = toy }
 }
 
 // A key can come in the middle of a stroke, or while the table is held. The toy that's brought back
@@ -60,7 +73,5 @@ pub fn Editor.move_stroke(edit self, edit toy: Toy, point: Vec2) {
 pub fn Editor.end_stroke(edit self, edit toy: Toy, is_tap: Bool) {
   var ended = @underway.take() else return
   ended.stroke.finish(edit toy, is_tap)
-  if toy.carving != ended.before.carving or toy.marbles.in_cup != ended.before.marbles.in_cup {
-    @history.record(ended.before)
-  }
+  if ended.has_changed(toy) { @history.record(ended.before) }
 }
