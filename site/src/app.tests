@@ -299,8 +299,7 @@ test "reversing in the middle of a pour is undone in the order that it all happe
   expect tab.is_disabled("Undo")
 }
 
-test "on a phone, the table stays in view and two fingers zoom it without carving" {
-  set_time_limit(5m)
+fn open_phone() -> BrowserTab {
   tab = open_blank_tab()
   tab.add_gpu()
   tab.add_touch_screen()
@@ -308,6 +307,31 @@ test "on a phone, the table stays in view and two fingers zoom it without carvin
   tab.set_gpu_drawing(false)
   tab.visit("/")
   wait(250ms)
+  tab
+}
+
+// As with a real hand, one finger lands a moment before the other, and slips a little.
+fn pinch(tab: BrowserTab) {
+  tab.finger_down(css("canvas"), 195.0, 125.0)
+  tab.finger_move(css("canvas"), 180.0, 125.0)
+  wait(50ms)
+  tab.finger_down(css("canvas"), 225.0, 125.0, finger: 2)
+  tab.finger_move(css("canvas"), 290.0, 125.0, finger: 2)
+  tab.finger_up(finger: 2)
+  tab.finger_up()
+}
+
+test "zooming with two fingers doesn't scoop up the marbles under the first" {
+  set_time_limit(5m)
+  tab = open_phone()
+  tab.click("Scoop")
+  pinch(tab)
+  expect tab.texts(css(".tally")) == ["2,084 on the table, 316 in the cup"]
+}
+
+test "on a phone, the table stays in view and two fingers zoom it without carving" {
+  set_time_limit(5m)
+  tab = open_phone()
   expect tab.bounding_box(css("canvas")).width == 390.0
     and not tab.overflows_horizontally(css("main"))
   expect tab.bounding_box(css(".gallery")).y >= tab.bounding_box(css("canvas")).height
