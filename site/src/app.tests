@@ -3,6 +3,7 @@ import test_tabs { BrowserTab, TestColor, css, open_blank_tab, open_tab, wait }
 import ./carving { Junction }
 import ./overlay { triangle_and_diamond }
 import ./plane
+import ./tools { Tool }
 
 with test_tabs
 
@@ -327,6 +328,18 @@ test "zooming with two fingers doesn't scoop up the marbles under the first" {
   tab.click("Scoop")
   pinch(tab)
   expect tab.texts(css(".tally")) == ["2,084 on the table, 316 in the cup"]
+}
+
+test "a pinch only zooms, whichever tool is chosen" {
+  set_time_limit(5m)
+  tab = open_phone()
+  said = tab.texts(css(".tally, .legend [role=status]"))
+  for tool in Tool.all.reversed() {
+    tab.click(tool.label)
+    pinch(tab)
+    expect tab.texts(css(".tally, .legend [role=status]")) == said and tab.is_disabled("Undo")
+    tab.click("Show all")
+  }
 }
 
 test "on a phone, the table stays in view and two fingers zoom it without carving" {
