@@ -5,7 +5,10 @@ import ./rocking { Rocking }
 import ./tools { Brush, Stroke }
 import ./toy { Toy }
 
-data Underway { stroke: Stroke, before: Toy }
+// The two fingers of a pinch land within this many seconds of each other.
+const pinch_seconds: F32 = 0.3
+
+data Underway { stroke: Stroke, before: Toy, seconds: F32 = 0 }
 
 fn Underway.has_changed(self, toy: Toy) -> Bool {
   toy.carving != @before.carving or toy.marbles.in_cup != @before.marbles.in_cup
@@ -63,7 +66,10 @@ pub fn Editor.begin_stroke(edit self, toy: Toy, brush: Brush, point: Vec2) {
 }
 
 pub fn Editor.hold_stroke(edit self, edit toy: Toy, seconds: F32) {
-  if edit @underway is some(it) { it.stroke.hold(edit toy, seconds) }
+  if edit @underway is some(it) {
+    it.seconds += seconds
+    it.stroke.hold(edit toy, seconds)
+  }
 }
 
 pub fn Editor.move_stroke(edit self, edit toy: Toy, point: Vec2) {
@@ -74,4 +80,16 @@ pub fn Editor.end_stroke(edit self, edit toy: Toy, is_tap: Bool) {
   var ended = @underway.take() else return
   ended.stroke.finish(edit toy, is_tap)
   if ended.has_changed(toy) { @history.record(ended.before) }
+}
+
+// Stops a stroke that wasn't let go of. One that had only just begun was the first finger of a
+// pinch, so it's taken back. A longer one keeps what it has done.
+pub fn Editor.interrupt_stroke(edit self, edit toy: Toy) {
+  stopped = @underway.take() else return
+  if not stopped.has_changed(toy) { return }
+  if stopped.seconds < pinch_seconds {
+    toy = stopped.before
+  } else {
+    @history.record(stopped.before)
+  }
 }

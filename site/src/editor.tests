@@ -9,6 +9,7 @@ type Act =
   | press(Tool, Spot)
   | drag(Spot)
   | lift
+  | interrupt
   | frame
   | hold(Spot)
   | choose(Motion)
@@ -37,6 +38,7 @@ fn Act.apply(self, edit editor: Editor, edit toy: Toy) {
     }
     :drag(spot) => editor.move_stroke(edit toy, point_of(spot))
     :lift => editor.end_stroke(edit toy, false)
+    :interrupt => editor.interrupt_stroke(edit toy)
     :frame => {
       editor.hold_stroke(edit toy, 0.1)
       toy.advance(0.1, 1.5)
@@ -78,4 +80,17 @@ test "undoing only goes back in time, as far as the start, and redoing retraces 
     editor.redo(edit toy)
     expect work_on(toy) == work
   }
+}
+
+test "a stray finger doesn't take back a stroke that's well under way" {
+  var editor = Editor(), toy = Toy(:blank)
+  for act in [Act.press(:carve, (-4, 0)), :drag((4, 0))]
+      + List.filled(4, Act.frame)
+      + [Act.interrupt] {
+    act.apply(edit editor, edit toy)
+  }
+
+  expect toy.carving.grooves.size == 6 and not editor.is_stroking()
+  editor.undo(edit toy)
+  expect toy.carving.grooves.is_empty()
 }

@@ -77,7 +77,7 @@ fn press(event: PointerEvent) {
   if @pointers.count() == 1 and event.button == 0 {
     bench.begin_stroke(toolbox.brush, point_at(event.x, event.y))
   } else {
-    bench.end_stroke(is_tap: false)
+    bench.interrupt_stroke()
   }
 }
 
@@ -107,7 +107,7 @@ pub view Tabletop() {
       on.pointerup={bench.end_stroke(is_tap: @pointers.lift(event))}
       on.pointercancel={
         @pointers.cancel(event)
-        bench.end_stroke(is_tap: false)
+        bench.interrupt_stroke()
       }
       on.pointerleave={@mouse = none}
       on.contextmenu={event.prevent_default()}
