@@ -357,6 +357,33 @@ test "on a phone, the table stays in view and two fingers zoom it without carvin
   expect not tab.is_disabled("Zoom out") and tab.is_disabled("Undo")
 }
 
+fn loop_shown(tab: BrowserTab) -> Text? { tab.attribute(css("polygon.loop"), "points") }
+
+// Draws three sides of a square on the dial with one finger, and calls `between` after each.
+fn draw_square(tab: BrowserTab, between: fn(Int)) {
+  tab.finger_down(css(".dial"), -50.0, -50.0)
+  for side, (x, y) in [(50.0, -50.0), (50.0, 50.0), (-50.0, 50.0)] {
+    tab.finger_move(css(".dial"), x, y)
+    between(side)
+  }
+
+  tab.finger_up()
+}
+
+test "a second finger that brushes the dial doesn't cut short the loop that's being drawn" {
+  set_time_limit(2m)
+  tab = open_tab("/")
+  draw_square(tab, _ => {})
+  square = loop_shown(tab)
+  tab.click("Orbit")
+  draw_square(tab, side => if side == 0 {
+    tab.finger_down(css(".dial"), 0.0, 0.0, finger: 2)
+    tab.finger_up(finger: 2)
+  })
+
+  expect loop_shown(tab) == square
+}
+
 // At this zoom, the table's middle is still the canvas's, and a bead is 32 pixels wide.
 fn color_close_up(tab: BrowserTab, point: Vec2) -> TestColor { color_near(tab, point * 8) }
 
