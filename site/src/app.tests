@@ -384,6 +384,29 @@ test "a second finger that brushes the dial doesn't cut short the loop that's be
   expect loop_shown(tab) == square
 }
 
+test "the loop is the first finger's alone, whenever a second lands, moves and lifts" {
+  set_time_limit(2m)
+  tab = open_tab("/")
+  draw_square(tab, _ => {})
+  square = loop_shown(tab)
+  for lands in 0..3 {
+    for lifts in lands..4 {
+      tab.click("Orbit")
+      draw_square(tab, side => {
+        if side == lands { tab.finger_down(css(".dial"), 0.0, 0.0, finger: 2) }
+        if lands <= side <= lifts {
+          tab.finger_move(css(".dial"), F64(side) * 9.0, 20.0, finger: 2)
+        }
+
+        if side == lifts { tab.finger_up(finger: 2) }
+      })
+
+      if lifts == 3 { tab.finger_up(finger: 2) }
+      expect loop_shown(tab) == square
+    }
+  }
+}
+
 // At this zoom, the table's middle is still the canvas's, and a bead is 32 pixels wide.
 fn color_close_up(tab: BrowserTab, point: Vec2) -> TestColor { color_near(tab, point * 8) }
 
