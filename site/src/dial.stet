@@ -12,7 +12,16 @@ const half_width: F32 = 110
 // The leans that have been drawn so far, while the pointer is down.
 var sketch = List<Vec2>()
 
+// The pointer that's drawing them. Any other is ignored until it lifts.
+var pen: Int? = none
+
+fn begin_sketch(event: PointerEvent) {
+  if @pen is none and event.button == 0 { @pen = event.id }
+  extend_sketch(event)
+}
+
 fn extend_sketch(event: PointerEvent) {
+  if @pen != event.id { return }
   across = vec2(F32(event.x / max(event.width, 1.0)), F32(event.y / max(event.height, 1.0)))
   drawn = (across * 2 - 1) * (half_width / full_lean)
   lean = drawn / max(drawn.length(), 1)
@@ -20,7 +29,9 @@ fn extend_sketch(event: PointerEvent) {
   bench.hold_at(lean)
 }
 
-fn finish_sketch() {
+fn finish_sketch(event: PointerEvent) {
+  if @pen != event.id { return }
+  @pen = none
   if Rocking.drawn(replace(edit @sketch, [])) is some(drawn) { bench.rock(drawn) }
 }
 
@@ -37,10 +48,10 @@ pub view Dial() {
     viewBox="-110 -110 220 220"
     role="img"
     aria-label="The loop of tilts. Drag here to draw your own."
-    on.pointerdown={if event.button == 0 { extend_sketch(event) }}
-    on.pointermove={if not @sketch.is_empty() { extend_sketch(event) }}
-    on.pointerup={finish_sketch()}
-    on.pointercancel={finish_sketch()}
+    on.pointerdown={begin_sketch(event)}
+    on.pointermove={extend_sketch(event)}
+    on.pointerup={finish_sketch(event)}
+    on.pointercancel={finish_sketch(event)}
   >
     <circle class="face" r="107"/>
     <circle class="guide" r="50"/>
