@@ -276,6 +276,21 @@ test "the keys choose tools, pause, change the overlay, undo and redo" {
   expect tab.texts(css(".tally")) == ["0 on the table, 2,400 in the cup"]
 }
 
+fn hold_key(tab: BrowserTab, key: Str, repeats: Int) {
+  tab.key_down(key)
+  for _ in 0..repeats { tab.key_repeat(key) }
+  tab.key_up(key)
+}
+
+test "holding R for a second doesn't push an earlier table out of Undo's reach" {
+  set_time_limit(2m)
+  tab = open_tab("/")
+  tab.click("Blank")
+  hold_key(tab, "r", 25)
+  for _ in 0..26 { tab.press("ctrl+z") }
+  expect tab.attribute("Pumps", "aria-pressed") == "true"
+}
+
 test "reversing in the middle of a pour is undone in the order that it all happened" {
   set_time_limit(5m)
   tab = open_table()
