@@ -291,6 +291,25 @@ test "holding R for a second doesn't push an earlier table out of Undo's reach" 
   expect tab.attribute("Pumps", "aria-pressed") == "true"
 }
 
+test "holding any plain key does just what pressing it once does" {
+  set_time_limit(2m)
+  (held, pressed) = (open_tab("/"), open_tab("/"))
+  for key in "abcdefghijklmnopqrstuvwxyz0123456789".chars {
+    hold_key(held, "{key}", 1)
+    pressed.press("{key}")
+    expect held.screen() == pressed.screen()
+  }
+}
+
+test "holding Ctrl+Z goes on undoing" {
+  set_time_limit(2m)
+  tab = open_tab("/")
+  for label in ["Blank", "Orbit", "Eight"] { tab.click(label) }
+  tab.key_down("ctrl")
+  hold_key(tab, "z", 2)
+  expect tab.is_disabled("Undo")
+}
+
 test "reversing in the middle of a pour is undone in the order that it all happened" {
   set_time_limit(5m)
   tab = open_table()
