@@ -22,6 +22,9 @@ fn commands() -> List<Command<Action>> {
 
 pub fn press(event: KeyEvent) {
   wanted = @listener.press(event, commands()) else return
+
+  // Any other key would flicker while it's held, and R would use up the steps that Undo keeps.
+  if event.repeat and wanted is not :undo | :redo { return }
   match wanted {
     :choose(tool) => toolbox.choose(tool)
     :pause => bench.toggle_pause()
