@@ -57,6 +57,20 @@ test "a bead whose pocket is filled in or made smaller isn't left lying on the w
   expect toy.marbles.spots[0] is not none and is_in_its_seat(toy, 0)
 }
 
+test "a bead that's paused on its way along a groove isn't left on the wood when that's filled in" {
+  var toy = Toy(:blank), carved = Carving()
+  carved.cut(Groove(middle, :east))
+  carved.dig(middle.moved(:east), 12)
+  toy.recarve(carved)
+  toy.pour(vec2(1, 0), 0.5, white)
+  toy.hold_at(vec2(1, 0))
+  toy.advance(1, 1.05)
+  carved.fill(Groove(middle, :east))
+  toy.recarve(carved)
+  expect toy.marbles.spots[0] is not none
+  expect toy.hollows[0].inside(toy.beads.all[0].point(toy.share)) >= radius
+}
+
 test "each bead lies in its marble's seat, while they're poured, rocked and carved around" (
   cuts: List<Cut>,
   steps: Steps,
