@@ -1,6 +1,6 @@
 import shading { vec2 }
 import ./carving { Carving, Groove, middle }
-import ./hollows { Cut, Step, Steps, cluster }
+import ./hollows { Cut, Step, Steps, cluster, inside_any }
 import ./marbles { seated }
 import ./patterns { Pattern }
 import ./rocking
@@ -80,6 +80,24 @@ test "each bead lies in its marble's seat, while they're poured, rocked and carv
   for step in [Step.pour(0)] + steps {
     step.apply(edit toy)
     expect every marble in 0..toy.marbles.spots.size { is_in_its_seat(toy, marble) }
+  }
+}
+
+// A table can be paused at any moment of a beat.
+test "each bead is over a hollow all along its glide, whatever is carved under it" (
+  cuts: List<Cut>,
+  steps: Steps,
+  last: Cut,
+) {
+  var toy = Toy(:blank)
+  toy.recarve(cluster(open_hub + cuts))
+  for step in [Step.pour(0)] + steps + [Step.cut(last)] {
+    step.apply(edit toy)
+    for marble, spot in toy.marbles.spots {
+      if spot is none { continue }
+      glide = List.filled_by(9, k => toy.beads.all[marble].point(F32(k) / 8))
+      expect glide.all(point => inside_any(toy.hollows, point) > 0)
+    }
   }
 }
 

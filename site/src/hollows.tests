@@ -27,7 +27,7 @@ pub fn cluster(cuts: [Cut]) -> Carving {
 }
 
 // The picture has the deepest of the hollows at each point.
-fn inside_any(hollows: [Hollow], point: Vec2) -> F32 {
+pub fn inside_any(hollows: [Hollow], point: Vec2) -> F32 {
   var deepest: F32 = -99
   for hollow in hollows { deepest = max(deepest, hollow.inside(point)) }
   deepest
