@@ -95,22 +95,27 @@ fn Beads.take_highest(edit self, marble: MarbleId, staying: [MarbleId], goal: Se
   if goal.capacity == 1 { @all[marble].to = plane.point_of(goal.place) }
 }
 
-// Carving can shrink the pocket that a bead is in, or raise a wall under it or across its path, and
-// the table may be paused. So any such bead is put straight in its place.
+// Carving can take the floor from under either end of a bead's glide, or raise a wall across it,
+// and the table may be paused. So any such bead is put straight in its place.
 pub fn Beads.refit(edit self, marbles: Marbles) {
+  seats = marbles.track.seats
   for marble, spot in marbles.spots {
-    pocket = marbles.track.seats[spot else continue]
+    pocket = seats[spot else continue]
     middle = plane.point_of(pocket.place)
     edit bead = @all[marble]
-    is_stranded = (bead.to - middle).length() > reach_in(pocket) + 0.001
-    is_walled =
-      [bead.from, bead.to].any(end => hollows.inside_walls(end - middle, pocket.walls) < radius)
-    if is_stranded or is_walled {
+    has_way_in = is_on_floor(bead.from, pocket)
+      or pocket.exits.any(exit => is_on_floor(bead.from, seats[exit.to]))
+    if not has_way_in or not is_on_floor(bead.to, pocket) {
       bead.to = middle
         + hollows.off_walls(within(bead.to - middle, reach_in(pocket)), pocket.walls, wall_gap)
       bead.finish_glide()
     }
   }
+}
+
+fn is_on_floor(point: Vec2, seat: Seat) -> Bool {
+  offset = point - plane.point_of(seat.place)
+  offset.length() <= reach_in(seat) + 0.001 and hollows.inside_walls(offset, seat.walls) >= radius
 }
 
 // Slides a pocket's beads downhill, and then pushes them off each other and off its wall.
