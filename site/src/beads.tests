@@ -101,6 +101,23 @@ test "each bead is over a hollow all along its glide, whatever is carved under i
   }
 }
 
+// How many beads lie in a pocket with their middles under an earlier one.
+fn covered_beads(toy: Toy) -> Int {
+  var seen = Map<SeatId, List<Vec2>>(), covered = 0
+  for marble, spot in toy.marbles.spots {
+    edit others = seen.get_or_insert(spot else continue, [])
+    point = toy.beads.all[marble].to
+    if others.any(other => (other - point).length() <= radius) { covered += 1 }
+    others.push(point)
+  }
+
+  covered
+}
+
+test "a table that starts out paused shows all its beads" {
+  expect covered_beads(Toy(each(Pattern.all))) == 0
+}
+
 // Looks at the beads in the beat that took the toy from `before` to `after`, under the lean that's
 // shown halfway through it. Returns how far each one that changed seats rose, which is negative if
 // it fell.
