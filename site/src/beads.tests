@@ -118,6 +118,19 @@ test "a table that starts out paused shows all its beads" {
   expect covered_beads(Toy(each(Pattern.all))) == 0
 }
 
+test "pouring and carving never hide one bead under another, even with no beat between" (
+  cuts: List<Cut>,
+  steps: Steps,
+) {
+  var toy = Toy(:blank)
+  toy.recarve(cluster(cuts))
+  for step in [Step.pour(0)] + steps {
+    before = covered_beads(toy)
+    step.apply(edit toy)
+    expect step is :lean(_, _) or covered_beads(toy) <= before
+  }
+}
+
 // Looks at the beads in the beat that took the toy from `before` to `after`, under the lean that's
 // shown halfway through it. Returns how far each one that changed seats rose, which is negative if
 // it fell.
