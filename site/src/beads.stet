@@ -99,8 +99,10 @@ fn Beads.take_highest(edit self, marble: MarbleId, staying: [MarbleId], goal: Se
 // and the table may be paused. So any such bead is put straight in its place.
 pub fn Beads.refit(edit self, marbles: Marbles) {
   seats = marbles.track.seats
+  var disturbed = Set<SeatId>()
   for marble, spot in marbles.spots {
-    pocket = seats[spot else continue]
+    seat = spot else continue
+    pocket = seats[seat]
     middle = plane.point_of(pocket.place)
     edit bead = @all[marble]
     has_way_in = is_on_floor(bead.from, pocket)
@@ -109,7 +111,26 @@ pub fn Beads.refit(edit self, marbles: Marbles) {
       bead.to = middle
         + hollows.off_walls(within(bead.to - middle, reach_in(pocket)), pocket.walls, wall_gap)
       bead.finish_glide()
+      disturbed.add(seat)
     }
+  }
+
+  @spread(marbles, seat => disturbed.has(seat))
+}
+
+// Pushes the beads in some pockets off each other at once, since the next beat may be a long way
+// off.
+pub fn Beads.spread(edit self, marbles: Marbles, is_chosen: fn(SeatId) -> Bool) {
+  var pocketed = Map<SeatId, List<MarbleId>>()
+  for marble, spot in marbles.spots {
+    if spot is some(seat) and marbles.counts[seat] > 1 and is_chosen(seat) {
+      pocketed.get_or_insert(seat, []).push(marble)
+    }
+  }
+
+  for seat, members in pocketed {
+    @jostle(members, _ => false, marbles.track.seats[seat], Vec2.zero())
+    for marble in members { @all[marble].finish_glide() }
   }
 }
 

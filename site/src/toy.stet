@@ -66,6 +66,8 @@ fn Toy.stock(edit self, layout: Layout) {
   for marble, stocked in layout.stock[..min(layout.stock.size, marble_count)] {
     @set_down(marble, seats.get(stocked.place) else continue, stocked.color)
   }
+
+  @beads.spread(@marbles, _ => true)
 }
 
 fn Toy.set_down(edit self, marble: MarbleId, seat: SeatId, color: Rgb) {
@@ -78,7 +80,9 @@ pub fn Toy.pour(edit self, point: Vec2, reach: F32, color: Rgb) {
 
   marble = @marbles.spots.find_where(spot => spot is none) else return
   nearby = plane.seats_near(point, reach, @marbles.track)
-  @set_down(marble, nearby.first_where(seat => @marbles.has_room(seat)) else return, color)
+  chosen = nearby.first_where(seat => @marbles.has_room(seat)) else return
+  @set_down(marble, chosen, color)
+  @beads.spread(@marbles, seat => seat == chosen)
 }
 
 pub fn Toy.scoop(edit self, point: Vec2, reach: F32) {
