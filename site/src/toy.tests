@@ -105,3 +105,20 @@ test "five beads stay wholly west of the border between two large pockets, until
   toy.advance(1, 20)
   expect toy.marbles.counts == [0, 5] and toy.beads.all[..5].all(bead => bead.to.x > 4)
 }
+
+// How far the ghost's halo rises from the start of the latest beat to its end.
+fn ghost_rise(toy: Toy) -> F32 {
+  lone = toy.lone else return 0
+  halos = [F32(0), 1].map(share => lone.marks(share).last()?.from else panic("it has a halo"))
+  (halos[0] - halos[1]).dot(toy.lean().normalize_or_zero())
+}
+
+test "the ghost doesn't climb out of the pockets of a wheel" {
+  var toy = Toy(:wheels)
+  toy.drop_lone(vec2(20, 0), 9)
+  toy.advance(1, 0.5)
+  for _ in 0..2 * beats_per_lap {
+    toy.advance(1, 1)
+    expect ghost_rise(toy) < 0.01
+  }
+}
