@@ -1,5 +1,6 @@
 import shading { vec2 }
 import ./carving { Groove, middle }
+import ./hollows { Cut, Step, Steps, cluster }
 import ./lattice
 import ./rocking { Motion }
 import ./survey { watch_alone }
@@ -120,5 +121,20 @@ test "the ghost doesn't climb out of the pockets of a wheel" {
   for _ in 0..2 * beats_per_lap {
     toy.advance(1, 1)
     expect ghost_rise(toy) < 0.01
+  }
+}
+
+test "the ghost never rolls uphill, however the table is carved and rocked" (
+  cuts: List<Cut>,
+  steps: Steps,
+) {
+  var toy = Toy(:blank)
+  toy.recarve(cluster([Cut.groove(0, :east), :groove(0, :southwest), :dig(1, 1)] + cuts))
+  toy.drop_lone(Vec2.zero(), 9)
+  for step in steps {
+    step.apply(edit toy)
+
+    // This allows for a lean being rounded to a tilt.
+    if step is :lean(_, _) { expect ghost_rise(toy) < 0.01 }
   }
 }
