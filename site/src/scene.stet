@@ -46,7 +46,7 @@ pub fn draw(
     if layers != :overlay { glass.draw(edit pass, stage, toy.beads.all, toy.share) }
     if toy.lone is some(lone) {
       marks.draw(edit pass, stage, lone.marks(toy.share))
-      glass.draw(edit pass, stage, lone.beads.all, toy.share)
+      glass.draw(edit pass, stage, [lone.bead], toy.share)
     }
 
     marks.draw(edit pass, stage, cursor)
