@@ -76,7 +76,8 @@ spec fn Route.has_true_fate(self) -> Bool {
 }
 
 spec fn is_one_way(hops: [Hop], hop: Hop) -> Bool {
-  hops.count(other => other == hop) > hops.count(other => other == hop.reversed())
+  back = Hop { from: hop.to, to: hop.from }
+  hops.count(other => other == hop) > hops.count(other => other == back)
 }
 
 // Whether a circuit is named for the way that it goes round, as that's seen from anywhere at all.

@@ -40,7 +40,7 @@ pub spec fn is_carved(junction: Junction, carving: Carving) -> Bool {
 pub spec fn is_called_for(seat: Seat, carving: Carving, turn: Int) -> Bool {
   if junction_at(seat.place) is some(junction) {
     return is_carved(junction, carving)
-      and seat.capacity == carving.capacity(junction)
+      and seat.capacity == (carving.pockets.get(junction) else 1)
       and seat.walls == carving.walls(junction)
   }
 

@@ -43,6 +43,11 @@ pub type Toy {
   claim @overlay.survey.track == @marbles.track and @overlay.survey.rocking == @rocking
   // Nothing but a beat takes a marble from one seat to another.
   claim every pub method except [advance] { @marbles.have_stayed_since(old @marbles) }
+  // Nothing but these tools takes one off the table, or puts one on.
+  claim every pub method except [pour, scoop, recarve] { @marbles.in_cup == old @marbles.in_cup }
+  claim every pub method except [pour, scoop, recarve, advance] {
+    @marbles.spots == old @marbles.spots
+  }
 
 pub fn Toy.new(pattern: Pattern, seed: Int = 0) -> Toy {
   layout = Layout.of(pattern.pieces(seed))
@@ -161,6 +166,7 @@ pub fn Toy.advance(edit self, seconds: F32, beats: F32) {
   claim @beat == (old @beat + Toy.play_beat.calls.size) % beats_per_lap
   claim @rocking == old @rocking and identical(@hand, old @hand)
   claim never uses Marbles.put except [Toy.play_beat]
+  claim never uses Marbles.put_in_cup
 
   @beads.fade(@marbles, seconds)
   @share += beats
