@@ -583,6 +583,14 @@ test "the table comes back as it was after the GPU is lost" {
   expect is_hollow(tab, vec2(0, -6.93)) and not is_hollow(tab, vec2(2, -2))
 }
 
+test "a reload doesn't lose a carving without asking" {
+  set_time_limit(5m)
+  tab = open_table()
+  carve_ring(tab)
+  tab.reload()
+  expect tab.browser_messages() == ["Leave site?"]
+}
+
 test "someone who wants less motion finds the table paused" {
   tab = open_blank_tab()
   tab.set_reduced_motion(true)
