@@ -591,6 +591,29 @@ test "a reload doesn't lose a carving without asking" {
   expect tab.browser_messages() == ["Leave site?"]
 }
 
+test "the page asks before it's left exactly if the person has made something of their own" {
+  set_time_limit(5m)
+  tab = open_table()
+  for label in ["Wheels", "Eight", "Reverse", "Trace"] { tab.click(label) }
+  stroke(tab, [vec2(4, 0)])
+  tab.reload()
+  expect tab.browser_messages().is_empty()
+
+  draw_loop(tab, [vec2(0, 1)])
+  tab.reload()
+  expect tab.browser_messages().size == 1
+
+  // Choosing another table only puts their work behind Undo.
+  for done, tool in Tool.all.filter(tool => tool != :trace) {
+    wait(100ms)
+    tab.click(tool.label)
+    stroke(tab, [vec2(0, -20.78), vec2(0, -10)])
+    tab.click("Blank")
+    tab.reload()
+    expect tab.browser_messages().size == done + 2
+  }
+}
+
 test "someone who wants less motion finds the table paused" {
   tab = open_blank_tab()
   tab.set_reduced_motion(true)
