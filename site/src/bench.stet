@@ -1,4 +1,5 @@
 // The toy on the page, and all that changes it.
+import router
 import shading { Vec2 }
 import ./editor { Editor }
 import ./patterns { Pattern }
@@ -14,6 +15,13 @@ var editor = Editor()
 pub live is_stroking = @editor.is_stroking()
 pub live can_undo = @editor.history.can_undo()
 pub live can_redo = @editor.history.can_redo()
+
+// Nothing is saved.
+task guard_own_work {
+  run while @editor.has_own_work
+
+  await router.ask_before_leaving("Leave, and lose what you've made?")
+}
 
 pub fn advance(seconds: F32) {
   @editor.hold_stroke(edit @toy, seconds)

@@ -15,8 +15,10 @@ fn Underway.has_changed(self, toy: Toy) -> Bool {
 }
 
 // Undoing goes back to the whole toy as it was, so that spilled marbles are put back too.
+// `has_own_work` is whether the person has ever changed a table with a tool, or drawn a loop.
 pub type Editor {
   pub readonly history: History<Toy> = History<Toy>.new(max_steps: 20),
+  pub readonly has_own_work: Bool = false,
   underway: Underway? = none,
 }
 
@@ -32,6 +34,7 @@ pub fn Editor.set_out(edit self, edit toy: Toy, fresh: Toy) {
 pub fn Editor.hold_at(edit self, edit toy: Toy, lean: Vec2) {
   if toy.hand is not none { return toy.hold_at(lean) }
   @change(edit toy, (edit it) => it.hold_at(lean))
+  @has_own_work = true
 }
 
 pub fn Editor.rock(edit self, edit toy: Toy, rocking: Rocking) {
@@ -41,7 +44,7 @@ pub fn Editor.rock(edit self, edit toy: Toy, rocking: Rocking) {
 // A stroke may be underway. What it has done so far is then a step before this change, and the rest
 // of it will be one after.
 fn Editor.change(edit self, edit toy: Toy, make: fn(edit Toy), is_new_step: Bool = true) {
-  if @underway is some(it) and it.has_changed(toy) { @history.record(it.before) }
+  if @underway is some(it) and it.has_changed(toy) { @record_stroke(copy it.before) }
   if is_new_step { @history.record(toy) }
   make(edit toy)
   if edit @underway is some(it) { it.before = toy }
@@ -79,7 +82,7 @@ pub fn Editor.move_stroke(edit self, edit toy: Toy, point: Vec2) {
 pub fn Editor.end_stroke(edit self, edit toy: Toy, is_tap: Bool) {
   var ended = @underway.take() else return
   ended.stroke.finish(edit toy, is_tap)
-  if ended.has_changed(toy) { @history.record(ended.before) }
+  if ended.has_changed(toy) { @record_stroke(ended.before) }
 }
 
 // Stops a stroke that wasn't let go of. One that had only just begun was the first finger of a
@@ -90,6 +93,11 @@ pub fn Editor.interrupt_stroke(edit self, edit toy: Toy) {
   if stopped.seconds < pinch_seconds {
     toy = stopped.before
   } else {
-    @history.record(stopped.before)
+    @record_stroke(stopped.before)
   }
+}
+
+fn Editor.record_stroke(edit self, take before: Toy) {
+  @history.record(before)
+  @has_own_work = true
 }
