@@ -186,6 +186,20 @@ test "on the ready-made tables, a bead hardly ever climbs, and only when it must
   expect all.count(rise => rise > 0.25) * moves_per_climb < all.size
 }
 
+test "a designed table has more climbs under another table's loop, but still few" {
+  set_time_limit(2m)
+  var toy = Toy(each(Pattern.pumps, :dividers, :streets, :wheels)), all = List<F32>()
+  toy.rock(each(rocking.Motion.all).rocking())
+  toy.advance(1, rocking.beats_per_lap + 0.5)
+  for _ in 0..rocking.beats_per_lap {
+    before = copy toy
+    toy.advance(1, 1)
+    all.append(rises(before, toy))
+  }
+
+  expect all.count(rise => rise > 0.25) * 150 < all.size
+}
+
 test "a bead only climbs when it must, while they're poured, rocked and carved around" (
   cuts: List<Cut>,
   steps: Steps,
