@@ -257,3 +257,17 @@ test "no bead jumps, changes color or goes missing from one beat to the next" {
     expect starts.all((seed, start) => is_at(start.0, ends[seed].0) and start.1 == ends[seed].1)
   }
 }
+
+// How many beads, with the ghost, have yet to go uphill in this beat, under the lean that's shown.
+fn climbers(toy: Toy) -> Int {
+  down = toy.lean().normalize_or_zero()
+  ghost: List<Bead> = if toy.lone is some(lone) { [lone.bead] } else { [] }
+  (toy.beads.all + ghost).count(bead => (bead.to - bead.point(toy.share)).dot(down) < -0.01)
+}
+
+test "reversing the loop in the middle of a beat doesn't leave the crowd rolling uphill" {
+  var toy = Toy(:wheels)
+  toy.advance(1, 36.1)
+  toy.rock(toy.rocking.reversed())
+  expect climbers(toy) == 0
+}
