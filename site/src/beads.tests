@@ -4,6 +4,7 @@ import ./hollows { Cut, Step, Steps, cluster, inside_any }
 import ./marbles { seated }
 import ./patterns { Pattern }
 import ./rocking
+import ./survey { Loop }
 import ./toy { Toy }
 import ./track { Capacity, fork, toward_east }
 
@@ -269,5 +270,27 @@ test "reversing the loop in the middle of a beat doesn't leave the crowd rolling
   var toy = Toy(:wheels)
   toy.advance(1, 36.1)
   toy.rock(toy.rocking.reversed())
+  expect climbers(toy) == 0
+}
+
+type Jolt = hold(i8, i8) | rock(Loop) | let_go
+
+test "nothing goes on rolling uphill when the tilt is changed under it, in any way" (
+  cuts: List<Cut>,
+  first: (i8, i8),
+  jolt: Jolt,
+) {
+  var toy = Toy(:blank)
+  toy.recarve(cluster(open_hub + cuts))
+  toy.drop_lone(Vec2.zero(), 9)
+  Step.pour(0).apply(edit toy)
+  Step.lean(first.0, first.1).apply(edit toy)
+  toy.advance(1, each(0.1, 0.7))
+  match jolt {
+    :hold(x, y) => toy.hold_at(vec2(F32(x), F32(y)).normalize_or_zero())
+    :rock(tilts) => toy.rock(tilts.rocking())
+    :let_go => toy.let_go()
+  }
+
   expect climbers(toy) == 0
 }
