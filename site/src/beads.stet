@@ -32,6 +32,11 @@ pub fn Bead.point(self, share: F32) -> Vec2 {
 
 fn Bead.finish_glide(edit self) { (@from, @swerve) = (@to, Vec2.zero()) }
 
+// Ends its glide at once, if the rest of that would be uphill.
+pub fn Bead.stop_climbing(edit self, share: F32, lean: Vec2) {
+  if (@to - @point(share)).dot(lean) < 0 { @finish_glide() }
+}
+
 // There's one for each marble.
 pub type Beads { pub readonly all: List<Bead> }
 
@@ -52,6 +57,10 @@ pub fn Beads.fade(edit self, marbles: Marbles, seconds: F32) {
     change = (if spot is none { -seconds } else { seconds }) / fade_seconds
     @all[marble].size = saturate(@all[marble].size + change)
   }
+}
+
+pub fn Beads.stop_climbing(edit self, share: F32, lean: Vec2) {
+  for edit bead in @all { bead.stop_climbing(share, lean) }
 }
 
 // Starts each bead toward the seat that its marble has just rolled to. `before` has the seats that

@@ -50,6 +50,8 @@ pub fn Lone.roll(edit self, tilt: Tilt) {
   if @trail.size > trail_beats { _ = @trail.remove(0) }
 }
 
+pub fn Lone.stop_climbing(edit self, share: F32, lean: Vec2) { @bead.stop_climbing(share, lean) }
+
 // A halo around it, and a fading trail behind it.
 pub fn Lone.marks(self, share: F32) -> List<Mark> {
   here = @bead.point(share)

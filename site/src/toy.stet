@@ -149,9 +149,14 @@ pub fn Toy.recarve(edit self, take carving: Carving) {
   @carving = carving
 }
 
-pub fn Toy.hold_at(edit self, lean: Vec2) { @hand = lean }
+pub fn Toy.hold_at(edit self, lean: Vec2) {
+  @hand = lean
+  @stop_climbing()
+}
 
-pub fn Toy.let_go(edit self) { @hand = none }
+pub fn Toy.let_go(edit self) {
+  if @hand.take() is not none { @stop_climbing() }
+}
 
 // Hands the table back to the motor, which begins this loop from its start.
 pub fn Toy.rock(edit self, take loop_of_tilts: Rocking) {
@@ -159,6 +164,15 @@ pub fn Toy.rock(edit self, take loop_of_tilts: Rocking) {
 
   @overlay = Overlay(Survey(@marbles.track, loop_of_tilts))
   (@rocking, @beat, @hand) = (loop_of_tilts, 0, none)
+  @stop_climbing()
+}
+
+// The tilt has changed in the middle of a beat. The marbles are in their new seats already, so any
+// bead that would now have to roll uphill to catch up is put straight there.
+fn Toy.stop_climbing(edit self) {
+  lean = @lean()
+  @beads.stop_climbing(@share, lean)
+  if edit @lone is some(lone) { lone.stop_climbing(@share, lean) }
 }
 
 // Lets some time pass, in which the motor plays some beats.
