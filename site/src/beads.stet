@@ -138,7 +138,11 @@ pub fn Beads.spread(edit self, marbles: Marbles, is_chosen: fn(SeatId) -> Bool) 
   }
 
   for seat, members in pocketed {
-    @jostle(members, _ => false, marbles.track.seats[seat], Vec2.zero())
+    // A full pocket with walls takes a few shakes to settle.
+    for _ in 0..4 {
+      @jostle(members, _ => false, marbles.track.seats[seat], Vec2.zero())
+    }
+
     for marble in members { @all[marble].finish_glide() }
   }
 }

@@ -119,6 +119,17 @@ test "a table that starts out paused shows all its beads" {
   expect covered_beads(Toy(each(Pattern.all))) == 0
 }
 
+test "the last bead that's poured into a jammed, walled pocket still finds room" {
+  var toy = Toy(:blank)
+  toy.recarve(cluster([:dig(3, 3)]))
+  steps: List<Step> = [
+    :pour(0), :lean(4, 1), :pour(3), :lean(-6, -5), :lean(-5, 1), :lean(-10, 1), :lean(1, 3),
+    :lean(-11, 9), :pour(2), :pour(1), :cut(:dig(1, 3)), :pour(2), :pour(0),
+  ]
+  for step in steps { step.apply(edit toy) }
+  expect covered_beads(toy) == 0
+}
+
 test "pouring and carving never hide one bead under another, even with no beat between" (
   cuts: List<Cut>,
   steps: Steps,
