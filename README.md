@@ -6,17 +6,19 @@ A walnut table rocks through one loop of tilts, over and over, and that's its on
     stet prove   # proves the claims
     stet test    # runs the tests
 
-## An open question
-SPEC.md says that a marble never rolls uphill. That's proved of seats, but a drawn bead still climbs in one case. Beads lie against a pocket's low side, and a marble leaves as soon as a groove slopes down at all, so its bead may have to rise to reach that groove. To rule that out, either beads would have to rest in the middle of a pocket, or marbles would have to wait for a steeper slope, which would change what every table does. Both are kept as they were, and [What you see](#what-you-see) gives the limits.
+## Open questions
+1. **May a bead climb out of a pocket?** SPEC.md says that a marble never rolls uphill. That's proved of seats, but a marble leaves a pocket as soon as a groove slopes down at all, and its bead may be lying lower than that groove. [What you see](#what-you-see) gives the limits. Resting the beads in the middle wouldn't cure it, since some of those in a full pocket are always below a groove that's nearly level. Marbles would have to stay until a groove points within about 56° of downhill. They'd then no longer take every open way down, and the first table's pumps would carry about a quarter as many. So the rule is kept as it is.
+2. **Should a table be saved?** Nothing is, and Undo goes back 20 steps, so a carving is lost on leaving the page, or after choosing 20 more tables or loops. The browser asks before the first. The alternative is to keep the carving and the loop in the browser's storage.
+3. **Should it all work without a pointer?** The keyboard can choose a table, a loop and a tool, and can zoom, move around and undo. It can't use a tool, hold the table or draw a loop. That would take a cursor that the arrow keys move, on the table and on the dial.
 
 ## What you can do
 - **Choose a table.** There are four designs, a random one and a blank.
-- **Draw the tilts** on the dial. The table follows your hand, and when you let go the motor repeats what you drew. Or choose a loop, reverse it (R), pause it (P) or change its speed.
-- **Carve** grooves, dig **pockets** that hold from 2 to 12 marbles, and **fill** them in again, with up to sixfold symmetry. **Pour** marbles from the cup, and **scoop** them back. The keys 1 to 6 choose a tool, and Ctrl+Z undoes.
+- **Draw the tilts** on the dial. The table follows your hand, and when you let go the motor repeats what you drew. It does that in 72 even steps, however fast you drew. Or choose a loop, reverse it (R), pause it (P) or change its speed.
+- **Carve** grooves, dig **pockets** that hold from 2 to 12 marbles, and **fill** them in again, with up to sixfold symmetry. **Pour** marbles from the cup, and **scoop** them back. The keys 1 to 6 choose a tool, and Ctrl+Z undoes. A tap of Fill on the middle of a groove takes just the groove, even where a pocket covers it. A stroke is one step to undo, or two if the loop or the table was changed in the middle of it.
 - **Read the overlay** (O). A seat is green if a lone marble that was set down there now would end up circulating clockwise, violet if counterclockwise, and red if it would stick. Chevrons run along each circuit in its color, and a groove that two opposite circuits share has both. **Trace** drops such a marble, as a ghost that passes through the crowd, and says what it will do. Neither the overlay nor Trace says anything while you hold the table by hand.
-- **Zoom** with the wheel or two fingers, and move around with the right button.
+- **Zoom** with the wheel or two fingers, and move around with the right button. If the second finger lands within 0.3 seconds, whatever the first did with the tool is taken back.
 
-Nothing is saved when the page is closed.
+Nothing is saved. Once you've changed a table with a tool or drawn a loop, the browser asks before the page is left.
 
 ## The rules
 The carving is a network of *seats*. A seat in a groove holds one marble, and a pocket holds more. A *lap* of the loop has 72 *beats*, each with a tilt, and in each beat a marble may roll on by one seat. The lowest go first, so a row of them moves as one. Only the direction of a tilt matters, and not how far the table leans.
@@ -28,9 +30,11 @@ Ties decide what a divider does, and they always go the same way.
 A lone marble always ends up repeating some route. It *sticks* if that route goes back along each groove as often as it goes forward, and otherwise it *circulates*, clockwise or counterclockwise. Where a route goes round in both directions, as a figure of eight does, the direction that encloses more area over the whole route wins. If the two are equal, it's called clockwise. A crowd can do what a lone marble can't, and in the first table it shoves its way around the red rings.
 
 ### What you see
-The rules only say which seat a marble is in, and a *bead* is drawn for it. In a groove that's at the seat's middle. Where it lies inside a pocket is only for show, and while it stays there it may be nudged any way.
+The rules only say which seat a marble is in, and a *bead* is drawn for it. In a groove that's at the seat's middle. Where it lies inside a pocket is only for show, and while it stays there it may be nudged any way. Beads that are set out, poured or carved around are pushed apart at once, so a paused table shows them all, apart from any that are passing each other. Trace's ghost always rests at the middle of its seat, so it never climbs.
 
-A bead that changes seats ends no higher than it began, with one exception. One that leaves a pocket may have been lying below its new seat. The highest bead that would have stayed then goes in its place, if that's any higher. If that's still too low, it climbs to the level of the new seat and no farther, which is less than 1.6 widths. On the four designed tables, fewer than one move in 600 climbs by over a quarter of a width. A bead may also swerve up or down to pass from one pocket straight into the next, and a roll that has begun is finished even if the tilt changes.
+A bead that changes seats ends no higher than it began, with one exception. One that leaves a pocket may have been lying below its new seat. The highest bead that would have stayed then goes in its place, if that's any higher. If that's still too low, it climbs to the level of the new seat and no farther, which is less than 1.6 widths. On the four designed tables, fewer than one move in 600 climbs by over a quarter of a width under the table's own loop, and fewer than one in 150 under the other ready-made loops. A bead may also swerve up or down to pass from one pocket straight into the next, and several may pass through that groove in one beat.
+
+Uphill is judged by a beat's own tilt, which the motor's lean passes through halfway through the roll. If you take hold of the table or change its loop during a roll, any bead that would have to go on uphill is put straight in its new seat.
 
 Two pockets look open to each other exactly when a groove joins them. If none does, there's at least half a bead of wood between them, and their beads keep to their own sides of it. A large pocket is flattened to leave room for that wall, so one that's full and walled on most sides shows its beads overlapping a little.
 
@@ -40,22 +44,24 @@ These hold for every carving, tilt and arrangement of marbles. Other modules can
 - **A marble takes the steepest branch with room.** It only rolls down a groove from its own seat, and each steeper branch is full when the beat ends. If it stays, every downhill branch is.
 - **Ties go as above.** A marble only loses a seat to those that are lower, or as low with a smaller number.
 - **No pocket or groove holds more than its capacity.**
-- **There are always 2,400 marbles,** counting those in the seats and in the cup. Undoing aside, nothing but a beat takes one straight from place to place. Carving leaves each where it is, and only tips it into the cup if there's no longer room for it there.
+- **There are always 2,400 marbles,** counting those in the seats and in the cup. Undoing aside, nothing but a beat takes one straight from place to place. Only pouring, scooping and carving change how many are in the cup. Carving leaves each where it is, and only tips it into the cup if there's no longer room for it there.
 - **The seats are those of the present carving.** Each pocket is one seat, with its own capacity and walls. Each groove is a single file that can be rolled both ways, no two seats share a place, and there's no other way from seat to seat. Any carving can be laid out. The list of hollows that's drawn has one for each of those grooves and pockets, and no other.
-- **The crowd and Trace's ghost roll on that same track, by the tilt that's shown.** That's the motor's next tilt, which is the lean that's drawn halfway through the roll, or else the lean of your hand, rounded to a tilt.
+- **The crowd and Trace's ghost roll on that same track, by the tilt that's shown.** That's the motor's next tilt, or else the lean of your hand as the beat begins, rounded to a tilt. The motor's is the lean that's drawn halfway through the roll, unless you've changed the loop or taken hold since it began.
 - **The overlay's survey matches a lone marble.** For each seat and beat, the route that it gives is one that a lone marble really reaches from there and then repeats, and it's marked as sticking exactly when it does. That lone marble moves just as a real one does when it has the table to itself, and so does the ghost. The survey is always of the present track and loop, and making it always finishes without a panic.
 - **The survey names each circuit for the way that it goes round,** by the rule above, wherever on the table it lies.
 - **The paint, the chevrons and Trace follow the survey.** Each seat's paint is marked with the fate that it has before the next beat, and as bright exactly if its route passes through it. There's an arrow for each step by which a circuit gains ground, and no other. Trace names the fate that the ghost has from its present seat and beat.
+- **Each move of a tool comes to an end,** wherever the pointer is.
 
-The proofs stop at the lists and the lean that are handed to the drawing code, and say nothing about beads or pixels. Apart from laying out the seats and making the survey, they're about calls that return. No claim is left to a test, or to a check at run time.
+The proofs stop at the lists and the lean that are handed to the drawing code, and say nothing about pixels or the crowd's beads. Apart from laying out the seats, making the survey and moving a tool, they're about calls that return. No claim is left to a test, or to a check at run time.
 
 ### Only tested
 - All of What you see, on the ready-made tables and on generated carvings, pourings and leans.
 - That time is turned into the right number of beats, that the lean moves smoothly between their tilts, and that a drawn loop follows the stroke.
 - That the lattice's slopes are those of the lean on the screen, and its clockwise is clockwise there.
-- The shapes of the hollows and the chevrons, the color that each fate gets, and the number of laps in Trace's words.
+- The shapes of the hollows, the shapes and directions of the chevrons, the color that each fate gets, and the number of laps in Trace's words.
 - That each piece of the four designed tables keeps a crowd going round, and that the ready-made loops never tie two branches.
-- The tools, undoing, the panels and all that's drawn. The page's tests read pixels from a software GPU, and it hasn't been tried on a real one.
+- What each tool carves, pours or scoops, and that its symmetry is exact. That undoing only goes back in time, whatever is done at once.
+- Fingers, keys, the panels and all that's drawn. The page's tests read pixels from a software GPU, and it hasn't been tried on a real one.
 
 ## The code
 It's all in site/src.
@@ -64,7 +70,7 @@ It's all in site/src.
 |-|-|
 | The rules, in whole numbers | lattice, track, marbles, route, survey, carving |
 | What the claims mean, and their lemmas | rule, laps, seating, laying |
-| The toy | toy, rocking, tools, lone, beads, plane |
+| The toy | toy, rocking, tools, editor (undoing), lone, beads, plane |
 | The ready-made tables | patterns, surprise, chisel, layout |
 | Drawing | scene, stage, viewport, wood, hollows, glass, overlay, marks |
 | The page | app, bench (its state), tabletop, gallery, motor, dial, toolbox, legend, keys |
