@@ -6,19 +6,36 @@ A walnut table rocks through one loop of tilts, over and over, and that's its on
     stet prove   # proves the claims
     stet test    # runs the tests
 
-## Open questions
-1. **May a bead climb out of a pocket?** SPEC.md says that a marble never rolls uphill. That's proved of seats, but a marble leaves a pocket as soon as a groove slopes down at all, and its bead may be lying lower than that groove. [What you see](#what-you-see) gives the limits. Resting the beads in the middle wouldn't cure it, since some of those in a full pocket are always below a groove that's nearly level. Marbles would have to stay until a groove points within about 56° of downhill. They'd then no longer take every open way down, and the first table's pumps would carry about a quarter as many. So the rule is kept as it is.
-2. **Should a table be saved?** Nothing is, and Undo goes back 20 steps, so a carving is lost on leaving the page, or after choosing 20 more tables or loops. The browser asks before the first. The alternative is to keep the carving and the loop in the browser's storage.
-3. **Should it all work without a pointer?** The keyboard can choose a table, a loop and a tool, and can zoom, move around and undo. It can't use a tool, hold the table or draw a loop. That would take a cursor that the arrow keys move, on the table and on the dial.
-
 ## What you can do
 - **Choose a table.** There are four designs, a random one and a blank.
 - **Draw the tilts** on the dial. The table follows your hand, and when you let go the motor repeats what you drew. It does that in 72 even steps, however fast you drew. Or choose a loop, reverse it (R), pause it (P) or change its speed.
 - **Carve** grooves, dig **pockets** that hold from 2 to 12 marbles, and **fill** them in again, with up to sixfold symmetry. **Pour** marbles from the cup, and **scoop** them back. The keys 1 to 6 choose a tool, and Ctrl+Z undoes. A tap of Fill on the middle of a groove takes just the groove, even where a pocket covers it. A stroke is one step to undo, or two if the loop or the table was changed in the middle of it.
 - **Read the overlay** (O). A seat is green if a lone marble that was set down there now would end up circulating clockwise, violet if counterclockwise, and red if it would stick. Chevrons run along each circuit in its color, and a groove that two opposite circuits share has both. **Trace** drops such a marble, as a ghost that passes through the crowd, and says what it will do. Neither the overlay nor Trace says anything while you hold the table by hand.
 - **Zoom** with the wheel or two fingers, and move around with the right button. If the second finger lands within 0.3 seconds, whatever the first did with the tool is taken back.
+- **Keep** a table on the shelf, **download** it or **open** a file. The Shelf button, beside the title, has all three.
 
-Nothing is saved. Once you've changed a table with a tool or drawn a loop, the browser asks before the page is left.
+Using a tool, holding the table and drawing a loop need a pointer. The rest works by keyboard too.
+
+## Saved tables
+A saved table has the carving, the loop, the beat that it has reached, each marble's number, color and seat, and Trace's ghost. It doesn't have the zoom, tools, speed, overlay setting, Undo's steps or your hand's lean. These must always hold:
+- A table that's saved and opened again, in any way, goes on exactly as the original would have, marble for marble and beat for beat.
+- Whatever is opened, there are 2,400 marbles, no seat is overfull, and the overlay matches a lone marble.
+- A kept table is only lost or changed when you confirm deleting or replacing it.
+
+### Coming back
+The page reopens with your table as you left it, paused if it was. It's saved after each change that you finish, and on pausing, hiding or leaving the page. A first visit shows Pumps, and so does one whose table can't be read, which the page says.
+
+Two tabs never change each other's table, and the page reopens with the one that you changed last. Pausing, keeping and letting the motor run aren't changes.
+
+If storage is full or refused, the page says so, and what was saved stays. The browser asks before you leave only if work of your own is unsaved, which means what you did with a tool other than Trace, or a loop that you drew.
+
+### The shelf
+A name has 1 to 40 characters, once the spaces at its ends are dropped. If it's taken, ignoring case, you're asked before that table is replaced. All tabs share the shelf, which lists the latest kept first. A damaged table costs none of the others.
+
+Opening a table from the shelf or a file is one step to undo, and leaves the motor as it was. Its name, or "Untitled", replaces the caption. Keeping, deleting and downloading aren't steps.
+
+### Files
+A file is refused whole, with a reason, if it isn't a table or shows something that the toy could never have. Opening one doesn't put it on the shelf.
 
 ## The rules
 The carving is a network of *seats*. A seat in a groove holds one marble, and a pocket holds more. A *lap* of the loop has 72 *beats*, each with a tilt, and in each beat a marble may roll on by one seat. The lowest go first, so a row of them moves as one. Only the direction of a tilt matters, and not how far the table leans.
@@ -32,7 +49,7 @@ A lone marble always ends up repeating some route. It *sticks* if that route goe
 ### What you see
 The rules only say which seat a marble is in, and a *bead* is drawn for it. In a groove that's at the seat's middle. Where it lies inside a pocket is only for show, and while it stays there it may be nudged any way. Beads that are set out, poured or carved around are pushed apart at once, so a paused table shows them all, apart from any that are passing each other. Trace's ghost always rests at the middle of its seat, so it never climbs.
 
-A bead that changes seats ends no higher than it began, with one exception. One that leaves a pocket may have been lying below its new seat. The highest bead that would have stayed then goes in its place, if that's any higher. If that's still too low, it climbs to the level of the new seat and no farther, which is less than 1.6 widths. On the four designed tables, fewer than one move in 600 climbs by over a quarter of a width under the table's own loop, and fewer than one in 150 under the other ready-made loops. A bead may also swerve up or down to pass from one pocket straight into the next, and several may pass through that groove in one beat.
+"Never rolls uphill" is a rule of seats. A bead that changes seats ends no higher than it began, with one exception. One that leaves a pocket may have been lying below its new seat. The highest bead that would have stayed then goes in its place, if that's any higher. If that's still too low, it climbs to the level of the new seat and no farther, which is less than 1.6 widths. On the four designed tables, fewer than one move in 600 climbs by over a quarter of a width under the table's own loop, and fewer than one in 150 under the other ready-made loops. A bead may also swerve up or down to pass from one pocket straight into the next, and several may pass through that groove in one beat.
 
 Uphill is judged by a beat's own tilt, which the motor's lean passes through halfway through the roll. If you take hold of the table or change its loop during a roll, any bead that would have to go on uphill is put straight in its new seat.
 
