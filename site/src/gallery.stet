@@ -12,6 +12,6 @@ pub view Gallery() {
         </button>
       }
     </div>
-    <p class="muted">{bench.toy.pattern.caption}</p>
+    <p class="muted">{bench.toy.caption()}</p>
   </section>
 }

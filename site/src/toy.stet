@@ -7,6 +7,7 @@ import ./lattice { Tilt }
 import ./layout { Layout }
 import ./lone { Lone }
 import ./marbles { MarbleId, Marbles }
+import ./names { Name }
 import ./overlay { Overlay }
 import ./patterns { Pattern }
 import ./plane
@@ -19,8 +20,11 @@ pub const marble_count = 2400
 
 // `beat` is the next one to be played, and `share` is how much of the last one has been shown.
 // While someone holds the table by `hand`, that lean takes the place of the motor's.
+// `pattern` is the ready-made table that it began as, unless it was opened from the shelf or a
+// file.
 pub type Toy {
-  pub readonly pattern: Pattern,
+  pub readonly pattern: Pattern?,
+  pub readonly name: Name? = none,
   pub readonly carving: Carving,
   pub readonly hollows: List<Hollow>,
   pub readonly rocking: Rocking,
@@ -65,6 +69,12 @@ pub fn Toy.new(pattern: Pattern, seed: Int = 0) -> Toy {
   toy.stock(layout)
   toy
 }
+
+pub fn Toy.rename(edit self, take name: Name) { @name = name }
+
+pub fn Toy.title(self) -> Text { @name?.text else "Untitled" }
+
+pub fn Toy.caption(self) -> Text { @pattern?.caption else @title() }
 
 fn Toy.stock(edit self, layout: Layout) {
   seats = @marbles.track.seats_by_place()

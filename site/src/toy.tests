@@ -138,3 +138,10 @@ test "the ghost never rolls uphill, however the table is carved and rocked" (
     if step is :lean(_, _) { expect ghost_rise(toy) < 0.01 }
   }
 }
+
+test "naming a ready-made table leaves its caption" {
+  var toy = Toy(:blank)
+  expect toy.title() == "Untitled"
+  toy.rename(Name("Mill"))
+  expect toy.title() == "Mill" and toy.caption() == Pattern.blank.caption
+}
