@@ -44,6 +44,34 @@ pub fn Beads.new(count: Size) -> Beads {
   Beads { all: List.filled_by(count, k => Bead { seed: shading.random(k) }) }
 }
 
+// All that's saved of a bead. Where it lies in a pocket decides which bead goes when a marble
+// leaves, so without `point` the colors would soon differ from the original's.
+pub data Resting { color: Rgb, seed: F32, point: Vec2? }
+
+// Puts each bead back just where it lay. In a file that's been edited, one may be away from its
+// seat or be a copy of another, and is then set down afresh.
+pub fn Beads.restored(resting: [Resting], marbles: Marbles) -> Beads {
+  require resting.size == marbles.spots.size
+
+  var beads = Beads { all: resting.map(it => Bead { color: it.color, seed: it.seed }) }
+  var seen = Set<(u32, u32, u32)>(), disturbed = Set<SeatId>()
+  for marble, it in resting {
+    id = marbles.spots[marble] else continue
+    seat = marbles.track.seats[id]
+    if it.point is some(point)
+        and is_on_floor(point, seat)
+        and seen.add((it.seed.bits(), point.x.bits(), point.y.bits())) {
+      beads.all[marble] = Bead { from: point, to: point, color: it.color, seed: it.seed }
+    } else {
+      beads.set_down(marble, seat, it.color)
+      disturbed.add(id)
+    }
+  }
+
+  beads.spread(marbles, seat => disturbed.has(seat))
+  beads
+}
+
 // Has a bead appear in a seat. It's nudged a little, so that two in one pocket can be told apart.
 pub fn Beads.set_down(edit self, marble: MarbleId, seat: Seat, color: Rgb) {
   seed = @all[marble].seed

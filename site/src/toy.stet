@@ -13,6 +13,7 @@ import ./patterns { Pattern }
 import ./plane
 import ./rocking { Beat, Rocking, beats_per_lap }
 import ./route { Route }
+import ./saved { SavedTable }
 import ./survey { Survey }
 import ./track { SeatId }
 
@@ -68,6 +69,26 @@ pub fn Toy.new(pattern: Pattern, seed: Int = 0) -> Toy {
 
   toy.stock(layout)
   toy
+}
+
+// Fails with a Refusal if that's not something that the toy could have.
+pub fn Toy.opened(written: SavedTable, pattern: Pattern? = none) -> Toy {
+  (carved, tilts, (beat, share)) = (written.carving(), written.rocking(), written.moment())
+  track = carved.track()
+  seated = written.seated(track)
+  Toy {
+    pattern,
+    name: written.checked_name(),
+    carving: carved,
+    hollows: hollows.of(carved),
+    rocking: tilts,
+    marbles: seated,
+    beads: Beads.restored(written.resting(), seated),
+    lone: written.ghost_seat(track).map(seat => Lone(track, seat)),
+    overlay: Overlay(Survey(track, tilts)),
+    beat,
+    share,
+  }
 }
 
 pub fn Toy.rename(edit self, take name: Name) { @name = name }
