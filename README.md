@@ -37,6 +37,21 @@ Opening a table from the shelf or a file is one step to undo, and leaves the mot
 ### Files
 A file is refused whole, with a reason, if it isn't a table or shows something that the toy could never have. Opening one doesn't put it on the shelf.
 
+It's JSON in UTF-8, with these members and no others. A pair `[q, r]` is `q` steps east of the middle and then `r` steps southeast. A carving's steps are dots, and a seat's are beads, of which there are four to a dot. So the dot `[3, 0]` has the seat `[12, 0]`.
+
+| Member | What it has |
+|-|-|
+| `format` | `"rocking marble table 1"` |
+| `name` | Its name, if it has one |
+| `grooves` | Each is like `{"from": [3, 0], "to": [4, 0]}`, between neighboring dots. A dot is on the table if `q`, `r` and `q + r` are all from -16 to 16 |
+| `pockets` | Each is like `{"at": [3, 0], "holds": 5}`, and holds from 2 to 12. A dot has one at most |
+| `tilts` | The loop's 72 tilts. Each is `[e, s]`, the whole numbers by which the table drops with a step east and a step southeast. The dial's rim is a lean of 1000, so neither is beyond ±1000, and `4(e² − es + s²)` is at most `3 × 1002²`, which allows for rounding |
+| `beat`, `share` | The next beat, from 0 to 71, and how much of the last has been shown, from 0 to under 1 |
+| `ghost` | The seat of Trace's ghost, if there is one |
+| `marbles` | All 2,400, in the order of their numbers. Each is like `{"seat": [12, 0], "color": [0.05, 0.69, 0.13], "grain": 0.4, "bead": [12.3, -0.5]}`. One with no `seat` is in the cup |
+
+A `color` is red, green and blue light, each from 0 to 1, and `grain`, from 0 to 1, is the twist in the glass. `bead` is where the bead lies, in beads east and south of the middle. It's saved because it decides which color leaves a pocket next. `grain` and `bead` may be left out, and a bead that isn't on its seat's floor is set down afresh.
+
 ## The rules
 The carving is a network of *seats*. A seat in a groove holds one marble, and a pocket holds more. A *lap* of the loop has 72 *beats*, each with a tilt, and in each beat a marble may roll on by one seat. The lowest go first, so a row of them moves as one. Only the direction of a tilt matters, and not how far the table leans.
 

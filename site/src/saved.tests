@@ -128,3 +128,135 @@ test "every color that a bead can have opens" {
 
   expect written.resting().size == marble_count
 }
+
+// ## Files that have been edited
+
+pub fn edited_mill(change: fn(edit SavedTable)) -> Text {
+  var written = SavedTable.of(mill())
+  change(edit written)
+  written.text()
+}
+
+// Moves marbles from the cup to the mill's pocket, until it has this many.
+pub fn fill_pocket(edit written: SavedTable, count: Int) {
+  for marble in 3..count { written.marbles[marble].seat = (12, 0) }
+}
+
+fn refusal_of(change: fn(edit SavedTable)) -> Refusal? {
+  _ = open(edited_mill(change)) catch refusal { return refusal }
+  none
+}
+
+test "what isn't a whole table is refused" {
+  set_time_limit(2m)
+  text = SavedTable.of(mill()).text()
+  for other in [
+    "",
+    "\{}",
+    "[1]",
+    text[..text.size / 2],
+    text + text,
+    text.replace("table 1", "table 2"),
+    text.replace(`"seat"`, `"saet"`),
+    text.replace(`"holds": 5`, `"holds": 5.5`),
+    text.replace(`"holds": 5`, `"holds": 99999999999999999999`),
+  ] {
+    expect open(other) fails Refusal.not_a_table
+  }
+}
+
+test "marbles that the toy could never have are refused" {
+  set_time_limit(2m)
+  expect refusal_of(it => fill_pocket(edit it, 6)) == :overfull
+  expect refusal_of(it => for k in 0..2 { it.marbles[k].seat = (14, 0) }) == :overfull
+  expect refusal_of(it => it.marbles.push(copy it.marbles[9])) == :marble_count
+  expect refusal_of(it => it.marbles.truncate(2399)) == :marble_count
+
+  // The pocket covers the place that's one bead east of it.
+  for seat in [(0, 0), (13, 0), (Int.max_value(), Int.min_value())] {
+    expect refusal_of(it => it.marbles[9].seat = seat) == :bare_wood
+    expect refusal_of(it => it.ghost = seat) == :bare_wood
+  }
+
+  for share in [F32(-0.1), 1.1, F32.nan()] {
+    expect refusal_of(it => it.marbles[9].color.1 = share) == :bad_color
+    expect refusal_of(it => it.marbles[9].grain = share) == :bad_color
+  }
+}
+
+test "a carving that the toy could never have is refused" {
+  set_time_limit(2m)
+  for (holds, refusal) in [
+    (13, some(Refusal.bad_pocket)),
+    (1, :bad_pocket),
+    (12, none),
+    (2, none),
+  ] {
+    expect refusal_of(it => it.pockets.push(SavedPocket { at: (0, -16), holds })) == refusal
+  }
+
+  for at in [(9, 8), (-17, 1), (Int.min_value(), -1)] {
+    expect refusal_of(it => it.pockets.push(SavedPocket { at, holds: 2 })) == :off_the_table
+  }
+
+  expect refusal_of(it => it.pockets.push(SavedPocket { at: (3, 0), holds: 4 })) == :double_pocket
+  for (to, refusal) in [
+    ((17, 0), some(Refusal.off_the_table)),
+    ((14, 0), :bad_groove),
+    ((16, 0), :bad_groove),
+    ((15, 0), none),
+  ] {
+    expect refusal_of(it => it.grooves.push(SavedGroove { from: (16, 0), to })) == refusal
+  }
+}
+
+test "a loop, a beat or a name that the toy could never have is refused" {
+  set_time_limit(2m)
+  expect refusal_of(it => it.tilts.truncate(71)) == :tilt_count
+  expect refusal_of(it => it.tilts.push((0, 0))) == :tilt_count
+  for tilt in [(39_000_000, 57_000_000), (1000, -1000), (0, 870), (1001, 500)] {
+    expect refusal_of(it => it.tilts[71] = tilt) == :too_steep
+  }
+
+  for beat in [-1, 72] { expect refusal_of(it => it.beat = beat) == :bad_beat }
+  for share in [F32(-0.1), 1, F32.nan()] { expect refusal_of(it => it.share = share) == :bad_beat }
+  for name in [" ", "a".repeat(41)] { expect refusal_of(it => it.name = name) == :bad_name }
+}
+
+test "marbles that are added to a pocket by hand are all seen in it" {
+  for text in [
+    edited_mill(it => fill_pocket(edit it, 5)),
+    edited_mill(it => for k in 3..5 { it.marbles[k] = copy it.marbles[0] }),
+    edited_mill(it => {
+      fill_pocket(edit it, 5)
+      (it.marbles[3].bead, it.marbles[4].bead) = ((F32.nan(), 0), (0, 1e30))
+    }),
+  ] {
+    toy = open(text)
+    expect toy.marbles.counts.sum() == 5 and toy.marbles.in_cup == 2395
+    points = toy.beads.all[..5].map(bead => bead.to)
+    for k, point in points {
+      expect (point - vec2(12, 0)).length() < 1.1
+      expect points[..k].all(other => (other - point).length() > 0.5)
+    }
+  }
+}
+
+test "whatever is added to a table, it's either refused or plays and can be saved again" (
+  groove: SavedGroove?,
+  pocket: SavedPocket?,
+  marble: SavedMarble?,
+  tilt: Pair?,
+  ghost: Pair?,
+) {
+  set_time_limit(2m)
+  var written = SavedTable.of(mill())
+  if groove is some(it) { written.grooves.push(it) }
+  if pocket is some(it) { written.pockets.push(it) }
+  if marble is some(it) { written.marbles[3] = it }
+  if tilt is some(it) { written.tilts[0] = it }
+  written.ghost = ghost
+  var toy = Toy.opened(written) catch _ { return }
+  toy.advance(1, 2)
+  expect_alike(toy, Toy.opened(SavedTable.of(toy)))
+}
