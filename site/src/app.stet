@@ -1,4 +1,5 @@
 // The page: the table, with a panel in each corner.
+import widgets/toasts { ToastList }
 import widgets/tooltips { Tooltips }
 import ./gallery { Gallery }
 import ./keys
@@ -15,5 +16,6 @@ view Page() {
     <Toolbox/>
     <Legend/>
     <Tooltips/>
+    <ToastList/>
   </main>
 }

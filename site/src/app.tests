@@ -8,8 +8,8 @@ import ./tools { Tool }
 with test_tabs
 
 // The software GPU is slow, so the window is small, and it only draws when a test looks.
-fn open_table() -> BrowserTab {
-  tab = open_blank_tab()
+pub fn open_table(browser: Str = "tab") -> BrowserTab {
+  tab = open_blank_tab(browser: browser)
   tab.add_gpu()
   tab.resize(800, 504)
   tab.set_gpu_drawing(false)
@@ -18,14 +18,14 @@ fn open_table() -> BrowserTab {
   tab
 }
 
-fn look(tab: BrowserTab) {
+pub fn look(tab: BrowserTab) {
   tab.set_gpu_drawing(true)
   wait(34ms)
   tab.set_gpu_drawing(false)
 }
 
 // The color at a point of the table. This ignores the perspective, so keep near the middle.
-fn color_near(tab: BrowserTab, point: Vec2) -> TestColor {
+pub fn color_near(tab: BrowserTab, point: Vec2) -> TestColor {
   tab.color_at(css("canvas"), 400.0 + F64(point.x) * 4.0, 252.0 + F64(point.y) * 4.0)
 }
 
@@ -82,12 +82,12 @@ test "zooming in enlarges the table until it fills the canvas" {
   expect color_near(tab, vec2(-92, -53)).r > 50
 }
 
-fn point_to(tab: BrowserTab, point: Vec2) {
+pub fn point_to(tab: BrowserTab, point: Vec2) {
   tab.point_at(css("canvas"), 400.0 + F64(point.x) * 4.0, 252.0 + F64(point.y) * 4.0)
 }
 
 // Presses at the first of the points, and lets go at the last.
-fn stroke(tab: BrowserTab, points: [Vec2]) {
+pub fn stroke(tab: BrowserTab, points: [Vec2]) {
   point_to(tab, points[0])
   tab.pointer_down()
   for point in points[1..] { point_to(tab, point) }
@@ -154,7 +154,7 @@ fn carve_ring(tab: BrowserTab) {
 }
 
 // Drags through these leans on the dial, which is pointed at in its drawing's units.
-fn draw_loop(tab: BrowserTab, leans: [Vec2]) {
+pub fn draw_loop(tab: BrowserTab, leans: [Vec2]) {
   for k, lean in leans {
     tab.point_at(css(".dial"), F64(lean.x) * 100.0, F64(lean.y) * 100.0)
     if k == 0 { tab.pointer_down() }
@@ -163,7 +163,7 @@ fn draw_loop(tab: BrowserTab, leans: [Vec2]) {
   tab.pointer_up()
 }
 
-fn bob_at(tab: BrowserTab, axis: Str) -> F64 {
+pub fn bob_at(tab: BrowserTab, axis: Str) -> F64 {
   tab.attribute(css(".bob"), axis)?.to_float() else panic("the bob has a position")
 }
 
@@ -334,7 +334,7 @@ test "reversing in the middle of a pour is undone in the order that it all happe
   expect tab.is_disabled("Undo")
 }
 
-fn open_phone() -> BrowserTab {
+pub fn open_phone() -> BrowserTab {
   tab = open_blank_tab()
   tab.add_gpu()
   tab.add_touch_screen()
@@ -583,17 +583,19 @@ test "the table comes back as it was after the GPU is lost" {
   expect is_hollow(tab, vec2(0, -6.93)) and not is_hollow(tab, vec2(2, -2))
 }
 
-test "a reload doesn't lose a carving without asking" {
+test "a reload keeps a carving, and doesn't ask" {
   set_time_limit(5m)
   tab = open_table()
   carve_ring(tab)
   tab.reload()
-  expect tab.browser_messages() == ["Leave site?"]
+  wait(250ms)
+  expect tab.browser_messages().is_empty() and is_hollow(tab, vec2(0, -6.93))
 }
 
-test "the page asks before it's left exactly if the person has made something of their own" {
+test "with no room to save, the page asks exactly if the person has made something of their own" {
   set_time_limit(5m)
   tab = open_table()
+  tab.set_storage_full(true)
   for label in ["Wheels", "Eight", "Reverse", "Trace"] { tab.click(label) }
   stroke(tab, [vec2(4, 0)])
   tab.reload()

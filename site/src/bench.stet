@@ -1,27 +1,23 @@
 // The toy on the page, and all that changes it.
-import router
 import shading { Vec2 }
 import ./editor { Editor }
+import ./left
 import ./patterns { Pattern }
 import ./rocking { Rocking }
 import ./tools { Brush }
 import ./toy { Toy }
 
-pub var toy = Toy(:pumps)
+pub var found = left.find()
+pub var toy = if @found is :table(it, _) { it } else { Toy(:pumps) }
 pub var beats_per_second = 15
-pub var is_paused = Window.matches_media("(prefers-reduced-motion: reduce)")
+pub var is_paused = @found is :table(_, true) or Window.matches_media("(prefers-reduced-motion: reduce)")
 
 var editor = Editor()
 pub live is_stroking = @editor.is_stroking()
 pub live can_undo = @editor.history.can_undo()
 pub live can_redo = @editor.history.can_redo()
-
-// Nothing is saved.
-task guard_own_work {
-  run while @editor.has_own_work
-
-  await router.ask_before_leaving("Leave, and lose what you've made?")
-}
+pub live changes = @editor.changes
+pub live own_changes = @editor.own_changes
 
 pub fn advance(seconds: F32) {
   @editor.hold_stroke(edit @toy, seconds)

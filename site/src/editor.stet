@@ -15,10 +15,12 @@ fn Underway.has_changed(self, toy: Toy) -> Bool {
 }
 
 // Undoing goes back to the whole toy as it was, so that spilled marbles are put back too.
-// `has_own_work` is whether the person has ever changed a table with a tool, or drawn a loop.
+// `changes` counts those that have been finished, and `own_changes` those that are the person's own
+// work, which is a table that's changed with a tool, or a drawn loop.
 pub type Editor {
   pub readonly history: History<Toy> = History<Toy>.new(max_steps: 20),
-  pub readonly has_own_work: Bool = false,
+  pub readonly changes: Int = 0,
+  pub readonly own_changes: Int = 0,
   underway: Underway? = none,
 }
 
@@ -28,17 +30,19 @@ pub fn Editor.is_stroking(self) -> Bool { @underway is not none }
 
 pub fn Editor.set_out(edit self, edit toy: Toy, fresh: Toy) {
   @change(edit toy, (edit it) => it = fresh)
+  @count_change(is_own: false)
 }
 
 // Holding the table, and the loop that's drawn by it, are one step.
 pub fn Editor.hold_at(edit self, edit toy: Toy, lean: Vec2) {
   if toy.hand is not none { return toy.hold_at(lean) }
   @change(edit toy, (edit it) => it.hold_at(lean))
-  @has_own_work = true
 }
 
 pub fn Editor.rock(edit self, edit toy: Toy, rocking: Rocking) {
-  @change(edit toy, (edit it) => it.rock(rocking), is_new_step: toy.hand is none)
+  is_drawn = toy.hand is not none
+  @change(edit toy, (edit it) => it.rock(rocking), is_new_step: not is_drawn)
+  @count_change(is_own: is_drawn)
 }
 
 // A stroke may be underway. What it has done so far is then a step before this change, and the rest
@@ -54,13 +58,13 @@ fn Editor.change(edit self, edit toy: Toy, make: fn(edit Toy), is_new_step: Bool
 // mustn't be left waiting for either to end.
 pub fn Editor.undo(edit self, edit toy: Toy) {
   @end_stroke(edit toy, false)
-  @history.undo(edit toy)
+  if @history.undo(edit toy) { @count_change(is_own: @own_changes > 0) }
   toy.let_go()
 }
 
 pub fn Editor.redo(edit self, edit toy: Toy) {
   @end_stroke(edit toy, false)
-  @history.redo(edit toy)
+  if @history.redo(edit toy) { @count_change(is_own: @own_changes > 0) }
   toy.let_go()
 }
 
@@ -81,7 +85,11 @@ pub fn Editor.move_stroke(edit self, edit toy: Toy, point: Vec2) {
 
 pub fn Editor.end_stroke(edit self, edit toy: Toy, is_tap: Bool) {
   var ended = @underway.take() else return
+  ghost = toy.lone?.seat()
   ended.stroke.finish(edit toy, is_tap)
+
+  // Dropping or lifting the ghost is a change, though it isn't a step.
+  if toy.lone?.seat() != ghost { @count_change(is_own: false) }
   if ended.has_changed(toy) { @record_stroke(ended.before) }
 }
 
@@ -99,5 +107,10 @@ pub fn Editor.interrupt_stroke(edit self, edit toy: Toy) {
 
 fn Editor.record_stroke(edit self, take before: Toy) {
   @history.record(before)
-  @has_own_work = true
+  @count_change(is_own: true)
+}
+
+fn Editor.count_change(edit self, is_own: Bool) {
+  @changes += 1
+  if is_own { @own_changes += 1 }
 }

@@ -1,4 +1,5 @@
 // The panel with the title, and the ready-made tables.
+import ./autosave
 import ./bench
 import ./patterns { Pattern }
 
@@ -13,5 +14,10 @@ pub view Gallery() {
       }
     </div>
     <p class="muted">{bench.toy.caption()}</p>
+    if autosave.has_failed {
+      <p class="warning" role="alert">
+        "This table isn't saved, because the browser's storage is full or refused."
+      </p>
+    }
   </section>
 }

@@ -1,0 +1,205 @@
+import shading { vec2 }
+import test_tabs { BrowserTab, css, open_blank_tab, open_tab, role, wait }
+import ./app { bob_at, color_near, draw_loop, look, open_table, stroke }
+
+with test_tabs
+
+pub const mill_tally = "3 on the table, 2,397 in the cup"
+pub const pumps_tally = "2,084 on the table, 316 in the cup"
+
+const mill_forecast =
+  "Your lone marble will circulate counterclockwise, on a route that takes 1 lap of the dial."
+
+pub const not_saved = "This table isn't saved, because the browser's storage is full or refused."
+
+pub fn make_mill(tab: BrowserTab) {
+  for label in ["Blank", "×1", "Pause", "Eight"] { tab.click(label) }
+  stroke(tab, [vec2(12, 0), vec2(16, 0), vec2(18, 3.46), vec2(14, 3.46), vec2(12, 0)])
+  tab.type(css("input[max='12']"), "5")
+  stroke(tab, [vec2(12, 0)])
+  for label in ["Pour", "jade"] { tab.click(label) }
+  for _ in 0..3 { stroke(tab, [vec2(12, 0)]) }
+  tab.click("Trace")
+  stroke(tab, [vec2(12, 0)])
+}
+
+pub fn tally(tab: BrowserTab) -> Text { tab.texts(css(".tally")).join("") }
+
+pub fn is_lit(tab: BrowserTab, label: Str) -> Bool {
+  tab.attribute(label, "aria-pressed") == "true"
+}
+
+pub fn shows_mill(tab: BrowserTab) -> Bool {
+  tally(tab) == mill_tally
+    and is_lit(tab, "Eight")
+    and tab.texts(css(".legend [role=status]")) == [mill_forecast]
+}
+
+fn bob(tab: BrowserTab) -> (F64, F64) { (bob_at(tab, "cx"), bob_at(tab, "cy")) }
+
+test "the mill comes back after a reload, and again after Wheels is undone" {
+  set_time_limit(5m)
+  tab = open_table()
+  make_mill(tab)
+  before = bob(tab)
+  tab.reload()
+  wait(250ms)
+  expect tab.browser_messages().is_empty() and shows_mill(tab) and bob(tab) == before
+  expect tab.is_visible("Play") and tab.is_disabled("Undo") and is_lit(tab, "Blank")
+
+  look(tab)
+  in_pocket =
+    List.filled_by(12, k => color_near(tab, vec2(12, 0) + shading.direction(F32(k)) * 0.7))
+  expect in_pocket.any(color => color.g > color.r + 50 and color.g > color.b + 30)
+  tab.click("Overlay")
+  look(tab)
+  side = color_near(tab, vec2(16, 3.46))
+  expect side.b > side.g + 20
+
+  for label in ["Wheels", "Undo"] { tab.click(label) }
+  tab.reload()
+  expect shows_mill(tab)
+}
+
+// What another tab would open with, if this one were killed now.
+fn stored(tab: BrowserTab) -> Text? { tab.stored(:local, left.key) }
+
+test "each kind of change is saved without waiting for the page to be left" {
+  set_time_limit(5m)
+  tab = open_table()
+  expect stored(tab) is none
+  var before = stored(tab)
+  for label in ["Pause", "Wheels", "Eight", "Reverse", "Undo", "Redo"] {
+    tab.click(label)
+    expect stored(tab) != before
+    before = stored(tab)
+  }
+
+  for label in ["Scoop", "Pour", "Trace", "Carve", "Pocket", "Fill"] {
+    tab.click(label)
+    stroke(tab, [vec2(8, 0), vec2(10, 3.46)])
+    expect stored(tab) != before
+    before = stored(tab)
+  }
+
+  draw_loop(tab, [vec2(0, 1)])
+  expect stored(tab) != before
+}
+
+test "the beats that have been played are saved on pausing, hiding and leaving" {
+  set_time_limit(5m)
+  tab = open_table()
+  tab.click("Orbit")
+  wait(500ms)
+  way = each("pause", "hide", "leave")
+  if way == "pause" { tab.click("Pause") }
+  if way == "hide" { tab.hide() }
+  before = bob(tab)
+  if way == "leave" { tab.close() }
+  :table(found, is_paused) =
+    left.found_in(stored(open_blank_tab()) else "") else panic("it's saved")
+  expect found.beat >= 7 and is_paused == (way == "pause")
+  expect (F64(found.lean().y * 100) - before.1).abs() < 0.001
+}
+
+test "the page reopens with the table that was changed last, whichever tab is left last" {
+  set_time_limit(2m)
+  (first, second) = (open_tab("/"), open_tab("/"))
+  first.click("Streets")
+  second.click("Wheels")
+  expect is_lit(first, "Streets") and is_lit(second, "Wheels")
+
+  // None of these is a change.
+  first.click("Pause")
+  first.press("ctrl+shift+z")
+  first.hide()
+  for tab in each([first, second], [second, first]) { tab.close() }
+  again = open_tab("/")
+  expect is_lit(again, "Wheels") and again.is_visible("Pause")
+}
+
+test "a tab takes over again with its next change, even if that's an Undo" {
+  set_time_limit(2m)
+  (first, second) = (open_tab("/"), open_tab("/"))
+  for label in ["Streets", "Blank"] { first.click(label) }
+  second.click("Wheels")
+  first.click("Undo")
+  second.click("Pause")
+  expect is_lit(open_tab("/"), "Streets")
+}
+
+test "a tab that was only looked at doesn't undo what the one that made the change has saved" {
+  set_time_limit(2m)
+  author = open_tab("/")
+  author.click("Streets")
+  onlooker = open_tab("/")
+  onlooker.click("Pause")
+  author.click("Pause")
+  onlooker.click("Play")
+  for tab in [author, onlooker] { tab.close() }
+  expect open_tab("/").is_visible("Play")
+}
+
+test "a table that has come back is still saved on pausing, whatever other tabs have looked at it" {
+  set_time_limit(2m)
+  tab = open_tab("/")
+  tab.click("Streets")
+  tab.reload()
+  onlooker = open_tab("/")
+  for label in ["Pause", "Play"] { onlooker.click(label) }
+  tab.click("Pause")
+  onlooker.close()
+  tab.reload()
+  expect tab.is_visible("Play") and is_lit(tab, "Streets")
+}
+
+test "a save that fails is reported until one works, and loses nothing that was saved" {
+  set_time_limit(5m)
+  tab = open_table()
+  make_mill(tab)
+  tab.set_storage_full(true)
+
+  // The person's own work is saved, so there's nothing to ask about.
+  tab.click("Wheels")
+  expect tab.texts(role(:alert)).has(not_saved)
+  tab.reload()
+  expect shows_mill(tab) and tab.browser_messages().is_empty() and not tab.is_visible(not_saved)
+
+  wait(250ms)
+  stroke(tab, [vec2(0, 0), vec2(4, 0)])
+  expect tab.is_visible(not_saved)
+  tab.set_storage_full(false)
+  tab.click("Play")
+  expect not tab.is_visible(not_saved)
+  tab.reload()
+  expect tab.browser_messages().is_empty()
+}
+
+test "a table that can't be read is reported, and Pumps is shown" {
+  set_time_limit(2m)
+  tab = open_tab("/")
+  tab.click("Streets")
+  text = stored(tab) else panic("it's saved")
+  tab.close()
+  again = open_blank_tab()
+  again.store(
+    :local,
+    left.key,
+    each("", text[..text.size / 2], text.replace(`"holds":7`, `"holds":2`)),
+  )
+  again.visit("/")
+  message = "The table that you left couldn't be read, so here is Pumps."
+  expect again.is_visible(message) and tally(again) == pumps_tally
+  again.click("Wheels")
+  again.reload()
+  expect not again.is_visible(message) and is_lit(again, "Wheels")
+}
+
+test "someone who wants less motion finds the table paused, even if they left it playing" {
+  tab = open_blank_tab()
+  tab.set_reduced_motion(true)
+  tab.visit("/")
+  for label in ["Streets", "Play"] { tab.click(label) }
+  tab.reload()
+  expect is_lit(tab, "Streets") and tab.is_visible("Play")
+}
