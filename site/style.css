@@ -38,13 +38,15 @@ button { min-height: 2.2rem; padding: 0 0.5rem; font-size: 0.93rem; }
 .alert { position: absolute; top: 45%; left: 50%; translate: -50%; }
 
 .choices { display: grid; grid-template-columns: repeat(3, 1fr); gap: 0.3rem; }
-.choices > button { border-color: #ffffff1c; background: #ffffff0a; }
-.choices > button:hover { background: #ffffff1c; }
+.choices > button, .gallery header > button { border-color: #ffffff1c; background: #ffffff0a; }
+.choices > button:hover, .gallery header > button:hover { background: #ffffff1c; }
 main button[aria-pressed="true"] { color: #1d1404; background: var(--brass); }
 main button[aria-pressed="true"]:hover { background: #ecc77c; }
 
 .gallery { top: 0; left: 0; }
-.gallery h1 { margin: 0; font-size: 1.9rem; font-weight: 500; line-height: 1.05; color: var(--brass); }
+.gallery h1 { flex: 1; margin: 0; font-size: 1.9rem; font-weight: 500; line-height: 1.05; color: var(--brass); }
+.gallery header > button { flex: none; flex-direction: column; gap: 0.1rem; width: 3rem; height: 3.3rem; padding: 0; }
+.caption { overflow-wrap: anywhere; }
 
 .motor { bottom: 0; left: 0; }
 .motor .choices { grid-template-columns: repeat(4, auto); }
@@ -101,6 +103,13 @@ main > section > header h2 { flex: 1; }
   border-radius: 1rem;
   background: color-mix(in srgb, var(--paint) 35%, transparent);
 }
+
+.drawer { width: min(40rem, 100vw - 1.5rem); max-width: none; background: #111c21; }
+.drawer[open] { display: flex; flex-direction: column; gap: 0.8rem; }
+.drawer > * { margin: 0; }
+.drawer header { display: flex; justify-content: space-between; align-items: center; }
+.files { display: flex; gap: 0.4rem; }
+.toast { overflow-wrap: anywhere; }
 
 /* With no room in the corners, the panels scroll beside the table, or below it on a tall screen. */
 @media (max-aspect-ratio: 6/5), (max-height: 480px), (max-width: 760px) {

@@ -1,6 +1,7 @@
 // The page: the table, with a panel in each corner.
 import widgets/toasts { ToastList }
 import widgets/tooltips { Tooltips }
+import ./drawer { Drawer }
 import ./gallery { Gallery }
 import ./keys
 import ./legend { Legend }
@@ -15,6 +16,7 @@ view Page() {
     <Motor/>
     <Toolbox/>
     <Legend/>
+    <Drawer/>
     <Tooltips/>
     <ToastList/>
   </main>

@@ -28,6 +28,8 @@ pub fn set_out(pattern: Pattern) {
   @editor.set_out(edit @toy, Toy(pattern, Random.below(1_000_000)))
 }
 
+pub fn open(opened: Toy) { @editor.set_out(edit @toy, opened) }
+
 pub fn set_speed(beats: Int) { @beats_per_second = beats }
 
 pub fn toggle_pause() { @is_paused = not @is_paused }

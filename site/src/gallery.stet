@@ -1,11 +1,19 @@
 // The panel with the title, and the ready-made tables.
+import icons { Icon }
 import ./autosave
 import ./bench
+import ./drawer
 import ./patterns { Pattern }
 
 pub view Gallery() {
   <section class="gallery">
-    <h1>"The Rocking Marble Table"</h1>
+    <header>
+      <h1>"The Rocking Marble Table"</h1>
+      <button aria-haspopup="dialog" data-tip="Keep, open or download a table" on.click={drawer.show()}>
+        <Icon name={icons.library}/>
+        "Shelf"
+      </button>
+    </header>
     <div class="choices" role="group" aria-label="Table">
       for pattern in Pattern.all {
         <button aria-pressed={pattern == bench.toy.pattern} on.click={bench.set_out(pattern)}>
@@ -13,7 +21,7 @@ pub view Gallery() {
         </button>
       }
     </div>
-    <p class="muted">{bench.toy.caption()}</p>
+    <p class="muted caption">{bench.toy.caption()}</p>
     if autosave.has_failed {
       <p class="warning" role="alert">
         "This table isn't saved, because the browser's storage is full or refused."

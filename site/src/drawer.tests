@@ -1,0 +1,86 @@
+import shading { vec2 }
+import test_tabs { BrowserTab, css, open_tab, wait }
+import ./app { draw_loop, open_table }
+import ./autosave { is_lit, make_mill, mill_tally, pumps_tally, shows_mill, tally }
+import ./saved { Refusal, SavedGroove, edited_mill, fill_pocket }
+
+with test_tabs
+
+fn caption(tab: BrowserTab) -> Text { tab.texts(css(".caption")).join("") }
+
+fn toast(tab: BrowserTab) -> Text { (tab.texts(css(".toast")).last() else "").replace(" ×", "") }
+
+fn show_shelf(tab: BrowserTab) {
+  if tab.count(css(".drawer")) == 0 { tab.click("Shelf") }
+}
+
+fn downloaded(tab: BrowserTab) -> Text {
+  show_shelf(tab)
+  count = tab.downloads().size
+  tab.click("Download")
+  wait(200ms)
+  tab.click("Close")
+  tab.downloads()[count].text()
+}
+
+fn open_file(tab: BrowserTab, name: Str, contents: [u8]) {
+  show_shelf(tab)
+  tab.add_file(name, "application/json", contents)
+  tab.type(css("input[type=file]"), name)
+}
+
+test "a downloaded table opens in another browser as one step, with the motor as it was" {
+  set_time_limit(5m)
+  tab = open_table()
+  make_mill(tab)
+  text = downloaded(tab)
+  expect tab.downloads()[0].name == "Untitled.json"
+
+  other = open_tab("/", browser: "friend")
+  open_file(other, "mill.json", text)
+  expect shows_mill(other) and caption(other) == "Untitled" and other.is_visible("Pause")
+  expect other.count(css(".gallery [aria-pressed=true]")) == 0 and downloaded(other) == text
+  other.click("Undo")
+  expect is_lit(other, "Pumps") and other.is_disabled("Undo")
+  other.click("Redo")
+  other.reload()
+  expect shows_mill(other) and caption(other) == "Untitled"
+}
+
+test "a file that's refused gets its reason, and changes nothing" {
+  set_time_limit(5m)
+  tab = open_tab("/")
+  text = edited_mill(_ => {})
+  for k, (contents, refusal) in [
+    (concat([""]), Refusal.not_a_table),
+    (concat([[u8(0x89)], "PNG\r\n", [u8(0x1a), 0x0a, 0, 0, 0, 0x0d], "IHDR"]), Refusal.not_a_table),
+    (concat([text[..text.size / 2]]), Refusal.not_a_table),
+    (concat([edited_mill(it => fill_pocket(edit it, 6))]), Refusal.overfull),
+    (concat([edited_mill(it => it.marbles[3].seat = (0, 0))]), Refusal.bare_wood),
+    (concat([edited_mill(it => it.marbles.push(copy it.marbles[9]))]), Refusal.marble_count),
+    (concat([edited_mill(it => it.pockets[0].holds = 13)]), Refusal.bad_pocket),
+    (
+      concat([edited_mill(it => it.grooves.push(SavedGroove { from: (16, 0), to: (17, 0) }))]),
+      Refusal.off_the_table,
+    ),
+    (concat([edited_mill(it => it.tilts.truncate(71))]), Refusal.tilt_count),
+    (concat([edited_mill(it => it.tilts[0].0 *= 1_000_000)]), Refusal.too_steep),
+  ] {
+    open_file(tab, "file {k}", contents)
+    expect toast(tab) == "“file {k}” couldn't be opened. {refusal.reason}"
+    expect tally(tab) == pumps_tally and is_lit(tab, "Pumps") and tab.is_disabled("Undo")
+    wait(11s)
+  }
+
+  open_file(tab, "five", edited_mill(it => fill_pocket(edit it, 5)))
+  expect tally(tab) == "5 on the table, 2,395 in the cup"
+}
+
+test "a file's name for its table is the caption, and is downloaded with it" {
+  set_time_limit(2m)
+  tab = open_tab("/")
+  tab.click("Pause")
+  open_file(tab, "other.json", edited_mill(it => it.name = "<b>Mill</b> \"2\""))
+  expect caption(tab) == `<b>Mill</b> "2"` and tally(tab) == mill_tally and tab.is_visible("Play")
+  expect SavedTable.read(downloaded(tab)).name == `<b>Mill</b> "2"`
+}
