@@ -1,4 +1,5 @@
 // The page: the table, with a panel in each corner.
+import widgets/dialog { ConfirmDialog }
 import widgets/toasts { ToastList }
 import widgets/tooltips { Tooltips }
 import ./drawer { Drawer }
@@ -17,6 +18,7 @@ view Page() {
     <Toolbox/>
     <Legend/>
     <Drawer/>
+    <ConfirmDialog/>
     <Tooltips/>
     <ToastList/>
   </main>

@@ -2,6 +2,7 @@
 import shading { Vec2 }
 import ./editor { Editor }
 import ./left
+import ./names { Name }
 import ./patterns { Pattern }
 import ./rocking { Rocking }
 import ./tools { Brush }
@@ -29,6 +30,8 @@ pub fn set_out(pattern: Pattern) {
 }
 
 pub fn open(opened: Toy) { @editor.set_out(edit @toy, opened) }
+
+pub fn rename(name: Name) { @toy.rename(name) }
 
 pub fn set_speed(beats: Int) { @beats_per_second = beats }
 

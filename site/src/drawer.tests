@@ -6,15 +6,15 @@ import ./saved { Refusal, SavedGroove, edited_mill, fill_pocket }
 
 with test_tabs
 
-fn caption(tab: BrowserTab) -> Text { tab.texts(css(".caption")).join("") }
+pub fn caption(tab: BrowserTab) -> Text { tab.texts(css(".caption")).join("") }
 
-fn toast(tab: BrowserTab) -> Text { (tab.texts(css(".toast")).last() else "").replace(" ×", "") }
+pub fn toast(tab: BrowserTab) -> Text { (tab.texts(css(".toast")).last() else "").replace(" ×", "") }
 
-fn show_shelf(tab: BrowserTab) {
+pub fn show_shelf(tab: BrowserTab) {
   if tab.count(css(".drawer")) == 0 { tab.click("Shelf") }
 }
 
-fn downloaded(tab: BrowserTab) -> Text {
+pub fn downloaded(tab: BrowserTab) -> Text {
   show_shelf(tab)
   count = tab.downloads().size
   tab.click("Download")
@@ -23,7 +23,7 @@ fn downloaded(tab: BrowserTab) -> Text {
   tab.downloads()[count].text()
 }
 
-fn open_file(tab: BrowserTab, name: Str, contents: [u8]) {
+pub fn open_file(tab: BrowserTab, name: Str, contents: [u8]) {
   show_shelf(tab)
   tab.add_file(name, "application/json", contents)
   tab.type(css("input[type=file]"), name)
