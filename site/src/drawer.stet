@@ -154,7 +154,11 @@ view KeptTable(kept: Kept) {
   }
 
   <li>
-    <button class="plain" aria-label="Open {kept.name.text}" on.click={open(kept.file, kept.name.text)}>
+    <button
+      class="plain"
+      aria-label="Open {kept.name.text}"
+      on.click={open(kept.file, kept.name.text)}
+    >
       match @picture {
         :loading => <span class="thumbnail"></span>
         :damaged => <span class="thumbnail danger">"Damaged"</span>

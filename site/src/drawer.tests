@@ -8,7 +8,10 @@ with test_tabs
 
 pub fn caption(tab: BrowserTab) -> Text { tab.texts(css(".caption")).join("") }
 
-pub fn toast(tab: BrowserTab) -> Text { (tab.texts(css(".toast")).last() else "").replace(" ×", "") }
+// The newest one.
+pub fn toast(tab: BrowserTab) -> Text {
+  (tab.texts(css(".toast")).first() else "").replace(" ×", "")
+}
 
 pub fn show_shelf(tab: BrowserTab) {
   if tab.count(css(".drawer")) == 0 { tab.click("Shelf") }

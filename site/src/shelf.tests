@@ -1,10 +1,11 @@
 import shading { vec2 }
-import test_tabs { BrowserTab, becomes_true, css, open_tab, wait }
-import ./app { open_table, stroke }
-import ./autosave { is_lit, make_mill, mill_tally, pumps_tally, shows_mill, tally }
+import test_tabs { BrowserTab, becomes_true, css, open_blank_tab, open_tab, wait }
+import ./app { draw_loop, open_table, stroke }
+import ./autosave { is_lit, make_mill, mill_tally, not_saved, pumps_tally, shows_mill, tally }
 import ./drawer { caption, downloaded, open_file, show_shelf, toast }
 import ./names { BadName }
-import ./saved { edited_mill }
+import ./saved { Refusal, edited_mill, largest }
+import ./left
 
 with test_tabs
 
@@ -73,7 +74,7 @@ test "a name that's taken is only replaced if the person agrees" {
 test "a name is refused with a reason, unless it has 1 to 40 characters" {
   set_time_limit(2m)
   tab = open_tab("/")
-  for (name, bad) in [("   ".repeat(1), BadName.blank), ("a".repeat(41), BadName.too_long)] {
+  for (name, bad) in [(" ".repeat(3), BadName.blank), ("a".repeat(41), BadName.too_long)] {
     begin_keeping(tab, name)
     expect tab.is_visible(bad.reason) and names_in(tab).is_empty()
   }
@@ -136,4 +137,197 @@ test "each table's picture has its own grooves and pockets" {
   expect tab.attribute(css("li:last-child .pockets"), "d")
     == "M10.5 0.0A1 1 0 0 0 13.5 0.0A1 1 0 0 0 10.5 0.0"
   expect tab.attribute(css("li:last-child .thumbnail"), "viewBox") == "0.0 -13.3 30.0 30.0"
+}
+
+// ## Several tabs
+
+test "two tabs share the shelf, but not the table" {
+  set_time_limit(5m)
+  (first, second) = (open_tab("/"), open_tab("/"))
+  first.click("Streets")
+  streets = tally(first)
+  begin_keeping(first, "A")
+  open_file(second, "mill.json", edited_mill(_ => {}))
+  begin_keeping(second, "B")
+  for tab in [first, second] { expect becomes_true(1s, () => names_in(tab) == ["B", "A"]) }
+  expect is_lit(first, "Streets") and tally(first) == streets
+  for tab in [second, first] { tab.close() }
+  expect shows_mill(open_tab("/"))
+}
+
+test "a table that another tab keeps while a question is being asked isn't lost by the answer" {
+  set_time_limit(2m)
+  (tab, other) = (with_mill(), open_tab("/"))
+  is_deleting = each(false, true)
+  if is_deleting {
+    for label in ["Shelf", "Delete Mill"] { tab.click(label) }
+  } else {
+    begin_keeping(tab, "mill")
+  }
+
+  other.click("Pumps")
+  begin_keeping(other, "MILL")
+  other.click("Replace")
+  for label in if is_deleting { ["Delete"][..] } else { ["Replace", "Cancel"][..] } {
+    tab.click(label)
+  }
+
+  expect names_in(tab) == ["MILL"]
+  open_kept(tab, "MILL")
+  expect tally(tab) == pumps_tally
+}
+
+// ## Storage that fails
+
+test "when storage is full, nothing that was kept is lost, and a table can still be downloaded" {
+  set_time_limit(5m)
+  tab = open_table()
+  make_mill(tab)
+  keep_as(tab, "Mill")
+  tab.set_storage_full(true)
+  tab.click("Pumps")
+  begin_keeping(tab, "Mill")
+  tab.click("Replace")
+  expect toast(tab) == "“Mill” couldn't be kept, because the browser's storage is full or refused."
+  expect names_in(tab) == ["Mill"]
+  open_kept(tab, "Mill")
+  expect shows_mill(tab)
+
+  tab.click("Carve")
+  stroke(tab, [vec2(0, 0), vec2(4, 0)])
+  expect tab.is_visible(not_saved) and SavedTable.read(downloaded(tab)).grooves.size == 5
+  tab.reload()
+  expect tab.browser_messages() == ["Leave site?"] and shows_mill(tab)
+}
+
+test "a damaged table costs none of the others, and can be deleted" {
+  set_time_limit(2m)
+  tab = with_mill()
+  text = edited_mill(_ => {})
+  tab.store_file("{folder}2/id/Torn", text[..text.size / 2])
+  tab.store_file("{folder}junk", "junk")
+  tab.click("Pumps")
+  keep_as(tab, "Pumps")
+  tab.store(:local, left.key, "damaged")
+  tab.reload()
+  expect toast(tab) == "The table that you left couldn't be read, so here is Pumps."
+  expect names_in(tab) == ["Pumps", "Torn", "Mill"]
+  expect tab.texts(css(".shelf li")) == ["Pumps", "Damaged Torn", "Mill"]
+  open_kept(tab, "Torn")
+  expect toast(tab) == "“Torn” couldn't be opened. {Refusal.not_a_table.reason}"
+  open_kept(tab, "Mill")
+  expect shows_mill(tab)
+  open_kept(tab, "Pumps")
+  expect tally(tab) == pumps_tally
+  for label in ["Shelf", "Delete Torn", "Delete"] { tab.click(label) }
+  expect names_in(tab) == ["Pumps", "Mill"]
+}
+
+// ## Room, and keys
+
+test "twenty of the largest tables are kept, and each can be opened and deleted on a phone" {
+  set_time_limit(10m)
+  tab = open_blank_tab()
+  tab.resize(390, 800)
+  tab.visit("/")
+  open_file(tab, "largest.json", SavedTable.of(largest()).text())
+  names = List.filled_by(20, k => "{k}".pad_end(40, fill: 'W'))
+  for name in names { begin_keeping(tab, name) }
+  tab.reload()
+  expect names_in(tab) == names.reversed() and tab.count(css("svg.thumbnail")) == 20
+  box = tab.bounding_box(css(".drawer"))
+  expect box.x >= 0.0 and box.x + box.width <= 390.0 and box.y + box.height <= 800.0
+  for name in names {
+    expect not tab.overflows_horizontally(css("html, main, .drawer, .shelf li"))
+    open_kept(tab, name)
+    expect caption(tab) == name and tally(tab) == "2,400 on the table, 0 in the cup"
+    for label in ["Blank", "Shelf", "Delete {name}"] { tab.click(label) }
+    expect not tab.overflows_horizontally(css("dialog.confirm"))
+    tab.click("Delete")
+  }
+
+  expect names_in(tab).is_empty()
+}
+
+test "on a desk, the Shelf button and the longest name take no more room than the panel had" {
+  set_time_limit(2m)
+  tab = open_tab("/")
+  (title, panel) = (tab.bounding_box(css("h1")), tab.bounding_box(css(".gallery")))
+
+  // This was its size before there was a shelf, when the title had two lines.
+  expect panel.width < 218.0 and panel.height < 206.0
+  expect tab.bounding_box("Shelf").height <= title.height
+  open_file(tab, "mill.json", edited_mill(it => it.name = "W".repeat(40)))
+  expect tab.bounding_box(css(".gallery")).height <= panel.height
+  expect not tab.overflows_horizontally(css(".gallery"))
+}
+
+// Presses Tab until the focus is on a control, and then Enter.
+fn work_by_keys(tab: BrowserTab, label: Str) {
+  for _ in 0..40 {
+    if not tab.is_focused(label) { tab.press("tab") }
+  }
+
+  expect tab.is_focused(label)
+  tab.press("enter")
+}
+
+test "a table can be kept, downloaded, opened and deleted by keyboard" {
+  set_time_limit(5m)
+  tab = open_tab("/")
+  work_by_keys(tab, "Shelf")
+  for key in ["a", "enter"] { tab.press(key) }
+  work_by_keys(tab, "Download")
+  expect becomes_true(1s, () => tab.downloads().size == 1)
+  tab.press("tab")
+  expect tab.is_focused("Open file")
+  work_by_keys(tab, "Open a")
+  expect caption(tab) == "a" and tab.is_focused("Shelf")
+
+  for label in ["Shelf", "Delete a", "Delete"] { work_by_keys(tab, label) }
+  expect names_in(tab).is_empty()
+  tab.press("escape")
+  expect tab.is_focused("Shelf")
+}
+
+// ## Going on exactly
+
+// Plays for a second or so, and gives the file for what it has come to.
+fn after_playing(tab: BrowserTab) -> SavedTable {
+  tab.type("Speed", "60")
+  tab.click("Play")
+  wait(1s)
+  tab.click("Pause")
+  SavedTable.read(downloaded(tab))
+}
+
+test "in the browser, a table goes on the same way from the shelf, a file or a reload" {
+  set_time_limit(10m)
+  tab = open_table()
+  if each(false, true) {
+    tab.click("Surprise")
+    draw_loop(tab, [vec2(0.9, 0.1), vec2(-0.7, 0.7), vec2(-0.2, -0.7)])
+  }
+
+  wait(1s)
+  tab.click("Pause")
+  keep_as(tab, "Here")
+  (text, left_here) = (downloaded(tab), tab.stored(:local, left.key))
+  original = after_playing(tab)
+  expect original.marbles != SavedTable.read(text).marbles
+
+  open_kept(tab, "Here")
+  expect after_playing(tab).marbles == original.marbles
+  tab.close()
+
+  friend = open_table(browser: "friend")
+  friend.click("Pause")
+  open_file(friend, "Here.json", text)
+  expect after_playing(friend).marbles == original.marbles
+  expect names_in(friend).is_empty()
+
+  friend.store(:local, left.key, left_here)
+  friend.reload()
+  wait(250ms)
+  expect after_playing(friend).marbles == original.marbles
 }
