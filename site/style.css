@@ -113,16 +113,16 @@ main > section > header h2 { flex: 1; }
 .drawer form { display: grid; grid-template-columns: minmax(0, 1fr) auto; gap: 0.3rem 0.4rem; align-items: end; }
 .drawer form > * { margin: 0; }
 .drawer form > p { grid-column: 1 / -1; }
-.drawer form > button { padding: 0 1.2rem; }
-.drawer input { user-select: text; }
+.drawer form > button { align-self: end; padding: 0 1.2rem; }
+.drawer input { min-height: 2.2rem; user-select: text; }
 
 .shelf { outline: none; }
 .shelf ul { display: grid; grid-template-columns: repeat(auto-fill, minmax(16rem, 1fr)); gap: 0.4rem; margin: 0; padding: 0; }
 .shelf li { display: flex; align-items: center; margin: 0; border-radius: 0.6rem; background: #ffffff0a; }
 .shelf li:hover { background: #ffffff1c; }
-.shelf .plain { display: flex; flex: 1; gap: 0.7rem; align-items: center; min-width: 0; padding: 0.4rem; text-align: start; white-space: normal; }
+.shelf .plain { display: flex; flex: 1; gap: 0.7rem; justify-content: start; align-items: center; min-width: 0; padding: 0.4rem; text-align: start; white-space: normal; }
 .shelf .icon { flex: none; margin-right: 0.3rem; }
-.shelf .thumbnail { display: grid; flex: none; place-items: center; width: 5rem; height: 5rem; border-radius: 0.4rem; background: #0b1418; }
+.shelf .thumbnail { display: grid; flex: none; place-items: center; width: 6rem; height: 6rem; border-radius: 0.4rem; background: #0b1418; }
 .thumbnail polygon { fill: #4a2c17; }
 .thumbnail .grooves { fill: none; stroke: var(--brass); stroke-width: 1.2; stroke-linecap: round; }
 .thumbnail .pockets { fill: var(--brass); }

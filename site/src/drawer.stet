@@ -103,6 +103,9 @@ view KeepForm() {
   var typed = ""
   var problem = ""
 
+  // A phone's keyboard would cover the shelf.
+  var is_touch = Window.matches_media("(pointer: coarse)")
+
   fn submit() {
     name = Name(@typed) catch bad {
       @problem = bad.reason
@@ -117,7 +120,7 @@ view KeepForm() {
     <label>
       "Name"
       <input
-        autofocus
+        autofocus={not @is_touch}
         autocomplete="off"
         aria-describedby="name-problem"
         aria-invalid={not @problem.is_empty()}
