@@ -11,7 +11,9 @@ import ./toy { Toy }
 pub var found = left.find()
 pub var toy = if @found is :table(it, _) { it } else { Toy(:pumps) }
 pub var beats_per_second = 15
-pub var is_paused = @found is :table(_, true) or Window.matches_media("(prefers-reduced-motion: reduce)")
+
+pub var is_paused =
+  @found is :table(_, true) or Window.matches_media("(prefers-reduced-motion: reduce)")
 
 var editor = Editor()
 pub live is_stroking = @editor.is_stroking()

@@ -1,4 +1,3 @@
-import shading { vec2 }
 import test_tabs { BrowserTab, css, open_tab, wait }
 import ./app { draw_loop, open_table }
 import ./autosave { is_lit, make_mill, mill_tally, pumps_tally, shows_mill, tally }

@@ -9,7 +9,11 @@ pub view Gallery() {
   <section class="gallery">
     <header>
       <h1>"The Rocking Marble Table"</h1>
-      <button aria-haspopup="dialog" data-tip="Keep, open or download a table" on.click={drawer.show()}>
+      <button
+        aria-haspopup="dialog"
+        data-tip="Keep, open or download a table"
+        on.click={drawer.show()}
+      >
         <Icon name={icons.library}/>
         "Shelf"
       </button>

@@ -31,7 +31,10 @@ pub fn find() -> Found { found_in(Storage.get(:local, key) else return :nothing)
 
 pub fn found_in(text: Str) -> Found {
   left = (json.try_decode<Stored>(text) else return :unreadable).left
-  :table(Toy.opened(left.written, pattern: left.pattern) catch _ { return :unreadable }, left.is_paused)
+  :table(
+    Toy.opened(left.written, pattern: left.pattern) catch _ { return :unreadable },
+    left.is_paused,
+  )
 }
 
 // One tab's right to save. `latest` is what it opened with or last saved, unless it has made a

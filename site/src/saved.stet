@@ -58,9 +58,59 @@ pub table Refusal | reason: Str {
   bad_color       | "A marble's color or grain is out of range."
 }
 
+// ## What a saved table says
+
+// Whether it has this toy's carving, loop and beat, and each marble and the ghost in its seat.
+pub spec fn SavedTable.describes(self, shown: Toy) -> Bool {
+  @has_carving(shown.carving)
+    and @has_loop(shown.rocking)
+    and @beat == shown.beat
+    and identical(@share, shown.share)
+    and @has_seats(shown.marbles)
+    and is_at(@ghost, shown.lone?.marbles.place_of(0))
+}
+
+spec fn SavedTable.has_carving(self, carved: Carving) -> Bool {
+  (every groove in carved.grooves {
+    any it in @grooves { it.joins(groove) }
+  })
+    and (every it in @grooves {
+      any groove in carved.grooves { it.joins(groove) }
+    })
+    and (every dot, holds in carved.pockets {
+      @pockets.has(SavedPocket { at: (dot.q, dot.r), holds })
+    })
+    and every it in @pockets {
+      carved.pockets.get(Junction { q: it.at.0, r: it.at.1 }) == it.holds
+    }
+}
+
+spec fn SavedGroove.joins(self, groove: Groove) -> Bool {
+  (q, r, way) = (groove.from.q, groove.from.r, groove.direction)
+  (@from == (q, r) and @to.0 == q + way.q and @to.1 == r + way.r)
+    or (@to == (q, r) and @from.0 == q + way.q and @from.1 == r + way.r)
+}
+
+spec fn SavedTable.has_loop(self, motor: Rocking) -> Bool {
+  @tilts.size == motor.tilts.size and every beat, tilt in motor.tilts {
+    @tilts[beat].0 == tilt.east and @tilts[beat].1 == tilt.southeast
+  }
+}
+
+spec fn SavedTable.has_seats(self, crowd: Marbles) -> Bool {
+  @marbles.size == crowd.spots.size
+    and every marble, it in @marbles { is_at(it.seat, crowd.place_of(marble)) }
+}
+
+spec fn is_at(pair: Pair?, place: Place?) -> Bool {
+  if place is some(it) { pair == some((Int(it.q), Int(it.r))) } else { pair is none }
+}
+
 // ## Writing
 
 pub fn SavedTable.of(original: Toy) -> SavedTable {
+  claim result.describes(original)
+
   carved = original.carving
   SavedTable {
     format: format_name,
@@ -103,14 +153,29 @@ pub fn SavedTable.checked_name(self) -> Name? {
 }
 
 pub fn SavedTable.carving(self) -> Carving {
+  claim if succeeds { @has_carving(result) }
+
   var carved = Carving()
-  for groove in @grooves {
+  for done, groove in @grooves {
+    invariant carved.pockets.is_empty()
+    invariant every cut in carved.grooves {
+      any it in @grooves { it.joins(cut) }
+    }
+
+    invariant every it in @grooves[..done] {
+      any cut in carved.grooves { it.joins(cut) }
+    }
+
     (from, to) = (junction_at(groove.from), junction_at(groove.to))
     way = Direction.all.first_where(way => from.moved(way) == to) else fail Refusal.bad_groove
     carved.cut(Groove(from, way))
   }
 
-  for pocket in @pockets {
+  for done, pocket in @pockets {
+    invariant every it in @pockets[..done] {
+      carved.pockets.get(Junction { q: it.at.0, r: it.at.1 }) == it.holds
+    }
+
     junction = junction_at(pocket.at)
     if not (2 <= pocket.holds <= track.largest_pocket) { fail Refusal.bad_pocket }
     if carved.pockets.has(junction) { fail Refusal.double_pocket }
@@ -130,6 +195,8 @@ fn junction_at(pair: Pair) -> Junction {
 }
 
 pub fn SavedTable.rocking(self) -> Rocking {
+  claim if succeeds { @has_loop(result) }
+
   if @tilts.size != beats_per_lap { fail Refusal.tilt_count }
   Rocking { tilts: @tilts.map(pair => tilt_within_reach(pair) else fail Refusal.too_steep) }
 }
@@ -153,6 +220,10 @@ pub fn SavedTable.moment(self) -> (Beat, F32) {
 }
 
 pub fn SavedTable.seated(self, laid: Track) -> Marbles {
+  claim if succeeds {
+    @has_seats(result) and result.track == laid and result.spots.size == marble_count
+  }
+
   if @marbles.size != marble_count { fail Refusal.marble_count }
   seats = laid.seats_by_place()
   var seated = Marbles(laid, marble_count)

@@ -33,15 +33,7 @@ pub fn keep(name: Name, written: SavedTable) -> Keeping {
 
   // Another tab may keep a table under this name while the question is being asked.
   while not keys_of(name, all).all(key => replaced.has(key)) {
-    if not await dialog.confirm(
-      "Replace “{name.text}”?",
-      detail: "The table that's on the shelf under that name will be lost.",
-      accept: "Replace",
-      is_destructive: true,
-    ) {
-      return :declined
-    }
-
+    if not await agrees_to_replace(name) { return :declined }
     replaced = keys_of(name, all)
     all = await list() else return :failed
   }
@@ -52,6 +44,15 @@ pub fn keep(name: Name, written: SavedTable) -> Keeping {
   }
 
   :kept
+}
+
+fn agrees_to_replace(name: Name) -> Bool {
+  await dialog.confirm(
+    "Replace “{name.text}”?",
+    detail: "The table that's on the shelf under that name will be lost.",
+    accept: "Replace",
+    is_destructive: true,
+  )
 }
 
 fn keys_of(name: Name, all: [Kept]) -> List<Text> {
@@ -65,13 +66,16 @@ fn add(name: Name, written: SavedTable, number: Int) -> Bool {
 
 // Returns false if the browser refused.
 pub fn offer_to_delete(kept: Kept) -> Bool {
-  is_sure = await dialog.confirm(
-    "Delete “{kept.name.text}”?",
+  not await agrees_to_delete(kept.name) or await remove(kept.key)
+}
+
+fn agrees_to_delete(name: Name) -> Bool {
+  await dialog.confirm(
+    "Delete “{name.text}”?",
     detail: "This can't be undone.",
     accept: "Delete",
     is_destructive: true,
   )
-  not is_sure or await remove(kept.key)
 }
 
 fn remove(key: Str) -> Bool { await Storage.set_file(key, none) }

@@ -73,6 +73,8 @@ pub fn Toy.new(pattern: Pattern, seed: Int = 0) -> Toy {
 
 // Fails with a Refusal if that's not something that the toy could have.
 pub fn Toy.opened(written: SavedTable, pattern: Pattern? = none) -> Toy {
+  claim if succeeds { written.describes(result) }
+
   (carved, tilts, (beat, share)) = (written.carving(), written.rocking(), written.moment())
   track = carved.track()
   seated = written.seated(track)
