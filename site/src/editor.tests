@@ -94,3 +94,34 @@ test "a stray finger doesn't take back a stroke that's well under way" {
   editor.undo(edit toy)
   expect toy.carving.grooves.is_empty()
 }
+
+// The page saves whenever the count goes up.
+test "once the hands are off the table, any change to it has been counted" (
+  tool: Tool,
+  acts: Acts,
+) {
+  var editor = Editor(), toy = small_table(), counted = (0, work_on(toy), toy.lone?.seat())
+  for act in [Act.press(tool, (0, 0)), :drag((4, 0))] + acts + [Act.lift] {
+    act.apply(edit editor, edit toy)
+    now = (editor.changes, work_on(toy), toy.lone?.seat())
+    if editor.changes != counted.0 { counted = copy now }
+
+    // The ghost's own rolling isn't a change.
+    if act is :frame { counted.2 = now.2 }
+    expect editor.is_stroking() or now == counted
+  }
+}
+
+test "undoing and redoing are own work if there's any to bring back, and nothing without a step" {
+  var editor = Editor(), toy = small_table()
+  editor.undo(edit toy)
+  expect editor.changes == 0
+  Act.reverse.apply(edit editor, edit toy)
+  editor.undo(edit toy)
+  expect (editor.changes, editor.own_changes) == (2, 0)
+
+  for act in [Act.press(:scoop, (0, 0)), :lift, :set_out] { act.apply(edit editor, edit toy) }
+  expect (editor.changes, editor.own_changes) == (4, 1)
+  editor.undo(edit toy)
+  expect (editor.changes, editor.own_changes) == (5, 2)
+}
