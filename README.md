@@ -23,14 +23,18 @@ A saved table has the carving, the loop, the beat that it has reached, each marb
 - A kept table is only lost or changed when you confirm deleting or replacing it.
 
 ### Coming back
-The page reopens with your table as you left it, paused if it was. It's saved after each change that you finish, and on pausing, hiding or leaving the page. A first visit shows Pumps, and so does one whose table can't be read, which the page says.
+The page reopens with your table as you left it, paused if it was, or if you've asked your device for less motion. It's saved after each change that you finish, and on pausing, hiding or leaving the page. A first visit shows Pumps, and so does one whose table can't be read, which the page says. A browser that's killed, rather than closed, may forget its last minute or so of these saves.
 
-Two tabs never change each other's table, and the page reopens with the one that you changed last. Pausing, keeping and letting the motor run aren't changes.
+Two tabs never change each other's table, and the page reopens with the one that you changed last. That goes for a reload too, so keep the other tab's table first if you want it. Pausing, keeping and letting the motor run aren't changes, but dropping Trace's ghost is.
 
-If storage is full or refused, the page says so, and what was saved stays. The browser asks before you leave only if work of your own is unsaved, which means what you did with a tool other than Trace, or a loop that you drew.
+If storage is full or refused, the page says so, and what was saved stays. The browser asks before you leave only if work of your own is unsaved, which means what you did with a tool other than Trace, or a loop that you drew. Once you've done either, an Undo or a Redo counts too.
 
 ### The shelf
-A name has 1 to 40 characters, once the spaces at its ends are dropped. If it's taken, ignoring case, you're asked before that table is replaced. All tabs share the shelf, which lists the latest kept first. A damaged table costs none of the others.
+A name has 1 to 40 characters, once the spaces at its ends are dropped, and an accented letter or an emoji counts as one. If it's taken, ignoring case, you're asked before that table is replaced. The old one only goes once the new one is stored, so replacing needs room for both. If two tabs keep a name at the same instant, both tables are listed.
+
+All tabs share the shelf, which lists the latest kept first, and has as much room as the browser gives it. The largest table takes about 340 KB. A damaged table costs none of the others, and is listed until you delete it.
+
+Keeping gives the table in front of you that name, which Download then uses. A ready-made table stays lit, with its own caption.
 
 Opening a table from the shelf or a file is one step to undo, and leaves the motor as it was. Its name, or "Untitled", replaces the caption. Keeping, deleting and downloading aren't steps.
 
@@ -82,6 +86,8 @@ These hold for every carving, tilt and arrangement of marbles. Other modules can
 - **The overlay's survey matches a lone marble.** For each seat and beat, the route that it gives is one that a lone marble really reaches from there and then repeats, and it's marked as sticking exactly when it does. That lone marble moves just as a real one does when it has the table to itself, and so does the ghost. The survey is always of the present track and loop, and making it always finishes without a panic.
 - **The survey names each circuit for the way that it goes round,** by the rule above, wherever on the table it lies.
 - **The paint, the chevrons and Trace follow the survey.** Each seat's paint is marked with the fate that it has before the next beat, and as bright exactly if its route passes through it. There's an arrow for each step by which a circuit gains ground, and no other. Trace names the fate that the ghost has from its present seat and beat.
+- **What's saved has the table's carving, loop and beat, and each marble's seat and the ghost's. If it opens, those are just what's set out.** Whatever opens, from any file, is a toy like any other, so all of the above holds for it. Getting it through its text, that it does open, and its colors are only tested.
+- **Nothing is removed from the shelf until you've said yes** to deleting or replacing, and in the second case until the new table is stored. Only the shelf's own adding and removing write to it. That it's the table you were asked about that goes, and that adding writes over no other, are only tested.
 - **Each move of a tool comes to an end,** wherever the pointer is.
 
 The proofs stop at the lists and the lean that are handed to the drawing code, and say nothing about pixels or the crowd's beads. Apart from laying out the seats, making the survey and moving a tool, they're about calls that return. No claim is left to a test, or to a check at run time.
@@ -93,6 +99,8 @@ The proofs stop at the lists and the lean that are handed to the drawing code, a
 - The shapes of the hollows, the shapes and directions of the chevrons, the color that each fate gets, and the number of laps in Trace's words.
 - That each piece of the four designed tables keeps a crowd going round, and that the ready-made loops never tie two branches.
 - What each tool carves, pours or scoops, and that its symmetry is exact. That undoing only goes back in time, whatever is done at once.
+- That a table goes on the same way after it's saved, in seats and colors: Pumps and a Surprise for 500 beats, and generated tables bead for bead. Each reason for refusing a file, and the rules for names.
+- When the table is saved, which tab's comes back, and storage that's full or damaged. Storage that's refused outright was only tried by hand.
 - Fingers, keys, the panels and all that's drawn. The page's tests read pixels from a software GPU, and it hasn't been tried on a real one.
 
 ## The code
@@ -104,7 +112,8 @@ It's all in site/src.
 | What the claims mean, and their lemmas | rule, laps, seating, laying |
 | The toy | toy, rocking, tools, editor (undoing), lone, beads, plane |
 | The ready-made tables | patterns, surprise, chisel, layout |
+| Saving | saved (the format), names, left (the table that was left), autosave, shelf |
 | Drawing | scene, stage, viewport, wood, hollows, glass, overlay, marks |
-| The page | app, bench (its state), tabletop, gallery, motor, dial, toolbox, legend, keys |
+| The page | app, bench (its state), tabletop, gallery, motor, dial, toolbox, legend, keys, drawer (the shelf's dialog), thumbnail |
 
-The page uses Stet's look, icons, tooltips, shortcuts, extra/undo and extra/gestures, and the rules and buttons of extra/zoomable. It leaves out the `Zoomable` view, since that takes drags for panning where this page carves, and would enlarge the canvas's pixels instead of drawing it afresh.
+The page uses Stet's look, icons, tooltips, shortcuts, dialog, toasts, the file button of uploads, extra/undo and extra/gestures, and the rules and buttons of extra/zoomable. It leaves out the `Zoomable` view, since that takes drags for panning where this page carves, and would enlarge the canvas's pixels instead of drawing it afresh. The shelf is a list of pictures in one order, with no columns, so it isn't an extra/data_table. It uses `Storage` directly, since `storage.records` shows a change before it's stored, and a `storage.slot` is the same in every tab.
