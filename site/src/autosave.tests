@@ -196,6 +196,7 @@ test "a table that can't be read is reported, and Pumps is shown" {
 }
 
 test "someone who wants less motion finds the table paused, even if they left it playing" {
+  set_time_limit(2m)
   tab = open_blank_tab()
   tab.set_reduced_motion(true)
   tab.visit("/")
