@@ -9,12 +9,21 @@ A walnut table rocks through one loop of tilts, over and over, and that's its on
 ## What you can do
 - **Choose a table.** There are four designs, a random one and a blank.
 - **Draw the tilts** on the dial. The table follows your hand, and when you let go the motor repeats what you drew. It does that in 72 even steps, however fast you drew. Or choose a loop, reverse it (R), pause it (P) or change its speed.
+- **Step** (`.`) through the beats, and go **Back** (`,`) as far as a lap. Either pauses the motor, and holding its key repeats it.
 - **Carve** grooves, dig **pockets** that hold from 2 to 12 marbles, and **fill** them in again, with up to sixfold symmetry. **Pour** marbles from the cup, and **scoop** them back. The keys 1 to 6 choose a tool, and Ctrl+Z undoes. A tap of Fill on the middle of a groove takes just the groove, even where a pocket covers it. A stroke is one step to undo, or two if the loop or the table was changed in the middle of it.
 - **Read the overlay** (O). A seat is green if a lone marble that was set down there now would end up circulating clockwise, violet if counterclockwise, and red if it would stick. Chevrons run along each circuit in its color, and a groove that two opposite circuits share has both. **Trace** drops such a marble, as a ghost that passes through the crowd, and says what it will do. Neither the overlay nor Trace says anything while you hold the table by hand.
 - **Zoom** with the wheel or two fingers, and move around with the right button. If the second finger lands within 0.3 seconds, whatever the first did with the tool is taken back.
 - **Keep** a table on the shelf, **download** it or **open** a file. The Shelf button, beside the title, has all three.
 
 Using a tool, holding the table and drawing a loop need a pointer. The rest works by keyboard too.
+
+## Stepping
+Step plays the beat that the motor would have played next, for the crowd and the ghost. Back takes back the latest beat, whichever of them played it. After either, every bead is at rest in its seat at once, and the bob has moved by one beat. The dial's panel says how many of this lap's beats have been played, from 0 to 71. Neither is a step to undo. These must always hold:
+- Stepping gives just what playing would have, marble for marble.
+- Back and then Step gives the same table again, colors included, and it goes on the same way.
+- Back doesn't change the carving, the loop or the cup.
+
+So Back remembers the latest 72 beats, but none from before a change. That's carving, pouring, scooping, moving the ghost, a new or reversed loop, a move of the hand that holds the table, Undo, Redo, and setting out, opening or reloading a table. A stroke that changes nothing, or that a pinch takes back, costs it no beats. With none to take back it's disabled, and its key does nothing.
 
 ## Saved tables
 A saved table has the carving, the loop, the beat that it has reached, each marble's number, color and seat, and Trace's ghost. It doesn't have the zoom, tools, speed, overlay setting, Undo's steps or your hand's lean. These must always hold:
@@ -25,9 +34,15 @@ A saved table has the carving, the loop, the beat that it has reached, each marb
 ### Coming back
 The page reopens with your table as you left it, paused if it was, or if you've asked your device for less motion. It's saved after each change that you finish, and on pausing, hiding or leaving the page. A first visit shows Pumps, and so does one whose table can't be read, which the page says. A browser that's killed, rather than closed, may forget its last minute or so of these saves.
 
-Two tabs never change each other's table, and the page reopens with the one that you changed last. That goes for a reload too, so keep the other tab's table first if you want it. Pausing, keeping and letting the motor run aren't changes, but dropping Trace's ghost is.
+Two tabs never change each other's table, and the page reopens with the one that you changed last. That goes for a reload too, so keep the other tab's table first if you want it. Pausing, keeping, stepping, going back and letting the motor run aren't changes, but dropping Trace's ghost is.
 
-If storage is full or refused, the page says so, and what was saved stays. The browser asks before you leave only if work of your own is unsaved, which means what you did with a tool other than Trace, or a loop that you drew. Once you've done either, an Undo or a Redo counts too.
+If storage is full or refused, the page says so, and what was saved stays.
+
+*Work of your own* is what you did with a tool other than Trace, or a loop that you drew. Once you've done either, an Undo or a Redo counts too. The browser asks before you leave in just two cases:
+- Work of your own couldn't be saved.
+- Another tab's table is the one that the page would reopen with, and this tab has work of your own that you haven't kept or downloaded since you last added to it. That goes for your latest work even if you've since set out another table, and keeping that other table doesn't count.
+
+Work that the page reopened with is still your own, until you keep it, download it or set out another table. But a tab that has only looked at it doesn't ask while another carries on with that same table.
 
 ### The shelf
 A name has 1 to 40 characters, once the spaces at its ends are dropped, and an accented letter or an emoji counts as one. If it's taken, ignoring case, you're asked before that table is replaced. The old one only goes once the new one is stored, so replacing needs room for both. If two tabs keep a name at the same instant, both tables are listed.
