@@ -49,6 +49,10 @@ main button[aria-pressed="true"]:hover { background: #ecc77c; }
 .caption { overflow-wrap: anywhere; }
 
 .motor { bottom: 0; left: 0; }
+.motor header { gap: 0; }
+.motor hgroup { flex: 1; margin: 0; white-space: nowrap; }
+.motor hgroup > * { margin: 0; line-height: 1.05; }
+.motor header > button { flex: none; width: 1.85rem; min-width: 0; touch-action: manipulation; }
 .motor .choices { grid-template-columns: repeat(4, auto); }
 .motor .choices > button { padding: 0 0.2rem; }
 .motor .setting { grid-template-columns: 3rem minmax(0, 1fr); }
@@ -68,7 +72,7 @@ main button[aria-pressed="true"]:hover { background: #ecc77c; }
 .setting input { grid-area: 1 / 2; margin: 0; width: 100%; min-width: 0; min-height: 0; }
 .toolbox .setting, .swatches { height: 2.4rem; }
 .swatches { display: flex; justify-content: space-between; align-items: center; }
-.tally { font-variant-numeric: tabular-nums; }
+.tally, .beat { font-variant-numeric: tabular-nums; }
 
 main .swatches > button.plain {
   width: 1.35rem;
@@ -140,6 +144,7 @@ main > section > header h2 { flex: 1; }
   }
 
   main > section { position: static; width: auto; margin: 0 0.4rem; }
+  .motor header > button { width: 2.2rem; }
   .tabletop { position: fixed; z-index: 1; right: 42vw; }
   .zoom { top: auto; bottom: 0; right: 0; }
   .zoom > * { translate: none; }

@@ -276,7 +276,7 @@ test "the keys choose tools, pause, change the overlay, undo and redo" {
   expect tab.texts(css(".tally")) == ["0 on the table, 2,400 in the cup"]
 }
 
-fn hold_key(tab: BrowserTab, key: Str, repeats: Int) {
+pub fn hold_key(tab: BrowserTab, key: Str, repeats: Int) {
   tab.key_down(key)
   for _ in 0..repeats { tab.key_repeat(key) }
   tab.key_up(key)

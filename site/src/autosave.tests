@@ -35,7 +35,7 @@ pub fn shows_mill(tab: BrowserTab) -> Bool {
     and tab.texts(css(".legend [role=status]")) == [mill_forecast]
 }
 
-fn bob(tab: BrowserTab) -> (F64, F64) { (bob_at(tab, "cx"), bob_at(tab, "cy")) }
+pub fn bob(tab: BrowserTab) -> (F64, F64) { (bob_at(tab, "cx"), bob_at(tab, "cy")) }
 
 test "the mill comes back after a reload, and again after Wheels is undone" {
   set_time_limit(5m)
@@ -62,7 +62,7 @@ test "the mill comes back after a reload, and again after Wheels is undone" {
 }
 
 // What another tab would open with, if this one were killed now.
-fn stored(tab: BrowserTab) -> Text? { tab.stored(:local, left.key) }
+pub fn stored(tab: BrowserTab) -> Text? { tab.stored(:local, left.key) }
 
 test "each kind of change is saved without waiting for the page to be left" {
   set_time_limit(5m)

@@ -30,7 +30,7 @@ pub fn Bead.point(self, share: F32) -> Vec2 {
   @from.mix(@to, share) + @swerve * (4 * share * (1 - share))
 }
 
-fn Bead.finish_glide(edit self) { (@from, @swerve) = (@to, Vec2.zero()) }
+pub fn Bead.finish_glide(edit self) { (@from, @swerve) = (@to, Vec2.zero()) }
 
 // Ends its glide at once, if the rest of that would be uphill.
 pub fn Bead.stop_climbing(edit self, share: F32, lean: Vec2) {
@@ -89,6 +89,10 @@ pub fn Beads.fade(edit self, marbles: Marbles, seconds: F32) {
 
 pub fn Beads.stop_climbing(edit self, share: F32, lean: Vec2) {
   for edit bead in @all { bead.stop_climbing(share, lean) }
+}
+
+pub fn Beads.finish_glides(edit self) {
+  for edit bead in @all { bead.finish_glide() }
 }
 
 // Starts each bead toward the seat that its marble has just rolled to. `before` has the seats that

@@ -39,6 +39,11 @@ pub fn set_speed(beats: Int) { @beats_per_second = beats }
 
 pub fn toggle_pause() { @is_paused = not @is_paused }
 
+pub fn step() {
+  @is_paused = true
+  @toy.step()
+}
+
 pub fn hold_at(lean: Vec2) { @editor.hold_at(edit @toy, lean) }
 
 pub fn rock(rocking: Rocking) { @editor.rock(edit @toy, rocking) }

@@ -5,7 +5,7 @@ import ./legend
 import ./toolbox
 import ./tools { Tool }
 
-type Action = choose(Tool) | pause | reverse | next_layers | undo | redo
+type Action = choose(Tool) | pause | step | reverse | next_layers | undo | redo
 
 var listener = shortcuts.Listener()
 
@@ -13,6 +13,7 @@ fn commands() -> List<Command<Action>> {
   Tool.all.map(tool => Command { id: Action.choose(tool), label: tool.label, keys: tool.shortcut })
     + [
       Command { id: Action.pause, label: "Pause or play", keys: "p" },
+      Command { id: Action.step, label: "Step", keys: "." },
       Command { id: Action.reverse, label: "Reverse", keys: "r" },
       Command { id: Action.next_layers, label: "Change the overlay", keys: "o" },
       Command { id: Action.undo, label: "Undo", keys: "mod+z" },
@@ -24,10 +25,11 @@ pub fn press(event: KeyEvent) {
   wanted = @listener.press(event, commands()) else return
 
   // Any other key would flicker while it's held, and R would use up the steps that Undo keeps.
-  if event.repeat and wanted is not :undo | :redo { return }
+  if event.repeat and wanted is not :step | :undo | :redo { return }
   match wanted {
     :choose(tool) => toolbox.choose(tool)
     :pause => bench.toggle_pause()
+    :step => bench.step()
     :reverse => bench.reverse()
     :next_layers => legend.show_next()
     :undo => bench.undo()

@@ -52,6 +52,8 @@ pub fn Lone.roll(edit self, tilt: Tilt) {
 
 pub fn Lone.stop_climbing(edit self, share: F32, lean: Vec2) { @bead.stop_climbing(share, lean) }
 
+pub fn Lone.finish_glide(edit self) { @bead.finish_glide() }
+
 // A halo around it, and a fading trail behind it.
 pub fn Lone.marks(self, share: F32) -> List<Mark> {
   here = @bead.point(share)

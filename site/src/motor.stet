@@ -2,7 +2,7 @@
 import icons { Icon }
 import ./bench
 import ./dial { Dial }
-import ./rocking { Motion }
+import ./rocking { Motion, beats_per_lap }
 
 pub view Motor() {
   live tilts = bench.toy.rocking
@@ -10,7 +10,10 @@ pub view Motor() {
 
   <section class="motor" aria-labelledby="motor-title">
     <header>
-      <h2 id="motor-title">"Draw the tilts"</h2>
+      <hgroup>
+        <h2 id="motor-title">"Draw the tilts"</h2>
+        <BeatCount/>
+      </hgroup>
       <button
         class="ghost icon"
         aria-label="Reverse"
@@ -28,6 +31,15 @@ pub view Motor() {
         on.click={bench.toggle_pause()}
       >
         if bench.is_paused { <Icon name={icons.play}/> } else { <Icon name={icons.pause}/> }
+      </button>
+      <button
+        class="ghost icon"
+        aria-label="Step"
+        data-tip="Step one beat"
+        data-tip-keys="."
+        on.click={bench.step()}
+      >
+        <Icon name={icons.step_forward}/>
       </button>
     </header>
     <Dial/>
@@ -49,4 +61,8 @@ pub view Motor() {
       />
     </label>
   </section>
+}
+
+view BeatCount() {
+  <p class="muted beat">"Beat {bench.toy.beat} of {beats_per_lap}"</p>
 }

@@ -47,10 +47,10 @@ pub type Toy {
   // The overlay is never out of date.
   claim @overlay.survey.track == @marbles.track and @overlay.survey.rocking == @rocking
   // Nothing but a beat takes a marble from one seat to another.
-  claim every pub method except [advance] { @marbles.have_stayed_since(old @marbles) }
+  claim every pub method except [advance, step] { @marbles.have_stayed_since(old @marbles) }
   // Nothing but these tools takes one off the table, or puts one on.
   claim every pub method except [pour, scoop, recarve] { @marbles.in_cup == old @marbles.in_cup }
-  claim every pub method except [pour, scoop, recarve, advance] {
+  claim every pub method except [pour, scoop, recarve, advance, step] {
     @marbles.spots == old @marbles.spots
   }
 
@@ -221,6 +221,21 @@ pub fn Toy.advance(edit self, seconds: F32, beats: F32) {
     @share -= 1
     @play_beat()
   }
+}
+
+// Plays the next beat, and shows the end of it at once. `share` stays as it is, so the lean moves
+// on by just one beat.
+pub fn Toy.step(edit self) {
+  claim Toy.play_beat.calls.size == 1
+  claim @marbles.have_rolled_from(old @marbles, @shown_tilt())
+  claim @lone?.seat()
+    == (old @lone)?.seat().map(seat => @marbles.track.lone_step(seat, @shown_tilt()))
+  claim @beat == (old @beat + 1) % beats_per_lap and identical(@share, old @share)
+  claim @rocking == old @rocking and identical(@hand, old @hand)
+
+  @play_beat()
+  @beads.finish_glides()
+  if edit @lone is some(lone) { lone.finish_glide() }
 }
 
 // The tilt that the table is seen at halfway through the latest beat, as `Toy.lean` claims.

@@ -145,3 +145,45 @@ test "naming a ready-made table leaves its caption" {
   toy.rename(Name("Mill"))
   expect toy.title() == "Mill" and toy.caption() == Pattern.blank.caption
 }
+
+// ## Stepping
+
+// All that a beat can change, taken from the toy itself.
+data Seen {
+  beat: Beat,
+  spots: List<SeatId?>,
+  counts: List<Size>,
+  beads: List<(Rgb, F32, Vec2)>,
+  ghost: SeatId?,
+  trail: List<Vec2>,
+}
+
+fn seen(toy: Toy) -> Seen {
+  Seen {
+    beat: toy.beat,
+    spots: toy.marbles.spots,
+    counts: toy.marbles.counts,
+    beads: toy.beads.all.map(bead => (bead.color, bead.seed, bead.to)),
+    ghost: toy.lone?.seat(),
+    trail: if toy.lone is some(lone) { lone.marks(1).map(mark => mark.from) } else { [] },
+  }
+}
+
+fn is_at_rest(toy: Toy) -> Bool {
+  ghost: List<beads.Bead> = if toy.lone is some(lone) { [lone.bead] } else { [] }
+  (toy.beads.all + ghost).all(bead => bead.from == bead.to and bead.swerve == Vec2.zero())
+}
+
+test "stepping gives just what playing would have, with every bead at rest" {
+  set_time_limit(2m)
+  var stepped = Toy(each(Pattern.pumps, :dividers, :surprise))
+  stepped.drop_lone(vec2(20, 0), 9)
+  stepped.advance(1, 3.25)
+  var played = copy stepped
+  for _ in 0..80 {
+    stepped.step()
+    for _ in 0..4 { played.advance(0.1, 0.25) }
+    expect seen(stepped) == seen(played) and stepped.lean() == played.lean()
+    expect is_at_rest(stepped) and not is_at_rest(played)
+  }
+}
