@@ -95,6 +95,13 @@ pub fn Beads.finish_glides(edit self) {
   for edit bead in @all { bead.finish_glide() }
 }
 
+// Lays each bead at rest where it once lay. One that has faded in or out since doesn't do so again.
+pub fn Beads.put_back(edit self, earlier: [Bead]) {
+  for marble, bead in earlier {
+    @all[marble] = Bead { ..bead, from: bead.to, swerve: Vec2.zero(), size: @all[marble].size }
+  }
+}
+
 // Starts each bead toward the seat that its marble has just rolled to. `before` has the seats that
 // they were in.
 pub fn Beads.follow(edit self, before: [SeatId?], marbles: Marbles, lean: Vec2) {

@@ -49,7 +49,7 @@ pub fn Editor.rock(edit self, edit toy: Toy, rocking: Rocking) {
 // of it will be one after.
 fn Editor.change(edit self, edit toy: Toy, make: fn(edit Toy), is_new_step: Bool = true) {
   if @underway is some(it) and it.has_changed(toy) { @record_stroke(copy it.before) }
-  if is_new_step { @history.record(toy) }
+  if is_new_step { @record(toy) }
   make(edit toy)
   if edit @underway is some(it) { it.before = toy }
 }
@@ -58,12 +58,14 @@ fn Editor.change(edit self, edit toy: Toy, make: fn(edit Toy), is_new_step: Bool
 // mustn't be left waiting for either to end.
 pub fn Editor.undo(edit self, edit toy: Toy) {
   @end_stroke(edit toy, false)
+  if @history.can_undo() { toy.forget_beats() }
   if @history.undo(edit toy) { @count_change(is_own: @own_changes > 0) }
   toy.let_go()
 }
 
 pub fn Editor.redo(edit self, edit toy: Toy) {
   @end_stroke(edit toy, false)
+  if @history.can_redo() { toy.forget_beats() }
   if @history.redo(edit toy) { @count_change(is_own: @own_changes > 0) }
   toy.let_go()
 }
@@ -105,8 +107,15 @@ pub fn Editor.interrupt_stroke(edit self, edit toy: Toy) {
   }
 }
 
-fn Editor.record_stroke(edit self, take before: Toy) {
+// A lap of beats takes megabytes, so no step of the history has any, whether it's to undo or to
+// redo.
+fn Editor.record(edit self, take before: Toy) {
+  before.forget_beats()
   @history.record(before)
+}
+
+fn Editor.record_stroke(edit self, take before: Toy) {
+  @record(before)
   @count_change(is_own: true)
 }
 

@@ -3,6 +3,7 @@ import ./carving { Carving }
 import ./hollows { cluster }
 import ./rocking { Motion }
 import ./tools { Tool }
+import ./toy { is_at_rest, seen }
 
 // What a hand can do. With two hands, or a key, these come in any order.
 type Act =
@@ -124,4 +125,64 @@ test "undoing and redoing are own work if there's any to bring back, and nothing
   expect (editor.changes, editor.own_changes) == (4, 1)
   editor.undo(edit toy)
   expect (editor.changes, editor.own_changes) == (5, 2)
+}
+
+// ## Going back
+
+type Move = act(Act) | step | back | undo | redo
+type Moves = List<Move> where it.size <= 16
+
+test "whatever has been done, Back changes no work, and Step then gives the same table again" (
+  tool: Tool,
+  moves: Moves,
+) {
+  set_time_limit(2m)
+  var editor = Editor(), toy = small_table()
+  toy.drop_lone(Vec2.zero(), 1)
+  for move in [Move.step, :act(:press(tool, (0, 0))), :step] + moves + [Move.act(:lift)] {
+    match move {
+      :act(act) => act.apply(edit editor, edit toy)
+      :step => toy.step()
+      :back => toy.back()
+      :undo => editor.undo(edit toy)
+      :redo => editor.redo(edit toy)
+    }
+
+    var twin = copy toy, beats = 0
+    while twin.can_go_back() {
+      twin.back()
+      beats += 1
+      expect work_on(twin) == work_on(toy) and is_at_rest(twin)
+    }
+
+    for _ in 0..beats { twin.step() }
+    expect seen(twin) == seen(toy) and twin.lean() == toy.lean()
+  }
+}
+
+test "Undo and Redo bring back a table with no beats, and cost none if there's no step" {
+  var editor = Editor(), toy = small_table()
+  toy.step()
+  editor.undo(edit toy)
+  editor.redo(edit toy)
+  expect toy.can_go_back()
+  for act in each([Act.reverse, :frame, :frame], [Act.press(:scoop, (0, 0)), :lift, :frame]) {
+    act.apply(edit editor, edit toy)
+  }
+
+  editor.undo(edit toy)
+  expect not toy.can_go_back()
+  toy.step()
+  editor.redo(edit toy)
+  expect not toy.can_go_back()
+}
+
+test "a pinch gives Back the beats that its first finger cost" {
+  var editor = Editor(), toy = small_table()
+  toy.step()
+  for act in [Act.press(:carve, (-4, 0)), :drag((4, 0))] { act.apply(edit editor, edit toy) }
+  expect not toy.can_go_back()
+  editor.interrupt_stroke(edit toy)
+  toy.back()
+  expect seen(toy) == seen(small_table())
 }

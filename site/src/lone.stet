@@ -50,6 +50,17 @@ pub fn Lone.roll(edit self, tilt: Tilt) {
   if @trail.size > trail_beats { _ = @trail.remove(0) }
 }
 
+// All that rolling changes.
+pub type Whereabouts { pub readonly seat: SeatId, trail: List<Vec2> }
+
+pub fn Lone.whereabouts(self) -> Whereabouts? { Whereabouts { seat: try @seat(), trail: @trail } }
+
+pub fn Lone.put_back(edit self, earlier: Whereabouts) {
+  claim @marbles.track == old @marbles.track and @seat() == earlier.seat
+
+  self = Lone { ..Lone(@marbles.track, earlier.seat), trail: earlier.trail }
+}
+
 pub fn Lone.stop_climbing(edit self, share: F32, lean: Vec2) { @bead.stop_climbing(share, lean) }
 
 pub fn Lone.finish_glide(edit self) { @bead.finish_glide() }

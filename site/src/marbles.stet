@@ -65,6 +65,26 @@ pub fn Marbles.put_in_cup(edit self, marble: MarbleId) {
   @spots[marble] = none
 }
 
+// Whether this track has a seat for each of these marbles, all at once.
+pub spec fn Marbles.can_seat(self, spots: [SeatId?]) -> Bool {
+  spots.size == @spots.size
+    and (every spot in spots { if spot is some(seat) { seat < @track.seats.size } })
+    and every seat in 0..@track.seats.size {
+      spots.count(spot => spot == seat) <= @track.seats[seat].capacity
+    }
+}
+
+// Puts them all back where they once were.
+pub fn Marbles.put_back(edit self, earlier: [SeatId?]) {
+  proved require @can_seat(earlier)
+  claim @spots == earlier and @track == old @track
+
+  for marble in 0..earlier.size { @put_in_cup(marble) }
+  for marble, spot in earlier {
+    if spot is some(seat) { _ = @put(marble, seat) }
+  }
+}
+
 // Changes the track under the marbles. Those that no longer have a seat, or don't fit in it, go to
 // the cup.
 pub fn Marbles.recarve(edit self, take track: Track) {

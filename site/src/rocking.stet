@@ -12,6 +12,8 @@ pub data Rocking { tilts: List<Tilt> } where tilts.size == beats_per_lap
 
 pub fn next_beat(beat: Beat) -> Beat { (beat + 1) % beats_per_lap }
 
+pub fn previous_beat(beat: Beat) -> Beat { (beat + beats_per_lap - 1) % beats_per_lap }
+
 pub table Motion | label: Str {
   clover         | "Clover"
   orbit          | "Orbit"

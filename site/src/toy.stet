@@ -1,11 +1,11 @@
 // The whole toy: a carving, the motor that rocks it, and its marbles.
 import shading { Rgb, Vec2 }
-import ./beads { Beads }
+import ./beads { Bead, Beads }
 import ./carving { Carving }
 import ./hollows { Hollow }
 import ./lattice { Tilt }
 import ./layout { Layout }
-import ./lone { Lone }
+import ./lone { Lone, Whereabouts }
 import ./marbles { MarbleId, Marbles }
 import ./names { Name }
 import ./overlay { Overlay }
@@ -19,10 +19,13 @@ import ./track { SeatId }
 
 pub const marble_count = 2400
 
+// All that a beat changes, as it was before one.
+data Earlier { spots: List<SeatId?>, beads: List<Bead>, ghost: Whereabouts? }
+
 // `beat` is the next one to be played, and `share` is how much of the last one has been shown.
 // While someone holds the table by `hand`, that lean takes the place of the motor's.
 // `pattern` is the ready-made table that it began as, unless it was opened from the shelf or a
-// file.
+// file. `past` has what came before each beat that can be taken back, with the latest last.
 pub type Toy {
   pub readonly pattern: Pattern?,
   pub readonly name: Name? = none,
@@ -36,6 +39,7 @@ pub type Toy {
   pub readonly beat: Beat = 0,
   pub readonly share: F32 = 0,
   pub readonly hand: Vec2? = none,
+  past: List<Frozen<Earlier>> = [],
 }
   claim @marbles.spots.size == marble_count
   // The marbles roll on the present carving, and that's what is drawn.
@@ -47,10 +51,10 @@ pub type Toy {
   // The overlay is never out of date.
   claim @overlay.survey.track == @marbles.track and @overlay.survey.rocking == @rocking
   // Nothing but a beat takes a marble from one seat to another.
-  claim every pub method except [advance, step] { @marbles.have_stayed_since(old @marbles) }
+  claim every pub method except [advance, step, back] { @marbles.have_stayed_since(old @marbles) }
   // Nothing but these tools takes one off the table, or puts one on.
   claim every pub method except [pour, scoop, recarve] { @marbles.in_cup == old @marbles.in_cup }
-  claim every pub method except [pour, scoop, recarve, advance, step] {
+  claim every pub method except [pour, scoop, recarve, advance, step, back] {
     @marbles.spots == old @marbles.spots
   }
 
@@ -109,6 +113,7 @@ fn Toy.stock(edit self, layout: Layout) {
 }
 
 fn Toy.set_down(edit self, marble: MarbleId, seat: SeatId, color: Rgb) {
+  @forget_beats()
   if @marbles.put(marble, seat) { @beads.set_down(marble, @marbles.track.seats[seat], color) }
 }
 
@@ -126,13 +131,17 @@ pub fn Toy.pour(edit self, point: Vec2, reach: F32, color: Rgb) {
 pub fn Toy.scoop(edit self, point: Vec2, reach: F32) {
   nearby = Set.of(plane.seats_near(point, reach, @marbles.track))
   for marble in 0..marble_count {
-    if @marbles.spots[marble] is some(seat) and nearby.has(seat) { @marbles.put_in_cup(marble) }
+    if @marbles.spots[marble] is some(seat) and nearby.has(seat) {
+      @forget_beats()
+      @marbles.put_in_cup(marble)
+    }
   }
 }
 
 // Moves the lone marble to the nearest seat, or takes it away if there's none in reach.
 pub fn Toy.drop_lone(edit self, point: Vec2, reach: F32) {
   nearest = plane.seats_near(point, reach, @marbles.track).first()
+  if @lone?.seat() != nearest.map(seat => seat) { @forget_beats() }
   @lone = nearest.map(seat => Lone(@marbles.track, seat))
 }
 
@@ -172,6 +181,7 @@ pub fn Toy.recarve(edit self, take carving: Carving) {
   claim @carving == carving and @marbles.have_kept_what_fits(old @marbles)
 
   if carving == @carving { return }
+  @forget_beats()
   track = carving.track()
   @marbles.recarve(track)
   @beads.refit(@marbles)
@@ -183,18 +193,23 @@ pub fn Toy.recarve(edit self, take carving: Carving) {
 }
 
 pub fn Toy.hold_at(edit self, lean: Vec2) {
+  if @hand != lean { @forget_beats() }
   @hand = lean
   @stop_climbing()
 }
 
 pub fn Toy.let_go(edit self) {
-  if @hand.take() is not none { @stop_climbing() }
+  if @hand is none { return }
+  @forget_beats()
+  @hand = none
+  @stop_climbing()
 }
 
 // Hands the table back to the motor, which begins this loop from its start.
 pub fn Toy.rock(edit self, take loop_of_tilts: Rocking) {
   claim @rocking == loop_of_tilts and @beat == 0 and @hand is none
 
+  @forget_beats()
   @overlay = Overlay(Survey(@marbles.track, loop_of_tilts))
   (@rocking, @beat, @hand) = (loop_of_tilts, 0, none)
   @stop_climbing()
@@ -238,6 +253,21 @@ pub fn Toy.step(edit self) {
   if edit @lone is some(lone) { lone.finish_glide() }
 }
 
+pub fn Toy.can_go_back(self) -> Bool { not @past.is_empty() }
+
+// Takes back the latest beat, if it's remembered.
+pub fn Toy.back(edit self) {
+  earlier = @past.pop() else return
+  @marbles.put_back(earlier.spots)
+  @beads.put_back(earlier.beads)
+  if edit @lone is some(lone) and earlier.ghost is some(ghost) { lone.put_back(ghost) }
+  @beat = rocking.previous_beat(@beat)
+}
+
+// Going back past a change would either undo it, or lead to a table that doesn't step on to this
+// one.
+pub fn Toy.forget_beats(edit self) { @past.clear() }
+
 // The tilt that the table is seen at halfway through the latest beat, as `Toy.lean` claims.
 spec fn Toy.shown_tilt(self) -> Tilt {
   if @hand is some(lean) {
@@ -257,11 +287,13 @@ fn Toy.play_beat(edit self) {
     and identical(@hand, old @hand)
 
   tilt = if @hand is some(lean) { plane.tilt_of(lean) } else { @rocking.tilts[@beat] }
-  before = copy @marbles.spots
+  before = Earlier { spots: @marbles.spots, beads: @beads.all, ghost: @lone?.whereabouts() }
   @marbles.roll(tilt)
-  @beads.follow(before, @marbles, plane.lean_of(tilt))
+  @beads.follow(before.spots, @marbles, plane.lean_of(tilt))
   if edit @lone is some(lone) { lone.roll(tilt) }
   @beat = rocking.next_beat(@beat)
+  if @past.size == beats_per_lap { _ = @past.remove(0) }
+  @past.push(Frozen.of(before))
 }
 
 // The lean that the beads are seen to be rolling down. It passes through each beat's own tilt when

@@ -1,8 +1,9 @@
-import shading { vec2 }
+import shading { vec2, white }
 import ./carving { Groove, middle }
 import ./hollows { Cut, Step, Steps, cluster }
 import ./lattice
 import ./rocking { Motion }
+import ./saved { largest, mill }
 import ./survey { watch_alone }
 
 fn mean_column(toy: Toy) -> F32 {
@@ -149,7 +150,7 @@ test "naming a ready-made table leaves its caption" {
 // ## Stepping
 
 // All that a beat can change, taken from the toy itself.
-data Seen {
+pub data Seen {
   beat: Beat,
   spots: List<SeatId?>,
   counts: List<Size>,
@@ -158,7 +159,7 @@ data Seen {
   trail: List<Vec2>,
 }
 
-fn seen(toy: Toy) -> Seen {
+pub fn seen(toy: Toy) -> Seen {
   Seen {
     beat: toy.beat,
     spots: toy.marbles.spots,
@@ -169,7 +170,7 @@ fn seen(toy: Toy) -> Seen {
   }
 }
 
-fn is_at_rest(toy: Toy) -> Bool {
+pub fn is_at_rest(toy: Toy) -> Bool {
   ghost: List<beads.Bead> = if toy.lone is some(lone) { [lone.bead] } else { [] }
   (toy.beads.all + ghost).all(bead => bead.from == bead.to and bead.swerve == Vec2.zero())
 }
@@ -186,4 +187,85 @@ test "stepping gives just what playing would have, with every bead at rest" {
     expect seen(stepped) == seen(played) and stepped.lean() == played.lean()
     expect is_at_rest(stepped) and not is_at_rest(played)
   }
+}
+
+test "a lap of Pumps is taken back in every seat and color, and stepped through again" {
+  set_time_limit(2m)
+  var toy = Toy(:pumps), noted = List<(Seen, Vec2)>()
+  toy.drop_lone(vec2(20, 0), 9)
+  toy.advance(1, 100.25)
+  for _ in 0..72 {
+    noted.push((seen(toy), toy.lean()))
+    toy.advance(1, 1)
+  }
+
+  var unstepped = copy toy
+  for before in reverse noted {
+    expect toy.can_go_back()
+    toy.back()
+    expect (seen(toy), toy.lean()) == before and is_at_rest(toy) and toy.marbles.in_cup == 316
+  }
+
+  expect not toy.can_go_back() and toy.beat == 28
+  toy.back()
+  expect seen(toy) == noted[0].0
+  for _ in 0..72 { toy.step() }
+  for _ in 0..100 {
+    expect seen(toy) == seen(unstepped)
+    toy.advance(1, 1)
+    unstepped.advance(1, 1)
+  }
+}
+
+test "the largest table goes back a lap, with every pocket as it was" {
+  set_time_limit(2m)
+  var toy = largest()
+  first = seen(toy)
+  toy.advance(1, 72)
+  for _ in 0..72 { toy.back() }
+  expect seen(toy) == first
+}
+
+test "a bead that has faded in stays in view when its beat is taken back" {
+  var toy = mill()
+  toy.step()
+  toy.advance(1, 0)
+  toy.back()
+  expect toy.beads.all[..3].all(bead => bead.size == 1)
+}
+
+type Change = carve | pour | scoop | move_ghost | lift_ghost | rock | hold
+
+fn Change.apply(self, edit toy: Toy, at: Vec2) {
+  match self {
+    :carve => toy.recarve(cluster([]))
+    :pour => toy.pour(at, 4, white)
+    :scoop => toy.scoop(at, 4)
+    :move_ghost => toy.drop_lone(at, 3)
+    :lift_ghost => toy.drop_lone(vec2(-40, 0), 3)
+    :rock => toy.rock(toy.rocking.reversed())
+    :hold => toy.hold_at(vec2(1, 0))
+  }
+}
+
+test "no beat from before a change can be taken back, but those after it can" {
+  var toy = mill()
+  toy.advance(1, 2)
+  each(Change.all).apply(edit toy, vec2(12, 0))
+  expect not toy.can_go_back()
+  changed = seen(toy)
+  toy.advance(1, 1)
+  toy.back()
+  expect seen(toy) == changed and not toy.can_go_back()
+}
+
+test "a tool that finds nothing to do, or a new name, costs Back no beats" {
+  var toy = mill()
+  toy.advance(1, 2)
+  for change in [Change.pour, :scoop] { change.apply(edit toy, vec2(-40, 0)) }
+  toy.recarve(copy toy.carving)
+  toy.let_go()
+  toy.rename(Name("Mill"))
+  for _ in 0..2 { toy.back() }
+  expect seen(toy) == seen(mill())
 }
