@@ -50,9 +50,9 @@ main button[aria-pressed="true"]:hover { background: #ecc77c; }
 
 .motor { bottom: 0; left: 0; }
 .motor header { gap: 0; }
-.motor hgroup { flex: 1; margin: 0; white-space: nowrap; }
-.motor hgroup > * { margin: 0; line-height: 1.05; }
-.motor header > button { flex: none; width: 1.85rem; min-width: 0; touch-action: manipulation; }
+.motor hgroup { flex: 1; margin: 0; }
+.motor hgroup > * { margin: 0; line-height: 1.05; white-space: nowrap; }
+.motor header > button { flex: 0 1 auto; min-width: 0; padding: 0; touch-action: manipulation; }
 .motor .choices { grid-template-columns: repeat(4, auto); }
 .motor .choices > button { padding: 0 0.2rem; }
 .motor .setting { grid-template-columns: 3rem minmax(0, 1fr); }
@@ -144,7 +144,6 @@ main > section > header h2 { flex: 1; }
   }
 
   main > section { position: static; width: auto; margin: 0 0.4rem; }
-  .motor header > button { width: 2.2rem; }
   .tabletop { position: fixed; z-index: 1; right: 42vw; }
   .zoom { top: auto; bottom: 0; right: 0; }
   .zoom > * { translate: none; }

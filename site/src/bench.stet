@@ -19,6 +19,7 @@ var editor = Editor()
 pub live is_stroking = @editor.is_stroking()
 pub live can_undo = @editor.history.can_undo()
 pub live can_redo = @editor.history.can_redo()
+pub live can_go_back = @toy.can_go_back()
 pub live changes = @editor.changes
 pub live own_changes = @editor.own_changes
 
@@ -42,6 +43,12 @@ pub fn toggle_pause() { @is_paused = not @is_paused }
 pub fn step() {
   @is_paused = true
   @toy.step()
+}
+
+pub fn back() {
+  if not @can_go_back { return }
+  @is_paused = true
+  @toy.back()
 }
 
 pub fn hold_at(lean: Vec2) { @editor.hold_at(edit @toy, lean) }

@@ -25,6 +25,16 @@ pub view Motor() {
       </button>
       <button
         class="ghost icon"
+        aria-label="Back"
+        data-tip="Take back one beat"
+        data-tip-keys=","
+        disabled={not bench.can_go_back}
+        on.click={bench.back()}
+      >
+        <Icon name={icons.step_back}/>
+      </button>
+      <button
+        class="ghost icon"
         aria-label={if bench.is_paused { "Play" } else { "Pause" }}
         data-tip="Pause or play"
         data-tip-keys="P"
