@@ -1,6 +1,8 @@
 import shading { vec2 }
 import test_tabs { BrowserTab, css, open_blank_tab, open_tab, role, wait }
 import ./app { bob_at, color_near, draw_loop, look, open_table, stroke }
+import ./drawer { downloaded }
+import ./shelf { begin_keeping, keep_as }
 
 with test_tabs
 
@@ -203,4 +205,89 @@ test "someone who wants less motion finds the table paused, even if they left it
   for label in ["Streets", "Play"] { tab.click(label) }
   tab.reload()
   expect is_lit(tab, "Streets") and tab.is_visible("Play")
+}
+
+// ## Work that another tab has displaced
+
+fn asks_on_reload(tab: BrowserTab) -> Bool {
+  wait(100ms)
+  count = tab.browser_messages().size
+  tab.reload()
+  tab.browser_messages().size > count
+}
+
+// A drawn loop is work of one's own, and takes no GPU to make.
+fn with_own_work() -> BrowserTab {
+  tab = open_tab("/")
+  draw_loop(tab, [vec2(0, 1)])
+  tab
+}
+
+fn choose_wheels_elsewhere() { open_tab("/").click("Wheels") }
+
+test "once another tab has chosen Wheels, leaving the mill asks, unless it's kept or downloaded" {
+  set_time_limit(10m)
+  tab = open_table()
+  make_mill(tab)
+  way = each("neither", "kept", "downloaded")
+  if way == "kept" { keep_as(tab, "Mill") }
+  if way == "downloaded" { _ = downloaded(tab) }
+  choose_wheels_elsewhere()
+  expect asks_on_reload(tab) == (way == "neither")
+}
+
+test "a tab that only chose Streets doesn't ask, and nor does one whose work was only looked at" {
+  set_time_limit(2m)
+  tab = open_tab("/")
+  tab.click("Streets")
+  choose_wheels_elsewhere()
+  expect not asks_on_reload(tab)
+
+  draw_loop(tab, [vec2(0, 1)])
+  onlooker = open_tab("/")
+  for label in ["Pause", "Step"] { onlooker.click(label) }
+  expect not asks_on_reload(tab)
+}
+
+test "work can still be kept once it's displaced, and stepping it isn't a change" {
+  set_time_limit(2m)
+  tab = with_own_work()
+  choose_wheels_elsewhere()
+  keep_as(tab, "Loop")
+  for label in ["Step", "Step", "Back"] { tab.click(label) }
+  expect not asks_on_reload(tab)
+}
+
+test "work that's added after keeping is asked about" {
+  set_time_limit(2m)
+  tab = with_own_work()
+  keep_as(tab, "Loop")
+  draw_loop(tab, [vec2(1, 0)])
+  choose_wheels_elsewhere()
+  expect asks_on_reload(tab)
+}
+
+test "a keep that's declined, that fails or that's of another table doesn't count" {
+  set_time_limit(5m)
+  tab = open_tab("/")
+  keep_as(tab, "Taken")
+  draw_loop(tab, [vec2(0, 1)])
+  choose_wheels_elsewhere()
+  way = each("declined", "failed", "another")
+  if way == "failed" { tab.set_storage_full(true) }
+  if way == "another" { tab.click("Streets") }
+  begin_keeping(tab, if way == "declined" { "Taken" } else { "Free" })
+  if way == "declined" { tab.click("Cancel") }
+  if way == "another" { choose_wheels_elsewhere() }
+  expect asks_on_reload(tab)
+}
+
+test "a tab that has taken over again doesn't ask, unless it couldn't save" {
+  set_time_limit(2m)
+  tab = with_own_work()
+  choose_wheels_elsewhere()
+  is_full = each(false, true)
+  tab.set_storage_full(is_full)
+  tab.click("Reverse")
+  expect asks_on_reload(tab) == is_full
 }

@@ -22,6 +22,7 @@ pub live can_redo = @editor.history.can_redo()
 pub live can_go_back = @toy.can_go_back()
 pub live changes = @editor.changes
 pub live own_changes = @editor.own_changes
+pub live unkept = @editor.unkept
 
 pub fn advance(seconds: F32) {
   @editor.hold_stroke(edit @toy, seconds)
@@ -35,6 +36,8 @@ pub fn set_out(pattern: Pattern) {
 pub fn open(opened: Toy) { @editor.set_out(edit @toy, opened) }
 
 pub fn rename(name: Name) { @toy.rename(name) }
+
+pub fn mark_kept() { @editor.mark_kept() }
 
 pub fn set_speed(beats: Int) { @beats_per_second = beats }
 

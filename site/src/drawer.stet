@@ -35,6 +35,7 @@ fn complain(text: Str) { toasts.show(text, kind: :error, duration: 10s) }
 fn download() {
   text = SavedTable.of(bench.toy).text()
   Files.download(Files.from_bytes("{bench.toy.title()}.json", "application/json", text))
+  bench.mark_kept()
 }
 
 // What isn't text is no more a table than an empty file is.
@@ -66,7 +67,11 @@ action keep(name: Name) {
   }
 
   // The dialog may have been closed meanwhile, and another table set out.
-  if bench.changes == changes { bench.rename(name) }
+  if bench.changes == changes {
+    bench.rename(name)
+    bench.mark_kept()
+  }
+
   refresh()
 }
 

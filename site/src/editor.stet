@@ -14,6 +14,9 @@ fn Underway.has_changed(self, toy: Toy) -> Bool {
   toy.carving != @before.carving or toy.marbles.in_cup != @before.marbles.in_cup
 }
 
+// Where the person's latest own work is, if it hasn't been kept or downloaded.
+pub type Unkept = nowhere | on_table | behind_undo
+
 // Undoing goes back to the whole toy as it was, so that spilled marbles are put back too.
 // `changes` counts those that have been finished, and `own_changes` those that are the person's own
 // work, which is a table that's changed with a tool, or a drawn loop.
@@ -21,6 +24,7 @@ pub type Editor {
   pub readonly history: History<Toy> = History<Toy>.new(max_steps: 20),
   pub readonly changes: Int = 0,
   pub readonly own_changes: Int = 0,
+  pub readonly unkept: Unkept = :nowhere,
   underway: Underway? = none,
 }
 
@@ -31,6 +35,12 @@ pub fn Editor.is_stroking(self) -> Bool { @underway is not none }
 pub fn Editor.set_out(edit self, edit toy: Toy, fresh: Toy) {
   @change(edit toy, (edit it) => it = fresh)
   @count_change(is_own: false)
+  if @unkept == :on_table { @unkept = :behind_undo }
+}
+
+// The table has been kept or downloaded, which does nothing for work that's behind Undo.
+pub fn Editor.mark_kept(edit self) {
+  if @unkept == :on_table { @unkept = :nowhere }
 }
 
 // Holding the table, and the loop that's drawn by it, are one step.
@@ -121,5 +131,5 @@ fn Editor.record_stroke(edit self, take before: Toy) {
 
 fn Editor.count_change(edit self, is_own: Bool) {
   @changes += 1
-  if is_own { @own_changes += 1 }
+  if is_own { (@own_changes, @unkept) = (@own_changes + 1, :on_table) }
 }

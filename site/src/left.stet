@@ -38,14 +38,24 @@ pub fn found_in(text: Str) -> Found {
 }
 
 // One tab's right to save. `latest` is what it opened with or last saved, unless it has made a
-// change since.
-pub type Saver { stamp: Text, is_author: Bool = false, latest: Left? }
+// change since. `own_stamp` is what its table was last stored under, which is older than `stamp` if
+// it has taken over but failed to save.
+pub type Saver { stamp: Text, own_stamp: Text, is_author: Bool = false, latest: Left? }
 
-pub fn Saver.new(take first: Left) -> Saver { Saver { stamp: stored_stamp(), latest: first } }
+pub fn Saver.new(take first: Left) -> Saver {
+  stamp = stored_stamp()
+  Saver { stamp, own_stamp: stamp, latest: first }
+}
+
+// Whether the page would reopen with another tab's table.
+pub fn Saver.is_displaced(self) -> Bool {
+  found = stored_stamp()
+  not found.is_empty() and found != @own_stamp
+}
 
 // This tab's table is now the one that was changed last.
 pub fn Saver.take_over(edit self) {
-  self = Saver { stamp: stored_stamp(), is_author: true, latest: none }
+  (@stamp, @is_author, @latest) = (stored_stamp(), true, none)
 }
 
 pub type Outcome = saved | not_needed | failed
@@ -56,6 +66,6 @@ pub fn Saver.save(edit self, take left: Left) -> Outcome {
   if not found.is_empty() and found != @stamp { return :not_needed }
   stamp = if @is_author { page.uuid() } else { @stamp }
   if not Storage.set(:local, key, json.encode(Stored { stamp, left })) { return :failed }
-  (@stamp, @latest) = (stamp, left)
+  (@stamp, @own_stamp, @latest) = (stamp, stamp, left)
   :saved
 }

@@ -14,13 +14,13 @@ fn names_in(tab: BrowserTab) -> List<Text> {
   tab.texts(css(".shelf .name"))
 }
 
-fn begin_keeping(tab: BrowserTab, name: Str) {
+pub fn begin_keeping(tab: BrowserTab, name: Str) {
   show_shelf(tab)
   tab.type("Name", name)
   tab.click("Keep")
 }
 
-fn keep_as(tab: BrowserTab, name: Str) {
+pub fn keep_as(tab: BrowserTab, name: Str) {
   begin_keeping(tab, name)
   tab.click("Close")
 }
