@@ -98,7 +98,7 @@ test "the beats that have been played are saved on pausing, hiding and leaving" 
   if way == "hide" { tab.hide() }
   before = bob(tab)
   if way == "leave" { tab.close() }
-  :table(found, is_paused) =
+  :table(found, is_paused, _) =
     left.found_in(stored(open_blank_tab()) else "") else panic("it's saved")
   expect found.beat >= 7 and is_paused == (way == "pause")
   expect (F64(found.lean().y * 100) - before.1).abs() < 0.001
@@ -290,4 +290,66 @@ test "a tab that has taken over again doesn't ask, unless it couldn't save" {
   tab.set_storage_full(is_full)
   tab.click("Reverse")
   expect asks_on_reload(tab) == is_full
+}
+
+test "work that the page has reopened with is still asked about, unless it was kept" {
+  set_time_limit(5m)
+  earlier = with_own_work()
+  way = each("unkept", "downloaded before", "kept since")
+  if way == "downloaded before" { _ = downloaded(earlier) }
+  earlier.close()
+  tab = open_tab("/")
+  expect not asks_on_reload(tab)
+  if way == "kept since" { keep_as(tab, "Loop") }
+  choose_wheels_elsewhere()
+  expect asks_on_reload(tab) == (way == "unkept")
+}
+
+test "a tab that sets aside the work that it opened with doesn't ask, unless it brings that back" {
+  set_time_limit(2m)
+  with_own_work().close()
+  tab = open_tab("/")
+  tab.click("Streets")
+  is_undone = each(false, true)
+  if is_undone { tab.click("Undo") }
+  choose_wheels_elsewhere()
+  expect asks_on_reload(tab) == is_undone
+}
+
+test "a tab that only looked at some work doesn't ask while its author carries on with it" {
+  set_time_limit(2m)
+  author = with_own_work()
+  onlooker = open_tab("/")
+  author.click("Pause")
+  draw_loop(author, [vec2(1, 0)])
+  expect not asks_on_reload(onlooker) and not asks_on_reload(author)
+}
+
+test "a change to an older copy of the same work doesn't count as carrying on with it" {
+  set_time_limit(2m)
+  author = with_own_work()
+  stale = open_tab("/")
+  draw_loop(author, [vec2(1, 0)])
+  expect not asks_on_reload(author)
+  stale.click("Reverse")
+  expect asks_on_reload(author)
+}
+
+test "a table that was left before unkept work was marked still comes back" {
+  set_time_limit(2m)
+  tab = open_tab("/")
+  tab.click("Streets")
+  text = stored(tab) else panic("it's saved")
+  tab.close()
+  written = text[(text.find_bytes(`"written"`) else panic("it has a table"))..].replace(
+    `,"is_unkept":false`,
+    "",
+  )
+  expect not written.contains("unkept")
+  again = open_blank_tab()
+  again.store(:local, left.key, `{"stamp":"old","left":{` + written)
+  again.visit("/")
+  expect is_lit(again, "Streets")
+  again.click("Pause")
+  expect not asks_on_reload(again) and again.is_visible("Play")
 }

@@ -9,19 +9,20 @@ import ./tools { Brush }
 import ./toy { Toy }
 
 pub var found = left.find()
-pub var toy = if @found is :table(it, _) { it } else { Toy(:pumps) }
+pub var toy = if @found is :table(it, _, _) { it } else { Toy(:pumps) }
 pub var beats_per_second = 15
 
 pub var is_paused =
-  @found is :table(_, true) or Window.matches_media("(prefers-reduced-motion: reduce)")
+  @found is :table(_, true, _) or Window.matches_media("(prefers-reduced-motion: reduce)")
 
-var editor = Editor()
+var editor = Editor(is_unkept: @found is :table(_, _, true))
 pub live is_stroking = @editor.is_stroking()
 pub live can_undo = @editor.history.can_undo()
 pub live can_redo = @editor.history.can_redo()
 pub live can_go_back = @toy.can_go_back()
 pub live changes = @editor.changes
 pub live own_changes = @editor.own_changes
+pub live tables = @editor.tables
 pub live unkept = @editor.unkept
 
 pub fn advance(seconds: F32) {

@@ -19,22 +19,28 @@ pub type Unkept = nowhere | on_table | behind_undo
 
 // Undoing goes back to the whole toy as it was, so that spilled marbles are put back too.
 // `changes` counts those that have been finished, and `own_changes` those that are the person's own
-// work, which is a table that's changed with a tool, or a drawn loop.
+// work, which is a table that's changed with a tool, or a drawn loop. `tables` counts those that have
+// been set out.
 pub type Editor {
   pub readonly history: History<Toy> = History<Toy>.new(max_steps: 20),
   pub readonly changes: Int = 0,
   pub readonly own_changes: Int = 0,
-  pub readonly unkept: Unkept = :nowhere,
+  pub readonly tables: Int = 0,
+  pub readonly unkept: Unkept,
   underway: Underway? = none,
 }
 
-pub fn Editor.new() -> Editor { Editor {} }
+// The first table may have unkept work from an earlier visit.
+pub fn Editor.new(is_unkept: Bool = false) -> Editor {
+  Editor { unkept: if is_unkept { :on_table } else { :nowhere } }
+}
 
 pub fn Editor.is_stroking(self) -> Bool { @underway is not none }
 
 pub fn Editor.set_out(edit self, edit toy: Toy, fresh: Toy) {
   @change(edit toy, (edit it) => it = fresh)
   @count_change(is_own: false)
+  @tables += 1
   if @unkept == :on_table { @unkept = :behind_undo }
 }
 
@@ -69,14 +75,14 @@ fn Editor.change(edit self, edit toy: Toy, make: fn(edit Toy), is_new_step: Bool
 pub fn Editor.undo(edit self, edit toy: Toy) {
   @end_stroke(edit toy, false)
   if @history.can_undo() { toy.forget_beats() }
-  if @history.undo(edit toy) { @count_change(is_own: @own_changes > 0) }
+  if @history.undo(edit toy) { @count_return() }
   toy.let_go()
 }
 
 pub fn Editor.redo(edit self, edit toy: Toy) {
   @end_stroke(edit toy, false)
   if @history.can_redo() { toy.forget_beats() }
-  if @history.redo(edit toy) { @count_change(is_own: @own_changes > 0) }
+  if @history.redo(edit toy) { @count_return() }
   toy.let_go()
 }
 
@@ -127,6 +133,12 @@ fn Editor.record(edit self, take before: Toy) {
 fn Editor.record_stroke(edit self, take before: Toy) {
   @record(before)
   @count_change(is_own: true)
+}
+
+// An Undo or a Redo may have brought back own work, whether it's from this visit or an earlier one.
+fn Editor.count_return(edit self) {
+  @count_change(is_own: @own_changes > 0)
+  if @unkept == :behind_undo { @unkept = :on_table }
 }
 
 fn Editor.count_change(edit self, is_own: Bool) {
