@@ -91,12 +91,30 @@ pub fn Beads.stop_climbing(edit self, share: F32, lean: Vec2) {
   for edit bead in @all { bead.stop_climbing(share, lean) }
 }
 
+pub spec fn Bead.is_at_rest(self) -> Bool {
+  identical(@from, @to) and identical(@swerve, Vec2.zero())
+}
+
+// Whether each has the same glass as one of those, and ends its glide at the same point.
+pub spec fn Beads.lie_like(self, others: [Bead]) -> Bool {
+  @all.size == others.size and every marble, bead in @all {
+    identical(bead.to, others[marble].to)
+      and identical(bead.color, others[marble].color)
+      and identical(bead.seed, others[marble].seed)
+  }
+}
+
 pub fn Beads.finish_glides(edit self) {
+  claim @lie_like(old @all) and every bead in @all { bead.is_at_rest() }
+
   for edit bead in @all { bead.finish_glide() }
 }
 
 // Lays each bead at rest where it once lay. One that has faded in or out since doesn't do so again.
 pub fn Beads.put_back(edit self, earlier: [Bead]) {
+  require earlier.size == @all.size
+  claim @lie_like(earlier) and every bead in @all { bead.is_at_rest() }
+
   for marble, bead in earlier {
     @all[marble] = Bead { ..bead, from: bead.to, swerve: Vec2.zero(), size: @all[marble].size }
   }

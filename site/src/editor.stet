@@ -19,8 +19,8 @@ pub type Unkept = nowhere | on_table | behind_undo
 
 // Undoing goes back to the whole toy as it was, so that spilled marbles are put back too.
 // `changes` counts those that have been finished, and `own_changes` those that are the person's own
-// work, which is a table that's changed with a tool, or a drawn loop. `tables` counts those that have
-// been set out.
+// work, which is a table that's changed with a tool, or a drawn loop. `tables` counts those that
+// have been set out.
 pub type Editor {
   pub readonly history: History<Toy> = History<Toy>.new(max_steps: 20),
   pub readonly changes: Int = 0,

@@ -43,7 +43,13 @@ pub fn found_in(text: Str) -> Found {
 // One tab's right to save. `latest` is what it opened with or last saved, unless it has made a
 // change since. `own_stamp` is what its table was last stored under, which is older than `stamp` if
 // it has taken over but failed to save.
-pub type Saver { stamp: Text, own_stamp: Text, origin: Text, is_author: Bool = false, latest: Left? }
+pub type Saver {
+  stamp: Text,
+  own_stamp: Text,
+  origin: Text,
+  is_author: Bool = false,
+  latest: Left?,
+}
 
 pub fn Saver.new(take first: Left) -> Saver {
   found = stored()
@@ -72,7 +78,10 @@ pub fn Saver.save(edit self, take left: Left) -> Outcome {
   found = stored().stamp
   if not found.is_empty() and found != @stamp { return :not_needed }
   stamp = if @is_author { page.uuid() } else { @stamp }
-  if not Storage.set(:local, key, json.encode(Stored { stamp, origin: @origin, left })) { return :failed }
+  if not Storage.set(:local, key, json.encode(Stored { stamp, origin: @origin, left })) {
+    return :failed
+  }
+
   (@stamp, @own_stamp, @latest) = (stamp, stamp, left)
   :saved
 }

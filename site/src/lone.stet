@@ -56,9 +56,13 @@ pub type Whereabouts { pub readonly seat: SeatId, trail: List<Vec2> }
 pub fn Lone.whereabouts(self) -> Whereabouts? { Whereabouts { seat: try @seat(), trail: @trail } }
 
 pub fn Lone.put_back(edit self, earlier: Whereabouts) {
-  claim @marbles.track == old @marbles.track and @seat() == earlier.seat
+  require earlier.seat < @marbles.track.seats.size
+  claim @marbles.track == old @marbles.track and @seat() == earlier.seat and @bead.is_at_rest()
 
-  self = Lone { ..Lone(@marbles.track, earlier.seat), trail: earlier.trail }
+  @marbles.put_back([earlier.seat])
+  @bead.to = plane.point_of(@marbles.track.seats[earlier.seat].place)
+  @bead.finish_glide()
+  @trail = earlier.trail
 }
 
 pub fn Lone.stop_climbing(edit self, share: F32, lean: Vec2) { @bead.stop_climbing(share, lean) }

@@ -68,7 +68,9 @@ pub fn Marbles.put_in_cup(edit self, marble: MarbleId) {
 // Whether this track has a seat for each of these marbles, all at once.
 pub spec fn Marbles.can_seat(self, spots: [SeatId?]) -> Bool {
   spots.size == @spots.size
-    and (every spot in spots { if spot is some(seat) { seat < @track.seats.size } })
+    and (every spot in spots {
+      if spot is some(seat) { seat < @track.seats.size }
+    })
     and every seat in 0..@track.seats.size {
       spots.count(spot => spot == seat) <= @track.seats[seat].capacity
     }

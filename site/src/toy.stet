@@ -22,6 +22,20 @@ pub const marble_count = 2400
 // All that a beat changes, as it was before one.
 data Earlier { spots: List<SeatId?>, beads: List<Bead>, ghost: Whereabouts? }
 
+spec fn Earlier.fits(self, crowd: Marbles, lone: Lone?) -> Bool {
+  crowd.can_seat(@spots)
+    and @spots.count(spot => spot is none) == crowd.in_cup
+    and (every marble, spot in @spots { (spot is none) == (crowd.spots[marble] is none) })
+    and (@ghost is none) == (lone is none)
+    and if @ghost is some(ghost) { ghost.seat < crowd.track.seats.size }
+}
+
+spec fn Earlier.describes(self, shown: Toy) -> Bool {
+  shown.marbles.spots == @spots
+    and shown.beads.lie_like(@beads)
+    and shown.lone?.seat() == @ghost?.seat
+}
+
 // `beat` is the next one to be played, and `share` is how much of the last one has been shown.
 // While someone holds the table by `hand`, that lean takes the place of the motor's.
 // `pattern` is the ready-made table that it began as, unless it was opened from the shelf or a
@@ -50,13 +64,33 @@ pub type Toy {
   }
   // The overlay is never out of date.
   claim @overlay.survey.track == @marbles.track and @overlay.survey.rocking == @rocking
-  // Nothing but a beat takes a marble from one seat to another.
+  // A remembered beat has the marbles that are on the table now, in seats that are still there.
+  claim @past.size <= beats_per_lap and every earlier in @past { earlier.fits(@marbles, @lone) }
+  // No beat can be taken back past a change.
+  claim every pub method except [advance, step, back] {
+    @past.is_empty() or @is_unchanged_since(old self)
+  }
+  // Nothing but a beat, played or taken back, takes a marble from one seat to another.
   claim every pub method except [advance, step, back] { @marbles.have_stayed_since(old @marbles) }
   // Nothing but these tools takes one off the table, or puts one on.
   claim every pub method except [pour, scoop, recarve] { @marbles.in_cup == old @marbles.in_cup }
   claim every pub method except [pour, scoop, recarve, advance, step, back] {
     @marbles.spots == old @marbles.spots
   }
+
+spec fn Toy.is_unchanged_since(self, before: Toy) -> Bool {
+  identical(@past, before.past)
+    and @marbles.spots == before.marbles.spots
+    and @lone?.seat() == before.lone?.seat()
+    and @carving == before.carving
+    and @rocking == before.rocking
+    and @beat == before.beat
+}
+
+spec fn Toy.is_at_rest(self) -> Bool {
+  (every bead in @beads.all { bead.is_at_rest() })
+    and if @lone is some(lone) { lone.bead.is_at_rest() }
+}
 
 pub fn Toy.new(pattern: Pattern, seed: Int = 0) -> Toy {
   layout = Layout.of(pattern.pieces(seed))
@@ -141,7 +175,7 @@ pub fn Toy.scoop(edit self, point: Vec2, reach: F32) {
 // Moves the lone marble to the nearest seat, or takes it away if there's none in reach.
 pub fn Toy.drop_lone(edit self, point: Vec2, reach: F32) {
   nearest = plane.seats_near(point, reach, @marbles.track).first()
-  if @lone?.seat() != nearest.map(seat => seat) { @forget_beats() }
+  if @lone?.seat() != nearest { @forget_beats() }
   @lone = nearest.map(seat => Lone(@marbles.track, seat))
 }
 
@@ -190,6 +224,7 @@ pub fn Toy.recarve(edit self, take carving: Carving) {
   @overlay = Overlay(Survey(track, @rocking))
   @hollows = hollows.of(carving)
   @carving = carving
+  prove @past.is_empty()
 }
 
 pub fn Toy.hold_at(edit self, lean: Vec2) {
@@ -247,6 +282,7 @@ pub fn Toy.step(edit self) {
     == (old @lone)?.seat().map(seat => @marbles.track.lone_step(seat, @shown_tilt()))
   claim @beat == (old @beat + 1) % beats_per_lap and identical(@share, old @share)
   claim @rocking == old @rocking and identical(@hand, old @hand)
+  claim @is_at_rest()
 
   @play_beat()
   @beads.finish_glides()
@@ -257,6 +293,20 @@ pub fn Toy.can_go_back(self) -> Bool { not @past.is_empty() }
 
 // Takes back the latest beat, if it's remembered.
 pub fn Toy.back(edit self) {
+  claim if (old @past).last() is some(latest) {
+    latest.describes(self)
+      and @is_at_rest()
+      and (@beat + 1) % beats_per_lap == old @beat
+      and identical(@past, (old @past)[..old @past.size - 1])
+  } else {
+    identical(self, old self)
+  }
+
+  claim @carving == old @carving and @rocking == old @rocking and identical(@share, old @share)
+  claim every marble, spot in @marbles.spots {
+    (spot is none) == ((old @marbles.spots)[marble] is none)
+  }
+
   earlier = @past.pop() else return
   @marbles.put_back(earlier.spots)
   @beads.put_back(earlier.beads)
@@ -285,6 +335,13 @@ fn Toy.play_beat(edit self) {
   claim @beat == (old @beat + 1) % beats_per_lap
     and @rocking == old @rocking
     and identical(@hand, old @hand)
+
+  // It's remembered, and only the oldest of a whole lap is forgotten for it.
+  claim @past.size == min(old @past.size + 1, beats_per_lap)
+  claim @past[@past.size - 1].describes(old self)
+  claim every age in 1..@past.size {
+    identical(@past[@past.size - 1 - age], (old @past)[old @past.size - age])
+  }
 
   tilt = if @hand is some(lean) { plane.tilt_of(lean) } else { @rocking.tilts[@beat] }
   before = Earlier { spots: @marbles.spots, beads: @beads.all, ghost: @lone?.whereabouts() }
