@@ -16,21 +16,22 @@ const wall_gap: F32 = radius + 0.01
 const fade_seconds: F32 = 0.18
 
 // It glides from `from` to `to` during a beat, and halfway there it's `swerve` off the straight
-// line. `size` runs from 0 in the cup to 1 on the table.
+// line. `size` runs from 0 in the cup to 1 on the table. `aside` only shifts where it's drawn.
 pub data Bead {
   from: Vec2 = Vec2.zero(),
   to: Vec2 = Vec2.zero(),
   swerve: Vec2 = Vec2.zero(),
+  aside: Vec2 = Vec2.zero(),
   color: Rgb = white,
   size: F32 = 0,
   seed: F32,
 }
 
 pub fn Bead.point(self, share: F32) -> Vec2 {
-  @from.mix(@to, share) + @swerve * (4 * share * (1 - share))
+  @from.mix(@to, share) + @swerve * (4 * share * (1 - share)) + @aside
 }
 
-pub fn Bead.finish_glide(edit self) { (@from, @swerve) = (@to, Vec2.zero()) }
+pub fn Bead.finish_glide(edit self) { (@from, @swerve, @aside) = (@to, Vec2.zero(), Vec2.zero()) }
 
 // Ends its glide at once, if the rest of that would be uphill.
 pub fn Bead.stop_climbing(edit self, share: F32, lean: Vec2) {
@@ -104,20 +105,25 @@ pub spec fn Beads.lie_like(self, others: [Bead]) -> Bool {
   }
 }
 
-pub fn Beads.finish_glides(edit self) {
+// Ends every glide at once. Beads that have just crowded into a pocket may lie under each other, so
+// they're drawn apart. Really moving them would change which color leaves next.
+pub fn Beads.settle(edit self, marbles: Marbles) {
   claim @lie_like(old @all) and every bead in @all { bead.is_at_rest() }
 
-  for edit bead in @all { bead.finish_glide() }
+  var apart = copy self
+  apart.spread(marbles, _ => true)
+  for marble, edit bead in @all {
+    bead.finish_glide()
+    bead.aside = apart.all[marble].to - bead.to
+  }
 }
 
-// Lays each bead at rest where it once lay. One that has faded in or out since doesn't do so again.
+// Lays each bead where it once lay. One that has faded in or out since doesn't do so again.
 pub fn Beads.put_back(edit self, earlier: [Bead]) {
   require earlier.size == @all.size
-  claim @lie_like(earlier) and every bead in @all { bead.is_at_rest() }
+  claim @lie_like(earlier)
 
-  for marble, bead in earlier {
-    @all[marble] = Bead { ..bead, from: bead.to, swerve: Vec2.zero(), size: @all[marble].size }
-  }
+  for marble, bead in earlier { @all[marble] = Bead { ..bead, size: @all[marble].size } }
 }
 
 // Starts each bead toward the seat that its marble has just rolled to. `before` has the seats that
@@ -173,7 +179,7 @@ pub fn Beads.refit(edit self, marbles: Marbles) {
     edit bead = @all[marble]
     has_way_in = is_on_floor(bead.from, pocket)
       or pocket.exits.any(exit => is_on_floor(bead.from, seats[exit.to]))
-    if not has_way_in or not is_on_floor(bead.to, pocket) {
+    if not has_way_in or not [bead.to, bead.to + bead.aside].all(at => is_on_floor(at, pocket)) {
       bead.to = middle
         + hollows.off_walls(within(bead.to - middle, reach_in(pocket)), pocket.walls, wall_gap)
       bead.finish_glide()

@@ -4,6 +4,7 @@ import ./hollows { Cut, Step, Steps, cluster, inside_any }
 import ./marbles { seated }
 import ./patterns { Pattern }
 import ./rocking
+import ./saved { largest }
 import ./survey { Loop }
 import ./toy { Toy }
 import ./track { Capacity, fork, toward_east }
@@ -107,7 +108,7 @@ fn covered_beads(toy: Toy) -> Int {
   var seen = Map<SeatId, List<Vec2>>(), covered = 0
   for marble, spot in toy.marbles.spots {
     edit others = seen.get_or_insert(spot else continue, [])
-    point = toy.beads.all[marble].to
+    point = toy.beads.all[marble].point(1)
     if others.any(other => (other - point).length() <= radius) { covered += 1 }
     others.push(point)
   }
@@ -140,6 +141,40 @@ test "pouring and carving never hide one bead under another, even with no beat b
     before = covered_beads(toy)
     step.apply(edit toy)
     expect step is :lean(_, _) or covered_beads(toy) <= before
+  }
+}
+
+test "after Step or Back no bead is under another, even where a crowd has just changed pockets" {
+  set_time_limit(2m)
+  var toy = largest(), played = largest(), covered_in_play = 0
+  for _ in 0..24 {
+    toy.step()
+    played.advance(1, 1)
+    covered_in_play += covered_beads(played)
+    expect covered_beads(toy) == 0
+  }
+
+  expect covered_in_play > 0
+  for _ in 0..24 {
+    toy.back()
+    expect covered_beads(toy) == 0
+  }
+}
+
+test "stepped beads are drawn apart on their own seat's floor, even once it's been carved" (
+  cuts: List<Cut>,
+  steps: Steps,
+  last: Cut,
+) {
+  var toy = Toy(:blank)
+  toy.recarve(cluster(open_hub + cuts))
+  for step in [Step.pour(0), :pour(0)] + steps { step.apply(edit toy) }
+  toy.step()
+  expect covered_beads(toy) == 0
+  Step.cut(last).apply(edit toy)
+  for marble, spot in toy.marbles.spots {
+    seat = toy.marbles.track.seats[spot else continue]
+    expect is_on_floor(toy.beads.all[marble].point(toy.share), seat)
   }
 }
 

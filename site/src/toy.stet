@@ -285,7 +285,7 @@ pub fn Toy.step(edit self) {
   claim @is_at_rest()
 
   @play_beat()
-  @beads.finish_glides()
+  @beads.settle(@marbles)
   if edit @lone is some(lone) { lone.finish_glide() }
 }
 
@@ -310,6 +310,7 @@ pub fn Toy.back(edit self) {
   earlier = @past.pop() else return
   @marbles.put_back(earlier.spots)
   @beads.put_back(earlier.beads)
+  @beads.settle(@marbles)
   if edit @lone is some(lone) and earlier.ghost is some(ghost) { lone.put_back(ghost) }
   @beat = rocking.previous_beat(@beat)
 }
