@@ -26,7 +26,7 @@ Step plays the beat that the motor would have played next, for the crowd and the
 So Back remembers the latest 72 beats, but none from before a change. That's carving, pouring, scooping, moving the ghost, a new or reversed loop, a move of the hand that holds the table, Undo, Redo, and setting out, opening or reloading a table. A stroke that changes nothing, or that a pinch takes back, costs it no beats. With none to take back it's disabled, and its key does nothing.
 
 ## Saved tables
-A saved table has the carving, the loop, the beat that it has reached, each marble's number, color and seat, and Trace's ghost. It doesn't have the zoom, tools, speed, overlay setting, Undo's steps or your hand's lean. These must always hold:
+A saved table has the carving, the loop, the beat that it has reached, each marble's number, color and seat, and Trace's ghost. It doesn't have the zoom, tools, speed, overlay setting, Undo's steps, Back's beats or your hand's lean. These must always hold:
 - A table that's saved and opened again, in any way, goes on exactly as the original would have, marble for marble and beat for beat.
 - Whatever is opened, there are 2,400 marbles, no seat is overfull, and the overlay matches a lone marble.
 - A kept table is only lost or changed when you confirm deleting or replacing it.
@@ -42,7 +42,7 @@ If storage is full or refused, the page says so, and what was saved stays.
 - Work of your own couldn't be saved.
 - Another tab's table is the one that the page would reopen with, and this tab has work of your own that you haven't kept or downloaded since you last added to it. That goes for your latest work even if you've since set out another table, and keeping that other table doesn't count.
 
-Work that the page reopened with is still your own, until you keep it, download it or set out another table. But a tab that has only looked at it doesn't ask while another carries on with that same table.
+Work that the page reopened with is still your own, until you keep it, download it or set out another table. But a tab that has added nothing to it doesn't ask while another carries on with that same table. A table that was left before the page had this rule isn't known to be your own until you next work on it.
 
 ### The shelf
 A name has 1 to 40 characters, once the spaces at its ends are dropped, and an accented letter or an emoji counts as one. If it's taken, ignoring case, you're asked before that table is replaced. The old one only goes once the new one is stored, so replacing needs room for both. If two tabs keep a name at the same instant, both tables are listed.
@@ -81,7 +81,7 @@ Ties decide what a divider does, and they always go the same way.
 A lone marble always ends up repeating some route. It *sticks* if that route goes back along each groove as often as it goes forward, and otherwise it *circulates*, clockwise or counterclockwise. Where a route goes round in both directions, as a figure of eight does, the direction that encloses more area over the whole route wins. If the two are equal, it's called clockwise. A crowd can do what a lone marble can't, and in the first table it shoves its way around the red rings.
 
 ### What you see
-The rules only say which seat a marble is in, and a *bead* is drawn for it. In a groove that's at the seat's middle. Where it lies inside a pocket is only for show, and while it stays there it may be nudged any way. Beads that are set out, poured or carved around are pushed apart at once, so a paused table shows them all, apart from any that are passing each other. Trace's ghost always rests at the middle of its seat, so it never climbs.
+The rules only say which seat a marble is in, and a *bead* is drawn for it. In a groove that's at the seat's middle. Where it lies inside a pocket is only for show, and while it stays there it may be nudged any way. Beads that are set out, poured or carved around are pushed apart at once, so a paused table shows them all, apart from any that are passing each other. After Step or Back they're drawn apart too, without changing where they lie, since that decides which color leaves next. Trace's ghost always rests at the middle of its seat, so it never climbs.
 
 "Never rolls uphill" is a rule of seats. A bead that changes seats ends no higher than it began, with one exception. One that leaves a pocket may have been lying below its new seat. The highest bead that would have stayed then goes in its place, if that's any higher. If that's still too low, it climbs to the level of the new seat and no farther, which is less than 1.6 widths. On the four designed tables, fewer than one move in 600 climbs by over a quarter of a width under the table's own loop, and fewer than one in 150 under the other ready-made loops. A bead may also swerve up or down to pass from one pocket straight into the next, and several may pass through that groove in one beat.
 
@@ -95,9 +95,11 @@ These hold for every carving, tilt and arrangement of marbles. Other modules can
 - **A marble takes the steepest branch with room.** It only rolls down a groove from its own seat, and each steeper branch is full when the beat ends. If it stays, every downhill branch is.
 - **Ties go as above.** A marble only loses a seat to those that are lower, or as low with a smaller number.
 - **No pocket or groove holds more than its capacity.**
-- **There are always 2,400 marbles,** counting those in the seats and in the cup. Undoing aside, nothing but a beat takes one straight from place to place. Only pouring, scooping and carving change how many are in the cup. Carving leaves each where it is, and only tips it into the cup if there's no longer room for it there.
+- **There are always 2,400 marbles,** counting those in the seats and in the cup. Undoing aside, nothing but a beat, played or taken back, takes one straight from place to place. Only pouring, scooping and carving change how many are in the cup. Carving leaves each where it is, and only tips it into the cup if there's no longer room for it there.
 - **The seats are those of the present carving.** Each pocket is one seat, with its own capacity and walls. Each groove is a single file that can be rolled both ways, no two seats share a place, and there's no other way from seat to seat. Any carving can be laid out. The list of hollows that's drawn has one for each of those grooves and pockets, and no other.
 - **The crowd and Trace's ghost roll on that same track, by the tilt that's shown.** That's the motor's next tilt, or else the lean of your hand as the beat begins, rounded to a tilt. The motor's is the lean that's drawn halfway through the roll, unless you've changed the loop or taken hold since it began.
+- **Step plays exactly one beat, by the motor's own code,** so all of the above holds for it. It leaves no bead or ghost gliding.
+- **Back restores what came before the latest beat:** each marble's seat, its bead's color and where that lies, the ghost's seat and the beat's number. It leaves nothing gliding, and the carving, the loop and the marbles in the cup as they were. Each beat is remembered, and only the oldest of 72 is dropped for it. If anything else changes a marble's seat, the ghost's, the carving or the loop, none is left to take back. That stepping on then gives the same table again is only tested.
 - **The overlay's survey matches a lone marble.** For each seat and beat, the route that it gives is one that a lone marble really reaches from there and then repeats, and it's marked as sticking exactly when it does. That lone marble moves just as a real one does when it has the table to itself, and so does the ghost. The survey is always of the present track and loop, and making it always finishes without a panic.
 - **The survey names each circuit for the way that it goes round,** by the rule above, wherever on the table it lies.
 - **The paint, the chevrons and Trace follow the survey.** Each seat's paint is marked with the fate that it has before the next beat, and as bright exactly if its route passes through it. There's an arrow for each step by which a circuit gains ground, and no other. Trace names the fate that the ghost has from its present seat and beat.
@@ -105,7 +107,7 @@ These hold for every carving, tilt and arrangement of marbles. Other modules can
 - **Nothing is removed from the shelf until you've said yes** to deleting or replacing, and in the second case until the new table is stored. Only the shelf's own adding and removing write to it. That it's the table you were asked about that goes, and that adding writes over no other, are only tested.
 - **Each move of a tool comes to an end,** wherever the pointer is.
 
-The proofs stop at the lists and the lean that are handed to the drawing code, and say nothing about pixels or the crowd's beads. Apart from laying out the seats, making the survey and moving a tool, they're about calls that return. No claim is left to a test, or to a check at run time.
+The proofs stop at the lists and the lean that are handed to the drawing code, and say nothing about pixels, or where in its seat a bead lies. Apart from laying out the seats, making the survey and moving a tool, they're about calls that return. No claim is left to a test, or to a check at run time.
 
 ### Only tested
 - All of What you see, on the ready-made tables and on generated carvings, pourings and leans.
@@ -115,7 +117,8 @@ The proofs stop at the lists and the lean that are handed to the drawing code, a
 - That each piece of the four designed tables keeps a crowd going round, and that the ready-made loops never tie two branches.
 - What each tool carves, pours or scoops, and that its symmetry is exact. That undoing only goes back in time, whatever is done at once.
 - That a table goes on the same way after it's saved, in seats and colors: Pumps and a Surprise for 500 beats, and generated tables bead for bead. Each reason for refusing a file, and the rules for names.
-- When the table is saved, which tab's comes back, and storage that's full or damaged. Storage that's refused outright was only tried by hand.
+- That stepping matches playing bead for bead, and that Back and then Step gives the same table and the same future, whatever was done in between. That a move of the hand, Undo and Redo leave no beats to take back.
+- When the table is saved, which tab's comes back, when the browser asks before you leave, and storage that's full or damaged. Storage that's refused outright was only tried by hand.
 - Fingers, keys, the panels and all that's drawn. The page's tests read pixels from a software GPU, and it hasn't been tried on a real one.
 
 ## The code

@@ -262,6 +262,7 @@ fn Toy.stop_climbing(edit self) {
 pub fn Toy.advance(edit self, seconds: F32, beats: F32) {
   claim @beat == (old @beat + Toy.play_beat.calls.size) % beats_per_lap
   claim @rocking == old @rocking and identical(@hand, old @hand)
+  claim @past.size == min(old @past.size + Toy.play_beat.calls.size, beats_per_lap)
   claim never uses Marbles.put except [Toy.play_beat]
   claim never uses Marbles.put_in_cup
 
@@ -282,7 +283,7 @@ pub fn Toy.step(edit self) {
     == (old @lone)?.seat().map(seat => @marbles.track.lone_step(seat, @shown_tilt()))
   claim @beat == (old @beat + 1) % beats_per_lap and identical(@share, old @share)
   claim @rocking == old @rocking and identical(@hand, old @hand)
-  claim @is_at_rest()
+  claim @is_at_rest() and @past.size == min(old @past.size + 1, beats_per_lap)
 
   @play_beat()
   @beads.settle(@marbles)
