@@ -90,24 +90,35 @@ Uphill is judged by a beat's own tilt, which the motor's lean passes through hal
 Two pockets look open to each other exactly when a groove joins them. If none does, there's at least half a bead of wood between them, and their beads keep to their own sides of it. A large pocket is flattened to leave room for that wall, so one that's full and walled on most sides shows its beads overlapping a little.
 
 ### Proved
-These hold for every carving, tilt and arrangement of marbles. Other modules can only move a marble through marbles.stet, and only change the toy through toy.stet.
+These hold for every carving, tilt and arrangement of marbles.
+
+**Rolling**
 - **No marble rolls uphill.** None ends a beat in a higher seat than it began in, under that beat's tilt.
 - **A marble takes the steepest branch with room.** It only rolls down a groove from its own seat, and each steeper branch is full when the beat ends. If it stays, every downhill branch is.
 - **Ties go as above.** A marble only loses a seat to those that are lower, or as low with a smaller number.
 - **No pocket or groove holds more than its capacity.**
-- **There are always 2,400 marbles,** counting those in the seats and in the cup. Undoing aside, nothing but a beat, played or taken back, takes one straight from place to place. Only pouring, scooping and carving change how many are in the cup. Carving leaves each where it is, and only tips it into the cup if there's no longer room for it there.
-- **The seats are those of the present carving.** Each pocket is one seat, with its own capacity and walls. Each groove is a single file that can be rolled both ways, no two seats share a place, and there's no other way from seat to seat. Any carving can be laid out. The list of hollows that's drawn has one for each of those grooves and pockets, and no other.
-- **The crowd and Trace's ghost roll on that same track, by the tilt that's shown.** That's the motor's next tilt, or else the lean of your hand as the beat begins, rounded to a tilt. The motor's is the lean that's drawn halfway through the roll, unless you've changed the loop or taken hold since it began.
-- **Step plays exactly one beat, by the motor's own code,** so all of the above holds for it. It leaves no bead or ghost gliding.
-- **Back restores what came before the latest beat:** each marble's seat, its bead's color and where that lies, the ghost's seat and the beat's number. It leaves nothing gliding, and the carving, the loop and the marbles in the cup as they were. Each beat is remembered, and only the oldest of 72 is dropped for it. If anything else changes a marble's seat, the ghost's, the carving or the loop, none is left to take back. That stepping on then gives the same table again is only tested.
-- **The overlay's survey matches a lone marble.** For each seat and beat, the route that it gives is one that a lone marble really reaches from there and then repeats, and it's marked as sticking exactly when it does. That lone marble moves just as a real one does when it has the table to itself, and so does the ghost. The survey is always of the present track and loop, and making it always finishes without a panic.
-- **The survey names each circuit for the way that it goes round,** by the rule above, wherever on the table it lies.
-- **The paint, the chevrons and Trace follow the survey.** Each seat's paint is marked with the fate that it has before the next beat, and as bright exactly if its route passes through it. There's an arrow for each step by which a circuit gains ground, and no other. Trace names the fate that the ghost has from its present seat and beat.
-- **What's saved has the table's carving, loop and beat, and each marble's seat and the ghost's. If it opens, those are just what's set out.** Whatever opens, from any file, is a toy like any other, so all of the above holds for it. Getting it through its text, that it does open, and its colors are only tested.
-- **Nothing is removed from the shelf until you've said yes** to deleting or replacing, and in the second case until the new table is stored. Only the shelf's own adding and removing write to it. That it's the table you were asked about that goes, and that adding writes over no other, are only tested.
-- **Each move of a tool comes to an end,** wherever the pointer is.
+- **There are always 2,400 marbles,** counting those in the cup. Only a beat, played or taken back, moves one from seat to seat. Only pouring, scooping and carving change how many are in the cup, and carving only tips one in if there's no longer room for it where it was.
+- **The seats are those of the present carving,** whatever is carved. Each pocket is one seat, with its own capacity and walls. Each groove is a single file that can be rolled both ways, and there's no other way from seat to seat. The drawing code is given just those grooves and pockets.
+- **The crowd and Trace's ghost roll by the same tilt.** That's the loop's next one, or the lean of your hand if you're holding the table. While the motor runs undisturbed, the table is shown at that tilt halfway through the roll.
 
-The proofs stop at the lists and the lean that are handed to the drawing code, and say nothing about pixels, or where in its seat a bead lies. Apart from laying out the seats, making the survey and moving a tool, they're about calls that return. No claim is left to a test, or to a check at run time.
+**Stepping**
+- **Step plays exactly one beat, by those same rules,** and leaves nothing gliding. The lean that's shown afterward can be half a beat from that beat's tilt, so a marble may seem to have gone uphill.
+- **Back restores what came before the latest beat:** each marble's seat and color, the ghost's seat and the beat's number. It leaves nothing gliding, and doesn't change the carving, the loop or the cup. That stepping on then gives the same table again is only tested.
+- **Back remembers the latest 72 beats, and never reaches past a change** to the carving, the loop, a marble's seat or the ghost's. That nothing but a change makes it forget them is only tested.
+
+**The overlay**
+- **It matches a lone marble.** For each seat and beat, it finds the route that a real marble would end up repeating from there, with the present carving and loop and the table to itself. The ghost rolls as that marble would.
+- **Each route has the right fate:** sticking, clockwise or counterclockwise, by the rule above.
+- **The paint, the chevrons and Trace follow those routes.** A seat is marked with the fate of a marble that's set down there now, and as bright exactly if that marble's route passes through it. There are chevrons wherever a circuit gains ground, and nowhere else. Trace names the ghost's fate.
+
+**Saving**
+- **A saved table has the carving, the loop, the beat, and each marble's seat and the ghost's. If it opens, those are just what's set out.** All the rules above hold for whatever opens, from any file. Its colors, writing and reading its text, and that it does open are only tested.
+- **Nothing is removed from the shelf until you've said yes** to deleting or replacing, and in the second case until the new table is stored. That it's the table you were asked about that goes, and that keeping one writes over no other, are only tested.
+
+**What these proofs leave out**
+- They're about seats, and not about what's drawn. That a bead is drawn in its marble's seat, and what color it has after a beat, are only tested.
+- Undo, Redo, a pinch that takes back a stroke, and setting out or opening a table each swap the whole table for another. The rules hold for that one too, but that it's the right one is only tested.
+- They don't say that the page never hangs or stops with an error. That's proved of laying out the seats and finding the routes. It's also proved that a move of a tool never hangs.
 
 ### Only tested
 - All of What you see, on the ready-made tables and on generated carvings, pourings and leans.
@@ -118,7 +129,7 @@ The proofs stop at the lists and the lean that are handed to the drawing code, a
 - What each tool carves, pours or scoops, and that its symmetry is exact. That undoing only goes back in time, whatever is done at once.
 - That a table goes on the same way after it's saved, in seats and colors: Pumps and a Surprise for 500 beats, and generated tables bead for bead. Each reason for refusing a file, and the rules for names.
 - That stepping matches playing bead for bead, and that Back and then Step gives the same table and the same future, whatever was done in between. That a move of the hand, Undo and Redo leave no beats to take back.
-- When the table is saved, which tab's comes back, when the browser asks before you leave, and storage that's full or damaged. Storage that's refused outright was only tried by hand.
+- When the table is saved, which tab's comes back, when the browser asks before you leave, and storage that's full or damaged. Storage that's refused outright was only tried by hand. REVIEWS.md has cases in which two tabs break these rules.
 - Fingers, keys, the panels and all that's drawn. The page's tests read pixels from a software GPU, and it hasn't been tried on a real one.
 
 ## The code
