@@ -41,3 +41,36 @@ Each of these was seen, and README.md allows it or doesn't say.
 - **Should the ghost hide the bead in its seat?** After four Steps the mill shows two jade beads of its three, though Step is meant to let you count them.
 - **Should stepped beads stay apart after a reload?** Join two pockets of 12, pour 12 marbles into the western one, and take 37 Steps under Eight. They lie apart, but after a reload some are half under others.
 - **Should Undo take away a kept name?** Keep the mill as "Mill" and undo one stroke, and it downloads as "Untitled.json".
+
+## 2027-01-09, at fbd9a6b
+This looks where the review above didn't, and leaves its findings as they are. I drove the built page in headless Chromium, with a software GPU, by mouse, keys and emulated fingers.
+- **A tab that's never been clicked, double clicks, short drags and tablets** gave the four bugs.
+- **Nothing went wrong with** restarting the browser, coming back by its Back button, storage that really filled up and then had room, opening one file twice, names with slashes or markup, a French keyboard or Caps Lock, or seven full pockets with walls between them. Neither a double tap on Delete nor holding Enter on a taken name cost a kept table.
+- **Memory and time.** Two minutes at full speed leaked nothing. With every groove carved, under four loops, a tap of Fill took at most 0.4 s, and Undo's 20 steps brought the page to at most 450 MB.
+- **In 25 windows,** from 280 to 3440 wide, no button was covered but Zoom in, as above. The panels scroll sideways in a narrow window that's wider than it's tall, such as 500 × 400.
+- I didn't check the rolling rules again, or try a real GPU or phone, Safari or Firefox.
+
+"The mill" is as above.
+
+### Bugs, worst first
+1. **Unkept work that the page reopened with is lost without a question, unless that tab has been clicked since.**
+   - *Input:* Make the mill, and reload. Don't click or type in that tab. Choose Wheels in a second tab, and reload the first.
+   - *Right:* The mill isn't lost without a word. README.md says that "work that the page reopened with is still your own", and that the browser then asks.
+   - *Seen:* It doesn't ask. Wheels opens, Undo is disabled, and the mill is gone. It's the same if the mill came back after a restart of the browser, and its tab is only zoomed with the wheel and then closed. After one click on Overlay in a reopened tab, it does ask.
+2. **A double click on a kept table opens it, and then uses the tool on it.**
+   - *Input:* At 1280 × 720, keep the mill as "Mill", choose Wheels and reload, which leaves Carve and ×3 chosen. Open the shelf, and double-click "Mill". I tried gaps from 0.08 to 0.3 s.
+   - *Right:* The mill as it was kept, with 4 grooves. Both clicks were meant for the shelf, and README.md says that an opened table "goes on exactly as the original would have".
+   - *Seen:* It has 7 grooves, under the caption "Mill", and is saved so. With Scoop chosen, a kept Pumps opened with 2,061 marbles of its 2,084. A double click on Close cut 3 grooves in Wheels. The shelf's own copy is unharmed, but on a full table the change is easy to miss.
+3. **On a phone, a drag from one dot to the next can cut a groove in another direction.**
+   - *Input:* At 390 × 844, where dots are 11 pixels apart, choose Blank, ×1 and Pause. Put a finger 1 pixel below the middle dot, drag it 9 pixels east, and lift it.
+   - *Right:* The groove from [0, 0] to [1, 0], since Carve says "Drag from dot to dot to cut a groove". A mouse at 1280 × 720 cuts the right one after just 0.6 of the way.
+   - *Seen:* It cuts southeast, from [0, 0] to [0, 1]. At 320 × 568, exact drags from the middle to each of its six neighbors all cut the same groove, to the northwest.
+4. **On a tablet that's held sideways, Reverse is drawn over the beat and the dial's heading.**
+   - *Input:* Open the page on a touch screen of 1180 × 820, 1024 × 768 or 962 × 601.
+   - *Right:* "Draw the tilts", "Beat 3 of 72" and the button lie apart, as they do with a mouse at 1280 × 720.
+   - *Seen:* The arrows run through the "72" and the heading, and the button is what lies under a finger there.
+
+### For the owner to decide
+Each of these was seen, and README.md allows it or doesn't say.
+- **Should a download that never arrives count as keeping the work?** Have the browser refuse the mill's download, choose Wheels in a second tab, and reload the first. It doesn't ask, and there's neither a file nor a mill. Headless Chromium also canceled the download for an allowed name of 40 × "क्षि", or of 40 family emoji, and one with a window may ask for another name.
+- **Should a click of Pour give just one marble?** Clicks of 0.06, 0.1 and 0.15 s poured 2, 3 and 5, so it's hard to set out an exact number, as the mill needs.
