@@ -209,7 +209,7 @@ test "someone who wants less motion finds the table paused, even if they left it
 
 // ## Work that another tab has displaced
 
-fn asks_on_reload(tab: BrowserTab) -> Bool {
+pub fn asks_on_reload(tab: BrowserTab) -> Bool {
   wait(100ms)
   count = tab.browser_messages().size
   tab.reload()
@@ -352,4 +352,82 @@ test "a table that was left before unkept work was marked still comes back" {
   expect is_lit(again, "Streets")
   again.click("Pause")
   expect not asks_on_reload(again) and again.is_visible("Play")
+}
+
+// ## Work that's behind Undo or Redo
+
+fn click_all(tab: BrowserTab, labels: [Str]) {
+  for label in labels { tab.click(label) }
+}
+
+fn with_new_mill() -> BrowserTab {
+  tab = open_table()
+  make_mill(tab)
+  tab
+}
+
+test "keeping a table that Undo or Redo led to doesn't keep the mill" {
+  set_time_limit(10m)
+  tab = with_new_mill()
+  way = each("redone", "undone", "downloaded")
+  click_all(tab, ["Streets", if way == "undone" { "Dividers" } else { "Undo" }])
+  tab.click(if way == "undone" { "Undo" } else { "Redo" })
+  if way == "downloaded" { _ = downloaded(tab) } else { keep_as(tab, "Streets") }
+  choose_wheels_elsewhere()
+  expect asks_on_reload(tab)
+}
+
+test "a second tab that opened with the mill asks once it has chosen Wheels, unless it undoes that" {
+  set_time_limit(10m)
+  with_new_mill().reload()
+  second = open_table()
+  second.click("Wheels")
+  is_undone = each(false, true)
+  if is_undone { second.click("Undo") }
+  expect shows_mill(second) == is_undone
+  expect asks_on_reload(second) == not is_undone and shows_mill(second) == is_undone
+}
+
+test "a single tab asks while the mill is unkept and behind Undo" {
+  set_time_limit(10m)
+  tab = with_new_mill()
+  way = each("set aside", "later work kept", "brought back", "kept")
+  if way == "kept" { keep_as(tab, "Mill") }
+  tab.click("Wheels")
+  if way == "brought back" { tab.click("Undo") }
+  if way == "later work kept" {
+    draw_loop(tab, [vec2(0, 1)])
+    keep_as(tab, "Loop")
+  }
+
+  expect asks_on_reload(tab) == (way is "set aside" | "later work kept")
+}
+
+test "a tab that only chose tables and ready-made loops doesn't ask" {
+  set_time_limit(2m)
+  tab = open_tab("/")
+  click_all(tab, ["Blank", "Eight", "Reverse", "Wheels", "Undo", "Undo", "Redo"])
+  expect not asks_on_reload(tab)
+}
+
+test "once Redo has taken the mill's author to Wheels, both tabs that have the mill ask" {
+  set_time_limit(5m)
+  first = with_new_mill()
+  click_all(first, ["Wheels", "Undo"])
+  second = open_table()
+  second.click("Overlay")
+  expect shows_mill(second)
+  first.click("Redo")
+  expect asks_on_reload(first) and asks_on_reload(second)
+}
+
+test "going back to the kept mill by Undo isn't work, but one more groove is" {
+  set_time_limit(10m)
+  tab = with_new_mill()
+  keep_as(tab, "Mill")
+  click_all(tab, ["Streets", "Undo", "Carve"])
+  is_carved = each(false, true)
+  if is_carved { stroke(tab, [vec2(0, 0), vec2(4, 0)]) }
+  choose_wheels_elsewhere()
+  expect asks_on_reload(tab) == is_carved
 }
