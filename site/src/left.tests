@@ -1,0 +1,104 @@
+// Two tabs are used at random, and each reload is judged by README.md's rule for asking.
+import random
+import shading { vec2 }
+import test_tabs { BrowserTab, open_tab }
+import ./app { draw_loop }
+import ./autosave { asks_on_reload }
+import ./drawer { downloaded }
+
+with test_tabs
+
+type Act = draw | reverse | set_out | undo | redo | download | reload
+
+// A table is the numbers of the acts that made it, beginning with the one that set it out. `work`
+// has just those that are the person's own.
+data Table { acts: List<Int>, work: List<Int>, is_unkept: Bool = false }
+
+// `table` is a place in the tab's tables, and `is_own` is whether work led to this step.
+data Step { table: Int, is_own: Bool = false }
+
+// It's `is_current` if no other tab has made a change since it was opened or last made one.
+data Visit { tables: List<Table>, steps: List<Step>, at: Int = 0, is_current: Bool = true }
+
+fn Visit.new(take first: Table) -> Visit { Visit { tables: [first], steps: [Step { table: 0 }] } }
+
+fn Visit.shown(self) -> edit Table { @tables[@steps[@at].table] }
+
+fn Visit.add_step(edit self, step: Step) {
+  @steps.truncate(@at + 1)
+  @steps.push(step)
+  @at += 1
+}
+
+// Returns whether the act changed anything.
+fn Visit.change(edit self, act: Act, number: Int) -> Bool {
+  (before, was_at) = (copy @steps[@at], @at)
+  match act {
+    :draw | :reverse => @add_step(Step { table: before.table, is_own: act == :draw })
+    :set_out => {
+      @tables.push(Table { acts: [number], work: [number] })
+      @add_step(Step { table: @tables.size - 1 })
+    }
+    :undo => @at = max(@at - 1, 0)
+    :redo => @at = min(@at + 1, @steps.size - 1)
+    :download | :reload => {}
+  }
+
+  if @at == was_at { return false }
+  if @steps[@at].table == before.table { @shown().acts.push(number) }
+  if @steps[max(@at, was_at)].is_own {
+    @shown().work.push(number)
+    @shown().is_unkept = true
+  }
+
+  true
+}
+
+fn has_work_of(later: Table, earlier: Table) -> Bool { earlier.work.all(it => later.work.has(it)) }
+
+fn Act.perform(self, tab: BrowserTab) {
+  match self {
+    :draw => draw_loop(tab, [vec2(0, 1)])
+    :reverse => tab.click("Reverse")
+    :set_out => tab.click("Blank")
+    :undo => tab.press("ctrl+z")
+    :redo => tab.press("ctrl+shift+z")
+    :download => _ = downloaded(tab)
+    :reload => {}
+  }
+}
+
+// Each says whether it's in the second tab. Neither tab gets as far as Undo's twenty steps.
+fn session(seed: Int) -> List<(Bool, Act)> {
+  var rng = random.new(seed)
+  List.filled_by(30, _ => (rng.below(2) == 1, Act.all[rng.below(Act.all.size)]))
+}
+
+// A session takes seconds in the browser, so there are only a few.
+test "whatever two tabs do, leaving one asks if it would cost unkept work, and not if it's all saved" {
+  set_time_limit(10m)
+  acts = session(each(0..8))
+  first = open_tab("/")
+  for act in [Act.set_out, :draw] { act.perform(first) }
+  expect not asks_on_reload(first)
+  tabs = [first, open_tab("/")]
+  var saved = Table { acts: [-1], work: [-1], is_unkept: true }
+  var visits = List.filled(2, Visit(saved))
+  for number, (is_second, act) in acts + [(false, Act.reload), (true, Act.reload)] {
+    k = if is_second { 1 } else { 0 }
+    act.perform(tabs[k])
+    if visits[k].change(act, number) {
+      saved = visits[k].shown()
+      (visits[k].is_current, visits[1 - k].is_current) = (true, false)
+    } else if act == :download {
+      visits[k].shown().is_unkept = false
+      if visits[k].is_current { saved.is_unkept = false }
+    } else if act == :reload {
+      (visit, asks) = (copy visits[k], asks_on_reload(tabs[k]))
+      in_reach = visit.steps.map(step => visit.tables[step.table])
+      if in_reach.any(it => it.is_unkept and not has_work_of(saved, it)) { expect asks }
+      if visit.tables.all(it => not it.is_unkept or it.acts == saved.acts) { expect not asks }
+      visits[k] = Visit(saved)
+    }
+  }
+}
