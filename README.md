@@ -38,11 +38,20 @@ Two tabs never change each other's table, and the page reopens with the one that
 
 If storage is full or refused, the page says so, and what was saved stays.
 
-*Work of your own* is what you did with a tool other than Trace, or a loop that you drew. Once you've done either, an Undo or a Redo counts too. The browser asks before you leave in just two cases:
-- Work of your own couldn't be saved.
-- Another tab's table is the one that the page would reopen with, and this tab has work of your own that you haven't kept or downloaded since you last added to it. That goes for your latest work even if you've since set out another table, and keeping that other table doesn't count.
+### Being asked before you leave
+A table is *unkept work* from when you change it with a tool other than Trace, or draw its loop, until you keep or download that same table. It's still so in any tab that opens with it. Undoing or redoing such a change is a change too. Going from one table to another by Undo or Redo neither adds work nor keeps any.
 
-Work that the page reopened with is still your own, until you keep it, download it or set out another table. But a tab that has added nothing to it doesn't ask while another carries on with that same table. A table that was left before the page had this rule isn't known to be your own until you next work on it.
+**The browser asks before you leave a tab that has unkept work, on the table or behind Undo or Redo, unless the page would reopen with that work.** That goes for a single tab too, and for earlier work as well as the latest. It may still ask once the work is out of Undo's reach, or another tab has kept it. It also asks if such a change couldn't be saved, even if you've kept the table since.
+
+A tab that has added nothing to a table doesn't ask while another carries on with that same table, by adding to it or giving it another loop. It does once the other takes away a groove, a pocket or a marble, or undoes or redoes any work.
+
+These are the limits:
+- A tab that has never been clicked can't ask.
+- Undo keeps 20 steps.
+- A download counts once it has begun, even if it's then refused or canceled.
+- A tab that only plays or steps the saved table may move its saved beat on.
+- Only a tab that has the work can ask. Once you've closed it, a change in a tab that was open from before replaces the saved table without a question.
+- A table that was left before the page marked unkept work isn't known to be such until you next work on it.
 
 ### The shelf
 A name has 1 to 40 characters, once the spaces at its ends are dropped, and an accented letter or an emoji counts as one. If it's taken, ignoring case, you're asked before that table is replaced. The old one only goes once the new one is stored, so replacing needs room for both. If two tabs keep a name at the same instant, both tables are listed.
@@ -141,7 +150,7 @@ It's all in site/src.
 | What the claims mean, and their lemmas | rule, laps, seating, laying |
 | The toy | toy, rocking, tools, editor (undoing), lone, beads, plane |
 | The ready-made tables | patterns, surprise, chisel, layout |
-| Saving | saved (the format), names, left (the table that was left), autosave, shelf |
+| Saving | saved (the format), names, left (the table that was left), ledger (unkept work), autosave, shelf |
 | Drawing | scene, stage, viewport, wood, hollows, glass, overlay, marks |
 | The page | app, bench (its state), tabletop, gallery, motor, dial, toolbox, legend, keys, drawer (the shelf's dialog), thumbnail |
 

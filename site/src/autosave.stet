@@ -3,38 +3,29 @@ import router
 import storage
 import widgets/toasts
 import ./bench
-import ./left { Left, Reopening, Saver }
+import ./left { Left, Saver }
 
-fn as_left() -> Left {
-  Left.of(bench.toy, bench.is_paused, bench.unkept == :on_table)
-}
+fn as_left() -> Left { Left.of(bench.toy, bench.is_paused, bench.entry.is_unkept) }
 
 var saver = Saver(as_left())
 pub var has_failed = false
 
-var reopening = Reopening.this_table
+var saved_work = left.stored_work()
 live other_tabs = storage.watch(left.key, on.outside_change: check_other_tabs())
 
-fn check_other_tabs() { @reopening = @saver.reopening() }
+fn check_other_tabs() { @saved_work = left.stored_work() }
 
-// Work from an earlier visit is only at risk while it's on the table, and no other tab has gone on
-// with it.
-live is_work_displaced = if bench.own_changes > 0 {
-  bench.unkept != :nowhere and @reopening != :this_table
-} else {
-  bench.unkept == :on_table and @reopening == :another_table
-}
-
-// How many of the bench's changes and tables have been heard of, and how much of its own work is
-// saved.
+// How many of the bench's changes have been heard of, and how much of its own work is saved.
 var changes_seen = 0
-var tables_seen = 0
 var own_changes_saved = 0
 
+live must_ask =
+  (@has_failed and bench.own_changes > @own_changes_saved) or bench.is_at_risk(@saved_work)
+
 fn save() {
-  if bench.changes != @changes_seen { @saver.take_over(is_new_table: bench.tables != @tables_seen) }
-  (@changes_seen, @tables_seen) = (bench.changes, bench.tables)
-  match @saver.save(as_left()) {
+  if bench.changes != @changes_seen { @saver.take_over() }
+  @changes_seen = bench.changes
+  match @saver.save(as_left(), bench.entry.work) {
     :saved => (@has_failed, @own_changes_saved) = (false, bench.own_changes)
     :failed => @has_failed = true
     :not_needed => {}
@@ -44,7 +35,7 @@ fn save() {
 }
 
 task save_changes {
-  restart on bench.changes, bench.is_paused, bench.toy.name, bench.unkept
+  restart on bench.changes, bench.is_paused, bench.toy.name, bench.entry.is_unkept
 
   save()
 }
@@ -52,12 +43,15 @@ task save_changes {
 task save_on_leaving {
   loop {
     await Window.wait_for(["visibilitychange", "pagehide"])
-    save()
+
+    // After a save has failed, the stored table may be work that's behind Undo or Redo. The person
+    // wasn't asked about that, so it has to stay.
+    if @must_ask or not bench.has_unkept_elsewhere { save() } else { check_other_tabs() }
   }
 }
 
 task guard_own_work {
-  run while (@has_failed and bench.own_changes > @own_changes_saved) or @is_work_displaced
+  run while @must_ask
 
   await router.ask_before_leaving("Leave, and lose what you've made?")
 }

@@ -305,15 +305,14 @@ test "work that the page has reopened with is still asked about, unless it was k
   expect asks_on_reload(tab) == (way == "unkept")
 }
 
-test "a tab that sets aside the work that it opened with doesn't ask, unless it brings that back" {
+test "a tab that sets aside the work that it opened with asks, whether or not it brings that back" {
   set_time_limit(2m)
   with_own_work().close()
   tab = open_tab("/")
   tab.click("Streets")
-  is_undone = each(false, true)
-  if is_undone { tab.click("Undo") }
+  if each(false, true) { tab.click("Undo") }
   choose_wheels_elsewhere()
-  expect asks_on_reload(tab) == is_undone
+  expect asks_on_reload(tab)
 }
 
 test "a tab that only looked at some work doesn't ask while its author carries on with it" {
@@ -333,6 +332,27 @@ test "a change to an older copy of the same work doesn't count as carrying on wi
   expect not asks_on_reload(author)
   stale.click("Reverse")
   expect asks_on_reload(author)
+}
+
+test "a tab asks once another has put a ready-made loop in place of the one that it drew" {
+  set_time_limit(2m)
+  author = with_own_work()
+  open_tab("/").click("Orbit")
+  expect asks_on_reload(author)
+}
+
+test "unkept work that was left before its changes were counted is still asked about" {
+  set_time_limit(2m)
+  tab = with_own_work()
+  text = stored(tab) else panic("it's saved")
+  tab.close()
+  table = text[(text.find_bytes(`"left"`) else panic("it has a table"))..]
+  again = open_blank_tab()
+  again.store(:local, left.key, `{"stamp":"old","origin":"` + each("", "old") + `",` + table)
+  again.visit("/")
+  expect not asks_on_reload(again)
+  again.click("Blank")
+  expect asks_on_reload(again)
 }
 
 test "a table that was left before unkept work was marked still comes back" {
@@ -430,4 +450,14 @@ test "going back to the kept mill by Undo isn't work, but one more groove is" {
   if is_carved { stroke(tab, [vec2(0, 0), vec2(4, 0)]) }
   choose_wheels_elsewhere()
   expect asks_on_reload(tab) == is_carved
+}
+
+test "work that's only still saved because a later save failed isn't saved over on leaving" {
+  set_time_limit(2m)
+  tab = with_own_work()
+  tab.set_storage_full(true)
+  tab.click("Reverse")
+  tab.click("Blank")
+  tab.set_storage_full(false)
+  expect not asks_on_reload(tab) and tally(tab) == pumps_tally and not is_lit(tab, "Clover")
 }

@@ -1,6 +1,8 @@
 // The toy on the page, and all that changes it.
+import page
 import shading { Vec2 }
 import ./editor { Editor }
+import ./ledger { Entry, Work }
 import ./left
 import ./names { Name }
 import ./patterns { Pattern }
@@ -15,15 +17,17 @@ pub var beats_per_second = 15
 pub var is_paused =
   @found is :table(_, true, _) or Window.matches_media("(prefers-reduced-motion: reduce)")
 
-var editor = Editor(is_unkept: @found is :table(_, _, true))
+var editor = Editor(page.uuid(), if @found is :table(_, _, entry) { entry } else { none })
 pub live is_stroking = @editor.is_stroking()
 pub live can_undo = @editor.history.can_undo()
 pub live can_redo = @editor.history.can_redo()
 pub live can_go_back = @toy.can_go_back()
 pub live changes = @editor.changes
 pub live own_changes = @editor.own_changes
-pub live tables = @editor.tables
-pub live unkept = @editor.unkept
+pub live entry: Entry = @editor.ledger.entries[@editor.table]
+pub live has_unkept_elsewhere = @editor.ledger.has_unkept_besides(@editor.table)
+
+pub fn is_at_risk(saved: Work?) -> Bool { @editor.ledger.is_at_risk(saved) }
 
 pub fn advance(seconds: F32) {
   @editor.hold_stroke(edit @toy, seconds)
@@ -58,6 +62,8 @@ pub fn back() {
 pub fn hold_at(lean: Vec2) { @editor.hold_at(edit @toy, lean) }
 
 pub fn rock(rocking: Rocking) { @editor.rock(edit @toy, rocking) }
+
+pub fn draw_loop(drawn: Rocking) { @editor.rock(edit @toy, drawn, is_drawn: true) }
 
 pub fn reverse() { rock(@toy.rocking.reversed()) }
 

@@ -32,7 +32,7 @@ fn extend_sketch(event: PointerEvent) {
 fn finish_sketch(event: PointerEvent) {
   if @pen != event.id { return }
   @pen = none
-  if Rocking.drawn(replace(edit @sketch, [])) is some(drawn) { bench.rock(drawn) }
+  if Rocking.drawn(replace(edit @sketch, [])) is some(drawn) { bench.draw_loop(drawn) }
 }
 
 fn coordinates(lean: Vec2) -> Text {

@@ -1,6 +1,7 @@
 // What a person does to the toy, as steps that can be undone.
 import shading { Vec2 }
 import extra/undo { History }
+import ./ledger { Entry, Ledger, TableId }
 import ./rocking { Rocking }
 import ./tools { Brush, Stroke }
 import ./toy { Toy }
@@ -14,58 +15,72 @@ fn Underway.has_changed(self, toy: Toy) -> Bool {
   toy.carving != @before.carving or toy.marbles.in_cup != @before.marbles.in_cup
 }
 
-// Where the person's latest own work is, if it hasn't been kept or downloaded.
-pub type Unkept = nowhere | on_table | behind_undo
+fn Underway.has_taken_away(self, toy: Toy) -> Bool {
+  toy.carving.grooves.size < @before.carving.grooves.size
+    or toy.carving.pockets.size < @before.carving.pockets.size
+    or toy.marbles.in_cup > @before.marbles.in_cup
+}
+
+// The toy after some change, which table that was, and whether the change was the person's own
+// work.
+pub data Step { toy: Toy, table: TableId, is_own: Bool }
 
 // Undoing goes back to the whole toy as it was, so that spilled marbles are put back too.
 // `changes` counts those that have been finished, and `own_changes` those that are the person's own
-// work, which is a table that's changed with a tool, or a drawn loop. `tables` counts those that
-// have been set out.
+// work, which is a table that's changed with a tool, or a drawn loop. `table` and `is_own` are the
+// present step's.
 pub type Editor {
-  pub readonly history: History<Toy> = History<Toy>.new(max_steps: 20),
+  pub readonly history: History<Step> = History<Step>.new(max_steps: 20),
   pub readonly changes: Int = 0,
   pub readonly own_changes: Int = 0,
-  pub readonly tables: Int = 0,
-  pub readonly unkept: Unkept,
+  pub readonly ledger: Ledger,
+  pub readonly table: TableId = 0,
+  is_own: Bool = false,
   underway: Underway? = none,
 }
 
-// The first table may have unkept work from an earlier visit.
-pub fn Editor.new(is_unkept: Bool = false) -> Editor {
-  Editor { unkept: if is_unkept { :on_table } else { :nowhere } }
+pub fn Editor.new(take visit: Text = "", take first: Entry? = none) -> Editor {
+  Editor { ledger: Ledger(visit, first) }
 }
 
 pub fn Editor.is_stroking(self) -> Bool { @underway is not none }
 
 pub fn Editor.set_out(edit self, edit toy: Toy, fresh: Toy) {
-  @change(edit toy, (edit it) => it = fresh)
-  @count_change(is_own: false)
-  @tables += 1
-  if @unkept == :on_table { @unkept = :behind_undo }
+  @change(edit toy, (edit it) => it = fresh, is_own: false)
+  @table = @ledger.add_table()
+  @changes += 1
 }
 
-// The table has been kept or downloaded, which does nothing for work that's behind Undo.
-pub fn Editor.mark_kept(edit self) {
-  if @unkept == :on_table { @unkept = :nowhere }
-}
+// The table has been kept or downloaded, which does nothing for any other.
+pub fn Editor.mark_kept(edit self) { @ledger.keep(@table) }
 
 // Holding the table, and the loop that's drawn by it, are one step.
 pub fn Editor.hold_at(edit self, edit toy: Toy, lean: Vec2) {
   if toy.hand is not none { return toy.hold_at(lean) }
-  @change(edit toy, (edit it) => it.hold_at(lean))
+  @change(edit toy, (edit it) => it.hold_at(lean), is_own: true)
 }
 
-pub fn Editor.rock(edit self, edit toy: Toy, rocking: Rocking) {
-  is_drawn = toy.hand is not none
-  @change(edit toy, (edit it) => it.rock(rocking), is_new_step: not is_drawn)
-  @count_change(is_own: is_drawn)
+// A loop that's being drawn may have lost its hold, if another table was set out meanwhile.
+pub fn Editor.rock(edit self, edit toy: Toy, rocking: Rocking, is_drawn: Bool = false) {
+  is_held = toy.hand is not none
+  is_own = is_drawn or is_held
+  @change(edit toy, (edit it) => it.rock(rocking), is_own, is_new_step: not is_held)
+  if is_own { return @count_work(takes_away: false) }
+  @ledger.note_loop(@table)
+  @changes += 1
 }
 
 // A stroke may be underway. What it has done so far is then a step before this change, and the rest
 // of it will be one after.
-fn Editor.change(edit self, edit toy: Toy, make: fn(edit Toy), is_new_step: Bool = true) {
-  if @underway is some(it) and it.has_changed(toy) { @record_stroke(copy it.before) }
-  if is_new_step { @record(toy) }
+fn Editor.change(
+  edit self,
+  edit toy: Toy,
+  make: fn(edit Toy),
+  is_own: Bool,
+  is_new_step: Bool = true,
+) {
+  if @underway is some(it) and it.has_changed(toy) { @record_stroke(copy it, toy) }
+  if is_new_step { @record(toy, is_own) }
   make(edit toy)
   if edit @underway is some(it) { it.before = toy }
 }
@@ -74,15 +89,24 @@ fn Editor.change(edit self, edit toy: Toy, make: fn(edit Toy), is_new_step: Bool
 // mustn't be left waiting for either to end.
 pub fn Editor.undo(edit self, edit toy: Toy) {
   @end_stroke(edit toy, false)
-  if @history.can_undo() { toy.forget_beats() }
-  if @history.undo(edit toy) { @count_return() }
+  if @history.can_undo() {
+    var step = @present_step(toy)
+    @history.undo(edit step)
+    @return_to(step, edit toy, is_work: @is_own)
+  }
+
   toy.let_go()
 }
 
 pub fn Editor.redo(edit self, edit toy: Toy) {
   @end_stroke(edit toy, false)
-  if @history.can_redo() { toy.forget_beats() }
-  if @history.redo(edit toy) { @count_return() }
+  if @history.can_redo() {
+    var step = @present_step(toy)
+    @history.redo(edit step)
+    is_work = step.is_own
+    @return_to(step, edit toy, is_work)
+  }
+
   toy.let_go()
 }
 
@@ -107,8 +131,8 @@ pub fn Editor.end_stroke(edit self, edit toy: Toy, is_tap: Bool) {
   ended.stroke.finish(edit toy, is_tap)
 
   // Dropping or lifting the ghost is a change, though it isn't a step.
-  if toy.lone?.seat() != ghost { @count_change(is_own: false) }
-  if ended.has_changed(toy) { @record_stroke(ended.before) }
+  if toy.lone?.seat() != ghost { @changes += 1 }
+  if ended.has_changed(toy) { @record_stroke(ended, toy) }
 }
 
 // Stops a stroke that wasn't let go of. One that had only just begun was the first finger of a
@@ -116,32 +140,36 @@ pub fn Editor.end_stroke(edit self, edit toy: Toy, is_tap: Bool) {
 pub fn Editor.interrupt_stroke(edit self, edit toy: Toy) {
   stopped = @underway.take() else return
   if not stopped.has_changed(toy) { return }
-  if stopped.seconds < pinch_seconds {
-    toy = stopped.before
-  } else {
-    @record_stroke(stopped.before)
-  }
+  if stopped.seconds < pinch_seconds { toy = stopped.before } else { @record_stroke(stopped, toy) }
 }
 
 // A lap of beats takes megabytes, so no step of the history has any, whether it's to undo or to
 // redo.
-fn Editor.record(edit self, take before: Toy) {
-  before.forget_beats()
-  @history.record(before)
+fn Editor.present_step(self, take toy: Toy) -> Step {
+  toy.forget_beats()
+  Step { toy, table: @table, is_own: @is_own }
 }
 
-fn Editor.record_stroke(edit self, take before: Toy) {
-  @record(before)
-  @count_change(is_own: true)
+fn Editor.record(edit self, take before: Toy, is_own: Bool) {
+  @history.record(@present_step(before))
+  @is_own = is_own
 }
 
-// An Undo or a Redo may have brought back own work, whether it's from this visit or an earlier one.
-fn Editor.count_return(edit self) {
-  @count_change(is_own: @own_changes > 0)
-  if @unkept == :behind_undo { @unkept = :on_table }
+fn Editor.record_stroke(edit self, take stroke: Underway, toy: Toy) {
+  takes_away = stroke.has_taken_away(toy)
+  @record(take stroke.before, is_own: true)
+  @count_work(takes_away)
 }
 
-fn Editor.count_change(edit self, is_own: Bool) {
+// Undoing or redoing work is work too. Any other step is only a way back to a table or a loop.
+fn Editor.return_to(edit self, take step: Step, edit toy: Toy, is_work: Bool) {
+  (@table, @is_own) = (step.table, step.is_own)
+  toy = take step.toy
+  if is_work { @count_work(takes_away: true) } else { @changes += 1 }
+}
+
+fn Editor.count_work(edit self, takes_away: Bool) {
   @changes += 1
-  if is_own { (@own_changes, @unkept) = (@own_changes + 1, :on_table) }
+  @own_changes += 1
+  @ledger.note_work(@table, takes_away)
 }

@@ -113,7 +113,7 @@ test "once the hands are off the table, any change to it has been counted" (
   }
 }
 
-test "undoing and redoing are own work if there's any to bring back, and nothing without a step" {
+test "undoing and redoing are own work if that step was, and nothing without a step" {
   var editor = Editor(), toy = small_table()
   editor.undo(edit toy)
   expect editor.changes == 0
@@ -124,7 +124,44 @@ test "undoing and redoing are own work if there's any to bring back, and nothing
   for act in [Act.press(:scoop, (0, 0)), :lift, :set_out] { act.apply(edit editor, edit toy) }
   expect (editor.changes, editor.own_changes) == (4, 1)
   editor.undo(edit toy)
-  expect (editor.changes, editor.own_changes) == (5, 2)
+  expect (editor.changes, editor.own_changes) == (5, 1)
+  editor.undo(edit toy)
+  expect (editor.changes, editor.own_changes) == (6, 2)
+  for _ in 0..2 { editor.redo(edit toy) }
+  expect (editor.changes, editor.own_changes) == (8, 3)
+}
+
+fn unkept_tables(editor: Editor) -> List<Bool> { editor.ledger.entries.map(it => it.is_unkept) }
+
+test "a stroke or a drawn loop is work on each table that it changes" {
+  var editor = Editor(), toy = small_table()
+  for act in [
+    Act.press(:carve, (0, 0)), :drag((-4, 0)), :set_out, :set_out, :drag((-6, 4)), :lift,
+  ] {
+    act.apply(edit editor, edit toy)
+  }
+
+  for act in [Act.set_out, :hold((0, 6)), :set_out] { act.apply(edit editor, edit toy) }
+  editor.rock(edit toy, Rocking.drawn([vec2(0, 1)]) else panic("it has a lean"), is_drawn: true)
+  expect unkept_tables(editor) == [true, false, true, false, true]
+}
+
+test "another tab can carry on with work by adding to it, but not by taking some away" {
+  var author = Editor("author"), toy = small_table()
+  for act in [Act.press(:pocket, (4, 0)), :drag((4, 0)), :lift] { act.apply(edit author, edit toy) }
+  onlooker = Editor("onlooker", author.ledger.entries[0])
+  way = each(Tool.carve, :pocket, :pour, :fill, :scoop, none)
+  if way is some(tool) {
+    for act in [Act.press(tool, (0, 0)), :drag((-4, 0)), :drag((4, 0)), :lift] {
+      act.apply(edit author, edit toy)
+    }
+  } else {
+    author.undo(edit toy)
+  }
+
+  expect author.own_changes == 2
+  expect onlooker.ledger.is_at_risk(author.ledger.entries[0].work)
+    == (way is none | some(:fill) | some(:scoop))
 }
 
 // ## Going back

@@ -1,6 +1,7 @@
 // The table that was left, which the browser keeps from one visit to the next.
 import json { Json }
 import page
+import ./ledger { Entry, Work }
 import ./patterns { Pattern }
 import ./saved { SavedTable }
 import ./toy { Toy }
@@ -16,72 +17,53 @@ pub fn Left.of(shown: Toy, is_paused: Bool, is_unkept: Bool) -> Left {
 
 // All tabs share one of these, and each may only save while it has the stamp that it last saw. The
 // tab that made the latest change renews the stamp whenever it saves, which shuts the others out.
-// `origin` stays the same for as long as each change carries on from the table that was stored.
-data Stored { stamp: Text, origin: Text = "", left: Left }
+// `origin` and `changes` are the table's Work.
+data Stored { stamp: Text, origin: Text = "", changes: Map<Text, Int> = Map(), left: Left }
 Stored is Json { is_saved = true }
 
-data Stamped is Json { stamp: Text = "", origin: Text = "" }
+data Stamped is Json { stamp: Text = "", origin: Text = "", changes: Map<Text, Int> = Map() }
 
-// Both are empty until a change has been saved.
-fn stored() -> Stamped {
-  json.try_decode<Stamped>(Storage.get(:local, key) else return Stamped {}) else Stamped {}
+fn stored() -> Stamped? { json.try_decode<Stamped>(try Storage.get(:local, key)) }
+
+// It's empty until a change has been saved.
+fn stored_stamp() -> Text { stored()?.stamp else "" }
+
+// The work that the page would reopen with.
+pub fn stored_work() -> Work? {
+  stored().map(it => Work { origin: it.origin, changes: it.changes })
 }
 
-pub type Found = nothing | unreadable | table(Toy, is_paused: Bool, is_unkept: Bool)
+pub type Found = nothing | unreadable | table(Toy, is_paused: Bool, Entry)
 
 pub fn find() -> Found { found_in(Storage.get(:local, key) else return :nothing) }
 
 pub fn found_in(text: Str) -> Found {
-  left = (json.try_decode<Stored>(text) else return :unreadable).left
+  Stored { origin, changes, left, .. } = json.try_decode<Stored>(text) else return :unreadable
   :table(
     Toy.opened(left.written, pattern: left.pattern) catch _ { return :unreadable },
     left.is_paused,
-    left.is_unkept,
+    Entry { work: Work { origin, changes }, is_unkept: left.is_unkept },
   )
 }
 
 // One tab's right to save. `latest` is what it opened with or last saved, unless it has made a
-// change since. `own_stamp` is what its table was last stored under, which is older than `stamp` if
-// it has taken over but failed to save.
-pub type Saver {
-  stamp: Text,
-  own_stamp: Text,
-  origin: Text,
-  is_author: Bool = false,
-  latest: Left?,
-}
+// change since.
+pub type Saver { stamp: Text, is_author: Bool = false, latest: Left? }
 
-pub fn Saver.new(take first: Left) -> Saver {
-  found = stored()
-  Saver { stamp: found.stamp, own_stamp: found.stamp, origin: found.origin, latest: first }
-}
-
-// What the page would reopen with. It's `carried_on` if another tab has gone on with this table.
-pub type Reopening = this_table | carried_on | another_table
-
-pub fn Saver.reopening(self) -> Reopening {
-  found = stored()
-  if found.stamp.is_empty() or found.stamp == @own_stamp { return :this_table }
-  if found.origin == @origin { :carried_on } else { :another_table }
-}
+pub fn Saver.new(take first: Left) -> Saver { Saver { stamp: stored_stamp(), latest: first } }
 
 // This tab's table is now the one that was changed last.
-pub fn Saver.take_over(edit self, is_new_table: Bool) {
-  (@stamp, @is_author, @latest) = (stored().stamp, true, none)
-  if is_new_table or @stamp != @own_stamp { @origin = page.uuid() }
-}
+pub fn Saver.take_over(edit self) { (@stamp, @is_author, @latest) = (stored_stamp(), true, none) }
 
 pub type Outcome = saved | not_needed | failed
 
-pub fn Saver.save(edit self, take left: Left) -> Outcome {
+pub fn Saver.save(edit self, take left: Left, work: Work) -> Outcome {
   if left == @latest { return :not_needed }
-  found = stored().stamp
+  found = stored_stamp()
   if not found.is_empty() and found != @stamp { return :not_needed }
   stamp = if @is_author { page.uuid() } else { @stamp }
-  if not Storage.set(:local, key, json.encode(Stored { stamp, origin: @origin, left })) {
-    return :failed
-  }
-
-  (@stamp, @own_stamp, @latest) = (stamp, stamp, left)
+  text = json.encode(Stored { stamp, origin: work.origin, changes: work.changes, left })
+  if not Storage.set(:local, key, text) { return :failed }
+  (@stamp, @latest) = (stamp, left)
   :saved
 }
