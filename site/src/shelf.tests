@@ -331,3 +331,66 @@ test "in the browser, a table goes on the same way from the shelf, a file or a r
   wait(250ms)
   expect after_playing(friend).marbles == original.marbles
 }
+
+// ## Double clicks
+
+// A point in the window.
+pub type Spot = (F64, F64)
+
+pub fn middle_of(tab: BrowserTab, target: Str) -> Spot {
+  box = tab.bounding_box(target)
+  (box.x + box.width / 2.0, box.y + box.height / 2.0)
+}
+
+// It goes to whatever is there.
+pub fn click_at(tab: BrowserTab, spot: Spot, is_touch: Bool = false) {
+  top = css(if tab.count(css(".drawer")) > 0 { ".drawer" } else { "main" })
+  box = tab.bounding_box(top)
+  (x, y) = (spot.0 - box.x, spot.1 - box.y)
+  if is_touch {
+    tab.finger_down(top, x, y)
+    tab.finger_up()
+  } else {
+    tab.point_at(top, x, y)
+    tab.pointer_down()
+    tab.pointer_up()
+  }
+}
+
+fn groove_count(tab: BrowserTab) -> Int { SavedTable.read(downloaded(tab)).grooves.size }
+
+test "a double click on a kept table opens it and carves nothing, but a later click does" {
+  set_time_limit(10m)
+  tab = open_table()
+  make_mill(tab)
+  keep_as(tab, "Mill")
+  tab.click("Wheels")
+  tab.resize(1280, 720)
+  tab.reload()
+  wait(250ms)
+  show_shelf(tab)
+  wait(500ms)
+  spot = middle_of(tab, "Open Mill")
+  click_at(tab, spot)
+  wait(each(80ms, 300ms))
+  click_at(tab, spot)
+  expect tally(tab) == mill_tally and groove_count(tab) == 4
+  tab.click("Undo")
+  expect is_lit(tab, "Wheels")
+
+  open_kept(tab, "Mill")
+  wait(1s)
+  click_at(tab, spot)
+  expect groove_count(tab) == 7
+}
+
+test "a double click on Close leaves a blank table with no grooves" {
+  set_time_limit(5m)
+  tab = open_table()
+  tab.resize(1280, 720)
+  for label in ["Blank", "Shelf"] { tab.click(label) }
+  wait(500ms)
+  spot = middle_of(tab, "Close")
+  for _ in 0..2 { click_at(tab, spot) }
+  expect groove_count(tab) == 0
+}
