@@ -1,6 +1,6 @@
 import shading { vec2 }
 import test_tabs { BrowserTab, becomes_true, css, open_blank_tab, open_tab, wait }
-import ./app { draw_loop, open_table, stroke }
+import ./app { draw_loop, open_phone, open_table, stroke }
 import ./autosave { is_lit, make_mill, mill_tally, not_saved, pumps_tally, shows_mill, tally }
 import ./drawer { caption, downloaded, open_file, show_shelf, toast }
 import ./names { BadName }
@@ -393,4 +393,42 @@ test "a double click on Close leaves a blank table with no grooves" {
   spot = middle_of(tab, "Close")
   for _ in 0..2 { click_at(tab, spot) }
   expect groove_count(tab) == 0
+}
+
+// All that a click on the page could change.
+fn everything(tab: BrowserTab) -> (Text, Text?) { (tab.screen(), tab.stored(:local, left.key)) }
+
+// A finger never lands in quite the same place twice.
+fn expect_idle_second_click(tab: BrowserTab, spot: Spot, is_touch: Bool) {
+  click_at(tab, spot, is_touch)
+  wait(400ms)
+  expect tab.count(css(".drawer, .toast")) == 0
+  before = everything(tab)
+  slip = if is_touch { 12.0 } else { 2.0 }
+  click_at(tab, (spot.0 - slip, spot.1 + slip), is_touch)
+  wait(1s)
+  expect everything(tab) == before
+}
+
+test "whatever a double click or tap takes away, its second half does nothing to what was behind" {
+  set_time_limit(10m)
+  is_touch = each(false, true)
+  tab = if is_touch { open_phone() } else { open_table() }
+  for label in ["Pause", "Blank"] { tab.click(label) }
+  keep_as(tab, "Bare")
+  wait(1s)
+  expect_idle_second_click(tab, middle_of(tab, "Dismiss"), is_touch)
+  for target in ["Open Bare", "Close"] {
+    show_shelf(tab)
+    wait(500ms)
+    expect_idle_second_click(tab, middle_of(tab, target), is_touch)
+  }
+
+  // A click outside the dialog closes it too.
+  above = (middle_of(tab, css("canvas")).0, 100.0)
+  for spot in [above, middle_of(tab, "Reverse"), middle_of(tab, css(".dial"))] {
+    show_shelf(tab)
+    wait(500ms)
+    expect_idle_second_click(tab, spot, is_touch)
+  }
 }
