@@ -62,6 +62,8 @@ Keeping gives the table in front of you that name, which Download then uses. A r
 
 Opening a table from the shelf or a file is one step to undo, and leaves the motor as it was. Its name, or "Untitled", replaces the caption. Keeping, deleting and downloading aren't steps.
 
+No part of a double click or double tap that closes the shelf, or a notice, acts on what's behind it. The page ignores a press near the same spot for half a second.
+
 ### Files
 A file is refused whole, with a reason, if it isn't a table or shows something that the toy could never have. Opening one doesn't put it on the shelf.
 
@@ -152,6 +154,6 @@ It's all in site/src.
 | The ready-made tables | patterns, surprise, chisel, layout |
 | Saving | saved (the format), names, left (the table that was left), ledger (unkept work), autosave, shelf |
 | Drawing | scene, stage, viewport, wood, hollows, glass, overlay, marks |
-| The page | app, bench (its state), tabletop, gallery, motor, dial, toolbox, legend, keys, drawer (the shelf's dialog), thumbnail |
+| The page | app, bench (its state), tabletop, gallery, motor, dial, toolbox, legend, keys, drawer (the shelf's dialog), shield (double clicks), thumbnail |
 
 The page uses Stet's look, icons, tooltips, shortcuts, dialog, toasts, the file button of uploads, extra/undo and extra/gestures, and the rules and buttons of extra/zoomable. It leaves out the `Zoomable` view, since that takes drags for panning where this page carves, and would enlarge the canvas's pixels instead of drawing it afresh. The shelf is a list of pictures in one order, with no columns, so it isn't an extra/data_table. It uses `Storage` directly, since `storage.records` shows a change before it's stored, and a `storage.slot` is the same in every tab.

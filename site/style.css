@@ -108,6 +108,10 @@ main > section > header h2 { flex: 1; }
   background: color-mix(in srgb, var(--paint) 35%, transparent);
 }
 
+.shielded { display: contents; }
+.shield { position: fixed; z-index: 2; width: 96px; aspect-ratio: 1; translate: -50% -50%; border-radius: 50%; touch-action: none; }
+.shield.is-small { width: 32px; }
+
 .drawer { width: min(40rem, 100vw - 1.5rem); max-width: none; background: #111c21; }
 .drawer[open] { display: flex; flex-direction: column; gap: 0.8rem; }
 .drawer > * { margin: 0; }

@@ -8,6 +8,7 @@ import ./keys
 import ./legend { Legend }
 import ./motor { Motor }
 import ./shelf
+import ./shield { Shielded }
 import ./tabletop { Tabletop }
 import ./toolbox { Toolbox }
 
@@ -28,9 +29,11 @@ view Page() {
     <Motor/>
     <Toolbox/>
     <Legend/>
-    <Drawer/>
-    <ConfirmDialog/>
+    <Shielded>
+      <Drawer/>
+      <ConfirmDialog/>
+      <ToastList/>
+    </Shielded>
     <Tooltips/>
-    <ToastList/>
   </main>
 }

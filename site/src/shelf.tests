@@ -1,5 +1,5 @@
 import shading { vec2 }
-import test_tabs { BrowserTab, becomes_true, css, open_blank_tab, open_tab, wait }
+import test_tabs { BrowserTab, becomes_true, css, open_blank_tab, open_tab, role, wait }
 import ./app { draw_loop, open_phone, open_table, stroke }
 import ./autosave { is_lit, make_mill, mill_tally, not_saved, pumps_tally, shows_mill, tally }
 import ./drawer { caption, downloaded, open_file, show_shelf, toast }
@@ -395,8 +395,11 @@ test "a double click on Close leaves a blank table with no grooves" {
   expect groove_count(tab) == 0
 }
 
-// All that a click on the page could change.
-fn everything(tab: BrowserTab) -> (Text, Text?) { (tab.screen(), tab.stored(:local, left.key)) }
+// All that a click on the page could change. A tooltip only shows where the mouse is resting.
+fn everything(tab: BrowserTab) -> (Text, Text?) {
+  tips = tab.texts(role(:tooltip))
+  (tab.screen().lines().filter(line => not tips.has(line)).join("\n"), tab.stored(:local, left.key))
+}
 
 // A finger never lands in quite the same place twice.
 fn expect_idle_second_click(tab: BrowserTab, spot: Spot, is_touch: Bool) {
