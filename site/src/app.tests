@@ -334,11 +334,11 @@ test "reversing in the middle of a pour is undone in the order that it all happe
   expect tab.is_disabled("Undo")
 }
 
-pub fn open_phone() -> BrowserTab {
+pub fn open_phone(width: Int = 390, height: Int = 800) -> BrowserTab {
   tab = open_blank_tab()
   tab.add_gpu()
   tab.add_touch_screen()
-  tab.resize(390, 800)
+  tab.resize(width, height)
   tab.set_gpu_drawing(false)
   tab.visit("/")
   wait(250ms)

@@ -1,0 +1,62 @@
+import shading { Vec2, vec2 }
+import test_tabs { BrowserTab, css }
+import ./app { open_phone }
+import ./carving { Groove, Junction, middle, spacing }
+import ./drawer { downloaded }
+import ./lattice { Direction }
+import ./plane
+import ./saved { SavedTable }
+import ./stage { table_size }
+
+with test_tabs
+
+fn clear(tab: BrowserTab) {
+  for label in ["Blank", "×1", "Pause"] { tab.click(label) }
+}
+
+// How many pixels a bead is across, when the panels are beside or below the whole table.
+fn bead_width(tab: BrowserTab) -> F32 {
+  box = tab.bounding_box(css("canvas"))
+  min(F32(box.width) / table_size.x, F32(box.height) / table_size.y)
+}
+
+// These are in pixels from the middle of the canvas.
+fn drag(tab: BrowserTab, from: Vec2, to: Vec2, is_touch: Bool = true) {
+  canvas = css("canvas")
+  box = tab.bounding_box(canvas)
+  center = vec2(F32(box.width), F32(box.height)) / 2
+  (start, end) = (center + from, center + to)
+  if is_touch {
+    tab.finger_down(canvas, F64(start.x), F64(start.y))
+    tab.finger_move(canvas, F64(end.x), F64(end.y))
+    tab.finger_up()
+  } else {
+    tab.point_at(canvas, F64(start.x), F64(start.y))
+    tab.pointer_down()
+    tab.point_at(canvas, F64(end.x), F64(end.y))
+    tab.pointer_up()
+  }
+}
+
+fn grooves(tab: BrowserTab) -> Set<Groove> { SavedTable.read(downloaded(tab)).carving().grooves }
+
+test "on a phone, a short drag east cuts that groove, and so does a tap on it that slips" {
+  set_time_limit(5m)
+  tab = open_phone(390, 844)
+  clear(tab)
+  (from, to) =
+    each((vec2(0, 1), vec2(9, 1)), (vec2(5.5, 0), vec2(6.5, 0)), (vec2(5, 0), vec2(6, 0)))
+  drag(tab, from, to)
+  expect grooves(tab) == Set.of([Groove(middle, :east)])
+}
+
+test "on the smallest phone, a drag from the middle to each neighbor cuts just that groove" {
+  set_time_limit(5m)
+  tab = open_phone(320, 568)
+  clear(tab)
+  for way in Direction.all {
+    drag(tab, Vec2.zero(), plane.middle_of(middle.moved(way)) * bead_width(tab))
+    expect grooves(tab) == Set.of([Groove(middle, way)])
+    tab.press("ctrl+z")
+  }
+}
