@@ -1,4 +1,5 @@
-import shading { Vec2, vec2 }
+import random
+import shading { Vec2, direction, vec2 }
 import test_tabs { BrowserTab, css }
 import ./app { open_phone }
 import ./carving { Groove, Junction, middle, spacing }
@@ -59,4 +60,33 @@ test "on the smallest phone, a drag from the middle to each neighbor cuts just t
     expect grooves(tab) == Set.of([Groove(middle, way)])
     tab.press("ctrl+z")
   }
+}
+
+test "at any size or zoom, a drag between two dots or a tap between them cuts their groove alone" {
+  set_time_limit(10m)
+  (width, height, zooms) =
+    each((160, 300, 0), (320, 568, 0), (568, 320, 0), (390, 844, 0), (390, 844, 2))
+  tab = open_phone(width, height)
+  clear(tab)
+  for _ in 0..zooms { tab.click("Zoom in") }
+  bead = bead_width(tab) * F32(1 << zooms)
+  var rng = random.new(width + zooms), expected = Set<Groove>()
+  for k, dot in carving.junctions.filter(it => it.ring() <= 2) {
+    way = Direction.all[rng.below(6)]
+    (from, to) = (plane.middle_of(dot) * bead, plane.middle_of(dot.moved(way)) * bead)
+    (one_way, another) = (direction(F32(rng.below(360))), direction(F32(rng.below(360))))
+    miss = bead * spacing / 5
+
+    // These are the shortest drag, a tap that slips by two pixels, and a drag that misses any way.
+    (start, end) = match k % 4 {
+      0 => (from.mix(to, 0.2), from.mix(to, 0.8))
+      1 => (from.mix(to, 0.5), from.mix(to, 0.5) + one_way * 2)
+      else => (from + one_way * miss, to + another * miss)
+    }
+
+    drag(tab, start, end, is_touch: k % 3 > 0)
+    expected.add(Groove(dot, way))
+  }
+
+  expect grooves(tab) == expected
 }
