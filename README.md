@@ -10,7 +10,7 @@ A walnut table rocks through one loop of tilts, over and over, and that's its on
 - **Choose a table.** There are four designs, a random one and a blank.
 - **Draw the tilts** on the dial. The table follows your hand, and when you let go the motor repeats what you drew. It does that in 72 even steps, however fast you drew. Or choose a loop, reverse it (R), pause it (P) or change its speed.
 - **Step** (`.`) through the beats, and go **Back** (`,`) as far as a lap. Either pauses the motor, and holding its key repeats it.
-- **Carve** grooves, dig **pockets** that hold from 2 to 12 marbles, and **fill** them in again, with up to sixfold symmetry. **Pour** marbles from the cup, and **scoop** them back. The keys 1 to 6 choose a tool, and Ctrl+Z undoes. A tap of Fill on the middle of a groove takes just the groove, even where a pocket covers it. A stroke is one step to undo, or two if the loop or the table was changed in the middle of it.
+- **Carve** grooves, dig **pockets** that hold from 2 to 12 marbles, and **fill** them in again, with up to sixfold symmetry. **Pour** marbles from the cup, and **scoop** them back. The keys 1 to 6 choose a tool, and Ctrl+Z undoes. A straight drag of Carve from a dot to its neighbor cuts just the groove between them, at any size or zoom, even if each end misses by a fifth of a groove. A tap of Fill on the middle of a groove takes just the groove, even where a pocket covers it. A stroke is one step to undo, or two if the loop or the table was changed in the middle of it.
 - **Read the overlay** (O). A seat is green if a lone marble that was set down there now would end up circulating clockwise, violet if counterclockwise, and red if it would stick. Chevrons run along each circuit in its color, and a groove that two opposite circuits share has both. **Trace** drops such a marble, as a ghost that passes through the crowd, and says what it will do. Neither the overlay nor Trace says anything while you hold the table by hand.
 - **Zoom** with the wheel or two fingers, and move around with the right button. If the second finger lands within 0.3 seconds, whatever the first did with the tool is taken back.
 - **Keep** a table on the shelf, **download** it or **open** a file. The Shelf button, beside the title, has all three.

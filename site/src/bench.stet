@@ -75,6 +75,6 @@ pub fn begin_stroke(brush: Brush, point: Vec2) { @editor.begin_stroke(@toy, brus
 
 pub fn move_stroke(point: Vec2) { @editor.move_stroke(edit @toy, point) }
 
-pub fn end_stroke(is_tap: Bool) { @editor.end_stroke(edit @toy, is_tap) }
+pub fn lift_stroke(point: Vec2, is_tap: Bool) { @editor.lift_stroke(edit @toy, point, is_tap) }
 
 pub fn interrupt_stroke() { @editor.interrupt_stroke(edit @toy) }

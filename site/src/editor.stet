@@ -125,6 +125,14 @@ pub fn Editor.move_stroke(edit self, edit toy: Toy, point: Vec2) {
   if edit @underway is some(it) { it.stroke.move_to(point, edit toy) }
 }
 
+// On a small screen, a finger may slip farther in a tap than it is from one dot to the next. So a
+// press that's lifted at another dot is a drag, however few pixels it has gone.
+pub fn Editor.lift_stroke(edit self, edit toy: Toy, point: Vec2, is_tap: Bool) {
+  joins_dots = @underway is some(it) and it.stroke.joins_dots(point)
+  if joins_dots { @move_stroke(edit toy, point) }
+  @end_stroke(edit toy, is_tap and not joins_dots)
+}
+
 pub fn Editor.end_stroke(edit self, edit toy: Toy, is_tap: Bool) {
   var ended = @underway.take() else return
   ghost = toy.lone?.seat()

@@ -104,7 +104,7 @@ pub view Tabletop() {
       on.mount={@screen = element}
       on.pointerdown={press(event)}
       on.pointermove={move(event)}
-      on.pointerup={bench.end_stroke(is_tap: @pointers.lift(event))}
+      on.pointerup={bench.lift_stroke(point_at(event.x, event.y), is_tap: @pointers.lift(event))}
       on.pointercancel={
         @pointers.cancel(event)
         bench.interrupt_stroke()

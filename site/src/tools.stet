@@ -19,6 +19,9 @@ pub table Tool | label: Str | shortcut: Str | hint: Str {
   trace        | "Trace"    | "6"           | "Tap a groove to drop a lone marble, or bare wood to lift it."
 }
 
+// This leaves the middle of a groove to neither of its dots.
+const dot_reach: F32 = 0.4 * spacing
+
 const fill_reach: F32 = 0.9
 const trace_reach: F32 = 3
 const cup_reach: F32 = 4
@@ -83,6 +86,17 @@ pub fn Stroke.hold(edit self, edit toy: Toy, seconds: F32) {
       for at in @brush.points(@point) { toy.pour(at, cup_reach, @brush.glass.color()) }
     }
   }
+}
+
+// Whether going on to this point would take Carve from one dot to another.
+pub fn Stroke.joins_dots(self, point: Vec2) -> Bool {
+  (some(from), some(to)) = (dot_at(@point), dot_at(point)) else return false
+  @brush.tool == :carve and from != to
+}
+
+fn dot_at(point: Vec2) -> Junction? {
+  nearest = plane.nearest_junction(point)
+  if (point - plane.middle_of(nearest)).length() < dot_reach { nearest } else { none }
 }
 
 // It's a tap if the pointer hasn't moved since it was pressed.
