@@ -1,5 +1,5 @@
 import shading { vec2 }
-import test_tabs { BrowserTab, css, open_tab, wait }
+import test_tabs { BrowserTab, css, open_blank_tab, open_tab, wait }
 import ./app { color_near, hold_key, look, open_phone, open_table }
 import ./autosave { bob, make_mill, shows_mill, stored }
 import ./drawer { downloaded, open_file }
@@ -181,4 +181,49 @@ test "neither Step nor Back makes a tab's table the one that the page reopens wi
   for key in [".", ".", ","] { first.press(key) }
   first.close()
   expect stored(second) == wheels
+}
+
+// It has no GPU, and shows the mill with its forecast.
+pub fn open_mill(width: Int, height: Int, is_touch: Bool) -> BrowserTab {
+  tab = open_blank_tab()
+  if is_touch { tab.add_touch_screen() }
+  tab.resize(width, height)
+  tab.visit("/")
+  open_file(tab, "mill.json", edited_mill(it => it.beat = 71))
+  wait(1s)
+  tab
+}
+
+// A box only stands for its words if they don't spill out of it.
+pub fn expect_apart(tab: BrowserTab, selector: Str) {
+  boxes = tab.bounding_boxes(css(selector))
+  for k, box in boxes { expect boxes[..k].filter(other => other.overlaps(box)) == [] }
+  expect not tab.overflows_horizontally(css(selector))
+}
+
+test "on a tablet, the heading, the beat and the buttons lie apart, and each takes its own tap" {
+  set_time_limit(5m)
+  (width, height) = each((1180, 820), (1024, 768), (962, 601))
+  tab = open_mill(width, height, is_touch: true)
+  expect beat(tab) == "Beat 71 of 72"
+  expect_apart(tab, ".motor header :is(h2, p, button)")
+  tab.tap("Pause")
+  expect tab.is_visible("Play")
+  for (label, said) in [
+    ("Step", "Beat 0 of 72"), ("Back", "Beat 71 of 72"), ("Reverse", "Beat 0 of 72"),
+  ] {
+    tab.tap(label)
+    expect beat(tab) == said
+  }
+
+  expect tab.attribute("Eight", "aria-pressed") == "false"
+}
+
+test "in a short window, the mill's forecast covers no button" {
+  set_time_limit(5m)
+  tab = open_table()
+  make_mill(tab)
+  expect shows_mill(tab)
+  for label in ["Zoom in", "Zoom out", "Zoom in", "Show all"] { tab.click(label) }
+  expect_apart(tab, "main > section, .zoom button")
 }
