@@ -1,6 +1,8 @@
 import shading { Vec2, vec2 }
 import test_tabs { BrowserTab, TestColor, css, open_blank_tab, open_tab, wait }
+import ./autosave { not_saved }
 import ./carving { Junction }
+import ./motor { expect_apart, open_mill }
 import ./overlay { triangle_and_diamond }
 import ./plane
 import ./tools { Tool }
@@ -678,4 +680,22 @@ test "the tool is under the pointer, even at the edge of a leaning table" {
   look(tab)
   expect [vec2(57.1, 0), vec2(58.8, 0)].all(at => color_near(tab, at).b > 130)
   expect color_near(tab, vec2(58, 0)).b < 80
+}
+
+test "no words or buttons overlap in any window, by mouse or by touch, with all that a panel can say" {
+  set_time_limit(10m)
+  tab = open_mill(1280, 800, is_touch: each(false, true))
+  tab.set_storage_full(true)
+  for label in ["Pumps", "Undo", "Trace"] { tab.click(label) }
+  expect tab.is_visible(not_saved)
+    and tab.has_text(css(".legend"), "Your lone marble will circulate")
+
+  // These take in both sides of each size at which the layout changes.
+  for width in [280, 390, 568, 760, 761, 962, 1180, 1920] {
+    for height in [320, 480, 481, 504, 560, 561, 601, 820, 1200] {
+      tab.resize(width, height)
+      expect_apart(tab, "main > section, .zoom button")
+      expect_apart(tab, "main > section :is(h1, h2, p, li, button, input, .dial)")
+    }
+  }
 }
