@@ -15,7 +15,7 @@ A walnut table rocks through one loop of tilts, over and over, and that's its on
 - **Zoom** with the wheel or two fingers, and move around with the right button. If the second finger lands within 0.3 seconds, whatever the first did with the tool is taken back.
 - **Keep** a table on the shelf, **download** it or **open** a file. The Shelf button, beside the title, has all three.
 
-Using a tool, holding the table and drawing a loop need a pointer. The rest works by keyboard too.
+Using a tool, holding the table and drawing a loop need a pointer. The rest works by keyboard too. The panels' words and buttons, and the zoom buttons, never overlap, by mouse or by touch.
 
 ## Stepping
 Step plays the beat that the motor would have played next, for the crowd and the ghost. Back takes back the latest beat, whichever of them played it. After either, every bead is at rest in its seat at once, and the bob has moved by one beat. The dial's panel says how many of this lap's beats have been played, from 0 to 71. Neither is a step to undo. These must always hold:

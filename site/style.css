@@ -14,8 +14,12 @@ body { margin: 0; }
 main { position: fixed; inset: 0; color: #e9e2d4; background: #0b1418; user-select: none; }
 .tabletop { position: absolute; inset: 0; }
 canvas { position: absolute; width: 100%; height: 100%; touch-action: none; outline-offset: -3px; cursor: crosshair; }
-.zoom { position: absolute; top: 40%; right: 0.4rem; }
-.zoom > * { flex-direction: column; translate: 0 80%; }
+
+/* The zoom buttons are halfway between the tools and a legend that has a forecast. In a short
+   window, there's no room there, so they go beside the legend. */
+.zoom { position: absolute; top: calc(50% - 1rem); right: 0.4rem; }
+.zoom > * { flex-direction: column; translate: 0 50%; }
+@media (max-height: 560px) { .zoom { top: 4.8rem; right: 16.7rem; } }
 
 main > section {
   position: absolute;
@@ -50,7 +54,7 @@ main button[aria-pressed="true"]:hover { background: #ecc77c; }
 
 .motor { bottom: 0; left: 0; }
 .motor header { gap: 0; }
-.motor hgroup { flex: 1; margin: 0; }
+.motor hgroup { flex: 1 0 auto; margin: 0; padding-right: 0.2rem; }
 .motor hgroup > * { margin: 0; line-height: 1.05; white-space: nowrap; }
 .motor header > button { flex: 0 1 auto; min-width: 0; padding: 0; touch-action: manipulation; }
 .motor .choices { grid-template-columns: repeat(4, auto); }
