@@ -48,6 +48,7 @@ A tab that has added nothing to a table doesn't ask while another carries on wit
 These are the limits:
 - A tab that has never been clicked can't ask.
 - Undo keeps 20 steps.
+- A stroke or a loop counts once you've let go.
 - A download counts once it has begun, even if it's then refused or canceled.
 - A tab that only plays or steps the saved table may move its saved beat on.
 - Only a tab that has the work can ask. Once you've closed it, a change in a tab that was open from before replaces the saved table without a question.
@@ -125,6 +126,7 @@ These hold for every carving, tilt and arrangement of marbles.
 **Saving**
 - **A saved table has the carving, the loop, the beat, and each marble's seat and the ghost's. If it opens, those are just what's set out.** All the rules above hold for whatever opens, from any file. Its colors, writing and reading its text, and that it does open are only tested.
 - **Nothing is removed from the shelf until you've said yes** to deleting or replacing, and in the second case until the new table is stored. That it's the table you were asked about that goes, and that keeping one writes over no other, are only tested.
+- **A table that's marked as unkept work stays so until that same table is marked as kept.** Such work is found to be at risk unless the saved table is recorded as having each of its changes, and never if the two records are the same. Which table a stroke, an Undo or a keep belongs to, that the records are right, and that the browser then asks, are only tested.
 
 **What these proofs leave out**
 - They're about seats, and not about what's drawn. That a bead is drawn in its marble's seat, and what color it has after a beat, are only tested.
@@ -140,8 +142,8 @@ These hold for every carving, tilt and arrangement of marbles.
 - What each tool carves, pours or scoops, and that its symmetry is exact. That undoing only goes back in time, whatever is done at once.
 - That a table goes on the same way after it's saved, in seats and colors: Pumps and a Surprise for 500 beats, and generated tables bead for bead. Each reason for refusing a file, and the rules for names.
 - That stepping matches playing bead for bead, and that Back and then Step gives the same table and the same future, whatever was done in between. That a move of the hand, Undo and Redo leave no beats to take back.
-- When the table is saved, which tab's comes back, when the browser asks before you leave, and storage that's full or damaged. Storage that's refused outright was only tried by hand. REVIEWS.md has cases in which two tabs break these rules.
-- Fingers, keys, the panels and all that's drawn. The page's tests read pixels from a software GPU, and it hasn't been tried on a real one.
+- When the table is saved, which tab's comes back, when the browser asks before you leave, and storage that's full or damaged. Asking is also compared with a plain model, in eight random sessions of two tabs. Storage that's refused outright was only tried by hand.
+- Fingers, double clicks, keys, the panels and all that's drawn. That nothing overlaps is measured in 72 windows, by mouse and by touch. The page's tests read pixels from a software GPU, and it hasn't been tried on a real one.
 
 ## The code
 It's all in site/src.

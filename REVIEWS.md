@@ -1,4 +1,5 @@
 # Reviews
+The bugs below have since been fixed, apart from the first review's third, which README.md now gives as a limit.
 
 ## 2027-01-09, at 1a25ad4
 I tried the page in Chromium, with a software GPU, and in page tests that aren't committed.
