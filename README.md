@@ -41,7 +41,7 @@ If storage is full or refused, the page says so, and what was saved stays.
 ### Being asked before you leave
 A table is *unkept work* from when you change it with a tool other than Trace, or draw its loop, until you keep or download that same table. It's still so in any tab that opens with it. Undoing or redoing such a change is a change too. Going from one table to another by Undo or Redo neither adds work nor keeps any.
 
-**The browser asks before you leave a tab that has unkept work, on the table or behind Undo or Redo, unless the page would reopen with that work.** That goes for a single tab too, and for earlier work as well as the latest. It may still ask once the work is out of Undo's reach, or another tab has kept it. It also asks if such a change couldn't be saved, even if you've kept the table since.
+**The browser asks before you leave a tab that has unkept work, on the table or behind Undo or Redo, unless the page would reopen with that work.** That goes for a single tab too, and for earlier work as well as the latest. It doesn't ask about the earlier or undone steps of the table that it would reopen with. It may still ask once the work is out of Undo's reach, or another tab has kept it. It also asks if such a change couldn't be saved, even if you've kept the table since.
 
 A tab that has added nothing to a table doesn't ask while another carries on with that same table, by adding to it or giving it another loop. It does once the other takes away a groove, a pocket or a marble, or undoes or redoes any work.
 

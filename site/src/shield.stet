@@ -14,7 +14,8 @@ action raise(event: PointerEvent) {
   @latest = Press { x: event.client_x, y: event.client_y, is_mouse: not (event.touch or event.pen) }
   await sleep(double_click_time)
 
-  // Opening a table can outlast that, and a press that came meanwhile is heard before the next frame.
+  // Opening a table can outlast that, and a press that came meanwhile is heard before the next
+  // frame.
   _ = await Window.next_frame()
   @latest = none
 }
