@@ -3,9 +3,9 @@ import test_tabs { BrowserTab, TestColor, css, open_blank_tab, open_tab, wait }
 import ./autosave { not_saved }
 import ./carving { Junction }
 import ./motor { expect_apart, open_mill }
-import ./overlay { triangle_and_diamond }
 import ./plane
 import ./tools { Tool }
+import ./helpers/carvings { triangle_and_diamond }
 
 with test_tabs
 

@@ -1,13 +1,13 @@
 import shading { vec2 }
 import ./carving { Carving, Groove, middle }
-import ./hollows { Cut, Step, Steps, cluster, inside_any }
-import ./marbles { seated }
+import ./hollows
 import ./patterns { Pattern }
 import ./rocking
-import ./saved { largest }
-import ./survey { Loop }
 import ./toy { Toy }
-import ./track { Capacity, fork, toward_east }
+import ./track { Capacity }
+import ./helpers/carvings { Cut, cluster, inside_any }
+import ./helpers/toys { Deed, Deeds, largest }
+import ./helpers/tracks { Loop, fork, seated, toward_east }
 
 test "a bead glides from its old seat to its new one" {
   var marbles = seated(fork(), [3]), beads = Beads(1)
@@ -75,12 +75,12 @@ test "a bead that's paused on its way along a groove isn't left on the wood when
 
 test "each bead lies in its marble's seat, while they're poured, rocked and carved around" (
   cuts: List<Cut>,
-  steps: Steps,
+  deeds: Deeds,
 ) {
   var toy = Toy(:blank)
   toy.recarve(cluster(cuts))
-  for step in [Step.pour(0)] + steps {
-    step.apply(edit toy)
+  for deed in [Deed.pour(0)] + deeds {
+    deed.apply(edit toy)
     expect every marble in 0..toy.marbles.spots.size { is_in_its_seat(toy, marble) }
   }
 }
@@ -88,13 +88,13 @@ test "each bead lies in its marble's seat, while they're poured, rocked and carv
 // A table can be paused at any moment of a beat.
 test "each bead is over a hollow all along its glide, whatever is carved under it" (
   cuts: List<Cut>,
-  steps: Steps,
+  deeds: Deeds,
   last: Cut,
 ) {
   var toy = Toy(:blank)
   toy.recarve(cluster(open_hub + cuts))
-  for step in [Step.pour(0)] + steps + [Step.cut(last)] {
-    step.apply(edit toy)
+  for deed in [Deed.pour(0)] + deeds + [Deed.cut(last)] {
+    deed.apply(edit toy)
     for marble, spot in toy.marbles.spots {
       if spot is none { continue }
       glide = List.filled_by(9, k => toy.beads.all[marble].point(F32(k) / 8))
@@ -123,24 +123,24 @@ test "a table that starts out paused shows all its beads" {
 test "the last bead that's poured into a jammed, walled pocket still finds room" {
   var toy = Toy(:blank)
   toy.recarve(cluster([:dig(3, 3)]))
-  steps: List<Step> = [
+  deeds: List<Deed> = [
     :pour(0), :lean(4, 1), :pour(3), :lean(-6, -5), :lean(-5, 1), :lean(-10, 1), :lean(1, 3),
     :lean(-11, 9), :pour(2), :pour(1), :cut(:dig(1, 3)), :pour(2), :pour(0),
   ]
-  for step in steps { step.apply(edit toy) }
+  for deed in deeds { deed.apply(edit toy) }
   expect covered_beads(toy) == 0
 }
 
 test "pouring and carving never hide one bead under another, even with no beat between" (
   cuts: List<Cut>,
-  steps: Steps,
+  deeds: Deeds,
 ) {
   var toy = Toy(:blank)
   toy.recarve(cluster(cuts))
-  for step in [Step.pour(0)] + steps {
+  for deed in [Deed.pour(0)] + deeds {
     before = covered_beads(toy)
-    step.apply(edit toy)
-    expect step is :lean(_, _) or covered_beads(toy) <= before
+    deed.apply(edit toy)
+    expect deed is :lean(_, _) or covered_beads(toy) <= before
   }
 }
 
@@ -163,15 +163,15 @@ test "after Step or Back no bead is under another, even where a crowd has just c
 
 test "stepped beads are drawn apart on their own seat's floor, even once it's been carved" (
   cuts: List<Cut>,
-  steps: Steps,
+  deeds: Deeds,
   last: Cut,
 ) {
   var toy = Toy(:blank)
   toy.recarve(cluster(open_hub + cuts))
-  for step in [Step.pour(0), :pour(0)] + steps { step.apply(edit toy) }
+  for deed in [Deed.pour(0), :pour(0)] + deeds { deed.apply(edit toy) }
   toy.step()
   expect covered_beads(toy) == 0
-  Step.cut(last).apply(edit toy)
+  Deed.cut(last).apply(edit toy)
   for marble, spot in toy.marbles.spots {
     seat = toy.marbles.track.seats[spot else continue]
     expect is_on_floor(toy.beads.all[marble].point(toy.share), seat)
@@ -249,14 +249,14 @@ test "a designed table has more climbs under another table's loop, but still few
 
 test "a bead only climbs when it must, while they're poured, rocked and carved around" (
   cuts: List<Cut>,
-  steps: Steps,
+  deeds: Deeds,
 ) {
   var toy = Toy(:blank)
   toy.recarve(cluster(open_hub + cuts))
-  for step in [Step.pour(0)] + steps {
+  for deed in [Deed.pour(0)] + deeds {
     before = copy toy
-    step.apply(edit toy)
-    if step is :lean(_, _) { _ = rises(before, toy) }
+    deed.apply(edit toy)
+    if deed is :lean(_, _) { _ = rises(before, toy) }
   }
 }
 
@@ -329,8 +329,8 @@ test "nothing goes on rolling uphill when the tilt is changed under it, in any w
   var toy = Toy(:blank)
   toy.recarve(cluster(open_hub + cuts))
   toy.drop_lone(Vec2.zero(), 9)
-  Step.pour(0).apply(edit toy)
-  Step.lean(first.0, first.1).apply(edit toy)
+  Deed.pour(0).apply(edit toy)
+  Deed.lean(first.0, first.1).apply(edit toy)
   toy.advance(1, each(0.1, 0.7))
   match jolt {
     :hold(x, y) => toy.hold_at(vec2(F32(x), F32(y)).normalize_or_zero())

@@ -13,6 +13,8 @@ pub const spacing = 4
 // Its coordinates are like a Place's, but count junctions.
 pub data Junction { q: Int, r: Int }
 
+pub const middle = Junction { q: 0, r: 0 }
+
 pub const junctions: List<Junction> = all_junctions()
 
 fn all_junctions() -> List<Junction> {
@@ -37,9 +39,7 @@ pub fn Junction.moved(self, direction: Direction, steps: Int = 1) -> Junction {
 
 // Where this junction goes if the table is turned clockwise by some sixths of a turn.
 pub fn Junction.turned(self, sixths: Int) -> Junction {
-  Junction { q: 0, r: 0 }
-    .moved(Direction.east.turned(sixths), @q)
-    .moved(Direction.southeast.turned(sixths), @r)
+  middle.moved(Direction.east.turned(sixths), @q).moved(Direction.southeast.turned(sixths), @r)
 }
 
 // A groove is the same from either end, so it's always kept from the end that makes it run east or

@@ -1,7 +1,5 @@
 import ./plane
 
-pub const middle = Junction { q: 0, r: 0 }
-
 fn columns(carving: Carving) -> List<Int> {
   carving.track().seats.map(seat => Int(seat.place.q)).sorted()
 }

@@ -1,7 +1,8 @@
 import test_tabs { BrowserTab, css, open_tab, wait }
 import ./app { draw_loop, open_table }
 import ./autosave { is_lit, make_mill, mill_tally, pumps_tally, shows_mill, tally }
-import ./saved { Refusal, SavedGroove, edited_mill, fill_pocket }
+import ./saved { Refusal, SavedGroove }
+import ./helpers/toys { edited_mill, fill_pocket }
 
 with test_tabs
 

@@ -1,9 +1,10 @@
 import shading { vec2 }
 import ./carving { Carving }
-import ./hollows { cluster }
 import ./rocking { Motion }
 import ./tools { Tool }
-import ./toy { is_at_rest, seen }
+import ./toy
+import ./helpers/carvings { cluster }
+import ./helpers/toys { is_at_rest, seen }
 
 // What a hand can do. With two hands, or a key, these come in any order.
 type Act =
@@ -52,34 +53,34 @@ fn Act.apply(self, edit editor: Editor, edit toy: Toy) {
 }
 
 // What a person has made of the toy.
-data Work { carving: Carving, rocking: Rocking, in_cup: Size }
+data Made { carving: Carving, rocking: Rocking, in_cup: Size }
 
-fn work_on(toy: Toy) -> Work {
-  Work { carving: toy.carving, rocking: toy.rocking, in_cup: toy.marbles.in_cup }
+fn made_of(toy: Toy) -> Made {
+  Made { carving: toy.carving, rocking: toy.rocking, in_cup: toy.marbles.in_cup }
 }
 
 test "undoing only goes back in time, as far as the start, and redoing retraces it" (
   tool: Tool,
   acts: Acts,
 ) {
-  var editor = Editor(), toy = small_table(), past: List<Work> = [work_on(toy)]
+  var editor = Editor(), toy = small_table(), past: List<Made> = [made_of(toy)]
   for act in [Act.press(tool, (0, 0)), :drag((4, 0)), :frame] + acts + [Act.lift] {
     act.apply(edit editor, edit toy)
-    past.push(work_on(toy))
+    past.push(made_of(toy))
   }
 
-  var undone = List<Work>()
+  var undone = List<Made>()
   while editor.history.can_undo() {
-    undone.push(work_on(toy))
+    undone.push(made_of(toy))
     editor.undo(edit toy)
-    expect past.has(work_on(toy))
-    past.truncate((past.find_last_where(work => work == work_on(toy)) else 0) + 1)
+    expect past.has(made_of(toy))
+    past.truncate((past.find_last_where(made => made == made_of(toy)) else 0) + 1)
   }
 
-  expect work_on(toy) == past[0]
-  for work in undone.reversed() {
+  expect made_of(toy) == past[0]
+  for made in undone.reversed() {
     editor.redo(edit toy)
-    expect work_on(toy) == work
+    expect made_of(toy) == made
   }
 }
 
@@ -101,10 +102,10 @@ test "once the hands are off the table, any change to it has been counted" (
   tool: Tool,
   acts: Acts,
 ) {
-  var editor = Editor(), toy = small_table(), counted = (0, work_on(toy), toy.lone?.seat())
+  var editor = Editor(), toy = small_table(), counted = (0, made_of(toy), toy.lone?.seat())
   for act in [Act.press(tool, (0, 0)), :drag((4, 0))] + acts + [Act.lift] {
     act.apply(edit editor, edit toy)
-    now = (editor.changes, work_on(toy), toy.lone?.seat())
+    now = (editor.changes, made_of(toy), toy.lone?.seat())
     if editor.changes != counted.0 { counted = copy now }
 
     // The ghost's own rolling isn't a change.
@@ -189,7 +190,7 @@ test "whatever has been done, Back changes no work, and Step then gives the same
     while twin.can_go_back() {
       twin.back()
       beats += 1
-      expect work_on(twin) == work_on(toy) and is_at_rest(twin)
+      expect made_of(twin) == made_of(toy) and is_at_rest(twin)
     }
 
     for _ in 0..beats { twin.step() }

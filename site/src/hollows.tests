@@ -3,35 +3,8 @@ import ./beads
 import ./carving { Groove, Junction, middle }
 import ./lattice { Direction }
 import ./toy { Toy }
-
-// A dot and the six around it, which is all that can crowd a pocket.
-const dots: List<Junction> = [middle] + Direction.all.map(direction => middle.moved(direction))
-
-pub type Dot = Int where 0 <= it < 7
-pub type Cut = dig(Dot, Capacity) | groove(Dot, Direction) | fill(Dot, Direction)
-
-pub fn Cut.apply(self, edit carved: Carving) {
-  match self {
-    :dig(dot, capacity) => carved.dig(dots[dot], capacity)
-    :groove(dot, direction) => carved.cut(Groove(dots[dot], direction))
-    :fill(dot, direction) => carved.fill(Groove(dots[dot], direction))
-  }
-}
-
-// Digs the largest pocket at each of those dots, and then makes some cuts.
-pub fn cluster(cuts: [Cut]) -> Carving {
-  var carved = Carving()
-  for dot in dots { carved.dig(dot, 12) }
-  for cut in cuts { cut.apply(edit carved) }
-  carved
-}
-
-// The picture has the deepest of the hollows at each point.
-pub fn inside_any(hollows: [Hollow], point: Vec2) -> F32 {
-  var deepest: F32 = -99
-  for hollow in hollows { deepest = max(deepest, hollow.inside(point)) }
-  deepest
-}
+import ./helpers/carvings { Cut, cluster, inside_any }
+import ./helpers/toys { Deed, Deeds }
 
 fn line(from: Vec2, to: Vec2) -> List<Vec2> { List.filled_by(17, k => from.mix(to, F32(k) / 16)) }
 
@@ -127,33 +100,14 @@ test "beads that roll straight into the next pocket pass through the groove" {
   }
 }
 
-pub type Step = cut(Cut) | pour(Dot) | lean(i8, i8)
-pub type Steps = List<Step> where it.size <= 24
-
-// A lean plays one beat.
-pub fn Step.apply(self, edit toy: Toy) {
-  match self {
-    :cut(cut) => {
-      var carved = copy toy.carving
-      cut.apply(edit carved)
-      toy.recarve(carved)
-    }
-    :pour(dot) => for _ in 0..8 { toy.pour(plane.middle_of(dots[dot]), 1, white) }
-    :lean(x, y) => {
-      toy.hold_at(vec2(F32(x), F32(y)).normalize_or_zero())
-      toy.advance(1, 1)
-    }
-  }
-}
-
 test "beads keep to their own side of a wall, while they're poured, rocked and carved around" (
   cuts: List<Cut>,
-  steps: Steps,
+  deeds: Deeds,
 ) {
   var toy = Toy(:blank)
   toy.recarve(cluster(cuts))
-  for step in [Step.pour(0)] + steps {
-    step.apply(edit toy)
+  for deed in [Deed.pour(0)] + deeds {
+    deed.apply(edit toy)
     for marble, spot in toy.marbles.spots {
       if spot is none { continue }
       glide = List.filled_by(9, k => toy.beads.all[marble].point(F32(k) / 8))

@@ -14,39 +14,40 @@ type Act = draw | reverse | set_out | undo | redo | download | reload
 // has just those that are the person's own.
 data Table { acts: List<Int>, work: List<Int>, is_unkept: Bool = false }
 
-// `table` is a place in the tab's tables, and `is_own` is whether work led to this step.
-data Step { table: Int, is_own: Bool = false }
+// Where Undo or Redo can stop. `table` is a place in the tab's tables, and `is_own` is whether work
+// led here.
+data Stop { table: Int, is_own: Bool = false }
 
 // It's `is_current` if no other tab has made a change since it was opened or last made one.
-data Visit { tables: List<Table>, steps: List<Step>, at: Int = 0, is_current: Bool = true }
+data Visit { tables: List<Table>, stops: List<Stop>, at: Int = 0, is_current: Bool = true }
 
-fn Visit.new(take first: Table) -> Visit { Visit { tables: [first], steps: [Step { table: 0 }] } }
+fn Visit.new(take first: Table) -> Visit { Visit { tables: [first], stops: [Stop { table: 0 }] } }
 
-fn Visit.shown(self) -> edit Table { @tables[@steps[@at].table] }
+fn Visit.shown(self) -> edit Table { @tables[@stops[@at].table] }
 
-fn Visit.add_step(edit self, step: Step) {
-  @steps.truncate(@at + 1)
-  @steps.push(step)
+fn Visit.add_stop(edit self, stop: Stop) {
+  @stops.truncate(@at + 1)
+  @stops.push(stop)
   @at += 1
 }
 
 // Returns whether the act changed anything.
 fn Visit.change(edit self, act: Act, number: Int) -> Bool {
-  (before, was_at) = (copy @steps[@at], @at)
+  (before, was_at) = (copy @stops[@at], @at)
   match act {
-    :draw | :reverse => @add_step(Step { table: before.table, is_own: act == :draw })
+    :draw | :reverse => @add_stop(Stop { table: before.table, is_own: act == :draw })
     :set_out => {
       @tables.push(Table { acts: [number], work: [number] })
-      @add_step(Step { table: @tables.size - 1 })
+      @add_stop(Stop { table: @tables.size - 1 })
     }
     :undo => @at = max(@at - 1, 0)
-    :redo => @at = min(@at + 1, @steps.size - 1)
+    :redo => @at = min(@at + 1, @stops.size - 1)
     :download | :reload => {}
   }
 
   if @at == was_at { return false }
-  if @steps[@at].table == before.table { @shown().acts.push(number) }
-  if @steps[max(@at, was_at)].is_own {
+  if @stops[@at].table == before.table { @shown().acts.push(number) }
+  if @stops[max(@at, was_at)].is_own {
     @shown().work.push(number)
     @shown().is_unkept = true
   }
@@ -95,7 +96,7 @@ test "whatever two tabs do, leaving one asks if it would cost unkept work, and n
       if visits[k].is_current { saved.is_unkept = false }
     } else if act == :reload {
       (visit, asks) = (copy visits[k], asks_on_reload(tabs[k]))
-      in_reach = visit.steps.map(step => visit.tables[step.table])
+      in_reach = visit.stops.map(stop => visit.tables[stop.table])
       if in_reach.any(it => it.is_unkept and not has_work_of(saved, it)) { expect asks }
       if visit.tables.all(it => not it.is_unkept or it.acts == saved.acts) { expect not asks }
       visits[k] = Visit(saved)

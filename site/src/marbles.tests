@@ -1,12 +1,6 @@
 import ./carving { Carving, Groove, middle }
-import ./track { fork, toward_east, toward_west }
-
-// Puts marble 0 in the first of the seats, marble 1 in the second, and so on.
-pub fn seated(take track: Track, seats: [SeatId]) -> Marbles {
-  var marbles = Marbles(track, seats.size)
-  for marble, seat in seats { expect marbles.put(MarbleId(marble), seat) }
-  marbles
-}
+import ./track
+import ./helpers/tracks { fork, seated, toward_east, toward_west }
 
 fn straight_groove(length: Int) -> Track {
   var track = Track()

@@ -3,7 +3,8 @@ import test_tabs { BrowserTab, css, open_blank_tab, open_tab, wait }
 import ./app { color_near, hold_key, look, open_phone, open_table }
 import ./autosave { bob, make_mill, shows_mill, stored }
 import ./drawer { downloaded, open_file }
-import ./saved { Pair, SavedMarble, SavedTable, edited_mill }
+import ./saved { Pair, SavedMarble, SavedTable }
+import ./helpers/toys { edited_mill }
 
 with test_tabs
 

@@ -1,6 +1,7 @@
 import ./lattice { Direction }
 import ./rocking { Motion }
-import ./survey { Loop, path, watch_alone }
+import ./helpers/carvings { path, triangle_and_diamond }
+import ./helpers/tracks { Loop, watch_alone }
 
 // A ring of 24 seats, with a tail that's long enough to trap a marble that's far down it.
 fn ring_with_tail() -> Overlay {
@@ -37,13 +38,6 @@ test "only the seats that a marble keeps coming back to are bright" {
   expect spots.any(spot => spot.is_on_route)
   expect spots.all(spot => spot.point.x > 36 or not spot.is_on_route)
 }
-
-// Under the eight, a clockwise triangle and a counterclockwise diamond both run west along the
-// groove that's three rows north of where this begins.
-pub const triangle_and_diamond: List<Direction> = [
-  :northeast, :northwest, :northwest, :east, :northwest, :southwest, :southeast, :east, :northwest,
-  :northeast,
-]
 
 test "a groove that two opposite circuits share has the arrows of both" {
   arrows = Overlay(Survey(path(triangle_and_diamond).track(), Motion.eight.rocking())).arrows

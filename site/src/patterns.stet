@@ -1,5 +1,5 @@
 // The ready-made tables.
-import ./carving { Carving, Junction }
+import ./carving { Carving, Junction, middle }
 import ./chisel { Chisel }
 import ./glass { Glass }
 import ./lattice { Direction }
@@ -79,8 +79,8 @@ fn streets() -> List<Piece> {
     Piece { carving: street(7, :east, first_barb: 2), glass: :aqua },
     Piece { carving: street(5, :west), glass: :rose },
     Piece { carving: street(4, :east, first_barb: 1), glass: :citrine, percent_full: 45 },
-    wheel(Junction { q: 0, r: 0 }, 2, :sapphire),
-    wheel(Junction { q: 0, r: 0 }, 1, :amber),
+    wheel(middle, 2, :sapphire),
+    wheel(middle, 1, :amber),
   ]
 }
 
@@ -121,7 +121,7 @@ fn divider(q: Int, r: Int, sizes: [Int], shares: (Capacity, Capacity), straight:
 fn wheels() -> List<Piece> {
   var pieces = List<Piece>()
   for size in 1..=5 {
-    pieces.push(wheel(Junction { q: 0, r: 0 }, size, Glass.ruby.shifted(2 * size)))
+    pieces.push(wheel(middle, size, Glass.ruby.shifted(2 * size)))
   }
 
   for sixths in 0..6 {

@@ -1,7 +1,7 @@
 import ./layout { Layout }
-import ./marbles { seated }
 import ./route { Hop }
 import ./toy
+import ./helpers/tracks { seated }
 
 const designed: List<Pattern> = [:pumps, :streets, :dividers, :wheels]
 

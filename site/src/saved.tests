@@ -1,39 +1,11 @@
 import math
 import shading { Vec2, white }
-import ./chisel { Chisel }
 import ./glass { Glass }
-import ./hollows { Cut, Step, Steps, cluster }
 import ./patterns { Pattern }
 import ./plane
 import ./rocking { Motion }
-
-// The ticket's mill: a diamond with a pocket of 5, which holds three marbles and the ghost.
-pub fn mill() -> Toy {
-  var toy = Toy(:blank), chisel = Chisel(3, 0)
-  for way in [Direction.east, :southeast, :west, :northwest] { chisel.go(way) }
-  chisel.pocket(5)
-  toy.rock(Motion.eight.rocking())
-  toy.recarve(chisel.carving)
-  for _ in 0..3 { toy.pour(vec2(12, 0), 1, Glass.jade.color()) }
-  toy.drop_lone(vec2(12, 0), 1)
-  toy
-}
-
-// Every groove, the largest pocket at every dot, and every marble out of the cup.
-pub fn largest() -> Toy {
-  var carved = Carving(), toy = Toy(:blank)
-  for dot in carving.junctions {
-    carved.dig(dot, 12)
-    for way in Direction.all { carved.cut(Groove(dot, way)) }
-  }
-
-  toy.recarve(carved)
-  for k in 0..marble_count {
-    toy.pour(plane.middle_of(carving.junctions[k / 3]), 1, Glass.ruby.shifted(k).color())
-  }
-
-  toy
-}
+import ./helpers/carvings { Cut, cluster }
+import ./helpers/toys { Deed, Deeds, edited_mill, fill_pocket, largest, mill }
 
 fn open(text: Str) -> Toy { Toy.opened(SavedTable.read(text)) }
 
@@ -89,14 +61,14 @@ test "so do the other ready-made tables, the mill and the largest table" {
 
 test "any table opens with its beads just where they lay, however it was carved and rocked" (
   cuts: List<Cut>,
-  steps: Steps,
+  deeds: Deeds,
   last: Cut,
 ) {
   set_time_limit(2m)
   var toy = Toy(:blank)
   toy.recarve(cluster([Cut.groove(0, :east), :groove(0, :southwest)] + cuts))
   toy.drop_lone(Vec2.zero(), 9)
-  for step in [Step.pour(0)] + steps + [Step.cut(last)] { step.apply(edit toy) }
+  for deed in [Deed.pour(0)] + deeds + [Deed.cut(last)] { deed.apply(edit toy) }
   toy.let_go()
   twin = Toy.opened(SavedTable.of(toy))
   expect_alike(toy, twin)
@@ -130,17 +102,6 @@ test "every color that a bead can have opens" {
 }
 
 // ## Files that have been edited
-
-pub fn edited_mill(change: fn(edit SavedTable)) -> Text {
-  var written = SavedTable.of(mill())
-  change(edit written)
-  written.text()
-}
-
-// Moves marbles from the cup to the mill's pocket, until it has this many.
-pub fn fill_pocket(edit written: SavedTable, count: Int) {
-  for marble in 3..count { written.marbles[marble].seat = (12, 0) }
-}
 
 fn refusal_of(change: fn(edit SavedTable)) -> Refusal? {
   _ = open(edited_mill(change)) catch refusal { return refusal }

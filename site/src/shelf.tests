@@ -3,9 +3,10 @@ import test_tabs { BrowserTab, becomes_true, css, open_blank_tab, open_tab, role
 import ./app { draw_loop, open_phone, open_table, stroke }
 import ./autosave { is_lit, make_mill, mill_tally, not_saved, pumps_tally, shows_mill, tally }
 import ./drawer { caption, downloaded, open_file, show_shelf, toast }
-import ./names { BadName }
-import ./saved { Refusal, edited_mill, largest }
 import ./left
+import ./names { BadName }
+import ./saved { Refusal }
+import ./helpers/toys { edited_mill, largest }
 
 with test_tabs
 

@@ -1,21 +1,11 @@
 import shading { Vec2, vec2 }
 import ./carving { Carving, Groove, Junction, middle }
 import ./lattice { Direction }
-import ./marbles { seated }
 import ./plane
 import ./rocking { Motion }
 import ./route { Fate }
-
-// Cuts a groove that goes in each of these directions in turn.
-pub fn path(directions: [Direction], from: Junction = middle) -> Carving {
-  var carved = Carving(), at = from
-  for direction in directions {
-    carved.cut(Groove(at, direction))
-    at = at.moved(direction)
-  }
-
-  carved
-}
+import ./helpers/carvings { path }
+import ./helpers/tracks { Loop, watch_alone }
 
 fn fates(survey: Survey) -> List<Fate> { survey.routes.map(route => route.fate) }
 
@@ -78,23 +68,6 @@ test "an empty table has no routes" {
   expect Survey(Track(), Motion.orbit.rocking()).routes.is_empty()
 }
 
-// Rolls a real marble until it begins a lap where it has before, and returns its seat before each
-// beat from that lap on.
-pub fn watch_alone(track: Track, rocking: Rocking, seat: SeatId, beat: Beat) -> List<SeatId?> {
-  var alone = seated(track, [seat]), visited = List<SeatId?>()
-  for tilt in rocking.tilts[beat..] { alone.roll(tilt) }
-  loop {
-    for start in 0..visited.size by beats_per_lap {
-      if visited[start] == alone.spots[0] { return visited[start..] }
-    }
-
-    for tilt in rocking.tilts {
-      visited.push(alone.spots[0])
-      alone.roll(tilt)
-    }
-  }
-}
-
 test "a real marble ends up on the route that the survey gives" (
   turns: List<Direction>,
   motion: Motion,
@@ -121,17 +94,6 @@ fn area_inside(points: [Vec2]) -> F64 {
   }
 
   area
-}
-
-pub type Loop = chosen(Motion) | reversed(Motion) | drawn((i8, i8), List<(i8, i8)>)
-
-pub fn Loop.rocking(self) -> Rocking {
-  match self {
-    :chosen(motion) => motion.rocking()
-    :reversed(motion) => motion.rocking().reversed()
-    :drawn(first, rest) => Rocking.drawn(([first] + rest).map(((x, y)) => vec2(F32(x), F32(y))))
-      else panic("the stroke isn't empty")
-  }
 }
 
 test "each circuit is named for the way that a real marble goes round it" (

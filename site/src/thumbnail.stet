@@ -1,6 +1,6 @@
 // A small picture of a carving. A small carving is shown closer up.
 import shading { Vec2, vec2 }
-import ./carving { Carving, Junction, rings }
+import ./carving { Carving, middle, rings }
 import ./hollows { Hollow }
 import ./lattice { Direction }
 import ./plane
@@ -27,7 +27,7 @@ fn view_box(shown: [Hollow]) -> Text {
 
 pub view Thumbnail(carved: Carving) {
   shown = hollows.of(carved)
-  rim = Direction.all.map(way => plane.middle_of(Junction { q: 0, r: 0 }.moved(way, rings + 1)))
+  rim = Direction.all.map(way => plane.middle_of(middle.moved(way, rings + 1)))
 
   <svg class="thumbnail" viewBox={view_box(shown)} aria-hidden="true">
     <polygon points={rim.map(coordinates).join(" ")}/>

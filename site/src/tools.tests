@@ -1,7 +1,7 @@
 import shading { vec2 }
 import ./carving { middle }
-import ./hollows { Cut, cluster }
 import ./lattice { Direction }
+import ./helpers/carvings { Cut, cluster }
 
 // With just one point, it's a tap.
 fn drag(edit toy: Toy, brush: Brush, points: [Vec2]) {

@@ -1,10 +1,10 @@
 import shading { vec2, white }
 import ./carving { Groove, middle }
-import ./hollows { Cut, Step, Steps, cluster }
 import ./lattice
 import ./rocking { Motion }
-import ./saved { largest, mill }
-import ./survey { watch_alone }
+import ./helpers/carvings { Cut, cluster }
+import ./helpers/toys { Deeds, Seen, is_at_rest, largest, mill, seen }
+import ./helpers/tracks { watch_alone }
 
 fn mean_column(toy: Toy) -> F32 {
   shown = toy.beads.all.filter(bead => bead.size > 0)
@@ -127,16 +127,16 @@ test "the ghost doesn't climb out of the pockets of a wheel" {
 
 test "the ghost never rolls uphill, however the table is carved and rocked" (
   cuts: List<Cut>,
-  steps: Steps,
+  deeds: Deeds,
 ) {
   var toy = Toy(:blank)
   toy.recarve(cluster([Cut.groove(0, :east), :groove(0, :southwest), :dig(1, 1)] + cuts))
   toy.drop_lone(Vec2.zero(), 9)
-  for step in steps {
-    step.apply(edit toy)
+  for deed in deeds {
+    deed.apply(edit toy)
 
     // This allows for a lean being rounded to a tilt.
-    if step is :lean(_, _) { expect ghost_rise(toy) < 0.01 }
+    if deed is :lean(_, _) { expect ghost_rise(toy) < 0.01 }
   }
 }
 
@@ -148,32 +148,6 @@ test "naming a ready-made table leaves its caption" {
 }
 
 // ## Stepping
-
-// All that a beat can change, taken from the toy itself.
-pub data Seen {
-  beat: Beat,
-  spots: List<SeatId?>,
-  counts: List<Size>,
-  beads: List<(Rgb, F32, Vec2)>,
-  ghost: SeatId?,
-  trail: List<Vec2>,
-}
-
-pub fn seen(toy: Toy) -> Seen {
-  Seen {
-    beat: toy.beat,
-    spots: toy.marbles.spots,
-    counts: toy.marbles.counts,
-    beads: toy.beads.all.map(bead => (bead.color, bead.seed, bead.to)),
-    ghost: toy.lone?.seat(),
-    trail: if toy.lone is some(lone) { lone.marks(1).map(mark => mark.from) } else { [] },
-  }
-}
-
-pub fn is_at_rest(toy: Toy) -> Bool {
-  ghost: List<beads.Bead> = if toy.lone is some(lone) { [lone.bead] } else { [] }
-  (toy.beads.all + ghost).all(bead => bead.from == bead.to and bead.swerve == Vec2.zero())
-}
 
 test "stepping gives just what playing would have, with every bead at rest" {
   set_time_limit(2m)

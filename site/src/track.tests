@@ -1,17 +1,4 @@
-pub const toward_east = Tilt { east: 1000, southeast: 500 }
-pub const toward_west = Tilt { east: -1000, southeast: -500 }
-
-// Seat 0 is a junction, with branches to seat 1 in the southeast, seat 2 in the east, and seat 3 in
-// the west.
-pub fn fork(east_capacity: Capacity = 1, junction_capacity: Capacity = 1) -> Track {
-  var track = Track()
-  middle = Place { q: 0, r: 0 }
-  junction = track.add_seat(middle, junction_capacity)
-  track.join(junction, track.add_seat(middle.moved(:southeast, 1), 1))
-  track.join(junction, track.add_seat(middle.moved(:east, 2), east_capacity))
-  track.join(junction, track.add_seat(middle.moved(:west, 1), 1))
-  track
-}
+import ./helpers/tracks { fork, toward_east, toward_west }
 
 test "a lone marble takes the steepest branch, and not the first or the longest" {
   expect fork().lone_step(0, toward_east) == 2
