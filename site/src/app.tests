@@ -1,39 +1,19 @@
 import shading { Vec2, vec2 }
 import test_tabs { BrowserTab, TestColor, css, open_blank_tab, open_tab, wait }
-import ./autosave { not_saved }
 import ./carving { Junction }
-import ./motor { expect_apart, open_mill }
 import ./plane
 import ./tools { Tool }
+import ./helpers/boxes { expect_apart, tab_with_widest_words }
 import ./helpers/carvings { triangle_and_diamond }
+import ./helpers/pixels { color_near, is_hollow, look }
+import ./helpers/readings { bob, not_saved }
+import ./helpers/tabs { carve_ring, desk, draw_loop, hold_key, open_on, phone, point_to, stroke }
 
 with test_tabs
 
-// The software GPU is slow, so the window is small, and it only draws when a test looks.
-pub fn open_table(browser: Str = "tab") -> BrowserTab {
-  tab = open_blank_tab(browser: browser)
-  tab.add_gpu()
-  tab.resize(800, 504)
-  tab.set_gpu_drawing(false)
-  tab.visit("/")
-  wait(250ms)
-  tab
-}
-
-pub fn look(tab: BrowserTab) {
-  tab.set_gpu_drawing(true)
-  wait(34ms)
-  tab.set_gpu_drawing(false)
-}
-
-// The color at a point of the table. This ignores the perspective, so keep near the middle.
-pub fn color_near(tab: BrowserTab, point: Vec2) -> TestColor {
-  tab.color_at(css("canvas"), 400.0 + F64(point.x) * 4.0, 252.0 + F64(point.y) * 4.0)
-}
-
 test "the table is wooden, with a dark groove that's full of colored beads" {
   set_time_limit(5m)
-  tab = open_table()
+  tab = open_on(desk)
   look(tab)
   top = color_near(tab, vec2(0, 0))
   expect top.r > 60 and top.r > top.g > top.b
@@ -62,7 +42,7 @@ test "a drag where no table has been drawn carves nothing, and doesn't freeze th
 
 test "the overlay paints a circuit green and a trap red, and can be turned off" {
   set_time_limit(5m)
-  tab = open_table()
+  tab = open_on(desk)
   (circuit, trap) = (vec2(-10, -17.32), vec2(0, -20.78))
   tab.click("Overlay")
   look(tab)
@@ -76,7 +56,7 @@ test "the overlay paints a circuit green and a trap red, and can be turned off" 
 
 test "zooming in enlarges the table until it fills the canvas" {
   set_time_limit(5m)
-  tab = open_table()
+  tab = open_on(desk)
   look(tab)
   expect color_near(tab, vec2(-92, -53)).r < 40
   tab.click("Zoom in")
@@ -84,30 +64,13 @@ test "zooming in enlarges the table until it fills the canvas" {
   expect color_near(tab, vec2(-92, -53)).r > 50
 }
 
-pub fn point_to(tab: BrowserTab, point: Vec2) {
-  tab.point_at(css("canvas"), 400.0 + F64(point.x) * 4.0, 252.0 + F64(point.y) * 4.0)
-}
-
-// Presses at the first of the points, and lets go at the last.
-pub fn stroke(tab: BrowserTab, points: [Vec2]) {
-  point_to(tab, points[0])
-  tab.pointer_down()
-  for point in points[1..] { point_to(tab, point) }
-  tab.pointer_up()
-}
-
 fn around(tab: BrowserTab, middle: Vec2, radius: F32) -> List<TestColor> {
   List.filled_by(6, k => color_near(tab, middle + shading.direction(F32(k)) * radius))
 }
 
-fn is_hollow(tab: BrowserTab, point: Vec2) -> Bool {
-  look(tab)
-  color_near(tab, point).r < 45
-}
-
 test "grooves and pockets appear where they're carved, and can be filled in or undone" {
   set_time_limit(5m)
-  tab = open_table()
+  tab = open_on(desk)
   for label in ["Blank", "Beads"] { tab.click(label) }
   (groove, its_copy, pocket) = (vec2(10, 0), vec2(-5, 8.66), vec2(4, -1.1))
   expect not is_hollow(tab, groove)
@@ -128,7 +91,7 @@ test "grooves and pockets appear where they're carved, and can be filled in or u
 
 test "poured marbles have the chosen color, and are counted out of the cup and back" {
   set_time_limit(5m)
-  tab = open_table()
+  tab = open_on(desk)
   expect tab.texts(css(".tally")) == ["2,084 on the table, 316 in the cup"]
   for label in ["Blank", "Beads", "×1", "Pocket"] { tab.click(label) }
   tab.type(css("input[max='12']"), "3")
@@ -148,27 +111,6 @@ test "poured marbles have the chosen color, and are counted out of the cup and b
   expect around(tab, vec2(0, 0), 0.6).all(color => color.g < 110)
 }
 
-// Leaves a blank table with one small ring on it, whose top side passes through (0, -6.93).
-fn carve_ring(tab: BrowserTab) {
-  for label in ["Blank", "×6"] { tab.click(label) }
-  stroke(tab, [vec2(-4, -6.93), vec2(4, -6.93)])
-  point_to(tab, vec2(0, 0))
-}
-
-// Drags through these leans on the dial, which is pointed at in its drawing's units.
-pub fn draw_loop(tab: BrowserTab, leans: [Vec2]) {
-  for k, lean in leans {
-    tab.point_at(css(".dial"), F64(lean.x) * 100.0, F64(lean.y) * 100.0)
-    if k == 0 { tab.pointer_down() }
-  }
-
-  tab.pointer_up()
-}
-
-pub fn bob_at(tab: BrowserTab, axis: Str) -> F64 {
-  tab.attribute(css(".bob"), axis)?.to_float() else panic("the bob has a position")
-}
-
 fn ring_color(tab: BrowserTab) -> TestColor {
   look(tab)
   color_near(tab, vec2(0, -6.93))
@@ -176,7 +118,7 @@ fn ring_color(tab: BrowserTab) -> TestColor {
 
 test "the overlay follows the loop of tilts, whether it's chosen, reversed or drawn" {
   set_time_limit(5m)
-  tab = open_table()
+  tab = open_on(desk)
   carve_ring(tab)
   for label in ["Overlay", "Orbit"] { tab.click(label) }
   clockwise = ring_color(tab)
@@ -191,28 +133,28 @@ test "the overlay follows the loop of tilts, whether it's chosen, reversed or dr
   stuck = ring_color(tab)
   expect stuck.r > stuck.g + 50
   expect tab.attribute("Orbit", "aria-pressed") == "false"
-  expect (bob_at(tab, "cx") + 30.0).abs() < 4.0 and (bob_at(tab, "cy") + 80.0).abs() < 4.0
+  expect (bob(tab).0 + 30.0).abs() < 4.0 and (bob(tab).1 + 80.0).abs() < 4.0
 }
 
 test "the bob goes round at the chosen speed, and stops while it's paused" {
   set_time_limit(5m)
-  tab = open_table()
+  tab = open_on(desk)
   tab.type("Speed", "36")
   tab.click("Orbit")
   wait(1s)
   tab.click("Pause")
-  across = bob_at(tab, "cx")
+  across = bob(tab).0
   expect across < -83.0
   wait(500ms)
-  expect bob_at(tab, "cx") == across
+  expect bob(tab).0 == across
   tab.click("Play")
   wait(100ms)
-  expect bob_at(tab, "cx") != across
+  expect bob(tab).0 != across
 }
 
 test "a lone marble goes round the ring that the page says it will" {
   set_time_limit(5m)
-  tab = open_table()
+  tab = open_on(desk)
   carve_ring(tab)
   for label in ["Beads", "Orbit", "Trace"] { tab.click(label) }
   stroke(tab, [vec2(8, 0)])
@@ -233,7 +175,7 @@ test "a lone marble goes round the ring that the page says it will" {
 
 test "Trace makes no forecast while the table is held, since the motor's loop isn't what rolls it" {
   set_time_limit(5m)
-  tab = open_table()
+  tab = open_on(desk)
   carve_ring(tab)
   for label in ["Orbit", "Trace"] { tab.click(label) }
   stroke(tab, [vec2(8, 0)])
@@ -247,7 +189,7 @@ test "Trace makes no forecast while the table is held, since the motor's loop is
 
 test "a diamond that's off the middle is violet under the eight, and Trace agrees" {
   set_time_limit(5m)
-  tab = open_table()
+  tab = open_on(desk)
   for label in ["Blank", "×1", "Overlay", "Eight"] { tab.click(label) }
   stroke(tab, [vec2(12, 0), vec2(16, 0), vec2(18, 3.46), vec2(14, 3.46), vec2(12, 0)])
   point_to(tab, vec2(0, 20))
@@ -276,12 +218,6 @@ test "the keys choose tools, pause, change the overlay, undo and redo" {
   expect tab.attribute("Pumps", "aria-pressed") == "true"
   tab.press("ctrl+shift+z")
   expect tab.texts(css(".tally")) == ["0 on the table, 2,400 in the cup"]
-}
-
-pub fn hold_key(tab: BrowserTab, key: Str, repeats: Int) {
-  tab.key_down(key)
-  for _ in 0..repeats { tab.key_repeat(key) }
-  tab.key_up(key)
 }
 
 test "holding R for a second doesn't push an earlier table out of Undo's reach" {
@@ -314,7 +250,7 @@ test "holding Ctrl+Z goes on undoing" {
 
 test "reversing in the middle of a pour is undone in the order that it all happened" {
   set_time_limit(5m)
-  tab = open_table()
+  tab = open_on(desk)
   tab.click("Pour")
   point_to(tab, vec2(0, -18))
   tab.pointer_down()
@@ -336,17 +272,6 @@ test "reversing in the middle of a pour is undone in the order that it all happe
   expect tab.is_disabled("Undo")
 }
 
-pub fn open_phone(width: Int = 390, height: Int = 800) -> BrowserTab {
-  tab = open_blank_tab()
-  tab.add_gpu()
-  tab.add_touch_screen()
-  tab.resize(width, height)
-  tab.set_gpu_drawing(false)
-  tab.visit("/")
-  wait(250ms)
-  tab
-}
-
 // As with a real hand, one finger lands a moment before the other, and slips a little.
 fn pinch(tab: BrowserTab) {
   tab.finger_down(css("canvas"), 195.0, 125.0)
@@ -360,7 +285,7 @@ fn pinch(tab: BrowserTab) {
 
 test "zooming with two fingers doesn't scoop up the marbles under the first" {
   set_time_limit(5m)
-  tab = open_phone()
+  tab = open_on(phone)
   tab.click("Scoop")
   pinch(tab)
   expect tab.texts(css(".tally")) == ["2,084 on the table, 316 in the cup"]
@@ -368,7 +293,7 @@ test "zooming with two fingers doesn't scoop up the marbles under the first" {
 
 test "a pinch only zooms, whichever tool is chosen" {
   set_time_limit(5m)
-  tab = open_phone()
+  tab = open_on(phone)
   said = tab.texts(css(".tally, .legend [role=status]"))
   for tool in Tool.all.reversed() {
     tab.click(tool.label)
@@ -380,7 +305,7 @@ test "a pinch only zooms, whichever tool is chosen" {
 
 test "on a phone, the table stays in view and two fingers zoom it without carving" {
   set_time_limit(5m)
-  tab = open_phone()
+  tab = open_on(phone)
   expect tab.bounding_box(css("canvas")).width == 390.0
     and not tab.overflows_horizontally(css("main"))
   expect tab.bounding_box(css(".gallery")).y >= tab.bounding_box(css("canvas")).height
@@ -446,11 +371,11 @@ test "the loop is the first finger's alone, whenever a second lands, moves and l
 // At this zoom, the table's middle is still the canvas's, and a bead is 32 pixels wide.
 fn color_close_up(tab: BrowserTab, point: Vec2) -> TestColor { color_near(tab, point * 8) }
 
-fn is_lit(tab: BrowserTab, point: Vec2) -> Bool { color_close_up(tab, point).g > 120 }
+fn is_bright(tab: BrowserTab, point: Vec2) -> Bool { color_close_up(tab, point).g > 120 }
 
 test "close up, there are dimples, a pocket's pins, a circuit's chevrons and the tool's outline" {
   set_time_limit(5m)
-  tab = open_table()
+  tab = open_on(desk)
   carve_ring(tab)
   for label in ["Orbit", "Pause", "Pocket"] { tab.click(label) }
   tab.type(css("input[max='12']"), "4")
@@ -465,16 +390,16 @@ test "close up, there are dimples, a pocket's pins, a circuit's chevrons and the
   expect color_close_up(tab, vec2(5.32, 0)).b > 180 and color_close_up(tab, vec2(4.7, 0)).b < 80
 
   // Along the top of the ring, a chevron's tip is east of its wings.
-  tips = List.filled_by(20, k => vec2(F32(k) * 0.1 - 1, -6.93)).filter(at => is_lit(tab, at))
+  tips = List.filled_by(20, k => vec2(F32(k) * 0.1 - 1, -6.93)).filter(at => is_bright(tab, at))
   expect 0 < tips.size < 8
   expect tips.any(
-    tip => is_lit(tab, tip + vec2(-0.25, 0.25)) and not is_lit(tab, tip + vec2(0.25, 0.25))
+    tip => is_bright(tab, tip + vec2(-0.25, 0.25)) and not is_bright(tab, tip + vec2(0.25, 0.25))
   )
 }
 
 test "green and violet chevrons take turns along a groove that two opposite circuits share" {
   set_time_limit(5m)
-  tab = open_table()
+  tab = open_on(desk)
   for label in ["Blank", "×1", "Overlay", "Eight", "Pause"] { tab.click(label) }
   var dots: List<Junction> = [Junction { q: -1, r: 3 }]
   for k, direction in triangle_and_diamond { dots.push(dots[k].moved(direction)) }
@@ -515,7 +440,7 @@ fn is_jade(color: TestColor) -> Bool { color.g > 120 and color.g > color.r + 40 
 test "there's a wall between large pockets that no groove joins, and the beads stay behind it" {
   set_time_limit(5m)
   (west, east) = each((12, 12), (11, 11), (12, 10))
-  tab = open_table()
+  tab = open_on(desk)
   lean_on_pocket(tab, west, east)
   expect tab.texts(css(".tally")) == ["5 on the table, 2,395 in the cup"]
   expect colors_down(tab, 2).all(is_wood)
@@ -530,7 +455,7 @@ test "there's a wall between large pockets that no groove joins, and the beads s
 
 test "a groove opens the wall between two large pockets, and the marbles roll through" {
   set_time_limit(5m)
-  tab = open_table()
+  tab = open_on(desk)
   lean_on_pocket(tab, 12, 12)
   expect is_wood(color_close_up(tab, vec2(2, 0)))
   tab.click("Carve")
@@ -546,7 +471,7 @@ test "a groove opens the wall between two large pockets, and the marbles roll th
 
 test "each side of a wall is painted for its own pocket, even if the other is larger" {
   set_time_limit(5m)
-  tab = open_table()
+  tab = open_on(desk)
   for label in ["Blank", "×1", "Overlay", "Orbit"] { tab.click(label) }
   stroke(tab, [vec2(4, 0), vec2(8, 0), vec2(10, 3.46), vec2(6, 3.46), vec2(4, 0)])
   for (capacity, x) in [("12", F32(0)), ("8", F32(4))] {
@@ -562,7 +487,7 @@ test "each side of a wall is painted for its own pocket, even if the other is la
 
 test "the table is seen to lean the way that it's held, and the overlay steps aside" {
   set_time_limit(5m)
-  tab = open_table()
+  tab = open_on(desk)
   carve_ring(tab)
   for label in ["Overlay", "Orbit"] { tab.click(label) }
   expect ring_color(tab).g > 70
@@ -578,7 +503,7 @@ test "the table is seen to lean the way that it's held, and the overlay steps as
 
 test "the table comes back as it was after the GPU is lost" {
   set_time_limit(5m)
-  tab = open_table()
+  tab = open_on(desk)
   carve_ring(tab)
   tab.lose_gpu(missing_for: 1s)
   wait(3s)
@@ -587,7 +512,7 @@ test "the table comes back as it was after the GPU is lost" {
 
 test "a reload keeps a carving, and doesn't ask" {
   set_time_limit(5m)
-  tab = open_table()
+  tab = open_on(desk)
   carve_ring(tab)
   tab.reload()
   wait(250ms)
@@ -596,7 +521,7 @@ test "a reload keeps a carving, and doesn't ask" {
 
 test "with no room to save, the page asks exactly if the person has made something of their own" {
   set_time_limit(5m)
-  tab = open_table()
+  tab = open_on(desk)
   tab.set_storage_full(true)
   for label in ["Wheels", "Eight", "Reverse", "Trace"] { tab.click(label) }
   stroke(tab, [vec2(4, 0)])
@@ -627,7 +552,7 @@ test "someone who wants less motion finds the table paused" {
 
 test "the paint changes with the beat, and is faint where a marble would only be passing" {
   set_time_limit(5m)
-  tab = open_table()
+  tab = open_on(desk)
   carve_ring(tab)
   tab.click("×1")
   stroke(tab, [vec2(-8, 0), vec2(-60, 0)])
@@ -651,7 +576,7 @@ test "the paint changes with the beat, and is faint where a marble would only be
 
 test "a bead glides on between one beat and the next" {
   set_time_limit(5m)
-  tab = open_table()
+  tab = open_on(desk)
   for label in ["Blank", "Beads", "×1"] { tab.click(label) }
   stroke(tab, [vec2(0, 0), vec2(8, 0)])
   draw_loop(tab, [vec2(1, 0)])
@@ -665,7 +590,7 @@ test "a bead glides on between one beat and the next" {
   for _ in 0..4 {
     wait(130ms)
     look(tab)
-    lit = List.filled_by(20, k => is_lit(tab, vec2(F32(k) * 0.15 + 0.2, 0)))
+    lit = List.filled_by(20, k => is_bright(tab, vec2(F32(k) * 0.15 + 0.2, 0)))
     fronts.push(lit.find_last_where(is_on => is_on) else -1)
   }
 
@@ -674,7 +599,7 @@ test "a bead glides on between one beat and the next" {
 
 test "the tool is under the pointer, even at the edge of a leaning table" {
   set_time_limit(5m)
-  tab = open_table()
+  tab = open_on(desk)
   for label in ["Blank", "Fill"] { tab.click(label) }
   point_to(tab, vec2(58, 0))
   look(tab)
@@ -684,7 +609,7 @@ test "the tool is under the pointer, even at the edge of a leaning table" {
 
 test "no words or buttons overlap in any window, by mouse or by touch, with all that a panel can say" {
   set_time_limit(10m)
-  tab = open_mill(1280, 800, is_touch: each(false, true))
+  tab = tab_with_widest_words(1280, 800, is_touch: each(false, true))
   tab.set_storage_full(true)
   for label in ["Pumps", "Undo", "Trace"] { tab.click(label) }
   expect tab.is_visible(not_saved)

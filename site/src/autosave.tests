@@ -1,53 +1,22 @@
 import shading { vec2 }
 import test_tabs { BrowserTab, css, open_blank_tab, open_tab, role, wait }
-import ./app { bob_at, color_near, draw_loop, look, open_table, stroke }
-import ./drawer { downloaded }
-import ./shelf { begin_keeping, keep_as }
+import ./helpers/mills { shows_mill, tab_with_handmade_mill }
+import ./helpers/pixels { color_near, look }
+import ./helpers/readings {
+  asks_on_reload, bob, downloaded_text, is_pressed, not_saved, pumps_tally, stored, tally,
+}
+import ./helpers/tabs { begin_keeping, click_all, desk, draw_loop, keep_as, open_on, stroke }
 
 with test_tabs
 
-pub const mill_tally = "3 on the table, 2,397 in the cup"
-pub const pumps_tally = "2,084 on the table, 316 in the cup"
-
-const mill_forecast =
-  "Your lone marble will circulate counterclockwise, on a route that takes 1 lap of the dial."
-
-pub const not_saved = "This table isn't saved, because the browser's storage is full or refused."
-
-pub fn make_mill(tab: BrowserTab) {
-  for label in ["Blank", "×1", "Pause", "Eight"] { tab.click(label) }
-  stroke(tab, [vec2(12, 0), vec2(16, 0), vec2(18, 3.46), vec2(14, 3.46), vec2(12, 0)])
-  tab.type(css("input[max='12']"), "5")
-  stroke(tab, [vec2(12, 0)])
-  for label in ["Pour", "jade"] { tab.click(label) }
-  for _ in 0..3 { stroke(tab, [vec2(12, 0)]) }
-  tab.click("Trace")
-  stroke(tab, [vec2(12, 0)])
-}
-
-pub fn tally(tab: BrowserTab) -> Text { tab.texts(css(".tally")).join("") }
-
-pub fn is_lit(tab: BrowserTab, label: Str) -> Bool {
-  tab.attribute(label, "aria-pressed") == "true"
-}
-
-pub fn shows_mill(tab: BrowserTab) -> Bool {
-  tally(tab) == mill_tally
-    and is_lit(tab, "Eight")
-    and tab.texts(css(".legend [role=status]")) == [mill_forecast]
-}
-
-pub fn bob(tab: BrowserTab) -> (F64, F64) { (bob_at(tab, "cx"), bob_at(tab, "cy")) }
-
 test "the mill comes back after a reload, and again after Wheels is undone" {
   set_time_limit(5m)
-  tab = open_table()
-  make_mill(tab)
+  tab = tab_with_handmade_mill()
   before = bob(tab)
   tab.reload()
   wait(250ms)
   expect tab.browser_messages().is_empty() and shows_mill(tab) and bob(tab) == before
-  expect tab.is_visible("Play") and tab.is_disabled("Undo") and is_lit(tab, "Blank")
+  expect tab.is_visible("Play") and tab.is_disabled("Undo") and is_pressed(tab, "Blank")
 
   look(tab)
   in_pocket =
@@ -63,12 +32,9 @@ test "the mill comes back after a reload, and again after Wheels is undone" {
   expect shows_mill(tab)
 }
 
-// What another tab would open with, if this one were killed now.
-pub fn stored(tab: BrowserTab) -> Text? { tab.stored(:local, left.key) }
-
 test "each kind of change is saved without waiting for the page to be left" {
   set_time_limit(5m)
-  tab = open_table()
+  tab = open_on(desk)
   expect stored(tab) is none
   var before = stored(tab)
   for label in ["Pause", "Wheels", "Eight", "Reverse", "Undo", "Redo"] {
@@ -90,7 +56,7 @@ test "each kind of change is saved without waiting for the page to be left" {
 
 test "the beats that have been played are saved on pausing, hiding and leaving" {
   set_time_limit(5m)
-  tab = open_table()
+  tab = open_on(desk)
   tab.click("Orbit")
   wait(500ms)
   way = each("pause", "hide", "leave")
@@ -109,7 +75,7 @@ test "the page reopens with the table that was changed last, whichever tab is le
   (first, second) = (open_tab("/"), open_tab("/"))
   first.click("Streets")
   second.click("Wheels")
-  expect is_lit(first, "Streets") and is_lit(second, "Wheels")
+  expect is_pressed(first, "Streets") and is_pressed(second, "Wheels")
 
   // None of these is a change.
   first.click("Pause")
@@ -117,7 +83,7 @@ test "the page reopens with the table that was changed last, whichever tab is le
   first.hide()
   for tab in each([first, second], [second, first]) { tab.close() }
   again = open_tab("/")
-  expect is_lit(again, "Wheels") and again.is_visible("Pause")
+  expect is_pressed(again, "Wheels") and again.is_visible("Pause")
 }
 
 test "a tab takes over again with its next change, even if that's an Undo" {
@@ -127,7 +93,7 @@ test "a tab takes over again with its next change, even if that's an Undo" {
   second.click("Wheels")
   first.click("Undo")
   second.click("Pause")
-  expect is_lit(open_tab("/"), "Streets")
+  expect is_pressed(open_tab("/"), "Streets")
 }
 
 test "a tab that was only looked at doesn't undo what the one that made the change has saved" {
@@ -152,13 +118,12 @@ test "a table that has come back is still saved on pausing, whatever other tabs 
   tab.click("Pause")
   onlooker.close()
   tab.reload()
-  expect tab.is_visible("Play") and is_lit(tab, "Streets")
+  expect tab.is_visible("Play") and is_pressed(tab, "Streets")
 }
 
 test "a save that fails is reported until one works, and loses nothing that was saved" {
   set_time_limit(5m)
-  tab = open_table()
-  make_mill(tab)
+  tab = tab_with_handmade_mill()
   tab.set_storage_full(true)
 
   // The person's own work is saved, so there's nothing to ask about.
@@ -194,7 +159,7 @@ test "a table that can't be read is reported, and Pumps is shown" {
   expect again.is_visible(message) and tally(again) == pumps_tally
   again.click("Wheels")
   again.reload()
-  expect not again.is_visible(message) and is_lit(again, "Wheels")
+  expect not again.is_visible(message) and is_pressed(again, "Wheels")
 }
 
 test "someone who wants less motion finds the table paused, even if they left it playing" {
@@ -204,20 +169,13 @@ test "someone who wants less motion finds the table paused, even if they left it
   tab.visit("/")
   for label in ["Streets", "Play"] { tab.click(label) }
   tab.reload()
-  expect is_lit(tab, "Streets") and tab.is_visible("Play")
+  expect is_pressed(tab, "Streets") and tab.is_visible("Play")
 }
 
 // ## Work that another tab has displaced
 
-pub fn asks_on_reload(tab: BrowserTab) -> Bool {
-  wait(100ms)
-  count = tab.browser_messages().size
-  tab.reload()
-  tab.browser_messages().size > count
-}
-
 // A drawn loop is work of one's own, and takes no GPU to make.
-fn with_own_work() -> BrowserTab {
+fn tab_with_drawn_loop() -> BrowserTab {
   tab = open_tab("/")
   draw_loop(tab, [vec2(0, 1)])
   tab
@@ -227,11 +185,10 @@ fn choose_wheels_elsewhere() { open_tab("/").click("Wheels") }
 
 test "once another tab has chosen Wheels, leaving the mill asks, unless it's kept or downloaded" {
   set_time_limit(10m)
-  tab = open_table()
-  make_mill(tab)
+  tab = tab_with_handmade_mill()
   way = each("neither", "kept", "downloaded")
   if way == "kept" { keep_as(tab, "Mill") }
-  if way == "downloaded" { _ = downloaded(tab) }
+  if way == "downloaded" { _ = downloaded_text(tab) }
   choose_wheels_elsewhere()
   expect asks_on_reload(tab) == (way == "neither")
 }
@@ -251,7 +208,7 @@ test "a tab that only chose Streets doesn't ask, and nor does one whose work was
 
 test "work can still be kept once it's displaced, and stepping it isn't a change" {
   set_time_limit(2m)
-  tab = with_own_work()
+  tab = tab_with_drawn_loop()
   choose_wheels_elsewhere()
   keep_as(tab, "Loop")
   for label in ["Step", "Step", "Back"] { tab.click(label) }
@@ -260,7 +217,7 @@ test "work can still be kept once it's displaced, and stepping it isn't a change
 
 test "work that's added after keeping is asked about" {
   set_time_limit(2m)
-  tab = with_own_work()
+  tab = tab_with_drawn_loop()
   keep_as(tab, "Loop")
   draw_loop(tab, [vec2(1, 0)])
   choose_wheels_elsewhere()
@@ -284,7 +241,7 @@ test "a keep that's declined, that fails or that's of another table doesn't coun
 
 test "a tab that has taken over again doesn't ask, unless it couldn't save" {
   set_time_limit(2m)
-  tab = with_own_work()
+  tab = tab_with_drawn_loop()
   choose_wheels_elsewhere()
   is_full = each(false, true)
   tab.set_storage_full(is_full)
@@ -294,9 +251,9 @@ test "a tab that has taken over again doesn't ask, unless it couldn't save" {
 
 test "work that the page has reopened with is still asked about, unless it was kept" {
   set_time_limit(5m)
-  earlier = with_own_work()
+  earlier = tab_with_drawn_loop()
   way = each("unkept", "downloaded before", "kept since")
-  if way == "downloaded before" { _ = downloaded(earlier) }
+  if way == "downloaded before" { _ = downloaded_text(earlier) }
   earlier.close()
   tab = open_tab("/")
   expect not asks_on_reload(tab)
@@ -307,7 +264,7 @@ test "work that the page has reopened with is still asked about, unless it was k
 
 test "a tab that sets aside the work that it opened with asks, whether or not it brings that back" {
   set_time_limit(2m)
-  with_own_work().close()
+  tab_with_drawn_loop().close()
   tab = open_tab("/")
   tab.click("Streets")
   if each(false, true) { tab.click("Undo") }
@@ -317,7 +274,7 @@ test "a tab that sets aside the work that it opened with asks, whether or not it
 
 test "a tab that only looked at some work doesn't ask while its author carries on with it" {
   set_time_limit(2m)
-  author = with_own_work()
+  author = tab_with_drawn_loop()
   onlooker = open_tab("/")
   author.click("Pause")
   draw_loop(author, [vec2(1, 0)])
@@ -326,7 +283,7 @@ test "a tab that only looked at some work doesn't ask while its author carries o
 
 test "a change to an older copy of the same work doesn't count as carrying on with it" {
   set_time_limit(2m)
-  author = with_own_work()
+  author = tab_with_drawn_loop()
   stale = open_tab("/")
   draw_loop(author, [vec2(1, 0)])
   expect not asks_on_reload(author)
@@ -336,14 +293,14 @@ test "a change to an older copy of the same work doesn't count as carrying on wi
 
 test "a tab asks once another has put a ready-made loop in place of the one that it drew" {
   set_time_limit(2m)
-  author = with_own_work()
+  author = tab_with_drawn_loop()
   open_tab("/").click("Orbit")
   expect asks_on_reload(author)
 }
 
 test "unkept work that was left before its changes were counted is still asked about" {
   set_time_limit(2m)
-  tab = with_own_work()
+  tab = tab_with_drawn_loop()
   text = stored(tab) else panic("it's saved")
   tab.close()
   table = text[(text.find_bytes(`"left"`) else panic("it has a table"))..]
@@ -369,38 +326,28 @@ test "a table that was left before unkept work was marked still comes back" {
   again = open_blank_tab()
   again.store(:local, left.key, `{"stamp":"old","left":{` + written)
   again.visit("/")
-  expect is_lit(again, "Streets")
+  expect is_pressed(again, "Streets")
   again.click("Pause")
   expect not asks_on_reload(again) and again.is_visible("Play")
 }
 
 // ## Work that's behind Undo or Redo
 
-fn click_all(tab: BrowserTab, labels: [Str]) {
-  for label in labels { tab.click(label) }
-}
-
-fn with_new_mill() -> BrowserTab {
-  tab = open_table()
-  make_mill(tab)
-  tab
-}
-
 test "keeping a table that Undo or Redo led to doesn't keep the mill" {
   set_time_limit(10m)
-  tab = with_new_mill()
+  tab = tab_with_handmade_mill()
   way = each("redone", "undone", "downloaded")
   click_all(tab, ["Streets", if way == "undone" { "Dividers" } else { "Undo" }])
   tab.click(if way == "undone" { "Undo" } else { "Redo" })
-  if way == "downloaded" { _ = downloaded(tab) } else { keep_as(tab, "Streets") }
+  if way == "downloaded" { _ = downloaded_text(tab) } else { keep_as(tab, "Streets") }
   choose_wheels_elsewhere()
   expect asks_on_reload(tab)
 }
 
 test "a second tab that opened with the mill asks once it has chosen Wheels, unless it undoes that" {
   set_time_limit(10m)
-  with_new_mill().reload()
-  second = open_table()
+  tab_with_handmade_mill().reload()
+  second = open_on(desk)
   second.click("Wheels")
   is_undone = each(false, true)
   if is_undone { second.click("Undo") }
@@ -410,7 +357,7 @@ test "a second tab that opened with the mill asks once it has chosen Wheels, unl
 
 test "a single tab asks while the mill is unkept and behind Undo" {
   set_time_limit(10m)
-  tab = with_new_mill()
+  tab = tab_with_handmade_mill()
   way = each("set aside", "later work kept", "brought back", "kept")
   if way == "kept" { keep_as(tab, "Mill") }
   tab.click("Wheels")
@@ -432,9 +379,9 @@ test "a tab that only chose tables and ready-made loops doesn't ask" {
 
 test "once Redo has taken the mill's author to Wheels, both tabs that have the mill ask" {
   set_time_limit(5m)
-  first = with_new_mill()
+  first = tab_with_handmade_mill()
   click_all(first, ["Wheels", "Undo"])
-  second = open_table()
+  second = open_on(desk)
   second.click("Overlay")
   expect shows_mill(second)
   first.click("Redo")
@@ -443,7 +390,7 @@ test "once Redo has taken the mill's author to Wheels, both tabs that have the m
 
 test "going back to the kept mill by Undo isn't work, but one more groove is" {
   set_time_limit(10m)
-  tab = with_new_mill()
+  tab = tab_with_handmade_mill()
   keep_as(tab, "Mill")
   click_all(tab, ["Streets", "Undo", "Carve"])
   is_carved = each(false, true)
@@ -454,10 +401,10 @@ test "going back to the kept mill by Undo isn't work, but one more groove is" {
 
 test "work that's only still saved because a later save failed isn't saved over on leaving" {
   set_time_limit(2m)
-  tab = with_own_work()
+  tab = tab_with_drawn_loop()
   tab.set_storage_full(true)
   tab.click("Reverse")
   tab.click("Blank")
   tab.set_storage_full(false)
-  expect not asks_on_reload(tab) and tally(tab) == pumps_tally and not is_lit(tab, "Clover")
+  expect not asks_on_reload(tab) and tally(tab) == pumps_tally and not is_pressed(tab, "Clover")
 }

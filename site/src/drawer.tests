@@ -1,50 +1,26 @@
 import test_tabs { BrowserTab, css, open_tab, wait }
-import ./app { draw_loop, open_table }
-import ./autosave { is_lit, make_mill, mill_tally, pumps_tally, shows_mill, tally }
 import ./saved { Refusal, SavedGroove }
+import ./helpers/mills { mill_tally, shows_mill, tab_with_handmade_mill }
+import ./helpers/readings {
+  caption, downloaded, downloaded_text, is_pressed, pumps_tally, tally, toast,
+}
+import ./helpers/tabs { open_file }
 import ./helpers/toys { edited_mill, fill_pocket }
 
 with test_tabs
 
-pub fn caption(tab: BrowserTab) -> Text { tab.texts(css(".caption")).join("") }
-
-// The newest one.
-pub fn toast(tab: BrowserTab) -> Text {
-  (tab.texts(css(".toast")).first() else "").replace(" ×", "")
-}
-
-pub fn show_shelf(tab: BrowserTab) {
-  if tab.count(css(".drawer")) == 0 { tab.click("Shelf") }
-}
-
-pub fn downloaded(tab: BrowserTab) -> Text {
-  show_shelf(tab)
-  count = tab.downloads().size
-  tab.click("Download")
-  wait(200ms)
-  tab.click("Close")
-  tab.downloads()[count].text()
-}
-
-pub fn open_file(tab: BrowserTab, name: Str, contents: [u8]) {
-  show_shelf(tab)
-  tab.add_file(name, "application/json", contents)
-  tab.type(css("input[type=file]"), name)
-}
-
 test "a downloaded table opens in another browser as one step, with the motor as it was" {
   set_time_limit(5m)
-  tab = open_table()
-  make_mill(tab)
-  text = downloaded(tab)
+  tab = tab_with_handmade_mill()
+  text = downloaded_text(tab)
   expect tab.downloads()[0].name == "Untitled.json"
 
   other = open_tab("/", browser: "friend")
   open_file(other, "mill.json", text)
   expect shows_mill(other) and caption(other) == "Untitled" and other.is_visible("Pause")
-  expect other.count(css(".gallery [aria-pressed=true]")) == 0 and downloaded(other) == text
+  expect other.count(css(".gallery [aria-pressed=true]")) == 0 and downloaded_text(other) == text
   other.click("Undo")
-  expect is_lit(other, "Pumps") and other.is_disabled("Undo")
+  expect is_pressed(other, "Pumps") and other.is_disabled("Undo")
   other.click("Redo")
   other.reload()
   expect shows_mill(other) and caption(other) == "Untitled"
@@ -71,7 +47,7 @@ test "a file that's refused gets its reason, and changes nothing" {
   ] {
     open_file(tab, "file {k}", contents)
     expect toast(tab) == "“file {k}” couldn't be opened. {refusal.reason}"
-    expect tally(tab) == pumps_tally and is_lit(tab, "Pumps") and tab.is_disabled("Undo")
+    expect tally(tab) == pumps_tally and is_pressed(tab, "Pumps") and tab.is_disabled("Undo")
     wait(11s)
   }
 
@@ -85,5 +61,5 @@ test "a file's name for its table is the caption, and is downloaded with it" {
   tab.click("Pause")
   open_file(tab, "other.json", edited_mill(it => it.name = "<b>Mill</b> \"2\""))
   expect caption(tab) == `<b>Mill</b> "2"` and tally(tab) == mill_tally and tab.is_visible("Play")
-  expect SavedTable.read(downloaded(tab)).name == `<b>Mill</b> "2"`
+  expect downloaded(tab).name == `<b>Mill</b> "2"`
 }

@@ -2,9 +2,8 @@
 import random
 import shading { vec2 }
 import test_tabs { BrowserTab, open_tab }
-import ./app { draw_loop }
-import ./autosave { asks_on_reload }
-import ./drawer { downloaded }
+import ./helpers/readings { asks_on_reload, downloaded_text }
+import ./helpers/tabs { draw_loop }
 
 with test_tabs
 
@@ -64,7 +63,7 @@ fn Act.perform(self, tab: BrowserTab) {
     :set_out => tab.click("Blank")
     :undo => tab.press("ctrl+z")
     :redo => tab.press("ctrl+shift+z")
-    :download => _ = downloaded(tab)
+    :download => _ = downloaded_text(tab)
     :reload => {}
   }
 }

@@ -1,45 +1,43 @@
 import shading { vec2 }
 import test_tabs { BrowserTab, css, open_blank_tab, open_tab, wait }
-import ./app { color_near, hold_key, look, open_phone, open_table }
-import ./autosave { bob, make_mill, shows_mill, stored }
-import ./drawer { downloaded, open_file }
 import ./saved { Pair, SavedMarble, SavedTable }
+import ./helpers/boxes { expect_apart, tab_with_widest_words }
+import ./helpers/mills { open_mill_file, shows_mill, tab_with_handmade_mill }
+import ./helpers/pixels { color_near, look }
+import ./helpers/readings { beat, bob, downloaded, stored }
+import ./helpers/tabs { click_times, desk, hold_key, open_file, open_on, phone }
 import ./helpers/toys { edited_mill }
 
 with test_tabs
 
 const all_in_pocket: List<Pair> = List.filled(4, (12, 0))
 
-fn beat(tab: BrowserTab) -> Text { tab.texts(css(".motor .beat")).join("") }
-
-fn click_times(tab: BrowserTab, label: Str, times: Int) {
-  for _ in 0..times { tab.click(label) }
-}
-
 // The seats of the first three marbles, and then the ghost's.
-fn seats(tab: BrowserTab) -> List<Pair> {
-  written = SavedTable.read(downloaded(tab))
+fn downloaded_seats(tab: BrowserTab) -> List<Pair> {
+  written = downloaded(tab)
   written.marbles[..3].filter_map(marble => marble.seat) + [written.ghost].filter_map(seat => seat)
 }
 
 test "the mill is stepped through its first beats, and back" {
   set_time_limit(5m)
-  tab = open_table()
-  make_mill(tab)
+  tab = tab_with_handmade_mill()
   expect beat(tab) == "Beat 0 of 72" and tab.is_disabled("Back")
   first_bob = bob(tab)
   tab.click("Step")
-  expect beat(tab) == "Beat 1 of 72" and seats(tab) == [(12, 2), (14, 0), (12, 0), (12, 2)]
+  expect beat(tab) == "Beat 1 of 72"
+    and downloaded_seats(tab) == [(12, 2), (14, 0), (12, 0), (12, 2)]
   expect shows_mill(tab) and bob(tab) != first_bob
   click_times(tab, "Step", 3)
-  expect beat(tab) == "Beat 4 of 72" and seats(tab) == [(13, 4), (16, 1), (12, 4), (13, 4)]
+  expect beat(tab) == "Beat 4 of 72"
+    and downloaded_seats(tab) == [(13, 4), (16, 1), (12, 4), (13, 4)]
   expect tab.is_visible("Play") and shows_mill(tab)
 
   click_times(tab, "Back", 2)
-  expect beat(tab) == "Beat 2 of 72" and seats(tab) == [(12, 3), (15, 0), (12, 2), (12, 3)]
+  expect beat(tab) == "Beat 2 of 72"
+    and downloaded_seats(tab) == [(12, 3), (15, 0), (12, 2), (12, 3)]
   expect shows_mill(tab)
   click_times(tab, "Back", 2)
-  expect beat(tab) == "Beat 0 of 72" and seats(tab) == all_in_pocket
+  expect beat(tab) == "Beat 0 of 72" and downloaded_seats(tab) == all_in_pocket
   expect shows_mill(tab) and bob(tab) == first_bob and tab.is_disabled("Back")
 
   // The keys still work once the button that had the focus is disabled.
@@ -50,16 +48,17 @@ test "the mill is stepped through its first beats, and back" {
 test "Back goes past the start of a lap, and remembers 72 beats" {
   set_time_limit(5m)
   tab = open_tab("/")
-  open_file(tab, "mill.json", edited_mill(_ => {}))
+  open_mill_file(tab)
   hold_key(tab, ".", 72)
   expect beat(tab) == "Beat 1 of 72"
   for said in ["Beat 0 of 72", "Beat 71 of 72"] {
     tab.click("Back")
-    expect beat(tab) == said and seats(tab) == all_in_pocket
+    expect beat(tab) == said and downloaded_seats(tab) == all_in_pocket
   }
 
   hold_key(tab, ",", 69)
-  expect beat(tab) == "Beat 1 of 72" and seats(tab) == [(12, 2), (14, 0), (12, 0), (12, 2)]
+  expect beat(tab) == "Beat 1 of 72"
+    and downloaded_seats(tab) == [(12, 2), (14, 0), (12, 0), (12, 2)]
   expect tab.is_disabled("Back")
 }
 
@@ -68,29 +67,29 @@ fn play_until(tab: BrowserTab, said: Str) {
   while beat(tab) != said { wait(30ms) }
 }
 
-fn marbles(tab: BrowserTab) -> List<SavedMarble> { SavedTable.read(downloaded(tab)).marbles }
-
 test "a lap that the motor played is taken back without pausing first, and stepped through again" {
   set_time_limit(10m)
-  tab = open_table()
+  tab = open_on(desk)
   wait(6s)
   play_until(tab, "Beat 28 of 72")
   tab.click("Pause")
-  first = marbles(tab)
+  first = downloaded(tab).marbles
   tab.click("Play")
   wait(4500ms)
   play_until(tab, "Beat 28 of 72")
   tab.click("Pause")
-  second = marbles(tab)
+  second = downloaded(tab).marbles
   expect second != first
 
   tab.click("Play")
   hold_key(tab, ",", 71)
   wait(200ms)
-  expect tab.is_visible("Play") and beat(tab) == "Beat 28 of 72" and marbles(tab) == first
+  expect tab.is_visible("Play")
+    and beat(tab) == "Beat 28 of 72"
+    and downloaded(tab).marbles == first
   expect tab.is_disabled("Back") and tab.is_disabled("Undo")
   hold_key(tab, ".", 71)
-  expect marbles(tab) == second and tab.is_disabled("Undo")
+  expect downloaded(tab).marbles == second and tab.is_disabled("Undo")
 }
 
 test "Back has nothing to take on a table that's just been set out or opened" {
@@ -99,11 +98,7 @@ test "Back has nothing to take on a table that's just been set out or opened" {
   tab.click("Step")
   expect tab.is_enabled("Back")
   tab.click("Play")
-  if each(false, true) {
-    tab.click("Wheels")
-  } else {
-    open_file(tab, "mill", edited_mill(_ => {}))
-  }
+  if each(false, true) { tab.click("Wheels") } else { open_mill_file(tab) }
 
   tab.press(",")
   expect tab.is_disabled("Back") and tab.is_visible("Pause") and beat(tab) == "Beat 0 of 72"
@@ -118,7 +113,7 @@ fn has_jade_at(tab: BrowserTab, x: F32) -> Bool {
 
 test "after Step or Back, a bead is drawn in its seat, and not on its way there" {
   set_time_limit(5m)
-  tab = open_table()
+  tab = open_on(desk)
   for label in ["Pause", "Beads"] { tab.click(label) }
   open_file(tab, "mill.json", edited_mill(it => it.ghost = none))
   wait(300ms)
@@ -130,7 +125,7 @@ test "after Step or Back, a bead is drawn in its seat, and not on its way there"
 
 test "on a phone, Step, Back and the beat are all in view below the table" {
   set_time_limit(5m)
-  tab = open_phone()
+  tab = open_on(phone)
   for label in ["Pause", "Wheels", "Step", "Step", "Back"] { tab.tap(label) }
   expect beat(tab) == "Beat 1 of 72"
   table_bottom = tab.bounding_box(css("canvas")).height
@@ -184,28 +179,10 @@ test "neither Step nor Back makes a tab's table the one that the page reopens wi
   expect stored(second) == wheels
 }
 
-// It has no GPU, and shows the mill with its forecast.
-pub fn open_mill(width: Int, height: Int, is_touch: Bool) -> BrowserTab {
-  tab = open_blank_tab()
-  if is_touch { tab.add_touch_screen() }
-  tab.resize(width, height)
-  tab.visit("/")
-  open_file(tab, "mill.json", edited_mill(it => it.beat = 71))
-  wait(1s)
-  tab
-}
-
-// A box only stands for its words if they don't spill out of it.
-pub fn expect_apart(tab: BrowserTab, selector: Str) {
-  boxes = tab.bounding_boxes(css(selector))
-  for k, box in boxes { expect boxes[..k].filter(other => other.overlaps(box)) == [] }
-  expect not tab.overflows_horizontally(css(selector))
-}
-
 test "on a tablet, the heading, the beat and the buttons lie apart, and each takes its own tap" {
   set_time_limit(5m)
   (width, height) = each((1180, 820), (1024, 768), (962, 601))
-  tab = open_mill(width, height, is_touch: true)
+  tab = tab_with_widest_words(width, height, is_touch: true)
   expect beat(tab) == "Beat 71 of 72"
   expect_apart(tab, ".motor header :is(h2, p, button)")
   tab.tap("Pause")
@@ -222,8 +199,7 @@ test "on a tablet, the heading, the beat and the buttons lie apart, and each tak
 
 test "in a short window, the mill's forecast covers no button" {
   set_time_limit(5m)
-  tab = open_table()
-  make_mill(tab)
+  tab = tab_with_handmade_mill()
   expect shows_mill(tab)
   for label in ["Zoom in", "Zoom out", "Zoom in", "Show all"] { tab.click(label) }
   expect_apart(tab, "main > section, .zoom button")

@@ -1,11 +1,16 @@
 import shading { vec2 }
 import test_tabs { BrowserTab, becomes_true, css, open_blank_tab, open_tab, role, wait }
-import ./app { draw_loop, open_phone, open_table, stroke }
-import ./autosave { is_lit, make_mill, mill_tally, not_saved, pumps_tally, shows_mill, tally }
-import ./drawer { caption, downloaded, open_file, show_shelf, toast }
 import ./left
 import ./names { BadName }
 import ./saved { Refusal }
+import ./helpers/mills { mill_tally, open_mill_file, shows_mill, tab_with_handmade_mill }
+import ./helpers/readings {
+  caption, downloaded, downloaded_grooves, downloaded_text, is_pressed, not_saved, pumps_tally,
+  tally, toast,
+}
+import ./helpers/tabs {
+  begin_keeping, desk, draw_loop, keep_as, open_file, open_kept, open_on, phone, show_shelf, stroke,
+}
 import ./helpers/toys { edited_mill, largest }
 
 with test_tabs
@@ -15,45 +20,29 @@ fn names_in(tab: BrowserTab) -> List<Text> {
   tab.texts(css(".shelf .name"))
 }
 
-pub fn begin_keeping(tab: BrowserTab, name: Str) {
-  show_shelf(tab)
-  tab.type("Name", name)
-  tab.click("Keep")
-}
-
-pub fn keep_as(tab: BrowserTab, name: Str) {
-  begin_keeping(tab, name)
-  tab.click("Close")
-}
-
-fn open_kept(tab: BrowserTab, name: Str) {
-  show_shelf(tab)
-  tab.click("Open {name}")
-}
-
 // A tab with no GPU, whose table stays as it is. It shows the mill, which is kept as "Mill".
-fn with_mill() -> BrowserTab {
+fn tab_with_kept_mill() -> BrowserTab {
   tab = open_tab("/")
-  open_file(tab, "mill.json", edited_mill(_ => {}))
+  open_mill_file(tab)
   keep_as(tab, "  Mill  ")
   tab
 }
 
 test "typing a name works no shortcut, and the latest table is listed first" {
   set_time_limit(2m)
-  tab = with_mill()
+  tab = tab_with_kept_mill()
   expect names_in(tab) == ["Mill"]
   for label in ["Close", "Streets", "Pour", "Shelf"] { tab.click(label) }
   for key in ["shift+r", "o", "p", "e", "space", "1", "enter"] { tab.press(key) }
   expect names_in(tab) == ["Rope 1", "Mill"]
   tab.press("escape")
-  expect ["Streets", "Orbit", "Both", "Pour"].all(label => is_lit(tab, label))
+  expect ["Streets", "Orbit", "Both", "Pour"].all(label => is_pressed(tab, label))
   expect tab.is_visible("Pause")
 }
 
 test "a name that's taken is only replaced if the person agrees" {
   set_time_limit(2m)
-  tab = with_mill()
+  tab = tab_with_kept_mill()
   tab.click("Streets")
   keep_as(tab, "Rope 1")
   tab.click("Wheels")
@@ -89,8 +78,7 @@ test "a name is refused with a reason, unless it has 1 to 40 characters" {
 
 test "opening is one step, and nothing that's done to the table changes the kept one" {
   set_time_limit(5m)
-  tab = open_table()
-  make_mill(tab)
+  tab = tab_with_handmade_mill()
   keep_as(tab, "Mill")
   for label in ["Dividers", "Play"] { tab.click(label) }
   open_kept(tab, "Mill")
@@ -109,16 +97,16 @@ test "opening is one step, and nothing that's done to the table changes the kept
   }
 
   tab.click("Undo")
-  expect is_lit(tab, "Dividers") and names_in(tab) == ["Mill"]
+  expect is_pressed(tab, "Dividers") and names_in(tab) == ["Mill"]
 }
 
 test "keeping names the table, and neither that nor downloading or deleting is a step" {
   set_time_limit(2m)
   tab = open_tab("/")
   keep_as(tab, "Pumps at 0")
-  expect is_lit(tab, "Pumps") and tab.is_disabled("Undo")
+  expect is_pressed(tab, "Pumps") and tab.is_disabled("Undo")
   tab.reload()
-  expect SavedTable.read(downloaded(tab)).name == "Pumps at 0"
+  expect downloaded(tab).name == "Pumps at 0"
   expect tab.downloads()[0].name == "Pumps at 0.json"
 
   for label in ["Shelf", "Delete Pumps at 0", "Cancel"] { tab.click(label) }
@@ -129,7 +117,7 @@ test "keeping names the table, and neither that nor downloading or deleting is a
 
 test "each table's picture has its own grooves and pockets" {
   set_time_limit(2m)
-  tab = with_mill()
+  tab = tab_with_kept_mill()
   tab.click("Blank")
   begin_keeping(tab, "Bare")
   expect tab.attribute(css("li:first-child .grooves"), "d") == ""
@@ -148,17 +136,17 @@ test "two tabs share the shelf, but not the table" {
   first.click("Streets")
   streets = tally(first)
   begin_keeping(first, "A")
-  open_file(second, "mill.json", edited_mill(_ => {}))
+  open_mill_file(second)
   begin_keeping(second, "B")
   for tab in [first, second] { expect becomes_true(1s, () => names_in(tab) == ["B", "A"]) }
-  expect is_lit(first, "Streets") and tally(first) == streets
+  expect is_pressed(first, "Streets") and tally(first) == streets
   for tab in [second, first] { tab.close() }
   expect shows_mill(open_tab("/"))
 }
 
 test "a table that another tab keeps while a question is being asked isn't lost by the answer" {
   set_time_limit(2m)
-  (tab, other) = (with_mill(), open_tab("/"))
+  (tab, other) = (tab_with_kept_mill(), open_tab("/"))
   is_deleting = each(false, true)
   if is_deleting {
     for label in ["Shelf", "Delete Mill"] { tab.click(label) }
@@ -182,8 +170,7 @@ test "a table that another tab keeps while a question is being asked isn't lost 
 
 test "when storage is full, nothing that was kept is lost, and a table can still be downloaded" {
   set_time_limit(5m)
-  tab = open_table()
-  make_mill(tab)
+  tab = tab_with_handmade_mill()
   keep_as(tab, "Mill")
   tab.set_storage_full(true)
   tab.click("Pumps")
@@ -196,14 +183,14 @@ test "when storage is full, nothing that was kept is lost, and a table can still
 
   tab.click("Carve")
   stroke(tab, [vec2(0, 0), vec2(4, 0)])
-  expect tab.is_visible(not_saved) and SavedTable.read(downloaded(tab)).grooves.size == 5
+  expect tab.is_visible(not_saved) and downloaded_grooves(tab).size == 5
   tab.reload()
   expect tab.browser_messages() == ["Leave site?"] and shows_mill(tab)
 }
 
 test "a damaged table costs none of the others, and can be deleted" {
   set_time_limit(2m)
-  tab = with_mill()
+  tab = tab_with_kept_mill()
   text = edited_mill(_ => {})
   tab.store_file("{folder}2/id/Torn", text[..text.size / 2])
   tab.store_file("{folder}junk", "junk")
@@ -299,12 +286,12 @@ fn after_playing(tab: BrowserTab) -> SavedTable {
   tab.click("Play")
   wait(1s)
   tab.click("Pause")
-  SavedTable.read(downloaded(tab))
+  downloaded(tab)
 }
 
 test "in the browser, a table goes on the same way from the shelf, a file or a reload" {
   set_time_limit(10m)
-  tab = open_table()
+  tab = open_on(desk)
   if each(false, true) {
     tab.click("Surprise")
     draw_loop(tab, [vec2(0.9, 0.1), vec2(-0.7, 0.7), vec2(-0.2, -0.7)])
@@ -313,7 +300,7 @@ test "in the browser, a table goes on the same way from the shelf, a file or a r
   wait(1s)
   tab.click("Pause")
   keep_as(tab, "Here")
-  (text, left_here) = (downloaded(tab), tab.stored(:local, left.key))
+  (text, left_here) = (downloaded_text(tab), tab.stored(:local, left.key))
   original = after_playing(tab)
   expect original.marbles != SavedTable.read(text).marbles
 
@@ -321,7 +308,7 @@ test "in the browser, a table goes on the same way from the shelf, a file or a r
   expect after_playing(tab).marbles == original.marbles
   tab.close()
 
-  friend = open_table(browser: "friend")
+  friend = open_on(desk, browser: "friend")
   friend.click("Pause")
   open_file(friend, "Here.json", text)
   expect after_playing(friend).marbles == original.marbles
@@ -358,12 +345,9 @@ pub fn click_at(tab: BrowserTab, spot: Spot, is_touch: Bool = false) {
   }
 }
 
-fn groove_count(tab: BrowserTab) -> Int { SavedTable.read(downloaded(tab)).grooves.size }
-
 test "a double click on a kept table opens it and carves nothing, but a later click does" {
   set_time_limit(10m)
-  tab = open_table()
-  make_mill(tab)
+  tab = tab_with_handmade_mill()
   keep_as(tab, "Mill")
   tab.click("Wheels")
   tab.resize(1280, 720)
@@ -375,25 +359,25 @@ test "a double click on a kept table opens it and carves nothing, but a later cl
   click_at(tab, spot)
   wait(each(80ms, 300ms))
   click_at(tab, spot)
-  expect tally(tab) == mill_tally and groove_count(tab) == 4
+  expect tally(tab) == mill_tally and downloaded_grooves(tab).size == 4
   tab.click("Undo")
-  expect is_lit(tab, "Wheels")
+  expect is_pressed(tab, "Wheels")
 
   open_kept(tab, "Mill")
   wait(1s)
   click_at(tab, spot)
-  expect groove_count(tab) == 7
+  expect downloaded_grooves(tab).size == 7
 }
 
 test "a double click on Close leaves a blank table with no grooves" {
   set_time_limit(5m)
-  tab = open_table()
+  tab = open_on(desk)
   tab.resize(1280, 720)
   for label in ["Blank", "Shelf"] { tab.click(label) }
   wait(500ms)
   spot = middle_of(tab, "Close")
   for _ in 0..2 { click_at(tab, spot) }
-  expect groove_count(tab) == 0
+  expect downloaded_grooves(tab).size == 0
 }
 
 // All that a click on the page could change. A tooltip only shows where the mouse is resting.
@@ -417,7 +401,7 @@ fn expect_idle_second_click(tab: BrowserTab, spot: Spot, is_touch: Bool) {
 test "whatever a double click or tap takes away, its second half does nothing to what was behind" {
   set_time_limit(10m)
   is_touch = each(false, true)
-  tab = if is_touch { open_phone() } else { open_table() }
+  tab = open_on(if is_touch { phone } else { desk })
   for label in ["Pause", "Blank"] { tab.click(label) }
   keep_as(tab, "Bare")
   wait(1s)

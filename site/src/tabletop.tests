@@ -1,13 +1,12 @@
 import random
 import shading { Vec2, direction, vec2 }
 import test_tabs { BrowserTab, css }
-import ./app { open_phone }
 import ./carving { Groove, Junction, middle, spacing }
-import ./drawer { downloaded }
 import ./lattice { Direction }
 import ./plane
-import ./saved { SavedTable }
 import ./stage { table_size }
+import ./helpers/readings { downloaded_grooves }
+import ./helpers/tabs { Device, open_on, phone }
 
 with test_tabs
 
@@ -39,25 +38,23 @@ fn drag(tab: BrowserTab, from: Vec2, to: Vec2, is_touch: Bool = true) {
   }
 }
 
-fn grooves(tab: BrowserTab) -> Set<Groove> { SavedTable.read(downloaded(tab)).carving().grooves }
-
 test "on a phone, a short drag east cuts that groove, and so does a tap on it that slips" {
   set_time_limit(5m)
-  tab = open_phone(390, 844)
+  tab = open_on(Device { ..phone, height: 844 })
   clear(tab)
   (from, to) =
     each((vec2(0, 1), vec2(9, 1)), (vec2(5.5, 0), vec2(6.5, 0)), (vec2(5, 0), vec2(6, 0)))
   drag(tab, from, to)
-  expect grooves(tab) == Set.of([Groove(middle, :east)])
+  expect downloaded_grooves(tab) == Set.of([Groove(middle, :east)])
 }
 
 test "on the smallest phone, a drag from the middle to each neighbor cuts just that groove" {
   set_time_limit(5m)
-  tab = open_phone(320, 568)
+  tab = open_on(Device { ..phone, width: 320, height: 568 })
   clear(tab)
   for way in Direction.all {
     drag(tab, Vec2.zero(), plane.middle_of(middle.moved(way)) * bead_width(tab))
-    expect grooves(tab) == Set.of([Groove(middle, way)])
+    expect downloaded_grooves(tab) == Set.of([Groove(middle, way)])
     tab.press("ctrl+z")
   }
 }
@@ -66,7 +63,7 @@ test "at any size or zoom, a drag between two dots or a tap between them cuts th
   set_time_limit(10m)
   (width, height, zooms) =
     each((160, 300, 0), (320, 568, 0), (568, 320, 0), (390, 844, 0), (390, 844, 2))
-  tab = open_phone(width, height)
+  tab = open_on(Device { ..phone, width, height })
   clear(tab)
   for _ in 0..zooms { tab.click("Zoom in") }
   bead = bead_width(tab) * F32(1 << zooms)
@@ -88,5 +85,5 @@ test "at any size or zoom, a drag between two dots or a tap between them cuts th
     expected.add(Groove(dot, way))
   }
 
-  expect grooves(tab) == expected
+  expect downloaded_grooves(tab) == expected
 }

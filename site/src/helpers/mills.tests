@@ -1,0 +1,34 @@
+// The mill, on the page. `mill` in toys.tests says what it is.
+import shading { vec2 }
+import test_tabs { BrowserTab, css }
+import ./readings { forecast, is_pressed, tally }
+import ./tabs { desk, open_file, open_on, stroke }
+import ./toys { edited_mill }
+
+pub const mill_tally = "3 on the table, 2,397 in the cup"
+
+const mill_forecast =
+  "Your lone marble will circulate counterclockwise, on a route that takes 1 lap of the dial."
+
+// It's made with the tools, so it's unkept work, and the motor is paused.
+pub fn tab_with_handmade_mill() -> BrowserTab {
+  tab = open_on(desk)
+  for label in ["Blank", "×1", "Pause", "Eight"] { tab.click(label) }
+  stroke(tab, [vec2(12, 0), vec2(16, 0), vec2(18, 3.46), vec2(14, 3.46), vec2(12, 0)])
+  tab.type(css("input[max='12']"), "5")
+  stroke(tab, [vec2(12, 0)])
+  for label in ["Pour", "jade"] { tab.click(label) }
+  for _ in 0..3 { stroke(tab, [vec2(12, 0)]) }
+  tab.click("Trace")
+  stroke(tab, [vec2(12, 0)])
+  tab
+}
+
+// This takes no GPU, and isn't work.
+pub fn open_mill_file(tab: BrowserTab) {
+  open_file(tab, "mill.json", edited_mill(_ => {}))
+}
+
+pub fn shows_mill(tab: BrowserTab) -> Bool {
+  tally(tab) == mill_tally and is_pressed(tab, "Eight") and forecast(tab) == mill_forecast
+}
