@@ -6,8 +6,11 @@ import ./tools { Tool }
 import ./helpers/boxes { expect_apart, tab_with_widest_words }
 import ./helpers/carvings { triangle_and_diamond }
 import ./helpers/pixels { color_near, is_hollow, look }
-import ./helpers/readings { bob, not_saved }
-import ./helpers/tabs { carve_ring, desk, draw_loop, hold_key, open_on, phone, point_to, stroke }
+import ./helpers/readings { bob, empty_tally, forecast, is_pressed, not_saved, pumps_tally, tally }
+import ./helpers/tabs {
+  carve_ring, click_all, click_times, desk, draw_loop, hold_key, open_on, phone, point_to,
+  set_pocket_size, stroke,
+}
 
 with test_tabs
 
@@ -71,7 +74,7 @@ fn around(tab: BrowserTab, middle: Vec2, radius: F32) -> List<TestColor> {
 test "grooves and pockets appear where they're carved, and can be filled in or undone" {
   set_time_limit(5m)
   tab = open_on(desk)
-  for label in ["Blank", "Beads"] { tab.click(label) }
+  click_all(tab, ["Blank", "Beads"])
   (groove, its_copy, pocket) = (vec2(10, 0), vec2(-5, 8.66), vec2(4, -1.1))
   expect not is_hollow(tab, groove)
   stroke(tab, [vec2(4, 0), vec2(16, 0)])
@@ -92,22 +95,22 @@ test "grooves and pockets appear where they're carved, and can be filled in or u
 test "poured marbles have the chosen color, and are counted out of the cup and back" {
   set_time_limit(5m)
   tab = open_on(desk)
-  expect tab.texts(css(".tally")) == ["2,084 on the table, 316 in the cup"]
-  for label in ["Blank", "Beads", "×1", "Pocket"] { tab.click(label) }
-  tab.type(css("input[max='12']"), "3")
+  expect tally(tab) == pumps_tally
+  click_all(tab, ["Blank", "Beads", "×1", "Pocket"])
+  set_pocket_size(tab, 3)
   stroke(tab, [vec2(0, 0)])
-  for label in ["Pour", "jade"] { tab.click(label) }
+  click_all(tab, ["Pour", "jade"])
   for _ in 0..5 { stroke(tab, [vec2(0, 0)]) }
   wait(300ms)
   look(tab)
-  expect tab.texts(css(".tally")) == ["3 on the table, 2,397 in the cup"]
+  expect tally(tab) == "3 on the table, 2,397 in the cup"
   expect around(tab, vec2(0, 0), 0.6).any(color => color.g > 150 and color.g > color.r + 50)
 
   tab.click("Scoop")
   stroke(tab, [vec2(2, 0)])
   wait(300ms)
   look(tab)
-  expect tab.texts(css(".tally")) == ["0 on the table, 2,400 in the cup"]
+  expect tally(tab) == empty_tally
   expect around(tab, vec2(0, 0), 0.6).all(color => color.g < 110)
 }
 
@@ -120,7 +123,7 @@ test "the overlay follows the loop of tilts, whether it's chosen, reversed or dr
   set_time_limit(5m)
   tab = open_on(desk)
   carve_ring(tab)
-  for label in ["Overlay", "Orbit"] { tab.click(label) }
+  click_all(tab, ["Overlay", "Orbit"])
   clockwise = ring_color(tab)
   expect clockwise.g > clockwise.r + 30 and clockwise.g > clockwise.b
 
@@ -132,7 +135,7 @@ test "the overlay follows the loop of tilts, whether it's chosen, reversed or dr
   draw_loop(tab, [vec2(-0.3, -0.8), vec2(0.3, -0.8), vec2(0, -0.5)])
   stuck = ring_color(tab)
   expect stuck.r > stuck.g + 50
-  expect tab.attribute("Orbit", "aria-pressed") == "false"
+  expect not is_pressed(tab, "Orbit")
   expect (bob(tab).0 + 30.0).abs() < 4.0 and (bob(tab).1 + 80.0).abs() < 4.0
 }
 
@@ -156,10 +159,10 @@ test "a lone marble goes round the ring that the page says it will" {
   set_time_limit(5m)
   tab = open_on(desk)
   carve_ring(tab)
-  for label in ["Beads", "Orbit", "Trace"] { tab.click(label) }
+  click_all(tab, ["Beads", "Orbit", "Trace"])
   stroke(tab, [vec2(8, 0)])
-  expect tab.texts(css(".legend [role=status]"))
-    == ["Your lone marble will circulate clockwise, on a route that takes 1 lap of the dial."]
+  expect forecast(tab)
+    == "Your lone marble will circulate clockwise, on a route that takes 1 lap of the dial."
 
   // It reaches the west corner on beat 38, and waits there until beat 42.
   wait(2650ms)
@@ -170,27 +173,27 @@ test "a lone marble goes round the ring that the page says it will" {
   expect color_near(tab, vec2(-9.1, 0)).b > 150 and color_near(tab, vec2(0, 6.93)).b > 120
 
   draw_loop(tab, [vec2(0, 1)])
-  expect tab.texts(css(".legend [role=status]")) == ["Your lone marble will stick."]
+  expect forecast(tab) == "Your lone marble will stick."
 }
 
 test "Trace makes no forecast while the table is held, since the motor's loop isn't what rolls it" {
   set_time_limit(5m)
   tab = open_on(desk)
   carve_ring(tab)
-  for label in ["Orbit", "Trace"] { tab.click(label) }
+  click_all(tab, ["Orbit", "Trace"])
   stroke(tab, [vec2(8, 0)])
   tab.point_at(css(".dial"), 0.0, 100.0)
   tab.pointer_down()
   wait(1s)
-  expect tab.texts(css(".legend [role=status]")) == [""]
+  expect forecast(tab) == ""
   tab.pointer_up()
-  expect tab.texts(css(".legend [role=status]")) == ["Your lone marble will stick."]
+  expect forecast(tab) == "Your lone marble will stick."
 }
 
 test "a diamond that's off the middle is violet under the eight, and Trace agrees" {
   set_time_limit(5m)
   tab = open_on(desk)
-  for label in ["Blank", "×1", "Overlay", "Eight"] { tab.click(label) }
+  click_all(tab, ["Blank", "×1", "Overlay", "Eight"])
   stroke(tab, [vec2(12, 0), vec2(16, 0), vec2(18, 3.46), vec2(14, 3.46), vec2(12, 0)])
   point_to(tab, vec2(0, 20))
   look(tab)
@@ -201,23 +204,22 @@ test "a diamond that's off the middle is violet under the eight, and Trace agree
 
   tab.click("Trace")
   stroke(tab, [vec2(12, 0)])
-  expect tab.texts(css(".legend [role=status]")) == [
-    "Your lone marble will circulate counterclockwise, on a route that takes 1 lap of the dial.",
-  ]
+  expect forecast(tab)
+    == "Your lone marble will circulate counterclockwise, on a route that takes 1 lap of the dial."
 }
 
 test "the keys choose tools, pause, change the overlay, undo and redo" {
   tab = open_tab("/")
   tab.click("Blank")
   for key in ["4", "p", "o", "r"] { tab.press(key) }
-  expect tab.attribute("Pour", "aria-pressed") == "true" and tab.is_visible("Play")
-  expect tab.attribute("Overlay", "aria-pressed") == "true"
-  expect tab.attribute("Clover", "aria-pressed") == "false"
+  expect is_pressed(tab, "Pour") and tab.is_visible("Play")
+  expect is_pressed(tab, "Overlay")
+  expect not is_pressed(tab, "Clover")
 
   for _ in 0..2 { tab.press("ctrl+z") }
-  expect tab.attribute("Pumps", "aria-pressed") == "true"
+  expect is_pressed(tab, "Pumps")
   tab.press("ctrl+shift+z")
-  expect tab.texts(css(".tally")) == ["0 on the table, 2,400 in the cup"]
+  expect tally(tab) == empty_tally
 }
 
 test "holding R for a second doesn't push an earlier table out of Undo's reach" {
@@ -226,7 +228,7 @@ test "holding R for a second doesn't push an earlier table out of Undo's reach" 
   tab.click("Blank")
   hold_key(tab, "r", 25)
   for _ in 0..26 { tab.press("ctrl+z") }
-  expect tab.attribute("Pumps", "aria-pressed") == "true"
+  expect is_pressed(tab, "Pumps")
 }
 
 test "holding any plain key does just what pressing it once does" {
@@ -242,7 +244,7 @@ test "holding any plain key does just what pressing it once does" {
 test "holding Ctrl+Z goes on undoing" {
   set_time_limit(2m)
   tab = open_tab("/")
-  for label in ["Blank", "Orbit", "Eight"] { tab.click(label) }
+  click_all(tab, ["Blank", "Orbit", "Eight"])
   tab.key_down("ctrl")
   hold_key(tab, "z", 2)
   expect tab.is_disabled("Undo")
@@ -256,19 +258,19 @@ test "reversing in the middle of a pour is undone in the order that it all happe
   tab.pointer_down()
   wait(100ms)
   tab.press("r")
-  halfway = tab.texts(css(".tally"))
+  halfway = tally(tab)
   wait(100ms)
   tab.pointer_up()
-  expect tab.texts(css(".tally")) != halfway
+  expect tally(tab) != halfway
 
-  for is_clover in ["false", "true"] {
+  for is_clover in [false, true] {
     tab.press("ctrl+z")
-    expect tab.texts(css(".tally")) == halfway
-    expect tab.attribute("Clover", "aria-pressed") == is_clover
+    expect tally(tab) == halfway
+    expect is_pressed(tab, "Clover") == is_clover
   }
 
   tab.press("ctrl+z")
-  expect tab.texts(css(".tally")) == ["2,084 on the table, 316 in the cup"]
+  expect tally(tab) == pumps_tally
   expect tab.is_disabled("Undo")
 }
 
@@ -288,17 +290,17 @@ test "zooming with two fingers doesn't scoop up the marbles under the first" {
   tab = open_on(phone)
   tab.click("Scoop")
   pinch(tab)
-  expect tab.texts(css(".tally")) == ["2,084 on the table, 316 in the cup"]
+  expect tally(tab) == pumps_tally
 }
 
 test "a pinch only zooms, whichever tool is chosen" {
   set_time_limit(5m)
   tab = open_on(phone)
-  said = tab.texts(css(".tally, .legend [role=status]"))
+  said = (tally(tab), forecast(tab))
   for tool in Tool.all.reversed() {
     tab.click(tool.label)
     pinch(tab)
-    expect tab.texts(css(".tally, .legend [role=status]")) == said and tab.is_disabled("Undo")
+    expect (tally(tab), forecast(tab)) == said and tab.is_disabled("Undo")
     tab.click("Show all")
   }
 }
@@ -377,10 +379,10 @@ test "close up, there are dimples, a pocket's pins, a circuit's chevrons and the
   set_time_limit(5m)
   tab = open_on(desk)
   carve_ring(tab)
-  for label in ["Orbit", "Pause", "Pocket"] { tab.click(label) }
-  tab.type(css("input[max='12']"), "4")
+  click_all(tab, ["Orbit", "Pause", "Pocket"])
+  set_pocket_size(tab, 4)
   stroke(tab, [vec2(0, 0)])
-  for _ in 0..3 { tab.click("Zoom in") }
+  click_times(tab, "Zoom in", 3)
   point_to(tab, vec2(4, 0) * 8)
   look(tab)
   expect color_close_up(tab, vec2(-4, 0)).r < color_close_up(tab, vec2(-3.6, 0)).r - 20
@@ -400,11 +402,11 @@ test "close up, there are dimples, a pocket's pins, a circuit's chevrons and the
 test "green and violet chevrons take turns along a groove that two opposite circuits share" {
   set_time_limit(5m)
   tab = open_on(desk)
-  for label in ["Blank", "×1", "Overlay", "Eight", "Pause"] { tab.click(label) }
+  click_all(tab, ["Blank", "×1", "Overlay", "Eight", "Pause"])
   var dots: List<Junction> = [Junction { q: -1, r: 3 }]
   for k, direction in triangle_and_diamond { dots.push(dots[k].moved(direction)) }
   stroke(tab, dots.map(plane.middle_of))
-  for _ in 0..3 { tab.click("Zoom in") }
+  click_times(tab, "Zoom in", 3)
   look(tab)
   shared = List.filled_by(20, k => color_close_up(tab, vec2(F32(k) * 0.1 + 1, 0)))
   expect shared.any(color => color.g > 190 and color.g > color.b)
@@ -414,16 +416,16 @@ test "green and violet chevrons take turns along a groove that two opposite circ
 // Digs pockets at the middle and at the next dot east, pours five jade marbles into the western
 // one, leans the table east and looks close up.
 fn lean_on_pocket(tab: BrowserTab, west: Int, east: Int) {
-  for label in ["Blank", "×1", "Beads", "Pocket"] { tab.click(label) }
+  click_all(tab, ["Blank", "×1", "Beads", "Pocket"])
   for (capacity, x) in [(west, F32(0)), (east, F32(4))] {
-    tab.type(css("input[max='12']"), "{capacity}")
+    set_pocket_size(tab, capacity)
     stroke(tab, [vec2(x, 0)])
   }
 
-  for label in ["Pour", "jade"] { tab.click(label) }
+  click_all(tab, ["Pour", "jade"])
   for _ in 0..5 { stroke(tab, [vec2(0, 0)]) }
   draw_loop(tab, [vec2(1, 0)])
-  for _ in 0..3 { tab.click("Zoom in") }
+  click_times(tab, "Zoom in", 3)
   wait(1s)
   look(tab)
 }
@@ -442,7 +444,7 @@ test "there's a wall between large pockets that no groove joins, and the beads s
   (west, east) = each((12, 12), (11, 11), (12, 10))
   tab = open_on(desk)
   lean_on_pocket(tab, west, east)
-  expect tab.texts(css(".tally")) == ["5 on the table, 2,395 in the cup"]
+  expect tally(tab) == "5 on the table, 2,395 in the cup"
   expect colors_down(tab, 2).all(is_wood)
   expect colors_down(tab, 1.2).any(is_jade) and not colors_down(tab, 1.85).any(is_jade)
 
@@ -472,14 +474,14 @@ test "a groove opens the wall between two large pockets, and the marbles roll th
 test "each side of a wall is painted for its own pocket, even if the other is larger" {
   set_time_limit(5m)
   tab = open_on(desk)
-  for label in ["Blank", "×1", "Overlay", "Orbit"] { tab.click(label) }
+  click_all(tab, ["Blank", "×1", "Overlay", "Orbit"])
   stroke(tab, [vec2(4, 0), vec2(8, 0), vec2(10, 3.46), vec2(6, 3.46), vec2(4, 0)])
-  for (capacity, x) in [("12", F32(0)), ("8", F32(4))] {
-    tab.type(css("input[max='12']"), capacity)
+  for (capacity, x) in [(12, F32(0)), (8, F32(4))] {
+    set_pocket_size(tab, capacity)
     stroke(tab, [vec2(x, 0)])
   }
 
-  for _ in 0..3 { tab.click("Zoom in") }
+  click_times(tab, "Zoom in", 3)
   look(tab)
   (trap, circuit) = (color_close_up(tab, vec2(1.85, 0)), color_close_up(tab, vec2(2.15, 0)))
   expect trap.r > trap.g + 50 and circuit.g > circuit.r + 50
@@ -489,7 +491,7 @@ test "the table is seen to lean the way that it's held, and the overlay steps as
   set_time_limit(5m)
   tab = open_on(desk)
   carve_ring(tab)
-  for label in ["Overlay", "Orbit"] { tab.click(label) }
+  click_all(tab, ["Overlay", "Orbit"])
   expect ring_color(tab).g > 70
   tab.point_at(css(".dial"), 0.0, 100.0)
   tab.pointer_down()
@@ -523,7 +525,7 @@ test "with no room to save, the page asks exactly if the person has made somethi
   set_time_limit(5m)
   tab = open_on(desk)
   tab.set_storage_full(true)
-  for label in ["Wheels", "Eight", "Reverse", "Trace"] { tab.click(label) }
+  click_all(tab, ["Wheels", "Eight", "Reverse", "Trace"])
   stroke(tab, [vec2(4, 0)])
   tab.reload()
   expect tab.browser_messages().is_empty()
@@ -556,7 +558,7 @@ test "the paint changes with the beat, and is faint where a marble would only be
   carve_ring(tab)
   tab.click("×1")
   stroke(tab, [vec2(-8, 0), vec2(-60, 0)])
-  for label in ["Overlay", "Orbit"] { tab.click(label) }
+  click_all(tab, ["Overlay", "Orbit"])
 
   // On beat 18 the table begins to lean west, which takes a marble too far to get back to the ring.
   wait(1200ms)
@@ -577,13 +579,13 @@ test "the paint changes with the beat, and is faint where a marble would only be
 test "a bead glides on between one beat and the next" {
   set_time_limit(5m)
   tab = open_on(desk)
-  for label in ["Blank", "Beads", "×1"] { tab.click(label) }
+  click_all(tab, ["Blank", "Beads", "×1"])
   stroke(tab, [vec2(0, 0), vec2(8, 0)])
   draw_loop(tab, [vec2(1, 0)])
   tab.type("Speed", "2")
-  for label in ["Pour", "jade"] { tab.click(label) }
+  click_all(tab, ["Pour", "jade"])
   stroke(tab, [vec2(0, 0)])
-  for _ in 0..3 { tab.click("Zoom in") }
+  click_times(tab, "Zoom in", 3)
   wait(500ms)
 
   var fronts = List<Int>()
@@ -600,7 +602,7 @@ test "a bead glides on between one beat and the next" {
 test "the tool is under the pointer, even at the edge of a leaning table" {
   set_time_limit(5m)
   tab = open_on(desk)
-  for label in ["Blank", "Fill"] { tab.click(label) }
+  click_all(tab, ["Blank", "Fill"])
   point_to(tab, vec2(58, 0))
   look(tab)
   expect [vec2(57.1, 0), vec2(58.8, 0)].all(at => color_near(tab, at).b > 130)
@@ -611,7 +613,7 @@ test "no words or buttons overlap in any window, by mouse or by touch, with all 
   set_time_limit(10m)
   tab = tab_with_widest_words(1280, 800, is_touch: each(false, true))
   tab.set_storage_full(true)
-  for label in ["Pumps", "Undo", "Trace"] { tab.click(label) }
+  click_all(tab, ["Pumps", "Undo", "Trace"])
   expect tab.is_visible(not_saved)
     and tab.has_text(css(".legend"), "Your lone marble will circulate")
 

@@ -27,7 +27,7 @@ test "the mill comes back after a reload, and again after Wheels is undone" {
   side = color_near(tab, vec2(16, 3.46))
   expect side.b > side.g + 20
 
-  for label in ["Wheels", "Undo"] { tab.click(label) }
+  click_all(tab, ["Wheels", "Undo"])
   tab.reload()
   expect shows_mill(tab)
 }
@@ -89,7 +89,7 @@ test "the page reopens with the table that was changed last, whichever tab is le
 test "a tab takes over again with its next change, even if that's an Undo" {
   set_time_limit(2m)
   (first, second) = (open_tab("/"), open_tab("/"))
-  for label in ["Streets", "Blank"] { first.click(label) }
+  click_all(first, ["Streets", "Blank"])
   second.click("Wheels")
   first.click("Undo")
   second.click("Pause")
@@ -114,7 +114,7 @@ test "a table that has come back is still saved on pausing, whatever other tabs 
   tab.click("Streets")
   tab.reload()
   onlooker = open_tab("/")
-  for label in ["Pause", "Play"] { onlooker.click(label) }
+  click_all(onlooker, ["Pause", "Play"])
   tab.click("Pause")
   onlooker.close()
   tab.reload()
@@ -167,7 +167,7 @@ test "someone who wants less motion finds the table paused, even if they left it
   tab = open_blank_tab()
   tab.set_reduced_motion(true)
   tab.visit("/")
-  for label in ["Streets", "Play"] { tab.click(label) }
+  click_all(tab, ["Streets", "Play"])
   tab.reload()
   expect is_pressed(tab, "Streets") and tab.is_visible("Play")
 }
@@ -202,7 +202,7 @@ test "a tab that only chose Streets doesn't ask, and nor does one whose work was
 
   draw_loop(tab, [vec2(0, 1)])
   onlooker = open_tab("/")
-  for label in ["Pause", "Step"] { onlooker.click(label) }
+  click_all(onlooker, ["Pause", "Step"])
   expect not asks_on_reload(tab)
 }
 
@@ -211,7 +211,7 @@ test "work can still be kept once it's displaced, and stepping it isn't a change
   tab = tab_with_drawn_loop()
   choose_wheels_elsewhere()
   keep_as(tab, "Loop")
-  for label in ["Step", "Step", "Back"] { tab.click(label) }
+  click_all(tab, ["Step", "Step", "Back"])
   expect not asks_on_reload(tab)
 }
 

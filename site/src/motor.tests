@@ -4,8 +4,8 @@ import ./saved { Pair, SavedMarble, SavedTable }
 import ./helpers/boxes { expect_apart, tab_with_widest_words }
 import ./helpers/mills { open_mill_file, shows_mill, tab_with_handmade_mill }
 import ./helpers/pixels { color_near, look }
-import ./helpers/readings { beat, bob, downloaded, stored }
-import ./helpers/tabs { click_times, desk, hold_key, open_file, open_on, phone }
+import ./helpers/readings { beat, bob, downloaded, is_pressed, stored }
+import ./helpers/tabs { click_all, click_times, desk, hold_key, open_file, open_on, phone }
 import ./helpers/toys { edited_mill }
 
 with test_tabs
@@ -114,7 +114,7 @@ fn has_jade_at(tab: BrowserTab, x: F32) -> Bool {
 test "after Step or Back, a bead is drawn in its seat, and not on its way there" {
   set_time_limit(5m)
   tab = open_on(desk)
-  for label in ["Pause", "Beads"] { tab.click(label) }
+  click_all(tab, ["Pause", "Beads"])
   open_file(tab, "mill.json", edited_mill(it => it.ghost = none))
   wait(300ms)
   click_times(tab, "Step", 2)
@@ -156,7 +156,7 @@ test "Step pauses the motor, repeats while its key is held, and isn't a step to 
 test "stepped beats come back after a reload, and typing a name steps nothing" {
   set_time_limit(2m)
   tab = open_tab("/")
-  for label in ["Pause", "Wheels"] { tab.click(label) }
+  click_all(tab, ["Pause", "Wheels"])
   expect tab.is_disabled("Back")
   for _ in 0..5 { tab.press(".") }
   tab.reload()
@@ -194,13 +194,13 @@ test "on a tablet, the heading, the beat and the buttons lie apart, and each tak
     expect beat(tab) == said
   }
 
-  expect tab.attribute("Eight", "aria-pressed") == "false"
+  expect not is_pressed(tab, "Eight")
 }
 
 test "in a short window, the mill's forecast covers no button" {
   set_time_limit(5m)
   tab = tab_with_handmade_mill()
   expect shows_mill(tab)
-  for label in ["Zoom in", "Zoom out", "Zoom in", "Show all"] { tab.click(label) }
+  click_all(tab, ["Zoom in", "Zoom out", "Zoom in", "Show all"])
   expect_apart(tab, "main > section, .zoom button")
 }

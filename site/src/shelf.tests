@@ -5,11 +5,12 @@ import ./names { BadName }
 import ./saved { Refusal }
 import ./helpers/mills { mill_tally, open_mill_file, shows_mill, tab_with_handmade_mill }
 import ./helpers/readings {
-  caption, downloaded, downloaded_grooves, downloaded_text, is_pressed, not_saved, pumps_tally,
-  tally, toast,
+  caption, downloaded, downloaded_grooves, downloaded_text, empty_tally, is_pressed, not_saved,
+  pumps_tally, stored, tally, toast,
 }
 import ./helpers/tabs {
-  begin_keeping, desk, draw_loop, keep_as, open_file, open_kept, open_on, phone, show_shelf, stroke,
+  begin_keeping, click_all, desk, draw_loop, keep_as, open_file, open_kept, open_on, phone,
+  show_shelf, stroke,
 }
 import ./helpers/toys { edited_mill, largest }
 
@@ -32,7 +33,7 @@ test "typing a name works no shortcut, and the latest table is listed first" {
   set_time_limit(2m)
   tab = tab_with_kept_mill()
   expect names_in(tab) == ["Mill"]
-  for label in ["Close", "Streets", "Pour", "Shelf"] { tab.click(label) }
+  click_all(tab, ["Close", "Streets", "Pour", "Shelf"])
   for key in ["shift+r", "o", "p", "e", "space", "1", "enter"] { tab.press(key) }
   expect names_in(tab) == ["Rope 1", "Mill"]
   tab.press("escape")
@@ -80,18 +81,17 @@ test "opening is one step, and nothing that's done to the table changes the kept
   set_time_limit(5m)
   tab = tab_with_handmade_mill()
   keep_as(tab, "Mill")
-  for label in ["Dividers", "Play"] { tab.click(label) }
+  click_all(tab, ["Dividers", "Play"])
   open_kept(tab, "Mill")
   expect tab.is_visible("Pause") and caption(tab) == "Mill" and shows_mill(tab)
   expect tab.count(css(".gallery [aria-pressed=true]")) == 0
 
   tab.click("Scoop")
   stroke(tab, [vec2(14, 1)])
-  scooped = "0 on the table, 2,400 in the cup"
-  expect tally(tab) == scooped
+  expect tally(tab) == empty_tally
   open_kept(tab, "Mill")
   expect tally(tab) == mill_tally
-  for expected in [scooped, mill_tally] {
+  for expected in [empty_tally, mill_tally] {
     tab.click("Undo")
     expect tally(tab) == expected and caption(tab) == "Mill"
   }
@@ -109,9 +109,9 @@ test "keeping names the table, and neither that nor downloading or deleting is a
   expect downloaded(tab).name == "Pumps at 0"
   expect tab.downloads()[0].name == "Pumps at 0.json"
 
-  for label in ["Shelf", "Delete Pumps at 0", "Cancel"] { tab.click(label) }
+  click_all(tab, ["Shelf", "Delete Pumps at 0", "Cancel"])
   expect names_in(tab) == ["Pumps at 0"]
-  for label in ["Delete Pumps at 0", "Delete"] { tab.click(label) }
+  click_all(tab, ["Delete Pumps at 0", "Delete"])
   expect names_in(tab).is_empty() and tally(tab) == pumps_tally and tab.is_disabled("Undo")
 }
 
@@ -148,19 +148,12 @@ test "a table that another tab keeps while a question is being asked isn't lost 
   set_time_limit(2m)
   (tab, other) = (tab_with_kept_mill(), open_tab("/"))
   is_deleting = each(false, true)
-  if is_deleting {
-    for label in ["Shelf", "Delete Mill"] { tab.click(label) }
-  } else {
-    begin_keeping(tab, "mill")
-  }
+  if is_deleting { click_all(tab, ["Shelf", "Delete Mill"]) } else { begin_keeping(tab, "mill") }
 
   other.click("Pumps")
   begin_keeping(other, "MILL")
   other.click("Replace")
-  for label in if is_deleting { ["Delete"][..] } else { ["Replace", "Cancel"][..] } {
-    tab.click(label)
-  }
-
+  if is_deleting { tab.click("Delete") } else { click_all(tab, ["Replace", "Cancel"]) }
   expect names_in(tab) == ["MILL"]
   open_kept(tab, "MILL")
   expect tally(tab) == pumps_tally
@@ -207,7 +200,7 @@ test "a damaged table costs none of the others, and can be deleted" {
   expect shows_mill(tab)
   open_kept(tab, "Pumps")
   expect tally(tab) == pumps_tally
-  for label in ["Shelf", "Delete Torn", "Delete"] { tab.click(label) }
+  click_all(tab, ["Shelf", "Delete Torn", "Delete"])
   expect names_in(tab) == ["Pumps", "Mill"]
 }
 
@@ -229,7 +222,7 @@ test "twenty of the largest tables are kept, and each can be opened and deleted 
     expect not tab.overflows_horizontally(css("html, main, .drawer, .shelf li"))
     open_kept(tab, name)
     expect caption(tab) == name and tally(tab) == "2,400 on the table, 0 in the cup"
-    for label in ["Blank", "Shelf", "Delete {name}"] { tab.click(label) }
+    click_all(tab, ["Blank", "Shelf", "Delete {name}"])
     expect not tab.overflows_horizontally(css("dialog.confirm"))
     tab.click("Delete")
   }
@@ -300,7 +293,7 @@ test "in the browser, a table goes on the same way from the shelf, a file or a r
   wait(1s)
   tab.click("Pause")
   keep_as(tab, "Here")
-  (text, left_here) = (downloaded_text(tab), tab.stored(:local, left.key))
+  (text, left_here) = (downloaded_text(tab), stored(tab))
   original = after_playing(tab)
   expect original.marbles != SavedTable.read(text).marbles
 
@@ -373,7 +366,7 @@ test "a double click on Close leaves a blank table with no grooves" {
   set_time_limit(5m)
   tab = open_on(desk)
   tab.resize(1280, 720)
-  for label in ["Blank", "Shelf"] { tab.click(label) }
+  click_all(tab, ["Blank", "Shelf"])
   wait(500ms)
   spot = middle_of(tab, "Close")
   for _ in 0..2 { click_at(tab, spot) }
@@ -383,7 +376,7 @@ test "a double click on Close leaves a blank table with no grooves" {
 // All that a click on the page could change. A tooltip only shows where the mouse is resting.
 fn everything(tab: BrowserTab) -> (Text, Text?) {
   tips = tab.texts(role(:tooltip))
-  (tab.screen().lines().filter(line => not tips.has(line)).join("\n"), tab.stored(:local, left.key))
+  (tab.screen().lines().filter(line => not tips.has(line)).join("\n"), stored(tab))
 }
 
 // A finger never lands in quite the same place twice.
@@ -402,7 +395,7 @@ test "whatever a double click or tap takes away, its second half does nothing to
   set_time_limit(10m)
   is_touch = each(false, true)
   tab = open_on(if is_touch { phone } else { desk })
-  for label in ["Pause", "Blank"] { tab.click(label) }
+  click_all(tab, ["Pause", "Blank"])
   keep_as(tab, "Bare")
   wait(1s)
   expect_idle_second_click(tab, middle_of(tab, "Dismiss"), is_touch)

@@ -6,13 +6,9 @@ import ./lattice { Direction }
 import ./plane
 import ./stage { table_size }
 import ./helpers/readings { downloaded_grooves }
-import ./helpers/tabs { Device, open_on, phone }
+import ./helpers/tabs { Device, click_times, open_on, phone, start_blank }
 
 with test_tabs
-
-fn clear(tab: BrowserTab) {
-  for label in ["Blank", "×1", "Pause"] { tab.click(label) }
-}
 
 // How many pixels a bead is across, when the panels are beside or below the whole table.
 fn bead_width(tab: BrowserTab) -> F32 {
@@ -41,7 +37,7 @@ fn drag(tab: BrowserTab, from: Vec2, to: Vec2, is_touch: Bool = true) {
 test "on a phone, a short drag east cuts that groove, and so does a tap on it that slips" {
   set_time_limit(5m)
   tab = open_on(Device { ..phone, height: 844 })
-  clear(tab)
+  start_blank(tab)
   (from, to) =
     each((vec2(0, 1), vec2(9, 1)), (vec2(5.5, 0), vec2(6.5, 0)), (vec2(5, 0), vec2(6, 0)))
   drag(tab, from, to)
@@ -51,7 +47,7 @@ test "on a phone, a short drag east cuts that groove, and so does a tap on it th
 test "on the smallest phone, a drag from the middle to each neighbor cuts just that groove" {
   set_time_limit(5m)
   tab = open_on(Device { ..phone, width: 320, height: 568 })
-  clear(tab)
+  start_blank(tab)
   for way in Direction.all {
     drag(tab, Vec2.zero(), plane.middle_of(middle.moved(way)) * bead_width(tab))
     expect downloaded_grooves(tab) == Set.of([Groove(middle, way)])
@@ -64,8 +60,8 @@ test "at any size or zoom, a drag between two dots or a tap between them cuts th
   (width, height, zooms) =
     each((160, 300, 0), (320, 568, 0), (568, 320, 0), (390, 844, 0), (390, 844, 2))
   tab = open_on(Device { ..phone, width, height })
-  clear(tab)
-  for _ in 0..zooms { tab.click("Zoom in") }
+  start_blank(tab)
+  click_times(tab, "Zoom in", zooms)
   bead = bead_width(tab) * F32(1 << zooms)
   var rng = random.new(width + zooms), expected = Set<Groove>()
   for k, dot in carving.junctions.filter(it => it.ring() <= 2) {

@@ -2,7 +2,7 @@
 import shading { vec2 }
 import test_tabs { BrowserTab, css }
 import ./readings { forecast, is_pressed, tally }
-import ./tabs { desk, open_file, open_on, stroke }
+import ./tabs { click_all, desk, open_file, open_on, set_pocket_size, start_blank, stroke }
 import ./toys { edited_mill }
 
 pub const mill_tally = "3 on the table, 2,397 in the cup"
@@ -13,11 +13,12 @@ const mill_forecast =
 // It's made with the tools, so it's unkept work, and the motor is paused.
 pub fn tab_with_handmade_mill() -> BrowserTab {
   tab = open_on(desk)
-  for label in ["Blank", "×1", "Pause", "Eight"] { tab.click(label) }
+  start_blank(tab)
+  tab.click("Eight")
   stroke(tab, [vec2(12, 0), vec2(16, 0), vec2(18, 3.46), vec2(14, 3.46), vec2(12, 0)])
-  tab.type(css("input[max='12']"), "5")
+  set_pocket_size(tab, 5)
   stroke(tab, [vec2(12, 0)])
-  for label in ["Pour", "jade"] { tab.click(label) }
+  click_all(tab, ["Pour", "jade"])
   for _ in 0..3 { stroke(tab, [vec2(12, 0)]) }
   tab.click("Trace")
   stroke(tab, [vec2(12, 0)])

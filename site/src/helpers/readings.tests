@@ -6,6 +6,7 @@ import ../saved { SavedTable }
 import ./tabs { show_shelf }
 
 pub const pumps_tally = "2,084 on the table, 316 in the cup"
+pub const empty_tally = "0 on the table, 2,400 in the cup"
 
 pub const not_saved = "This table isn't saved, because the browser's storage is full or refused."
 

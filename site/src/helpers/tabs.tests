@@ -38,7 +38,15 @@ pub fn hold_key(tab: BrowserTab, key: Str, repeats: Int) {
   tab.key_up(key)
 }
 
+// This chooses Pocket too.
+pub fn set_pocket_size(tab: BrowserTab, capacity: Int) {
+  tab.type(css("input[max='12']"), "{capacity}")
+}
+
 // ## The table and the dial
+
+// Leaves a blank table that's paused, and tools that work at just one point.
+pub fn start_blank(tab: BrowserTab) { click_all(tab, ["Blank", "×1", "Pause"]) }
 
 // The point is in beads from the middle of a table that's on `desk`.
 pub fn point_to(tab: BrowserTab, point: Vec2) {
@@ -55,7 +63,7 @@ pub fn stroke(tab: BrowserTab, points: [Vec2]) {
 
 // Leaves a blank table with one small ring on it, whose top side passes through (0, -6.93).
 pub fn carve_ring(tab: BrowserTab) {
-  for label in ["Blank", "×6"] { tab.click(label) }
+  click_all(tab, ["Blank", "×6"])
   stroke(tab, [vec2(-4, -6.93), vec2(4, -6.93)])
   point_to(tab, vec2(0, 0))
 }
