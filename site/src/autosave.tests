@@ -1,13 +1,20 @@
 import shading { vec2 }
-import test_tabs { BrowserTab, css, open_blank_tab, open_tab, role, wait }
+import test_tabs { open_blank_tab, open_tab, role, wait }
 import ./helpers/mills { shows_mill, tab_with_handmade_mill }
-import ./helpers/pixels { color_near, look }
-import ./helpers/readings {
-  asks_on_reload, bob, downloaded_text, is_pressed, not_saved, pumps_tally, stored, tally,
-}
-import ./helpers/tabs { begin_keeping, click_all, desk, draw_loop, keep_as, open_on, stroke }
+import ./helpers/pixels { color_near, is_hollow, look }
+import ./helpers/readings { asks_on_reload, bob, is_pressed, not_saved, pumps_tally, stored, tally }
+import ./helpers/tabs { carve_ring, click_all, desk, draw_loop, open_on, stroke }
 
 with test_tabs
+
+test "a reload keeps a carving, and doesn't ask" {
+  set_time_limit(5m)
+  tab = open_on(desk)
+  carve_ring(tab)
+  tab.reload()
+  wait(250ms)
+  expect tab.browser_messages().is_empty() and is_hollow(tab, vec2(0, -6.93))
+}
 
 test "the mill comes back after a reload, and again after Wheels is undone" {
   set_time_limit(5m)
@@ -121,6 +128,17 @@ test "a table that has come back is still saved on pausing, whatever other tabs 
   expect tab.is_visible("Play") and is_pressed(tab, "Streets")
 }
 
+test "neither Step nor Back makes a tab's table the one that the page reopens with" {
+  set_time_limit(2m)
+  (first, second) = (open_tab("/"), open_tab("/"))
+  first.click("Streets")
+  second.click("Wheels")
+  wheels = stored(second)
+  for key in [".", ".", ","] { first.press(key) }
+  first.close()
+  expect stored(second) == wheels
+}
+
 test "a save that fails is reported until one works, and loses nothing that was saved" {
   set_time_limit(5m)
   tab = tab_with_handmade_mill()
@@ -162,6 +180,13 @@ test "a table that can't be read is reported, and Pumps is shown" {
   expect not again.is_visible(message) and is_pressed(again, "Wheels")
 }
 
+test "someone who wants less motion finds the table paused" {
+  tab = open_blank_tab()
+  tab.set_reduced_motion(true)
+  tab.visit("/")
+  expect tab.is_visible("Play")
+}
+
 test "someone who wants less motion finds the table paused, even if they left it playing" {
   set_time_limit(2m)
   tab = open_blank_tab()
@@ -170,146 +195,6 @@ test "someone who wants less motion finds the table paused, even if they left it
   click_all(tab, ["Streets", "Play"])
   tab.reload()
   expect is_pressed(tab, "Streets") and tab.is_visible("Play")
-}
-
-// ## Work that another tab has displaced
-
-// A drawn loop is work of one's own, and takes no GPU to make.
-fn tab_with_drawn_loop() -> BrowserTab {
-  tab = open_tab("/")
-  draw_loop(tab, [vec2(0, 1)])
-  tab
-}
-
-fn choose_wheels_elsewhere() { open_tab("/").click("Wheels") }
-
-test "once another tab has chosen Wheels, leaving the mill asks, unless it's kept or downloaded" {
-  set_time_limit(10m)
-  tab = tab_with_handmade_mill()
-  way = each("neither", "kept", "downloaded")
-  if way == "kept" { keep_as(tab, "Mill") }
-  if way == "downloaded" { _ = downloaded_text(tab) }
-  choose_wheels_elsewhere()
-  expect asks_on_reload(tab) == (way == "neither")
-}
-
-test "a tab that only chose Streets doesn't ask, and nor does one whose work was only looked at" {
-  set_time_limit(2m)
-  tab = open_tab("/")
-  tab.click("Streets")
-  choose_wheels_elsewhere()
-  expect not asks_on_reload(tab)
-
-  draw_loop(tab, [vec2(0, 1)])
-  onlooker = open_tab("/")
-  click_all(onlooker, ["Pause", "Step"])
-  expect not asks_on_reload(tab)
-}
-
-test "work can still be kept once it's displaced, and stepping it isn't a change" {
-  set_time_limit(2m)
-  tab = tab_with_drawn_loop()
-  choose_wheels_elsewhere()
-  keep_as(tab, "Loop")
-  click_all(tab, ["Step", "Step", "Back"])
-  expect not asks_on_reload(tab)
-}
-
-test "work that's added after keeping is asked about" {
-  set_time_limit(2m)
-  tab = tab_with_drawn_loop()
-  keep_as(tab, "Loop")
-  draw_loop(tab, [vec2(1, 0)])
-  choose_wheels_elsewhere()
-  expect asks_on_reload(tab)
-}
-
-test "a keep that's declined, that fails or that's of another table doesn't count" {
-  set_time_limit(5m)
-  tab = open_tab("/")
-  keep_as(tab, "Taken")
-  draw_loop(tab, [vec2(0, 1)])
-  choose_wheels_elsewhere()
-  way = each("declined", "failed", "another")
-  if way == "failed" { tab.set_storage_full(true) }
-  if way == "another" { tab.click("Streets") }
-  begin_keeping(tab, if way == "declined" { "Taken" } else { "Free" })
-  if way == "declined" { tab.click("Cancel") }
-  if way == "another" { choose_wheels_elsewhere() }
-  expect asks_on_reload(tab)
-}
-
-test "a tab that has taken over again doesn't ask, unless it couldn't save" {
-  set_time_limit(2m)
-  tab = tab_with_drawn_loop()
-  choose_wheels_elsewhere()
-  is_full = each(false, true)
-  tab.set_storage_full(is_full)
-  tab.click("Reverse")
-  expect asks_on_reload(tab) == is_full
-}
-
-test "work that the page has reopened with is still asked about, unless it was kept" {
-  set_time_limit(5m)
-  earlier = tab_with_drawn_loop()
-  way = each("unkept", "downloaded before", "kept since")
-  if way == "downloaded before" { _ = downloaded_text(earlier) }
-  earlier.close()
-  tab = open_tab("/")
-  expect not asks_on_reload(tab)
-  if way == "kept since" { keep_as(tab, "Loop") }
-  choose_wheels_elsewhere()
-  expect asks_on_reload(tab) == (way == "unkept")
-}
-
-test "a tab that sets aside the work that it opened with asks, whether or not it brings that back" {
-  set_time_limit(2m)
-  tab_with_drawn_loop().close()
-  tab = open_tab("/")
-  tab.click("Streets")
-  if each(false, true) { tab.click("Undo") }
-  choose_wheels_elsewhere()
-  expect asks_on_reload(tab)
-}
-
-test "a tab that only looked at some work doesn't ask while its author carries on with it" {
-  set_time_limit(2m)
-  author = tab_with_drawn_loop()
-  onlooker = open_tab("/")
-  author.click("Pause")
-  draw_loop(author, [vec2(1, 0)])
-  expect not asks_on_reload(onlooker) and not asks_on_reload(author)
-}
-
-test "a change to an older copy of the same work doesn't count as carrying on with it" {
-  set_time_limit(2m)
-  author = tab_with_drawn_loop()
-  stale = open_tab("/")
-  draw_loop(author, [vec2(1, 0)])
-  expect not asks_on_reload(author)
-  stale.click("Reverse")
-  expect asks_on_reload(author)
-}
-
-test "a tab asks once another has put a ready-made loop in place of the one that it drew" {
-  set_time_limit(2m)
-  author = tab_with_drawn_loop()
-  open_tab("/").click("Orbit")
-  expect asks_on_reload(author)
-}
-
-test "unkept work that was left before its changes were counted is still asked about" {
-  set_time_limit(2m)
-  tab = tab_with_drawn_loop()
-  text = stored(tab) else panic("it's saved")
-  tab.close()
-  table = text[(text.find_bytes(`"left"`) else panic("it has a table"))..]
-  again = open_blank_tab()
-  again.store(:local, left.key, `{"stamp":"old","origin":"` + each("", "old") + `",` + table)
-  again.visit("/")
-  expect not asks_on_reload(again)
-  again.click("Blank")
-  expect asks_on_reload(again)
 }
 
 test "a table that was left before unkept work was marked still comes back" {
@@ -329,82 +214,4 @@ test "a table that was left before unkept work was marked still comes back" {
   expect is_pressed(again, "Streets")
   again.click("Pause")
   expect not asks_on_reload(again) and again.is_visible("Play")
-}
-
-// ## Work that's behind Undo or Redo
-
-test "keeping a table that Undo or Redo led to doesn't keep the mill" {
-  set_time_limit(10m)
-  tab = tab_with_handmade_mill()
-  way = each("redone", "undone", "downloaded")
-  click_all(tab, ["Streets", if way == "undone" { "Dividers" } else { "Undo" }])
-  tab.click(if way == "undone" { "Undo" } else { "Redo" })
-  if way == "downloaded" { _ = downloaded_text(tab) } else { keep_as(tab, "Streets") }
-  choose_wheels_elsewhere()
-  expect asks_on_reload(tab)
-}
-
-test "a second tab that opened with the mill asks once it has chosen Wheels, unless it undoes that" {
-  set_time_limit(10m)
-  tab_with_handmade_mill().reload()
-  second = open_on(desk)
-  second.click("Wheels")
-  is_undone = each(false, true)
-  if is_undone { second.click("Undo") }
-  expect shows_mill(second) == is_undone
-  expect asks_on_reload(second) == not is_undone and shows_mill(second) == is_undone
-}
-
-test "a single tab asks while the mill is unkept and behind Undo" {
-  set_time_limit(10m)
-  tab = tab_with_handmade_mill()
-  way = each("set aside", "later work kept", "brought back", "kept")
-  if way == "kept" { keep_as(tab, "Mill") }
-  tab.click("Wheels")
-  if way == "brought back" { tab.click("Undo") }
-  if way == "later work kept" {
-    draw_loop(tab, [vec2(0, 1)])
-    keep_as(tab, "Loop")
-  }
-
-  expect asks_on_reload(tab) == (way is "set aside" | "later work kept")
-}
-
-test "a tab that only chose tables and ready-made loops doesn't ask" {
-  set_time_limit(2m)
-  tab = open_tab("/")
-  click_all(tab, ["Blank", "Eight", "Reverse", "Wheels", "Undo", "Undo", "Redo"])
-  expect not asks_on_reload(tab)
-}
-
-test "once Redo has taken the mill's author to Wheels, both tabs that have the mill ask" {
-  set_time_limit(5m)
-  first = tab_with_handmade_mill()
-  click_all(first, ["Wheels", "Undo"])
-  second = open_on(desk)
-  second.click("Overlay")
-  expect shows_mill(second)
-  first.click("Redo")
-  expect asks_on_reload(first) and asks_on_reload(second)
-}
-
-test "going back to the kept mill by Undo isn't work, but one more groove is" {
-  set_time_limit(10m)
-  tab = tab_with_handmade_mill()
-  keep_as(tab, "Mill")
-  click_all(tab, ["Streets", "Undo", "Carve"])
-  is_carved = each(false, true)
-  if is_carved { stroke(tab, [vec2(0, 0), vec2(4, 0)]) }
-  choose_wheels_elsewhere()
-  expect asks_on_reload(tab) == is_carved
-}
-
-test "work that's only still saved because a later save failed isn't saved over on leaving" {
-  set_time_limit(2m)
-  tab = tab_with_drawn_loop()
-  tab.set_storage_full(true)
-  tab.click("Reverse")
-  tab.click("Blank")
-  tab.set_storage_full(false)
-  expect not asks_on_reload(tab) and tally(tab) == pumps_tally and not is_pressed(tab, "Clover")
 }

@@ -1,4 +1,4 @@
-import test_tabs { BrowserTab, css, open_tab, wait }
+import test_tabs { css, open_tab, wait }
 import ./saved { Refusal, SavedGroove }
 import ./helpers/mills { mill_tally, shows_mill, tab_with_handmade_mill }
 import ./helpers/readings {

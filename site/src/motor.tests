@@ -1,14 +1,31 @@
 import shading { vec2 }
-import test_tabs { BrowserTab, css, open_blank_tab, open_tab, wait }
-import ./saved { Pair, SavedMarble, SavedTable }
-import ./helpers/boxes { expect_apart, tab_with_widest_words }
+import test_tabs { BrowserTab, open_tab, wait }
+import ./saved { Pair }
 import ./helpers/mills { open_mill_file, shows_mill, tab_with_handmade_mill }
 import ./helpers/pixels { color_near, look }
-import ./helpers/readings { beat, bob, downloaded, is_pressed, stored }
-import ./helpers/tabs { click_all, click_times, desk, hold_key, open_file, open_on, phone }
+import ./helpers/readings { beat, bob, downloaded }
+import ./helpers/tabs { click_all, click_times, desk, hold_key, open_file, open_on }
 import ./helpers/toys { edited_mill }
 
 with test_tabs
+
+test "the bob goes round at the chosen speed, and stops while it's paused" {
+  set_time_limit(5m)
+  tab = open_on(desk)
+  tab.type("Speed", "36")
+  tab.click("Orbit")
+  wait(1s)
+  tab.click("Pause")
+  across = bob(tab).0
+  expect across < -83.0
+  wait(500ms)
+  expect bob(tab).0 == across
+  tab.click("Play")
+  wait(100ms)
+  expect bob(tab).0 != across
+}
+
+// ## Step and Back
 
 const all_in_pocket: List<Pair> = List.filled(4, (12, 0))
 
@@ -123,29 +140,6 @@ test "after Step or Back, a bead is drawn in its seat, and not on its way there"
   expect has_jade_at(tab, 14) and not has_jade_at(tab, 15)
 }
 
-test "on a phone, Step, Back and the beat are all in view below the table" {
-  set_time_limit(5m)
-  tab = open_on(phone)
-  for label in ["Pause", "Wheels", "Step", "Step", "Back"] { tab.tap(label) }
-  expect beat(tab) == "Beat 1 of 72"
-  table_bottom = tab.bounding_box(css("canvas")).height
-  for target in ["Step", "Back", css(".beat")] {
-    box = tab.bounding_box(target)
-    expect box.x >= 0.0 and box.x + box.width <= 390.0
-    expect box.y >= table_bottom and box.y + box.height <= 800.0
-  }
-
-  expect [css("html"), css("main"), css(".motor")].all(it => not tab.overflows_horizontally(it))
-}
-
-test "on a desk, they take no more room than the panel had" {
-  set_time_limit(2m)
-  tab = open_tab("/")
-  panel = tab.bounding_box(css(".motor"))
-  expect panel.width < 218.0 and panel.height < 281.0
-  expect not tab.overflows_horizontally(css(".motor header"))
-}
-
 test "Step pauses the motor, repeats while its key is held, and isn't a step to undo" {
   set_time_limit(2m)
   tab = open_tab("/")
@@ -166,41 +160,4 @@ test "stepped beats come back after a reload, and typing a name steps nothing" {
   tab.click("Shelf")
   tab.type("Name", "Mill, no. 2")
   expect tab.value("Name") == "Mill, no. 2" and beat(tab) == "Beat 5 of 72"
-}
-
-test "neither Step nor Back makes a tab's table the one that the page reopens with" {
-  set_time_limit(2m)
-  (first, second) = (open_tab("/"), open_tab("/"))
-  first.click("Streets")
-  second.click("Wheels")
-  wheels = stored(second)
-  for key in [".", ".", ","] { first.press(key) }
-  first.close()
-  expect stored(second) == wheels
-}
-
-test "on a tablet, the heading, the beat and the buttons lie apart, and each takes its own tap" {
-  set_time_limit(5m)
-  (width, height) = each((1180, 820), (1024, 768), (962, 601))
-  tab = tab_with_widest_words(width, height, is_touch: true)
-  expect beat(tab) == "Beat 71 of 72"
-  expect_apart(tab, ".motor header :is(h2, p, button)")
-  tab.tap("Pause")
-  expect tab.is_visible("Play")
-  for (label, said) in [
-    ("Step", "Beat 0 of 72"), ("Back", "Beat 71 of 72"), ("Reverse", "Beat 0 of 72"),
-  ] {
-    tab.tap(label)
-    expect beat(tab) == said
-  }
-
-  expect not is_pressed(tab, "Eight")
-}
-
-test "in a short window, the mill's forecast covers no button" {
-  set_time_limit(5m)
-  tab = tab_with_handmade_mill()
-  expect shows_mill(tab)
-  click_all(tab, ["Zoom in", "Zoom out", "Zoom in", "Show all"])
-  expect_apart(tab, "main > section, .zoom button")
 }

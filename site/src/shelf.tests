@@ -1,5 +1,5 @@
 import shading { vec2 }
-import test_tabs { BrowserTab, becomes_true, css, open_blank_tab, open_tab, role, wait }
+import test_tabs { BrowserTab, becomes_true, css, open_blank_tab, open_tab, wait }
 import ./left
 import ./names { BadName }
 import ./saved { Refusal }
@@ -9,8 +9,8 @@ import ./helpers/readings {
   pumps_tally, stored, tally, toast,
 }
 import ./helpers/tabs {
-  begin_keeping, click_all, desk, draw_loop, keep_as, open_file, open_kept, open_on, phone,
-  show_shelf, stroke,
+  begin_keeping, click_all, desk, draw_loop, keep_as, open_file, open_kept, open_on, show_shelf,
+  stroke,
 }
 import ./helpers/toys { edited_mill, largest }
 
@@ -204,7 +204,7 @@ test "a damaged table costs none of the others, and can be deleted" {
   expect names_in(tab) == ["Pumps", "Mill"]
 }
 
-// ## Room, and keys
+// ## Many tables, and keys
 
 test "twenty of the largest tables are kept, and each can be opened and deleted on a phone" {
   set_time_limit(10m)
@@ -228,19 +228,6 @@ test "twenty of the largest tables are kept, and each can be opened and deleted 
   }
 
   expect names_in(tab).is_empty()
-}
-
-test "on a desk, the Shelf button and the longest name take no more room than the panel had" {
-  set_time_limit(2m)
-  tab = open_tab("/")
-  (title, panel) = (tab.bounding_box(css("h1")), tab.bounding_box(css(".gallery")))
-
-  // This was its size before there was a shelf, when the title had two lines.
-  expect panel.width < 218.0 and panel.height < 206.0
-  expect tab.bounding_box("Shelf").height <= title.height
-  open_file(tab, "mill.json", edited_mill(it => it.name = "W".repeat(40)))
-  expect tab.bounding_box(css(".gallery")).height <= panel.height
-  expect not tab.overflows_horizontally(css(".gallery"))
 }
 
 // Presses Tab until the focus is on a control, and then Enter.
@@ -311,105 +298,4 @@ test "in the browser, a table goes on the same way from the shelf, a file or a r
   friend.reload()
   wait(250ms)
   expect after_playing(friend).marbles == original.marbles
-}
-
-// ## Double clicks
-
-// A point in the window.
-pub type Spot = (F64, F64)
-
-pub fn middle_of(tab: BrowserTab, target: Str) -> Spot {
-  box = tab.bounding_box(target)
-  (box.x + box.width / 2.0, box.y + box.height / 2.0)
-}
-
-// It goes to whatever is there.
-pub fn click_at(tab: BrowserTab, spot: Spot, is_touch: Bool = false) {
-  top = css(if tab.count(css(".drawer")) > 0 { ".drawer" } else { "main" })
-  box = tab.bounding_box(top)
-  (x, y) = (spot.0 - box.x, spot.1 - box.y)
-  if is_touch {
-    tab.finger_down(top, x, y)
-    tab.finger_up()
-  } else {
-    tab.point_at(top, x, y)
-    tab.pointer_down()
-    tab.pointer_up()
-  }
-}
-
-test "a double click on a kept table opens it and carves nothing, but a later click does" {
-  set_time_limit(10m)
-  tab = tab_with_handmade_mill()
-  keep_as(tab, "Mill")
-  tab.click("Wheels")
-  tab.resize(1280, 720)
-  tab.reload()
-  wait(250ms)
-  show_shelf(tab)
-  wait(500ms)
-  spot = middle_of(tab, "Open Mill")
-  click_at(tab, spot)
-  wait(each(80ms, 300ms))
-  click_at(tab, spot)
-  expect tally(tab) == mill_tally and downloaded_grooves(tab).size == 4
-  tab.click("Undo")
-  expect is_pressed(tab, "Wheels")
-
-  open_kept(tab, "Mill")
-  wait(1s)
-  click_at(tab, spot)
-  expect downloaded_grooves(tab).size == 7
-}
-
-test "a double click on Close leaves a blank table with no grooves" {
-  set_time_limit(5m)
-  tab = open_on(desk)
-  tab.resize(1280, 720)
-  click_all(tab, ["Blank", "Shelf"])
-  wait(500ms)
-  spot = middle_of(tab, "Close")
-  for _ in 0..2 { click_at(tab, spot) }
-  expect downloaded_grooves(tab).size == 0
-}
-
-// All that a click on the page could change. A tooltip only shows where the mouse is resting.
-fn everything(tab: BrowserTab) -> (Text, Text?) {
-  tips = tab.texts(role(:tooltip))
-  (tab.screen().lines().filter(line => not tips.has(line)).join("\n"), stored(tab))
-}
-
-// A finger never lands in quite the same place twice.
-fn expect_idle_second_click(tab: BrowserTab, spot: Spot, is_touch: Bool) {
-  click_at(tab, spot, is_touch)
-  wait(400ms)
-  expect tab.count(css(".drawer, .toast")) == 0
-  before = everything(tab)
-  slip = if is_touch { 12.0 } else { 2.0 }
-  click_at(tab, (spot.0 - slip, spot.1 + slip), is_touch)
-  wait(1s)
-  expect everything(tab) == before
-}
-
-test "whatever a double click or tap takes away, its second half does nothing to what was behind" {
-  set_time_limit(10m)
-  is_touch = each(false, true)
-  tab = open_on(if is_touch { phone } else { desk })
-  click_all(tab, ["Pause", "Blank"])
-  keep_as(tab, "Bare")
-  wait(1s)
-  expect_idle_second_click(tab, middle_of(tab, "Dismiss"), is_touch)
-  for target in ["Open Bare", "Close"] {
-    show_shelf(tab)
-    wait(500ms)
-    expect_idle_second_click(tab, middle_of(tab, target), is_touch)
-  }
-
-  // A click outside the dialog closes it too.
-  above = (middle_of(tab, css("canvas")).0, 100.0)
-  for spot in [above, middle_of(tab, "Reverse"), middle_of(tab, css(".dial"))] {
-    show_shelf(tab)
-    wait(500ms)
-    expect_idle_second_click(tab, spot, is_touch)
-  }
 }

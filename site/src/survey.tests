@@ -1,5 +1,5 @@
-import shading { Vec2, vec2 }
-import ./carving { Carving, Groove, Junction, middle }
+import shading { Vec2 }
+import ./carving { middle }
 import ./lattice { Direction }
 import ./plane
 import ./rocking { Motion }

@@ -1,14 +1,108 @@
 import random
 import shading { Vec2, direction, vec2 }
-import test_tabs { BrowserTab, css }
-import ./carving { Groove, Junction, middle, spacing }
+import test_tabs { BrowserTab, css, open_tab, wait }
+import ./carving { Groove, middle, spacing }
 import ./lattice { Direction }
 import ./plane
 import ./stage { table_size }
-import ./helpers/readings { downloaded_grooves }
-import ./helpers/tabs { Device, click_times, open_on, phone, start_blank }
+import ./tools { Tool }
+import ./helpers/pixels { color_near, is_hollow, look }
+import ./helpers/readings { downloaded_grooves, forecast, pumps_tally, tally }
+import ./helpers/tabs {
+  Device, carve_ring, click_all, click_times, desk, open_on, phone, point_to, start_blank,
+}
 
 with test_tabs
+
+test "a drag where no table has been drawn carves nothing, and doesn't freeze the page" {
+  set_time_limit(1m)
+  tab = open_tab("/")
+  wait(1s)
+  tab.point_at(css("canvas"), 640.0, 200.0)
+  tab.pointer_down()
+  for (x, y) in [(2.0, 767.0), (600.0, 200.0)] { tab.point_at(css("canvas"), x, y) }
+  tab.pointer_up()
+  expect tab.is_disabled("Undo")
+}
+
+test "the table comes back as it was after the GPU is lost" {
+  set_time_limit(5m)
+  tab = open_on(desk)
+  carve_ring(tab)
+  tab.lose_gpu(missing_for: 1s)
+  wait(3s)
+  expect is_hollow(tab, vec2(0, -6.93)) and not is_hollow(tab, vec2(2, -2))
+}
+
+test "the tool is under the pointer, even at the edge of a leaning table" {
+  set_time_limit(5m)
+  tab = open_on(desk)
+  click_all(tab, ["Blank", "Fill"])
+  point_to(tab, vec2(58, 0))
+  look(tab)
+  expect [vec2(57.1, 0), vec2(58.8, 0)].all(at => color_near(tab, at).b > 130)
+  expect color_near(tab, vec2(58, 0)).b < 80
+}
+
+// ## Zooming
+
+test "zooming in enlarges the table until it fills the canvas" {
+  set_time_limit(5m)
+  tab = open_on(desk)
+  look(tab)
+  expect color_near(tab, vec2(-92, -53)).r < 40
+  tab.click("Zoom in")
+  look(tab)
+  expect color_near(tab, vec2(-92, -53)).r > 50
+}
+
+// As with a real hand, one finger lands a moment before the other, and slips a little.
+fn pinch(tab: BrowserTab) {
+  tab.finger_down(css("canvas"), 195.0, 125.0)
+  tab.finger_move(css("canvas"), 180.0, 125.0)
+  wait(50ms)
+  tab.finger_down(css("canvas"), 225.0, 125.0, finger: 2)
+  tab.finger_move(css("canvas"), 290.0, 125.0, finger: 2)
+  tab.finger_up(finger: 2)
+  tab.finger_up()
+}
+
+test "zooming with two fingers doesn't scoop up the marbles under the first" {
+  set_time_limit(5m)
+  tab = open_on(phone)
+  tab.click("Scoop")
+  pinch(tab)
+  expect tally(tab) == pumps_tally
+}
+
+test "a pinch only zooms, whichever tool is chosen" {
+  set_time_limit(5m)
+  tab = open_on(phone)
+  said = (tally(tab), forecast(tab))
+  for tool in Tool.all.reversed() {
+    tab.click(tool.label)
+    pinch(tab)
+    expect (tally(tab), forecast(tab)) == said and tab.is_disabled("Undo")
+    tab.click("Show all")
+  }
+}
+
+test "on a phone, the table stays in view and two fingers zoom it without carving" {
+  set_time_limit(5m)
+  tab = open_on(phone)
+  expect tab.bounding_box(css("canvas")).width == 390.0
+    and not tab.overflows_horizontally(css("main"))
+  expect tab.bounding_box(css(".gallery")).y >= tab.bounding_box(css("canvas")).height
+
+  tab.finger_down(css("canvas"), 180.0, 170.0)
+  tab.finger_down(css("canvas"), 210.0, 170.0, finger: 2)
+  tab.finger_move(css("canvas"), 280.0, 170.0, finger: 2)
+  tab.finger_up(finger: 2)
+  tab.finger_up()
+  expect not tab.is_disabled("Zoom out") and tab.is_disabled("Undo")
+}
+
+// ## Taps and short drags
 
 // How many pixels a bead is across, when the panels are beside or below the whole table.
 fn bead_width(tab: BrowserTab) -> F32 {

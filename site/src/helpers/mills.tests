@@ -1,6 +1,6 @@
 // The mill, on the page. `mill` in toys.tests says what it is.
 import shading { vec2 }
-import test_tabs { BrowserTab, css }
+import test_tabs { BrowserTab }
 import ./readings { forecast, is_pressed, tally }
 import ./tabs { click_all, desk, open_file, open_on, set_pocket_size, start_blank, stroke }
 import ./toys { edited_mill }
