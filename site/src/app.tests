@@ -1,8 +1,10 @@
 // What a newcomer meets. The rest of the page is tested beside the module that it belongs to.
 import shading { vec2 }
 import test_tabs { open_tab, wait }
+import ./carving { middle }
 import ./helpers/pixels { color_near, look }
-import ./helpers/tabs { desk, open_on }
+import ./helpers/readings { downloaded_grooves, forecast }
+import ./helpers/tabs { desk, open_on, start_blank, stroke, stroke_along }
 
 with test_tabs
 
@@ -22,4 +24,22 @@ test "a browser with no GPU is told why there's no table" {
   tab = open_tab("/")
   wait(1s)
   expect tab.is_visible("This page needs WebGPU.")
+}
+
+test "a first circuit goes clockwise, or counterclockwise once the loop is reversed" {
+  set_time_limit(5m)
+  tab = open_on(desk)
+  start_blank(tab)
+  stroke_along(tab, middle, [:southeast, :northeast, :southeast, :northeast, :west, :west])
+  expect downloaded_grooves(tab).size == 6
+  wait(1s)
+  tab.click("Trace")
+  stroke(tab, [vec2(0, 0)])
+  expect forecast(tab)
+    == "Your lone marble will circulate clockwise, on a route that takes 1 lap of the dial."
+  tab.click("Reverse")
+  expect forecast(tab)
+    == "Your lone marble will circulate counterclockwise, on a route that takes 1 lap of the dial."
+  stroke(tab, [vec2(-20, 0)])
+  expect forecast(tab) == ""
 }

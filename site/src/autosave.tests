@@ -1,5 +1,6 @@
+import json
 import shading { vec2 }
-import test_tabs { open_blank_tab, open_tab, role, wait }
+import test_tabs { css, open_blank_tab, open_tab, role, wait }
 import ./helpers/mills { shows_mill, tab_with_handmade_mill }
 import ./helpers/pixels { color_near, is_hollow, look }
 import ./helpers/readings { asks_on_reload, bob, is_pressed, not_saved, pumps_tally, stored, tally }
@@ -37,6 +38,19 @@ test "the mill comes back after a reload, and again after Wheels is undone" {
   click_all(tab, ["Wheels", "Undo"])
   tab.reload()
   expect shows_mill(tab)
+}
+
+test "the table comes back without the tools, the overlay setting, the speed, the zoom or Undo" {
+  set_time_limit(5m)
+  tab = tab_with_handmade_mill()
+  tab.type("Speed", "40")
+  click_all(tab, ["Overlay", "×6", "Zoom in"])
+  expect tab.value("Speed") == "40" and tab.is_enabled("Zoom out")
+  expect not asks_on_reload(tab)
+  wait(250ms)
+  expect shows_mill(tab) and ["Carve", "×3", "Both"].all(label => is_pressed(tab, label))
+  expect tab.has_text(css(".toolbox"), "Pockets of 7") and tab.value("Speed") == "15"
+  expect tab.is_disabled("Zoom out") and tab.is_disabled("Undo")
 }
 
 test "each kind of change is saved without waiting for the page to be left" {
@@ -195,6 +209,20 @@ test "someone who wants less motion finds the table paused, even if they left it
   click_all(tab, ["Streets", "Play"])
   tab.reload()
   expect is_pressed(tab, "Streets") and tab.is_visible("Play")
+}
+
+// A tab that's still open from an earlier release reads and writes these too.
+test "the stored table's members keep their names, and a visit that only chose a loop has a 0" {
+  set_time_limit(2m)
+  (first, second) = (open_tab("/"), open_blank_tab())
+  for _ in 0..2 { draw_loop(first, [vec2(0, 1)]) }
+  first.click("Orbit")
+  second.visit("/")
+  second.click("Reverse")
+  text = stored(second) else panic("it's saved")
+  document = json.parse(text)
+  expect document.root().entries().map(it => it.name) == ["stamp", "origin", "changes", "left"]
+  expect document.at("changes").entries().map(it => it.value.int()) == [2, 0]
 }
 
 test "a table that was left before unkept work was marked still comes back" {

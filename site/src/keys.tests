@@ -18,6 +18,14 @@ test "the keys choose tools, pause, change the overlay, undo and redo" {
   expect tally(tab) == empty_tally
 }
 
+test "O goes from Both to Overlay, Beads and Both again" {
+  tab = open_tab("/")
+  for label in ["Overlay", "Beads", "Both"] {
+    tab.press("o")
+    expect is_pressed(tab, label)
+  }
+}
+
 test "holding R for a second doesn't push an earlier table out of Undo's reach" {
   set_time_limit(2m)
   tab = open_tab("/")

@@ -3,11 +3,14 @@ import shading { vec2 }
 import test_tabs { BrowserTab, open_blank_tab, open_tab, wait }
 import ./left
 import ./tools { Tool }
-import ./helpers/mills { shows_mill, tab_with_handmade_mill }
+import ./helpers/mills { carve_fifth_groove, shows_mill, tab_with_handmade_mill }
 import ./helpers/readings {
-  asks_on_reload, downloaded_text, is_pressed, pumps_tally, stored, tally,
+  asks_on_reload, caption, downloaded_grooves, downloaded_text, empty_tally, is_pressed,
+  pumps_tally, stored, tally,
 }
-import ./helpers/tabs { begin_keeping, click_all, desk, draw_loop, keep_as, open_on, stroke }
+import ./helpers/tabs {
+  begin_keeping, click_all, desk, draw_loop, keep_as, open_kept, open_on, stroke,
+}
 
 with test_tabs
 
@@ -120,6 +123,24 @@ test "a tab that only looked at some work doesn't ask while its author carries o
   expect not asks_on_reload(onlooker) and not asks_on_reload(author)
 }
 
+test "a tab that only shows the mill asks once its author scoops, but not if they carve" {
+  set_time_limit(10m)
+  first = tab_with_handmade_mill()
+  second = open_tab("/")
+  expect shows_mill(second)
+  is_scooped = each(false, true)
+  if is_scooped {
+    first.click("Scoop")
+    stroke(first, [vec2(12, 0)])
+    expect tally(first) == empty_tally
+  } else {
+    carve_fifth_groove(first)
+  }
+
+  expect asks_on_reload(second) == is_scooped and not asks_on_reload(first)
+  expect downloaded_grooves(second).size == if is_scooped { 4 } else { 5 }
+}
+
 test "a change to an older copy of the same work doesn't count as carrying on with it" {
   set_time_limit(2m)
   author = tab_with_drawn_loop()
@@ -188,6 +209,18 @@ test "a single tab asks while the mill is unkept and behind Undo" {
   }
 
   expect asks_on_reload(tab) == (way is "set aside" | "later work kept")
+}
+
+test "opening the kept mill over one that has another groove asks, and the kept one comes back" {
+  set_time_limit(5m)
+  tab = tab_with_handmade_mill()
+  keep_as(tab, "Mill")
+  wait(1s)
+  carve_fifth_groove(tab)
+  open_kept(tab, "Mill")
+  expect downloaded_grooves(tab).size == 4
+  expect asks_on_reload(tab)
+  expect caption(tab) == "Mill" and downloaded_grooves(tab).size == 4
 }
 
 test "a tab that only chose tables and ready-made loops doesn't ask" {

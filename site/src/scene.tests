@@ -2,12 +2,12 @@
 import shading { Vec2, vec2 }
 import test_tabs { BrowserTab, TestColor, css, wait }
 import ./carving { Junction }
-import ./plane
 import ./helpers/carvings { triangle_and_diamond }
 import ./helpers/pixels { color_near, look }
 import ./helpers/readings { bob, is_pressed, tally }
 import ./helpers/tabs {
   carve_ring, click_all, click_times, desk, draw_loop, open_on, point_to, set_pocket_size, stroke,
+  stroke_along,
 }
 
 with test_tabs
@@ -126,9 +126,7 @@ test "green and violet chevrons take turns along a groove that two opposite circ
   set_time_limit(5m)
   tab = open_on(desk)
   click_all(tab, ["Blank", "×1", "Overlay", "Eight", "Pause"])
-  var dots: List<Junction> = [Junction { q: -1, r: 3 }]
-  for k, direction in triangle_and_diamond { dots.push(dots[k].moved(direction)) }
-  stroke(tab, dots.map(plane.middle_of))
+  stroke_along(tab, Junction { q: -1, r: 3 }, triangle_and_diamond)
   click_times(tab, "Zoom in", 3)
   look(tab)
   shared = List.filled_by(20, k => color_close_up(tab, vec2(F32(k) * 0.1 + 1, 0)))

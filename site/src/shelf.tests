@@ -3,7 +3,9 @@ import test_tabs { BrowserTab, becomes_true, css, open_blank_tab, open_tab, wait
 import ./left
 import ./names { BadName }
 import ./saved { Refusal }
-import ./helpers/mills { mill_tally, open_mill_file, shows_mill, tab_with_handmade_mill }
+import ./helpers/mills {
+  carve_fifth_groove, mill_tally, open_mill_file, shows_mill, tab_with_handmade_mill,
+}
 import ./helpers/readings {
   caption, downloaded, downloaded_grooves, downloaded_text, empty_tally, is_pressed, not_saved,
   pumps_tally, stored, tally, toast,
@@ -174,8 +176,7 @@ test "when storage is full, nothing that was kept is lost, and a table can still
   open_kept(tab, "Mill")
   expect shows_mill(tab)
 
-  tab.click("Carve")
-  stroke(tab, [vec2(0, 0), vec2(4, 0)])
+  carve_fifth_groove(tab)
   expect tab.is_visible(not_saved) and downloaded_grooves(tab).size == 5
   tab.reload()
   expect tab.browser_messages() == ["Leave site?"] and shows_mill(tab)

@@ -7,7 +7,7 @@ import ./plane
 import ./stage { table_size }
 import ./tools { Tool }
 import ./helpers/pixels { color_near, is_hollow, look }
-import ./helpers/readings { downloaded_grooves, forecast, pumps_tally, tally }
+import ./helpers/readings { downloaded_grooves, forecast, is_pressed, pumps_tally, tally }
 import ./helpers/tabs {
   Device, carve_ring, click_all, click_times, desk, open_on, phone, point_to, start_blank,
 }
@@ -54,6 +54,16 @@ test "zooming in enlarges the table until it fills the canvas" {
   tab.click("Zoom in")
   look(tab)
   expect color_near(tab, vec2(-92, -53)).r > 50
+}
+
+test "the wheel zooms in and out, and isn't a step to undo" {
+  set_time_limit(5m)
+  tab = open_on(desk)
+  expect tab.is_disabled("Zoom out")
+  tab.scroll_by(css("canvas"), 0.0, -300.0)
+  expect tab.is_enabled("Zoom out") and tab.is_disabled("Undo")
+  tab.scroll_by(css("canvas"), 0.0, 3000.0)
+  expect tab.is_disabled("Zoom out")
 }
 
 // As with a real hand, one finger lands a moment before the other, and slips a little.
@@ -176,4 +186,30 @@ test "at any size or zoom, a drag between two dots or a tap between them cuts th
   }
 
   expect downloaded_grooves(tab) == expected
+}
+
+// ## Interruptions
+
+// A finger goes some pixels east from the middle, and after a while a call comes.
+fn interrupt_drag(tab: BrowserTab, pixels: F64, delay: Duration) {
+  box = tab.bounding_box(css("canvas"))
+  (x, y) = (box.width / 2.0, box.height / 2.0)
+  tab.finger_down(css("canvas"), x, y)
+  tab.finger_move(css("canvas"), x + pixels, y)
+  wait(delay)
+  tab.cancel_touch()
+}
+
+test "a touch that's interrupted keeps its grooves as one step, unless it had only just begun" {
+  set_time_limit(5m)
+  tab = open_on(Device { ..phone, height: 844 })
+  start_blank(tab)
+  eastward = Set.of(List.filled_by(3, k => Groove(middle.moved(:east, k), :east)))
+  interrupt_drag(tab, 33.0, 500ms)
+  expect downloaded_grooves(tab) == eastward
+  wait(1s)
+  interrupt_drag(tab, -33.0, 100ms)
+  expect downloaded_grooves(tab) == eastward
+  tab.click("Undo")
+  expect is_pressed(tab, "Blank") and downloaded_grooves(tab).is_empty()
 }

@@ -1,8 +1,15 @@
 import shading { Vec2, vec2 }
 import test_tabs { BrowserTab, TestColor, wait }
+import ./carving { Groove, Junction }
+import ./helpers/mills { shows_mill, tab_with_handmade_mill }
 import ./helpers/pixels { color_near, is_hollow, look }
-import ./helpers/readings { empty_tally, is_pressed, pumps_tally, tally }
-import ./helpers/tabs { click_all, desk, open_on, point_to, set_pocket_size, stroke }
+import ./helpers/readings {
+  downloaded, downloaded_grooves, empty_tally, is_pressed, pumps_tally, tally,
+}
+import ./helpers/tabs {
+  click_all, click_times, desk, open_on, point_to, set_pocket_size, start_blank, stroke,
+  stroke_along,
+}
 
 with test_tabs
 
@@ -51,6 +58,31 @@ test "poured marbles have the chosen color, and are counted out of the cup and b
   look(tab)
   expect tally(tab) == empty_tally
   expect around(tab, vec2(0, 0), 0.6).all(color => color.g < 110)
+}
+
+test "a smaller pocket tips the mill's last marble into the cup, and one Undo brings it back" {
+  set_time_limit(5m)
+  tab = tab_with_handmade_mill()
+  set_pocket_size(tab, 2)
+  stroke(tab, [vec2(12, 0)])
+  expect tally(tab) == "2 on the table, 2,398 in the cup"
+  expect downloaded(tab).marbles[..3].map(marble => marble.seat) == [(12, 0), (12, 0), none]
+  tab.click("Undo")
+  expect shows_mill(tab) and downloaded(tab).pockets.map(pocket => pocket.holds) == [5]
+}
+
+// ## Undo and Redo
+
+test "Undo takes back 20 of 21 strokes, and Redo makes them all again" {
+  set_time_limit(10m)
+  tab = open_on(desk)
+  start_blank(tab)
+  row = List.filled_by(21, k => Groove(Junction { q: k - 10, r: 0 }, :east))
+  for groove in row { stroke_along(tab, groove.from, [:east]) }
+  click_times(tab, "Undo", 20)
+  expect tab.is_disabled("Undo") and downloaded_grooves(tab) == Set.of(row[..1])
+  click_times(tab, "Redo", 20)
+  expect tab.is_disabled("Redo") and downloaded_grooves(tab) == Set.of(row)
 }
 
 test "reversing in the middle of a pour is undone in the order that it all happened" {

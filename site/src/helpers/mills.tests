@@ -25,6 +25,11 @@ pub fn tab_with_handmade_mill() -> BrowserTab {
   tab
 }
 
+pub fn carve_fifth_groove(tab: BrowserTab) {
+  tab.click("Carve")
+  stroke(tab, [vec2(0, 0), vec2(4, 0)])
+}
+
 // This takes no GPU, and isn't work.
 pub fn open_mill_file(tab: BrowserTab) {
   open_file(tab, "mill.json", edited_mill(_ => {}))

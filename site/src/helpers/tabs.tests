@@ -1,6 +1,9 @@
 // Opening the page, and what a person does there.
 import shading { Vec2, vec2 }
 import test_tabs { BrowserTab, css, open_blank_tab, wait }
+import ../carving { Junction }
+import ../lattice { Direction }
+import ../plane
 
 // With no GPU, there's no table to point at, and the motor stands still.
 pub data Device { width: Int, height: Int, is_touch: Bool = false, has_gpu: Bool = true }
@@ -59,6 +62,13 @@ pub fn stroke(tab: BrowserTab, points: [Vec2]) {
   tab.pointer_down()
   for point in points[1..] { point_to(tab, point) }
   tab.pointer_up()
+}
+
+// Drags from a dot to the next in each of these directions in turn.
+pub fn stroke_along(tab: BrowserTab, from: Junction, ways: [Direction]) {
+  var dots: List<Junction> = [from]
+  for k, way in ways { dots.push(dots[k].moved(way)) }
+  stroke(tab, dots.map(plane.middle_of))
 }
 
 // Leaves a blank table with one small ring on it, whose top side passes through (0, -6.93).
