@@ -10,22 +10,22 @@ fn as_left() -> Left { Left.of(bench.toy, bench.is_paused, bench.entry.is_unkept
 var saver = Saver(as_left())
 pub var has_failed = false
 
-var saved_work = left.stored_work()
+var saved_version = left.stored_version()
 live other_tabs = storage.watch(left.key, on.outside_change: check_other_tabs())
 
-fn check_other_tabs() { @saved_work = left.stored_work() }
+fn check_other_tabs() { @saved_version = left.stored_version() }
 
 // How many of the bench's changes have been heard of, and how much of its own work is saved.
 var changes_seen = 0
 var own_changes_saved = 0
 
 live must_ask =
-  (@has_failed and bench.own_changes > @own_changes_saved) or bench.is_at_risk(@saved_work)
+  (@has_failed and bench.own_changes > @own_changes_saved) or bench.is_at_risk(@saved_version)
 
 fn save() {
   if bench.changes != @changes_seen { @saver.take_over() }
   @changes_seen = bench.changes
-  match @saver.save(as_left(), bench.entry.work) {
+  match @saver.save(as_left(), bench.entry.version) {
     :saved => (@has_failed, @own_changes_saved) = (false, bench.own_changes)
     :failed => @has_failed = true
     :not_needed => {}

@@ -161,7 +161,7 @@ test "another tab can carry on with work by adding to it, but not by taking some
   }
 
   expect author.own_changes == 2
-  expect onlooker.ledger.is_at_risk(author.ledger.entries[0].work)
+  expect onlooker.ledger.is_at_risk(author.ledger.entries[0].version)
     == (way is none | some(:fill) | some(:scoop))
 }
 

@@ -1,17 +1,7 @@
 // Which of a tab's tables are unkept work, and whether the page would reopen with it.
+import ./version { Version }
 
-// Says what work a table has, in a way that tabs can compare. Copies of a table share an `origin`
-// until something is taken away from one. `changes` has how much each visit to the page has added
-// since, which is 0 for one that has only chosen a loop.
-pub data Work { origin: Text, changes: Map<Text, Int> = Map() }
-
-fn Work.added_by(self, visit: Str) -> Int { @changes.get(visit) else 0 }
-
-fn Work.includes(self, earlier: Work) -> Bool {
-  @origin == earlier.origin and earlier.changes.all((visit, count) => @added_by(visit) >= count)
-}
-
-pub data Entry { work: Work, is_unkept: Bool = false }
+pub data Entry { version: Version, is_unkept: Bool = false }
 
 // A table's place in the ledger, which it keeps whatever is done to it.
 pub type TableId = Size
@@ -31,29 +21,26 @@ pub fn Ledger.new(take visit: Text, take first: Entry?) -> Ledger {
   ledger
 }
 
-fn Ledger.fresh_work(edit self) -> Work {
+fn Ledger.fresh_version(edit self) -> Version {
   @origins += 1
-  Work { origin: "{@visit}/{@origins}" }
+  Version { origin: "{@visit}/{@origins}" }
 }
 
 pub fn Ledger.add_table(edit self) -> TableId {
-  work = @fresh_work()
-  @entries.push(Entry { work })
+  version = @fresh_version()
+  @entries.push(Entry { version })
   @entries.size - 1
 }
 
 pub fn Ledger.note_work(edit self, table: TableId, takes_away: Bool) {
   claim @entries[table].is_unkept
 
-  if takes_away { @entries[table].work = @fresh_work() }
-  @entries[table].work.changes.get_or_insert(@visit, 0) += 1
+  if takes_away { @entries[table].version = @fresh_version() }
+  @entries[table].version.add(@visit)
   @entries[table].is_unkept = true
 }
 
-// A ready-made or reversed loop isn't work, but it may replace one that was drawn in another tab.
-pub fn Ledger.note_loop(edit self, table: TableId) {
-  _ = @entries[table].work.changes.get_or_insert(@visit, 0)
-}
+pub fn Ledger.note_loop(edit self, table: TableId) { @entries[table].version.choose_loop(@visit) }
 
 pub fn Ledger.keep(edit self, table: TableId) {
   claim not @entries[table].is_unkept
@@ -64,21 +51,23 @@ pub fn Ledger.keep(edit self, table: TableId) {
 
 // Whether any unkept work would be lost, if the page reopened with a table that has `saved`.
 // Another tab may carry on with a table that this one has added nothing to.
-pub fn Ledger.is_at_risk(self, saved: Work?) -> Bool {
-  claim if @entries.all(entry => not entry.is_unkept or entry.work == saved) { not result }
+pub fn Ledger.is_at_risk(self, saved: Version?) -> Bool {
+  claim if @entries.all(entry => not entry.is_unkept or entry.version == saved) { not result }
   claim result or every entry in @entries {
     not entry.is_unkept
       or (saved is some(it)
-        and it.origin == entry.work.origin
-        and every visit, count in entry.work.changes { (it.changes.get(visit) else 0) >= count })
+        and it.origin == entry.version.origin
+        and every visit, part in entry.version.parts {
+          (it.parts.get(visit)?.additions() else 0) >= part.additions()
+        })
   }
 
-  @entries.any(entry => entry.is_unkept and not @is_safe(entry.work, saved))
+  @entries.any(entry => entry.is_unkept and not @is_safe(entry.version, saved))
 }
 
-fn Ledger.is_safe(self, work: Work, saved: Work?) -> Bool {
+fn Ledger.is_safe(self, version: Version, saved: Version?) -> Bool {
   reopened = saved else return false
-  if work.added_by(@visit) > 0 { reopened == work } else { reopened.includes(work) }
+  if version.additions_by(@visit) > 0 { reopened == version } else { reopened.carries_on(version) }
 }
 
 pub fn Ledger.has_unkept_besides(self, table: TableId) -> Bool {

@@ -1,10 +1,12 @@
 // The table that was left, which the browser keeps from one visit to the next.
+import format { Flat }
 import json { Json }
 import page
-import ./ledger { Entry, Work }
+import ./ledger { Entry }
 import ./patterns { Pattern }
 import ./saved { SavedTable }
 import ./toy { Toy }
+import ./version { Version }
 
 pub const key = "table"
 
@@ -17,32 +19,30 @@ pub fn Left.of(shown: Toy, is_paused: Bool, is_unkept: Bool) -> Left {
 
 // All tabs share one of these, and each may only save while it has the stamp that it last saw. The
 // tab that made the latest change renews the stamp whenever it saves, which shuts the others out.
-// `origin` and `changes` are the table's Work.
-data Stored { stamp: Text, origin: Text = "", changes: Map<Text, Int> = Map(), left: Left }
+data Stored { stamp: Text, version: Flat<Version>, left: Left }
 Stored is Json { is_saved = true }
 
-data Stamped is Json { stamp: Text = "", origin: Text = "", changes: Map<Text, Int> = Map() }
+// The same without the table, which is slow to read.
+data Stamped is Json { stamp: Text = "", version: Flat<Version> }
 
 fn stored() -> Stamped? { json.try_decode<Stamped>(try Storage.get(:local, key)) }
 
 // It's empty until a change has been saved.
 fn stored_stamp() -> Text { stored()?.stamp else "" }
 
-// The work that the page would reopen with.
-pub fn stored_work() -> Work? {
-  stored().map(it => Work { origin: it.origin, changes: it.changes })
-}
+// The one that the page would reopen with.
+pub fn stored_version() -> Version? { stored()?.version.value }
 
 pub type Found = nothing | unreadable | table(Toy, is_paused: Bool, Entry)
 
 pub fn find() -> Found { found_in(Storage.get(:local, key) else return :nothing) }
 
 pub fn found_in(text: Str) -> Found {
-  Stored { origin, changes, left, .. } = json.try_decode<Stored>(text) else return :unreadable
+  Stored { version, left, .. } = json.try_decode<Stored>(text) else return :unreadable
   :table(
     Toy.opened(left.written, pattern: left.pattern) catch _ { return :unreadable },
     left.is_paused,
-    Entry { work: Work { origin, changes }, is_unkept: left.is_unkept },
+    Entry { version: version.value, is_unkept: left.is_unkept },
   )
 }
 
@@ -57,12 +57,12 @@ pub fn Saver.take_over(edit self) { (@stamp, @is_author, @latest) = (stored_stam
 
 pub type Outcome = saved | not_needed | failed
 
-pub fn Saver.save(edit self, take left: Left, work: Work) -> Outcome {
+pub fn Saver.save(edit self, take left: Left, version: Version) -> Outcome {
   if left == @latest { return :not_needed }
   found = stored_stamp()
   if not found.is_empty() and found != @stamp { return :not_needed }
   stamp = if @is_author { page.uuid() } else { @stamp }
-  text = json.encode(Stored { stamp, origin: work.origin, changes: work.changes, left })
+  text = json.encode(Stored { stamp, version: Flat(version), left })
   if not Storage.set(:local, key, text) { return :failed }
   (@stamp, @latest) = (stamp, left)
   :saved
