@@ -158,7 +158,7 @@ test "a save that fails is reported until one works, and loses nothing that was 
   tab = tab_with_handmade_mill()
   tab.set_storage_full(true)
 
-  // The person's own work is saved, so there's nothing to ask about.
+  // The work is saved, so there's nothing to ask about.
   tab.click("Wheels")
   expect tab.texts(role(:alert)).has(not_saved)
   tab.reload()

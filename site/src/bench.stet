@@ -2,14 +2,12 @@
 import page
 import shading { Vec2 }
 import ./editor { Editor }
-import ./ledger { Entry }
 import ./left
 import ./names { Name }
 import ./patterns { Pattern }
 import ./rocking { Rocking }
 import ./tools { Brush }
 import ./toy { Toy }
-import ./version { Version }
 
 pub var found = left.find()
 pub var toy = if @found is :table(it, _, _) { it } else { Toy(:pumps) }
@@ -23,12 +21,7 @@ pub live is_stroking = @editor.is_stroking()
 pub live can_undo = @editor.history.can_undo()
 pub live can_redo = @editor.history.can_redo()
 pub live can_go_back = @toy.can_go_back()
-pub live changes = @editor.changes
-pub live own_changes = @editor.own_changes
-pub live entry: Entry = @editor.ledger.entries[@editor.table]
-pub live has_unkept_elsewhere = @editor.ledger.has_unkept_besides(@editor.table)
-
-pub fn is_at_risk(saved: Version?) -> Bool { @editor.ledger.is_at_risk(saved) }
+pub live ledger = @editor.ledger
 
 pub fn advance(seconds: F32) {
   @editor.hold_stroke(edit @toy, seconds)

@@ -55,7 +55,7 @@ action open(file: File, label: Text) {
 action keep(name: Name) {
   skip if running
 
-  changes = bench.changes
+  change = bench.ledger.latest_change
   keeping = await shelf.keep(name, SavedTable { ..SavedTable.of(bench.toy), name: name.text })
   match keeping {
     :kept => toasts.show("“{name.text}” is on the shelf.", kind: :success)
@@ -67,7 +67,7 @@ action keep(name: Name) {
   }
 
   // The dialog may have been closed meanwhile, and another table set out.
-  if bench.changes == changes {
+  if bench.ledger.latest_change == change {
     bench.rename(name)
     bench.mark_kept()
   }

@@ -21,21 +21,15 @@ fn Underway.has_taken_away(self, toy: Toy) -> Bool {
     or toy.marbles.in_cup > @before.marbles.in_cup
 }
 
-// The toy after some change, which table that was, and whether the change was the person's own
-// work.
-pub data Step { toy: Toy, table: TableId, is_own: Bool }
+// The toy after some change, which table that was, and whether the change was work.
+pub data Step { toy: Toy, table: TableId, is_work: Bool }
 
 // Undoing goes back to the whole toy as it was, so that spilled marbles are put back too.
-// `changes` counts those that have been finished, and `own_changes` those that are the person's own
-// work, which is a table that's changed with a tool, or a drawn loop. `table` and `is_own` are the
-// present step's.
+// `is_work` is the present step's.
 pub type Editor {
   pub readonly history: History<Step> = History<Step>.new(max_steps: 20),
-  pub readonly changes: Int = 0,
-  pub readonly own_changes: Int = 0,
   pub readonly ledger: Ledger,
-  pub readonly table: TableId = 0,
-  is_own: Bool = false,
+  is_work: Bool = false,
   underway: Underway? = none,
 }
 
@@ -46,28 +40,25 @@ pub fn Editor.new(take visit: Text = "", take first: Entry? = none) -> Editor {
 pub fn Editor.is_stroking(self) -> Bool { @underway is not none }
 
 pub fn Editor.set_out(edit self, edit toy: Toy, fresh: Toy) {
-  @change(edit toy, (edit it) => it = fresh, is_own: false)
-  @table = @ledger.add_table()
-  @changes += 1
+  @change(edit toy, (edit it) => it = fresh, is_work: false)
+  @ledger.show_new_table()
+  @ledger.note(:other)
 }
 
-// The table has been kept or downloaded, which does nothing for any other.
-pub fn Editor.mark_kept(edit self) { @ledger.keep(@table) }
+pub fn Editor.mark_kept(edit self) { @ledger.keep() }
 
 // Holding the table, and the loop that's drawn by it, are one step.
 pub fn Editor.hold_at(edit self, edit toy: Toy, lean: Vec2) {
   if toy.hand is not none { return toy.hold_at(lean) }
-  @change(edit toy, (edit it) => it.hold_at(lean), is_own: true)
+  @change(edit toy, (edit it) => it.hold_at(lean), is_work: true)
 }
 
 // A loop that's being drawn may have lost its hold, if another table was set out meanwhile.
 pub fn Editor.rock(edit self, edit toy: Toy, rocking: Rocking, is_drawn: Bool = false) {
   is_held = toy.hand is not none
-  is_own = is_drawn or is_held
-  @change(edit toy, (edit it) => it.rock(rocking), is_own, is_new_step: not is_held)
-  if is_own { return @count_work(takes_away: false) }
-  @ledger.note_loop(@table)
-  @changes += 1
+  is_work = is_drawn or is_held
+  @change(edit toy, (edit it) => it.rock(rocking), is_work, is_new_step: not is_held)
+  @ledger.note(if is_work { :addition } else { :chosen_loop })
 }
 
 // A stroke may be underway. What it has done so far is then a step before this change, and the rest
@@ -76,11 +67,11 @@ fn Editor.change(
   edit self,
   edit toy: Toy,
   make: fn(edit Toy),
-  is_own: Bool,
+  is_work: Bool,
   is_new_step: Bool = true,
 ) {
   if @underway is some(it) and it.has_changed(toy) { @record_stroke(copy it, toy) }
-  if is_new_step { @record(toy, is_own) }
+  if is_new_step { @record(toy, is_work) }
   make(edit toy)
   if edit @underway is some(it) { it.before = toy }
 }
@@ -92,7 +83,7 @@ pub fn Editor.undo(edit self, edit toy: Toy) {
   if @history.can_undo() {
     var step = @present_step(toy)
     @history.undo(edit step)
-    @return_to(step, edit toy, is_work: @is_own)
+    @return_to(step, edit toy, is_work: @is_work)
   }
 
   toy.let_go()
@@ -103,7 +94,7 @@ pub fn Editor.redo(edit self, edit toy: Toy) {
   if @history.can_redo() {
     var step = @present_step(toy)
     @history.redo(edit step)
-    is_work = step.is_own
+    is_work = step.is_work
     @return_to(step, edit toy, is_work)
   }
 
@@ -139,7 +130,7 @@ pub fn Editor.end_stroke(edit self, edit toy: Toy, is_tap: Bool) {
   ended.stroke.finish(edit toy, is_tap)
 
   // Dropping or lifting the ghost is a change, though it isn't a step.
-  if toy.lone?.seat() != ghost { @changes += 1 }
+  if toy.lone?.seat() != ghost { @ledger.note(:other) }
   if ended.has_changed(toy) { @record_stroke(ended, toy) }
 }
 
@@ -155,29 +146,24 @@ pub fn Editor.interrupt_stroke(edit self, edit toy: Toy) {
 // redo.
 fn Editor.present_step(self, take toy: Toy) -> Step {
   toy.forget_beats()
-  Step { toy, table: @table, is_own: @is_own }
+  Step { toy, table: @ledger.shown, is_work: @is_work }
 }
 
-fn Editor.record(edit self, take before: Toy, is_own: Bool) {
+fn Editor.record(edit self, take before: Toy, is_work: Bool) {
   @history.record(@present_step(before))
-  @is_own = is_own
+  @is_work = is_work
 }
 
 fn Editor.record_stroke(edit self, take stroke: Underway, toy: Toy) {
   takes_away = stroke.has_taken_away(toy)
-  @record(take stroke.before, is_own: true)
-  @count_work(takes_away)
+  @record(take stroke.before, is_work: true)
+  @ledger.note(if takes_away { :removal } else { :addition })
 }
 
 // Undoing or redoing work is work too. Any other step is only a way back to a table or a loop.
 fn Editor.return_to(edit self, take step: Step, edit toy: Toy, is_work: Bool) {
-  (@table, @is_own) = (step.table, step.is_own)
+  @ledger.show(step.table)
+  @is_work = step.is_work
   toy = take step.toy
-  if is_work { @count_work(takes_away: true) } else { @changes += 1 }
-}
-
-fn Editor.count_work(edit self, takes_away: Bool) {
-  @changes += 1
-  @own_changes += 1
-  @ledger.note_work(@table, takes_away)
+  @ledger.note(if is_work { :removal } else { :other })
 }

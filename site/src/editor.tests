@@ -1,5 +1,6 @@
 import shading { vec2 }
 import ./carving { Carving }
+import ./leaving
 import ./rocking { Motion }
 import ./tools { Tool }
 import ./toy
@@ -97,7 +98,7 @@ test "a stray finger doesn't take back a stroke that's well under way" {
   expect toy.carving.grooves.is_empty()
 }
 
-// The page saves whenever the count goes up.
+// The page saves whenever the latest change's number goes up.
 test "once the hands are off the table, any change to it has been counted" (
   tool: Tool,
   acts: Acts,
@@ -105,8 +106,8 @@ test "once the hands are off the table, any change to it has been counted" (
   var editor = Editor(), toy = small_table(), counted = (0, made_of(toy), toy.lone?.seat())
   for act in [Act.press(tool, (0, 0)), :drag((4, 0))] + acts + [Act.lift] {
     act.apply(edit editor, edit toy)
-    now = (editor.changes, made_of(toy), toy.lone?.seat())
-    if editor.changes != counted.0 { counted = copy now }
+    now = (editor.ledger.latest_change, made_of(toy), toy.lone?.seat())
+    if editor.ledger.latest_change != counted.0 { counted = copy now }
 
     // The ghost's own rolling isn't a change.
     if act is :frame { counted.2 = now.2 }
@@ -114,22 +115,24 @@ test "once the hands are off the table, any change to it has been counted" (
   }
 }
 
-test "undoing and redoing are own work if that step was, and nothing without a step" {
+fn latest(editor: Editor) -> (Int, Int) { (editor.ledger.latest_change, editor.ledger.latest_work) }
+
+test "undoing and redoing are work if that step was, and nothing without a step" {
   var editor = Editor(), toy = small_table()
   editor.undo(edit toy)
-  expect editor.changes == 0
+  expect editor.ledger.latest_change == 0
   Act.reverse.apply(edit editor, edit toy)
   editor.undo(edit toy)
-  expect (editor.changes, editor.own_changes) == (2, 0)
+  expect latest(editor) == (2, 0)
 
   for act in [Act.press(:scoop, (0, 0)), :lift, :set_out] { act.apply(edit editor, edit toy) }
-  expect (editor.changes, editor.own_changes) == (4, 1)
+  expect latest(editor) == (4, 3)
   editor.undo(edit toy)
-  expect (editor.changes, editor.own_changes) == (5, 1)
+  expect latest(editor) == (5, 3)
   editor.undo(edit toy)
-  expect (editor.changes, editor.own_changes) == (6, 2)
+  expect latest(editor) == (6, 6)
   for _ in 0..2 { editor.redo(edit toy) }
-  expect (editor.changes, editor.own_changes) == (8, 3)
+  expect latest(editor) == (8, 7)
 }
 
 fn unkept_tables(editor: Editor) -> List<Bool> { editor.ledger.entries.map(it => it.is_unkept) }
@@ -150,6 +153,7 @@ test "a stroke or a drawn loop is work on each table that it changes" {
 test "another tab can carry on with work by adding to it, but not by taking some away" {
   var author = Editor("author"), toy = small_table()
   for act in [Act.press(:pocket, (4, 0)), :drag((4, 0)), :lift] { act.apply(edit author, edit toy) }
+  expect latest(author) == (1, 1)
   onlooker = Editor("onlooker", author.ledger.entries[0])
   way = each(Tool.carve, :pocket, :pour, :fill, :scoop, none)
   if way is some(tool) {
@@ -160,8 +164,8 @@ test "another tab can carry on with work by adding to it, but not by taking some
     author.undo(edit toy)
   }
 
-  expect author.own_changes == 2
-  expect onlooker.ledger.is_at_risk(author.ledger.entries[0].version)
+  expect latest(author) == (2, 2)
+  expect leaving.would_lose_work(onlooker.ledger, author.ledger.entries[0].version)
     == (way is none | some(:fill) | some(:scoop))
 }
 

@@ -14,7 +14,7 @@ import ./helpers/tabs {
 
 with test_tabs
 
-// A drawn loop is work of one's own, and takes no GPU to make.
+// A drawn loop is work, and takes no GPU to make.
 fn tab_with_drawn_loop() -> BrowserTab {
   tab = open_tab("/")
   draw_loop(tab, [vec2(0, 1)])

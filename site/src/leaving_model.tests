@@ -10,12 +10,12 @@ with test_tabs
 type Act = draw | reverse | set_out | undo | redo | download | reload
 
 // A table is the numbers of the acts that made it, beginning with the one that set it out. `work`
-// has just those that are the person's own.
+// has just those that are work.
 data Table { acts: List<Int>, work: List<Int>, is_unkept: Bool = false }
 
-// Where Undo or Redo can stop. `table` is a place in the tab's tables, and `is_own` is whether work
-// led here.
-data Stop { table: Int, is_own: Bool = false }
+// Where Undo or Redo can stop. `table` is a place in the tab's tables, and `is_work` is whether
+// work led here.
+data Stop { table: Int, is_work: Bool = false }
 
 // It's `is_current` if no other tab has made a change since it was opened or last made one.
 data Visit { tables: List<Table>, stops: List<Stop>, at: Int = 0, is_current: Bool = true }
@@ -34,7 +34,7 @@ fn Visit.add_stop(edit self, stop: Stop) {
 fn Visit.change(edit self, act: Act, number: Int) -> Bool {
   (before, was_at) = (copy @stops[@at], @at)
   match act {
-    :draw | :reverse => @add_stop(Stop { table: before.table, is_own: act == :draw })
+    :draw | :reverse => @add_stop(Stop { table: before.table, is_work: act == :draw })
     :set_out => {
       @tables.push(Table { acts: [number], work: [number] })
       @add_stop(Stop { table: @tables.size - 1 })
@@ -46,7 +46,7 @@ fn Visit.change(edit self, act: Act, number: Int) -> Bool {
 
   if @at == was_at { return false }
   if @stops[@at].table == before.table { @shown().acts.push(number) }
-  if @stops[max(@at, was_at)].is_own {
+  if @stops[max(@at, was_at)].is_work {
     @shown().work.push(number)
     @shown().is_unkept = true
   }

@@ -1,5 +1,14 @@
-// Which of a tab's tables are unkept work, and whether the page would reopen with it.
+// What has changed in a tab, and which of its tables are unkept work.
 import ./version { Version }
+
+// Work is changing a table with a tool other than Trace, or drawing its loop. Undoing or redoing
+// work is a `removal`. Setting out a table or moving the ghost is an `other` change.
+pub table Change | is_work: Bool {
+  addition       | true
+  removal        | true
+  chosen_loop    | false
+  other          | false
+}
 
 pub data Entry { version: Version, is_unkept: Bool = false }
 
@@ -8,7 +17,15 @@ pub type TableId = Size
 
 // It has an entry for each table that has been set out in one visit. No other visit has the same
 // name, and `origins` counts those that this one has given out.
-pub type Ledger { visit: Text, origins: Int = 0, pub readonly entries: List<Entry> = [] }
+// Finished changes are numbered from 1, and `latest_work` is the last of them that was work.
+pub type Ledger {
+  pub readonly visit: Text,
+  origins: Int = 0,
+  pub readonly entries: List<Entry> = [],
+  pub readonly shown: TableId = 0,
+  pub readonly latest_change: Int = 0,
+  pub readonly latest_work: Int = 0,
+}
   // Nothing but keeping makes unkept work kept.
   claim every pub method except [keep] {
     every table, entry in old @entries { not entry.is_unkept or @entries[table].is_unkept }
@@ -17,7 +34,7 @@ pub type Ledger { visit: Text, origins: Int = 0, pub readonly entries: List<Entr
 // The first table may have been left by an earlier visit.
 pub fn Ledger.new(take visit: Text, take first: Entry?) -> Ledger {
   var ledger = Ledger { visit }
-  if first is some(entry) { ledger.entries.push(entry) } else { _ = ledger.add_table() }
+  if first is some(entry) { ledger.entries.push(entry) } else { ledger.add_entry() }
   ledger
 }
 
@@ -26,50 +43,42 @@ fn Ledger.fresh_version(edit self) -> Version {
   Version { origin: "{@visit}/{@origins}" }
 }
 
-pub fn Ledger.add_table(edit self) -> TableId {
+fn Ledger.add_entry(edit self) {
   version = @fresh_version()
   @entries.push(Entry { version })
-  @entries.size - 1
 }
 
-pub fn Ledger.note_work(edit self, table: TableId, takes_away: Bool) {
-  claim @entries[table].is_unkept
+pub fn Ledger.shown_entry(self) -> read Entry { @entries[@shown] }
 
-  if takes_away { @entries[table].version = @fresh_version() }
-  @entries[table].version.add(@visit)
-  @entries[table].is_unkept = true
+pub fn Ledger.show_new_table(edit self) {
+  @add_entry()
+  @shown = @entries.size - 1
 }
 
-pub fn Ledger.note_loop(edit self, table: TableId) { @entries[table].version.choose_loop(@visit) }
+pub fn Ledger.show(edit self, table: TableId) { @shown = table }
 
-pub fn Ledger.keep(edit self, table: TableId) {
-  claim not @entries[table].is_unkept
-  claim every other, entry in old @entries { other == table or @entries[other] == entry }
+// The change was to the table that's shown.
+pub fn Ledger.note(edit self, change: Change) {
+  claim @shown == old @shown and if change.is_work { @entries[@shown].is_unkept }
 
-  @entries[table].is_unkept = false
-}
-
-// Whether any unkept work would be lost, if the page reopened with a table that has `saved`.
-// Another tab may carry on with a table that this one has added nothing to.
-pub fn Ledger.is_at_risk(self, saved: Version?) -> Bool {
-  claim if @entries.all(entry => not entry.is_unkept or entry.version == saved) { not result }
-  claim result or every entry in @entries {
-    not entry.is_unkept
-      or (saved is some(it)
-        and it.origin == entry.version.origin
-        and every visit, part in entry.version.parts {
-          (it.parts.get(visit)?.additions() else 0) >= part.additions()
-        })
+  @latest_change += 1
+  if change == :removal {
+    version = @fresh_version()
+    @entries[@shown].version = version
   }
 
-  @entries.any(entry => entry.is_unkept and not @is_safe(entry.version, saved))
+  if change == :chosen_loop { @entries[@shown].version.choose_loop(@visit) }
+  if change.is_work {
+    @latest_work = @latest_change
+    @entries[@shown].version.add(@visit)
+    @entries[@shown].is_unkept = true
+  }
 }
 
-fn Ledger.is_safe(self, version: Version, saved: Version?) -> Bool {
-  reopened = saved else return false
-  if version.additions_by(@visit) > 0 { reopened == version } else { reopened.carries_on(version) }
-}
+// The table that's shown has been kept or downloaded, which does nothing for any other.
+pub fn Ledger.keep(edit self) {
+  claim @shown == old @shown and not @entries[@shown].is_unkept
+  claim every other, entry in old @entries { other == @shown or @entries[other] == entry }
 
-pub fn Ledger.has_unkept_besides(self, table: TableId) -> Bool {
-  @entries.count(entry => entry.is_unkept) > if @entries[table].is_unkept { 1 } else { 0 }
+  @entries[@shown].is_unkept = false
 }

@@ -208,9 +208,10 @@ test "a bead that has faded in stays in view when its beat is taken back" {
   expect toy.beads.all[..3].all(bead => bead.size == 1)
 }
 
-type Change = carve | pour | scoop | move_ghost | lift_ghost | rock | hold
+// Each of these makes Back forget its beats.
+type Upset = carve | pour | scoop | move_ghost | lift_ghost | rock | hold
 
-fn Change.apply(self, edit toy: Toy, at: Vec2) {
+fn Upset.apply(self, edit toy: Toy, at: Vec2) {
   match self {
     :carve => toy.recarve(cluster([]))
     :pour => toy.pour(at, 4, white)
@@ -225,7 +226,7 @@ fn Change.apply(self, edit toy: Toy, at: Vec2) {
 test "no beat from before a change can be taken back, but those after it can" {
   var toy = mill()
   toy.advance(1, 2)
-  each(Change.all).apply(edit toy, vec2(12, 0))
+  each(Upset.all).apply(edit toy, vec2(12, 0))
   expect not toy.can_go_back()
   changed = seen(toy)
   toy.advance(1, 1)
@@ -236,7 +237,7 @@ test "no beat from before a change can be taken back, but those after it can" {
 test "a tool that finds nothing to do, or a new name, costs Back no beats" {
   var toy = mill()
   toy.advance(1, 2)
-  for change in [Change.pour, :scoop] { change.apply(edit toy, vec2(-40, 0)) }
+  for upset in [Upset.pour, :scoop] { upset.apply(edit toy, vec2(-40, 0)) }
   toy.recarve(copy toy.carving)
   toy.let_go()
   toy.rename(Name("Mill"))
