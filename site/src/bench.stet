@@ -18,8 +18,8 @@ pub var is_paused =
 
 var editor = Editor(page.uuid(), if @found is :table(_, _, entry) { entry } else { none })
 pub live is_stroking = @editor.is_stroking()
-pub live can_undo = @editor.history.can_undo()
-pub live can_redo = @editor.history.can_redo()
+pub live can_undo = @editor.timeline.can_go(:undo)
+pub live can_redo = @editor.timeline.can_go(:redo)
 pub live can_go_back = @toy.can_go_back()
 pub live ledger = @editor.ledger
 
@@ -55,20 +55,22 @@ pub fn back() {
 
 pub fn hold_at(lean: Vec2) { @editor.hold_at(edit @toy, lean) }
 
-pub fn rock(rocking: Rocking) { @editor.rock(edit @toy, rocking) }
+pub fn choose_loop(chosen: Rocking) { @editor.choose_loop(edit @toy, chosen) }
 
-pub fn draw_loop(drawn: Rocking) { @editor.rock(edit @toy, drawn, is_drawn: true) }
+pub fn draw_loop(drawn: Rocking) { @editor.draw_loop(edit @toy, drawn) }
 
-pub fn reverse() { rock(@toy.rocking.reversed()) }
+pub fn reverse() { choose_loop(@toy.rocking.reversed()) }
 
-pub fn undo() { @editor.undo(edit @toy) }
+pub fn undo() { @editor.go(edit @toy, :undo) }
 
-pub fn redo() { @editor.redo(edit @toy) }
+pub fn redo() { @editor.go(edit @toy, :redo) }
 
 pub fn begin_stroke(brush: Brush, point: Vec2) { @editor.begin_stroke(@toy, brush, point) }
 
 pub fn move_stroke(point: Vec2) { @editor.move_stroke(edit @toy, point) }
 
-pub fn lift_stroke(point: Vec2, is_tap: Bool) { @editor.lift_stroke(edit @toy, point, is_tap) }
+pub fn lift_stroke(point: Vec2, has_moved: Bool) {
+  @editor.lift_stroke(edit @toy, point, has_moved)
+}
 
 pub fn interrupt_stroke() { @editor.interrupt_stroke(edit @toy) }

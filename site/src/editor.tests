@@ -11,7 +11,7 @@ import ./helpers/toys { is_at_rest, seen }
 type Act =
   | press(Tool, Spot)
   | drag(Spot)
-  | lift
+  | lift(Spot, has_moved: Bool)
   | interrupt
   | frame
   | hold(Spot)
@@ -40,15 +40,15 @@ fn Act.apply(self, edit editor: Editor, edit toy: Toy) {
       editor.begin_stroke(toy, Brush { tool }, point_of(spot))
     }
     :drag(spot) => editor.move_stroke(edit toy, point_of(spot))
-    :lift => editor.end_stroke(edit toy, false)
+    :lift(spot, has_moved) => editor.lift_stroke(edit toy, point_of(spot), has_moved)
     :interrupt => editor.interrupt_stroke(edit toy)
     :frame => {
       editor.hold_stroke(edit toy, 0.1)
       toy.advance(0.1, 1.5)
     }
     :hold(spot) => editor.hold_at(edit toy, point_of(spot) / 9)
-    :choose(motion) => editor.rock(edit toy, motion.rocking())
-    :reverse => editor.rock(edit toy, toy.rocking.reversed())
+    :choose(motion) => editor.choose_loop(edit toy, motion.rocking())
+    :reverse => editor.choose_loop(edit toy, toy.rocking.reversed())
     :set_out => editor.set_out(edit toy, small_table())
   }
 }
@@ -63,24 +63,26 @@ fn made_of(toy: Toy) -> Made {
 test "undoing only goes back in time, as far as the start, and redoing retraces it" (
   tool: Tool,
   acts: Acts,
+  end: Spot,
+  has_moved: Bool,
 ) {
   var editor = Editor(), toy = small_table(), past: List<Made> = [made_of(toy)]
-  for act in [Act.press(tool, (0, 0)), :drag((4, 0)), :frame] + acts + [Act.lift] {
+  for act in [Act.press(tool, (0, 0)), :drag((4, 0)), :frame] + acts + [Act.lift(end, has_moved)] {
     act.apply(edit editor, edit toy)
     past.push(made_of(toy))
   }
 
   var undone = List<Made>()
-  while editor.history.can_undo() {
+  while editor.timeline.can_go(:undo) {
     undone.push(made_of(toy))
-    editor.undo(edit toy)
+    editor.go(edit toy, :undo)
     expect past.has(made_of(toy))
     past.truncate((past.find_last_where(made => made == made_of(toy)) else 0) + 1)
   }
 
   expect made_of(toy) == past[0]
   for made in undone.reversed() {
-    editor.redo(edit toy)
+    editor.go(edit toy, :redo)
     expect made_of(toy) == made
   }
 }
@@ -94,7 +96,7 @@ test "a stray finger doesn't take back a stroke that's well under way" {
   }
 
   expect toy.carving.grooves.size == 6 and not editor.is_stroking()
-  editor.undo(edit toy)
+  editor.go(edit toy, :undo)
   expect toy.carving.grooves.is_empty()
 }
 
@@ -102,9 +104,11 @@ test "a stray finger doesn't take back a stroke that's well under way" {
 test "once the hands are off the table, any change to it has been counted" (
   tool: Tool,
   acts: Acts,
+  end: Spot,
+  has_moved: Bool,
 ) {
   var editor = Editor(), toy = small_table(), counted = (0, made_of(toy), toy.lone?.seat())
-  for act in [Act.press(tool, (0, 0)), :drag((4, 0))] + acts + [Act.lift] {
+  for act in [Act.press(tool, (0, 0)), :drag((4, 0))] + acts + [Act.lift(end, has_moved)] {
     act.apply(edit editor, edit toy)
     now = (editor.ledger.latest_change, made_of(toy), toy.lone?.seat())
     if editor.ledger.latest_change != counted.0 { counted = copy now }
@@ -119,19 +123,22 @@ fn latest(editor: Editor) -> (Int, Int) { (editor.ledger.latest_change, editor.l
 
 test "undoing and redoing are work if that step was, and nothing without a step" {
   var editor = Editor(), toy = small_table()
-  editor.undo(edit toy)
+  editor.go(edit toy, :undo)
   expect editor.ledger.latest_change == 0
   Act.reverse.apply(edit editor, edit toy)
-  editor.undo(edit toy)
+  editor.go(edit toy, :undo)
   expect latest(editor) == (2, 0)
 
-  for act in [Act.press(:scoop, (0, 0)), :lift, :set_out] { act.apply(edit editor, edit toy) }
+  for act in [Act.press(:scoop, (0, 0)), :lift((0, 0), false), :set_out] {
+    act.apply(edit editor, edit toy)
+  }
+
   expect latest(editor) == (4, 3)
-  editor.undo(edit toy)
+  editor.go(edit toy, :undo)
   expect latest(editor) == (5, 3)
-  editor.undo(edit toy)
+  editor.go(edit toy, :undo)
   expect latest(editor) == (6, 6)
-  for _ in 0..2 { editor.redo(edit toy) }
+  for _ in 0..2 { editor.go(edit toy, :redo) }
   expect latest(editor) == (8, 7)
 }
 
@@ -140,28 +147,40 @@ fn unkept_tables(editor: Editor) -> List<Bool> { editor.ledger.entries.map(it =>
 test "a stroke or a drawn loop is work on each table that it changes" {
   var editor = Editor(), toy = small_table()
   for act in [
-    Act.press(:carve, (0, 0)), :drag((-4, 0)), :set_out, :set_out, :drag((-6, 4)), :lift,
+    Act.press(:carve, (0, 0)), :drag((-4, 0)), :set_out, :set_out, :drag((-6, 4)),
+    :lift((-6, 4), true),
   ] {
     act.apply(edit editor, edit toy)
   }
 
   for act in [Act.set_out, :hold((0, 6)), :set_out] { act.apply(edit editor, edit toy) }
-  editor.rock(edit toy, Rocking.drawn([vec2(0, 1)]) else panic("it has a lean"), is_drawn: true)
+  editor.draw_loop(edit toy, Rocking.drawn([vec2(0, 1)]) else panic("it has a lean"))
   expect unkept_tables(editor) == [true, false, true, false, true]
+}
+
+test "a loop that's chosen while the table is held ends the hold's step, and is work" {
+  var editor = Editor(), toy = small_table()
+  for act in [Act.hold((0, 6)), :choose(:orbit)] { act.apply(edit editor, edit toy) }
+  expect unkept_tables(editor) == [true]
+  editor.go(edit toy, :undo)
+  expect made_of(toy) == made_of(small_table()) and not editor.timeline.can_go(:undo)
 }
 
 test "another tab can carry on with work by adding to it, but not by taking some away" {
   var author = Editor("author"), toy = small_table()
-  for act in [Act.press(:pocket, (4, 0)), :drag((4, 0)), :lift] { act.apply(edit author, edit toy) }
+  for act in [Act.press(:pocket, (4, 0)), :drag((4, 0)), :lift((4, 0), true)] {
+    act.apply(edit author, edit toy)
+  }
+
   expect latest(author) == (1, 1)
   onlooker = Editor("onlooker", author.ledger.entries[0])
   way = each(Tool.carve, :pocket, :pour, :fill, :scoop, none)
   if way is some(tool) {
-    for act in [Act.press(tool, (0, 0)), :drag((-4, 0)), :drag((4, 0)), :lift] {
+    for act in [Act.press(tool, (0, 0)), :drag((-4, 0)), :drag((4, 0)), :lift((4, 0), true)] {
       act.apply(edit author, edit toy)
     }
   } else {
-    author.undo(edit toy)
+    author.go(edit toy, :undo)
   }
 
   expect latest(author) == (2, 2)
@@ -177,17 +196,21 @@ type Moves = List<Move> where it.size <= 16
 test "whatever has been done, Back changes no work, and Step then gives the same table again" (
   tool: Tool,
   moves: Moves,
+  end: Spot,
+  has_moved: Bool,
 ) {
   set_time_limit(2m)
   var editor = Editor(), toy = small_table()
   toy.drop_lone(Vec2.zero(), 1)
-  for move in [Move.step, :act(:press(tool, (0, 0))), :step] + moves + [Move.act(:lift)] {
+  for move in [Move.step, :act(:press(tool, (0, 0))), :step]
+      + moves
+      + [Move.act(:lift(end, has_moved))] {
     match move {
       :act(act) => act.apply(edit editor, edit toy)
       :step => toy.step()
       :back => toy.back()
-      :undo => editor.undo(edit toy)
-      :redo => editor.redo(edit toy)
+      :undo => editor.go(edit toy, :undo)
+      :redo => editor.go(edit toy, :redo)
     }
 
     var twin = copy toy, beats = 0
@@ -205,17 +228,20 @@ test "whatever has been done, Back changes no work, and Step then gives the same
 test "Undo and Redo bring back a table with no beats, and cost none if there's no step" {
   var editor = Editor(), toy = small_table()
   toy.step()
-  editor.undo(edit toy)
-  editor.redo(edit toy)
+  editor.go(edit toy, :undo)
+  editor.go(edit toy, :redo)
   expect toy.can_go_back()
-  for act in each([Act.reverse, :frame, :frame], [Act.press(:scoop, (0, 0)), :lift, :frame]) {
+  for act in each(
+    [Act.reverse, :frame, :frame],
+    [Act.press(:scoop, (0, 0)), :lift((0, 0), false), :frame],
+  ) {
     act.apply(edit editor, edit toy)
   }
 
-  editor.undo(edit toy)
+  editor.go(edit toy, :undo)
   expect not toy.can_go_back()
   toy.step()
-  editor.redo(edit toy)
+  editor.go(edit toy, :redo)
   expect not toy.can_go_back()
 }
 

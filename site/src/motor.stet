@@ -55,7 +55,7 @@ pub view Motor() {
     <Dial/>
     <div class="choices" role="group" aria-label="Motion">
       for motion in Motion.all {
-        <button aria-pressed={@chosen == motion} on.click={bench.rock(motion.rocking())}>
+        <button aria-pressed={@chosen == motion} on.click={bench.choose_loop(motion.rocking())}>
           {motion.label}
         </button>
       }

@@ -91,6 +91,10 @@ fn move(event: PointerEvent) {
   }
 }
 
+fn lift(event: PointerEvent) {
+  bench.lift_stroke(point_at(event.x, event.y), has_moved: not @pointers.lift(event))
+}
+
 fn zoom_by(scale: F64) {
   @viewport.follow(Motion { x: @viewport.width / 2.0, y: @viewport.height / 2.0, scale })
 }
@@ -104,7 +108,7 @@ pub view Tabletop() {
       on.mount={@screen = element}
       on.pointerdown={press(event)}
       on.pointermove={move(event)}
-      on.pointerup={bench.lift_stroke(point_at(event.x, event.y), is_tap: @pointers.lift(event))}
+      on.pointerup={lift(event)}
       on.pointercancel={
         @pointers.cancel(event)
         bench.interrupt_stroke()

@@ -67,7 +67,7 @@ pub fn Brush.cursor(self, point: Vec2) -> List<Mark> {
 
 // One press of the pointer. `chisel` is the junction that the last groove was cut to, and `due` is
 // how many marbles it's time to pour.
-pub type Stroke { brush: Brush, point: Vec2, chisel: Junction, due: F32 = 1 }
+pub type Stroke { brush: Brush, pub readonly point: Vec2, chisel: Junction, due: F32 = 1 }
 
 pub fn Stroke.new(brush: Brush, point: Vec2) -> Stroke {
   Stroke { brush, point, chisel: plane.nearest_junction(point) }
@@ -88,34 +88,6 @@ pub fn Stroke.hold(edit self, edit toy: Toy, seconds: F32) {
   }
 }
 
-// Whether going on to this point would take Carve from one dot to another.
-pub fn Stroke.joins_dots(self, point: Vec2) -> Bool {
-  (some(from), some(to)) = (dot_at(@point), dot_at(point)) else return false
-  @brush.tool == :carve and from != to
-}
-
-fn dot_at(point: Vec2) -> Junction? {
-  nearest = plane.nearest_junction(point)
-  if (point - plane.middle_of(nearest)).length() < dot_reach { nearest } else { none }
-}
-
-// It's a tap if the pointer hasn't moved since it was pressed.
-pub fn Stroke.finish(edit self, edit toy: Toy, is_tap: Bool) {
-  claim terminates
-
-  @hold(edit toy, 0)
-  if @brush.tool == :trace { toy.drop_lone(@point, trace_reach) }
-  var carving = copy toy.carving
-  if is_tap {
-    if @brush.tool == :carve { @cut(edit carving, plane.nearest_groove(@point)) }
-    @touch(edit carving, @point)
-  } else if @brush.tool == :carve {
-    @chisel_toward(edit carving, plane.middle_of(plane.nearest_junction(@point)))
-  }
-
-  toy.recarve(carving)
-}
-
 pub fn Stroke.move_to(edit self, point: Vec2, edit toy: Toy) {
   claim terminates
 
@@ -129,6 +101,39 @@ pub fn Stroke.move_to(edit self, point: Vec2, edit toy: Toy) {
   }
 
   @point = point
+  toy.recarve(carving)
+}
+
+// Whether going on to this point would take Carve from one dot to another.
+fn Stroke.joins_dots(self, point: Vec2) -> Bool {
+  (some(from), some(to)) = (dot_at(@point), dot_at(point)) else return false
+  @brush.tool == :carve and from != to
+}
+
+fn dot_at(point: Vec2) -> Junction? {
+  nearest = plane.nearest_junction(point)
+  if (point - plane.middle_of(nearest)).length() < dot_reach { nearest } else { none }
+}
+
+// Ends the stroke as a tap or a drag. The pointer `has_moved` if it went farther than a finger may
+// slip in a tap. On a small screen that's more than from one dot to the next, so a press that joins
+// two dots is a drag too, however few pixels it has gone.
+pub fn Stroke.lift(edit self, point: Vec2, has_moved: Bool, edit toy: Toy) {
+  claim terminates
+
+  joins_dots = @joins_dots(point)
+  is_tap = not has_moved and not joins_dots
+  if joins_dots { @move_to(point, edit toy) }
+  @hold(edit toy, 0)
+  if @brush.tool == :trace { toy.drop_lone(@point, trace_reach) }
+  var carving = copy toy.carving
+  if is_tap {
+    if @brush.tool == :carve { @cut(edit carving, plane.nearest_groove(@point)) }
+    @touch(edit carving, @point)
+  } else if @brush.tool == :carve {
+    @chisel_toward(edit carving, plane.middle_of(plane.nearest_junction(@point)))
+  }
+
   toy.recarve(carving)
 }
 

@@ -7,7 +7,7 @@ import ./helpers/carvings { Cut, cluster }
 fn drag(edit toy: Toy, brush: Brush, points: [Vec2]) {
   var stroke = Stroke(brush, points[0])
   for point in points[1..] { stroke.move_to(point, edit toy) }
-  stroke.finish(edit toy, is_tap: points.size == 1)
+  stroke.lift(points[points.size - 1], has_moved: points.size > 1, edit toy)
 }
 
 fn single(tool: Tool) -> Brush { Brush { tool, copies: 1 } }
