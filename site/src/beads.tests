@@ -70,7 +70,7 @@ test "a bead that's paused on its way along a groove isn't left on the wood when
   carved.fill(Groove(middle, :east))
   toy.recarve(carved)
   expect toy.marbles.spots[0] is not none
-  expect toy.hollows[0].inside(toy.beads.all[0].point(toy.share)) >= radius
+  expect toy.chart.hollows[0].inside(toy.beads.all[0].point(toy.share)) >= radius
 }
 
 test "each bead lies in its marble's seat, while they're poured, rocked and carved around" (
@@ -98,7 +98,7 @@ test "each bead is over a hollow all along its glide, whatever is carved under i
     for marble, spot in toy.marbles.spots {
       if spot is none { continue }
       glide = List.filled_by(9, k => toy.beads.all[marble].point(F32(k) / 8))
-      expect glide.all(point => inside_any(toy.hollows, point) > 0)
+      expect glide.all(point => inside_any(toy.chart.hollows, point) > 0)
     }
   }
 }

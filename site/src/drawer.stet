@@ -12,6 +12,7 @@ import ./saved { SavedTable }
 import ./shelf { Kept }
 import ./thumbnail { Thumbnail }
 import ./toy { Toy }
+import ./words
 
 var is_open = false
 
@@ -34,7 +35,7 @@ fn complain(text: Str) { toasts.show(text, kind: :error, duration: 10s) }
 
 fn download() {
   text = SavedTable.of(bench.toy).text()
-  Files.download(Files.from_bytes("{bench.toy.title()}.json", "application/json", text))
+  Files.download(Files.from_bytes("{words.title(bench.toy)}.json", "application/json", text))
   bench.mark_kept()
 }
 

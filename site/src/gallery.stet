@@ -4,6 +4,7 @@ import ./autosave
 import ./bench
 import ./drawer
 import ./patterns { Pattern }
+import ./words
 
 pub view Gallery() {
   <section class="gallery">
@@ -25,7 +26,7 @@ pub view Gallery() {
         </button>
       }
     </div>
-    <p class="muted caption">{bench.toy.caption()}</p>
+    <p class="muted caption">{words.caption(bench.toy)}</p>
     if autosave.has_failed {
       <p class="warning" role="alert">
         "This table isn't saved, because the browser's storage is full or refused."

@@ -70,7 +70,7 @@ fn is_on_own_side(toy: Toy, point: Vec2) -> Bool {
   home = plane.nearest_junction(point)
   if not toy.carving.pockets.has(home) { return true }
   joined = toy.carving.ways_out(home).map(direction => home.moved(direction)) + [home]
-  toy.hollows.all(hollow => {
+  toy.chart.hollows.all(hollow => {
     hollow.capacity == 1
       or joined.has(plane.nearest_junction(hollow.from))
       or hollow.inside(point) < -beads.radius
@@ -134,7 +134,7 @@ test "a full pocket shows all its beads, whichever sides it has neighbors on" (
     toy.advance(1, 1)
     points = toy.beads.all[..capacity].map(bead => bead.to)
     for k, point in points {
-      expect inside_any(toy.hollows, point) >= beads.radius
+      expect inside_any(toy.chart.hollows, point) >= beads.radius
 
       // Walls on every side squeeze them, but none may come near to covering another's middle.
       expect points[..k].all(other => (other - point).length() > beads.radius + 0.1)

@@ -1,6 +1,7 @@
 // The panel that turns the overlay on and off, and says what its colors mean.
 import ./bench
 import ./overlay { Layers }
+import ./words
 
 pub var layers = Layers.both
 
@@ -20,6 +21,6 @@ pub view Legend() {
         <button aria-pressed={choice == @layers} on.click={@layers = choice}>{choice.label}</button>
       }
     </div>
-    <p role="status">{bench.toy.forecast()}</p>
+    <p role="status">{words.forecast(bench.toy)}</p>
   </section>
 }

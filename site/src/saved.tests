@@ -4,6 +4,7 @@ import ./glass { Glass }
 import ./patterns { Pattern }
 import ./plane
 import ./rocking { Motion }
+import ./words
 import ./helpers/carvings { Cut, cluster }
 import ./helpers/toys { Deed, Deeds, edited_mill, fill_pocket, largest, mill }
 
@@ -16,7 +17,7 @@ fn expect_alike(toy: Toy, other: Toy) {
   expect toy.carving == other.carving and toy.rocking == other.rocking and toy.name == other.name
   expect toy.beat == other.beat and toy.lean() == other.lean()
   expect toy.marbles.track == other.marbles.track and toy.marbles.spots == other.marbles.spots
-  expect toy.lone?.seat() == other.lone?.seat() and toy.forecast() == other.forecast()
+  expect toy.lone?.seat() == other.lone?.seat() and words.forecast(toy) == words.forecast(other)
   expect toy.beads.all.map(bead => (bead.color, bead.seed))
     == other.beads.all.map(bead => (bead.color, bead.seed))
 }
@@ -36,7 +37,7 @@ test "Pumps at 100 goes on as the original does, in every seat and color, for 50
   var toy = Toy(:pumps)
   toy.advance(1, 100)
   toy.rename(Name("Pumps at 100"))
-  expect reopened(toy).marbles.in_cup == 316 and reopened(toy).caption() == "Pumps at 100"
+  expect reopened(toy).marbles.in_cup == 316 and words.caption(reopened(toy)) == "Pumps at 100"
   expect_same_future(toy, 500)
 }
 

@@ -2,19 +2,18 @@
 import shading { Rgb, Vec2 }
 import ./beads { Bead, Beads }
 import ./carving { Carving }
-import ./hollows { Hollow }
+import ./chart { Chart }
+import ./hollows
 import ./lattice { Tilt }
 import ./layout { Layout }
 import ./lone { Lone, Whereabouts }
 import ./marbles { MarbleId, Marbles }
 import ./names { Name }
-import ./overlay { Overlay }
 import ./patterns { Pattern }
 import ./plane
 import ./rocking { Beat, Rocking, beats_per_lap }
 import ./route { Route }
 import ./saved { SavedTable }
-import ./survey { Survey }
 import ./track { SeatId }
 
 pub const marble_count = 2400
@@ -44,10 +43,9 @@ pub type Toy {
   pub readonly pattern: Pattern?,
   pub readonly name: Name? = none,
   pub readonly carving: Carving,
-  pub readonly hollows: List<Hollow>,
   pub readonly rocking: Rocking,
   pub readonly marbles: Marbles,
-  pub readonly overlay: Overlay,
+  pub readonly chart: Chart,
   pub readonly beads: Beads,
   pub readonly lone: Lone? = none,
   pub readonly beat: Beat = 0,
@@ -57,13 +55,13 @@ pub type Toy {
 }
   claim @marbles.spots.size == marble_count
   // The marbles roll on the present carving, and that's what is drawn.
-  claim @marbles.track == @carving.track() and identical(@hollows, hollows.of(@carving))
+  claim @marbles.track == @carving.track() and identical(@chart.hollows, hollows.of(@carving))
   // The ghost always has a seat, on the same track as the crowd.
   claim if @lone is some(lone) {
     lone.marbles.track == @marbles.track and lone.seat() is not none
   }
   // The overlay is never out of date.
-  claim @overlay.survey.track == @marbles.track and @overlay.survey.rocking == @rocking
+  claim @chart.overlay.survey.track == @marbles.track and @chart.overlay.survey.rocking == @rocking
   // A remembered beat has the marbles that are on the table now, in seats that are still there.
   claim @past.size <= beats_per_lap and every earlier in @past { earlier.fits(@marbles, @lone) }
   // No beat can be taken back past a change.
@@ -92,16 +90,17 @@ spec fn Toy.is_at_rest(self) -> Bool {
     and if @lone is some(lone) { lone.bead.is_at_rest() }
 }
 
+// ## Setting out
+
 pub fn Toy.new(pattern: Pattern, seed: Int = 0) -> Toy {
   layout = Layout.of(pattern.pieces(seed))
   (track, tilts) = (layout.carving.track(), pattern.motion.rocking())
   var toy = Toy {
     pattern,
     carving: layout.carving,
-    hollows: hollows.of(layout.carving),
     rocking: tilts,
     marbles: Marbles(track, marble_count),
-    overlay: Overlay(Survey(track, tilts)),
+    chart: Chart(layout.carving, track, tilts),
     beads: Beads(marble_count),
   }
 
@@ -120,22 +119,15 @@ pub fn Toy.opened(written: SavedTable, pattern: Pattern? = none) -> Toy {
     pattern,
     name: written.checked_name(),
     carving: carved,
-    hollows: hollows.of(carved),
     rocking: tilts,
     marbles: seated,
     beads: Beads.restored(written.resting(), seated),
     lone: written.ghost_seat(track).map(seat => Lone(track, seat)),
-    overlay: Overlay(Survey(track, tilts)),
+    chart: Chart(carved, track, tilts),
     beat,
     share,
   }
 }
-
-pub fn Toy.rename(edit self, take name: Name) { @name = name }
-
-pub fn Toy.title(self) -> Text { @name?.text else "Untitled" }
-
-pub fn Toy.caption(self) -> Text { @pattern?.caption else @title() }
 
 fn Toy.stock(edit self, layout: Layout) {
   seats = @marbles.track.seats_by_place()
@@ -145,6 +137,10 @@ fn Toy.stock(edit self, layout: Layout) {
 
   @beads.spread(@marbles, _ => true)
 }
+
+// ## Changes
+
+pub fn Toy.rename(edit self, take name: Name) { @name = name }
 
 fn Toy.set_down(edit self, marble: MarbleId, seat: SeatId, color: Rgb) {
   @forget_beats()
@@ -179,37 +175,6 @@ pub fn Toy.drop_lone(edit self, point: Vec2, reach: F32) {
   @lone = nearest.map(seat => Lone(@marbles.track, seat))
 }
 
-// The route that the lone marble will end up on. The survey is of the motor's loop, so it says
-// nothing of a table that's held by hand.
-pub fn Toy.lone_route(self) -> read Route? {
-  claim (result is none) == (@lone is none or @hand is not none)
-  claim if result is some(route) and @lone?.seat() is some(seat) {
-    route.is_reached_from(seat, @beat, @marbles.track, @rocking)
-  }
-
-  if @hand is not none { return none }
-  @overlay.survey.route_from(try @lone?.seat(), @beat)
-}
-
-// What Trace says of that route.
-pub fn Toy.forecast(self) -> Text {
-  spec fate = @lone_route()?.fate
-  claim result.is_empty() == (fate is none)
-  claim if fate == :sticks { result == "Your lone marble will stick." }
-  claim if fate == :clockwise {
-    result.starts_with("Your lone marble will circulate clockwise,")
-  }
-
-  claim if fate == :counterclockwise {
-    result.starts_with("Your lone marble will circulate counterclockwise,")
-  }
-
-  route = @lone_route() else return ""
-  if route.fate == :sticks { return "Your lone marble will stick." }
-  laps = (route.hops.size / beats_per_lap).with_noun("lap", "laps")
-  "Your lone marble will circulate {route.fate.name}, on a route that takes {laps} of the dial."
-}
-
 // Marbles that lose their seats go to the cup.
 pub fn Toy.recarve(edit self, take carving: Carving) {
   claim @carving == carving and @marbles.have_kept_what_fits(old @marbles)
@@ -221,8 +186,7 @@ pub fn Toy.recarve(edit self, take carving: Carving) {
   @beads.refit(@marbles)
   if edit @lone is some(lone) { lone.recarve(track) }
   if @lone?.seat() is none { @lone = none }
-  @overlay = Overlay(Survey(track, @rocking))
-  @hollows = hollows.of(carving)
+  @chart = Chart(carving, track, @rocking)
   @carving = carving
   prove @past.is_empty()
 }
@@ -245,7 +209,7 @@ pub fn Toy.rock(edit self, take loop_of_tilts: Rocking) {
   claim @rocking == loop_of_tilts and @beat == 0 and @hand is none
 
   @forget_beats()
-  @overlay = Overlay(Survey(@marbles.track, loop_of_tilts))
+  @chart.rock(loop_of_tilts)
   (@rocking, @beat, @hand) = (loop_of_tilts, 0, none)
   @stop_climbing()
 }
@@ -257,6 +221,8 @@ fn Toy.stop_climbing(edit self) {
   @beads.stop_climbing(@share, lean)
   if edit @lone is some(lone) { lone.stop_climbing(@share, lean) }
 }
+
+// ## Beats
 
 // Lets some time pass, in which the motor plays some beats.
 pub fn Toy.advance(edit self, seconds: F32, beats: F32) {
@@ -364,4 +330,16 @@ pub fn Toy.lean(self) -> Vec2 {
   if @hand is some(lean) { return lean }
   (beats_back, share) = if @share < 0.5 { (2, @share + 0.5) } else { (1, @share - 0.5) }
   @rocking.lean((@beat + beats_per_lap - beats_back) % beats_per_lap, share)
+}
+
+// The route that the lone marble will end up on. The survey is of the motor's loop, so it says
+// nothing of a table that's held by hand.
+pub fn Toy.lone_route(self) -> read Route? {
+  claim (result is none) == (@lone is none or @hand is not none)
+  claim if result is some(route) and @lone?.seat() is some(seat) {
+    route.is_reached_from(seat, @beat, @marbles.track, @rocking)
+  }
+
+  if @hand is not none { return none }
+  @chart.overlay.survey.route_from(try @lone?.seat(), @beat)
 }

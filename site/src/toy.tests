@@ -4,7 +4,6 @@ import ./lattice
 import ./rocking { Motion }
 import ./helpers/carvings { Cut, cluster }
 import ./helpers/toys { Deeds, Seen, is_at_rest, largest, mill, seen }
-import ./helpers/tracks { watch_alone }
 
 fn mean_column(toy: Toy) -> F32 {
   shown = toy.beads.all.filter(bead => bead.size > 0)
@@ -56,20 +55,6 @@ test "wherever and whenever the lone marble is dropped, it does as the overlay s
   }
 
   expect visited == Set.of(said.hops.map(hop => some(hop.from)))
-}
-
-test "Trace counts the laps that a real marble takes, and keeps to its word as the ghost rolls" {
-  var toy = Toy(:pumps)
-  toy.advance(1, 31)
-  toy.drop_lone(vec2(44, 0), 9)
-  seat = toy.lone?.seat() else panic("it was dropped")
-  laps = watch_alone(toy.marbles.track, toy.rocking, seat, toy.beat).size / beats_per_lap
-  said = toy.forecast()
-  expect laps > 1 and said.ends_with("on a route that takes {laps} laps of the dial.")
-  for _ in 0..2 * beats_per_lap {
-    toy.advance(1, 1)
-    expect toy.forecast() == said
-  }
 }
 
 test "the lone marble leaves the crowd alone, and goes when its seat does" {
@@ -138,13 +123,6 @@ test "the ghost never rolls uphill, however the table is carved and rocked" (
     // This allows for a lean being rounded to a tilt.
     if deed is :lean(_, _) { expect ghost_rise(toy) < 0.01 }
   }
-}
-
-test "naming a ready-made table leaves its caption" {
-  var toy = Toy(:blank)
-  expect toy.title() == "Untitled"
-  toy.rename(Name("Mill"))
-  expect toy.title() == "Mill" and toy.caption() == Pattern.blank.caption
 }
 
 // ## Stepping
