@@ -18,7 +18,7 @@ test "a bead glides from its old seat to its new one" {
 }
 
 test "the beads in a full pocket settle inside it, and hardly overlap" (capacity: Capacity) {
-  marbles = seated(fork(junction_capacity: capacity), List.filled(capacity, SeatId(0)))
+  marbles = seated(fork(hub_capacity: capacity), List.filled(capacity, SeatId(0)))
   var beads = Beads(capacity)
   for _ in 0..20 { beads.follow(marbles.spots, marbles, vec2(0, 1)) }
   for k, bead in beads.all {
@@ -30,7 +30,7 @@ test "the beads in a full pocket settle inside it, and hardly overlap" (capacity
 test "a bead in a roomy pocket lies against its low side" {
   var beads = Beads(1)
   for _ in 0..9 {
-    beads.follow([0], seated(fork(junction_capacity: 12), [0]), vec2(0, -1))
+    beads.follow([0], seated(fork(hub_capacity: 12), [0]), vec2(0, -1))
   }
 
   expect beads.all[0].to.y < -1.4
@@ -260,7 +260,7 @@ test "a bead only climbs when it must, while they're poured, rocked and carved a
   }
 }
 
-// Grooves from the middle pocket to a large one, a small one and a plain junction.
+// Grooves from the middle pocket to a large one, a small one and a plain dot.
 const open_hub: List<Cut> = [
   :groove(0, :east), :groove(0, :southwest), :groove(0, :northwest), :dig(3, 5), :dig(5, 1),
 ]
@@ -308,8 +308,8 @@ test "no bead jumps, changes color or goes missing from one beat to the next" {
 // How many beads, with the ghost, have yet to go uphill in this beat, under the lean that's shown.
 fn climbers(toy: Toy) -> Int {
   down = toy.lean().normalize_or_zero()
-  ghost: List<Bead> = if toy.lone is some(lone) { [lone.bead] } else { [] }
-  (toy.beads.all + ghost).count(bead => (bead.to - bead.point(toy.share)).dot(down) < -0.01)
+  ghosts: List<Bead> = if toy.ghost is some(ghost) { [ghost.bead] } else { [] }
+  (toy.beads.all + ghosts).count(bead => (bead.to - bead.point(toy.share)).dot(down) < -0.01)
 }
 
 test "reversing the loop in the middle of a beat doesn't leave the crowd rolling uphill" {
@@ -328,7 +328,7 @@ test "nothing goes on rolling uphill when the tilt is changed under it, in any w
 ) {
   var toy = Toy(:blank)
   toy.recarve(cluster(open_hub + cuts))
-  toy.drop_lone(Vec2.zero(), 9)
+  toy.drop_ghost(Vec2.zero(), 9)
   Deed.pour(0).apply(edit toy)
   Deed.lean(first.0, first.1).apply(edit toy)
   toy.advance(1, each(0.1, 0.7))

@@ -1,53 +1,54 @@
-// What's been carved in the table: grooves between neighboring junctions, and pockets at junctions.
+// What's been carved in the table: grooves between neighboring dots, and pockets at dots.
 import ./lattice { Direction, Place }
 import ./laying
 import ./seating
 import ./track { Capacity, Exit, Seat, SeatId, Track, Walls }
 
-// The table is a hexagon, with this many rings of junctions around the middle one.
+// The table is a hexagon, with this many rings of dots around the middle one.
 pub const rings = 16
 
-// Neighboring junctions are this many beads apart.
+// Neighboring dots are this many beads apart.
 pub const spacing = 4
 
-// Its coordinates are like a Place's, but count junctions.
-pub data Junction { q: Int, r: Int }
+// A point where grooves can meet and a pocket can be dug. Its coordinates are like a Place's, but
+// count dots.
+pub data Dot { q: Int, r: Int }
 
-pub const middle = Junction { q: 0, r: 0 }
+pub const middle = Dot { q: 0, r: 0 }
 
-pub const junctions: List<Junction> = all_junctions()
+pub const dots: List<Dot> = all_dots()
 
-fn all_junctions() -> List<Junction> {
-  var found = List<Junction>()
+fn all_dots() -> List<Dot> {
+  var found = List<Dot>()
   for r in -rings..=rings {
-    for q in -rings..=rings { found.push(Junction { q, r }) }
+    for q in -rings..=rings { found.push(Dot { q, r }) }
   }
 
-  found.filter(junction => junction.is_on_table())
+  found.filter(dot => dot.is_on_table())
 }
 
 // How many grooves it takes to get here from the middle.
-pub fn Junction.ring(self) -> Int { max(max(@q.abs(), @r.abs()), (@q + @r).abs()) }
+pub fn Dot.ring(self) -> Int { max(max(@q.abs(), @r.abs()), (@q + @r).abs()) }
 
-pub fn Junction.is_on_table(self) -> Bool { @ring() <= rings }
+pub fn Dot.is_on_table(self) -> Bool { @ring() <= rings }
 
-pub fn Junction.place(self) -> Place { Place { q: @q * spacing, r: @r * spacing } }
+pub fn Dot.place(self) -> Place { Place { q: @q * spacing, r: @r * spacing } }
 
-pub fn Junction.moved(self, direction: Direction, steps: Int = 1) -> Junction {
-  Junction { q: @q + direction.q * steps, r: @r + direction.r * steps }
+pub fn Dot.moved(self, direction: Direction, steps: Int = 1) -> Dot {
+  Dot { q: @q + direction.q * steps, r: @r + direction.r * steps }
 }
 
-// Where this junction goes if the table is turned clockwise by some sixths of a turn.
-pub fn Junction.turned(self, sixths: Int) -> Junction {
+// Where this dot goes if the table is turned clockwise by some sixths of a turn.
+pub fn Dot.turned(self, sixths: Int) -> Dot {
   middle.moved(Direction.east.turned(sixths), @q).moved(Direction.southeast.turned(sixths), @r)
 }
 
 // A groove is the same from either end, so it's always kept from the end that makes it run east or
 // down the table.
-pub type Groove { pub readonly from: Junction, pub readonly direction: Direction }
+pub type Groove { pub readonly from: Dot, pub readonly direction: Direction }
   claim @direction is :east | :southeast | :southwest
 
-pub fn Groove.new(from: Junction, direction: Direction) -> Groove {
+pub fn Groove.new(from: Dot, direction: Direction) -> Groove {
   claim if from.moved(direction) returns to {
     (result.from, result.to()) == (from, to) or (result.from, result.to()) == (to, from)
   }
@@ -56,7 +57,7 @@ pub fn Groove.new(from: Junction, direction: Direction) -> Groove {
   Groove { from: from.moved(direction), direction: direction.turned(3) }
 }
 
-pub fn Groove.to(self) -> Junction { @from.moved(@direction) }
+pub fn Groove.to(self) -> Dot { @from.moved(@direction) }
 
 // Grooves are laid in reading order, so ties don't depend on what was carved first.
 pub fn Groove.turn(self) -> Int { (@from.r * (2 * rings + 1) + @from.q) * 3 + Int(@direction) }
@@ -67,10 +68,10 @@ pub fn Groove.turned(self, sixths: Int) -> Groove {
 
 pub type Carving {
   pub readonly grooves: Set<Groove> = Set(),
-  pub readonly pockets: Map<Junction, Capacity> = Map(),
+  pub readonly pockets: Map<Dot, Capacity> = Map(),
 }
   claim every groove in @grooves { groove.from.is_on_table() and groove.to().is_on_table() }
-  claim every junction, capacity in @pockets { junction.is_on_table() and capacity > 1 }
+  claim every dot, capacity in @pockets { dot.is_on_table() and capacity > 1 }
 
 pub fn Carving.new() -> Carving { Carving {} }
 
@@ -81,19 +82,19 @@ pub fn Carving.cut(edit self, groove: Groove) {
 
 pub fn Carving.fill(edit self, groove: Groove) { _ = @grooves.swap_remove(groove) }
 
-// A capacity of 1 leaves a plain junction.
-pub fn Carving.dig(edit self, junction: Junction, capacity: Capacity) {
+// A capacity of 1 leaves a plain dot.
+pub fn Carving.dig(edit self, dot: Dot, capacity: Capacity) {
   if capacity == 1 {
-    _ = @pockets.swap_remove(junction)
-  } else if junction.is_on_table() {
-    @pockets[junction] = capacity
+    _ = @pockets.swap_remove(dot)
+  } else if dot.is_on_table() {
+    @pockets[dot] = capacity
   }
 }
 
 // Carves all of another carving too, turned clockwise by some sixths of a turn.
 pub fn Carving.add(edit self, other: Carving, sixths: Int = 0) {
   for groove in other.grooves { @cut(groove.turned(sixths)) }
-  for junction, capacity in other.pockets { @dig(junction.turned(sixths), capacity) }
+  for dot, capacity in other.pockets { @dig(dot.turned(sixths), capacity) }
 }
 
 // How many copies of something are spaced evenly around the table's middle.
@@ -105,47 +106,45 @@ pub fn Carving.repeated(self, copies: Copies) -> Carving {
   whole
 }
 
-// The directions in which grooves leave a junction.
-pub fn Carving.ways_out(self, junction: Junction) -> List<Direction> {
-  Direction.all.filter(direction => @grooves.has(Groove(junction, direction)))
+// The directions in which grooves leave a dot.
+pub fn Carving.ways_out(self, dot: Dot) -> List<Direction> {
+  Direction.all.filter(direction => @grooves.has(Groove(dot, direction)))
 }
 
-pub fn Carving.capacity(self, junction: Junction) -> Capacity { @pockets.get(junction) else 1 }
+pub fn Carving.capacity(self, dot: Dot) -> Capacity { @pockets.get(dot) else 1 }
 
-pub fn Carving.walls(self, junction: Junction) -> Walls {
+pub fn Carving.walls(self, dot: Dot) -> Walls {
   // There's a wall between two pockets exactly if no groove joins them.
   claim every side: Direction {
     result.has(side)
-      == (@pockets.has(junction)
-        and @pockets.has(junction.moved(side))
-        and not @grooves.has(Groove(junction, side)))
+      == (@pockets.has(dot)
+        and @pockets.has(dot.moved(side))
+        and not @grooves.has(Groove(dot, side)))
   }
 
   var walls = Walls()
-  if not @pockets.has(junction) { return walls }
+  if not @pockets.has(dot) { return walls }
   for done, side in Direction.all {
     invariant every seen: Direction {
       walls.has(seen)
         == (Int(seen) < done
-          and @pockets.has(junction.moved(seen))
-          and not @grooves.has(Groove(junction, seen)))
+          and @pockets.has(dot.moved(seen))
+          and not @grooves.has(Groove(dot, seen)))
     }
 
-    if @pockets.has(junction.moved(side)) and not @grooves.has(Groove(junction, side)) {
-      walls.add(side)
-    }
+    if @pockets.has(dot.moved(side)) and not @grooves.has(Groove(dot, side)) { walls.add(side) }
   }
 
   walls
 }
 
-// The junctions' seats come first, and then the grooves'. Both are in reading order.
+// The dots' seats come first, and then the grooves'. Both are in reading order.
 pub fn Carving.track(self) -> Track {
   claim seating.is_track_of(result, self)
   claim terminates
   claim never panics
 
-  var (track, seats) = @seat_junctions()
+  var (track, seats) = @seat_dots()
   grooves = @grooves_in_turn()
   for done, groove in grooves {
     invariant seating.is_laid_up_to(track, self, turn_of(grooves, done))
@@ -192,15 +191,15 @@ fn Carving.grooves_in_turn(self) -> List<Groove> {
   sorted
 }
 
-// The junctions that have a pocket or a groove, in reading order.
-fn Carving.carved_junctions(self) -> List<Junction> {
-  claim every junction: Junction { result.has(junction) == seating.is_carved(junction, self) }
-  claim result.size <= 2000 and result.all_distinct(junction => junction)
+// The dots that have a pocket or a groove, in reading order.
+fn Carving.carved_dots(self) -> List<Dot> {
+  claim every dot: Dot { result.has(dot) == seating.is_carved(dot, self) }
+  claim result.size <= 2000 and result.all_distinct(dot => dot)
 
   var carved = Set.of(@pockets.keys())
   for groove in @grooves {
-    invariant every junction in carved { seating.is_carved(junction, self) }
-    invariant every junction, _ in @pockets { carved.has(junction) }
+    invariant every dot in carved { seating.is_carved(dot, self) }
+    invariant every dot, _ in @pockets { carved.has(dot) }
     invariant every seen in @grooves {
       _rest.has(seen) or (carved.has(seen.from) and carved.has(seen.to()))
     }
@@ -209,30 +208,25 @@ fn Carving.carved_junctions(self) -> List<Junction> {
     carved.add(groove.to())
   }
 
-  sorted = carved.map(junction => junction).sorted_by(junction => (junction.r, junction.q))
-  proof pigeonhole_in_range(
-    sorted,
-    junction => junction.r * (2 * rings + 1) + junction.q,
-    -1000,
-    1000,
-  )
+  sorted = carved.map(dot => dot).sorted_by(dot => (dot.r, dot.q))
+  proof pigeonhole_in_range(sorted, dot => dot.r * (2 * rings + 1) + dot.q, -1000, 1000)
   sorted
 }
 
 // A track with a seat at each of those, and no grooves yet.
-fn Carving.seat_junctions(self) -> (Track, Map<Junction, SeatId>) {
+fn Carving.seat_dots(self) -> (Track, Map<Dot, SeatId>) {
   claim result.0.seats.size <= 2000 and seating.has_one_seat_per_place(result.0)
   claim every seat in result.0.seats {
     seat.exits.is_empty()
-      and seating.junction_at(seat.place) is not none
+      and seating.dot_at(seat.place) is not none
       and seating.is_called_for(seat, self, 0)
   }
 
   claim laying.is_index_of(result.1, result.0, self)
 
-  var track = Track(), seats = Map<Junction, SeatId>()
-  carved = @carved_junctions()
-  for done, junction in carved {
+  var track = Track(), seats = Map<Dot, SeatId>()
+  carved = @carved_dots()
+  for done, dot in carved {
     invariant track.seats.size == done
     invariant every id, seat in track.seats {
       seat == Seat {
@@ -242,13 +236,13 @@ fn Carving.seat_junctions(self) -> (Track, Map<Junction, SeatId>) {
       } and seats.get(carved[id]) == id
     }
 
-    seats[junction] = track.add_seat(junction.place(), @capacity(junction), walls: @walls(junction))
+    seats[dot] = track.add_seat(dot.place(), @capacity(dot), walls: @walls(dot))
   }
 
   (track, seats)
 }
 
-// Joins two junctions by a single file of seats, leaving out those that a pocket covers.
+// Joins two dots by a single file of seats, leaving out those that a pocket covers.
 fn lay_groove(edit track: Track, start: SeatId, direction: Direction, end: SeatId) {
   proved require start < track.seats.size and end < track.seats.size
   proved require laying.is_beyond(

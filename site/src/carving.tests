@@ -35,19 +35,19 @@ test "nothing is carved off the table" {
 
 test "a table that's carved all over has a seat at each place, and no place twice" {
   var carving = Carving()
-  for junction in junctions {
-    for direction in Direction.all { carving.cut(Groove(junction, direction)) }
+  for dot in dots {
+    for direction in Direction.all { carving.cut(Groove(dot, direction)) }
   }
 
   places = carving.track().seats.map(seat => seat.place)
-  expect junctions.size == 817 and carving.grooves.size == 2352
+  expect dots.size == 817 and carving.grooves.size == 2352
   expect Set.of(places).size == places.size and places.size == 817 + 3 * 2352
 }
 
 test "turning goes clockwise, and keeps a groove's ends together" (direction: Direction) {
-  groove = Groove(Junction { q: 3, r: 1 }, direction)
+  groove = Groove(Dot { q: 3, r: 1 }, direction)
   turned = groove.turned(1)
-  expect Junction { q: 3, r: 1 }.turned(1) == Junction { q: -1, r: 4 }
+  expect Dot { q: 3, r: 1 }.turned(1) == Dot { q: -1, r: 4 }
   expect Set.of([turned.from, turned.to()])
     == Set.of([groove.from.turned(1), groove.to().turned(1)])
 }

@@ -1,11 +1,11 @@
-// A tool for writing carvings in code. It moves from junction to junction, and cuts as it goes.
-import ./carving { Carving, Groove, Junction }
+// A tool for writing carvings in code. It moves from dot to dot, and cuts as it goes.
+import ./carving { Carving, Dot, Groove }
 import ./lattice { Direction }
 import ./track { Capacity }
 
-pub type Chisel { at: Junction, pub readonly carving: Carving = Carving() }
+pub type Chisel { at: Dot, pub readonly carving: Carving = Carving() }
 
-pub fn Chisel.new(q: Int, r: Int) -> Chisel { Chisel { at: Junction { q, r } } }
+pub fn Chisel.new(q: Int, r: Int) -> Chisel { Chisel { at: Dot { q, r } } }
 
 pub fn Chisel.go(edit self, direction: Direction, steps: Int = 1) {
   for _ in 0..steps {

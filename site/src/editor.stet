@@ -98,12 +98,12 @@ pub fn Editor.move_stroke(edit self, edit toy: Toy, point: Vec2) {
 
 pub fn Editor.lift_stroke(edit self, edit toy: Toy, point: Vec2, has_moved: Bool) {
   var lifted = @underway.take() else return
-  ghost = toy.lone?.seat()
+  ghost_seat = toy.ghost?.seat()
   lifted.stroke.lift(point, has_moved, edit toy)
   if lifted.work_on(toy) is some(work) { return @record_stroke(lifted, work) }
 
   // Dropping or lifting the ghost is a change, though it isn't a step.
-  if toy.lone?.seat() != ghost { @ledger.note(:other) }
+  if toy.ghost?.seat() != ghost_seat { @ledger.note(:other) }
 }
 
 // Stops a stroke that wasn't let go of. One that had only just begun was the first finger of a

@@ -107,10 +107,10 @@ test "once the hands are off the table, any change to it has been counted" (
   end: Spot,
   has_moved: Bool,
 ) {
-  var editor = Editor(), toy = small_table(), counted = (0, made_of(toy), toy.lone?.seat())
+  var editor = Editor(), toy = small_table(), counted = (0, made_of(toy), toy.ghost?.seat())
   for act in [Act.press(tool, (0, 0)), :drag((4, 0))] + acts + [Act.lift(end, has_moved)] {
     act.apply(edit editor, edit toy)
-    now = (editor.ledger.latest_change, made_of(toy), toy.lone?.seat())
+    now = (editor.ledger.latest_change, made_of(toy), toy.ghost?.seat())
     if editor.ledger.latest_change != counted.0 { counted = copy now }
 
     // The ghost's own rolling isn't a change.
@@ -201,7 +201,7 @@ test "whatever has been done, Back changes no work, and Step then gives the same
 ) {
   set_time_limit(2m)
   var editor = Editor(), toy = small_table()
-  toy.drop_lone(Vec2.zero(), 1)
+  toy.drop_ghost(Vec2.zero(), 1)
   for move in [Move.step, :act(:press(tool, (0, 0))), :step]
       + moves
       + [Move.act(:lift(end, has_moved))] {

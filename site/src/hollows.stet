@@ -3,7 +3,7 @@ import gpu
 import graphics { RenderPass }
 import math { tau }
 import shading { Vec2, direction, rgb, rgba, round, sqrt }
-import ./carving { Carving, Junction, spacing }
+import ./carving { Carving, Dot, spacing }
 import ./lattice { Direction }
 import ./plane
 import ./stage { Stage, distance_to_line }
@@ -66,7 +66,7 @@ pub fn radius_for(capacity: Capacity) -> F32 {
   if capacity == 1 { 0.6 } else { 0.2 + 0.56 * sqrt(max(F32(capacity), 2.6)) }
 }
 
-spec fn Hollow.runs_between(self, from: Junction, to: Junction, capacity: Capacity) -> Bool {
+spec fn Hollow.runs_between(self, from: Dot, to: Dot, capacity: Capacity) -> Bool {
   identical((@from, @to), (plane.middle_of(from), plane.middle_of(to)))
     and @capacity == capacity
     and identical(@radius, radius_for(capacity))
@@ -81,9 +81,9 @@ pub fn of(carving: Carving) -> List<Hollow> {
     }
   }
 
-  claim every junction, capacity in carving.pockets {
+  claim every dot, capacity in carving.pockets {
     any hollow in result {
-      hollow.runs_between(junction, junction, capacity) and hollow.walls == carving.walls(junction)
+      hollow.runs_between(dot, dot, capacity) and hollow.walls == carving.walls(dot)
     }
   }
 
@@ -93,14 +93,14 @@ pub fn of(carving: Carving) -> List<Hollow> {
     hollows.push(Hollow { from, to, radius: radius_for(1) })
   }
 
-  for junction, capacity in carving.pockets {
-    middle = plane.middle_of(junction)
+  for dot, capacity in carving.pockets {
+    middle = plane.middle_of(dot)
     hollows.push(Hollow {
       from: middle,
       to: middle,
       radius: radius_for(capacity),
       capacity,
-      walls: carving.walls(junction),
+      walls: carving.walls(dot),
     })
   }
 

@@ -1,6 +1,6 @@
 import shading { vec2, white }
 import ./beads
-import ./carving { Groove, Junction, middle }
+import ./carving { Dot, Groove, middle }
 import ./lattice { Direction }
 import ./toy { Toy }
 import ./helpers/carvings { Cut, cluster, inside_any }
@@ -10,7 +10,7 @@ fn line(from: Vec2, to: Vec2) -> List<Vec2> { List.filled_by(17, k => from.mix(t
 
 // If a groove joins two dots, there's room for a bead all the way between them. If not, there's
 // wood that's thick enough to see, all along their border or close to it.
-fn looks_as_it_is(carved: Carving, dot: Junction, direction: Direction) -> Bool {
+fn looks_as_it_is(carved: Carving, dot: Dot, direction: Direction) -> Bool {
   hollows = of(carved)
   (here, there) = (plane.middle_of(dot), plane.middle_of(dot.moved(direction)))
   if carved.grooves.has(Groove(dot, direction)) {
@@ -28,7 +28,7 @@ fn looks_as_it_is(carved: Carving, dot: Junction, direction: Direction) -> Bool 
 }
 
 test "pockets of any two sizes look open to each other exactly when a groove joins them" {
-  (dot, direction) = (Junction { q: 5, r: -9 }, each(Direction.all))
+  (dot, direction) = (Dot { q: 5, r: -9 }, each(Direction.all))
   var carved = Carving()
   carved.dig(dot, each(2..13))
   carved.dig(dot.moved(direction), each(2..13))
@@ -67,19 +67,19 @@ test "a marble only rolls where there's a hollow, and each pocket is drawn where
 // Whether a bead that's at this point is clear of all the pockets but its own and those that a
 // groove joins to it.
 fn is_on_own_side(toy: Toy, point: Vec2) -> Bool {
-  home = plane.nearest_junction(point)
+  home = plane.nearest_dot(point)
   if not toy.carving.pockets.has(home) { return true }
   joined = toy.carving.ways_out(home).map(direction => home.moved(direction)) + [home]
   toy.chart.hollows.all(hollow => {
     hollow.capacity == 1
-      or joined.has(plane.nearest_junction(hollow.from))
+      or joined.has(plane.nearest_dot(hollow.from))
       or hollow.inside(point) < -beads.radius
   })
 }
 
 // Whether a bead only gets from one pocket to another where a groove joins them.
 fn crosses_no_wall(toy: Toy, points: [Vec2]) -> Bool {
-  passed = points.map(plane.nearest_junction)
+  passed = points.map(plane.nearest_dot)
   every k in 1..passed.size {
     passed[k] == passed[k - 1]
       or not passed[k - 1..k + 1].all(dot => toy.carving.pockets.has(dot))
@@ -95,7 +95,7 @@ test "beads that roll straight into the next pocket pass through the groove" {
   toy.advance(1, 1)
   groove_end = plane.middle_of(middle.moved(:southwest))
   for bead in toy.beads.all[..8] {
-    expect plane.nearest_junction(bead.to) == middle.moved(:southwest)
+    expect plane.nearest_dot(bead.to) == middle.moved(:southwest)
     expect distance_to_line(bead.point(0.5), Vec2.zero(), groove_end) < 0.01
   }
 }

@@ -1,19 +1,17 @@
 // The proof that laying a carving's grooves in turn gives the track that seating.stet describes.
 // None of this runs.
-import ./carving { Carving, Groove, Junction, spacing }
+import ./carving { Carving, Dot, Groove, spacing }
 import ./lattice { Direction, Place }
 import ./seating {
   covered, has_one_seat_per_place, has_true_exits, is_along, is_called_for, is_carved, is_clear,
-  is_laid, is_laid_up_to, junction_at, junction_behind, next_stop, precedence, steps_past,
+  is_laid, is_laid_up_to, dot_at, dot_behind, next_stop, precedence, steps_past,
 }
 import ./track { Exit, Seat, SeatId, Track }
 
-pub spec fn is_index_of(seats: Map<Junction, SeatId>, track: Track, carving: Carving) -> Bool {
-  every junction: Junction {
-    if is_carved(junction, carving) {
-      seats.get(junction) is some(id)
-        and id < track.seats.size
-        and junction_at(track.seats[id].place) == junction
+pub spec fn is_index_of(seats: Map<Dot, SeatId>, track: Track, carving: Carving) -> Bool {
+  every dot: Dot {
+    if is_carved(dot, carving) {
+      seats.get(dot) is some(id) and id < track.seats.size and dot_at(track.seats[id].place) == dot
     }
   }
 }
@@ -94,9 +92,9 @@ spec fn Laying.is_in_turn(self) -> Bool {
       other == @groove or other.turn() < @groove.turn() or other.turn() >= @next_turn
     })
     and @start < @before.seats.size
-    and junction_at(@before.seats[@start].place) == @groove.from
+    and dot_at(@before.seats[@start].place) == @groove.from
     and @end < @before.seats.size
-    and junction_at(@before.seats[@end].place) == @groove.to()
+    and dot_at(@before.seats[@end].place) == @groove.to()
     and is_laid_up_to(@before, @carving, @groove.turn())
     and is_cut(@before, @after, @start, @groove.direction, @end)
 }
@@ -165,11 +163,11 @@ proof fn is_inside(place: Place, groove: Groove, steps: Int) {
     and is_along(place, groove.from, way, steps)
     and 0 < steps < spacing
 
-  claim junction_at(place) is none
-  claim junction_behind(place, way) == groove.from and steps_past(place, way) == steps
-  claim junction_behind(place, back) == groove.to() and steps_past(place, back) == spacing - steps
+  claim dot_at(place) is none
+  claim dot_behind(place, way) == groove.from and steps_past(place, way) == steps
+  claim dot_behind(place, back) == groove.to() and steps_past(place, back) == spacing - steps
   claim every other: Direction {
-    other == way or other == back or junction_behind(place, other) is none
+    other == way or other == back or dot_behind(place, other) is none
   }
 }
 
@@ -182,32 +180,27 @@ proof fn end_is_true(laying: Laying, id: Int) {
   claim has_true_exits(after.seats[id], after, carving, turn)
 
   spec (seat, groove) = (laying.before.seats[id], laying.groove)
-  spec junction = if id == laying.start { groove.from } else { groove.to() }
+  spec dot = if id == laying.start { groove.from } else { groove.to() }
   spec way = if id == laying.start { groove.direction } else { groove.direction.turned(3) }
   prove reach(laying.before.seats[laying.start].capacity) == covered(groove.from, carving)
   prove reach(laying.before.seats[laying.end].capacity) == covered(groove.to(), carving)
   prove every other: Direction {
-    junction_behind(seat.place, other) == junction and steps_past(seat.place, other) == 0
+    dot_behind(seat.place, other) == dot and steps_past(seat.place, other) == 0
   }
 
-  prove Groove(junction, way) == groove
+  prove Groove(dot, way) == groove
   prove every other: Direction {
-    if Groove(junction, other).turn() < groove.turn() { precedence(other) < precedence(way) }
+    if Groove(dot, other).turn() < groove.turn() { precedence(other) < precedence(way) }
   }
 
   prove every other: Direction {
-    is_laid(junction, other, carving, turn)
-      == (other == way or is_laid(junction, other, carving, groove.turn()))
+    is_laid(dot, other, carving, turn)
+      == (other == way or is_laid(dot, other, carving, groove.turn()))
   }
 
   spec added = after.seats[id].exits[seat.exits.size]
   prove added.direction == way and after.seats[id].exits == seat.exits + [added]
-  prove is_along(
-    after.seats[added.to].place,
-    junction,
-    way,
-    next_stop(junction, way, 0, carving),
-  ) by {
+  prove is_along(after.seats[added.to].place, dot, way, next_stop(dot, way, 0, carving)) by {
     cases way
   }
 }
@@ -225,10 +218,10 @@ proof fn other_seat_is_true(laying: Laying, id: Int) {
 
   spec (seat, groove) = (laying.before.seats[id], laying.groove)
   prove after.seats[id] == seat
-  prove junction_at(seat.place) != groove.from and junction_at(seat.place) != groove.to()
+  prove dot_at(seat.place) != groove.from and dot_at(seat.place) != groove.to()
   prove every way: Direction {
-    if junction_behind(seat.place, way) is some(junction) {
-      is_laid(junction, way, carving, turn) == is_laid(junction, way, carving, groove.turn())
+    if dot_behind(seat.place, way) is some(dot) {
+      is_laid(dot, way, carving, turn) == is_laid(dot, way, carving, groove.turn())
     }
   } by {
     is_off_groove(seat, way, groove, carving)
@@ -238,10 +231,10 @@ proof fn other_seat_is_true(laying: Laying, id: Int) {
 // Until a groove is laid, the only seats on it are at its ends.
 proof fn is_off_groove(seat: Seat, way: Direction, groove: Groove, carving: Carving) {
   require groove.from.is_on_table() and is_called_for(seat, carving, groove.turn())
-  require junction_at(seat.place) != groove.from and junction_at(seat.place) != groove.to()
-  claim if junction_behind(seat.place, way) is some(junction) { Groove(junction, way) != groove }
+  require dot_at(seat.place) != groove.from and dot_at(seat.place) != groove.to()
+  claim if dot_behind(seat.place, way) is some(dot) { Groove(dot, way) != groove }
 
-  if junction_behind(seat.place, way) is some(junction) and Groove(junction, way) == groove {
+  if dot_behind(seat.place, way) is some(dot) and Groove(dot, way) == groove {
     spec steps = if way == groove.direction {
       steps_past(seat.place, way)
     } else {

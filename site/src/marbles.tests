@@ -27,7 +27,7 @@ test "marbles queue at the end of a groove" {
 }
 
 test "a pocket takes its share, the next branch takes the overflow, and the rest wait" {
-  var marbles = seated(fork(east_capacity: 3, junction_capacity: 6), [0, 0, 0, 0, 0, 0])
+  var marbles = seated(fork(east_capacity: 3, hub_capacity: 6), [0, 0, 0, 0, 0, 0])
   marbles.roll(toward_east)
   expect marbles.counts == [2, 1, 3, 0]
 }
@@ -46,7 +46,7 @@ test "of two equally low marbles that want the last place, the one with the smal
 }
 
 test "the marbles in a pocket choose their branches in the order of their numbers" {
-  var marbles = seated(fork(junction_capacity: 3), [0, 0, 0])
+  var marbles = seated(fork(hub_capacity: 3), [0, 0, 0])
   marbles.roll(toward_east)
   expect marbles.spots == [2, 1, 0]
 }

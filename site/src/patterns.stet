@@ -1,5 +1,5 @@
 // The ready-made tables.
-import ./carving { Carving, Junction, middle }
+import ./carving { Carving, Dot, middle }
 import ./chisel { Chisel }
 import ./glass { Glass }
 import ./lattice { Direction }
@@ -84,7 +84,7 @@ fn streets() -> List<Piece> {
   ]
 }
 
-// A ring whose top side runs this way, with a barb pointing back from every second junction.
+// A ring whose top side runs this way, with a barb pointing back from every second dot.
 fn street(ring: Int, way: Direction, first_barb: Int = 0) -> Carving {
   var chisel = Chisel(if way == :east { 0 } else { ring }, -ring)
   chisel.pocket(7)
@@ -127,11 +127,11 @@ fn wheels() -> List<Piece> {
   for sixths in 0..6 {
     glass = Glass.ruby.shifted(sixths * 3 / 2)
     for size in 1..=5 {
-      pieces.push(wheel(Junction { q: 11, r: 0 }.turned(sixths), size, glass.shifted(5 - size)))
+      pieces.push(wheel(Dot { q: 11, r: 0 }.turned(sixths), size, glass.shifted(5 - size)))
     }
 
     for gap in [4, 7] {
-      pieces.push(wheel(Junction { q: gap, r: gap }.turned(sixths), 1, glass.shifted(gap)))
+      pieces.push(wheel(Dot { q: gap, r: gap }.turned(sixths), 1, glass.shifted(gap)))
     }
   }
 
@@ -139,7 +139,7 @@ fn wheels() -> List<Piece> {
 }
 
 // A hexagon with a pocket at each corner. The larger it is, the fuller it can be and still turn.
-fn wheel(hub: Junction, size: Int, glass: Glass) -> Piece {
+fn wheel(hub: Dot, size: Int, glass: Glass) -> Piece {
   var chisel = Chisel(hub.q, hub.r - size)
   for direction in Direction.all {
     chisel.go(direction, size)

@@ -1,7 +1,7 @@
 // Where the lattice lies on the table top. A point is in beads from the middle, with y running
 // down.
 import shading { Vec2, vec2 }
-import ./carving { Groove, Junction, spacing }
+import ./carving { Dot, Groove, spacing }
 import ./lattice { Direction, Place, Tilt }
 import ./track { SeatId, Track }
 
@@ -15,16 +15,14 @@ pub fn step_toward(direction: Direction) -> Vec2 {
   east * F32(direction.q) + southeast * F32(direction.r)
 }
 
-// This works off the table too, where a junction has no Place.
-pub fn middle_of(junction: Junction) -> Vec2 {
-  (east * F32(junction.q) + southeast * F32(junction.r)) * spacing
-}
+// This works off the table too, where a dot has no Place.
+pub fn middle_of(dot: Dot) -> Vec2 { (east * F32(dot.q) + southeast * F32(dot.r)) * spacing }
 
 // It's one of the corners of the rhombus that the point is in.
-pub fn nearest_junction(point: Vec2) -> Junction {
+pub fn nearest_dot(point: Vec2) -> Dot {
   rows = point.y / row_height / spacing
   columns = point.x / spacing - rows / 2
-  corner = Junction {
+  corner = Dot {
     q: columns.floor().to_int_clamped(-999, 999),
     r: rows.floor().to_int_clamped(-999, 999),
   }
@@ -35,17 +33,17 @@ pub fn nearest_junction(point: Vec2) -> Junction {
     corner.moved(:southeast),
     corner.moved(:east).moved(:southeast),
   ]
-  corners.min_by(junction => (middle_of(junction) - point).length()) else corner
+  corners.min_by(dot => (middle_of(dot) - point).length()) else corner
 }
 
-// The direction from a junction that heads most nearly toward a point.
-pub fn direction_toward(point: Vec2, from: Junction) -> Direction {
+// The direction from a dot that heads most nearly toward a point.
+pub fn direction_toward(point: Vec2, from: Dot) -> Direction {
   Direction.all.min_by(direction => (middle_of(from.moved(direction)) - point).length()) else :east
 }
 
 pub fn nearest_groove(point: Vec2) -> Groove {
-  junction = nearest_junction(point)
-  Groove(junction, direction_toward(point, junction))
+  dot = nearest_dot(point)
+  Groove(dot, direction_toward(point, dot))
 }
 
 // The seats that are within reach of a point, with the nearest first.
@@ -84,8 +82,8 @@ test "a tilt's depths are those of the lean that's shown for it" (tilt: Tilt, pl
   expect (shown - F32(tilt.depth(place)) / lattice.full_slope).abs() < 0.001
 }
 
-test "no junction is nearer to a point than the nearest" (x: i8, y: i8) {
+test "no dot is nearer to a point than the nearest" (x: i8, y: i8) {
   point = vec2(F32(x), F32(y)) * 0.37
-  distance = (middle_of(nearest_junction(point)) - point).length()
-  expect carving.junctions.all(other => (middle_of(other) - point).length() > distance - 0.001)
+  distance = (middle_of(nearest_dot(point)) - point).length()
+  expect carving.dots.all(other => (middle_of(other) - point).length() > distance - 0.001)
 }

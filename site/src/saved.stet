@@ -3,7 +3,7 @@
 import json { Json }
 import shading { rgb, vec2 }
 import ./beads { Resting }
-import ./carving { Carving, Groove, Junction, rings }
+import ./carving { Carving, Dot, Groove, rings }
 import ./lattice { Direction, Place, Slope, Tilt, full_slope }
 import ./marbles { Marbles }
 import ./names { Name }
@@ -67,7 +67,7 @@ pub spec fn SavedTable.describes(self, shown: Toy) -> Bool {
     and @beat == shown.beat
     and identical(@share, shown.share)
     and @has_seats(shown.marbles)
-    and is_at(@ghost, shown.lone?.marbles.place_of(0))
+    and is_at(@ghost, shown.ghost?.marbles.place_of(0))
 }
 
 spec fn SavedTable.has_carving(self, carved: Carving) -> Bool {
@@ -81,7 +81,7 @@ spec fn SavedTable.has_carving(self, carved: Carving) -> Bool {
       @pockets.has(SavedPocket { at: (dot.q, dot.r), holds })
     })
     and every it in @pockets {
-      carved.pockets.get(Junction { q: it.at.0, r: it.at.1 }) == it.holds
+      carved.pockets.get(Dot { q: it.at.0, r: it.at.1 }) == it.holds
     }
 }
 
@@ -123,7 +123,7 @@ pub fn SavedTable.of(original: Toy) -> SavedTable {
     tilts: original.rocking.tilts.map(tilt => (Int(tilt.east), Int(tilt.southeast))),
     beat: original.beat,
     share: original.share,
-    ghost: original.lone?.marbles.place_of(0).map(seat_pair),
+    ghost: original.ghost?.marbles.place_of(0).map(seat_pair),
     marbles: List.filled_by(marble_count, marble => {
       (place, bead) = (original.marbles.place_of(marble), original.beads.all[marble])
       SavedMarble {
@@ -136,7 +136,7 @@ pub fn SavedTable.of(original: Toy) -> SavedTable {
   }
 }
 
-fn dot_pair(dot: Junction) -> Pair { (dot.q, dot.r) }
+fn dot_pair(dot: Dot) -> Pair { (dot.q, dot.r) }
 
 fn seat_pair(place: Place) -> Pair { (place.q, place.r) }
 
@@ -166,29 +166,29 @@ pub fn SavedTable.carving(self) -> Carving {
       any cut in carved.grooves { it.joins(cut) }
     }
 
-    (from, to) = (junction_at(groove.from), junction_at(groove.to))
+    (from, to) = (dot_at(groove.from), dot_at(groove.to))
     way = Direction.all.first_where(way => from.moved(way) == to) else fail Refusal.bad_groove
     carved.cut(Groove(from, way))
   }
 
   for done, pocket in @pockets {
     invariant every it in @pockets[..done] {
-      carved.pockets.get(Junction { q: it.at.0, r: it.at.1 }) == it.holds
+      carved.pockets.get(Dot { q: it.at.0, r: it.at.1 }) == it.holds
     }
 
-    junction = junction_at(pocket.at)
+    dot = dot_at(pocket.at)
     if not (2 <= pocket.holds <= track.largest_pocket) { fail Refusal.bad_pocket }
-    if carved.pockets.has(junction) { fail Refusal.double_pocket }
-    carved.dig(junction, pocket.holds)
+    if carved.pockets.has(dot) { fail Refusal.double_pocket }
+    carved.dig(dot, pocket.holds)
   }
 
   carved
 }
 
-fn junction_at(pair: Pair) -> Junction {
+fn dot_at(pair: Pair) -> Dot {
   (q, r) = pair
   if -rings <= q <= rings and -rings <= r <= rings and (q + r).abs() <= rings {
-    return Junction { q, r }
+    return Dot { q, r }
   }
 
   fail Refusal.off_the_table

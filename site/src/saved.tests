@@ -17,7 +17,7 @@ fn expect_alike(toy: Toy, other: Toy) {
   expect toy.carving == other.carving and toy.rocking == other.rocking and toy.name == other.name
   expect toy.beat == other.beat and toy.lean() == other.lean()
   expect toy.marbles.track == other.marbles.track and toy.marbles.spots == other.marbles.spots
-  expect toy.lone?.seat() == other.lone?.seat() and words.forecast(toy) == words.forecast(other)
+  expect toy.ghost?.seat() == other.ghost?.seat() and words.forecast(toy) == words.forecast(other)
   expect toy.beads.all.map(bead => (bead.color, bead.seed))
     == other.beads.all.map(bead => (bead.color, bead.seed))
 }
@@ -45,7 +45,7 @@ test "so does a Surprise under a drawn loop, saved in the middle of a beat" {
   set_time_limit(2m)
   var toy = Toy(:surprise, 7)
   toy.rock(Rocking.drawn([vec2(0.9, 0.1), vec2(-3, 3), vec2(-0.2, -0.7)]) else panic("it's drawn"))
-  toy.drop_lone(vec2(20, 0), 9)
+  toy.drop_ghost(vec2(20, 0), 9)
   toy.advance(1, 100.3)
   expect_same_future(toy, 500)
 }
@@ -68,7 +68,7 @@ test "any table opens with its beads just where they lay, however it was carved 
   set_time_limit(2m)
   var toy = Toy(:blank)
   toy.recarve(cluster([Cut.groove(0, :east), :groove(0, :southwest)] + cuts))
-  toy.drop_lone(Vec2.zero(), 9)
+  toy.drop_ghost(Vec2.zero(), 9)
   for deed in [Deed.pour(0)] + deeds + [Deed.cut(last)] { deed.apply(edit toy) }
   toy.let_go()
   twin = Toy.opened(SavedTable.of(toy))

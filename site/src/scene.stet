@@ -44,9 +44,9 @@ pub fn draw(
     }
 
     if layers != :overlay { glass.draw(edit pass, stage, toy.beads.all, toy.share) }
-    if toy.lone is some(lone) {
-      marks.draw(edit pass, stage, lone.marks(toy.share))
-      glass.draw(edit pass, stage, [lone.bead], toy.share)
+    if toy.ghost is some(ghost) {
+      marks.draw(edit pass, stage, ghost.marks(toy.share))
+      glass.draw(edit pass, stage, [ghost.bead], toy.share)
     }
 
     marks.draw(edit pass, stage, cursor)

@@ -1,7 +1,7 @@
 // What's drawn, as read from the canvas's pixels.
 import shading { Vec2, vec2 }
 import test_tabs { BrowserTab, TestColor, css, wait }
-import ./carving { Junction }
+import ./carving { Dot }
 import ./helpers/carvings { triangle_and_diamond }
 import ./helpers/pixels { color_near, look }
 import ./helpers/readings { bob, is_pressed, tally }
@@ -126,7 +126,7 @@ test "green and violet chevrons take turns along a groove that two opposite circ
   set_time_limit(5m)
   tab = open_on(desk)
   click_all(tab, ["Blank", "×1", "Overlay", "Eight", "Pause"])
-  stroke_along(tab, Junction { q: -1, r: 3 }, triangle_and_diamond)
+  stroke_along(tab, Dot { q: -1, r: 3 }, triangle_and_diamond)
   click_times(tab, "Zoom in", 3)
   look(tab)
   shared = List.filled_by(20, k => color_close_up(tab, vec2(F32(k) * 0.1 + 1, 0)))

@@ -1,5 +1,5 @@
 // Where a carving's seats are and how they're joined, as it's stated in claims. None of this runs.
-import ./carving { Carving, Groove, Junction, spacing }
+import ./carving { Carving, Dot, Groove, spacing }
 import ./lattice { Direction, Place }
 import ./track { Seat, Track }
 
@@ -7,9 +7,9 @@ import ./track { Seat, Track }
 pub spec fn is_track_of(track: Track, carving: Carving) -> Bool {
   is_laid_up_to(track, carving, last_turn)
     and (every groove in carving.grooves { groove.turn() < last_turn })
-    and every junction: Junction {
-      if is_carved(junction, carving) {
-        any seat in track.seats { junction_at(seat.place) == junction }
+    and every dot: Dot {
+      if is_carved(dot, carving) {
+        any seat in track.seats { dot_at(seat.place) == dot }
       }
     }
 }
@@ -30,25 +30,25 @@ pub spec fn has_one_seat_per_place(track: Track) -> Bool {
   }
 }
 
-pub spec fn is_carved(junction: Junction, carving: Carving) -> Bool {
-  carving.pockets.has(junction)
-    or any groove in carving.grooves { groove.from == junction or groove.to() == junction }
+pub spec fn is_carved(dot: Dot, carving: Carving) -> Bool {
+  carving.pockets.has(dot)
+    or any groove in carving.grooves { groove.from == dot or groove.to() == dot }
 }
 
-// A seat is at a junction that's been carved, or else it's a plain one in a groove, clear of the
+// A seat is at a dot that's been carved, or else it's a plain one in a groove, clear of the
 // pockets.
 pub spec fn is_called_for(seat: Seat, carving: Carving, turn: Int) -> Bool {
-  if junction_at(seat.place) is some(junction) {
-    return is_carved(junction, carving)
-      and seat.capacity == (carving.pockets.get(junction) else 1)
-      and seat.walls == carving.walls(junction)
+  if dot_at(seat.place) is some(dot) {
+    return is_carved(dot, carving)
+      and seat.capacity == (carving.pockets.get(dot) else 1)
+      and seat.walls == carving.walls(dot)
   }
 
   seat.capacity == 1 and seat.walls.is_empty() and any way: Direction {
     steps = steps_past(seat.place, way)
-    junction_behind(seat.place, way) is some(junction)
-      and is_laid(junction, way, carving, turn)
-      and is_clear(junction, way, steps, carving)
+    dot_behind(seat.place, way) is some(dot)
+      and is_laid(dot, way, carving, turn)
+      and is_clear(dot, way, steps, carving)
   }
 }
 
@@ -56,21 +56,20 @@ pub spec fn is_called_for(seat: Seat, carving: Carving, turn: Int) -> Bool {
 // groove.
 pub spec fn has_true_exits(seat: Seat, track: Track, carving: Carving, turn: Int) -> Bool {
   (every way: Direction {
-    if junction_behind(seat.place, way) is some(junction)
-        and is_laid(junction, way, carving, turn) {
+    if dot_behind(seat.place, way) is some(dot) and is_laid(dot, way, carving, turn) {
       any exit in seat.exits { exit.direction == way }
     }
   })
     and (every exit in seat.exits {
       way = exit.direction
       exit.to < track.seats.size
-        and junction_behind(seat.place, way) is some(junction)
-        and is_laid(junction, way, carving, turn)
+        and dot_behind(seat.place, way) is some(dot)
+        and is_laid(dot, way, carving, turn)
         and is_along(
           track.seats[exit.to].place,
-          junction,
+          dot,
           way,
-          next_stop(junction, way, steps_past(seat.place, way), carving),
+          next_stop(dot, way, steps_past(seat.place, way), carving),
         )
     })
     and every later, exit in seat.exits {
@@ -92,25 +91,22 @@ pub spec fn precedence(way: Direction) -> Int {
   }
 }
 
-pub spec fn is_laid(junction: Junction, way: Direction, carving: Carving, turn: Int) -> Bool {
-  junction.is_on_table()
-    and carving.grooves.has(Groove(junction, way))
-    and Groove(junction, way).turn() < turn
+pub spec fn is_laid(dot: Dot, way: Direction, carving: Carving, turn: Int) -> Bool {
+  dot.is_on_table() and carving.grooves.has(Groove(dot, way)) and Groove(dot, way).turn() < turn
 }
 
 // ## Places along a groove
 
-pub spec fn junction_at(place: Place) -> Junction? {
+pub spec fn dot_at(place: Place) -> Dot? {
   if place.q % spacing != 0 or place.r % spacing != 0 { return none }
-  Junction { q: place.q / spacing, r: place.r / spacing }
+  Dot { q: place.q / spacing, r: place.r / spacing }
 }
 
-pub spec fn is_along(place: Place, junction: Junction, way: Direction, steps: Int) -> Bool {
-  place.q == junction.q * spacing + way.q * steps
-    and place.r == junction.r * spacing + way.r * steps
+pub spec fn is_along(place: Place, dot: Dot, way: Direction, steps: Int) -> Bool {
+  place.q == dot.q * spacing + way.q * steps and place.r == dot.r * spacing + way.r * steps
 }
 
-// How far a marble that's going this way is past its latest junction.
+// How far a marble that's going this way is past its latest dot.
 pub spec fn steps_past(place: Place, way: Direction) -> Int {
   claim 0 <= result < spacing
 
@@ -118,29 +114,29 @@ pub spec fn steps_past(place: Place, way: Direction) -> Int {
 }
 
 // It's none if no groove could run this way through this place.
-pub spec fn junction_behind(place: Place, way: Direction) -> Junction? {
+pub spec fn dot_behind(place: Place, way: Direction) -> Dot? {
   steps = steps_past(place, way)
   (q, r) = (place.q - way.q * steps, place.r - way.r * steps)
   if q % spacing != 0 or r % spacing != 0 { return none }
-  Junction { q: q / spacing, r: r / spacing }
+  Dot { q: q / spacing, r: r / spacing }
 }
 
-// How many places of each of its grooves a junction's pocket covers.
-pub spec fn covered(junction: Junction, carving: Carving) -> Int {
-  capacity = carving.pockets.get(junction) else return 0
+// How many places of each of its grooves a dot's pocket covers.
+pub spec fn covered(dot: Dot, carving: Carving) -> Int {
+  capacity = carving.pockets.get(dot) else return 0
   if capacity <= 7 { 1 } else { 2 }
 }
 
-pub spec fn is_clear(junction: Junction, way: Direction, steps: Int, carving: Carving) -> Bool {
-  require junction.is_on_table()
+pub spec fn is_clear(dot: Dot, way: Direction, steps: Int, carving: Carving) -> Bool {
+  require dot.is_on_table()
 
-  covered(junction, carving) < steps < spacing - covered(junction.moved(way), carving)
+  covered(dot, carving) < steps < spacing - covered(dot.moved(way), carving)
 }
 
-// How far along a groove the next seat is. If the rest is covered, that's the junction at its end.
-pub spec fn next_stop(junction: Junction, way: Direction, steps: Int, carving: Carving) -> Int {
-  require junction.is_on_table()
+// How far along a groove the next seat is. If the rest is covered, that's the dot at its end.
+pub spec fn next_stop(dot: Dot, way: Direction, steps: Int, carving: Carving) -> Int {
+  require dot.is_on_table()
 
-  next = max(steps, covered(junction, carving)) + 1
-  if is_clear(junction, way, next, carving) { next } else { spacing }
+  next = max(steps, covered(dot, carving)) + 1
+  if is_clear(dot, way, next, carving) { next } else { spacing }
 }

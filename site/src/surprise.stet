@@ -1,6 +1,6 @@
 // A random carving of closed loops, which is the same in each sixth of the table.
 import random
-import ./carving { Carving, Groove, Junction, junctions }
+import ./carving { Carving, Dot, Groove, dots }
 import ./chisel { Chisel }
 import ./lattice { Direction }
 import ./track { Capacity }
@@ -8,15 +8,15 @@ import ./track { Capacity }
 // Each is six copies of one loop, and no two touch. The large ones are tried first, and smaller
 // ones then fill the gaps.
 pub fn loops(seed: Int) -> List<Carving> {
-  var rng = random.new(u64(seed)), kept = List<Carving>(), taken = Set<Junction>()
+  var rng = random.new(u64(seed)), kept = List<Carving>(), taken = Set<Dot>()
   for longest_side in reverse 1..=6 {
     for _ in 0..250 {
-      start = junctions[rng.below(junctions.size)]
+      start = dots[rng.below(dots.size)]
       sides = random_sides(edit rng, longest_side)
       passed = six_copies(outline(start, sides))
       if not passed.all(at => at.is_on_table() and not taken.has(at)) { continue }
       if Set.of(passed).size < passed.size { continue }
-      for junction in passed { taken.add(junction) }
+      for dot in passed { taken.add(dot) }
       kept.push(cut_loop(start, sides, 3 + 2 * rng.below(3)).repeated(6))
     }
   }
@@ -34,8 +34,8 @@ fn random_sides(edit rng: random.Rng, longest: Int) -> List<Int> {
   sides[turn..] + sides[..turn]
 }
 
-fn outline(start: Junction, sides: [Int]) -> List<Junction> {
-  var passed = List<Junction>(), at = start
+fn outline(start: Dot, sides: [Int]) -> List<Dot> {
+  var passed = List<Dot>(), at = start
   for k, direction in Direction.all {
     for _ in 0..sides[k] {
       at = at.moved(direction)
@@ -46,11 +46,11 @@ fn outline(start: Junction, sides: [Int]) -> List<Junction> {
   passed
 }
 
-fn six_copies(passed: [Junction]) -> List<Junction> {
-  passed.flat_map(junction => List.filled_by(6, sixths => junction.turned(sixths)))
+fn six_copies(passed: [Dot]) -> List<Dot> {
+  passed.flat_map(dot => List.filled_by(6, sixths => dot.turned(sixths)))
 }
 
-fn cut_loop(start: Junction, sides: [Int], capacity: Capacity) -> Carving {
+fn cut_loop(start: Dot, sides: [Int], capacity: Capacity) -> Carving {
   var chisel = Chisel(start.q, start.r)
   for k, direction in Direction.all {
     chisel.go(direction, sides[k])
@@ -64,7 +64,7 @@ fn cut_loop(start: Junction, sides: [Int], capacity: Capacity) -> Carving {
 pub fn bridges(loops: [Carving], seed: Int) -> Carving {
   var rng = random.new(u64(seed)), cut = Carving()
   for _ in 0..60 {
-    groove = Groove(junctions[rng.below(junctions.size)], Direction.all[rng.below(6)])
+    groove = Groove(dots[rng.below(dots.size)], Direction.all[rng.below(6)])
     here = loops.find_where(it => not it.ways_out(groove.from).is_empty()) else continue
     there = loops.find_where(it => not it.ways_out(groove.to()).is_empty()) else continue
     if here != there and cut.grooves.size < 4 { cut.cut(groove) }
@@ -77,5 +77,5 @@ test "each seed gives its own loops, which are closed, and have bridges between 
   seed = each(0..5)
   made = loops(seed)
   expect made.size >= 5 and made != loops(seed + 1) and not bridges(made, seed).grooves.is_empty()
-  expect made.all(it => junctions.all(junction => it.ways_out(junction).size is 0 | 2))
+  expect made.all(it => dots.all(dot => it.ways_out(dot).size is 0 | 2))
 }

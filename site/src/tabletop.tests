@@ -168,7 +168,7 @@ test "at any size or zoom, a drag between two dots or a tap between them cuts th
   click_times(tab, "Zoom in", zooms)
   bead = bead_width(tab) * F32(1 << zooms)
   var rng = random.new(width + zooms), expected = Set<Groove>()
-  for k, dot in carving.junctions.filter(it => it.ring() <= 2) {
+  for k, dot in carving.dots.filter(it => it.ring() <= 2) {
     way = Direction.all[rng.below(6)]
     (from, to) = (plane.middle_of(dot) * bead, plane.middle_of(dot.moved(way)) * bead)
     (one_way, another) = (direction(F32(rng.below(360))), direction(F32(rng.below(360))))

@@ -1,6 +1,6 @@
 import shading { Vec2, vec2 }
 import test_tabs { BrowserTab, TestColor, wait }
-import ./carving { Groove, Junction }
+import ./carving { Dot, Groove }
 import ./helpers/mills { shows_mill, tab_with_handmade_mill }
 import ./helpers/pixels { color_near, is_hollow, look }
 import ./helpers/readings {
@@ -77,7 +77,7 @@ test "Undo takes back 20 of 21 strokes, and Redo makes them all again" {
   set_time_limit(10m)
   tab = open_on(desk)
   start_blank(tab)
-  row = List.filled_by(21, k => Groove(Junction { q: k - 10, r: 0 }, :east))
+  row = List.filled_by(21, k => Groove(Dot { q: k - 10, r: 0 }, :east))
   for groove in row { stroke_along(tab, groove.from, [:east]) }
   click_times(tab, "Undo", 20)
   expect tab.is_disabled("Undo") and downloaded_grooves(tab) == Set.of(row[..1])

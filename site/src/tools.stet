@@ -1,7 +1,7 @@
 // The tools, and what a stroke of each does to the toy.
 import math { tau }
 import shading { Vec2, direction, rgb }
-import ./carving { Carving, Copies, Groove, Junction, spacing }
+import ./carving { Carving, Copies, Dot, Groove, spacing }
 import ./glass { Glass }
 import ./hollows
 import ./marks { Mark }
@@ -49,13 +49,13 @@ fn Brush.turns(self) -> List<Int> { List.filled_by(@copies, k => k * 6 / @copies
 
 // Outlines where the tool would work.
 pub fn Brush.cursor(self, point: Vec2) -> List<Mark> {
-  if not plane.nearest_junction(point).is_on_table() { return [] }
+  if not plane.nearest_dot(point).is_on_table() { return [] }
   (points, turns) = (@points(point), @turns())
   List.filled_by(points.size, k => {
-    (at, junction) = (points[k], plane.middle_of(plane.nearest_junction(point).turned(turns[k])))
+    (at, dot) = (points[k], plane.middle_of(plane.nearest_dot(point).turned(turns[k])))
     (middle, radius) = match @tool {
-      :carve => (junction, hollows.radius_for(1))
-      :pocket => (junction, hollows.radius_for(@capacity))
+      :carve => (dot, hollows.radius_for(1))
+      :pocket => (dot, hollows.radius_for(@capacity))
       :fill => (at, fill_reach)
       :pour | :scoop => (at, cup_reach)
       :trace => (at, trace_reach)
@@ -65,12 +65,12 @@ pub fn Brush.cursor(self, point: Vec2) -> List<Mark> {
   })
 }
 
-// One press of the pointer. `chisel` is the junction that the last groove was cut to, and `due` is
-// how many marbles it's time to pour.
-pub type Stroke { brush: Brush, pub readonly point: Vec2, chisel: Junction, due: F32 = 1 }
+// One press of the pointer. `chisel` is the dot that the last groove was cut to, and `due` is how
+// many marbles it's time to pour.
+pub type Stroke { brush: Brush, pub readonly point: Vec2, chisel: Dot, due: F32 = 1 }
 
 pub fn Stroke.new(brush: Brush, point: Vec2) -> Stroke {
-  Stroke { brush, point, chisel: plane.nearest_junction(point) }
+  Stroke { brush, point, chisel: plane.nearest_dot(point) }
 }
 
 // The cup works for as long as it's held, even if the pointer is still.
@@ -110,8 +110,8 @@ fn Stroke.joins_dots(self, point: Vec2) -> Bool {
   @brush.tool == :carve and from != to
 }
 
-fn dot_at(point: Vec2) -> Junction? {
-  nearest = plane.nearest_junction(point)
+fn dot_at(point: Vec2) -> Dot? {
+  nearest = plane.nearest_dot(point)
   if (point - plane.middle_of(nearest)).length() < dot_reach { nearest } else { none }
 }
 
@@ -125,13 +125,13 @@ pub fn Stroke.lift(edit self, point: Vec2, has_moved: Bool, edit toy: Toy) {
   is_tap = not has_moved and not joins_dots
   if joins_dots { @move_to(point, edit toy) }
   @hold(edit toy, 0)
-  if @brush.tool == :trace { toy.drop_lone(@point, trace_reach) }
+  if @brush.tool == :trace { toy.drop_ghost(@point, trace_reach) }
   var carving = copy toy.carving
   if is_tap {
     if @brush.tool == :carve { @cut(edit carving, plane.nearest_groove(@point)) }
     @touch(edit carving, @point)
   } else if @brush.tool == :carve {
-    @chisel_toward(edit carving, plane.middle_of(plane.nearest_junction(@point)))
+    @chisel_toward(edit carving, plane.middle_of(plane.nearest_dot(@point)))
   }
 
   toy.recarve(carving)
@@ -153,32 +153,32 @@ fn Stroke.cut(self, edit carving: Carving, groove: Groove) {
 
 fn Stroke.touch(self, edit carving: Carving, point: Vec2) {
   if @brush.tool == :pocket {
-    junction = plane.nearest_junction(point)
-    for sixths in @brush.turns() { carving.dig(junction.turned(sixths), @brush.capacity) }
+    dot = plane.nearest_dot(point)
+    for sixths in @brush.turns() { carving.dig(dot.turned(sixths), @brush.capacity) }
   } else if @brush.tool == :fill {
     // All the copies look before any fills, since they may share the middle pocket.
     for found in @brush.turns().filter_map(sixths => fillable_at(carving, point, sixths)) {
       match found {
-        :pocket(junction) => carving.dig(junction, 1)
+        :pocket(dot) => carving.dig(dot, 1)
         :groove(groove) => carving.fill(groove)
       }
     }
   }
 }
 
-type Fillable = pocket(Junction) | groove(Groove)
+type Fillable = pocket(Dot) | groove(Groove)
 
 // The pocket, or else the groove, that's at a point once that's been turned by some sixths.
 fn fillable_at(carving: Carving, point: Vec2, sixths: Int) -> Fillable? {
-  (junction, groove) = (plane.nearest_junction(point), plane.nearest_groove(point))
-  capacity = carving.capacity(junction.turned(sixths))
+  (dot, groove) = (plane.nearest_dot(point), plane.nearest_groove(point))
+  capacity = carving.capacity(dot.turned(sixths))
   (from, to) = (plane.middle_of(groove.from), plane.middle_of(groove.to()))
   is_in_pocket =
-    capacity > 1 and (point - plane.middle_of(junction)).length() < hollows.radius_for(capacity)
+    capacity > 1 and (point - plane.middle_of(dot)).length() < hollows.radius_for(capacity)
 
   // Large pockets can cover all of a groove, so its middle always counts as its own.
   is_mid_groove = carving.grooves.has(groove.turned(sixths))
     and (point - from.mix(to, 0.5)).length() < hollows.radius_for(1)
-  if is_in_pocket and not is_mid_groove { return :pocket(junction.turned(sixths)) }
+  if is_in_pocket and not is_mid_groove { return :pocket(dot.turned(sixths)) }
   if distance_to_line(point, from, to) < fill_reach { :groove(groove.turned(sixths)) } else { none }
 }

@@ -12,12 +12,12 @@ fn drag(edit toy: Toy, brush: Brush, points: [Vec2]) {
 
 fn single(tool: Tool) -> Brush { Brush { tool, copies: 1 } }
 
-test "a shaky drag cuts a straight groove, as far as the junction that's nearest its end" {
+test "a shaky drag cuts a straight groove, as far as the dot that's nearest its end" {
   var toy = Toy(:blank)
   drag(edit toy, single(:carve), [
     vec2(0.5, 0.5), vec2(3, -1), vec2(6, 1.2), vec2(9, -1), vec2(10.5, 0),
   ])
-  expect toy.carving.grooves == Set.of(List.filled_by(3, q => Groove(Junction { q, r: 0 }, :east)))
+  expect toy.carving.grooves == Set.of(List.filled_by(3, q => Groove(Dot { q, r: 0 }, :east)))
 }
 
 test "a tap cuts the nearest groove, once in each third of the table" {
@@ -67,10 +67,10 @@ test "any one groove or pocket can be filled by a tap near its middle, which fil
     expect after_filling(carved, halfway + slip) == expected
   }
 
-  for junction, _ in carved.pockets {
+  for dot, _ in carved.pockets {
     var expected = copy carved
-    expected.dig(junction, 1)
-    expect after_filling(carved, plane.middle_of(junction) + slip) == expected
+    expected.dig(dot, 1)
+    expect after_filling(carved, plane.middle_of(dot) + slip) == expected
   }
 }
 

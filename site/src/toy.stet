@@ -3,10 +3,10 @@ import shading { Rgb, Vec2 }
 import ./beads { Bead, Beads }
 import ./carving { Carving }
 import ./chart { Chart }
+import ./ghost { Ghost, Whereabouts }
 import ./hollows
 import ./lattice { Tilt }
 import ./layout { Layout }
-import ./lone { Lone, Whereabouts }
 import ./marbles { MarbleId, Marbles }
 import ./names { Name }
 import ./patterns { Pattern }
@@ -21,18 +21,18 @@ pub const marble_count = 2400
 // All that a beat changes, as it was before one.
 data Earlier { spots: List<SeatId?>, beads: List<Bead>, ghost: Whereabouts? }
 
-spec fn Earlier.fits(self, crowd: Marbles, lone: Lone?) -> Bool {
+spec fn Earlier.fits(self, crowd: Marbles, ghost: Ghost?) -> Bool {
   crowd.can_seat(@spots)
     and @spots.count(spot => spot is none) == crowd.in_cup
     and (every marble, spot in @spots { (spot is none) == (crowd.spots[marble] is none) })
-    and (@ghost is none) == (lone is none)
-    and if @ghost is some(ghost) { ghost.seat < crowd.track.seats.size }
+    and (@ghost is none) == (ghost is none)
+    and if @ghost is some(was) { was.seat < crowd.track.seats.size }
 }
 
 spec fn Earlier.describes(self, shown: Toy) -> Bool {
   shown.marbles.spots == @spots
     and shown.beads.lie_like(@beads)
-    and shown.lone?.seat() == @ghost?.seat
+    and shown.ghost?.seat() == @ghost?.seat
 }
 
 // `beat` is the next one to be played, and `share` is how much of the last one has been shown.
@@ -47,7 +47,7 @@ pub type Toy {
   pub readonly marbles: Marbles,
   pub readonly chart: Chart,
   pub readonly beads: Beads,
-  pub readonly lone: Lone? = none,
+  pub readonly ghost: Ghost? = none,
   pub readonly beat: Beat = 0,
   pub readonly share: F32 = 0,
   pub readonly hand: Vec2? = none,
@@ -57,13 +57,13 @@ pub type Toy {
   // The marbles roll on the present carving, and that's what is drawn.
   claim @marbles.track == @carving.track() and identical(@chart.hollows, hollows.of(@carving))
   // The ghost always has a seat, on the same track as the crowd.
-  claim if @lone is some(lone) {
-    lone.marbles.track == @marbles.track and lone.seat() is not none
+  claim if @ghost is some(ghost) {
+    ghost.marbles.track == @marbles.track and ghost.seat() is not none
   }
   // The overlay is never out of date.
   claim @chart.overlay.survey.track == @marbles.track and @chart.overlay.survey.rocking == @rocking
   // A remembered beat has the marbles that are on the table now, in seats that are still there.
-  claim @past.size <= beats_per_lap and every earlier in @past { earlier.fits(@marbles, @lone) }
+  claim @past.size <= beats_per_lap and every earlier in @past { earlier.fits(@marbles, @ghost) }
   // No beat can be taken back past a change.
   claim every pub method except [advance, step, back] {
     @past.is_empty() or @is_unchanged_since(old self)
@@ -79,7 +79,7 @@ pub type Toy {
 spec fn Toy.is_unchanged_since(self, before: Toy) -> Bool {
   identical(@past, before.past)
     and @marbles.spots == before.marbles.spots
-    and @lone?.seat() == before.lone?.seat()
+    and @ghost?.seat() == before.ghost?.seat()
     and @carving == before.carving
     and @rocking == before.rocking
     and @beat == before.beat
@@ -87,7 +87,7 @@ spec fn Toy.is_unchanged_since(self, before: Toy) -> Bool {
 
 spec fn Toy.is_at_rest(self) -> Bool {
   (every bead in @beads.all { bead.is_at_rest() })
-    and if @lone is some(lone) { lone.bead.is_at_rest() }
+    and if @ghost is some(ghost) { ghost.bead.is_at_rest() }
 }
 
 // ## Setting out
@@ -122,7 +122,7 @@ pub fn Toy.opened(written: SavedTable, pattern: Pattern? = none) -> Toy {
     rocking: tilts,
     marbles: seated,
     beads: Beads.restored(written.resting(), seated),
-    lone: written.ghost_seat(track).map(seat => Lone(track, seat)),
+    ghost: written.ghost_seat(track).map(seat => Ghost(track, seat)),
     chart: Chart(carved, track, tilts),
     beat,
     share,
@@ -168,11 +168,11 @@ pub fn Toy.scoop(edit self, point: Vec2, reach: F32) {
   }
 }
 
-// Moves the lone marble to the nearest seat, or takes it away if there's none in reach.
-pub fn Toy.drop_lone(edit self, point: Vec2, reach: F32) {
+// Moves the ghost to the nearest seat, or takes it away if there's none in reach.
+pub fn Toy.drop_ghost(edit self, point: Vec2, reach: F32) {
   nearest = plane.seats_near(point, reach, @marbles.track).first()
-  if @lone?.seat() != nearest { @forget_beats() }
-  @lone = nearest.map(seat => Lone(@marbles.track, seat))
+  if @ghost?.seat() != nearest { @forget_beats() }
+  @ghost = nearest.map(seat => Ghost(@marbles.track, seat))
 }
 
 // Marbles that lose their seats go to the cup.
@@ -184,8 +184,8 @@ pub fn Toy.recarve(edit self, take carving: Carving) {
   track = carving.track()
   @marbles.recarve(track)
   @beads.refit(@marbles)
-  if edit @lone is some(lone) { lone.recarve(track) }
-  if @lone?.seat() is none { @lone = none }
+  if edit @ghost is some(ghost) { ghost.recarve(track) }
+  if @ghost?.seat() is none { @ghost = none }
   @chart = Chart(carving, track, @rocking)
   @carving = carving
   prove @past.is_empty()
@@ -219,7 +219,7 @@ pub fn Toy.rock(edit self, take loop_of_tilts: Rocking) {
 fn Toy.stop_climbing(edit self) {
   lean = @lean()
   @beads.stop_climbing(@share, lean)
-  if edit @lone is some(lone) { lone.stop_climbing(@share, lean) }
+  if edit @ghost is some(ghost) { ghost.stop_climbing(@share, lean) }
 }
 
 // ## Beats
@@ -245,15 +245,15 @@ pub fn Toy.advance(edit self, seconds: F32, beats: F32) {
 pub fn Toy.step(edit self) {
   claim Toy.play_beat.calls.size == 1
   claim @marbles.have_rolled_from(old @marbles, @shown_tilt())
-  claim @lone?.seat()
-    == (old @lone)?.seat().map(seat => @marbles.track.lone_step(seat, @shown_tilt()))
+  claim @ghost?.seat()
+    == (old @ghost)?.seat().map(seat => @marbles.track.lone_step(seat, @shown_tilt()))
   claim @beat == (old @beat + 1) % beats_per_lap and identical(@share, old @share)
   claim @rocking == old @rocking and identical(@hand, old @hand)
   claim @is_at_rest() and @past.size == min(old @past.size + 1, beats_per_lap)
 
   @play_beat()
   @beads.settle(@marbles)
-  if edit @lone is some(lone) { lone.finish_glide() }
+  if edit @ghost is some(ghost) { ghost.finish_glide() }
 }
 
 pub fn Toy.can_go_back(self) -> Bool { not @past.is_empty() }
@@ -278,7 +278,7 @@ pub fn Toy.back(edit self) {
   @marbles.put_back(earlier.spots)
   @beads.put_back(earlier.beads)
   @beads.settle(@marbles)
-  if edit @lone is some(lone) and earlier.ghost is some(ghost) { lone.put_back(ghost) }
+  if edit @ghost is some(ghost) and earlier.ghost is some(was) { ghost.put_back(was) }
   @beat = rocking.previous_beat(@beat)
 }
 
@@ -298,8 +298,8 @@ spec fn Toy.shown_tilt(self) -> Tilt {
 fn Toy.play_beat(edit self) {
   // The crowd and the ghost both roll by the tilt that's shown.
   claim @marbles.have_rolled_from(old @marbles, @shown_tilt())
-  claim @lone?.seat()
-    == (old @lone)?.seat().map(seat => @marbles.track.lone_step(seat, @shown_tilt()))
+  claim @ghost?.seat()
+    == (old @ghost)?.seat().map(seat => @marbles.track.lone_step(seat, @shown_tilt()))
   claim @beat == (old @beat + 1) % beats_per_lap
     and @rocking == old @rocking
     and identical(@hand, old @hand)
@@ -312,10 +312,10 @@ fn Toy.play_beat(edit self) {
   }
 
   tilt = if @hand is some(lean) { plane.tilt_of(lean) } else { @rocking.tilts[@beat] }
-  before = Earlier { spots: @marbles.spots, beads: @beads.all, ghost: @lone?.whereabouts() }
+  before = Earlier { spots: @marbles.spots, beads: @beads.all, ghost: @ghost?.whereabouts() }
   @marbles.roll(tilt)
   @beads.follow(before.spots, @marbles, plane.lean_of(tilt))
-  if edit @lone is some(lone) { lone.roll(tilt) }
+  if edit @ghost is some(ghost) { ghost.roll(tilt) }
   @beat = rocking.next_beat(@beat)
   if @past.size == beats_per_lap { _ = @past.remove(0) }
   @past.push(Frozen.of(before))
@@ -332,14 +332,14 @@ pub fn Toy.lean(self) -> Vec2 {
   @rocking.lean((@beat + beats_per_lap - beats_back) % beats_per_lap, share)
 }
 
-// The route that the lone marble will end up on. The survey is of the motor's loop, so it says
-// nothing of a table that's held by hand.
-pub fn Toy.lone_route(self) -> read Route? {
-  claim (result is none) == (@lone is none or @hand is not none)
-  claim if result is some(route) and @lone?.seat() is some(seat) {
+// The route that the ghost will end up on. The survey is of the motor's loop, so it says nothing of
+// a table that's held by hand.
+pub fn Toy.ghost_route(self) -> read Route? {
+  claim (result is none) == (@ghost is none or @hand is not none)
+  claim if result is some(route) and @ghost?.seat() is some(seat) {
     route.is_reached_from(seat, @beat, @marbles.track, @rocking)
   }
 
   if @hand is not none { return none }
-  @chart.overlay.survey.route_from(try @lone?.seat(), @beat)
+  @chart.overlay.survey.route_from(try @ghost?.seat(), @beat)
 }

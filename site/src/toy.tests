@@ -37,44 +37,44 @@ test "a table that's held by hand sends its marbles that way, until the motor ta
   expect toy.lean().x > 0.8
 }
 
-test "wherever and whenever the lone marble is dropped, it does as the overlay said" {
+test "wherever and whenever the ghost is dropped, it does as the overlay said" {
   var toy = Toy(each(Pattern.pumps, :streets))
   toy.advance(1, each(0.0, 31.0))
-  toy.drop_lone(vec2(each(5.0, 21.0, 44.0), 0), 9)
-  said = copy toy.lone_route() else panic("there's a seat near")
-  var lone = toy.lone else panic("it was dropped")
-  for tilt in toy.rocking.tilts[toy.beat..] { lone.roll(tilt) }
+  toy.drop_ghost(vec2(each(5.0, 21.0, 44.0), 0), 9)
+  said = copy toy.ghost_route() else panic("there's a seat near")
+  var ghost = toy.ghost else panic("it was dropped")
+  for tilt in toy.rocking.tilts[toy.beat..] { ghost.roll(tilt) }
   for _ in 0..40 {
-    for tilt in toy.rocking.tilts { lone.roll(tilt) }
+    for tilt in toy.rocking.tilts { ghost.roll(tilt) }
   }
 
   var visited = Set<SeatId?>()
   for beat in 0..said.hops.size {
-    visited.add(lone.seat())
-    lone.roll(toy.rocking.tilts[beat % beats_per_lap])
+    visited.add(ghost.seat())
+    ghost.roll(toy.rocking.tilts[beat % beats_per_lap])
   }
 
   expect visited == Set.of(said.hops.map(hop => some(hop.from)))
 }
 
-test "the lone marble leaves the crowd alone, and goes when its seat does" {
+test "the ghost leaves the crowd alone, and goes when its seat does" {
   var toy = Toy(:wheels), without = Toy(:wheels)
-  toy.drop_lone(vec2(4, 0), 1)
+  toy.drop_ghost(vec2(4, 0), 1)
   toy.advance(1, 30)
   without.advance(1, 30)
-  expect toy.lone is not none and toy.marbles.spots == without.marbles.spots
+  expect toy.ghost is not none and toy.marbles.spots == without.marbles.spots
   toy.recarve(Carving())
-  expect toy.lone is none and toy.marbles.in_cup == marble_count
+  expect toy.ghost is none and toy.marbles.in_cup == marble_count
 }
 
-test "the lone marble stays where it is while the seats are numbered afresh around it" {
+test "the ghost stays where it is while the seats are numbered afresh around it" {
   var toy = Toy(:blank), carved = Carving()
   carved.cut(Groove(middle, :east))
   toy.recarve(carved)
-  toy.drop_lone(vec2(2, 0), 1)
+  toy.drop_ghost(vec2(2, 0), 1)
   carved.cut(Groove(middle, :northwest))
   toy.recarve(carved)
-  expect toy.lone?.marbles.place_of(0) == lattice.Place { q: 2, r: 0 }
+  expect toy.ghost?.marbles.place_of(0) == lattice.Place { q: 2, r: 0 }
 }
 
 test "five beads stay wholly west of the border between two large pockets, until a groove is cut" {
@@ -95,14 +95,14 @@ test "five beads stay wholly west of the border between two large pockets, until
 
 // How far the ghost's halo rises from the start of the latest beat to its end.
 fn ghost_rise(toy: Toy) -> F32 {
-  lone = toy.lone else return 0
-  halos = [F32(0), 1].map(share => lone.marks(share).last()?.from else panic("it has a halo"))
+  ghost = toy.ghost else return 0
+  halos = [F32(0), 1].map(share => ghost.marks(share).last()?.from else panic("it has a halo"))
   (halos[0] - halos[1]).dot(toy.lean().normalize_or_zero())
 }
 
 test "the ghost doesn't climb out of the pockets of a wheel" {
   var toy = Toy(:wheels)
-  toy.drop_lone(vec2(20, 0), 9)
+  toy.drop_ghost(vec2(20, 0), 9)
   toy.advance(1, 0.5)
   for _ in 0..2 * beats_per_lap {
     toy.advance(1, 1)
@@ -116,7 +116,7 @@ test "the ghost never rolls uphill, however the table is carved and rocked" (
 ) {
   var toy = Toy(:blank)
   toy.recarve(cluster([Cut.groove(0, :east), :groove(0, :southwest), :dig(1, 1)] + cuts))
-  toy.drop_lone(Vec2.zero(), 9)
+  toy.drop_ghost(Vec2.zero(), 9)
   for deed in deeds {
     deed.apply(edit toy)
 
@@ -130,7 +130,7 @@ test "the ghost never rolls uphill, however the table is carved and rocked" (
 test "stepping gives just what playing would have, with every bead at rest" {
   set_time_limit(2m)
   var stepped = Toy(each(Pattern.pumps, :dividers, :surprise))
-  stepped.drop_lone(vec2(20, 0), 9)
+  stepped.drop_ghost(vec2(20, 0), 9)
   stepped.advance(1, 3.25)
   var played = copy stepped
   for _ in 0..80 {
@@ -144,7 +144,7 @@ test "stepping gives just what playing would have, with every bead at rest" {
 test "a lap of Pumps is taken back in every seat and color, and stepped through again" {
   set_time_limit(2m)
   var toy = Toy(:pumps), noted = List<(Seen, Vec2)>()
-  toy.drop_lone(vec2(20, 0), 9)
+  toy.drop_ghost(vec2(20, 0), 9)
   toy.advance(1, 100.25)
   for _ in 0..72 {
     noted.push((seen(toy), toy.lean()))
@@ -194,8 +194,8 @@ fn Upset.apply(self, edit toy: Toy, at: Vec2) {
     :carve => toy.recarve(cluster([]))
     :pour => toy.pour(at, 4, white)
     :scoop => toy.scoop(at, 4)
-    :move_ghost => toy.drop_lone(at, 3)
-    :lift_ghost => toy.drop_lone(vec2(-40, 0), 3)
+    :move_ghost => toy.drop_ghost(at, 3)
+    :lift_ghost => toy.drop_ghost(vec2(-40, 0), 3)
     :rock => toy.rock(toy.rocking.reversed())
     :hold => toy.hold_at(vec2(1, 0))
   }

@@ -19,7 +19,7 @@ test "a tie goes to the groove that was cut first" {
 }
 
 test "a closed branch is passed over for the next steepest, but never for one that climbs" {
-  junction = fork().seats[0]
-  expect junction.way_down(toward_east, seat => seat != 2)?.to == 1
-  expect junction.way_down(toward_east, seat => seat == 3) is none
+  hub = fork().seats[0]
+  expect hub.way_down(toward_east, seat => seat != 2)?.to == 1
+  expect hub.way_down(toward_east, seat => seat == 3) is none
 }

@@ -70,7 +70,7 @@ fn polished(point: Vec2, stage: Stage) -> Rgb {
   grain * (0.72 + sheen * 0.62) + lamplight * (sheen * sheen * 0.022 * (0.4 + pores))
 }
 
-// A small dent marks each junction, to carve by. Every second row of them is shifted by a half.
+// A small dent marks each dot, to carve by. Every second row of them is shifted by a half.
 fn dimple(point: Vec2, stage: Stage) -> F32 {
   cell = vec2(1, 1.7320508) * carving.spacing
   in_even_row = point - (point / cell).map(round) * cell

@@ -8,7 +8,7 @@ pub fn caption(toy: Toy) -> Text { toy.pattern?.caption else title(toy) }
 
 // What Trace says of the route that its ghost will end up on.
 pub fn forecast(toy: Toy) -> Text {
-  spec fate = toy.lone_route()?.fate
+  spec fate = toy.ghost_route()?.fate
   claim result.is_empty() == (fate is none)
   claim if fate == :sticks { result == "Your lone marble will stick." }
   claim if fate == :clockwise {
@@ -19,7 +19,7 @@ pub fn forecast(toy: Toy) -> Text {
     result.starts_with("Your lone marble will circulate counterclockwise,")
   }
 
-  route = toy.lone_route() else return ""
+  route = toy.ghost_route() else return ""
   if route.fate == :sticks { return "Your lone marble will stick." }
   laps = (route.hops.size / beats_per_lap).with_noun("lap", "laps")
   "Your lone marble will circulate {route.fate.name}, on a route that takes {laps} of the dial."

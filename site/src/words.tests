@@ -6,8 +6,8 @@ import ./helpers/tracks { watch_alone }
 test "Trace counts the laps that a real marble takes, and keeps to its word as the ghost rolls" {
   var toy = Toy(:pumps)
   toy.advance(1, 31)
-  toy.drop_lone(vec2(44, 0), 9)
-  seat = toy.lone?.seat() else panic("it was dropped")
+  toy.drop_ghost(vec2(44, 0), 9)
+  seat = toy.ghost?.seat() else panic("it was dropped")
   laps = watch_alone(toy.marbles.track, toy.rocking, seat, toy.beat).size / beats_per_lap
   said = forecast(toy)
   expect laps > 1 and said.ends_with("on a route that takes {laps} laps of the dial.")

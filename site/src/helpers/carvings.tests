@@ -1,12 +1,12 @@
 // Carvings that several tests begin with.
 import shading { Vec2 }
-import ../carving { Carving, Groove, Junction, middle }
+import ../carving { Carving, Dot, Groove, middle }
 import ../hollows { Hollow }
 import ../lattice { Direction }
 import ../track { Capacity }
 
 // Cuts a groove that goes in each of these directions in turn.
-pub fn path(directions: [Direction], from: Junction = middle) -> Carving {
+pub fn path(directions: [Direction], from: Dot = middle) -> Carving {
   var carved = Carving(), at = from
   for direction in directions {
     carved.cut(Groove(at, direction))
@@ -24,7 +24,7 @@ pub const triangle_and_diamond: List<Direction> = [
 ]
 
 // A dot and the six around it, which is all that can crowd a pocket.
-pub const cluster_dots: List<Junction> =
+pub const cluster_dots: List<Dot> =
   [middle] + Direction.all.map(direction => middle.moved(direction))
 
 pub type ClusterDot = Int where 0 <= it < 7

@@ -1,7 +1,7 @@
 // Opening the page, and what a person does there.
 import shading { Vec2, vec2 }
 import test_tabs { BrowserTab, css, open_blank_tab, wait }
-import ../carving { Junction }
+import ../carving { Dot }
 import ../lattice { Direction }
 import ../plane
 
@@ -65,8 +65,8 @@ pub fn stroke(tab: BrowserTab, points: [Vec2]) {
 }
 
 // Drags from a dot to the next in each of these directions in turn.
-pub fn stroke_along(tab: BrowserTab, from: Junction, ways: [Direction]) {
-  var dots: List<Junction> = [from]
+pub fn stroke_along(tab: BrowserTab, from: Dot, ways: [Direction]) {
+  var dots: List<Dot> = [from]
   for k, way in ways { dots.push(dots[k].moved(way)) }
   stroke(tab, dots.map(plane.middle_of))
 }

@@ -20,21 +20,21 @@ pub fn mill() -> Toy {
   toy.rock(Motion.eight.rocking())
   toy.recarve(chisel.carving)
   for _ in 0..3 { toy.pour(vec2(12, 0), 1, Glass.jade.color()) }
-  toy.drop_lone(vec2(12, 0), 1)
+  toy.drop_ghost(vec2(12, 0), 1)
   toy
 }
 
 // Every groove, the largest pocket at every dot, and every marble out of the cup.
 pub fn largest() -> Toy {
   var carved = Carving(), toy = Toy(:blank)
-  for dot in carving.junctions {
+  for dot in carving.dots {
     carved.dig(dot, 12)
     for way in Direction.all { carved.cut(Groove(dot, way)) }
   }
 
   toy.recarve(carved)
   for k in 0..marble_count {
-    toy.pour(plane.middle_of(carving.junctions[k / 3]), 1, Glass.ruby.shifted(k).color())
+    toy.pour(plane.middle_of(carving.dots[k / 3]), 1, Glass.ruby.shifted(k).color())
   }
 
   toy
@@ -88,12 +88,12 @@ pub fn seen(toy: Toy) -> Seen {
     spots: toy.marbles.spots,
     counts: toy.marbles.counts,
     beads: toy.beads.all.map(bead => (bead.color, bead.seed, bead.to)),
-    ghost: toy.lone?.seat(),
-    trail: if toy.lone is some(lone) { lone.marks(1).map(mark => mark.from) } else { [] },
+    ghost: toy.ghost?.seat(),
+    trail: if toy.ghost is some(ghost) { ghost.marks(1).map(mark => mark.from) } else { [] },
   }
 }
 
 pub fn is_at_rest(toy: Toy) -> Bool {
-  ghost: List<Bead> = if toy.lone is some(lone) { [lone.bead] } else { [] }
-  (toy.beads.all + ghost).all(bead => bead.from == bead.to and bead.swerve == Vec2.zero())
+  ghosts: List<Bead> = if toy.ghost is some(ghost) { [ghost.bead] } else { [] }
+  (toy.beads.all + ghosts).all(bead => bead.from == bead.to and bead.swerve == Vec2.zero())
 }

@@ -8,15 +8,15 @@ import ../track { Capacity, SeatId, Track }
 pub const toward_east = Tilt { east: 1000, southeast: 500 }
 pub const toward_west = Tilt { east: -1000, southeast: -500 }
 
-// Seat 0 is a junction, with branches to seat 1 in the southeast, seat 2 in the east, and seat 3 in
+// Seat 0 is a hub, with branches to seat 1 in the southeast, seat 2 in the east, and seat 3 in
 // the west.
-pub fn fork(east_capacity: Capacity = 1, junction_capacity: Capacity = 1) -> Track {
+pub fn fork(east_capacity: Capacity = 1, hub_capacity: Capacity = 1) -> Track {
   var track = Track()
   middle = Place { q: 0, r: 0 }
-  junction = track.add_seat(middle, junction_capacity)
-  track.join(junction, track.add_seat(middle.moved(:southeast, 1), 1))
-  track.join(junction, track.add_seat(middle.moved(:east, 2), east_capacity))
-  track.join(junction, track.add_seat(middle.moved(:west, 1), 1))
+  hub = track.add_seat(middle, hub_capacity)
+  track.join(hub, track.add_seat(middle.moved(:southeast, 1), 1))
+  track.join(hub, track.add_seat(middle.moved(:east, 2), east_capacity))
+  track.join(hub, track.add_seat(middle.moved(:west, 1), 1))
   track
 }
 
