@@ -7,6 +7,8 @@
   --font-size: clamp(10px, min(1.7vh, 1.06vw), 18px);
   --font-heading: "Iowan Old Style", Palatino, "Palatino Linotype", Georgia, serif;
   --brass: #e0b560;
+  --panel-width: 16rem;
+  --panel-margin: 0.8rem;
   font-size: var(--font-size);
 }
 
@@ -15,19 +17,13 @@ main { position: fixed; inset: 0; color: #e9e2d4; background: #0b1418; user-sele
 .tabletop { position: absolute; inset: 0; }
 canvas { position: absolute; width: 100%; height: 100%; touch-action: none; outline-offset: -3px; cursor: crosshair; }
 
-/* The zoom buttons are halfway between the tools and a legend that has a forecast. In a short
-   window, there's no room there, so they go beside the legend. */
-.zoom { position: absolute; top: calc(50% - 1rem); right: 0.4rem; }
-.zoom > * { flex-direction: column; translate: 0 50%; }
-@media (max-height: 560px) { .zoom { top: 4.8rem; right: 16.7rem; } }
-
 main > section {
   position: absolute;
   display: grid;
   grid-template-columns: 100%;
   gap: 0.6rem;
-  width: 16rem;
-  margin: 0.8rem;
+  width: var(--panel-width);
+  margin: var(--panel-margin);
   padding: 0.8rem;
   border-radius: 0.9rem;
   background: #0b1418cc;
@@ -47,16 +43,20 @@ button { min-height: 2.2rem; padding: 0 0.5rem; font-size: 0.93rem; }
 main button[aria-pressed="true"] { color: #1d1404; background: var(--brass); }
 main button[aria-pressed="true"]:hover { background: #ecc77c; }
 
-.gallery { top: 0; left: 0; }
+/* The panels' headers. In the motor's, the buttons give way to the words. */
+main > section > header { display: flex; gap: 0.2rem; align-items: center; }
+main > section > header h2 { flex: 1; }
 .gallery h1 { flex: 1; margin: 0; font-size: 1.9rem; font-weight: 500; line-height: 1.05; color: var(--brass); }
 .gallery header > button { flex: none; flex-direction: column; gap: 0.1rem; width: 3rem; height: 3.3rem; padding: 0; }
-.caption { overflow-wrap: anywhere; }
-
-.motor { bottom: 0; left: 0; }
 .motor header { gap: 0; }
 .motor hgroup { flex: 1 0 auto; margin: 0; padding-right: 0.2rem; }
 .motor hgroup > * { margin: 0; line-height: 1.05; white-space: nowrap; }
 .motor header > button { flex: 0 1 auto; min-width: 0; padding: 0; touch-action: manipulation; }
+
+.gallery { top: 0; left: 0; }
+.caption { overflow-wrap: anywhere; }
+
+.motor { bottom: 0; left: 0; }
 .motor .choices { grid-template-columns: repeat(4, auto); }
 .motor .choices > button { padding: 0 0.2rem; }
 .motor .setting { grid-template-columns: 3rem minmax(0, 1fr); }
@@ -88,9 +88,6 @@ main .swatches > button.plain {
 }
 
 .swatches > [aria-pressed="true"] { box-shadow: 0 0 0 2px #0b1418, 0 0 0 4px white; }
-
-main > section > header { display: flex; gap: 0.2rem; align-items: center; }
-main > section > header h2 { flex: 1; }
 
 .legend { top: 0; right: 0; }
 .legend ul { display: grid; gap: 0.15rem; margin: 0; padding: 0; list-style: none; }
@@ -139,8 +136,25 @@ main > section > header h2 { flex: 1; }
 .thumbnail .grooves { fill: none; stroke: var(--brass); stroke-width: 1.2; stroke-linecap: round; }
 .thumbnail .pockets { fill: var(--brass); }
 
-/* With no room in the corners, the panels scroll beside the table, or below it on a tall screen. */
+/* The zoom buttons are a column that's about 7rem tall. Its middle is 0.5rem above `top`, and its
+   edge is 0.5rem inside `right`. It's halfway between the tools and a legend that has a forecast. */
+.zoom { position: absolute; top: calc(50% - 1rem); right: 0.4rem; }
+.zoom > * { flex-direction: column; translate: 0 50%; }
+
+/* A short window has no room there, so the column goes 0.4rem left of the legend, level with its top. */
+@media (max-height: 560px) {
+  .zoom {
+    top: calc(var(--panel-margin) + 7rem / 2 + 0.5rem);
+    right: calc(var(--panel-margin) + var(--panel-width) + 0.4rem - 0.5rem);
+  }
+}
+
+/* With no room in the corners, the zoom buttons go to the table's bottom right. The panels scroll
+   beside the table, or below it on a tall screen. */
 @media (max-aspect-ratio: 6/5), (max-height: 480px), (max-width: 760px) {
+  .zoom { top: auto; bottom: 0; right: 0; }
+  .zoom > * { translate: none; }
+
   :root { --font-size: 14px; }
 
   main {
@@ -153,8 +167,6 @@ main > section > header h2 { flex: 1; }
 
   main > section { position: static; width: auto; margin: 0 0.4rem; }
   .tabletop { position: fixed; z-index: 1; right: 42vw; }
-  .zoom { top: auto; bottom: 0; right: 0; }
-  .zoom > * { translate: none; }
 }
 
 @media (max-aspect-ratio: 6/5) {

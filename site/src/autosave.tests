@@ -225,7 +225,7 @@ test "the stored table's members keep their names, and a visit that only chose a
   expect document.at("changes").entries().map(it => it.value.int()) == [2, 0]
 }
 
-test "a table that was left before unkept work was marked still comes back" {
+test "a table that an early release stored, with no version or mark of unkept work, comes back" {
   set_time_limit(2m)
   tab = open_tab("/")
   tab.click("Streets")

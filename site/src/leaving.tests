@@ -158,7 +158,7 @@ test "a tab asks once another has put a ready-made loop in place of the one that
   expect asks_on_reload(author)
 }
 
-test "unkept work that was left before its changes were counted is still asked about" {
+test "unkept work that an early release stored, with only an origin, is asked about" {
   set_time_limit(2m)
   tab = tab_with_drawn_loop()
   text = stored(tab) else panic("it's saved")
@@ -254,7 +254,7 @@ test "going back to the kept mill by Undo isn't work, but one more groove is" {
 
 // ## Work that couldn't be saved
 
-test "with no room to save, the page asks exactly if the person has made something of their own" {
+test "with no room to save, the page asks exactly if the person has done some work" {
   set_time_limit(5m)
   tab = open_on(desk)
   tab.set_storage_full(true)

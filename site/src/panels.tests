@@ -85,7 +85,7 @@ test "on a phone, Step, Back and the beat are all in view below the table" {
   expect [css("html"), css("main"), css(".motor")].all(it => not tab.overflows_horizontally(it))
 }
 
-test "on a desk, they take no more room than the panel had" {
+test "on a desk, the dial's panel is under 218 by 281 pixels, and its header fits" {
   set_time_limit(2m)
   tab = open_tab("/")
   panel = tab.bounding_box(css(".motor"))
@@ -93,12 +93,10 @@ test "on a desk, they take no more room than the panel had" {
   expect not tab.overflows_horizontally(css(".motor header"))
 }
 
-test "on a desk, the Shelf button and the longest name take no more room than the panel had" {
+test "on a desk, the title's panel is under 218 by 206 pixels, even with the longest name" {
   set_time_limit(2m)
   tab = open_tab("/")
   (title, panel) = (tab.bounding_box(css("h1")), tab.bounding_box(css(".gallery")))
-
-  // This was its size before there was a shelf, when the title had two lines.
   expect panel.width < 218.0 and panel.height < 206.0
   expect tab.bounding_box("Shelf").height <= title.height
   open_file(tab, "mill.json", edited_mill(it => it.name = "W".repeat(40)))

@@ -41,7 +41,7 @@ test "Pumps at 100 goes on as the original does, in every seat and color, for 50
   expect_same_future(toy, 500)
 }
 
-test "so does a Surprise under a drawn loop, saved in the middle of a beat" {
+test "a Surprise under a drawn loop goes on as the original does, if it's saved in mid-beat" {
   set_time_limit(2m)
   var toy = Toy(:surprise, 7)
   toy.rock(Rocking.drawn([vec2(0.9, 0.1), vec2(-3, 3), vec2(-0.2, -0.7)]) else panic("it's drawn"))
@@ -50,7 +50,7 @@ test "so does a Surprise under a drawn loop, saved in the middle of a beat" {
   expect_same_future(toy, 500)
 }
 
-test "so do the other ready-made tables, the mill and the largest table" {
+test "each ready-made table, the mill and the largest table go on as the originals do" {
   set_time_limit(2m)
   for pattern in Pattern.all { expect_same_future(Toy(pattern), 20) }
   expect_same_future(mill(), 72)

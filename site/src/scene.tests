@@ -93,7 +93,8 @@ test "the table is seen to lean the way that it's held, and the overlay steps as
 
 // ## Close up
 
-// At this zoom, the table's middle is still the canvas's, and a bead is 32 pixels wide.
+// After three presses of Zoom in, the table's middle is still the canvas's, and a bead is 32 pixels
+// wide.
 fn color_close_up(tab: BrowserTab, point: Vec2) -> TestColor { color_near(tab, point * 8) }
 
 fn is_bright(tab: BrowserTab, point: Vec2) -> Bool { color_close_up(tab, point).g > 120 }

@@ -33,7 +33,7 @@ test "the eight drives a marble counterclockwise round a diamond, wherever that 
   expect circuits(diamond, each(0, 3, 12), Motion.eight.rocking()) == [(:counterclockwise, 1)]
 }
 
-test "so does the eight in reverse" {
+test "the eight in reverse drives a marble counterclockwise round a diamond too" {
   expect circuits(diamond, -4, Motion.eight.rocking().reversed()) == [(:counterclockwise, 1)]
 }
 

@@ -102,7 +102,7 @@ pub fn Track.depth(self, spot: SeatId?, tilt: Tilt) -> Int {
 }
 
 // The steepest exit that runs downhill to an open seat. Of two that are equally steep, it's the one
-// that was cut first.
+// that comes first in `exits`, which a carving always lays in the order of `seating.precedence`.
 pub fn Seat.way_down(self, tilt: Tilt, is_open: pure fn(SeatId) -> Bool) -> Exit? {
   spec steepest = if result is some(taken) { tilt.slope(taken.direction) } else { 0 }
   claim if result is some(taken) { @exits.has(taken) and is_open(taken.to) and steepest > 0 }

@@ -14,7 +14,7 @@ test "a marble stays in a dead end, and in a level groove" {
   expect fork().lone_step(0, Tilt { east: 0, southeast: 0 }) == 0
 }
 
-test "a tie goes to the groove that was cut first" {
+test "a tie goes to the exit that comes first in the seat's list" {
   expect fork().lone_step(0, Tilt { east: 800, southeast: 800 }) == 1
 }
 

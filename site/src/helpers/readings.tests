@@ -25,7 +25,7 @@ pub fn beat(tab: BrowserTab) -> Text { only_text(tab, ".motor .beat") }
 
 pub fn forecast(tab: BrowserTab) -> Text { only_text(tab, ".legend [role=status]") }
 
-// The newest one.
+// The newest notice.
 pub fn toast(tab: BrowserTab) -> Text {
   (tab.texts(css(".toast")).first() else "").replace(" ×", "")
 }

@@ -8,8 +8,8 @@ import ../track { Capacity, SeatId, Track }
 pub const toward_east = Tilt { east: 1000, southeast: 500 }
 pub const toward_west = Tilt { east: -1000, southeast: -500 }
 
-// Seat 0 is a hub, with branches to seat 1 in the southeast, seat 2 in the east, and seat 3 in
-// the west.
+// Seat 0 is a hub, with branches to seat 1 in the southeast, seat 2 in the east, and seat 3 in the
+// west. Its exits are in that order.
 pub fn fork(east_capacity: Capacity = 1, hub_capacity: Capacity = 1) -> Track {
   var track = Track()
   middle = Place { q: 0, r: 0 }
