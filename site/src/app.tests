@@ -3,7 +3,7 @@ import shading { vec2 }
 import test_tabs { open_tab, wait }
 import ./carving { middle }
 import ./helpers/pixels { color_near, look }
-import ./helpers/readings { downloaded_grooves, forecast }
+import ./helpers/readings { downloaded, downloaded_grooves, forecast, tally }
 import ./helpers/tabs { desk, open_on, start_blank, stroke, stroke_along }
 
 with test_tabs
@@ -26,6 +26,7 @@ test "a browser with no GPU is told why there's no table" {
   expect tab.is_visible("This page needs WebGPU.")
 }
 
+// This is the example in README.md.
 test "a first circuit goes clockwise, or counterclockwise once the loop is reversed" {
   set_time_limit(5m)
   tab = open_on(desk)
@@ -42,4 +43,11 @@ test "a first circuit goes clockwise, or counterclockwise once the loop is rever
     == "Your lone marble will circulate counterclockwise, on a route that takes 1 lap of the dial."
   stroke(tab, [vec2(-20, 0)])
   expect forecast(tab) == ""
+
+  tab.click("Pour")
+  stroke(tab, [vec2(0, 0)])
+  expect tally(tab) == "1 on the table, 2,399 in the cup"
+  tab.click("Play")
+  wait(1s)
+  expect downloaded(tab).marbles[0].seat is some(seat) and seat != (0, 0)
 }
