@@ -1,7 +1,7 @@
 // The rule for asking before a person leaves a tab, which README.md gives in full.
 import ./ledger { Ledger }
 import ./left { Saver }
-import ./version { Version }
+import ./version { Part, Version }
 
 // Hiding or leaving the page saves the table, unless this is `go_without_saving`.
 pub type Leaving = ask | go | go_without_saving
@@ -19,6 +19,10 @@ pub fn Leaving.of(ledger: Ledger, saver: Saver) -> Leaving {
   if has_unkept_work_out_of_sight(ledger) { :go_without_saving } else { :go }
 }
 
+spec fn times_added(part: Part?) -> Int {
+  if part is some(:added(times)) { times } else { 0 }
+}
+
 pub fn would_lose_work(ledger: Ledger, stored: Version?) -> Bool {
   claim if ledger.entries.all(entry => not entry.is_unkept or entry.version == stored) {
     not result
@@ -29,7 +33,7 @@ pub fn would_lose_work(ledger: Ledger, stored: Version?) -> Bool {
       or (stored is some(it)
         and it.origin == entry.version.origin
         and every visit, part in entry.version.parts {
-          (it.parts.get(visit)?.additions() else 0) >= part.additions()
+          times_added(it.parts.get(visit)) >= times_added(part)
         })
   }
 
