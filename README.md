@@ -10,7 +10,7 @@ Run this in the project's folder, and open http://127.0.0.1:8080 in a browser th
 The page opens on a ready-made table called Pumps. To make a pump of your own:
 
 1. Click **Blank** for an empty table, **×1** to carve one groove at a time, and **Pause** (the two bars above the dial).
-2. Carve is already chosen. Press on the middle dot, and drag from dot to dot: southeast, northeast, southeast, northeast, west and west. That cuts six grooves, and brings you back to the start.
+2. Carve is already chosen. Press on a dot near the middle, and drag from dot to dot: southeast, northeast, southeast, northeast, west and west. That cuts six grooves, and brings you back to the start.
 
        start o---o---o
               \ / \ /

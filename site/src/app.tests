@@ -2,6 +2,7 @@
 import shading { vec2 }
 import test_tabs { open_tab, wait }
 import ./carving { middle }
+import ./plane
 import ./helpers/pixels { color_near, look }
 import ./helpers/readings { downloaded, downloaded_grooves, forecast, tally }
 import ./helpers/tabs { desk, open_on, start_blank, stroke, stroke_along }
@@ -31,11 +32,12 @@ test "a first circuit goes clockwise, or counterclockwise once the loop is rever
   set_time_limit(5m)
   tab = open_on(desk)
   start_blank(tab)
-  stroke_along(tab, middle, [:southeast, :northeast, :southeast, :northeast, :west, :west])
+  start = each(middle, middle.moved(:northwest))
+  stroke_along(tab, start, [:southeast, :northeast, :southeast, :northeast, :west, :west])
   expect downloaded_grooves(tab).size == 6
   wait(1s)
   tab.click("Trace")
-  stroke(tab, [vec2(0, 0)])
+  stroke(tab, [plane.middle_of(start)])
   expect forecast(tab)
     == "Your lone marble will circulate clockwise, on a route that takes 1 lap of the dial."
   tab.click("Reverse")
@@ -45,9 +47,9 @@ test "a first circuit goes clockwise, or counterclockwise once the loop is rever
   expect forecast(tab) == ""
 
   tab.click("Pour")
-  stroke(tab, [vec2(0, 0)])
+  stroke(tab, [plane.middle_of(start)])
   expect tally(tab) == "1 on the table, 2,399 in the cup"
   tab.click("Play")
   wait(1s)
-  expect downloaded(tab).marbles[0].seat is some(seat) and seat != (0, 0)
+  expect downloaded(tab).marbles[0].seat is some(seat) and seat != (start.q * 4, start.r * 4)
 }
